@@ -1,0 +1,15 @@
+# Notes
+
+## Open questions
+- **Which of two racing steps is meant to go first?** The spec's record has no times. We put a reader after a writer of what it reads, however the record is ordered. Where that leaves a choice, as between two writers, the record's order decides.
+- **Is it a fault when a reader is declared to run before every writer of what it reads?** It may be a dependency that points the wrong way, or a file that's read and then rewritten on purpose. We report a conflict, unless the caller lists the resource as a source.
+- **What about a step that the record leaves out?** We refuse the record. Treating the step as idle would call its dependencies unneeded on no evidence.
+
+## Rules that always hold
+1. Steps that I've already ordered, through any chain of dependencies, are never reported as racing.
+2. No race is missed: if two steps may run in either order, and one writes what the other touches, I'm told.
+3. Each example order runs every step once, obeys all my dependencies, and reverses the two steps in question.
+4. Adding the suggested dependencies never gives me a cycle.
+5. Once I've added them, no race is left, and every reader follows a producer, unless I was told of a conflict. I'm only told of one when no legal order avoids them all.
+6. Removing the dependencies that are called unneeded, even all at once, never gives me a new race.
+7. Every read of something that a step didn't declare, and didn't make itself, is reported.
