@@ -1,0 +1,84 @@
+// The declared dependencies, and which steps they put before which.
+import bitset { BitSet }
+
+// Steps are numbered so that each comes after all that it needs, which rules out a cycle.
+pub type Dag {
+  pub readonly needs: List<List<Size>>,
+  // For each step, the steps that are sure to have finished before it starts.
+  pub readonly ancestors: List<BitSet>,
+} where ancestors.size == needs.size
+  claim points_back(@needs)
+  claim every step in 0..@needs.size { has_ancestry(@needs, @ancestors[step], step) }
+
+pub fn Dag.new(take needs: List<List<Size>>) -> Dag {
+  require every step, direct in needs {
+    every need in direct { need < step }
+  }
+
+  claim result.needs == old needs
+
+  var ancestors = List<BitSet>()
+  for step, direct in needs {
+    invariant ancestors.size == step
+    invariant every done in 0..step { has_ancestry(needs, ancestors[done], done) }
+
+    var found = BitSet.new()
+    for at, need in direct {
+      invariant is_closed(needs, found)
+      invariant every done in 0..at { found.has(direct[done]) }
+      invariant every later in step..needs.size { not found.has(later) }
+
+      found.add_all(ancestors[need])
+      found.add(need)
+    }
+
+    ancestors.push(found)
+  }
+
+  Dag { needs, ancestors }
+}
+
+pub fn Dag.size(self) -> Size { @needs.size }
+
+pub fn Dag.is_before(self, earlier: Size, later: Size) -> Bool { @ancestors[later].has(earlier) }
+
+// Whether these are two steps that may run in either order.
+pub fn Dag.are_unordered(self, a: Size, b: Size) -> Bool {
+  a < @size() and b < @size() and a != b and not @is_before(a, b) and not @is_before(b, a)
+}
+
+spec fn points_back(needs: [List<Size>]) -> Bool {
+  every step, direct in needs {
+    every need in direct { need < step }
+  }
+}
+
+// Whatever a step in the set needs is in the set too.
+spec fn is_closed(needs: [List<Size>], steps: BitSet) -> Bool {
+  every step, direct in needs {
+    if steps.has(step) {
+      every need in direct { steps.has(need) }
+    }
+  }
+}
+
+spec fn has_ancestry(needs: [List<Size>], ancestors: BitSet, step: Int) -> Bool {
+  0 <= step < needs.size
+    and is_closed(needs, ancestors)
+    and (every need in needs[step] { ancestors.has(need) })
+    and every later in step..needs.size { not ancestors.has(later) }
+}
+
+// Each step of the chain directly needs the next.
+pub spec fn is_chain(needs: [List<Size>], chain: [Size]) -> Bool {
+  chain.size >= 2
+    and (every step in chain { step < needs.size })
+    and every at in 1..chain.size { needs[chain[at - 1]].has(chain[at]) }
+}
+
+pub proof fn chain_orders_its_ends(dag: Dag, chain: [Size]) {
+  require is_chain(dag.needs, chain)
+  claim dag.is_before(chain[chain.size - 1], chain[0])
+
+  if chain.size > 2 { chain_orders_its_ends(dag, chain[..chain.size - 1]) }
+}
