@@ -1,0 +1,126 @@
+// Checks what the caller gave, and numbers its steps and resources.
+import graph
+import ./dag { Dag }
+
+// A step as it was declared. `needs` names the steps that have to finish before it starts.
+pub data Step {
+  name: Text,
+  needs: List<Text> = [],
+  inputs: List<Text> = [],
+  outputs: List<Text> = [],
+}
+
+// What a step really touched.
+pub data Trace { step: Text, reads: List<Text> = [], writes: List<Text> = [] }
+
+// `step` has to wait for `needs`.
+pub data Dependency { step: Text, needs: Text }
+
+pub type InputError =
+  | duplicate_step(Text)
+  | unknown_need(Dependency)
+  // Each step needs the next, and the last needs the first.
+  | declared_cycle(List<Text>)
+  | undeclared_step(Text)
+  | untraced_step(Text)
+
+pub InputError is Shown {
+  fn text(self) -> Text {
+    match self {
+      :duplicate_step(name) => "{name} is declared twice"
+      :unknown_need(it) => "{it.step} needs {it.needs}, which isn't declared"
+      :declared_cycle(names) => "these steps need each other in a cycle: {names.join(", ")}"
+      :undeclared_step(name) => "{name} has a trace, but isn't declared"
+      :untraced_step(name) => "{name} has no trace (give it an empty one if it touched nothing)"
+    }
+  }
+}
+
+// A resource that some step touched. A source is one that exists before the pipeline starts.
+pub data Resource {
+  name: Text,
+  is_source: Bool,
+  readers: List<Size> = [],
+  writers: List<Size> = [],
+}
+
+// The numbers of the resources that one step touched.
+pub data Touched { reads: Set<Size> = Set(), writes: Set<Size> = Set() }
+
+// Steps are numbered in the order of their traces, as far as the dependencies allow.
+pub data Pipeline {
+  names: List<Text>,
+  numbers: Map<Text, Size>,
+  dag: Dag,
+  touched: List<Touched>,
+  resources: List<Resource>,
+} where names.size == dag.needs.size
+
+pub fn Pipeline.new(steps: [Step], traces: [Trace], sources: [Text]) -> Pipeline fails InputError {
+  check_names(steps, traces)
+  names = legal_order(steps, traces)
+  var numbers = Map<Text, Size>()
+  for number, name in names { numbers[name] = number }
+
+  var needs = List.filled(names.size, List<Size>())
+  for step in steps {
+    needs[numbers[step.name]] = Set.of(step.needs).map(name => numbers[name])
+  }
+
+  (touched, resources) = index_traces(traces, numbers, Set.of(sources))
+  Pipeline { names, numbers, dag: Dag(needs), touched, resources }
+}
+
+fn check_names(steps: [Step], traces: [Trace]) fails InputError {
+  var declared = Set<Text>(), traced = Set<Text>()
+  for step in steps {
+    if not declared.add(step.name) { fail :duplicate_step(step.name) }
+  }
+
+  for trace in traces {
+    if not declared.has(trace.step) { fail :undeclared_step(trace.step) }
+    traced.add(trace.step)
+  }
+
+  for step in steps {
+    for needs in step.needs {
+      if not declared.has(needs) { fail :unknown_need(Dependency { step: step.name, needs }) }
+    }
+
+    // A step that was skipped would look idle, and its dependencies would be called unneeded.
+    if not traced.has(step.name) { fail :untraced_step(step.name) }
+  }
+}
+
+fn legal_order(steps: [Step], traces: [Trace]) -> List<Text> fails InputError {
+  var edges = List<(Text, Text)>()
+  for step in steps {
+    for need in step.needs { edges.push((step.name, need)) }
+  }
+
+  match take graph.dependency_order(traces.map(trace => trace.step), edges) {
+    :sorted(names) => names
+    :cycle(names) => fail :declared_cycle(names)
+  }
+}
+
+fn index_traces(
+  traces: [Trace],
+  steps: Map<Text, Size>,
+  sources: Set<Text>,
+) -> (List<Touched>, List<Resource>) {
+  var touched = List.filled(steps.size, Touched {}), numbers = Map<Text, Size>()
+  for trace in traces {
+    edit step = touched[steps[trace.step]]
+    for name in trace.reads { step.reads.add(numbers.get_or_insert(name, numbers.size)) }
+    for name in trace.writes { step.writes.add(numbers.get_or_insert(name, numbers.size)) }
+  }
+
+  var resources = numbers.map((name, _) => Resource { name, is_source: sources.has(name) })
+  for number, step in touched {
+    for resource in step.reads { resources[resource].readers.push(number) }
+    for resource in step.writes { resources[resource].writers.push(number) }
+  }
+
+  (touched, resources)
+}
