@@ -1,0 +1,62 @@
+// Orders in which the steps may run.
+import ./dag { Dag }
+
+// Every step runs exactly once, after all that it needs.
+pub spec fn is_legal(dag: Dag, order: [Size]) -> Bool {
+  is_legal_start(dag, order) and every step in 0..dag.needs.size { order.has(step) }
+}
+
+spec fn is_legal_start(dag: Dag, order: [Size]) -> Bool {
+  (every step in order { step < dag.needs.size })
+    and (every at in 0..order.size {
+      every earlier in 0..at { order[earlier] != order[at] }
+    })
+    and every at in 0..order.size {
+      every need in dag.needs[order[at]] { order[..at].has(need) }
+    }
+}
+
+pub spec fn runs_just_before(order: [Size], a: Size, b: Size) -> Bool {
+  any at in 1..order.size { order[at - 1] == a and order[at] == b }
+}
+
+// Returns a legal order in which `second` runs just before `first`. With nothing between the two,
+// no other writer can cover up the difference before the later one runs.
+pub fn reversing(dag: Dag, first: Size, second: Size) -> List<Size> {
+  require dag.are_unordered(first, second)
+  claim is_legal(dag, result)
+  claim runs_just_before(result, second, first)
+
+  var early = copy dag.ancestors[first]
+  early.add_all(dag.ancestors[second])
+
+  var order = List<Size>()
+  for step in 0..dag.size() {
+    invariant is_legal_start(dag, order)
+    invariant every done in order { done < step and early.has(done) }
+    invariant every done in 0..step {
+      if early.has(done) { order.has(done) }
+    }
+
+    if early.has(step) { order.push(step) }
+  }
+
+  spec at = order.size
+  order.push(second)
+  order.push(first)
+  for step in 0..dag.size() {
+    invariant is_legal_start(dag, order)
+    invariant at + 1 < order.size and order[at] == second and order[at + 1] == first
+    invariant every done in order {
+      done < step or early.has(done) or done == first or done == second
+    }
+
+    invariant every done in 0..dag.size() {
+      if done < step or early.has(done) { order.has(done) }
+    }
+
+    if not early.has(step) and step != first and step != second { order.push(step) }
+  }
+
+  order
+}
