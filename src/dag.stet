@@ -47,6 +47,16 @@ pub fn Dag.are_unordered(self, a: Size, b: Size) -> Bool {
   a < @size() and b < @size() and a != b and not @is_before(a, b) and not @is_before(b, a)
 }
 
+// For each step, the steps that directly need it.
+pub fn Dag.dependents(self) -> List<List<Size>> {
+  var dependents = List.filled(@size(), List<Size>())
+  for step, direct in @needs {
+    for need in direct { dependents[need].push(step) }
+  }
+
+  dependents
+}
+
 spec fn points_back(needs: [List<Size>]) -> Bool {
   every step, direct in needs {
     every need in direct { need < step }

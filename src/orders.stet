@@ -60,3 +60,30 @@ pub fn reversing(dag: Dag, first: Size, second: Size) -> List<Size> {
 
   order
 }
+
+// Each step has a higher position than all that it needs.
+pub spec fn is_ranking(dag: Dag, positions: [Size]) -> Bool {
+  positions.size == dag.needs.size and every step, direct in dag.needs {
+    every need in direct { positions[need] < positions[step] }
+  }
+}
+
+// Returns where each step is in an order, and panics unless the order is legal.
+pub fn checked_positions(dag: Dag, order: [Size]) -> List<Size> {
+  claim is_legal(dag, order)
+  claim is_ranking(dag, result)
+
+  var positions = List.filled(dag.size(), Size(0))
+  for at, step in order { positions[step] = at }
+
+  if order.size != dag.size() or any step, at in positions { order[at] != step } {
+    panic("the order leaves out a step")
+  }
+
+  if any at, step in order { positions[step] != at } { panic("the order repeats a step") }
+  if any step, direct in dag.needs { direct.any(need => positions[need] >= positions[step]) } {
+    panic("the order breaks a declared dependency")
+  }
+
+  positions
+}

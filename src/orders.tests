@@ -3,3 +3,5 @@ test "a pair is reversed after what either needs, and before the rest" {
   expect reversing(dag, 1, 4) == [0, 3, 4, 1, 2, 5]
   expect reversing(dag, 3, 2) == [0, 1, 2, 3, 4, 5]
 }
+
+expect checked_positions(Dag([[], [0], []]), [2, 0, 1]) == [1, 2, 0]
