@@ -5,6 +5,8 @@ pub module
 
 import ./src/declarations
 import ./src/pipeline { Pipeline }
+import ./src/plan { Plan }
+import ./src/races
 
 pub type Step = pipeline.Step
 pub type Trace = pipeline.Trace
@@ -12,16 +14,25 @@ pub type Dependency = pipeline.Dependency
 pub type InputError = pipeline.InputError
 pub type Mismatch = declarations.Mismatch
 pub type MismatchKind = declarations.MismatchKind
+pub type Race = races.Race
+pub type Hazard = races.Hazard
 
 pub data Report {
   // Undeclared reads and writes, and declared ones that never happened.
   mismatches: List<Mismatch>,
+  // Competing writers, and readers that may run on either side of a writer.
+  races: List<Race>,
 }
 
 // Every step needs a trace, and several traces of one step are merged. List them in the order that
 // the steps ran, if you know it: where either of two steps could go first, that order is kept.
 // `sources` are resources that exist before the run. Only those that a step also writes matter.
 pub fn audit(steps: [Step], traces: [Trace], sources: [Text] = []) -> Report fails InputError {
-  observed = Pipeline(steps, traces, sources)
-  Report { mismatches: steps.flat_map(step => declarations.find_mismatches(observed, step)) }
+  observed = Frozen.of(Pipeline(steps, traces, sources))
+  partners = observed.partners()
+  intended = Plan(observed)
+  Report {
+    mismatches: steps.flat_map(step => declarations.find_mismatches(observed, step)),
+    races: races.find_races(observed, partners, intended),
+  }
 }

@@ -1,4 +1,5 @@
 // Checks what the caller gave, and numbers its steps and resources.
+import bitset { BitSet }
 import graph
 import ./dag { Dag }
 
@@ -69,6 +70,27 @@ pub fn Pipeline.new(steps: [Step], traces: [Trace], sources: [Text]) -> Pipeline
 
   (touched, resources) = index_traces(traces, numbers, Set.of(sources))
   Pipeline { names, numbers, dag: Dag(needs), touched, resources }
+}
+
+pub fn Pipeline.names_of(self, steps: [Size]) -> List<Text> {
+  claim result.size == steps.size and every at, step in steps { result[at] == @names[step] }
+
+  steps.map(step => @names[step])
+}
+
+// For each step, the others whose order against it matters, as one writes what the other touches.
+pub fn Pipeline.partners(self) -> List<BitSet> {
+  var partners = List.filled(@names.size, BitSet.new())
+  for resource in @resources {
+    if resource.writers.is_empty() { continue }
+    writers = BitSet.of(resource.writers)
+    users = BitSet.of(resource.readers + resource.writers)
+    for reader in resource.readers { partners[reader].add_all(writers) }
+    for writer in resource.writers { partners[writer].add_all(users) }
+  }
+
+  for step in 0..partners.size { partners[step].remove(step) }
+  partners
 }
 
 fn check_names(steps: [Step], traces: [Trace]) fails InputError {
