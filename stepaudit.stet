@@ -3,6 +3,7 @@
 
 pub module
 
+import ./src/additions
 import ./src/declarations
 import ./src/pipeline { Pipeline }
 import ./src/plan { Plan }
@@ -22,6 +23,8 @@ pub data Report {
   mismatches: List<Mismatch>,
   // Competing writers, and readers that may run on either side of a writer.
   races: List<Race>,
+  // Together these end every race, and they never create a cycle.
+  additions: List<Dependency>,
 }
 
 // Every step needs a trace, and several traces of one step are merged. List them in the order that
@@ -31,8 +34,10 @@ pub fn audit(steps: [Step], traces: [Trace], sources: [Text] = []) -> Report fai
   observed = Frozen.of(Pipeline(steps, traces, sources))
   partners = observed.partners()
   intended = Plan(observed)
+  added = additions.find_additions(observed.dag, partners, intended)
   Report {
     mismatches: steps.flat_map(step => declarations.find_mismatches(observed, step)),
     races: races.find_races(observed, partners, intended),
+    additions: observed.dependencies(added),
   }
 }

@@ -17,6 +17,10 @@ pub data Trace { step: Text, reads: List<Text> = [], writes: List<Text> = [] }
 // `step` has to wait for `needs`.
 pub data Dependency { step: Text, needs: Text }
 
+pub Dependency is Shown {
+  fn text(self) -> Text { "{@step} needs {@needs}" }
+}
+
 pub type InputError =
   | duplicate_step(Text)
   | unknown_need(Dependency)
@@ -29,7 +33,7 @@ pub InputError is Shown {
   fn text(self) -> Text {
     match self {
       :duplicate_step(name) => "{name} is declared twice"
-      :unknown_need(it) => "{it.step} needs {it.needs}, which isn't declared"
+      :unknown_need(dependency) => "{dependency}, which isn't declared"
       :declared_cycle(names) => "these steps need each other in a cycle: {names.join(", ")}"
       :undeclared_step(name) => "{name} has a trace, but isn't declared"
       :untraced_step(name) => "{name} has no trace (give it an empty one if it touched nothing)"
@@ -76,6 +80,18 @@ pub fn Pipeline.names_of(self, steps: [Size]) -> List<Text> {
   claim result.size == steps.size and every at, step in steps { result[at] == @names[step] }
 
   steps.map(step => @names[step])
+}
+
+// Names the dependencies in a list of what each step needs.
+pub fn Pipeline.dependencies(self, needs: [List<Size>]) -> List<Dependency> {
+  var named = List<Dependency>()
+  for step, direct in needs {
+    for need in direct {
+      named.push(Dependency { step: @names[step], needs: @names[need] })
+    }
+  }
+
+  named
 }
 
 // For each step, the others whose order against it matters, as one writes what the other touches.

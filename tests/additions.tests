@@ -1,0 +1,28 @@
+import ./sketch { audit_rows, shown }
+
+test "a reader is made to wait for its producer" {
+  expect shown(audit_rows(["use||x y|", "make|||x y"]).additions) == ["use needs make"]
+}
+
+test "competing writers are chained in the order that they ran" {
+  report = audit_rows(["c|||log", "a|||log", "b|||log"])
+  expect report.races.size == 3
+  expect shown(report.additions) == ["a needs c", "b needs a"]
+}
+
+test "nothing is added that a declared dependency would then imply" {
+  expect shown(audit_rows(["a|||x", "b|a||y", "c||x y|", "d|c|x|"]).additions) == ["c needs b"]
+}
+
+test "writers are put in the order that a read calls for" {
+  expect shown(audit_rows(["use||x|log", "make|||x log"]).additions) == ["use needs make"]
+}
+
+test "steps that share a scratch file each keep their own version" {
+  report = audit_rows(["a|||tmp", "use_a|a|tmp|", "b|||tmp", "use_b|b|tmp|"])
+  expect shown(report.additions) == ["b needs use_a"]
+}
+
+test "steps that feed each other aren't put in a cycle" {
+  expect shown(audit_rows(["a||z|x", "b||x|y", "c||y|z"]).additions) == ["b needs a", "c needs b"]
+}
