@@ -4,6 +4,7 @@
 pub module
 
 import ./src/additions
+import ./src/conflicts
 import ./src/declarations
 import ./src/pipeline { Pipeline }
 import ./src/plan { Plan }
@@ -17,6 +18,7 @@ pub type Mismatch = declarations.Mismatch
 pub type MismatchKind = declarations.MismatchKind
 pub type Race = races.Race
 pub type Hazard = races.Hazard
+pub type Conflict = conflicts.Conflict
 
 pub data Report {
   // Undeclared reads and writes, and declared ones that never happened.
@@ -25,6 +27,8 @@ pub data Report {
   races: List<Race>,
   // Together these end every race, and they never create a cycle.
   additions: List<Dependency>,
+  // Readers that could only wait for their producers by way of a cycle.
+  conflicts: List<Conflict>,
 }
 
 // Every step needs a trace, and several traces of one step are merged. List them in the order that
@@ -39,5 +43,6 @@ pub fn audit(steps: [Step], traces: [Trace], sources: [Text] = []) -> Report fai
     mismatches: steps.flat_map(step => declarations.find_mismatches(observed, step)),
     races: races.find_races(observed, partners, intended),
     additions: observed.dependencies(added),
+    conflicts: conflicts.find_conflicts(observed, intended, added),
   }
 }
