@@ -9,6 +9,7 @@ import ./src/declarations
 import ./src/pipeline { Pipeline }
 import ./src/plan { Plan }
 import ./src/races
+import ./src/unneeded
 
 pub type Step = pipeline.Step
 pub type Trace = pipeline.Trace
@@ -29,6 +30,8 @@ pub data Report {
   additions: List<Dependency>,
   // Readers that could only wait for their producers by way of a cycle.
   conflicts: List<Conflict>,
+  // Declared dependencies that no observed access needed. They can all be removed together.
+  unneeded: List<Dependency>,
 }
 
 // Every step needs a trace, and several traces of one step are merged. List them in the order that
@@ -38,11 +41,13 @@ pub fn audit(steps: [Step], traces: [Trace], sources: [Text] = []) -> Report fai
   observed = Frozen.of(Pipeline(steps, traces, sources))
   partners = observed.partners()
   intended = Plan(observed)
+  needs = unneeded.divide_needs(observed.dag, partners)
   added = additions.find_additions(observed.dag, partners, intended)
   Report {
     mismatches: steps.flat_map(step => declarations.find_mismatches(observed, step)),
     races: races.find_races(observed, partners, intended),
     additions: observed.dependencies(added),
     conflicts: conflicts.find_conflicts(observed, intended, added),
+    unneeded: observed.dependencies(needs.unneeded),
   }
 }
