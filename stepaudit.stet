@@ -42,10 +42,12 @@ pub fn audit(steps: [Step], traces: [Trace], sources: [Text] = []) -> Report fai
   partners = observed.partners()
   intended = Plan(observed)
   needs = unneeded.divide_needs(observed.dag, partners)
-  added = additions.find_additions(observed.dag, partners, intended)
+  found = races.find_races(observed, partners, intended)
+  rivals = races.rivals(found, steps.size)
+  added = additions.find_additions(observed.dag, needs.kept, rivals, intended)
   Report {
     mismatches: steps.flat_map(step => declarations.find_mismatches(observed, step)),
-    races: races.find_races(observed, partners, intended),
+    races: found,
     additions: observed.dependencies(added),
     conflicts: conflicts.find_conflicts(observed, intended, added),
     unneeded: observed.dependencies(needs.unneeded),

@@ -4,9 +4,15 @@ import ./dag { Dag }
 import ./orders
 import ./plan { Plan }
 
-// Returns, for each step, what else it has to need so that all partners run in the plan's order.
-// None of the additions is implied by the others and the declared dependencies.
-pub fn find_additions(dag: Dag, partners: [BitSet], plan: Plan) -> List<List<Size>> {
+// Returns, for each step, what else it has to need so that it follows its rivals. Of the declared
+// needs, it only relies on those in `kept`, so that no race comes back when the others are removed.
+// None of the additions is implied by the rest and `kept`.
+pub fn find_additions(
+  dag: Dag,
+  kept: [List<Size>],
+  rivals: [BitSet],
+  plan: Plan,
+) -> List<List<Size>> {
   proved require orders.is_ranking(dag, plan.positions)
   claim result.size == dag.needs.size
   claim every walk: [Size] {
@@ -21,13 +27,13 @@ pub fn find_additions(dag: Dag, partners: [BitSet], plan: Plan) -> List<List<Siz
     invariant points_back(added, plan.positions)
 
     var before = BitSet.new()
-    for need in dag.needs[step] { before.add_all(ancestors[need]) }
+    for need in kept[step] { before.add_all(ancestors[need]) }
 
-    var rivals = copy partners[step]
-    rivals.remove_all(before)
+    var racing = copy rivals[step]
+    racing.remove_all(before)
 
     // The latest comes first, since waiting for it may cover the earlier ones.
-    for rival in rivals.list().sorted_by(it => -plan.positions[it]) {
+    for rival in racing.list().sorted_by(it => -plan.positions[it]) {
       invariant points_back(added, plan.positions)
 
       if plan.positions[rival] < plan.positions[step] and not before.has(rival) {

@@ -84,6 +84,13 @@ pub fn find_races(pipeline: Frozen<Pipeline>, partners: [BitSet], plan: Plan) ->
   races
 }
 
+// For each step, the steps that it races with and is meant to follow.
+pub fn rivals(races: [Race], step_count: Size) -> List<BitSet> {
+  var firsts = List.filled(step_count, BitSet.new())
+  for race in races { firsts[race.second_number].add(race.first_number) }
+  firsts
+}
+
 fn hazards_between(pipeline: Pipeline, plan: Plan, first: Size, second: Size) -> List<Hazard> {
   earlier = pipeline.touched[first]
   later = pipeline.touched[second]

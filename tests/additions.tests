@@ -10,8 +10,8 @@ test "competing writers are chained in the order that they ran" {
   expect shown(report.additions) == ["a needs c", "b needs a"]
 }
 
-test "nothing is added that a declared dependency would then imply" {
-  expect shown(audit_rows(["a|||x", "b|a||y", "c||x y|", "d|c|x|"]).additions) == ["c needs b"]
+test "nothing is added that a needed dependency would then imply" {
+  expect shown(audit_rows(["a|||x", "b|a|x|y", "c||x y|z", "d|c|x z|"]).additions) == ["c needs b"]
 }
 
 test "writers are put in the order that a read calls for" {
@@ -25,4 +25,17 @@ test "steps that share a scratch file each keep their own version" {
 
 test "steps that feed each other aren't put in a cycle" {
   expect shown(audit_rows(["a||z|x", "b||x|y", "c||y|z"]).additions) == ["b needs a", "c needs b"]
+}
+
+test "the additions don't rely on a dependency that's called unneeded" {
+  report = audit_rows(["a|||x", "b|a||y", "c||x y|"])
+  expect shown(report.unneeded) == ["b needs a"]
+  expect shown(report.additions) == ["c needs b", "c needs a"]
+}
+
+test "a producer isn't told to wait for a reader that only wants its output" {
+  report = audit_rows(["use||x|", "prepare|use||y", "make||y|x"])
+  expect report.conflicts.map(conflict => conflict.cycle) == [["make", "prepare", "use"]]
+  expect shown(report.unneeded) == ["prepare needs use"]
+  expect shown(report.additions) == ["make needs prepare"]
 }
