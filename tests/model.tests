@@ -1,0 +1,294 @@
+// Checks whole reports against the rules in NOTES.md, by plain searches that use none of the
+// package's code.
+import random
+import stepaudit { Dependency, Hazard, Mismatch, MismatchKind, Report, Step, Trace, audit }
+
+// Each step has exactly one trace.
+data World { steps: List<Step>, traces: List<Trace>, sources: List<Text> }
+
+// How many of each a step has at most.
+data Shape { needs: Int, reads: Int, writes: Int }
+
+fn random_world(seed: u64, step_count: Size, resource_count: Size, shape: Shape) -> World {
+  var rng = random.new(seed), steps = List<Step>(), traces = List<Trace>()
+  for number in 0..step_count {
+    name = "s{number}"
+    needs = pick(edit rng, "s", number, shape.needs)
+    inputs = pick(edit rng, "r", resource_count, shape.reads)
+    outputs = pick(edit rng, "r", resource_count, shape.writes)
+    reads = pick(edit rng, "r", resource_count, shape.reads)
+    writes = pick(edit rng, "r", resource_count, shape.writes)
+    steps.push(Step { name, needs, inputs, outputs })
+    traces.push(Trace { step: name, reads, writes })
+  }
+
+  rng.shuffle(edit steps)
+  if rng.below(2) == 0 { rng.shuffle(edit traces) }
+  World { steps, traces, sources: pick(edit rng, "r", resource_count, 1) }
+}
+
+fn pick(edit rng: random.Rng, prefix: Str, choices: Size, most: Int) -> List<Text> {
+  if choices == 0 { return [] }
+  count = rng.below(most + 1)
+  List.filled_by(count, _ => "{prefix}{rng.below(choices)}")
+}
+
+fn World.declared(self) -> List<Dependency> {
+  @steps.flat_map(step => Set.of(step.needs).map(needs => Dependency { step: step.name, needs }))
+}
+
+fn World.writers(self, resource: Str) -> List<Text> {
+  @traces.filter(trace => trace.writes.has(resource)).map(trace => trace.step)
+}
+
+// The (reader, resource) pairs that need some other step to write first.
+fn World.demands(self) -> List<(Text, Text)> {
+  var demands = List<(Text, Text)>()
+  for trace in @traces {
+    for resource in trace.reads {
+      if @sources.has(resource) or trace.writes.has(resource) { continue }
+      if not @writers(resource).is_empty() { demands.push_unique((trace.step, resource)) }
+    }
+  }
+
+  demands
+}
+
+fn hazards_of(first: Trace, second: Trace) -> Set<Hazard> {
+  var hazards = Set<Hazard>()
+  if first.step == second.step { return hazards }
+  for resource in first.writes {
+    if second.reads.has(resource) { hazards.add(:early_read(resource)) }
+    if second.writes.has(resource) { hazards.add(:competing_writes(resource)) }
+  }
+
+  for resource in first.reads {
+    if second.writes.has(resource) { hazards.add(:early_overwrite(resource)) }
+  }
+
+  hazards
+}
+
+// For each step, all that it waits for through any chain.
+data Chains { awaited: Map<Text, Set<Text>> }
+
+fn World.chains(self, dependencies: [Dependency]) -> Chains {
+  direct = dependencies.group_by(dependency => dependency.step)
+  var awaited = Map<Text, Set<Text>>()
+  for step in @steps {
+    var seen = Set<Text>(), todo: List<Text> = [step.name]
+    while todo.pop() is some(name) {
+      next = direct.get(name) else continue
+      for dependency in next {
+        if seen.add(dependency.needs) { todo.push(dependency.needs) }
+      }
+    }
+
+    awaited[step.name] = seen
+  }
+
+  Chains { awaited }
+}
+
+fn Chains.is_before(self, a: Str, b: Str) -> Bool { @awaited[b].has(a) }
+fn Chains.orders(self, a: Str, b: Str) -> Bool { @is_before(a, b) or @is_before(b, a) }
+
+fn precedes(order: [Text], a: Str, b: Str) -> Bool {
+  order.find(a) is some(i) and order.find(b) is some(j) and i < j
+}
+
+fn World.is_legal(self, order: [Text]) -> Bool {
+  order.sorted() == @steps.map(step => step.name).sorted()
+    and @steps.all(step => step.needs.all(need => precedes(order, need, step.name)))
+}
+
+fn World.starved_by(self, order: [Text]) -> Set<(Text, Text)> {
+  Set.of(@demands().filter(((reader, resource)) => {
+    not @writers(resource).any(writer => precedes(order, writer, reader))
+  }))
+}
+
+fn in_conflict(report: Report) -> Set<(Text, Text)> {
+  Set.of(report.conflicts.map(conflict => (conflict.reader, conflict.resource)))
+}
+
+fn check_mismatches(world: World, report: Report) {
+  var expected = Set<Mismatch>()
+  for step in world.steps {
+    trace = world.traces.first_where(it => it.step == step.name) else panic("each step is traced")
+    for resource in step.inputs + step.outputs + trace.reads + trace.writes {
+      is_own = world.writers(resource) == [step.name] and not world.sources.has(resource)
+      kinds: List<(MismatchKind, Bool)> = [
+        (:undeclared_read, trace.reads.has(resource) and not (step.inputs.has(resource) or is_own)),
+        (:undeclared_write, trace.writes.has(resource) and not step.outputs.has(resource)),
+        (:unread_input, step.inputs.has(resource) and not trace.reads.has(resource)),
+        (:unwritten_output, step.outputs.has(resource) and not trace.writes.has(resource)),
+      ]
+
+      for (kind, applies) in kinds {
+        if applies { expected.add(Mismatch { step: step.name, resource, kind }) }
+      }
+    }
+  }
+
+  expect Set.of(report.mismatches) == expected and report.mismatches.size == expected.size
+}
+
+fn check_races(world: World, report: Report) {
+  declared = world.chains(world.declared())
+  starved = in_conflict(report)
+  races = Map.of(report.races, race => ((race.first, race.second), Set.of(race.hazards)))
+  expect races.size == report.races.size
+  for a in world.traces {
+    for b in world.traces {
+      forward = without_conflicts(hazards_of(a, b), a.step, starved)
+      if races.get((a.step, b.step)) is some(hazards) {
+        expect not declared.orders(a.step, b.step) and not races.has((b.step, a.step))
+        expect hazards == forward and not hazards.is_empty()
+      } else if not forward.is_empty() and not declared.orders(a.step, b.step) {
+        expect races.has((b.step, a.step))
+          or without_conflicts(hazards_of(b, a), b.step, starved).is_empty()
+      }
+    }
+  }
+
+  for race in report.races {
+    order = race.example_order()
+    expect world.is_legal(order) and precedes(order, race.second, race.first)
+  }
+}
+
+fn without_conflicts(
+  take hazards: Set<Hazard>,
+  first: Text,
+  starved: Set<(Text, Text)>,
+) -> Set<Hazard> {
+  hazards.retain(hazard => not (hazard is :early_overwrite(name) and starved.has((first, name))))
+  hazards
+}
+
+fn check_additions(world: World, report: Report) {
+  declared = world.chains(world.declared())
+  extended = world.chains(world.declared() + report.additions)
+  expect world.steps.all(step => not extended.is_before(step.name, step.name))
+
+  kept = world.declared().filter(it => not report.unneeded.has(it))
+  mended = world.chains(kept + report.additions)
+  expect report.races.all(race => mended.is_before(race.first, race.second))
+
+  starved = in_conflict(report)
+  for (reader, resource) in world.demands() {
+    is_fed = world.writers(resource).any(writer => mended.is_before(writer, reader))
+    expect is_fed != starved.has((reader, resource))
+  }
+
+  for at, addition in report.additions {
+    expect not declared.orders(addition.step, addition.needs)
+    others = kept + report.additions[..at] + report.additions[at + 1..]
+    expect not world.chains(others).is_before(addition.needs, addition.step)
+  }
+}
+
+fn check_conflicts(world: World, report: Report) {
+  dependencies = world.declared() + report.additions
+  extended = world.chains(dependencies)
+  expect Set.of(world.demands()).has_all(in_conflict(report))
+  expect in_conflict(report).size == report.conflicts.size
+  for conflict in report.conflicts {
+    writers = world.writers(conflict.resource)
+    expect writers.has(conflict.producer)
+    expect writers.all(writer => extended.is_before(conflict.reader, writer))
+
+    cycle = conflict.cycle
+    expect cycle.first() == conflict.producer and cycle.last() == conflict.reader
+    for at in 1..cycle.size {
+      expect dependencies.has(Dependency { step: cycle[at - 1], needs: cycle[at] })
+    }
+
+    order = conflict.example_order()
+    expect world.is_legal(order) and writers.all(it => precedes(order, conflict.reader, it))
+  }
+}
+
+fn check_unneeded(world: World, report: Report) {
+  declared = world.chains(world.declared())
+  var relied_on = List<(Text, Text)>()
+  for a in world.traces {
+    for b in world.traces {
+      if declared.is_before(a.step, b.step) and not hazards_of(a, b).is_empty() {
+        relied_on.push((a.step, b.step))
+      }
+    }
+  }
+
+  kept = world.declared().filter(it => not report.unneeded.has(it))
+  expect kept.size + report.unneeded.size == world.declared().size
+  trimmed = world.chains(kept)
+  expect relied_on.all(((a, b)) => trimmed.is_before(a, b))
+  for dependency in kept {
+    if relied_on.has((dependency.needs, dependency.step)) { continue }
+    without = world.chains(kept.filter(it => it != dependency))
+    expect relied_on.any(((a, b)) => not without.is_before(a, b))
+  }
+}
+
+fn checked_audit(world: World) -> Report {
+  report = audit(world.steps, world.traces, world.sources)
+  check_mismatches(world, report)
+  check_races(world, report)
+  check_additions(world, report)
+  check_conflicts(world, report)
+  check_unneeded(world, report)
+
+  // If the traces are in the order of a run that worked, the advice is to keep that order.
+  run = world.traces.map(trace => trace.step)
+  if world.is_legal(run) and world.starved_by(run).is_empty() {
+    expect report.races.all(race => precedes(run, race.first, race.second))
+  }
+
+  report
+}
+
+fn World.legal_orders(self, start: [Text]) -> List<List<Text>> {
+  if start.size == @steps.size { return [copy start] }
+  @steps
+    .filter(step => not start.has(step.name) and step.needs.all(need => start.has(need)))
+    .flat_map(step => @legal_orders(start + [step.name]))
+}
+
+type Few = Int where 0 <= it <= 12
+
+test "any small pipeline's report follows the rules" (
+  seed: u64,
+  steps: Few,
+  resources: Few,
+  needs: Few,
+) {
+  _ = checked_audit(random_world(seed, steps, resources, Shape { needs, reads: 3, writes: 2 }))
+}
+
+test "so do those of sparse pipelines, where chains carry the order" {
+  set_time_limit(120s)
+  for seed in 0..1000 {
+    _ = checked_audit(random_world(u64(seed), 10, 6, Shape { needs: 3, reads: 1, writes: 1 }))
+  }
+}
+
+test "so do those with more steps than a word has bits" {
+  set_time_limit(120s)
+  for seed in 0..4 {
+    _ = checked_audit(random_world(u64(seed), 140, 60, Shape { needs: 6, reads: 1, writes: 1 }))
+  }
+}
+
+test "no legal order can mend a conflict without starving another reader" {
+  set_time_limit(120s)
+  for seed in 0..500 {
+    world = random_world(u64(seed), 5, 4, Shape { needs: seed % 2, reads: 3, writes: 2 })
+    reported = in_conflict(checked_audit(world))
+    for order in world.legal_orders([]) {
+      starved = world.starved_by(order)
+      expect starved == reported or not reported.has_all(starved)
+    }
+  }
+}
