@@ -53,3 +53,26 @@ pub fn audit(steps: [Step], traces: [Trace], sources: [Text] = []) -> Report fai
     unneeded: observed.dependencies(needs.unneeded),
   }
 }
+
+// Whether the audit found nothing at all.
+pub fn Report.is_clean(self) -> Bool {
+  @mismatches.is_empty() and @races.is_empty() and @conflicts.is_empty() and @unneeded.is_empty()
+}
+
+// A report prints a line for each finding, under headings. It leaves out the example orders.
+pub Report is Shown {
+  fn text(self) -> Text {
+    if @is_clean() { return "Nothing to report." }
+    lines = section("Declarations that don't match", @mismatches)
+      + section("Races", @races)
+      + section("Dependencies to add", @additions)
+      + section("Conflicts that would need a cycle", @conflicts)
+      + section("Dependencies that no access needed", @unneeded)
+    lines.join("\n")
+  }
+}
+
+fn section<T: Shown>(heading: Str, findings: [T]) -> List<Text> {
+  if findings.is_empty() { return [] }
+  ["{heading}:"] + findings.map(finding => "  {finding}")
+}
