@@ -66,17 +66,24 @@ fn suffix_unions(steps: [Size], sets: [BitSet]) -> List<BitSet> {
 // Says whether some step would stop waiting for a partner, if the step that comes after those in
 // `covered` stopped waiting for those in `at_risk`. It follows 64 of them at a time.
 fn breaks_an_order(dag: Dag, partners: [BitSet], covered: [BitSet], at_risk: BitSet) -> Bool {
-  if partners[covered.size].has_any(at_risk) { return true }
+  step = covered.size
+  if partners[step].has_any(at_risk) { return true }
   for index, mask in at_risk.key() {
     if mask == 0 { continue }
-    var awaited = covered.map(steps => word(steps, index))
-    awaited.push(0)
-    for later in covered.size + 1..dag.size() {
+    var awaited = List.filled(dag.size() - step, u64(0))
+    for later in step + 1..dag.size() {
       var bits: u64 = 0
-      for need in dag.needs[later] { bits |= awaited[need] }
-      lost = mask & ~bits & word(dag.ancestors[later], index)
-      if lost & word(partners[later], index) != 0 { return true }
-      awaited.push(bits)
+      for need in reverse dag.needs[later] {
+        bits |= if need < step { word(covered[need], index) } else { awaited[need - step] }
+        if bits & mask == mask { break }
+      }
+
+      awaited[later - step] = bits
+      missing = mask & ~bits
+      if missing == 0 { continue }
+      if missing & word(partners[later], index) & word(dag.ancestors[later], index) != 0 {
+        return true
+      }
     }
   }
 

@@ -1,0 +1,92 @@
+// Audits large pipelines of awkward shapes, checks how much is found, and prints the times.
+import random
+import stepaudit { Step, Trace }
+
+const size = 10_000
+
+data Case { steps: List<Step> = [], traces: List<Trace> = [] }
+data Counts { races: Int = 0, additions: Int = 0, conflicts: Int = 0, unneeded: Int = 0 }
+data WrongCounts { expected: Counts, found: Counts }
+
+// Steps and resources are both named by number.
+fn Case.add(edit self, needs: [Int] = [], reads: [Int] = [], writes: [Int] = []) {
+  name = "{@steps.size}"
+  @steps.push(Step { name, needs: names(needs), inputs: names(reads), outputs: names(writes) })
+  @traces.push(Trace { step: name, reads: names(reads), writes: names(writes) })
+}
+
+fn names(numbers: [Int]) -> List<Text> { numbers.map(number => "{number}") }
+fn span(from: Int, to: Int) -> List<Int> { List.filled_by(to - from, at => from + at) }
+
+fn Case.check(self, title: Str, expected: Counts) {
+  start = Clock.monotonic()
+  report = stepaudit.audit(@steps, @traces)
+  Console.print("{title}: {(Clock.monotonic() - start).ms()} ms")
+  found = Counts {
+    races: report.races.size,
+    additions: report.additions.size,
+    conflicts: report.conflicts.size,
+    unneeded: report.unneeded.size,
+  }
+
+  if found != expected { fail WrongCounts { expected, found } }
+}
+
+fn long_chain() {
+  var case = Case {}
+  for step in 0..size {
+    case.add(span(max(step - 1, 0), step), span(step - 100, step), [step])
+  }
+
+  case.check("a chain with a million reads", Counts {})
+}
+
+fn idle_chain() {
+  var case = Case {}
+  case.add(writes: [0])
+  for step in 1..size - 1 { case.add([step - 1]) }
+  case.add([size - 2], [0])
+  case.check("a chain that only its ends rely on", Counts {})
+}
+
+fn parallel_gates() {
+  half = size / 2
+  var case = Case {}
+  for step in 0..half { case.add(writes: [step]) }
+  case.add(span(0, half))
+  for _ in half + 1..size - 1 { case.add([half]) }
+  case.add(span(half + 1, size - 1), span(0, half))
+  case.check("thousands of gates where one would do", Counts { unneeded: 2 * (half - 3) })
+}
+
+fn hidden_ring() {
+  var case = Case {}, rng = random.new(1)
+  for step in 0..size { case.add(reads: [(step + 1) % size], writes: [step]) }
+  rng.shuffle(edit case.traces)
+  case.check("an undeclared ring", Counts { races: size - 1, additions: size - 1, conflicts: 1 })
+}
+
+fn shared_log() {
+  var case = Case {}
+  for _ in 0..1000 { case.add(writes: [0]) }
+  case.check("a thousand writers of one file", Counts { races: 499_500, additions: 999 })
+}
+
+fn all_feed_all() {
+  var case = Case {}
+  for step in 0..300 { case.add(reads: span(0, 300), writes: [step]) }
+  case.check("300 steps that all feed each other", Counts {
+    races: 44_850,
+    additions: 299,
+    conflicts: 44_850,
+  })
+}
+
+fn main() {
+  long_chain()
+  idle_chain()
+  parallel_gates()
+  hidden_ring()
+  shared_log()
+  all_feed_all()
+}
