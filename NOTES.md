@@ -13,3 +13,14 @@
 5. Once I've added them, no race is left, and every reader follows a producer, unless I was told of a conflict. I'm only told of one when no legal order avoids them all.
 6. Removing the dependencies that are called unneeded, even all at once, never gives me a new race.
 7. Every read of something that a step didn't declare, and didn't make itself, is reported.
+
+## Other rules
+- A resource that no step wrote is taken to come from outside, even if a step declares it as an output.
+- A step that both reads and writes a resource needs no producer for it, since it may have read its own write. It still races with the others that touch it.
+- A step's read of its own output isn't undeclared, unless the resource is a source or another step writes it too.
+- A read that's a conflict isn't also listed as a race's hazard.
+- Of steps that feed each other in a cycle, the conflict falls on a reader that was traced before its producer.
+- Where several chains give the same needed order, one is kept, and the others are called unneeded.
+- A dependency is never called unneeded if one of its two steps writes what the other touches, even if a chain implies it.
+- The additions never rely on an unneeded dependency, so one may look redundant until those are removed.
+- A conflict's cycle may go through an unneeded dependency. Removing that and auditing again can turn the conflict into an addition.
