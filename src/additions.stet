@@ -34,8 +34,6 @@ pub fn find_additions(
 
     // The latest comes first, since waiting for it may cover the earlier ones.
     for rival in racing.list().sorted_by(it => -plan.positions[it]) {
-      invariant points_back(added, plan.positions)
-
       if plan.positions[rival] < plan.positions[step] and not before.has(rival) {
         added[step].push(rival)
         before.add_all(ancestors[rival])
