@@ -19,7 +19,7 @@
 - A step that both reads and writes a resource needs no producer for it, since it may have read its own write. It still races with the others that touch it.
 - A step's read of its own output isn't undeclared, unless the resource is a source or another step writes it too.
 - A read that's a conflict isn't also listed as a race's hazard.
-- Of steps that feed each other in a cycle, the conflict falls on a reader that was traced before its producer.
+- Of steps that feed each other in a cycle, the conflict falls on a reader that comes before its producer in the traces, once those are put in a legal order.
 - Where several chains give the same needed order, one is kept, and the others are called unneeded.
 - A dependency is never called unneeded if one of its two steps writes what the other touches, even if a chain implies it.
 - The additions never rely on an unneeded dependency, so one may look redundant until those are removed.
