@@ -11,7 +11,7 @@
 3. Each example order runs every step once, obeys all my dependencies, and reverses the two steps in question.
 4. Adding the suggested dependencies never gives me a cycle.
 5. Once I've added them, no race is left, and every reader follows a producer, unless I was told of a conflict. I'm only told of one when no legal order avoids them all.
-6. Removing the dependencies that are called unneeded, even all at once, never gives me a new race.
+6. Removing the dependencies that are called unneeded, even all at once, never gives me a new race, whether or not I've made the additions.
 7. Every read of something that a step didn't declare, and didn't make itself, is reported.
 
 ## Other rules
@@ -23,4 +23,5 @@
 - Where several chains give the same needed order, one is kept, and the others are called unneeded.
 - A dependency is never called unneeded if one of its two steps writes what the other touches, even if a chain implies it.
 - The additions never rely on an unneeded dependency, so one may look redundant until those are removed.
-- A conflict's cycle may go through an unneeded dependency. Removing that and auditing again can turn the conflict into an addition.
+- A dependency is needed if it's a link in the only chain from a conflict's reader to one of the writers, even if that chain only exists once the additions are made. We keep it rather than tell a producer to wait for a reader that wants its output.
+- A conflict's cycle may go through an unneeded dependency, but then another chain still joins its two steps.

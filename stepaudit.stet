@@ -41,9 +41,9 @@ pub fn audit(steps: [Step], traces: [Trace], sources: [Text] = []) -> Report fai
   observed = Frozen.of(Pipeline(steps, traces, sources))
   partners = observed.partners()
   intended = Plan(observed)
-  needs = unneeded.divide_needs(observed.dag, partners)
   found = races.find_races(observed, partners, intended)
   rivals = races.rivals(found, steps.size)
+  needs = unneeded.divide_needs(observed, partners, rivals, intended)
   added = additions.find_additions(observed.dag, needs.kept, rivals, intended)
   Report {
     mismatches: steps.flat_map(step => declarations.find_mismatches(observed, step)),

@@ -66,6 +66,19 @@ fn hidden_ring() {
   case.check("an undeclared ring", Counts { races: size - 1, additions: size - 1, conflicts: 1 })
 }
 
+fn held_chain() {
+  var case = Case {}
+  for step in 0..100 { case.add(reads: [size], writes: [step]) }
+  case.add(reads: span(0, 100))
+  for step in 101..size - 1 { case.add([step - 1]) }
+  case.add([size - 2], writes: [size])
+  case.check("a chain that only conflicts rely on", Counts {
+    races: 100,
+    additions: 100,
+    conflicts: 100,
+  })
+}
+
 fn shared_log() {
   var case = Case {}
   for _ in 0..1000 { case.add(writes: [0]) }
@@ -87,6 +100,7 @@ fn main() {
   idle_chain()
   parallel_gates()
   hidden_ring()
+  held_chain()
   shared_log()
   all_feed_all()
 }

@@ -36,6 +36,6 @@ test "the additions don't rely on a dependency that's called unneeded" {
 test "a producer isn't told to wait for a reader that only wants its output" {
   report = audit_rows(["use||x|", "prepare|use||y", "make||y|x"])
   expect report.conflicts.map(conflict => conflict.cycle) == [["make", "prepare", "use"]]
-  expect shown(report.unneeded) == ["prepare needs use"]
+  expect report.unneeded.is_empty()
   expect shown(report.additions) == ["make needs prepare"]
 }

@@ -210,25 +210,37 @@ fn check_conflicts(world: World, report: Report) {
   }
 }
 
-fn check_unneeded(world: World, report: Report) {
-  declared = world.chains(world.declared())
-  var relied_on = List<(Text, Text)>()
-  for a in world.traces {
-    for b in world.traces {
-      if declared.is_before(a.step, b.step) and not hazards_of(a, b).is_empty() {
-        relied_on.push((a.step, b.step))
+// The pairs that these dependencies put in order, and whose order matters.
+fn World.relied_on(self, dependencies: [Dependency]) -> List<(Text, Text)> {
+  chains = @chains(dependencies)
+  var pairs = List<(Text, Text)>()
+  for a in @traces {
+    for b in @traces {
+      if chains.is_before(a.step, b.step) and not hazards_of(a, b).is_empty() {
+        pairs.push((a.step, b.step))
       }
     }
   }
 
+  pairs
+}
+
+fn World.orders_all(self, dependencies: [Dependency], pairs: [(Text, Text)]) -> Bool {
+  chains = @chains(dependencies)
+  pairs.all(((a, b)) => chains.is_before(a, b))
+}
+
+fn check_unneeded(world: World, report: Report) {
+  before = world.relied_on(world.declared())
+  after = world.relied_on(world.declared() + report.additions)
   kept = world.declared().filter(it => not report.unneeded.has(it))
   expect kept.size + report.unneeded.size == world.declared().size
-  trimmed = world.chains(kept)
-  expect relied_on.all(((a, b)) => trimmed.is_before(a, b))
+  expect world.orders_all(kept, before)
+  expect world.orders_all(kept + report.additions, after)
   for dependency in kept {
-    if relied_on.has((dependency.needs, dependency.step)) { continue }
-    without = world.chains(kept.filter(it => it != dependency))
-    expect relied_on.any(((a, b)) => not without.is_before(a, b))
+    if before.has((dependency.needs, dependency.step)) { continue }
+    rest = kept.filter(it => it != dependency)
+    expect not (world.orders_all(rest, before) and world.orders_all(rest + report.additions, after))
   }
 }
 

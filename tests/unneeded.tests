@@ -27,3 +27,21 @@ test "of two chains that do the same job, one stays" {
 test "a dependency that a read needs stays, even if a chain implies it" {
   expect audit_rows(["a|||x", "b|a|x|y", "c|a b|x y|"]).unneeded.is_empty()
 }
+
+test "a dependency stays if it and an addition keep a conflict's two steps from racing" {
+  report = audit_rows(["a||x|y", "b||y|", "c|b||x"])
+  expect shown(report.additions) == ["b needs a"]
+  expect shown(report.conflicts) == ["a reads x, but can't wait for c: c needs b needs a"]
+  expect report.unneeded.is_empty()
+}
+
+test "each writer of a conflict's resource stays after its reader" {
+  report = audit_rows(["a||x|y", "b||y|", "c|b||x", "d|b||x", "idle|b||"])
+  expect shown(report.additions) == ["b needs a", "d needs c"]
+  expect shown(report.unneeded) == ["d needs b", "idle needs b"]
+}
+
+test "of two chains between a conflict's steps, one stays" {
+  report = audit_rows(["a||x|y", "b||y|", "left|b||", "right|b||", "c|left right||x"])
+  expect shown(report.unneeded) == ["left needs b", "c needs left"]
+}
