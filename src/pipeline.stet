@@ -2,6 +2,7 @@
 import bitset { BitSet }
 import graph
 import ./dag { Dag }
+import ./terms
 
 // A step as it was declared. `needs` names the steps that have to finish before it starts.
 pub data Step {
@@ -53,27 +54,53 @@ pub data Resource {
 pub data Touched { reads: Set<Size> = Set(), writes: Set<Size> = Set() }
 
 // Steps are numbered in the order of their traces, as far as the dependencies allow.
-pub data Pipeline {
-  names: List<Text>,
-  numbers: Map<Text, Size>,
-  dag: Dag,
-  touched: List<Touched>,
-  resources: List<Resource>,
+pub type Pipeline {
+  pub readonly names: List<Text>,
+  pub readonly numbers: Map<Text, Size>,
+  pub readonly dag: Dag,
+  pub readonly touched: List<Touched>,
+  pub readonly resources: List<Resource>,
 } where names.size == dag.needs.size
+  claim is_numbering(@names, @numbers)
 
 pub fn Pipeline.new(steps: [Step], traces: [Trace], sources: [Text]) -> Pipeline fails InputError {
+  claim if succeeds { terms.names_match(steps, traces) and result.has_steps(steps) }
+  claim if terms.names_match(steps, traces) { succeeds or fails :declared_cycle(_) }
+
   check_names(steps, traces)
   names = legal_order(steps, traces)
-  var numbers = Map<Text, Size>()
-  for number, name in names { numbers[name] = number }
-
-  var needs = List.filled(names.size, List<Size>())
-  for step in steps {
-    needs[numbers[step.name]] = Set.of(step.needs).map(name => numbers[name])
-  }
-
+  numbers = number_steps(steps, names)
   (touched, resources) = index_traces(traces, numbers, Set.of(sources))
-  Pipeline { names, numbers, dag: Dag(needs), touched, resources }
+  Pipeline { dag: Dag(number_needs(steps, names, numbers)), names, numbers, touched, resources }
+}
+
+// It has exactly these steps, with exactly their needs.
+pub spec fn Pipeline.has_steps(self, steps: [Step]) -> Bool {
+  (every name in @names { terms.is_declared(steps, name) })
+    and has_all_needs(steps, @numbers, @dag.needs)
+    and has_only_needs(steps, @names, @dag.needs)
+}
+
+spec fn is_numbering(names: [Text], numbers: Map<Text, Size>) -> Bool {
+  numbers.size == names.size
+    and (every number, name in names { numbers.get(name) == number })
+    and every name, number in numbers { number < names.size and names[number] == name }
+}
+
+spec fn has_all_needs(steps: [Step], numbers: Map<Text, Size>, needs: [List<Size>]) -> Bool {
+  every step in steps {
+    numbers.get(step.name) is some(number)
+      and number < needs.size
+      and every name in step.needs { numbers.get(name) is some(need) and needs[number].has(need) }
+  }
+}
+
+spec fn has_only_needs(steps: [Step], names: [Text], needs: [List<Size>]) -> Bool {
+  needs.size == names.size and every step, direct in needs {
+    every need in direct {
+      need < names.size and terms.declares_need(steps, names[step], names[need])
+    }
+  }
 }
 
 pub fn Pipeline.names_of(self, steps: [Size]) -> List<Text> {
@@ -110,12 +137,23 @@ pub fn Pipeline.partners(self) -> List<BitSet> {
 }
 
 fn check_names(steps: [Step], traces: [Trace]) fails InputError {
+  claim succeeds == terms.names_match(steps, traces)
+
   var declared = Set<Text>(), traced = Set<Text>()
-  for step in steps {
+  for at, step in steps {
+    invariant every name: Text { declared.has(name) == terms.is_declared(steps[..at], name) }
+    invariant every done in 0..at { not terms.is_declared(steps[..done], steps[done].name) }
+
     if not declared.add(step.name) { fail :duplicate_step(step.name) }
   }
 
-  for trace in traces {
+  for at, trace in traces {
+    invariant every name: Text {
+      traced.has(name) == any done in traces[..at] { done.step == name }
+    }
+
+    invariant every done in traces[..at] { terms.is_declared(steps, done.step) }
+
     if not declared.has(trace.step) { fail :undeclared_step(trace.step) }
     traced.add(trace.step)
   }
@@ -131,6 +169,8 @@ fn check_names(steps: [Step], traces: [Trace]) fails InputError {
 }
 
 fn legal_order(steps: [Step], traces: [Trace]) -> List<Text> fails InputError {
+  claim succeeds or fails :declared_cycle(_)
+
   var edges = List<(Text, Text)>()
   for step in steps {
     for need in step.needs { edges.push((step.name, need)) }
@@ -140,6 +180,40 @@ fn legal_order(steps: [Step], traces: [Trace]) -> List<Text> fails InputError {
     :sorted(names) => names
     :cycle(names) => fail :declared_cycle(names)
   }
+}
+
+// The graph package claims nothing of its sort, so this and `Dag.new` check what it returned.
+fn number_steps(steps: [Step], names: [Text]) -> Map<Text, Size> {
+  claim is_numbering(names, result)
+  claim every name in names { terms.is_declared(steps, name) }
+
+  declared = Set.of(steps.map(step => step.name))
+  var numbers = Map<Text, Size>()
+  for number, name in names {
+    invariant is_numbering(names[..number], numbers)
+
+    if numbers.has(name) or not declared.has(name) { panic("a sort only reorders the steps") }
+    numbers[name] = number
+  }
+
+  numbers
+}
+
+fn number_needs(steps: [Step], names: [Text], numbers: Map<Text, Size>) -> List<List<Size>> {
+  proved require is_numbering(names, numbers)
+  proved require every at, step in steps { not terms.is_declared(steps[..at], step.name) }
+  claim has_all_needs(steps, numbers, result)
+  claim has_only_needs(steps, names, result)
+
+  var needs = List.filled(names.size, List<Size>())
+  for at, step in steps {
+    invariant has_all_needs(steps[..at], numbers, needs)
+    invariant has_only_needs(steps, names, needs)
+
+    needs[numbers[step.name]] = Set.of(step.needs).map(name => numbers[name])
+  }
+
+  needs
 }
 
 fn index_traces(
