@@ -62,15 +62,18 @@ pub type Pipeline {
   pub readonly resources: List<Resource>,
 } where names.size == dag.needs.size
   claim is_numbering(@names, @numbers)
+  claim @touched.size == @names.size and is_index(@touched, @resources)
 
 pub fn Pipeline.new(steps: [Step], traces: [Trace], sources: [Text]) -> Pipeline fails InputError {
   claim if succeeds { terms.names_match(steps, traces) and result.has_steps(steps) }
+  claim if succeeds { result.has_traces(traces, sources) }
   claim if terms.names_match(steps, traces) { succeeds or fails :declared_cycle(_) }
 
   check_names(steps, traces)
   names = legal_order(steps, traces)
   numbers = number_steps(steps, names)
-  (touched, resources) = index_traces(traces, numbers, Set.of(sources))
+  (touched, resource_names) = number_traces(traces, names, numbers)
+  resources = index_resources(touched, resource_names, sources)
   Pipeline { dag: Dag(number_needs(steps, names, numbers)), names, numbers, touched, resources }
 }
 
@@ -79,6 +82,68 @@ pub spec fn Pipeline.has_steps(self, steps: [Step]) -> Bool {
   (every name in @names { terms.is_declared(steps, name) })
     and has_all_needs(steps, @numbers, @dag.needs)
     and has_only_needs(steps, @names, @dag.needs)
+}
+
+// It has exactly the reads and writes of these traces.
+pub spec fn Pipeline.has_traces(self, traces: [Trace], sources: [Text]) -> Bool {
+  resource_names = @resources.map(resource => resource.name)
+  has_all_accesses(traces, @numbers, @touched, resource_names)
+    and has_only_accesses(traces, @names, @touched, resource_names)
+    and every resource in @resources { resource.is_source == sources.has(resource.name) }
+}
+
+spec fn has_all_accesses(
+  traces: [Trace],
+  steps: Map<Text, Size>,
+  touched: [Touched],
+  resources: [Text],
+) -> Bool {
+  every trace in traces {
+    steps.get(trace.step) is some(step)
+      and step < touched.size
+      and has_named(touched[step].reads, resources, trace.reads)
+      and has_named(touched[step].writes, resources, trace.writes)
+  }
+}
+
+spec fn has_named(numbers: Set<Size>, names: [Text], wanted: [Text]) -> Bool {
+  every name in wanted {
+    any number in 0..names.size { names[number] == name and numbers.has(number) }
+  }
+}
+
+spec fn has_only_accesses(
+  traces: [Trace],
+  steps: [Text],
+  touched: [Touched],
+  resources: [Text],
+) -> Bool {
+  touched.size == steps.size and every step, name in steps {
+    (every resource in touched[step].reads {
+      resource < resources.size and terms.reads(traces, name, resources[resource])
+    })
+      and every resource in touched[step].writes {
+        resource < resources.size and terms.writes(traces, name, resources[resource])
+      }
+  }
+}
+
+// Each resource is listed once, with exactly the steps that touched it.
+spec fn is_index(touched: [Touched], resources: [Resource]) -> Bool {
+  (every step in touched {
+    (every resource in step.reads { resource < resources.size })
+      and every resource in step.writes { resource < resources.size }
+  })
+    and (every number, resource in resources {
+      every other in 0..number { resources[other].name != resource.name }
+    })
+    and every number, resource in resources {
+      every step: Size {
+        resource.readers.has(step) == (step < touched.size and touched[step].reads.has(number))
+          and resource.writers.has(step)
+            == (step < touched.size and touched[step].writes.has(number))
+      }
+    }
 }
 
 spec fn is_numbering(names: [Text], numbers: Map<Text, Size>) -> Bool {
@@ -216,23 +281,122 @@ fn number_needs(steps: [Step], names: [Text], numbers: Map<Text, Size>) -> List<
   needs
 }
 
-fn index_traces(
+// Returns what each step touched, and the resources' names by number.
+fn number_traces(
   traces: [Trace],
+  names: [Text],
   steps: Map<Text, Size>,
-  sources: Set<Text>,
-) -> (List<Touched>, List<Resource>) {
-  var touched = List.filled(steps.size, Touched {}), numbers = Map<Text, Size>()
-  for trace in traces {
+) -> (List<Touched>, List<Text>) {
+  proved require is_numbering(names, steps)
+  claim has_all_accesses(traces, steps, result.0, result.1)
+  claim has_only_accesses(traces, names, result.0, result.1)
+  claim every number, name in result.1 {
+    every other in 0..number { result.1[other] != name }
+  }
+
+  var touched = List.filled(names.size, Touched {}), resources = Numbering {}
+  for at, trace in traces {
+    invariant has_all_accesses(traces[..at], steps, touched, resources.names)
+    invariant has_only_accesses(traces, names, touched, resources.names)
+
     edit step = touched[steps[trace.step]]
-    for name in trace.reads { step.reads.add(numbers.get_or_insert(name, numbers.size)) }
-    for name in trace.writes { step.writes.add(numbers.get_or_insert(name, numbers.size)) }
+    resources.add_numbers(trace.reads, edit step.reads)
+    resources.add_numbers(trace.writes, edit step.writes)
   }
 
-  var resources = numbers.map((name, _) => Resource { name, is_source: sources.has(name) })
-  for number, step in touched {
-    for resource in step.reads { resources[resource].readers.push(number) }
-    for resource in step.writes { resources[resource].writers.push(number) }
+  (touched, resources.names)
+}
+
+// Numbers names in the order that they're first seen.
+type Numbering { names: List<Text> = [], numbers: Map<Text, Size> = Map() }
+  claim is_numbering(@names, @numbers)
+
+fn Numbering.number(edit self, name: Str) -> Size {
+  claim (old @names).is_prefix_of(@names) and @names.get(result) == name
+
+  number = @numbers.get_or_insert(name, @names.size)
+  if number == @names.size { @names.push(name) }
+  number
+}
+
+fn Numbering.add_numbers(edit self, names: [Text], edit numbers: Set<Size>) {
+  claim (old @names).is_prefix_of(@names)
+  claim has_named(numbers, @names, names) and every number in old numbers { numbers.has(number) }
+  claim every number in numbers {
+    (old numbers).has(number) or (number < @names.size and names.has(@names[number]))
   }
 
-  (touched, resources)
+  for at, name in names {
+    invariant (old @names).is_prefix_of(@names)
+    invariant has_named(numbers, @names, names[..at])
+    invariant every number in old numbers { numbers.has(number) }
+    invariant every number in numbers {
+      (old numbers).has(number) or (number < @names.size and names.has(@names[number]))
+    }
+
+    numbers.add(@number(name))
+  }
+}
+
+fn index_resources(touched: [Touched], names: [Text], sources: [Text]) -> List<Resource> {
+  claim result.size == names.size
+  claim every number, resource in result {
+    resource.name == names[number] and resource.is_source == sources.has(resource.name)
+  }
+
+  claim every number, resource in result {
+    every step: Size {
+      resource.readers.has(step) == (step < touched.size and touched[step].reads.has(number))
+        and resource.writers.has(step) == (step < touched.size and touched[step].writes.has(number))
+    }
+  }
+
+  var readers = List.filled(names.size, List<Size>())
+  var writers = List.filled(names.size, List<Size>())
+  for at, step in touched {
+    invariant readers.size == names.size and writers.size == names.size
+    invariant every number in 0..names.size {
+      every done: Size {
+        readers[number].has(done) == (done < at and touched[done].reads.has(number))
+      }
+    }
+
+    invariant every number in 0..names.size {
+      every done: Size {
+        writers[number].has(done) == (done < at and touched[done].writes.has(number))
+      }
+    }
+
+    add_user(edit readers, step.reads, at)
+    add_user(edit writers, step.writes, at)
+  }
+
+  known = Set.of(sources)
+  List.filled_by(names.size, number => Resource {
+    name: names[number],
+    is_source: known.has(names[number]),
+    readers: readers[number],
+    writers: writers[number],
+  })
+}
+
+fn add_user(edit users: [List<Size>], resources: Set<Size>, step: Size) {
+  claim every resource, steps in users {
+    every user: Size {
+      steps.has(user)
+        == ((old users)[resource].has(user) or (user == step and resources.has(resource)))
+    }
+  }
+
+  for resource in resources {
+    invariant every number, steps in users {
+      every user: Size {
+        steps.has(user)
+          == ((old users)[number].has(user)
+            or (user == step and resources.has(number) and not _rest.has(number)))
+      }
+    }
+
+    users[resource].push(step)
+  }
 }
