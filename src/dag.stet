@@ -49,12 +49,38 @@ pub fn Dag.are_unordered(self, a: Size, b: Size) -> Bool {
 
 // For each step, the steps that directly need it.
 pub fn Dag.dependents(self) -> List<List<Size>> {
+  claim @has_dependents(result)
+
   var dependents = List.filled(@size(), List<Size>())
   for step, direct in @needs {
-    for need in direct { dependents[need].push(step) }
+    invariant every need, steps in dependents {
+      every other: Size {
+        steps.has(other) == (other < step and @needs[other].has(need))
+      }
+    }
+
+    for at, next in direct {
+      invariant every need, steps in dependents {
+        every other: Size {
+          steps.has(other)
+            == ((other < step and @needs[other].has(need))
+              or (other == step and direct[..at].has(need)))
+        }
+      }
+
+      dependents[next].push(step)
+    }
   }
 
   dependents
+}
+
+pub spec fn Dag.has_dependents(self, dependents: [List<Size>]) -> Bool {
+  dependents.size == @needs.size and every need in 0..@needs.size {
+    every step: Size {
+      dependents[need].has(step) == (step < @needs.size and @needs[step].has(need))
+    }
+  }
 }
 
 spec fn points_back(needs: [List<Size>]) -> Bool {

@@ -8,12 +8,16 @@ pub spec fn is_legal(dag: Dag, order: [Size]) -> Bool {
 
 spec fn is_legal_start(dag: Dag, order: [Size]) -> Bool {
   (every step in order { step < dag.needs.size })
-    and (every at in 0..order.size {
-      every earlier in 0..at { order[earlier] != order[at] }
-    })
+    and has_no_repeats(order)
     and every at in 0..order.size {
       every need in dag.needs[order[at]] { order[..at].has(need) }
     }
+}
+
+pub spec fn has_no_repeats(steps: [Size]) -> Bool {
+  every at in 0..steps.size {
+    every earlier in 0..at { steps[earlier] != steps[at] }
+  }
 }
 
 pub spec fn runs_just_before(order: [Size], a: Size, b: Size) -> Bool {

@@ -1,0 +1,280 @@
+// Runs a step once all that it needs has run, and each resource that it waits for has been written.
+import ./orders
+import ./pipeline { Pipeline }
+
+pub type Scheduler {
+  dependents: List<List<Size>>,
+  // For each resource, the steps that wait for its first write.
+  pub readonly waiting_readers: List<List<Size>>,
+  // For each step, how many steps and resources it waits for.
+  wait_counts: List<Int>,
+}
+  claim counts_waits(@wait_counts, @dependents, @waiting_readers)
+
+pub fn Scheduler.new(pipeline: Pipeline) -> Scheduler {
+  claim result.is_for(pipeline)
+  claim every readers in result.waiting_readers { readers.is_empty() }
+
+  dependents = pipeline.dag.dependents()
+  var wait_counts = List.filled(dependents.size, 0)
+  for need, steps in dependents {
+    invariant every step, count in wait_counts { count == mentions(dependents[..need], step) }
+
+    for at, dependent in steps {
+      invariant every step, count in wait_counts {
+        count == mentions(dependents[..need], step) + steps[..at].count_of(step)
+      }
+
+      wait_counts[dependent] += 1
+    }
+  }
+
+  Scheduler {
+    dependents,
+    waiting_readers: List.filled(pipeline.resources.size, List<Size>()),
+    wait_counts,
+  }
+}
+
+pub fn Scheduler.wait_for(edit self, reader: Size, resource: Size) {
+  claim @dependents == old @dependents and @wait_counts.size == old @wait_counts.size
+  claim @waiting_readers
+    == (old @waiting_readers).with_item_at(resource, (old @waiting_readers)[resource] + [reader])
+
+  @waiting_readers[resource].push(reader)
+  @wait_counts[reader] += 1
+}
+
+// Returns the steps that get to run, always choosing the lowest number that's ready.
+pub fn Scheduler.run(self, pipeline: Pipeline, withheld: Size? = none) -> List<Size> {
+  proved require @is_for(pipeline)
+  claim is_feasible(pipeline, @waiting_readers, result)
+  claim is_finished(pipeline, @waiting_readers, result, withheld)
+  claim orders.has_no_repeats(result) and every step in result { step != withheld }
+
+  var wait_counts = copy @wait_counts, is_written = List.filled(@waiting_readers.size, false)
+  var ready = Heap<Size>(), order = List<Size>()
+  for step, count in wait_counts {
+    invariant every other: Size {
+      ready.items().count_of(other) == if other < step and wait_counts[other] == 0 { 1 } else { 0 }
+    }
+
+    if count == 0 { ready.push(step, is_lower) }
+  }
+
+  // Who is still waiting for each step and resource, and which steps have left the heap.
+  spec var for_step = @dependents
+  spec var for_resource = @waiting_readers
+  spec var is_taken = range_list(0, wait_counts.size).map(_ => false)
+  while ready.pop(is_lower) is some(step) {
+    invariant wait_counts.size == @dependents.size
+      and is_taken.size == @dependents.size
+      and for_step.size == @dependents.size
+    invariant is_written.size == @waiting_readers.size and for_resource.size == is_written.size
+    invariant counts_waits(wait_counts, for_step, for_resource)
+    invariant every other: Size {
+      ready.items().count_of(other)
+        == if other < wait_counts.size and wait_counts[other] == 0 and not is_taken[other] {
+          1
+        } else {
+          0
+        }
+    }
+
+    invariant every other, count in wait_counts {
+      (if is_taken[other] { count == 0 })
+        and order.has(other) == (is_taken[other] and other != withheld)
+    }
+
+    invariant every need, steps in for_step {
+      steps == if order.has(need) { [] } else { @dependents[need] }
+    }
+
+    invariant every resource, steps in for_resource {
+      steps == if is_written[resource] { [] } else { @waiting_readers[resource] }
+    }
+
+    invariant every resource, is_done in is_written {
+      is_done == has_writer(pipeline, order, resource)
+    }
+
+    invariant is_feasible(pipeline, @waiting_readers, order) and orders.has_no_repeats(order)
+
+    prove step < wait_counts.size and wait_counts[step] == 0 and not is_taken[step]
+    prove is_ready(pipeline, @waiting_readers, order, step)
+    spec is_taken = is_taken.with_item_at(step, true)
+    if step == withheld { continue }
+    spec was_written = is_written
+    proof feasible_with_one_more(pipeline, @waiting_readers, order, step)
+    order.push(step)
+    proof emptying(for_step, step)
+    release(@dependents[step], edit wait_counts, edit ready)
+    spec for_step = for_step.with_item_at(step, [])
+    writes = pipeline.touched[step].writes
+    for resource in writes {
+      invariant wait_counts.size == @dependents.size
+      invariant is_written.size == @waiting_readers.size and for_resource.size == is_written.size
+      invariant counts_waits(wait_counts, for_step, for_resource)
+      invariant every other: Size {
+        ready.items().count_of(other)
+          == if other < wait_counts.size and wait_counts[other] == 0 and not is_taken[other] {
+            1
+          } else {
+            0
+          }
+      }
+
+      invariant every other, count in wait_counts {
+        if is_taken[other] { count == 0 }
+      }
+
+      invariant every other, steps in for_resource {
+        steps == if is_written[other] { [] } else { @waiting_readers[other] }
+      }
+
+      invariant every other, is_done in is_written {
+        is_done == (was_written[other] or (writes.has(other) and not _rest.has(other)))
+      }
+
+      if is_written[resource] { continue }
+      is_written[resource] = true
+      proof emptying(for_resource, resource)
+      release(@waiting_readers[resource], edit wait_counts, edit ready)
+      spec for_resource = for_resource.with_item_at(resource, [])
+    }
+  }
+
+  order
+}
+
+fn release(steps: [Size], edit wait_counts: [Int], edit ready: Heap<Size>) {
+  claim is_released(steps, old wait_counts, wait_counts, (old ready).items(), ready.items())
+
+  for at, step in steps {
+    invariant is_released(
+      steps[..at],
+      old wait_counts,
+      wait_counts,
+      (old ready).items(),
+      ready.items(),
+    )
+
+    wait_counts[step] -= 1
+    if wait_counts[step] == 0 { ready.push(step, is_lower) }
+  }
+}
+
+fn is_lower(a: Size, b: Size) -> Bool { a < b }
+
+pub spec fn Scheduler.is_for(self, pipeline: Pipeline) -> Bool {
+  pipeline.dag.has_dependents(@dependents)
+    and @wait_counts.size == @dependents.size
+    and @waiting_readers.size == pipeline.resources.size
+}
+
+pub spec fn has_writer(pipeline: Pipeline, steps: [Size], resource: Int) -> Bool {
+  0 <= resource < pipeline.resources.size
+    and any writer in pipeline.resources[resource].writers { steps.has(writer) }
+}
+
+// The step has nothing left to wait for, once those in `done` have run.
+pub spec fn is_ready(pipeline: Pipeline, waiting: [List<Size>], done: [Size], step: Size) -> Bool {
+  step < pipeline.dag.needs.size
+    and (every need in pipeline.dag.needs[step] { done.has(need) })
+    and every resource, readers in waiting {
+      if readers.has(step) { has_writer(pipeline, done, resource) }
+    }
+}
+
+// Each step is ready when its turn comes. Steps may be left out, or repeated.
+pub spec fn is_feasible(pipeline: Pipeline, waiting: [List<Size>], order: [Size]) -> Bool {
+  every at, step in order { is_ready(pipeline, waiting, order[..at], step) }
+}
+
+// No further step is ready, apart from the one that's withheld.
+pub spec fn is_finished(
+  pipeline: Pipeline,
+  waiting: [List<Size>],
+  done: [Size],
+  withheld: Size?,
+) -> Bool {
+  every step: Size {
+    if step != withheld and is_ready(pipeline, waiting, done, step) { done.has(step) }
+  }
+}
+
+// No choice of order gets a step to run that a finished run left out.
+pub proof fn finished_has_all(
+  pipeline: Pipeline,
+  waiting: [List<Size>],
+  done: [Size],
+  withheld: Size?,
+  other: [Size],
+) {
+  require is_finished(pipeline, waiting, done, withheld), is_feasible(pipeline, waiting, other)
+  require every step in other { step != withheld }
+  claim every step in other { done.has(step) }
+
+  if other.size > 0 {
+    finished_has_all(pipeline, waiting, done, withheld, other[..other.size - 1])
+    stays_ready(pipeline, waiting, other[..other.size - 1], done, other[other.size - 1])
+  }
+}
+
+pub proof fn stays_ready(
+  pipeline: Pipeline,
+  waiting: [List<Size>],
+  done: [Size],
+  more: [Size],
+  step: Size,
+) {
+  require is_ready(pipeline, waiting, done, step), every other in done { more.has(other) }
+  claim is_ready(pipeline, waiting, more, step)
+}
+
+proof fn feasible_with_one_more(
+  pipeline: Pipeline,
+  waiting: [List<Size>],
+  order: [Size],
+  step: Size,
+) {
+  require is_feasible(pipeline, waiting, order), is_ready(pipeline, waiting, order, step)
+  claim is_feasible(pipeline, waiting, order + [step])
+}
+
+spec fn mentions(lists: [List<Size>], step: Size) -> Int {
+  claim result >= 0 and (result == 0) == every steps in lists { not steps.has(step) }
+
+  lists.sum(steps => steps.count_of(step))
+}
+
+proof fn emptying(lists: [List<Size>], at: Size) {
+  require at < lists.size
+  claim every step: Size {
+    mentions(lists.with_item_at(at, []), step) == mentions(lists, step) - lists[at].count_of(step)
+  }
+}
+
+spec fn counts_waits(counts: [Int], for_step: [List<Size>], for_resource: [List<Size>]) -> Bool {
+  every step: Size {
+    if step < counts.size {
+      counts[step] == mentions(for_step, step) + mentions(for_resource, step)
+    }
+  }
+}
+
+// Each of `steps` waits for one thing less, and has joined the heap if that was its last.
+spec fn is_released(
+  steps: [Size],
+  old_counts: [Int],
+  counts: [Int],
+  old_ready: [Size],
+  ready: [Size],
+) -> Bool {
+  counts.size == old_counts.size and every step: Size {
+    (if step < counts.size { counts[step] == old_counts[step] - steps.count_of(step) })
+      and ready.count_of(step)
+        == old_ready.count_of(step)
+          + if step < counts.size and counts[step] <= 0 < old_counts[step] { 1 } else { 0 }
+  }
+}
