@@ -72,21 +72,22 @@ pub spec fn is_ranking(dag: Dag, positions: [Size]) -> Bool {
   }
 }
 
-// Returns where each step is in an order, and panics unless the order is legal.
-pub fn checked_positions(dag: Dag, order: [Size]) -> List<Size> {
-  claim is_legal(dag, order)
+// `positions` says where each step is in `order`.
+pub spec fn are_positions(positions: [Size], order: [Size]) -> Bool {
+  (every at, step in order { step < positions.size and positions[step] == at })
+    and every step, at in positions { at < order.size and order[at] == step }
+}
+
+pub fn positions_in(dag: Dag, order: [Size]) -> List<Size> {
+  proved require is_legal(dag, order)
+  claim are_positions(result, order)
   claim is_ranking(dag, result)
 
   var positions = List.filled(dag.size(), Size(0))
-  for at, step in order { positions[step] = at }
+  for at, step in order {
+    invariant every done in 0..at { positions[order[done]] == done }
 
-  if order.size != dag.size() or any step, at in positions { order[at] != step } {
-    panic("the order leaves out a step")
-  }
-
-  if any at, step in order { positions[step] != at } { panic("the order repeats a step") }
-  if any step, direct in dag.needs { direct.any(need => positions[need] >= positions[step]) } {
-    panic("the order breaks a declared dependency")
+    positions[step] = at
   }
 
   positions

@@ -4,4 +4,4 @@ test "a pair is reversed after what either needs, and before the rest" {
   expect reversing(dag, 3, 2) == [0, 1, 2, 3, 4, 5]
 }
 
-expect checked_positions(Dag([[], [0], []]), [2, 0, 1]) == [1, 2, 0]
+expect positions_in(Dag([[], [0], []]), [2, 0, 1]) == [1, 2, 0]
