@@ -72,6 +72,16 @@ pub spec fn is_ranking(dag: Dag, positions: [Size]) -> Bool {
   }
 }
 
+// `started` marks the steps that have started at some moment of a run. None of them has started
+// without all that it needs. One step waits for another if no such moment has it without the other.
+pub spec fn respects(started: [Bool], needs: [List<Size>]) -> Bool {
+  started.size == needs.size and every step, direct in needs {
+    if started[step] {
+      every need in direct { need < started.size and started[need] }
+    }
+  }
+}
+
 // `positions` says where each step is in `order`.
 pub spec fn are_positions(positions: [Size], order: [Size]) -> Bool {
   (every at, step in order { step < positions.size and positions[step] == at })

@@ -1,5 +1,7 @@
 // Works out the order that the pipeline was meant to run in: a legal one in which readers follow
 // their producers. Every suggestion points forward in this one order, so they can't form a cycle.
+part proofs/plan
+
 import bitset { BitSet }
 import ./dag { Dag }
 import ./orders
@@ -19,8 +21,8 @@ pub type Plan {
   claim orders.are_positions(@positions, @order)
 
 pub fn Plan.new(pipeline: Pipeline) -> Plan {
-  claim orders.is_legal(pipeline.dag, result.order)
-  claim orders.is_ranking(pipeline.dag, result.positions)
+  claim result.fits(pipeline)
+  claim are_forced(pipeline, result.unmet)
 
   demands = all_demands(pipeline)
   strict = scheduler_for(pipeline, demands)
@@ -32,15 +34,39 @@ pub fn Plan.new(pipeline: Pipeline) -> Plan {
   }
 
   var unmet = Set<Demand>()
-  doubtful = demands.filter(it => not is_sure(pipeline, unstuck, it)).group_by(it => it.reader)
-  for reader, wanted in doubtful {
+  doubtful = demands.filter(it => not is_sure(pipeline, unstuck, it))
+  by_reader = doubtful.group_by(it => it.reader)
+  for reader, wanted in by_reader {
     invariant relaxed.is_for(pipeline) and never_sticks(pipeline, relaxed.waiting_readers)
+    invariant is_sound(pipeline, relaxed.waiting_readers, unmet)
+    invariant every demand in demands {
+      is_awaited(relaxed.waiting_readers, demand)
+        or unmet.has(demand)
+        or (_rest.has(demand.reader) and doubtful.has(demand))
+    }
+
+    prove every demand in doubtful {
+      if demand.reader == reader { wanted.has(demand) }
+    }
 
     settle(pipeline, reader, wanted, edit relaxed, edit unmet)
   }
 
   order = relaxed.run(pipeline)
-  Plan { positions: orders.positions_in(pipeline.dag, order), order, unmet }
+  positions = orders.positions_in(pipeline.dag, order)
+  spec waiting = relaxed.waiting_readers
+  prove every demand in unmet { not is_fed(pipeline, positions, demand) } by {
+    stuck_is_never_fed(pipeline, waiting, order, positions, demand)
+  }
+
+  prove every demand: Demand {
+    if is_awaited(waiting, demand) { is_fed(pipeline, positions, demand) }
+  } by {
+    awaited_is_fed(pipeline, waiting, order, positions, demand)
+  }
+
+  proof stuck_demands_are_forced(pipeline, waiting, unmet)
+  Plan { positions, order, unmet }
 }
 
 fn all_demands(pipeline: Pipeline) -> List<Demand> {
@@ -111,22 +137,99 @@ fn settle(
   edit unmet: Set<Demand>,
 ) {
   proved require relaxed.is_for(pipeline) and never_sticks(pipeline, relaxed.waiting_readers)
+  proved require is_sound(pipeline, relaxed.waiting_readers, unmet)
+  proved require every demand in wanted { demand.reader == reader and is_demand(pipeline, demand) }
   claim relaxed.is_for(pipeline) and never_sticks(pipeline, relaxed.waiting_readers)
+  claim is_sound(pipeline, relaxed.waiting_readers, unmet)
+  claim every demand: Demand {
+    if wanted.has(demand)
+        or (old unmet).has(demand)
+        or is_awaited(old relaxed.waiting_readers, demand) {
+      unmet.has(demand) or is_awaited(relaxed.waiting_readers, demand)
+    }
+  }
 
   without_reader = relaxed.run(pipeline, withheld: reader)
   independent = BitSet.of(without_reader)
-  for demand in wanted {
+  for at, demand in wanted {
     invariant relaxed.is_for(pipeline) and never_sticks(pipeline, relaxed.waiting_readers)
     invariant scheduler.is_feasible(pipeline, relaxed.waiting_readers, without_reader)
+    invariant scheduler.is_finished(pipeline, relaxed.waiting_readers, without_reader, reader)
+    invariant is_sound(pipeline, relaxed.waiting_readers, unmet)
+    invariant every done: Demand {
+      if wanted[..at].has(done)
+          or (old unmet).has(done)
+          or is_awaited(old relaxed.waiting_readers, done) {
+        unmet.has(done) or is_awaited(relaxed.waiting_readers, done)
+      }
+    }
 
     if pipeline.resources[demand.resource].writers.any(writer => independent.has(writer)) {
       spec waiting = relaxed.waiting_readers
       relaxed.wait_for(reader, demand.resource)
+      proof more_waits_free_nothing(pipeline, waiting, relaxed.waiting_readers)
       proof one_more_wait_never_sticks(pipeline, waiting, relaxed.waiting_readers, without_reader)
     } else {
       unmet.add(demand)
     }
   }
+}
+
+// The order is legal, and `unmet` has exactly the demands that it doesn't feed.
+pub spec fn Plan.fits(self, pipeline: Pipeline) -> Bool {
+  orders.is_legal(pipeline.dag, @order)
+    and orders.is_ranking(pipeline.dag, @positions)
+    and every demand: Demand {
+      @unmet.has(demand)
+        == (is_demand(pipeline, demand) and not is_fed(pipeline, @positions, demand))
+    }
+}
+
+// Some writer of the resource comes before its reader.
+pub spec fn is_fed(pipeline: Pipeline, positions: [Size], demand: Demand) -> Bool {
+  demand.reader < positions.size
+    and demand.resource < pipeline.resources.size
+    and any writer in pipeline.resources[demand.resource].writers {
+      writer < positions.size and positions[writer] < positions[demand.reader]
+    }
+}
+
+// No run that serves all the other demands gets to one of these writers before its reader.
+pub spec fn are_forced(pipeline: Pipeline, unmet: Set<Demand>) -> Bool {
+  every started: [Bool] {
+    every times: [Size] {
+      if serves(pipeline, unmet, started, times) {
+        every demand in unmet { reader_is_first(pipeline, started, demand) }
+      }
+    }
+  }
+}
+
+pub spec fn reader_is_first(pipeline: Pipeline, started: [Bool], demand: Demand) -> Bool {
+  demand.reader < started.size
+    and demand.resource < pipeline.resources.size
+    and every writer in pipeline.resources[demand.resource].writers {
+      if writer < started.size and started[writer] { started[demand.reader] }
+    }
+}
+
+// Each step that has started came after all that it needs, and after a writer for each of its
+// demands that isn't excused.
+pub spec fn serves(
+  pipeline: Pipeline,
+  excused: Set<Demand>,
+  started: [Bool],
+  times: [Size],
+) -> Bool {
+  orders.is_ranking(pipeline.dag, times)
+    and orders.respects(started, pipeline.dag.needs)
+    and every demand: Demand {
+      if is_demand(pipeline, demand) and started[demand.reader] and not excused.has(demand) {
+        any writer in pipeline.resources[demand.resource].writers {
+          started[writer] and times[writer] < times[demand.reader]
+        }
+      }
+    }
 }
 
 pub spec fn is_demand(pipeline: Pipeline, demand: Demand) -> Bool {
@@ -136,77 +239,4 @@ pub spec fn is_demand(pipeline: Pipeline, demand: Demand) -> Bool {
     and not touched.writes.has(demand.resource)
     and not resource.is_source
     and resource.writers.size > 0
-}
-
-spec fn is_awaited(waiting: [List<Size>], demand: Demand) -> Bool {
-  demand.resource < waiting.size and waiting[demand.resource].has(demand.reader)
-}
-
-// With these waits, a run only ends once every step has had its turn.
-spec fn never_sticks(pipeline: Pipeline, waiting: [List<Size>]) -> Bool {
-  every done: [Size] {
-    if scheduler.is_finished(pipeline, waiting, done, none) {
-      every step in 0..pipeline.dag.needs.size { done.has(step) }
-    }
-  }
-}
-
-proof fn sure_demands_never_stick(pipeline: Pipeline, waiting: [List<Size>], unstuck: [Size]) {
-  require scheduler.is_feasible(pipeline, waiting, unstuck),
-    waits_point_back(pipeline, waiting, unstuck)
-  claim never_sticks(pipeline, waiting)
-
-  prove every done: [Size] {
-    if scheduler.is_finished(pipeline, waiting, done, none) {
-      every step in 0..pipeline.dag.needs.size { done.has(step) }
-    }
-  } by {
-    scheduler.finished_has_all(pipeline, waiting, done, none, unstuck)
-    rest_run_by_number(pipeline, waiting, done, pipeline.dag.needs.size)
-  }
-}
-
-// A step that isn't in `done` only waits for what a lower number writes.
-spec fn waits_point_back(pipeline: Pipeline, waiting: [List<Size>], done: [Size]) -> Bool {
-  waiting.size == pipeline.resources.size and every resource, readers in waiting {
-    every reader in readers {
-      done.has(reader) or any writer in pipeline.resources[resource].writers { writer < reader }
-    }
-  }
-}
-
-proof fn rest_run_by_number(pipeline: Pipeline, waiting: [List<Size>], done: [Size], count: Size) {
-  require scheduler.is_finished(pipeline, waiting, done, none),
-    waits_point_back(pipeline, waiting, done)
-  require count <= pipeline.dag.needs.size
-  claim every step in 0..count { done.has(step) }
-
-  if count > 0 {
-    rest_run_by_number(pipeline, waiting, done, count - 1)
-    prove done.has(count - 1) or scheduler.is_ready(pipeline, waiting, done, count - 1)
-  }
-}
-
-// A new wait does no harm if some writer of its resource can still run.
-proof fn one_more_wait_never_sticks(
-  pipeline: Pipeline,
-  waiting: [List<Size>],
-  more: [List<Size>],
-  free: [Size],
-) {
-  require never_sticks(pipeline, waiting), scheduler.is_feasible(pipeline, more, free)
-  require more.size == waiting.size
-  require every resource, readers in more {
-    readers == waiting[resource] or scheduler.has_writer(pipeline, free, resource)
-  }
-
-  claim never_sticks(pipeline, more)
-
-  prove every done: [Size] {
-    if scheduler.is_finished(pipeline, more, done, none) {
-      scheduler.is_finished(pipeline, waiting, done, none)
-    }
-  } by {
-    scheduler.finished_has_all(pipeline, more, done, none, free)
-  }
 }

@@ -1,0 +1,236 @@
+// Why the plan runs every step, and only gives up a demand when it has to.
+part of plan
+
+spec fn is_awaited(waiting: [List<Size>], demand: Demand) -> Bool {
+  demand.resource < waiting.size and waiting[demand.resource].has(demand.reader)
+}
+
+// With these waits, a run only ends once every step has had its turn.
+spec fn never_sticks(pipeline: Pipeline, waiting: [List<Size>]) -> Bool {
+  every done: [Size] {
+    if scheduler.is_finished(pipeline, waiting, done, none) {
+      every step in 0..pipeline.dag.needs.size { done.has(step) }
+    }
+  }
+}
+
+proof fn sure_demands_never_stick(pipeline: Pipeline, waiting: [List<Size>], unstuck: [Size]) {
+  require scheduler.is_feasible(pipeline, waiting, unstuck),
+    waits_point_back(pipeline, waiting, unstuck)
+  claim never_sticks(pipeline, waiting)
+
+  prove every done: [Size] {
+    if scheduler.is_finished(pipeline, waiting, done, none) {
+      every step in 0..pipeline.dag.needs.size { done.has(step) }
+    }
+  } by {
+    scheduler.finished_has_all(pipeline, waiting, done, none, unstuck)
+    rest_run_by_number(pipeline, waiting, done, pipeline.dag.needs.size)
+  }
+}
+
+// A step that isn't in `done` only waits for what a lower number writes.
+spec fn waits_point_back(pipeline: Pipeline, waiting: [List<Size>], done: [Size]) -> Bool {
+  waiting.size == pipeline.resources.size and every resource, readers in waiting {
+    every reader in readers {
+      done.has(reader) or any writer in pipeline.resources[resource].writers { writer < reader }
+    }
+  }
+}
+
+proof fn rest_run_by_number(pipeline: Pipeline, waiting: [List<Size>], done: [Size], count: Size) {
+  require scheduler.is_finished(pipeline, waiting, done, none),
+    waits_point_back(pipeline, waiting, done)
+  require count <= pipeline.dag.needs.size
+  claim every step in 0..count { done.has(step) }
+
+  if count > 0 {
+    rest_run_by_number(pipeline, waiting, done, count - 1)
+    prove done.has(count - 1) or scheduler.is_ready(pipeline, waiting, done, count - 1)
+  }
+}
+
+// A new wait does no harm if some writer of its resource can still run.
+proof fn one_more_wait_never_sticks(
+  pipeline: Pipeline,
+  waiting: [List<Size>],
+  more: [List<Size>],
+  free: [Size],
+) {
+  require never_sticks(pipeline, waiting), scheduler.is_feasible(pipeline, more, free)
+  require more.size == waiting.size
+  require every resource, readers in more {
+    readers == waiting[resource] or scheduler.has_writer(pipeline, free, resource)
+  }
+
+  claim never_sticks(pipeline, more)
+
+  prove every done: [Size] {
+    if scheduler.is_finished(pipeline, more, done, none) {
+      scheduler.is_finished(pipeline, waiting, done, none)
+    }
+  } by {
+    scheduler.finished_has_all(pipeline, more, done, none, free)
+  }
+}
+
+// With these waits, a run that withholds the reader ends before it gets to any writer.
+spec fn is_stuck(pipeline: Pipeline, waiting: [List<Size>], demand: Demand) -> Bool {
+  any done: [Size] {
+    scheduler.is_finished(pipeline, waiting, done, demand.reader)
+      and not scheduler.has_writer(pipeline, done, demand.resource)
+  }
+}
+
+// Only demands are waited for, and only stuck ones are given up.
+spec fn is_sound(pipeline: Pipeline, waiting: [List<Size>], unmet: Set<Demand>) -> Bool {
+  waiting.size == pipeline.resources.size
+    and (every resource, readers in waiting {
+      every reader in readers { is_demand(pipeline, Demand { reader, resource }) }
+    })
+    and every demand in unmet {
+      is_demand(pipeline, demand) and is_stuck(pipeline, waiting, demand)
+    }
+}
+
+proof fn more_waits_free_nothing(pipeline: Pipeline, waiting: [List<Size>], more: [List<Size>]) {
+  require more.size == waiting.size
+  require every resource, readers in waiting {
+    every reader in readers { more[resource].has(reader) }
+  }
+
+  claim every done: [Size] {
+    every withheld: Size {
+      if scheduler.is_finished(pipeline, waiting, done, withheld) {
+        scheduler.is_finished(pipeline, more, done, withheld)
+      }
+    }
+  }
+
+  claim every demand: Demand {
+    if is_stuck(pipeline, waiting, demand) { is_stuck(pipeline, more, demand) }
+  }
+}
+
+proof fn stuck_is_never_fed(
+  pipeline: Pipeline,
+  waiting: [List<Size>],
+  order: [Size],
+  positions: [Size],
+  demand: Demand,
+) {
+  require scheduler.is_feasible(pipeline, waiting, order), orders.are_positions(positions, order)
+  require is_stuck(pipeline, waiting, demand), demand.reader < positions.size
+  claim not is_fed(pipeline, positions, demand)
+
+  earlier = order[..positions[demand.reader]]
+  prove every done: [Size] {
+    if scheduler.is_finished(pipeline, waiting, done, demand.reader) {
+      every step in earlier { done.has(step) }
+    }
+  } by {
+    scheduler.finished_has_all(pipeline, waiting, done, demand.reader, earlier)
+  }
+}
+
+proof fn awaited_is_fed(
+  pipeline: Pipeline,
+  waiting: [List<Size>],
+  order: [Size],
+  positions: [Size],
+  demand: Demand,
+) {
+  require scheduler.is_feasible(pipeline, waiting, order), orders.are_positions(positions, order)
+  require is_awaited(waiting, demand), demand.reader < positions.size
+  claim is_fed(pipeline, positions, demand)
+
+  prove scheduler.is_ready(pipeline, waiting, order[..positions[demand.reader]], demand.reader)
+}
+
+proof fn stuck_demands_are_forced(pipeline: Pipeline, waiting: [List<Size>], unmet: Set<Demand>) {
+  require is_sound(pipeline, waiting, unmet),
+    every demand in unmet { not is_awaited(waiting, demand) }
+  claim are_forced(pipeline, unmet)
+
+  prove every started: [Bool] {
+    every times: [Size] {
+      if serves(pipeline, unmet, started, times) {
+        every demand in unmet { reader_is_first(pipeline, started, demand) }
+      }
+    }
+  } by {
+    prove obeys_waits(pipeline, waiting, started, times)
+    prove every demand in unmet { reader_is_first(pipeline, started, demand) } by {
+      stuck_reader_is_first(pipeline, waiting, started, times, demand)
+    }
+  }
+}
+
+spec fn obeys_waits(
+  pipeline: Pipeline,
+  waiting: [List<Size>],
+  started: [Bool],
+  times: [Size],
+) -> Bool {
+  orders.is_ranking(pipeline.dag, times)
+    and orders.respects(started, pipeline.dag.needs)
+    and waiting.size == pipeline.resources.size
+    and every resource, readers in waiting {
+      every reader in readers {
+        if reader < started.size and started[reader] {
+          any writer in pipeline.resources[resource].writers {
+            started[writer] and times[writer] < times[reader]
+          }
+        }
+      }
+    }
+}
+
+proof fn stuck_reader_is_first(
+  pipeline: Pipeline,
+  waiting: [List<Size>],
+  started: [Bool],
+  times: [Size],
+  demand: Demand,
+) {
+  require obeys_waits(pipeline, waiting, started, times)
+  require is_demand(pipeline, demand), is_stuck(pipeline, waiting, demand)
+  claim reader_is_first(pipeline, started, demand)
+
+  prove every done: [Size] {
+    every step in 0..started.size {
+      if scheduler.is_finished(pipeline, waiting, done, demand.reader)
+          and started[step]
+          and not started[demand.reader] {
+        done.has(step)
+      }
+    }
+  } by {
+    started_steps_are_done(pipeline, waiting, started, times, done, demand.reader, times[step])
+  }
+}
+
+proof fn started_steps_are_done(
+  pipeline: Pipeline,
+  waiting: [List<Size>],
+  started: [Bool],
+  times: [Size],
+  done: [Size],
+  withheld: Size,
+  time: Size,
+) {
+  require obeys_waits(pipeline, waiting, started, times)
+  require scheduler.is_finished(pipeline, waiting, done, withheld)
+  require withheld < started.size, not started[withheld]
+  claim every step in 0..started.size {
+    if started[step] and times[step] <= time { done.has(step) }
+  }
+
+  if time > 0 {
+    started_steps_are_done(pipeline, waiting, started, times, done, withheld, time - 1)
+  }
+
+  prove every step in 0..started.size {
+    if started[step] and times[step] <= time { scheduler.is_ready(pipeline, waiting, done, step) }
+  }
+}
