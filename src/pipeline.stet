@@ -188,17 +188,78 @@ pub fn Pipeline.dependencies(self, needs: [List<Size>]) -> List<Dependency> {
 
 // For each step, the others whose order against it matters, as one writes what the other touches.
 pub fn Pipeline.partners(self) -> List<BitSet> {
+  claim @has_partners(result)
+
   var partners = List.filled(@names.size, BitSet.new())
-  for resource in @resources {
+  for number, resource in @resources {
+    invariant partners.size == @names.size
+    invariant every a, others in partners {
+      every b: Size {
+        others.has(b) == any done in 0..number { @contend_for(done, a, b) }
+      }
+    }
+
     if resource.writers.is_empty() { continue }
-    writers = BitSet.of(resource.writers)
-    users = BitSet.of(resource.readers + resource.writers)
-    for reader in resource.readers { partners[reader].add_all(writers) }
-    for writer in resource.writers { partners[writer].add_all(users) }
+    add_to_each(edit partners, resource.readers, BitSet.of(resource.writers))
+    add_to_each(edit partners, resource.writers, BitSet.of(resource.readers + resource.writers))
   }
 
-  for step in 0..partners.size { partners[step].remove(step) }
+  for step in 0..partners.size {
+    invariant every a, others in partners {
+      every b: Size {
+        others.has(b)
+          == ((a >= step or a != b)
+            and any resource in 0..@resources.size { @contend_for(resource, a, b) })
+      }
+    }
+
+    partners[step].remove(step)
+  }
+
   partners
+}
+
+fn add_to_each(edit sets: [BitSet], steps: [Size], others: BitSet) {
+  claim every step, set in sets {
+    every other: Int {
+      set.has(other) == ((old sets)[step].has(other) or (steps.has(step) and others.has(other)))
+    }
+  }
+
+  for at, next in steps {
+    invariant every step, set in sets {
+      every other: Int {
+        set.has(other)
+          == ((old sets)[step].has(other) or (steps[..at].has(step) and others.has(other)))
+      }
+    }
+
+    sets[next].add_all(others)
+  }
+}
+
+pub spec fn Pipeline.reads(self, step: Size, resource: Size) -> Bool {
+  step < @touched.size and @touched[step].reads.has(resource)
+}
+
+pub spec fn Pipeline.writes(self, step: Size, resource: Size) -> Bool {
+  step < @touched.size and @touched[step].writes.has(resource)
+}
+
+// One of the steps writes the resource, and the other touches it.
+pub spec fn Pipeline.contend_for(self, resource: Size, a: Size, b: Size) -> Bool {
+  (@writes(a, resource) and (@reads(b, resource) or @writes(b, resource)))
+    or (@reads(a, resource) and @writes(b, resource))
+}
+
+pub spec fn Pipeline.are_partners(self, a: Size, b: Size) -> Bool {
+  a != b and any resource in 0..@resources.size { @contend_for(resource, a, b) }
+}
+
+pub spec fn Pipeline.has_partners(self, partners: [BitSet]) -> Bool {
+  partners.size == @names.size and every a in 0..@names.size {
+    every b: Size { partners[a].has(b) == @are_partners(a, b) }
+  }
 }
 
 fn check_names(steps: [Step], traces: [Trace]) fails InputError {

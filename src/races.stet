@@ -61,11 +61,38 @@ pub Race is Shown {
 }
 
 pub fn find_races(pipeline: Frozen<Pipeline>, partners: [BitSet], plan: Plan) -> List<Race> {
+  proved require pipeline.has_partners(partners), plan.positions.size == pipeline.names.size
+  claim are_the_races(pipeline.value, plan, result)
+
   var races = List<Race>()
-  for second in plan.order {
+  for position, second in plan.order {
+    invariant every race in races { is_real(race, pipeline.value, plan) }
+    invariant every a: Size {
+      every b: Size {
+        if is_race(pipeline.value, plan, a, b) and plan.positions[b] < position {
+          lists(races, a, b)
+        }
+      }
+    }
+
     var rivals = copy partners[second]
     rivals.remove_all(pipeline.dag.ancestors[second])
-    for first in rivals.iter() {
+    candidates = rivals.list()
+    prove every a: Size {
+      if is_race(pipeline.value, plan, a, second) { candidates.has(a) }
+    }
+
+    for at, first in candidates {
+      invariant every race in races { is_real(race, pipeline.value, plan) }
+      invariant every a: Size {
+        every b: Size {
+          if is_race(pipeline.value, plan, a, b)
+              and (plan.positions[b] < position or (b == second and candidates[..at].has(a))) {
+            lists(races, a, b)
+          }
+        }
+      }
+
       if plan.positions[first] > plan.positions[second] { continue }
       if not pipeline.dag.are_unordered(first, second) { continue }
       hazards = hazards_between(pipeline, plan, first, second)
@@ -86,33 +113,136 @@ pub fn find_races(pipeline: Frozen<Pipeline>, partners: [BitSet], plan: Plan) ->
 
 // For each step, the steps that it races with and is meant to follow.
 pub fn rivals(races: [Race], step_count: Size) -> List<BitSet> {
-  var firsts = List.filled(step_count, BitSet.new())
-  for race in races { firsts[race.second_number].add(race.first_number) }
-  firsts
+  claim result.size == step_count
+  claim every second, firsts in result {
+    every first: Size { firsts.has(first) == lists(races, first, second) }
+  }
+
+  var found = List.filled(step_count, BitSet.new())
+  for at, race in races {
+    invariant every second, firsts in found {
+      every first: Size { firsts.has(first) == lists(races[..at], first, second) }
+    }
+
+    found[race.second_number].add(race.first_number)
+  }
+
+  found
 }
 
 fn hazards_between(pipeline: Pipeline, plan: Plan, first: Size, second: Size) -> List<Hazard> {
+  claim are_the_hazards(pipeline, plan, first, second, result)
+  claim result.is_empty() != has_hazard(pipeline, plan, first, second)
+
   earlier = pipeline.touched[first]
   later = pipeline.touched[second]
-  var hazards = List<Hazard>()
-  for resource in in_both(earlier.writes, later.reads) {
-    hazards.push(:early_read(pipeline.resources[resource].name))
+  read = in_both(earlier.writes, later.reads)
+  written = in_both(earlier.writes, later.writes)
+
+  // A reader that wants the write and can't have it is a conflict, and is reported as one.
+  overwritten = in_both(earlier.reads, later.writes)
+    .filter(resource => not plan.unmet.has(Demand { reader: first, resource }))
+  reads = read.map(it => Hazard.early_read(pipeline.resources[it].name))
+  writes = written.map(it => Hazard.competing_writes(pipeline.resources[it].name))
+  overwrites = overwritten.map(it => Hazard.early_overwrite(pipeline.resources[it].name))
+  prove every at, hazard in reads { is_hazard(pipeline, plan, first, second, read[at], hazard) }
+  prove every at, hazard in writes {
+    is_hazard(pipeline, plan, first, second, written[at], hazard)
   }
 
-  for resource in in_both(earlier.writes, later.writes) {
-    hazards.push(:competing_writes(pipeline.resources[resource].name))
+  prove every at, hazard in overwrites {
+    is_hazard(pipeline, plan, first, second, overwritten[at], hazard)
   }
 
-  for resource in in_both(earlier.reads, later.writes) {
-    // Such a reader wants the write and can't have it. That's a conflict, and is reported as one.
-    if plan.unmet.has(Demand { reader: first, resource }) { continue }
-    hazards.push(:early_overwrite(pipeline.resources[resource].name))
-  }
-
-  hazards
+  reads + writes + overwrites
 }
 
 // Looks through the smaller set, since one step may read the outputs of thousands of others.
 fn in_both(a: Set<Size>, b: Set<Size>) -> List<Size> {
+  claim every number: Size { result.has(number) == (a.has(number) and b.has(number)) }
+
   if a.size <= b.size { a.keys().filter(it => b.has(it)) } else { b.keys().filter(it => a.has(it)) }
+}
+
+pub spec fn are_the_races(pipeline: Pipeline, plan: Plan, races: [Race]) -> Bool {
+  (every race in races { is_real(race, pipeline, plan) }) and every first: Size {
+    every second: Size {
+      if is_race(pipeline, plan, first, second) { lists(races, first, second) }
+    }
+  }
+}
+
+pub spec fn are_the_rivals(pipeline: Pipeline, plan: Plan, found: [BitSet]) -> Bool {
+  found.size == pipeline.names.size and every second in 0..pipeline.names.size {
+    every first: Size {
+      found[second].has(first) == is_race(pipeline, plan, first, second)
+    }
+  }
+}
+
+pub spec fn lists(races: [Race], first: Size, second: Size) -> Bool {
+  any race in races { race.first_number == first and race.second_number == second }
+}
+
+pub spec fn is_real(race: Race, pipeline: Pipeline, plan: Plan) -> Bool {
+  identical(race.pipeline.value, pipeline)
+    and is_race(pipeline, plan, race.first_number, race.second_number)
+    and are_the_hazards(pipeline, plan, race.first_number, race.second_number, race.hazards)
+}
+
+pub spec fn is_race(pipeline: Pipeline, plan: Plan, first: Size, second: Size) -> Bool {
+  plan.positions.size == pipeline.names.size
+    and pipeline.dag.are_unordered(first, second)
+    and plan.positions[first] < plan.positions[second]
+    and has_hazard(pipeline, plan, first, second)
+}
+
+pub spec fn has_hazard(pipeline: Pipeline, plan: Plan, first: Size, second: Size) -> Bool {
+  any resource in 0..pipeline.resources.size {
+    pipeline.contend_for(resource, first, second)
+      and (pipeline.writes(first, resource)
+        or not plan.unmet.has(Demand { reader: first, resource }))
+  }
+}
+
+pub spec fn are_the_hazards(
+  pipeline: Pipeline,
+  plan: Plan,
+  first: Size,
+  second: Size,
+  hazards: [Hazard],
+) -> Bool {
+  opaque
+  (every hazard in hazards {
+    any resource in 0..pipeline.resources.size {
+      is_hazard(pipeline, plan, first, second, resource, hazard)
+    }
+  })
+    and every resource in 0..pipeline.resources.size {
+      every hazard: Hazard {
+        if is_hazard(pipeline, plan, first, second, resource, hazard) { hazards.has(hazard) }
+      }
+    }
+}
+
+pub spec fn is_hazard(
+  pipeline: Pipeline,
+  plan: Plan,
+  first: Size,
+  second: Size,
+  resource: Size,
+  hazard: Hazard,
+) -> Bool {
+  resource < pipeline.resources.size and match hazard {
+    :early_read(name) => name == pipeline.resources[resource].name
+      and pipeline.writes(first, resource)
+      and pipeline.reads(second, resource)
+    :competing_writes(name) => name == pipeline.resources[resource].name
+      and pipeline.writes(first, resource)
+      and pipeline.writes(second, resource)
+    :early_overwrite(name) => name == pipeline.resources[resource].name
+      and pipeline.reads(first, resource)
+      and pipeline.writes(second, resource)
+      and not plan.unmet.has(Demand { reader: first, resource })
+  }
 }
