@@ -42,7 +42,7 @@ pub fn audit(steps: [Step], traces: [Trace], sources: [Text] = []) -> Report fai
   partners = observed.partners()
   intended = Plan(observed)
   found = races.find_races(observed, partners, intended)
-  rivals = races.rivals(found, steps.size)
+  rivals = races.rivals(found, observed.names.size)
   needs = unneeded.divide_needs(observed, partners, rivals, intended)
   added = additions.find_additions(observed.dag, needs.kept, rivals, intended)
   Report {

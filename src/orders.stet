@@ -1,4 +1,5 @@
 // Orders in which the steps may run.
+import bitset { BitSet }
 import ./dag { Dag }
 
 // Every step runs exactly once, after all that it needs.
@@ -79,6 +80,19 @@ pub spec fn respects(started: [Bool], needs: [List<Size>]) -> Bool {
     if started[step] {
       every need in direct { need < started.size and started[need] }
     }
+  }
+}
+
+// The same, where each step has a set of steps to wait for.
+pub spec fn respects_sets(started: [Bool], awaited: [BitSet]) -> Bool {
+  started.size == awaited.size and every step in 0..started.size {
+    if started[step] { have_started(started, awaited[step]) }
+  }
+}
+
+pub spec fn have_started(started: [Bool], steps: BitSet) -> Bool {
+  every step in 0..started.size {
+    if steps.has(step) { started[step] }
   }
 }
 

@@ -19,6 +19,7 @@ pub fn divide_needs(
   plan: Plan,
 ) -> Division {
   proved require orders.is_ranking(pipeline.dag, plan.positions)
+  proved require additions.are_earlier(rivals, plan.positions)
 
   dag = pipeline.dag
   var declared = Pruner(dag.needs, ordered_partners(dag, partners), plan)
@@ -54,6 +55,7 @@ fn ordered_partners(dag: Dag, partners: [BitSet]) -> List<BitSet> {
 // For each step, its declared needs, and then others that would end the races by themselves.
 fn mended_needs(dag: Dag, rivals: [BitSet], plan: Plan) -> List<List<Size>> {
   proved require orders.is_ranking(dag, plan.positions)
+  proved require additions.are_earlier(rivals, plan.positions)
 
   links = additions.find_additions(dag, List.filled(dag.size(), List<Size>()), rivals, plan)
   List.filled_by(dag.size(), step => dag.needs[step] + links[step])
