@@ -139,12 +139,6 @@ spec fn is_implied(step: Size, needs: [Size], ancestors: [BitSet]) -> Bool {
   }
 }
 
-spec fn points_back(added: [List<Size>], positions: [Size]) -> Bool {
-  added.size == positions.size and every step, direct in added {
-    every need in direct { need < added.size and positions[need] < positions[step] }
-  }
-}
-
 // Each step needs the next, by a declared dependency or an added one.
 pub spec fn is_walk(dag: Dag, added: [List<Size>], walk: [Size]) -> Bool {
   walk.size >= 2
@@ -156,7 +150,7 @@ pub spec fn is_walk(dag: Dag, added: [List<Size>], walk: [Size]) -> Bool {
 
 proof fn walk_descends(dag: Dag, added: [List<Size>], positions: [Size], walk: [Size]) {
   require orders.is_ranking(dag, positions),
-    points_back(added, positions),
+    orders.points_back(added, positions),
     is_walk(dag, added, walk)
   claim positions[walk[walk.size - 1]] < positions[walk[0]]
 

@@ -1,5 +1,6 @@
 // The declared dependencies, and which steps they put before which.
 import bitset { BitSet }
+import ./orders
 
 // Steps are numbered so that each comes after all that it needs, which rules out a cycle.
 pub type Dag {
@@ -9,6 +10,7 @@ pub type Dag {
 } where ancestors.size == needs.size
   claim points_back(@needs)
   claim every step in 0..@needs.size { has_ancestry(@needs, @ancestors[step], step) }
+  claim orders.ensures(@needs, @ancestors)
 
 pub fn Dag.new(take needs: List<List<Size>>) -> Dag {
   require every step, direct in needs {
@@ -21,12 +23,22 @@ pub fn Dag.new(take needs: List<List<Size>>) -> Dag {
   for step, direct in needs {
     invariant ancestors.size == step
     invariant every done in 0..step { has_ancestry(needs, ancestors[done], done) }
+    invariant every started: [Bool] {
+      every done in 0..step {
+        if orders.respects(started, needs) and started[done] {
+          orders.have_started(started, ancestors[done])
+        }
+      }
+    }
 
     var found = BitSet.new()
     for at, need in direct {
       invariant is_closed(needs, found)
       invariant every done in 0..at { found.has(direct[done]) }
       invariant every later in step..needs.size { not found.has(later) }
+      invariant every started: [Bool] {
+        if orders.respects(started, needs) and started[step] { orders.have_started(started, found) }
+      }
 
       found.add_all(ancestors[need])
       found.add(need)

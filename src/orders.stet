@@ -67,9 +67,11 @@ pub fn reversing(dag: Dag, first: Size, second: Size) -> List<Size> {
 }
 
 // Each step has a higher position than all that it needs.
-pub spec fn is_ranking(dag: Dag, positions: [Size]) -> Bool {
-  positions.size == dag.needs.size and every step, direct in dag.needs {
-    every need in direct { positions[need] < positions[step] }
+pub spec fn is_ranking(dag: Dag, positions: [Size]) -> Bool { points_back(dag.needs, positions) }
+
+pub spec fn points_back(needs: [List<Size>], positions: [Size]) -> Bool {
+  needs.size == positions.size and every step, direct in needs {
+    every need in direct { need < needs.size and positions[need] < positions[step] }
   }
 }
 
@@ -94,6 +96,24 @@ pub spec fn have_started(started: [Bool], steps: BitSet) -> Bool {
   every step in 0..started.size {
     if steps.has(step) { started[step] }
   }
+}
+
+// These needs make each step wait for all of its set, directly or through others.
+pub spec fn ensures(needs: [List<Size>], awaited: [BitSet]) -> Bool {
+  every started: [Bool] {
+    if respects(started, needs) { respects_sets(started, awaited) }
+  }
+}
+
+pub proof fn ancestors_rank_lower(dag: Dag, positions: [Size], step: Size) {
+  require is_ranking(dag, positions), step < positions.size
+  claim every other in 0..positions.size {
+    if dag.is_before(other, step) { positions[other] <= positions[step] }
+  }
+
+  started = positions.map(position => position <= positions[step])
+  prove respects(started, dag.needs)
+  prove respects_sets(started, dag.ancestors)
 }
 
 // `positions` says where each step is in `order`.

@@ -3,67 +3,186 @@
 // It isn't enough that two steps share nothing, since their dependency may be a link in the only
 // chain between two steps that do. So one can only be dropped if every step still waits for all
 // that it's required to. Of two chains that do the same job, one stays.
+part proofs/pruner
+
 import bitset { BitSet }
+import ./orders
 import ./plan { Plan }
 
 pub type Pruner {
-  needs: List<List<Size>>,
+  pub readonly needs: List<List<Size>>,
   // For each step, the steps that it has to go on waiting for.
-  required: List<BitSet>,
-  order: List<Size>,
+  pub readonly required: List<BitSet>,
+  pub readonly order: List<Size>,
   positions: List<Size>,
   // The next dependency to decide is need number `at` of the step at `position` in the order.
-  position: Size = 0,
-  at: Size = 0,
+  pub readonly position: Size = 0,
+  pub readonly at: Size = 0,
   // For each step, what's required by it, or by any step that waits for it.
   relied_on: List<BitSet>,
   // For each step, itself and all that it waits for by the dependencies that were kept so far.
   covered: List<BitSet>,
   // Item i is what the current step waits for by its needs from number i on.
   by_later_needs: List<BitSet> = [],
+  pub readonly kept: ProofOnly<List<List<Size>>>,
 }
+  // The dependencies that haven't been dropped make every step wait for all that it requires.
+  claim every started: [Bool] {
+    if orders.respects(started, @kept)
+        and respects_rest(started, @needs, @positions, @position, @at) {
+      orders.respects_sets(started, @required)
+    }
+  }
+  claim orders.are_positions(@positions, @order) and orders.points_back(@needs, @positions)
+  claim @kept.size == @needs.size and every step, direct in @kept {
+    every need in direct { @needs[step].has(need) }
+  }
+  claim is_gathered(@relied_on, @required, @needs)
+  claim are_closed(@covered, @kept, @positions, @position)
+  claim every started: [Bool] {
+    if orders.respects(started, @kept) { orders.respects_sets(started, @covered) }
+  }
+  claim if @order.get(@position) is some(step) and step < @needs.size {
+    are_from_suffixes(@by_later_needs, @needs[step], @covered)
+  }
 
 pub fn Pruner.new(take needs: List<List<Size>>, take required: List<BitSet>, plan: Plan) -> Pruner {
+  proved require orders.points_back(needs, plan.positions), required.size == needs.size
+  proved require orders.ensures(needs, required)
+  claim result.needs == old needs and identical(result.required, old required)
+  claim result.order == plan.order and result.position == 0 and result.at == 0
+  claim every direct in result.kept { direct.is_empty() }
+
   Pruner {
     order: plan.order,
     positions: plan.positions,
     relied_on: required_at_or_after(needs, required, plan),
     covered: List.filled_by(needs.size, step => BitSet.of([step])),
+    kept: proof_only(needs.map(_ => List<Size>())),
     needs,
     required,
   }
 }
 
 pub fn Pruner.can_drop(self) -> Bool {
+  proved require @has_next()
+  claim if result { @is_droppable() }
+
   step = @order[@position]
   var at_risk = copy @relied_on[step]
   at_risk.retain_all(@covered[@needs[step][@at]])
   at_risk.remove_all(@covered[step])
   at_risk.remove_all(@by_later_needs[@at + 1])
-  not @breaks_an_order(at_risk)
+  if @breaks_an_order(at_risk) { return false }
+
+  prove every started: [Bool] {
+    every later in 0..started.size {
+      every lost in 0..started.size {
+        if @would_allow(started) and started[later] and @required[later].has(lost) { started[lost] }
+      }
+    }
+  } by {
+    if not started[lost] { only_steps_at_risk_are_lost(self, started, later, lost) }
+  }
+
+  true
 }
 
-pub fn Pruner.drop_need(edit self) { @at += 1 }
+pub fn Pruner.drop_need(edit self) {
+  proved require @is_droppable()
+  claim @has_same_task(old self) and @position == old @position and @at == old @at + 1
+  claim @kept == old @kept
+
+  @at += 1
+}
 
 pub fn Pruner.keep_need(edit self) {
+  proved require @has_next()
+  spec current = (old @order)[old @position]
+  claim @has_same_task(old self) and @position == old @position and @at == old @at + 1
+  claim @kept
+    == (old @kept).with_item_at(current, (old @kept)[current] + [@needs[current][old @at]])
+
   step = @order[@position]
-  @covered.edit_two(step, @needs[step][@at], (to, from) => to.add_all(from))
+  need = @needs[step][@at]
+  spec earlier = @kept
+  @covered.edit_two(step, need, (to, from) => to.add_all(from))
+  @kept = proof_only(@kept.with_item_at(step, @kept[step] + [need]))
   @at += 1
+  prove every started: [Bool] {
+    if orders.respects(started, @kept) {
+      orders.respects(started, earlier) and (started[need] or not started[step])
+    }
+  }
 }
 
 // Keeps the rest of the current step's needs, and goes on to the next step.
 pub fn Pruner.finish_step(edit self) {
-  while @at < @needs[@order[@position]].size { @keep_need() }
+  proved require @position < @order.size and @at <= @needs[@order[@position]].size
+  spec current = (old @order)[old @position]
+  claim @has_same_task(old self) and @position == old @position + 1 and @at == 0
+  claim @kept
+    == (old @kept).with_item_at(current, (old @kept)[current] + @needs[current][old @at..])
+
+  while @at < @needs[@order[@position]].size {
+    invariant @has_same_task(old self)
+      and @position == old @position
+      and old @at <= @at <= @needs[current].size
+    invariant @kept
+      == (old @kept).with_item_at(current, (old @kept)[current] + @needs[current][old @at..@at])
+
+    @keep_need()
+  }
+
   @position += 1
   @at = 0
   if @order.get(@position) is some(step) { @by_later_needs = suffix_unions(@needs[step], @covered) }
 }
 
+// Once every step is finished, the dependencies that were kept are enough.
+pub proof fn kept_needs_are_enough(pruner: Pruner) {
+  require pruner.position == pruner.order.size
+  claim orders.ensures(pruner.kept, pruner.required)
+}
+
+pub spec fn Pruner.has_next(self) -> Bool {
+  @position < @order.size and @at < @needs[@order[@position]].size
+}
+
+pub spec fn Pruner.is_droppable(self) -> Bool {
+  every started: [Bool] {
+    if @would_allow(started) { orders.respects_sets(started, @required) }
+  }
+}
+
+pub spec fn Pruner.has_same_task(self, other: Pruner) -> Bool {
+  @needs == other.needs and identical(@required, other.required) and @order == other.order
+}
+
 fn required_at_or_after(needs: [List<Size>], required: [BitSet], plan: Plan) -> List<BitSet> {
+  proved require orders.points_back(needs, plan.positions), required.size == needs.size
+  claim is_gathered(result, required, needs)
+
   var gathered = copy required
-  for step in reverse plan.order {
-    for need in needs[step] {
-      gathered.edit_two(need, step, (to, from) => to.add_all(from))
+  for position, step in reverse plan.order {
+    invariant every other, steps in required { is_subset(steps, gathered[other]) }
+    invariant every done, direct in needs {
+      if plan.positions[done] >= position {
+        every need in direct { is_subset(gathered[done], gathered[need]) }
+      }
+    }
+
+    for at, next in needs[step] {
+      invariant every other, steps in required { is_subset(steps, gathered[other]) }
+      invariant every done, direct in needs {
+        every number, need in direct {
+          if plan.positions[done] > position or (done == step and number < at) {
+            is_subset(gathered[done], gathered[need])
+          }
+        }
+      }
+
+      gathered.edit_two(next, step, (to, from) => to.add_all(from))
     }
   }
 
@@ -72,8 +191,12 @@ fn required_at_or_after(needs: [List<Size>], required: [BitSet], plan: Plan) -> 
 
 // Item i is the union of the sets of steps[i..], so the last item is empty.
 fn suffix_unions(steps: [Size], sets: [BitSet]) -> List<BitSet> {
+  claim are_from_suffixes(result, steps, sets)
+
   var unions = List.filled(steps.size + 1, BitSet.new())
   for at, step in reverse steps {
+    invariant are_from_suffixes(unions, steps, sets)
+
     unions[at] = unions[at + 1]
     unions[at].add_all(sets[step])
   }
@@ -84,24 +207,63 @@ fn suffix_unions(steps: [Size], sets: [BitSet]) -> List<BitSet> {
 // Says whether some step would stop waiting for one that it requires, if the current step stopped
 // waiting for those in `at_risk`. It follows 64 of them at a time.
 fn Pruner.breaks_an_order(self, at_risk: BitSet) -> Bool {
-  if @required[@order[@position]].has_any(at_risk) { return true }
-  if at_risk.is_empty() { return false }
+  claim result or every later, steps in @required {
+    every other: Size {
+      if @positions[later] >= @position and steps.has(other) and at_risk.has(other) {
+        @would_wait(later, other)
+      }
+    }
+  }
 
-  for index, mask in at_risk.key() {
-    if mask != 0 and @breaks_a_later_order(index, mask) { return true }
+  if @required[@order[@position]].has_any(at_risk) { return true }
+  for index in 0..@needs.size.ceil_div(64) {
+    invariant every later, steps in @required {
+      every other in 0..64 * index {
+        if @positions[later] > @position and steps.has(other) and at_risk.has(other) {
+          @would_wait(later, other)
+        }
+      }
+    }
+
+    if @breaks_a_later_order(at_risk, index) { return true }
   }
 
   false
 }
 
-// The same for the steps after the current one, where `mask` is word number `index` of `at_risk`.
-fn Pruner.breaks_a_later_order(self, index: Size, mask: u64) -> Bool {
+// The same for the steps after the current one, and one word of `at_risk`.
+fn Pruner.breaks_a_later_order(self, at_risk: BitSet, index: Size) -> Bool {
+  claim result or every later, steps in @required {
+    every other in 64 * index..64 * index + 64 {
+      if @positions[later] > @position and steps.has(other) and at_risk.has(other) {
+        @would_wait(later, other)
+      }
+    }
+  }
+
+  mask = word(at_risk, index)
+  if mask == 0 { return false }
+
   rest = @order[@position..]
   var awaited = List.filled(rest.size, u64(0))
   for offset in 1..rest.size {
+    invariant every at, bits in awaited { @would_wait_for_word(rest[at], index, bits) }
+    invariant every done, steps in @required {
+      every other in 64 * index..64 * index + 64 {
+        if @position < @positions[done] < @position + offset
+            and steps.has(other)
+            and at_risk.has(other) {
+          @would_wait(done, other)
+        }
+      }
+    }
+
     later = rest[offset]
     var bits: u64 = 0
     for need in reverse @needs[later] {
+      invariant @would_wait_for_word(later, index, bits)
+
+      proof waits_through_a_need(self, later, need)
       distance = @positions[need] - @position
       bits |= if distance < 0 { word(@covered[need], index) } else { awaited[distance] }
       if bits & mask == mask { break }
@@ -116,4 +278,10 @@ fn Pruner.breaks_a_later_order(self, index: Size, mask: u64) -> Bool {
 }
 
 // A set stores no words past its greatest member.
-fn word(steps: BitSet, index: Size) -> u64 { steps.key().get(index) else 0 }
+fn word(steps: BitSet, index: Size) -> u64 {
+  claim every step in 64 * index..64 * index + 64 {
+    has_bit(result, step - 64 * index) == steps.has(step)
+  }
+
+  steps.key().get(index) else 0
+}
