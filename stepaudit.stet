@@ -9,6 +9,7 @@ import ./src/declarations
 import ./src/pipeline { Pipeline }
 import ./src/plan { Plan }
 import ./src/races
+import ./src/terms
 import ./src/unneeded
 
 pub type Step = pipeline.Step
@@ -38,6 +39,28 @@ pub data Report {
 // the steps ran, if you know it: where either of two steps could go first, that order is kept.
 // `sources` are resources that exist before the run. Only those that a step also writes matter.
 pub fn audit(steps: [Step], traces: [Trace], sources: [Text] = []) -> Report fails InputError {
+  // It refuses names that don't match. Otherwise it can only fail by reporting a cycle.
+  claim terms.names_match(steps, traces) == (succeeds or fails :declared_cycle(_))
+
+  // Each example order is legal, and reverses the two steps in question.
+  claim if succeeds {
+    every race in result.races {
+      if race.example_order() returns order {
+        terms.is_legal(steps, order) and terms.just_precedes(order, race.second, race.first)
+      }
+    }
+  }
+
+  claim if succeeds {
+    every conflict in result.conflicts {
+      if conflict.example_order() returns order {
+        terms.is_legal(steps, order)
+          and terms.precedes(order, conflict.reader, conflict.producer)
+          and not terms.feeds(order, traces, conflict.reader, conflict.resource)
+      }
+    }
+  }
+
   observed = Frozen.of(Pipeline(steps, traces, sources))
   partners = observed.partners()
   intended = Plan(observed)

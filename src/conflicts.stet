@@ -1,8 +1,9 @@
 // Explains the reads that no added dependency can mend.
 import graph { Graph }
-import ./orders
-import ./pipeline { Pipeline }
-import ./plan { Plan }
+import ./naming
+import ./pipeline { Pipeline, Step }
+import ./plan { Demand, Plan }
+import ./terms
 
 // `reader` reads `resource`, but making it wait for `producer`, or for any other writer, would
 // close a cycle among the declared dependencies and the suggested additions.
@@ -13,16 +14,31 @@ pub type Conflict {
   // The shortest such cycle. It goes from the producer to the reader, and each step needs the next.
   pub readonly cycle: List<Text>,
   pipeline: Frozen<Pipeline>,
-  order: Frozen<List<Size>>,
+  plan: Frozen<Plan>,
+  demand: Demand,
 }
-  claim orders.is_legal(@pipeline.dag, @order.value)
+  claim @plan.fits(@pipeline.value) and @plan.unmet.has(@demand)
+  claim @pipeline.names.get(@demand.reader) == @reader
+  claim @pipeline.resources.get(@demand.resource) is some(wanted) and wanted.name == @resource
+  claim @pipeline.numbers.get(@producer) is some(writer)
+    and @pipeline.writes(writer, @demand.resource)
 
 // Returns all the steps, in an order that obeys every declared dependency and runs `reader` before
 // anything has written `resource`.
 pub fn Conflict.example_order(self) -> List<Text> {
-  claim result == @pipeline.names_of(@order.value)
+  claim every steps: [Step] {
+    if @pipeline.has_steps(steps) { terms.is_legal(steps, result) }
+  }
 
-  @pipeline.names_of(@order.value)
+  claim terms.precedes(result, @reader, @producer)
+  claim every writer, name in @pipeline.names {
+    if @pipeline.writes(writer, @demand.resource) { terms.precedes(result, @reader, name) }
+  }
+
+  named = @pipeline.names_of(@plan.order)
+  proof naming.naming_keeps_an_order(@pipeline.value, @plan.order, named)
+  prove every step, name in @pipeline.names { terms.place(named, name) == @plan.positions[step] }
+  named
 }
 
 pub Conflict is Shown {
@@ -36,7 +52,8 @@ pub fn find_conflicts(
   plan: Plan,
   added: [List<Size>],
 ) -> List<Conflict> {
-  proved require orders.is_legal(pipeline.dag, plan.order)
+  proved require plan.fits(pipeline.value)
+  claim are_the_conflicts(pipeline.value, plan, result)
 
   var dependents = pipeline.dag.dependents()
   for step, direct in added {
@@ -47,20 +64,37 @@ pub fn find_conflicts(
     for step in steps { edges.add(step) }
   })
 
-  order = Frozen.of(plan.order)
+  shared_plan = Frozen.of(plan)
   plan.unmet.map(demand => {
     path = mended.shortest_path(
       demand.reader,
       step => pipeline.touched[step].writes.has(demand.resource),
     ) else panic("a demand is only unmet if its writers have to wait for its reader")
+
+    // The graph package claims nothing of its search, and the example order relies on this.
+    producer = path[path.size - 1]
+    if not pipeline.touched[producer].writes.has(demand.resource) {
+      panic("a path ends at its goal")
+    }
+
     cycle = path.reversed().map(step => pipeline.names[step])
     Conflict {
       reader: pipeline.names[demand.reader],
       resource: pipeline.resources[demand.resource].name,
-      producer: cycle[0],
+      producer: pipeline.names[producer],
       cycle,
       pipeline,
-      order,
+      plan: shared_plan,
+      demand,
     }
   })
+}
+
+pub spec fn are_the_conflicts(pipeline: Pipeline, plan: Plan, conflicts: [Conflict]) -> Bool {
+  (every conflict in conflicts {
+    identical(conflict.pipeline.value, pipeline) and plan.unmet.has(conflict.demand)
+  })
+    and every demand in plan.unmet {
+      any conflict in conflicts { conflict.demand == demand }
+    }
 }

@@ -1,9 +1,11 @@
 // Finds the pairs of steps whose order matters, but isn't guaranteed.
 import bitset { BitSet }
 import ./dag
+import ./naming
 import ./orders
-import ./pipeline { Pipeline }
+import ./pipeline { Pipeline, Step }
 import ./plan { Demand, Plan }
+import ./terms
 
 // What goes wrong with a resource if a race's second step runs before its first.
 pub type Hazard =
@@ -40,12 +42,16 @@ pub proof fn ordered_steps_never_race(race: Race, chain: [Size]) {
 // Returns all the steps, in an order that obeys every declared dependency and runs `second` just
 // before `first`. It's built on request, since there can be a race for every pair of steps.
 pub fn Race.example_order(self) -> List<Text> {
-  spec order = orders.reversing(@pipeline.dag, @first_number, @second_number)
-  claim orders.is_legal(@pipeline.dag, order)
-  claim orders.runs_just_before(order, @second_number, @first_number)
-  claim result == @pipeline.names_of(order)
+  claim every steps: [Step] {
+    if @pipeline.has_steps(steps) { terms.is_legal(steps, result) }
+  }
 
-  @pipeline.names_of(orders.reversing(@pipeline.dag, @first_number, @second_number))
+  claim terms.just_precedes(result, @second, @first)
+
+  order = orders.reversing(@pipeline.dag, @first_number, @second_number)
+  named = @pipeline.names_of(order)
+  proof naming.naming_keeps_an_order(@pipeline.value, order, named)
+  named
 }
 
 pub Race is Shown {

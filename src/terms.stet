@@ -29,3 +29,40 @@ pub spec fn names_match(steps: [Step], traces: [Trace]) -> Bool {
       every need in step.needs { is_declared(steps, need) }
     }
 }
+
+// Where a step is in an order. One that isn't there counts as coming after the end.
+pub spec fn place(order: [Text], name: Str) -> Int {
+  claim 0 <= result <= order.size
+  claim result == order.size or order[result] == name
+  claim every at in 0..result { order[at] != name }
+
+  order.find_where(other => other == name) else order.size
+}
+
+pub spec fn precedes(order: [Text], a: Str, b: Str) -> Bool {
+  place(order, a) < place(order, b) < order.size
+}
+
+pub spec fn just_precedes(order: [Text], a: Str, b: Str) -> Bool {
+  precedes(order, a, b) and place(order, b) == place(order, a) + 1
+}
+
+// The order has each step once, and nothing else.
+pub spec fn is_order_of(steps: [Step], order: [Text]) -> Bool {
+  (every at, name in order { is_declared(steps, name) and place(order, name) == at })
+    and every step in steps { place(order, step.name) < order.size }
+}
+
+// The order obeys every declared dependency.
+pub spec fn is_legal(steps: [Step], order: [Text]) -> Bool {
+  is_order_of(steps, order) and every step in steps {
+    every need in step.needs { precedes(order, need, step.name) }
+  }
+}
+
+// The order runs some writer of the resource before this reader.
+pub spec fn feeds(order: [Text], traces: [Trace], reader: Str, resource: Str) -> Bool {
+  any writer in order {
+    writes(traces, writer, resource) and precedes(order, writer, reader)
+  }
+}
