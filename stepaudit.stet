@@ -9,6 +9,7 @@ import ./src/declarations
 import ./src/pipeline { Pipeline }
 import ./src/plan { Plan }
 import ./src/races
+import ./src/rules
 import ./src/terms
 import ./src/unneeded
 
@@ -42,6 +43,15 @@ pub fn audit(steps: [Step], traces: [Trace], sources: [Text] = []) -> Report fai
   // It refuses names that don't match. Otherwise it can only fail by reporting a cycle.
   claim terms.names_match(steps, traces) == (succeeds or fails :declared_cycle(_))
 
+  claim if succeeds { rules.ordered_steps_never_race(steps, result.races) }
+  claim if succeeds {
+    rules.no_race_is_missed(steps, traces, result.races, result.conflicts)
+  }
+
+  claim if succeeds {
+    rules.hazards_are_exact(traces, result.races, result.conflicts)
+  }
+
   // Each example order is legal, and reverses the two steps in question.
   claim if succeeds {
     every race in result.races {
@@ -68,11 +78,16 @@ pub fn audit(steps: [Step], traces: [Trace], sources: [Text] = []) -> Report fai
   rivals = races.rivals(found, observed.names.size)
   needs = unneeded.divide_needs(observed, partners, rivals, intended)
   added = additions.find_additions(observed.dag, needs.kept, rivals, intended)
+  unmendable = conflicts.find_conflicts(observed, intended, added)
+  proof rules.races_keep_the_rules(
+    steps, traces, sources, observed.value, intended, found, unmendable,
+  )
+
   Report {
     mismatches: steps.flat_map(step => declarations.find_mismatches(observed, step)),
     races: found,
     additions: observed.dependencies(added),
-    conflicts: conflicts.find_conflicts(observed, intended, added),
+    conflicts: unmendable,
     unneeded: observed.dependencies(needs.unneeded),
   }
 }

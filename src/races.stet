@@ -26,6 +26,7 @@ pub type Race {
   second_number: Size,
 }
   claim @pipeline.dag.are_unordered(@first_number, @second_number)
+  claim @hazards.size > 0
   claim @first == @pipeline.names[@first_number] and @second == @pipeline.names[@second_number]
 
 // No chain of dependencies, of any length, leads from one step of a race to the other.

@@ -66,3 +66,27 @@ pub spec fn feeds(order: [Text], traces: [Trace], reader: Str, resource: Str) ->
     writes(traces, writer, resource) and precedes(order, writer, reader)
   }
 }
+
+// Each step of the chain is declared to need the next.
+pub spec fn is_chain(steps: [Step], chain: [Text]) -> Bool {
+  chain.size >= 2 and every at in 1..chain.size { declares_need(steps, chain[at - 1], chain[at]) }
+}
+
+// Some chain of declared dependencies, of any length, makes `later` wait for `earlier`.
+pub spec fn is_chained(steps: [Step], earlier: Str, later: Str) -> Bool {
+  any chain: [Text] {
+    is_chain(steps, chain) and chain[0] == later and chain[chain.size - 1] == earlier
+  }
+}
+
+pub spec fn may_precede(steps: [Step], a: Str, b: Str) -> Bool {
+  any order: [Text] { is_legal(steps, order) and precedes(order, a, b) }
+}
+
+// These are two steps, and one writes something that the other reads or writes.
+pub spec fn contend(traces: [Trace], a: Str, b: Str) -> Bool {
+  a != b and any resource: Text {
+    (writes(traces, a, resource) and (reads(traces, b, resource) or writes(traces, b, resource)))
+      or (reads(traces, a, resource) and writes(traces, b, resource))
+  }
+}
