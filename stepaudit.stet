@@ -52,6 +52,17 @@ pub fn audit(steps: [Step], traces: [Trace], sources: [Text] = []) -> Report fai
     rules.hazards_are_exact(traces, result.races, result.conflicts)
   }
 
+  claim if succeeds { rules.additions_make_no_cycle(steps, result.additions) }
+  claim if succeeds {
+    rules.additions_are_for_races(result.races, result.additions)
+  }
+
+  claim if succeeds {
+    rules.unneeded_can_be_removed(steps, traces, result.unneeded)
+  }
+
+  claim if succeeds { rules.advice_leaves_no_race(steps, traces, result) }
+
   // Each example order is legal, and reverses the two steps in question.
   claim if succeeds {
     every race in result.races {
@@ -78,18 +89,26 @@ pub fn audit(steps: [Step], traces: [Trace], sources: [Text] = []) -> Report fai
   rivals = races.rivals(found, observed.names.size)
   needs = unneeded.divide_needs(observed, partners, rivals, intended)
   added = additions.find_additions(observed.dag, needs.kept, rivals, intended)
-  unmendable = conflicts.find_conflicts(observed, intended, added)
-  proof rules.races_keep_the_rules(
-    steps, traces, sources, observed.value, intended, found, unmendable,
-  )
-
-  Report {
+  report = Report {
     mismatches: steps.flat_map(step => declarations.find_mismatches(observed, step)),
     races: found,
     additions: observed.dependencies(added),
-    conflicts: unmendable,
+    conflicts: conflicts.find_conflicts(observed, intended, added),
     unneeded: observed.dependencies(needs.unneeded),
   }
+
+  spec numbered = observed.value
+  proof rules.races_keep_the_rules(
+    steps, traces, sources, numbered, intended, report.races, report.conflicts,
+  )
+  proof rules.additions_keep_the_rules(
+    steps, numbered, intended, report.races, rivals, added, report.additions,
+  )
+  proof rules.unneeded_keep_the_rules(steps, traces, sources, numbered, needs, report.unneeded)
+  proof rules.advice_keeps_the_rules(
+    steps, traces, sources, numbered, intended, needs, added, report,
+  )
+  report
 }
 
 // Whether the audit found nothing at all.

@@ -2,6 +2,7 @@
 import bitset { BitSet }
 import graph
 import ./dag { Dag }
+import ./orders
 import ./terms
 
 // A step as it was declared. `needs` names the steps that have to finish before it starts.
@@ -62,6 +63,7 @@ pub type Pipeline {
   pub readonly resources: List<Resource>,
 } where names.size == dag.needs.size
   claim is_numbering(@names, @numbers)
+  claim has_each_need_once(@dag.needs)
   claim @touched.size == @names.size and is_index(@touched, @resources)
 
 pub fn Pipeline.new(steps: [Step], traces: [Trace], sources: [Text]) -> Pipeline fails InputError {
@@ -160,6 +162,10 @@ spec fn has_all_needs(steps: [Step], numbers: Map<Text, Size>, needs: [List<Size
   }
 }
 
+spec fn has_each_need_once(needs: [List<Size>]) -> Bool {
+  every direct in needs { orders.has_no_repeats(direct) }
+}
+
 spec fn has_only_needs(steps: [Step], names: [Text], needs: [List<Size>]) -> Bool {
   needs.size == names.size and every step, direct in needs {
     every need in direct {
@@ -176,14 +182,33 @@ pub fn Pipeline.names_of(self, steps: [Size]) -> List<Text> {
 
 // Names the dependencies in a list of what each step needs.
 pub fn Pipeline.dependencies(self, needs: [List<Size>]) -> List<Dependency> {
+  proved require needs.size == @names.size
+  claim @has_dependencies(needs, result)
+
   var named = List<Dependency>()
   for step, direct in needs {
-    for need in direct {
-      named.push(Dependency { step: @names[step], needs: @names[need] })
-    }
+    invariant @has_dependencies(needs[..step], named)
+
+    named.append(direct.map(need => Dependency { step: @names[step], needs: @names[need] }))
   }
 
   named
+}
+
+// `named` has exactly the dependencies in `needs`.
+pub spec fn Pipeline.has_dependencies(self, needs: [List<Size>], named: [Dependency]) -> Bool {
+  needs.size <= @names.size
+    and (every step, direct in needs {
+      every need in direct {
+        need < @names.size and terms.lists(named, @names[step], @names[need])
+      }
+    })
+    and every dependency in named {
+      @numbers.get(dependency.step) is some(step)
+        and @numbers.get(dependency.needs) is some(need)
+        and step < needs.size
+        and needs[step].has(need)
+    }
 }
 
 // For each step, the others whose order against it matters, as one writes what the other touches.
@@ -329,12 +354,12 @@ fn number_needs(steps: [Step], names: [Text], numbers: Map<Text, Size>) -> List<
   proved require is_numbering(names, numbers)
   proved require every at, step in steps { not terms.is_declared(steps[..at], step.name) }
   claim has_all_needs(steps, numbers, result)
-  claim has_only_needs(steps, names, result)
+  claim has_only_needs(steps, names, result) and has_each_need_once(result)
 
   var needs = List.filled(names.size, List<Size>())
   for at, step in steps {
     invariant has_all_needs(steps[..at], numbers, needs)
-    invariant has_only_needs(steps, names, needs)
+    invariant has_only_needs(steps, names, needs) and has_each_need_once(needs)
 
     needs[numbers[step.name]] = Set.of(step.needs).map(name => numbers[name])
   }

@@ -1,12 +1,19 @@
 // The rules in NOTES.md, as `audit` claims them of its arguments and its report.
-part proofs/race_rules
+part proofs/race_rules, proofs/advice_rules
 
+import bitset { BitSet }
+import ../stepaudit { Report }
+import ./additions { are_rivals }
 import ./conflicts { Conflict, are_the_conflicts }
 import ./naming
-import ./pipeline { Pipeline, Step, Trace }
+import ./orders
+import ./pipeline { Dependency, Pipeline, Step, Trace }
 import ./plan { Demand, Plan }
-import ./races { Hazard, Race, are_the_races, is_hazard, is_race, is_real }
-import ./terms { contend, is_chained, may_precede, reads, writes }
+import ./races { Hazard, Race, are_the_races, are_the_rivals, is_hazard, is_race, is_real }
+import ./terms {
+  contend, is_chained, is_legal, is_legal_without, may_precede, obeys, precedes, reads, writes,
+}
+import ./unneeded { Division, divides, follows_plan, keeps_partners_ordered }
 
 pub spec fn ordered_steps_never_race(steps: [Step], races: [Race]) -> Bool {
   every race in races {
@@ -37,6 +44,67 @@ pub spec fn hazards_are_exact(traces: [Trace], races: [Race], conflicts: [Confli
     race.hazards.size > 0 and every hazard: Hazard {
       race.hazards.has(hazard) == applies(traces, conflicts, race.first, race.second, hazard)
     }
+  }
+}
+
+// Some order obeys the declared dependencies and the additions together, as none could with a
+// cycle.
+pub spec fn additions_make_no_cycle(steps: [Step], additions: [Dependency]) -> Bool {
+  any order: [Text] { is_legal(steps, order) and obeys(order, additions) }
+}
+
+pub spec fn additions_are_for_races(races: [Race], additions: [Dependency]) -> Bool {
+  every addition in additions {
+    any race in races {
+      race.first == addition.needs and race.second == addition.step
+    }
+  }
+}
+
+// They're declared, and without any of them, steps that contend stay in their declared order.
+pub spec fn unneeded_can_be_removed(
+  steps: [Step],
+  traces: [Trace],
+  unneeded: [Dependency],
+) -> Bool {
+  (every dependency in unneeded {
+    terms.declares_need(steps, dependency.step, dependency.needs)
+  })
+    and every order: [Text] {
+      every a: Text {
+        every b: Text {
+          if is_legal_without(steps, unneeded, order)
+              and contend(traces, a, b)
+              and is_chained(steps, a, b) {
+            precedes(order, a, b)
+          }
+        }
+      }
+    }
+}
+
+// Each race's steps run as they were meant to, and no two steps that contend can run in either
+// order. There's no exception for a conflict's two steps.
+pub spec fn advice_leaves_no_race(steps: [Step], traces: [Trace], report: Report) -> Bool {
+  (every race in report.races { advice_orders(steps, report, race.first, race.second) })
+    and every a: Text {
+      every b: Text {
+        if contend(traces, a, b) {
+          advice_orders(steps, report, a, b) or advice_orders(steps, report, b, a)
+        }
+      }
+    }
+}
+
+// The order is legal once the additions are made, and all, some or none of the unneeded are
+// removed.
+spec fn follows_advice(steps: [Step], report: Report, order: [Text]) -> Bool {
+  is_legal_without(steps, report.unneeded, order) and obeys(order, report.additions)
+}
+
+spec fn advice_orders(steps: [Step], report: Report, a: Str, b: Str) -> Bool {
+  every order: [Text] {
+    if follows_advice(steps, report, order) { precedes(order, a, b) }
   }
 }
 

@@ -1,6 +1,6 @@
 // The words that the audit's claims use. They only speak of what the caller gave, by name, and use
 // none of the package's code.
-import ./pipeline { Step, Trace }
+import ./pipeline { Dependency, Step, Trace }
 
 pub spec fn is_declared(steps: [Step], name: Str) -> Bool {
   any step in steps { step.name == name }
@@ -58,6 +58,23 @@ pub spec fn is_legal(steps: [Step], order: [Text]) -> Bool {
   is_order_of(steps, order) and every step in steps {
     every need in step.needs { precedes(order, need, step.name) }
   }
+}
+
+// The order obeys every declared dependency that hasn't been removed.
+pub spec fn is_legal_without(steps: [Step], removed: [Dependency], order: [Text]) -> Bool {
+  is_order_of(steps, order) and every step in steps {
+    every need in step.needs {
+      lists(removed, step.name, need) or precedes(order, need, step.name)
+    }
+  }
+}
+
+pub spec fn lists(dependencies: [Dependency], step: Str, need: Str) -> Bool {
+  any dependency in dependencies { dependency.step == step and dependency.needs == need }
+}
+
+pub spec fn obeys(order: [Text], dependencies: [Dependency]) -> Bool {
+  every dependency in dependencies { precedes(order, dependency.needs, dependency.step) }
 }
 
 // The order runs some writer of the resource before this reader.
