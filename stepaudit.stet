@@ -62,6 +62,13 @@ pub fn audit(steps: [Step], traces: [Trace], sources: [Text] = []) -> Report fai
   }
 
   claim if succeeds { rules.advice_leaves_no_race(steps, traces, result) }
+  claim if succeeds {
+    rules.advice_feeds_every_reader(steps, traces, sources, result)
+  }
+
+  claim if succeeds {
+    rules.conflicts_are_unavoidable(steps, traces, sources, result.conflicts)
+  }
 
   // Each example order is legal, and reverses the two steps in question.
   claim if succeeds {
@@ -108,6 +115,7 @@ pub fn audit(steps: [Step], traces: [Trace], sources: [Text] = []) -> Report fai
   proof rules.advice_keeps_the_rules(
     steps, traces, sources, numbered, intended, needs, added, report,
   )
+  proof rules.conflicts_keep_the_rules(steps, traces, sources, numbered, intended, report)
   report
 }
 

@@ -1,5 +1,5 @@
 // The rules in NOTES.md, as `audit` claims them of its arguments and its report.
-part proofs/race_rules, proofs/advice_rules
+part proofs/race_rules, proofs/advice_rules, proofs/conflict_rules
 
 import bitset { BitSet }
 import ../stepaudit { Report }
@@ -8,10 +8,11 @@ import ./conflicts { Conflict, are_the_conflicts }
 import ./naming
 import ./orders
 import ./pipeline { Dependency, Pipeline, Step, Trace }
-import ./plan { Demand, Plan }
+import ./plan { Demand, Plan, are_forced, is_demand, is_fed, reader_is_first, serves }
 import ./races { Hazard, Race, are_the_races, are_the_rivals, is_hazard, is_race, is_real }
 import ./terms {
-  contend, is_chained, is_legal, is_legal_without, may_precede, obeys, precedes, reads, writes,
+  contend, feeds, is_chained, is_legal, is_legal_without, may_precede, obeys, precedes, reads,
+  wants, writes,
 }
 import ./unneeded { Division, divides, follows_plan, keeps_partners_ordered }
 
@@ -94,6 +95,51 @@ pub spec fn advice_leaves_no_race(steps: [Step], traces: [Trace], report: Report
         }
       }
     }
+}
+
+pub spec fn advice_feeds_every_reader(
+  steps: [Step],
+  traces: [Trace],
+  sources: [Text],
+  report: Report,
+) -> Bool {
+  every order: [Text] {
+    if follows_advice(steps, report, order) {
+      feeds_all_but(traces, sources, report.conflicts, order)
+    }
+  }
+}
+
+// Each conflict's reader wants a producer, and no legal order gives it one without starving a read
+// that isn't a conflict.
+pub spec fn conflicts_are_unavoidable(
+  steps: [Step],
+  traces: [Trace],
+  sources: [Text],
+  conflicts: [Conflict],
+) -> Bool {
+  every conflict in conflicts {
+    wants(traces, sources, conflict.reader, conflict.resource) and every order: [Text] {
+      if is_legal(steps, order) and feeds_all_but(traces, sources, conflicts, order) {
+        not feeds(order, traces, conflict.reader, conflict.resource)
+      }
+    }
+  }
+}
+
+spec fn feeds_all_but(
+  traces: [Trace],
+  sources: [Text],
+  conflicts: [Conflict],
+  order: [Text],
+) -> Bool {
+  every reader: Text {
+    every resource: Text {
+      if wants(traces, sources, reader, resource) {
+        feeds(order, traces, reader, resource) or is_in_conflict(conflicts, reader, resource)
+      }
+    }
+  }
 }
 
 // The order is legal once the additions are made, and all, some or none of the unneeded are

@@ -77,6 +77,14 @@ pub spec fn obeys(order: [Text], dependencies: [Dependency]) -> Bool {
   every dependency in dependencies { precedes(order, dependency.needs, dependency.step) }
 }
 
+// The step reads something that only other steps can have made.
+pub spec fn wants(traces: [Trace], sources: [Text], reader: Str, resource: Str) -> Bool {
+  reads(traces, reader, resource)
+    and not writes(traces, reader, resource)
+    and not sources.has(resource)
+    and any trace in traces { trace.writes.has(resource) }
+}
+
 // The order runs some writer of the resource before this reader.
 pub spec fn feeds(order: [Text], traces: [Trace], reader: Str, resource: Str) -> Bool {
   any writer in order {

@@ -1,0 +1,115 @@
+// Why the conflicts are exactly the reads that can't be mended.
+part of rules
+
+pub proof fn conflicts_keep_the_rules(
+  steps: [Step],
+  traces: [Trace],
+  sources: [Text],
+  pipeline: Pipeline,
+  plan: Plan,
+  report: Report,
+) {
+  require pipeline.has_steps(steps), pipeline.has_traces(traces, sources)
+  require plan.fits(pipeline), are_forced(pipeline, plan.unmet)
+  require are_the_conflicts(pipeline, plan, report.conflicts)
+  require every order: [Text] {
+    if follows_advice(steps, report, order) { agrees_with_plan(pipeline, plan, order) }
+  }
+
+  claim advice_feeds_every_reader(steps, traces, sources, report)
+  claim conflicts_are_unavoidable(steps, traces, sources, report.conflicts)
+
+  prove every order: [Text] {
+    every reader: Text {
+      every resource: Text {
+        if follows_advice(steps, report, order)
+            and wants(traces, sources, reader, resource)
+            and not is_in_conflict(report.conflicts, reader, resource) {
+          feeds(order, traces, reader, resource)
+        }
+      }
+    }
+  } by {
+    naming.accesses_match(pipeline, traces, sources)
+    conflicts_match(pipeline, plan, report.conflicts)
+    if pipeline.resources.find_where(it => it.name == resource) is some(number) {
+      demand = Demand { reader: pipeline.numbers[reader], resource: number }
+      demands_match(traces, sources, pipeline, demand)
+      prove is_fed(pipeline, plan.positions, demand)
+      prove has_earlier_writer(pipeline, order, demand)
+    }
+  }
+
+  prove every demand in plan.unmet {
+    wants(traces, sources, pipeline.names[demand.reader], pipeline.resources[demand.resource].name)
+  } by {
+    demands_match(traces, sources, pipeline, demand)
+  }
+
+  prove every order: [Text] {
+    every demand in plan.unmet {
+      if is_legal(steps, order) and feeds_all_but(traces, sources, report.conflicts, order) {
+        not feeds(
+          order,
+          traces,
+          pipeline.names[demand.reader],
+          pipeline.resources[demand.resource].name,
+        )
+      }
+    }
+  } by {
+    conflicts_match(pipeline, plan, report.conflicts)
+    prove every other: Demand {
+      if is_demand(pipeline, other) and not plan.unmet.has(other) {
+        has_earlier_writer(pipeline, order, other)
+      }
+    } by {
+      demands_match(traces, sources, pipeline, other)
+    }
+
+    demands_match(traces, sources, pipeline, demand)
+    unmet_stays_unmet(pipeline, plan, order, demand)
+  }
+}
+
+spec fn has_earlier_writer(pipeline: Pipeline, order: [Text], demand: Demand) -> Bool {
+  demand.reader < pipeline.names.size and any writer, name in pipeline.names {
+    pipeline.writes(writer, demand.resource)
+      and precedes(order, name, pipeline.names[demand.reader])
+  }
+}
+
+proof fn demands_match(traces: [Trace], sources: [Text], pipeline: Pipeline, demand: Demand) {
+  require pipeline.has_traces(traces, sources)
+  require demand.reader < pipeline.names.size, demand.resource < pipeline.resources.size
+
+  spec reader = pipeline.names[demand.reader]
+  spec resource = pipeline.resources[demand.resource].name
+  claim wants(traces, sources, reader, resource) == is_demand(pipeline, demand)
+  claim every order: [Text] {
+    feeds(order, traces, reader, resource) == has_earlier_writer(pipeline, order, demand)
+  }
+
+  naming.accesses_match(pipeline, traces, sources)
+  if pipeline.resources[demand.resource].writers.first() is some(writer) {
+    prove pipeline.writes(writer, demand.resource)
+      and writes(traces, pipeline.names[writer], resource)
+  }
+}
+
+proof fn unmet_stays_unmet(pipeline: Pipeline, plan: Plan, order: [Text], demand: Demand) {
+  require plan.fits(pipeline), are_forced(pipeline, plan.unmet), plan.unmet.has(demand)
+  require naming.obeys(pipeline, order, pipeline.dag.needs), order.size <= 1 << 56
+  require every other: Demand {
+    if is_demand(pipeline, other) and not plan.unmet.has(other) {
+      has_earlier_writer(pipeline, order, other)
+    }
+  }
+
+  claim not has_earlier_writer(pipeline, order, demand)
+
+  times = pipeline.names.map(name => Size(terms.place(order, name)))
+  started = times.map(time => time < times[demand.reader])
+  prove serves(pipeline, plan.unmet, started, times)
+  prove reader_is_first(pipeline, started, demand)
+}
