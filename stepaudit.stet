@@ -43,31 +43,34 @@ pub fn audit(steps: [Step], traces: [Trace], sources: [Text] = []) -> Report fai
   // It refuses names that don't match. Otherwise it can only fail by reporting a cycle.
   claim terms.names_match(steps, traces) == (succeeds or fails :declared_cycle(_))
 
-  claim if succeeds { rules.ordered_steps_never_race(steps, result.races) }
+  // Exactly the real differences from the declarations are reported.
   claim if succeeds {
-    rules.no_race_is_missed(steps, traces, result.races, result.conflicts)
+    declarations.are_the_mismatches(steps, traces, sources, result.mismatches)
   }
 
+  // Steps that a chain orders never race, and no race is missed.
   claim if succeeds {
-    rules.hazards_are_exact(traces, result.races, result.conflicts)
+    rules.ordered_steps_never_race(steps, result.races)
+      and rules.no_race_is_missed(steps, traces, result.races, result.conflicts)
+      and rules.hazards_are_exact(traces, result.races, result.conflicts)
   }
 
-  claim if succeeds { rules.additions_make_no_cycle(steps, result.additions) }
+  // The additions make no cycle, and end the races, with or without the unneeded dependencies.
   claim if succeeds {
-    rules.additions_are_for_races(result.races, result.additions)
+    rules.additions_make_no_cycle(steps, result.additions)
+      and rules.additions_are_for_races(result.races, result.additions)
+      and rules.advice_leaves_no_race(steps, traces, result)
   }
 
+  // The unneeded dependencies can also be removed before the additions are made.
   claim if succeeds {
     rules.unneeded_can_be_removed(steps, traces, result.unneeded)
   }
 
-  claim if succeeds { rules.advice_leaves_no_race(steps, traces, result) }
+  // The conflicts are the reads that are left without a producer, and none could be spared.
   claim if succeeds {
     rules.advice_feeds_every_reader(steps, traces, sources, result)
-  }
-
-  claim if succeeds {
-    rules.conflicts_are_unavoidable(steps, traces, sources, result.conflicts)
+      and rules.conflicts_are_unavoidable(steps, traces, sources, result.conflicts)
   }
 
   // Each example order is legal, and reverses the two steps in question.
@@ -97,7 +100,7 @@ pub fn audit(steps: [Step], traces: [Trace], sources: [Text] = []) -> Report fai
   needs = unneeded.divide_needs(observed, partners, rivals, intended)
   added = additions.find_additions(observed.dag, needs.kept, rivals, intended)
   report = Report {
-    mismatches: steps.flat_map(step => declarations.find_mismatches(observed, step)),
+    mismatches: declarations.find_mismatches(observed, steps),
     races: found,
     additions: observed.dependencies(added),
     conflicts: conflicts.find_conflicts(observed, intended, added),
@@ -105,6 +108,7 @@ pub fn audit(steps: [Step], traces: [Trace], sources: [Text] = []) -> Report fai
   }
 
   spec numbered = observed.value
+  proof declarations.mismatches_keep_the_rules(steps, traces, sources, numbered, report.mismatches)
   proof rules.races_keep_the_rules(
     steps, traces, sources, numbered, intended, report.races, report.conflicts,
   )

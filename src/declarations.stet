@@ -1,5 +1,9 @@
 // Compares each step's declared inputs and outputs with what it touched.
-import ./pipeline { Pipeline, Resource, Step }
+part proofs/declarations
+
+import ./naming
+import ./pipeline { Pipeline, Resource, Step, Trace }
+import ./terms
 
 pub data Mismatch { step: Text, resource: Text, kind: MismatchKind }
 pub type MismatchKind = undeclared_read | undeclared_write | unread_input | unwritten_output
@@ -15,14 +19,32 @@ pub Mismatch is Shown {
   }
 }
 
-pub fn find_mismatches(pipeline: Pipeline, step: Step) -> List<Mismatch> {
+pub fn find_mismatches(pipeline: Pipeline, steps: [Step]) -> List<Mismatch> {
+  claim are_the_differences(pipeline, steps, result)
+
+  var found = List<Mismatch>()
+  for at, step in steps {
+    invariant are_the_differences(pipeline, steps[..at], found)
+
+    found.append(mismatches_of(pipeline, step))
+  }
+
+  found
+}
+
+fn mismatches_of(pipeline: Pipeline, step: Step) -> List<Mismatch> {
+  claim every mismatch: Mismatch {
+    result.has(mismatch) == is_difference(pipeline, step, mismatch)
+  }
+
   number = pipeline.numbers[step.name]
   reads = pipeline.touched[number].reads.keys()
-  read_names = reads.map(resource => pipeline.resources[resource].name)
-  needed_names = reads
-    .filter(resource => not is_own_work(pipeline.resources[resource], number))
-    .map(resource => pipeline.resources[resource].name)
-  written_names = pipeline.touched[number].writes.map(resource => pipeline.resources[resource].name)
+  read_names = names_of(pipeline, reads)
+  needed_names = names_of(
+    pipeline,
+    reads.filter(resource => not is_own_work(pipeline.resources[resource], number)),
+  )
+  written_names = names_of(pipeline, pipeline.touched[number].writes.keys())
 
   missing_from(step.inputs, needed_names, step.name, :undeclared_read)
     + missing_from(step.outputs, written_names, step.name, :undeclared_write)
@@ -30,11 +52,52 @@ pub fn find_mismatches(pipeline: Pipeline, step: Step) -> List<Mismatch> {
     + missing_from(written_names, step.outputs, step.name, :unwritten_output)
 }
 
+fn names_of(pipeline: Pipeline, resources: [Size]) -> List<Text> {
+  claim every name: Text {
+    result.has(name) == any resource in resources { pipeline.resources[resource].name == name }
+  }
+
+  resources.map(resource => pipeline.resources[resource].name)
+}
+
 // A step that reads back what only it can have made doesn't have a hidden input.
 fn is_own_work(resource: Resource, step: Size) -> Bool {
-  not resource.is_source and resource.writers == [step]
+  not resource.is_source
+    and resource.writers.first() == step
+    and resource.writers.all(it => it == step)
 }
 
 fn missing_from(known: [Text], resources: [Text], step: Str, kind: MismatchKind) -> List<Mismatch> {
+  claim every mismatch: Mismatch {
+    result.has(mismatch)
+      == (mismatch.step == step
+        and mismatch.kind == kind
+        and resources.has(mismatch.resource)
+        and not known.has(mismatch.resource))
+  }
+
   Set.of(resources).difference(Set.of(known)).map(resource => Mismatch { step, resource, kind })
+}
+
+pub spec fn are_the_mismatches(
+  steps: [Step],
+  traces: [Trace],
+  sources: [Text],
+  mismatches: [Mismatch],
+) -> Bool {
+  every mismatch: Mismatch {
+    mismatches.has(mismatch) == any step in steps { is_mismatch(step, traces, sources, mismatch) }
+  }
+}
+
+spec fn is_mismatch(step: Step, traces: [Trace], sources: [Text], mismatch: Mismatch) -> Bool {
+  name = mismatch.resource
+  mismatch.step == step.name and match mismatch.kind {
+    :undeclared_read => terms.reads(traces, step.name, name)
+      and not step.inputs.has(name)
+      and not terms.is_own_work(traces, sources, step.name, name)
+    :undeclared_write => terms.writes(traces, step.name, name) and not step.outputs.has(name)
+    :unread_input => step.inputs.has(name) and not terms.reads(traces, step.name, name)
+    :unwritten_output => step.outputs.has(name) and not terms.writes(traces, step.name, name)
+  }
 }

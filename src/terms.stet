@@ -77,6 +77,13 @@ pub spec fn obeys(order: [Text], dependencies: [Dependency]) -> Bool {
   every dependency in dependencies { precedes(order, dependency.needs, dependency.step) }
 }
 
+// Only this step can have made the resource.
+pub spec fn is_own_work(traces: [Trace], sources: [Text], name: Str, resource: Str) -> Bool {
+  writes(traces, name, resource) and not sources.has(resource) and every other: Text {
+    if writes(traces, other, resource) { other == name }
+  }
+}
+
 // The step reads something that only other steps can have made.
 pub spec fn wants(traces: [Trace], sources: [Text], reader: Str, resource: Str) -> Bool {
   reads(traces, reader, resource)
