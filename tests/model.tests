@@ -153,6 +153,7 @@ fn check_races(world: World, report: Report) {
   }
 
   for race in report.races {
+    expect Set.of(race.hazards).size == race.hazards.size
     order = race.example_order()
     expect world.is_legal(order) and precedes(order, race.second, race.first)
   }
@@ -205,9 +206,22 @@ fn check_conflicts(world: World, report: Report) {
       expect dependencies.has(Dependency { step: cycle[at - 1], needs: cycle[at] })
     }
 
+    expect cycle.size == shortest_chain(dependencies, conflict.reader, writers)
+
     order = conflict.example_order()
     expect world.is_legal(order) and writers.all(it => precedes(order, conflict.reader, it))
   }
+}
+
+// Counts the steps in the shortest chain by which one of `writers` waits for `reader`.
+fn shortest_chain(dependencies: [Dependency], reader: Str, writers: [Text]) -> Int? {
+  var reached = Set.of(writers)
+  for size in 1..=dependencies.size + 1 {
+    if reached.has(reader) { return size }
+    reached = Set.of(dependencies.filter(it => reached.has(it.step)).map(it => it.needs))
+  }
+
+  none
 }
 
 // The pairs that these dependencies put in order, and whose order matters.
@@ -235,6 +249,7 @@ fn check_unneeded(world: World, report: Report) {
   after = world.relied_on(world.declared() + report.additions)
   kept = world.declared().filter(it => not report.unneeded.has(it))
   expect kept.size + report.unneeded.size == world.declared().size
+  expect report.unneeded.all(it => not before.has((it.needs, it.step)))
   expect world.orders_all(kept, before)
   expect world.orders_all(kept + report.additions, after)
   for dependency in kept {
@@ -244,21 +259,38 @@ fn check_unneeded(world: World, report: Report) {
   }
 }
 
+// A user who follows all the advice, and audits again, is only told of the same conflicts.
+fn check_second_audit(world: World, report: Report) {
+  dependencies = world.declared().filter(it => not report.unneeded.has(it)) + report.additions
+  steps = world.steps.map(step => Step {
+    ..step,
+    needs: dependencies.filter(it => it.step == step.name).map(it => it.needs),
+  })
+
+  again = audit(steps, world.traces, world.sources)
+  expect again.races.is_empty() and again.additions.is_empty()
+  expect in_conflict(again) == in_conflict(report)
+}
+
 fn checked_audit(world: World) -> Report {
   report = audit(world.steps, world.traces, world.sources)
+  check_report(world, report)
+  report
+}
+
+fn check_report(world: World, report: Report) {
   check_mismatches(world, report)
   check_races(world, report)
   check_additions(world, report)
   check_conflicts(world, report)
   check_unneeded(world, report)
+  check_second_audit(world, report)
 
   // If the traces are in the order of a run that worked, the advice is to keep that order.
   run = world.traces.map(trace => trace.step)
   if world.is_legal(run) and world.starved_by(run).is_empty() {
     expect report.races.all(race => precedes(run, race.first, race.second))
   }
-
-  report
 }
 
 fn World.legal_orders(self, start: [Text]) -> List<List<Text>> {
@@ -290,6 +322,51 @@ test "so do those with more steps than a word has bits" {
   set_time_limit(120s)
   for seed in 0..4 {
     _ = checked_audit(random_world(u64(seed), 140, 60, Shape { needs: 6, reads: 1, writes: 1 }))
+  }
+}
+
+test "so do those whose traces come in pieces" (seed: u64, steps: Few) {
+  world = random_world(seed, steps, 6, Shape { needs: 2, reads: 3, writes: 2 })
+  var rng = random.new(seed), pieces = List<Trace>()
+  for trace in world.traces {
+    for resource in trace.reads { pieces.push(Trace { step: trace.step, reads: [resource] }) }
+    for resource in trace.writes { pieces.push(Trace { step: trace.step, writes: [resource] }) }
+  }
+
+  rng.shuffle(edit pieces)
+  starts = world.traces.map(trace => Trace { step: trace.step })
+  check_report(world, audit(world.steps, starts + pieces, world.sources))
+}
+
+// Reads `code` as digits, which say what each of three steps needs, and does with two resources.
+fn tiny_world(code: Int) -> World {
+  var digits = code, world = World { steps: [], traces: [], sources: [] }
+  for name in ["a", "b", "c"] {
+    var step = Step { name }, trace = Trace { step: name }
+    for earlier in world.steps {
+      if digits % 2 == 1 { step.needs.push(earlier.name) }
+      digits /= 2
+    }
+
+    for resource in ["x", "y"] {
+      if digits % 3 == 1 { trace.reads.push(resource) }
+      if digits % 3 == 2 { trace.writes.push(resource) }
+      digits /= 3
+    }
+
+    world.steps.push(step)
+    world.traces.push(trace)
+  }
+
+  world
+}
+
+test "so does every pipeline of three steps that each read, write or ignore two resources" {
+  set_time_limit(120s)
+  for code in 0..8 * 729 {
+    world = tiny_world(code)
+    _ = checked_audit(world)
+    _ = checked_audit(World { ..world, traces: world.traces.reversed() })
   }
 }
 
