@@ -24,6 +24,7 @@ pub type Pruner {
   covered: List<BitSet>,
   // Item i is what the current step waits for by its needs from number i on.
   by_later_needs: List<BitSet> = [],
+  // For each step, the needs that were kept so far.
   pub readonly kept: ProofOnly<List<List<Size>>>,
 }
   // The dependencies that haven't been dropped make every step wait for all that it requires.
