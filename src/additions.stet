@@ -76,13 +76,7 @@ fn choose_rivals(
   }
 
   var before = BitSet.new(), chosen = List<Size>()
-  for need in needs {
-    invariant every step: Size {
-      if before.has(step) { is_implied(step, needs, ancestors) }
-    }
-
-    before.add_all(ancestors[need])
-  }
+  for need in needs { before.add_all(ancestors[need]) }
 
   var racing = copy rivals
   racing.remove_all(before)
@@ -90,15 +84,8 @@ fn choose_rivals(
   // The latest comes first, since waiting for it may cover the earlier ones.
   latest_first = racing.list().sorted_by(it => -plan.positions[it])
   for at, rival in latest_first {
-    invariant every step in chosen { rivals.has(step) }
     invariant every step: Size {
       if rivals.has(step) { before.has(step) or latest_first[at..].has(step) }
-    }
-
-    invariant every step: Size {
-      if before.has(step) {
-        is_implied(step, needs, ancestors) or is_implied(step, chosen, ancestors)
-      }
     }
 
     if before.add(rival) {

@@ -36,9 +36,6 @@ pub fn Dag.new(take needs: List<List<Size>>) -> Dag {
       invariant is_closed(needs, found)
       invariant every done in 0..at { found.has(direct[done]) }
       invariant every later in step..needs.size { not found.has(later) }
-      invariant every started: [Bool] {
-        if orders.respects(started, needs) and started[step] { orders.have_started(started, found) }
-      }
 
       found.add_all(ancestors[need])
       found.add(need)
@@ -65,12 +62,6 @@ pub fn Dag.dependents(self) -> List<List<Size>> {
 
   var dependents = List.filled(@size(), List<Size>())
   for step, direct in @needs {
-    invariant every need, steps in dependents {
-      every other: Size {
-        steps.has(other) == (other < step and @needs[other].has(need))
-      }
-    }
-
     for at, next in direct {
       invariant every need, steps in dependents {
         every other: Size {

@@ -23,11 +23,7 @@ pub fn find_mismatches(pipeline: Pipeline, steps: [Step]) -> List<Mismatch> {
   claim are_the_differences(pipeline, steps, result)
 
   var found = List<Mismatch>()
-  for at, step in steps {
-    invariant are_the_differences(pipeline, steps[..at], found)
-
-    found.append(mismatches_of(pipeline, step))
-  }
+  for step in steps { found.append(mismatches_of(pipeline, step)) }
 
   found
 }

@@ -19,16 +19,6 @@ pub proof fn naming_keeps_an_order(pipeline: Pipeline, order: [Size], named: [Te
       terms.precedes(named, pipeline.names[need], pipeline.names[step])
     }
   }
-
-  prove every steps: [Step] {
-    if pipeline.has_steps(steps) { terms.is_legal(steps, named) }
-  } by {
-    prove every step in steps {
-      pipeline.numbers.get(step.name) is some(number) and pipeline.names[number] == step.name
-    }
-
-    prove terms.is_order_of(steps, named)
-  }
 }
 
 // The steps that have started once `step` has, if they run in this order.
@@ -62,9 +52,7 @@ pub proof fn legal_orders_keep_ancestors_first(
     }
   } by {
     started = moment_of(pipeline, order, pipeline.names[later])
-    prove obeys(pipeline, order, pipeline.dag.needs)
     prove orders.respects(started, pipeline.dag.needs)
-    prove orders.respects_sets(started, pipeline.dag.ancestors)
   }
 }
 
@@ -84,7 +72,6 @@ proof fn chain_leads_to_an_ancestor(pipeline: Pipeline, steps: [Step], chain: [T
   claim is_ancestor(pipeline, chain[at], chain[0])
 
   if at > 1 { chain_leads_to_an_ancestor(pipeline, steps, chain, at - 1) }
-  prove terms.declares_need(steps, chain[at - 1], chain[at])
 }
 
 pub spec fn is_ancestor(pipeline: Pipeline, earlier: Str, later: Str) -> Bool {

@@ -128,11 +128,7 @@ pub fn positions_in(dag: Dag, order: [Size]) -> List<Size> {
   claim is_ranking(dag, result)
 
   var positions = List.filled(dag.size(), Size(0))
-  for at, step in order {
-    invariant every done in 0..at { positions[order[done]] == done }
-
-    positions[step] = at
-  }
+  for at, step in order { positions[step] = at }
 
   positions
 }

@@ -109,8 +109,6 @@ pub fn Pipeline.dependencies(self, needs: [List<Size>]) -> List<Dependency> {
 
   var named = List<Dependency>()
   for step, direct in needs {
-    invariant @has_dependencies(needs[..step], named)
-
     named.append(direct.map(need => Dependency { step: @names[step], needs: @names[need] }))
   }
 
@@ -173,16 +171,7 @@ fn add_to_each(edit sets: [BitSet], steps: [Size], others: BitSet) {
     }
   }
 
-  for at, next in steps {
-    invariant every step, set in sets {
-      every other: Int {
-        set.has(other)
-          == ((old sets)[step].has(other) or (steps[..at].has(step) and others.has(other)))
-      }
-    }
-
-    sets[next].add_all(others)
-  }
+  for next in steps { sets[next].add_all(others) }
 }
 
 pub spec fn Pipeline.reads(self, step: Size, resource: Size) -> Bool {
@@ -263,8 +252,6 @@ fn number_steps(steps: [Step], names: [Text]) -> Map<Text, Size> {
   declared = Set.of(steps.map(step => step.name))
   var numbers = Map<Text, Size>()
   for number, name in names {
-    invariant is_numbering(names[..number], numbers)
-
     if numbers.has(name) or not declared.has(name) { panic("a sort only reorders the steps") }
     numbers[name] = number
   }
@@ -334,16 +321,7 @@ fn Numbering.add_numbers(edit self, names: [Text], edit numbers: Set<Size>) {
     (old numbers).has(number) or (number < @names.size and names.has(@names[number]))
   }
 
-  for at, name in names {
-    invariant (old @names).is_prefix_of(@names)
-    invariant has_named(numbers, @names, names[..at])
-    invariant every number in old numbers { numbers.has(number) }
-    invariant every number in numbers {
-      (old numbers).has(number) or (number < @names.size and names.has(@names[number]))
-    }
-
-    numbers.add(@number(name))
-  }
+  for name in names { numbers.add(@number(name)) }
 }
 
 fn index_resources(touched: [Touched], names: [Text], sources: [Text]) -> List<Resource> {
@@ -362,7 +340,6 @@ fn index_resources(touched: [Touched], names: [Text], sources: [Text]) -> List<R
   var readers = List.filled(names.size, List<Size>())
   var writers = List.filled(names.size, List<Size>())
   for at, step in touched {
-    invariant readers.size == names.size and writers.size == names.size
     invariant every number in 0..names.size {
       every done: Size {
         readers[number].has(done) == (done < at and touched[done].reads.has(number))

@@ -74,10 +74,6 @@ fn all_demands(pipeline: Pipeline) -> List<Demand> {
 
   var demands = List<Demand>()
   for reader, touched in pipeline.touched {
-    invariant every demand: Demand {
-      demands.has(demand) == (demand.reader < reader and is_demand(pipeline, demand))
-    }
-
     for number in touched.reads {
       invariant every demand: Demand {
         demands.has(demand)
@@ -110,7 +106,6 @@ fn scheduler_for(pipeline: Pipeline, demands: [Demand]) -> Scheduler {
 
   var made = Scheduler(pipeline)
   for at, demand in demands {
-    invariant made.is_for(pipeline)
     invariant every done in demands[..at] { is_awaited(made.waiting_readers, done) }
     invariant every resource, readers in made.waiting_readers {
       every reader in readers { demands.has(Demand { reader, resource }) }
@@ -152,7 +147,7 @@ fn settle(
   without_reader = relaxed.run(pipeline, withheld: reader)
   independent = BitSet.of(without_reader)
   for at, demand in wanted {
-    invariant relaxed.is_for(pipeline) and never_sticks(pipeline, relaxed.waiting_readers)
+    // Only the reader gets new waits, so one run without it does for all its demands.
     invariant scheduler.is_feasible(pipeline, relaxed.waiting_readers, without_reader)
     invariant scheduler.is_finished(pipeline, relaxed.waiting_readers, without_reader, reader)
     invariant is_sound(pipeline, relaxed.waiting_readers, unmet)

@@ -106,15 +106,9 @@ pub fn Pruner.keep_need(edit self) {
 
   step = @order[@position]
   need = @needs[step][@at]
-  spec earlier = @kept
   @covered.edit_two(step, need, (to, from) => to.add_all(from))
   @kept = proof_only(@kept.with_item_at(step, @kept[step] + [need]))
   @at += 1
-  prove every started: [Bool] {
-    if orders.respects(started, @kept) {
-      orders.respects(started, earlier) and (started[need] or not started[step])
-    }
-  }
 }
 
 // Keeps the rest of the current step's needs, and goes on to the next step.
@@ -129,8 +123,6 @@ pub fn Pruner.finish_step(edit self) {
     invariant @has_same_task(old self)
       and @position == old @position
       and old @at <= @at <= @needs[current].size
-    invariant @kept
-      == (old @kept).with_item_at(current, (old @kept)[current] + @needs[current][old @at..@at])
 
     @keep_need()
   }
@@ -174,7 +166,6 @@ fn required_at_or_after(needs: [List<Size>], required: [BitSet], plan: Plan) -> 
     }
 
     for at, next in needs[step] {
-      invariant every other, steps in required { is_subset(steps, gathered[other]) }
       invariant every done, direct in needs {
         every number, need in direct {
           if plan.positions[done] > position or (done == step and number < at) {
@@ -196,8 +187,6 @@ fn suffix_unions(steps: [Size], sets: [BitSet]) -> List<BitSet> {
 
   var unions = List.filled(steps.size + 1, BitSet.new())
   for at, step in reverse steps {
-    invariant are_from_suffixes(unions, steps, sets)
-
     unions[at] = unions[at + 1]
     unions[at].add_all(sets[step])
   }

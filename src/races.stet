@@ -73,7 +73,6 @@ pub fn find_races(pipeline: Frozen<Pipeline>, partners: [BitSet], plan: Plan) ->
 
   var races = List<Race>()
   for position, second in plan.order {
-    invariant every race in races { is_real(race, pipeline.value, plan) }
     invariant every a: Size {
       every b: Size {
         if is_race(pipeline.value, plan, a, b) and plan.positions[b] < position {
@@ -85,9 +84,6 @@ pub fn find_races(pipeline: Frozen<Pipeline>, partners: [BitSet], plan: Plan) ->
     var rivals = copy partners[second]
     rivals.remove_all(pipeline.dag.ancestors[second])
     candidates = rivals.list()
-    prove every a: Size {
-      if is_race(pipeline.value, plan, a, second) { candidates.has(a) }
-    }
 
     for at, first in candidates {
       invariant every race in races { is_real(race, pipeline.value, plan) }

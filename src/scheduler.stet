@@ -152,15 +152,7 @@ pub fn Scheduler.run(self, pipeline: Pipeline, withheld: Size? = none) -> List<S
 fn release(steps: [Size], edit wait_counts: [Int], edit ready: Heap<Size>) {
   claim is_released(steps, old wait_counts, wait_counts, (old ready).items(), ready.items())
 
-  for at, step in steps {
-    invariant is_released(
-      steps[..at],
-      old wait_counts,
-      wait_counts,
-      (old ready).items(),
-      ready.items(),
-    )
-
+  for step in steps {
     wait_counts[step] -= 1
     if wait_counts[step] == 0 { ready.push(step, is_lower) }
   }

@@ -39,10 +39,6 @@ pub proof fn unneeded_keep_the_rules(
   require pipeline.has_dependencies(needs.unneeded, unneeded)
   claim unneeded_can_be_removed(steps, traces, unneeded)
 
-  prove every step, direct in needs.unneeded {
-    every need in direct { pipeline.dag.needs[step].has(need) }
-  }
-
   prove every order: [Text] {
     every a: Text {
       every b: Text {

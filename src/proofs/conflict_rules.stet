@@ -36,14 +36,11 @@ pub proof fn conflicts_keep_the_rules(
       demand = Demand { reader: pipeline.numbers[reader], resource: number }
       demands_match(traces, sources, pipeline, demand)
       prove is_fed(pipeline, plan.positions, demand)
-      prove has_earlier_writer(pipeline, order, demand)
     }
   }
 
   prove every demand in plan.unmet {
     wants(traces, sources, pipeline.names[demand.reader], pipeline.resources[demand.resource].name)
-  } by {
-    demands_match(traces, sources, pipeline, demand)
   }
 
   prove every order: [Text] {

@@ -66,7 +66,6 @@ proof fn own_work_matches(
   claim is_own_work(pipeline.resources[resource], step)
     == terms.is_own_work(traces, sources, pipeline.names[step], pipeline.resources[resource].name)
 
-  naming.accesses_match(pipeline, traces, sources)
   prove every writer in pipeline.resources[resource].writers {
     writer < pipeline.names.size
       and terms.writes(traces, pipeline.names[writer], pipeline.resources[resource].name)

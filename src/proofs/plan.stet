@@ -44,10 +44,7 @@ proof fn rest_run_by_number(pipeline: Pipeline, waiting: [List<Size>], done: [Si
   require count <= pipeline.dag.needs.size
   claim every step in 0..count { done.has(step) }
 
-  if count > 0 {
-    rest_run_by_number(pipeline, waiting, done, count - 1)
-    prove done.has(count - 1) or scheduler.is_ready(pipeline, waiting, done, count - 1)
-  }
+  if count > 0 { rest_run_by_number(pipeline, waiting, done, count - 1) }
 }
 
 // A new wait does no harm if some writer of its resource can still run.

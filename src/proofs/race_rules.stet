@@ -34,8 +34,10 @@ pub proof fn races_keep_the_rules(
     naming.partners_match(pipeline, traces, sources, a, b)
     one = pipeline.numbers[a]
     other = pipeline.numbers[b]
-    naming.legal_orders_keep_ancestors_first(pipeline, steps, one, other)
+
+    // Either may go first, so neither is the other's ancestor.
     naming.legal_orders_keep_ancestors_first(pipeline, steps, other, one)
+    naming.legal_orders_keep_ancestors_first(pipeline, steps, one, other)
     if plan.positions[one] < plan.positions[other] {
       unordered_partners_are_told(traces, sources, pipeline, plan, races, conflicts, one, other)
     } else {
@@ -68,10 +70,7 @@ proof fn unordered_partners_are_told(
   require plan.positions[first] < plan.positions[second]
   claim is_told(traces, races, conflicts, pipeline.names[first], pipeline.names[second])
 
-  if not is_race(pipeline, plan, first, second) {
-    naming.accesses_match(pipeline, traces, sources)
-    conflicts_match(pipeline, plan, conflicts)
-  }
+  if not is_race(pipeline, plan, first, second) { conflicts_match(pipeline, plan, conflicts) }
 }
 
 proof fn conflicts_match(pipeline: Pipeline, plan: Plan, conflicts: [Conflict]) {

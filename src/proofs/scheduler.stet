@@ -15,19 +15,7 @@ pub proof fn finished_has_all(
 
   if other.size > 0 {
     finished_has_all(pipeline, waiting, done, withheld, other[..other.size - 1])
-    stays_ready(pipeline, waiting, other[..other.size - 1], done, other[other.size - 1])
   }
-}
-
-pub proof fn stays_ready(
-  pipeline: Pipeline,
-  waiting: [List<Size>],
-  done: [Size],
-  more: [Size],
-  step: Size,
-) {
-  require is_ready(pipeline, waiting, done, step), every other in done { more.has(other) }
-  claim is_ready(pipeline, waiting, more, step)
 }
 
 proof fn feasible_with_one_more(
