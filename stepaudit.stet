@@ -86,6 +86,7 @@ pub fn audit(steps: [Step], traces: [Trace], sources: [Text] = []) -> Report fai
     every conflict in result.conflicts {
       if conflict.example_order() returns order {
         terms.is_legal(steps, order)
+          and terms.writes(traces, conflict.producer, conflict.resource)
           and terms.precedes(order, conflict.reader, conflict.producer)
           and not terms.feeds(order, traces, conflict.reader, conflict.resource)
       }

@@ -1,7 +1,7 @@
 // Explains the reads that no added dependency can mend.
 import graph { Graph }
 import ./naming
-import ./pipeline { Pipeline, Step }
+import ./pipeline { Pipeline, Step, Trace }
 import ./plan { Demand, Plan }
 import ./terms
 
@@ -31,8 +31,15 @@ pub fn Conflict.example_order(self) -> List<Text> {
   }
 
   claim terms.precedes(result, @reader, @producer)
-  claim every writer, name in @pipeline.names {
-    if @pipeline.writes(writer, @demand.resource) { terms.precedes(result, @reader, name) }
+  claim every traces: [Trace] {
+    every sources: [Text] {
+      if @pipeline.has_traces(traces, sources) {
+        terms.writes(traces, @producer, @resource)
+          and not terms.feeds(result, traces, @reader, @resource)
+      }
+    }
+  } by {
+    naming.accesses_match(@pipeline.value, traces, sources)
   }
 
   named = @pipeline.names_of(@plan.order)
