@@ -44,7 +44,7 @@ demo/main.stet shows competing writers and a conflict too.
 | `races` | Two unordered steps, of which `first` is meant to run before `second`, and their `hazards`: `:early_read`, `:competing_writes` or `:early_overwrite`, each with its resource. `example_order()` runs `second` just before `first`. |
 | `additions` | Dependencies, each a `step` and what it `needs`, that together end every race. |
 | `conflicts` | A `reader` of a `resource` that can't wait for its `producer`, or any other writer, and the `cycle` that waiting would close. `example_order()` runs the reader before all the writers. |
-| `unneeded` | Declared dependencies that no access needed, directly or as a link in a chain. You can remove them all, before or after making the additions. |
+| `unneeded` | Declared dependencies that no access needed, directly or as a link in a chain. You can remove them all, before or after making the additions. So one isn't listed if it's what keeps a conflict's two steps in order once the additions are made. |
 
 `report.is_clean()` says that there's nothing in any of them. `audit` fails with an `InputError` if a step is declared twice or has no trace, a need or a trace names an unknown step, or the declared dependencies have a cycle.
 
@@ -55,17 +55,27 @@ demo/main.stet shows competing writers and a conflict too.
 - **Name what exists before the run and is also rewritten,** as in `audit(steps, traces, sources: ["main.c"])`. Otherwise its readers are taken to need its writer.
 
 ## What's proved
-The proofs are about steps by number. Turning your names into numbers, and the additions back into names, is only tested.
-- Two steps that a chain of dependencies orders, however long it is, are never reported as racing.
-- A race's example order runs every step once, obeys every declared dependency, and runs `second` just before `first`.
+These hold of every report that `audit` returns, in terms of the names, needs and traces that you gave it. Two steps *contend* if one writes what the other reads or writes.
+- **Mismatches.** Every difference between a step's declaration and its traces is reported, and nothing else. Reading back what only that step can have made isn't one.
+- **Races.** Two steps that a chain of dependencies orders, however long it is, are never reported as racing. Two that contend and may run in either order are always reported, as a race, or as a conflict over a resource that one reads and the other writes. A race lists exactly its hazards, and has at least one.
+- **Example orders.** Each runs every step once and obeys every declared dependency. A race's runs `second` just before `first`. A conflict's runs `reader` before `producer`, and before every other writer.
+- **Additions.** Each joins the two steps of a race, and together with the declared dependencies they have no cycle. Once they're made, each race's `first` runs before its `second`, no two steps that contend can run in either order, and every read that needs a producer follows one, unless it's a conflict. All that still holds if you remove the unneeded dependencies too.
+- **Unneeded dependencies.** Each is one that you declared. If you remove them all and add nothing, any two contending steps that a chain ordered stay in that order.
+- **Conflicts.** Each is a read that needs a producer, and no legal order gives it one without taking one from a read that isn't a conflict. That doesn't make them the fewest possible.
+- **Refusals.** A step that's declared twice or has no trace, or a name that isn't declared, is always refused. Any other refusal is a `:declared_cycle`.
 
-Every call checks that the order which the audit aims for is legal, and would panic if it weren't. That order is a conflict's example. Given that check, it's proved that the declared dependencies and the additions together have no cycle.
+The claims are at the top of `audit`, and src/rules.stet, src/terms.stet and src/declarations.stet spell them out.
 
-The rest is only tested, by examples and against a plain model on generated pipelines:
-- Every mismatch and every race is found, and the additions end the races.
-- Each conflict's cycle is real, and no legal order mends a conflict without leaving another read with no producer.
-- Removing the unneeded dependencies brings no new race, and each one that's left is needed.
-- No input makes the audit panic. Indexes are checked at run time.
+**Checked on every call.** The proofs cover calls that return, and rely on what Stet's own packages claim. Its graph package claims nothing of its sort or its search. So the audit checks that the sort gave each step once, after its needs, and that the search for a conflict's cycle ended at a writer, and would panic otherwise. Indexes and lookups are checked at run time too. The order that the audit plans is proved legal, and needs no check.
+
+**Only tested,** by examples, and against a plain model on generated pipelines:
+- Every call ends, and none panics.
+- A `:declared_cycle` names a real cycle, so a sound pipeline isn't refused. Each other refusal names the right fault.
+- No unneeded dependency is overlooked: each one that's left is needed. No addition is implied by the others and the dependencies that are left.
+- A conflict's `cycle` is real, and is the shortest.
+- No finding is listed twice.
+- If the traces are in the order of a run that worked, the advice keeps that order.
+- How a report prints, and `is_clean`.
 
 ## Size
 A chain of 10,000 steps with a million reads takes under half a second, and the most awkward shapes of that size in test/large.stet take about five. Memory grows with the square of the number of steps, and is about 250 MB in those runs. Each racing pair is listed, so 1,000 unordered writers of one file make 499,500 races, though only 999 additions.
