@@ -72,7 +72,10 @@ pub fn find_conflicts(
   })
 
   shared_plan = Frozen.of(plan)
-  plan.unmet.map(demand => {
+  var found = List<Conflict>()
+
+  // With `map` in place of this loop, a program that imports us can't prove Conflict's claims.
+  for demand in plan.unmet {
     path = mended.shortest_path(
       demand.reader,
       step => pipeline.touched[step].writes.has(demand.resource),
@@ -85,7 +88,7 @@ pub fn find_conflicts(
     }
 
     cycle = path.reversed().map(step => pipeline.names[step])
-    Conflict {
+    found.push(Conflict {
       reader: pipeline.names[demand.reader],
       resource: pipeline.resources[demand.resource].name,
       producer: pipeline.names[producer],
@@ -93,8 +96,10 @@ pub fn find_conflicts(
       pipeline,
       plan: shared_plan,
       demand,
-    }
-  })
+    })
+  }
+
+  found
 }
 
 pub spec fn are_the_conflicts(pipeline: Pipeline, plan: Plan, conflicts: [Conflict]) -> Bool {
