@@ -105,7 +105,7 @@ pub spec fn advice_feeds_every_reader(
 ) -> Bool {
   every order: [Text] {
     if follows_advice(steps, report, order) {
-      feeds_all_but(traces, sources, report.conflicts, order)
+      feeds_all_but(steps, traces, sources, report.conflicts, order)
     }
   }
 }
@@ -119,8 +119,8 @@ pub spec fn conflicts_are_unavoidable(
   conflicts: [Conflict],
 ) -> Bool {
   every conflict in conflicts {
-    wants(traces, sources, conflict.reader, conflict.resource) and every order: [Text] {
-      if is_legal(steps, order) and feeds_all_but(traces, sources, conflicts, order) {
+    wants(steps, traces, sources, conflict.reader, conflict.resource) and every order: [Text] {
+      if is_legal(steps, order) and feeds_all_but(steps, traces, sources, conflicts, order) {
         not feeds(order, traces, conflict.reader, conflict.resource)
       }
     }
@@ -128,6 +128,7 @@ pub spec fn conflicts_are_unavoidable(
 }
 
 spec fn feeds_all_but(
+  steps: [Step],
   traces: [Trace],
   sources: [Text],
   conflicts: [Conflict],
@@ -135,7 +136,7 @@ spec fn feeds_all_but(
 ) -> Bool {
   every reader: Text {
     every resource: Text {
-      if wants(traces, sources, reader, resource) {
+      if wants(steps, traces, sources, reader, resource) {
         feeds(order, traces, reader, resource) or is_in_conflict(conflicts, reader, resource)
       }
     }

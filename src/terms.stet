@@ -10,6 +10,10 @@ pub spec fn declares_need(steps: [Step], name: Str, need: Str) -> Bool {
   any step in steps { step.name == name and step.needs.has(need) }
 }
 
+pub spec fn declares_input(steps: [Step], name: Str, resource: Str) -> Bool {
+  any step in steps { step.name == name and step.inputs.has(resource) }
+}
+
 pub spec fn reads(traces: [Trace], name: Str, resource: Str) -> Bool {
   any trace in traces { trace.step == name and trace.reads.has(resource) }
 }
@@ -84,10 +88,28 @@ pub spec fn is_own_work(traces: [Trace], sources: [Text], name: Str, resource: S
   }
 }
 
-// The step reads something that only other steps can have made.
-pub spec fn wants(traces: [Trace], sources: [Text], reader: Str, resource: Str) -> Bool {
+// The step read one of its declared inputs, so it wasn't just reading back its own write.
+pub spec fn takes_in(steps: [Step], traces: [Trace], name: Str, resource: Str) -> Bool {
+  reads(traces, name, resource) and declares_input(steps, name, resource)
+}
+
+// The step takes in and rewrites something that another step makes from scratch.
+pub spec fn updates(steps: [Step], traces: [Trace], name: Str, resource: Str) -> Bool {
+  takes_in(steps, traces, name, resource) and writes(traces, name, resource) and any maker: Text {
+    writes(traces, maker, resource) and not takes_in(steps, traces, maker, resource)
+  }
+}
+
+// The step reads something that another step has to make first.
+pub spec fn wants(
+  steps: [Step],
+  traces: [Trace],
+  sources: [Text],
+  reader: Str,
+  resource: Str,
+) -> Bool {
   reads(traces, reader, resource)
-    and not writes(traces, reader, resource)
+    and (not writes(traces, reader, resource) or updates(steps, traces, reader, resource))
     and not sources.has(resource)
     and any trace in traces { trace.writes.has(resource) }
 }

@@ -41,13 +41,22 @@ fn World.writers(self, resource: Str) -> List<Text> {
   @traces.filter(trace => trace.writes.has(resource)).map(trace => trace.step)
 }
 
+// The writers that don't also read it as one of their declared inputs.
+fn World.makers(self, resource: Str) -> List<Text> {
+  @writers(resource).filter(name => {
+    not @steps.any(step => step.name == name and step.inputs.has(resource))
+      or not @traces.any(trace => trace.step == name and trace.reads.has(resource))
+  })
+}
+
 // The (reader, resource) pairs that need some other step to write first.
 fn World.demands(self) -> List<(Text, Text)> {
   var demands = List<(Text, Text)>()
   for trace in @traces {
     for resource in trace.reads {
-      if @sources.has(resource) or trace.writes.has(resource) { continue }
-      if not @writers(resource).is_empty() { demands.push_unique((trace.step, resource)) }
+      producers = if trace.writes.has(resource) { @makers(resource) } else { @writers(resource) }
+      if @sources.has(resource) or producers.is_empty() or producers.has(trace.step) { continue }
+      demands.push_unique((trace.step, resource))
     }
   }
 
@@ -322,6 +331,13 @@ test "so do those with more steps than a word has bits" {
   set_time_limit(120s)
   for seed in 0..4 {
     _ = checked_audit(random_world(u64(seed), 140, 60, Shape { needs: 6, reads: 1, writes: 1 }))
+  }
+}
+
+test "so do those whose steps often update their inputs" {
+  set_time_limit(120s)
+  for seed in 0..1000 {
+    _ = checked_audit(random_world(u64(seed), 6, 3, Shape { needs: seed % 3, reads: 3, writes: 2 }))
   }
 }
 

@@ -23,7 +23,7 @@ pub proof fn conflicts_keep_the_rules(
     every reader: Text {
       every resource: Text {
         if follows_advice(steps, report, order)
-            and wants(traces, sources, reader, resource)
+            and wants(steps, traces, sources, reader, resource)
             and not is_in_conflict(report.conflicts, reader, resource) {
           feeds(order, traces, reader, resource)
         }
@@ -34,18 +34,24 @@ pub proof fn conflicts_keep_the_rules(
     conflicts_match(pipeline, plan, report.conflicts)
     if pipeline.resources.find_where(it => it.name == resource) is some(number) {
       demand = Demand { reader: pipeline.numbers[reader], resource: number }
-      demands_match(traces, sources, pipeline, demand)
+      demands_match(steps, traces, sources, pipeline, demand)
       prove is_fed(pipeline, plan.positions, demand)
     }
   }
 
   prove every demand in plan.unmet {
-    wants(traces, sources, pipeline.names[demand.reader], pipeline.resources[demand.resource].name)
+    wants(
+      steps,
+      traces,
+      sources,
+      pipeline.names[demand.reader],
+      pipeline.resources[demand.resource].name,
+    )
   }
 
   prove every order: [Text] {
     every demand in plan.unmet {
-      if is_legal(steps, order) and feeds_all_but(traces, sources, report.conflicts, order) {
+      if is_legal(steps, order) and feeds_all_but(steps, traces, sources, report.conflicts, order) {
         not feeds(
           order,
           traces,
@@ -61,10 +67,10 @@ pub proof fn conflicts_keep_the_rules(
         has_earlier_writer(pipeline, order, other)
       }
     } by {
-      demands_match(traces, sources, pipeline, other)
+      demands_match(steps, traces, sources, pipeline, other)
     }
 
-    demands_match(traces, sources, pipeline, demand)
+    demands_match(steps, traces, sources, pipeline, demand)
     unmet_stays_unmet(pipeline, plan, order, demand)
   }
 }
@@ -76,13 +82,19 @@ spec fn has_earlier_writer(pipeline: Pipeline, order: [Text], demand: Demand) ->
   }
 }
 
-proof fn demands_match(traces: [Trace], sources: [Text], pipeline: Pipeline, demand: Demand) {
+proof fn demands_match(
+  steps: [Step],
+  traces: [Trace],
+  sources: [Text],
+  pipeline: Pipeline,
+  demand: Demand,
+) {
   require pipeline.has_traces(traces, sources)
   require demand.reader < pipeline.names.size, demand.resource < pipeline.resources.size
 
   spec reader = pipeline.names[demand.reader]
   spec resource = pipeline.resources[demand.resource].name
-  claim wants(traces, sources, reader, resource) == is_demand(pipeline, demand)
+  claim wants(steps, traces, sources, reader, resource) == is_demand(pipeline, demand)
   claim every order: [Text] {
     feeds(order, traces, reader, resource) == has_earlier_writer(pipeline, order, demand)
   }
