@@ -16,7 +16,6 @@
 
 ## Other rules
 - A resource that no step wrote is taken to come from outside, even if a step declares it as an output.
-- A step that both reads and writes a resource needs no producer for it, since it may have read its own write. It still races with the others that touch it.
 - A step's read of its own output isn't undeclared, unless the resource is a source or another step writes it too.
 - A read that's a conflict isn't also listed as a race's hazard.
 - Of steps that feed each other in a cycle, the conflict falls on a reader that comes before its producer in the traces, once those are put in a legal order.

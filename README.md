@@ -52,10 +52,11 @@ demo/main.stet shows competing writers and a conflict too.
 - **Trace a full, clean run.** A step that a cache let off looks idle, so its dependencies look unneeded. Several traces of one step are merged.
 - **List the traces in the order that the steps ran,** if you know it. A reader is put after a producer in any case, but between two writers only that order says which should win.
 - **Spell each resource one way.** Names are compared exactly, so `./a` isn't `a`, and a folder doesn't stand for its files.
+- **Declare a file that a step edits in place as one of its inputs.** A trace can't tell that from reading back its own write.
 - **Name what exists before the run and is also rewritten,** as in `audit(steps, traces, sources: ["main.c"])`. Otherwise its readers are taken to need its writer.
 
 ## What's proved
-These hold of every report that `audit` returns, in terms of the names, needs and traces that you gave it. Two steps *contend* if one writes what the other reads or writes.
+These hold of every report that `audit` returns, in terms of the names, needs and traces that you gave it. Two steps *contend* if one writes what the other reads or writes. A read *needs a producer* if another step writes the resource, and it isn't a source. If the reader writes it too, it also has to be one of the reader's inputs, and some writer has to make it without reading it as an input.
 - **Mismatches.** Every difference between a step's declaration and its traces is reported, and nothing else. Reading back what only that step can have made isn't one.
 - **Races.** Two steps that a chain of dependencies orders, however long it is, are never reported as racing. Two that contend and may run in either order are always reported, as a race, or as a conflict over a resource that one reads and the other writes. A race lists exactly its hazards, and has at least one.
 - **Example orders.** Each runs every step once and obeys every declared dependency. A race's runs `second` just before `first`. A conflict's runs `reader` before `producer`, and before every other writer.

@@ -21,6 +21,7 @@ pub type Conflict {
   claim @pipeline.names.get(@demand.reader) == @reader
   claim @pipeline.resources.get(@demand.resource) is some(wanted) and wanted.name == @resource
   claim @pipeline.numbers.get(@producer) is some(writer)
+    and writer != @demand.reader
     and @pipeline.writes(writer, @demand.resource)
 
 // Returns all the steps, in an order that obeys every declared dependency and runs `reader` before
@@ -78,12 +79,12 @@ pub fn find_conflicts(
   for demand in plan.unmet {
     path = mended.shortest_path(
       demand.reader,
-      step => pipeline.touched[step].writes.has(demand.resource),
+      step => step != demand.reader and pipeline.touched[step].writes.has(demand.resource),
     ) else panic("a demand is only unmet if its writers have to wait for its reader")
 
     // The graph package claims nothing of its search, and the example order relies on this.
     producer = path[path.size - 1]
-    if not pipeline.touched[producer].writes.has(demand.resource) {
+    if producer == demand.reader or not pipeline.touched[producer].writes.has(demand.resource) {
       panic("a path ends at its goal")
     }
 

@@ -6,6 +6,7 @@ import graph
 import ./dag { Dag }
 import ./orders
 import ./terms
+import ./updates
 
 // A step as it was declared. `needs` names the steps that have to finish before it starts.
 pub data Step {
@@ -63,14 +64,20 @@ pub type Pipeline {
   pub readonly dag: Dag,
   pub readonly touched: List<Touched>,
   pub readonly resources: List<Resource>,
+  // For each step, the inputs that it reads and rewrites, and that another step makes.
+  pub readonly updated: List<Set<Size>>,
 } where names.size == dag.needs.size
   claim is_numbering(@names, @numbers)
   claim has_each_need_once(@dag.needs)
   claim @touched.size == @names.size and is_index(@touched, @resources)
+  claim @updated.size == @names.size
 
 pub fn Pipeline.new(steps: [Step], traces: [Trace], sources: [Text]) -> Pipeline fails InputError {
   claim if succeeds { terms.names_match(steps, traces) and result.has_steps(steps) }
-  claim if succeeds { result.has_traces(traces, sources) }
+  claim if succeeds {
+    result.has_traces(traces, sources) and result.has_updates(steps)
+  }
+
   claim if terms.names_match(steps, traces) { succeeds or fails :declared_cycle(_) }
 
   check_names(steps, traces)
@@ -78,7 +85,9 @@ pub fn Pipeline.new(steps: [Step], traces: [Trace], sources: [Text]) -> Pipeline
   numbers = number_steps(steps, names)
   (touched, resource_names) = number_traces(traces, names, numbers)
   resources = index_resources(touched, resource_names, sources)
-  Pipeline { dag: Dag(number_needs(steps, names, numbers)), names, numbers, touched, resources }
+  updated = updates.find_updates(steps, names, touched, resources)
+  needs = number_needs(steps, names, numbers)
+  Pipeline { dag: Dag(needs), names, numbers, touched, resources, updated }
 }
 
 // It has exactly these steps, with exactly their needs.
@@ -94,6 +103,18 @@ pub spec fn Pipeline.has_traces(self, traces: [Trace], sources: [Text]) -> Bool 
   has_all_accesses(traces, @numbers, @touched, resource_names)
     and has_only_accesses(traces, @names, @touched, resource_names)
     and every resource in @resources { resource.is_source == sources.has(resource.name) }
+}
+
+pub spec fn Pipeline.has_updates(self, steps: [Step]) -> Bool {
+  updates.are_the_updates(steps, @names, @touched, @resources, @updated)
+}
+
+// Whether a step that reads this resource needs another step to write it first.
+pub fn Pipeline.needs_producer(self, reader: Size, number: Size) -> Bool {
+  resource = @resources[number]
+  not resource.is_source
+    and resource.writers.size > 0
+    and (not @touched[reader].writes.has(number) or @updated[reader].has(number))
 }
 
 pub fn Pipeline.names_of(self, steps: [Size]) -> List<Text> {

@@ -82,12 +82,9 @@ fn all_demands(pipeline: Pipeline) -> List<Demand> {
               or (demand.reader == reader and not _rest.has(demand.resource))))
       }
 
-      resource = pipeline.resources[number]
-      if resource.is_source or resource.writers.is_empty() or touched.writes.has(number) {
-        continue
+      if pipeline.needs_producer(reader, number) {
+        demands.push(Demand { reader, resource: number })
       }
-
-      demands.push(Demand { reader, resource: number })
     }
   }
 
@@ -231,7 +228,8 @@ pub spec fn is_demand(pipeline: Pipeline, demand: Demand) -> Bool {
   pipeline.touched.get(demand.reader) is some(touched)
     and pipeline.resources.get(demand.resource) is some(resource)
     and touched.reads.has(demand.resource)
-    and not touched.writes.has(demand.resource)
+    and (not touched.writes.has(demand.resource)
+      or pipeline.updated[demand.reader].has(demand.resource))
     and not resource.is_source
     and resource.writers.size > 0
 }

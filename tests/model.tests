@@ -205,7 +205,7 @@ fn check_conflicts(world: World, report: Report) {
   expect Set.of(world.demands()).has_all(in_conflict(report))
   expect in_conflict(report).size == report.conflicts.size
   for conflict in report.conflicts {
-    writers = world.writers(conflict.resource)
+    writers = world.writers(conflict.resource).filter(writer => writer != conflict.reader)
     expect writers.has(conflict.producer)
     expect writers.all(writer => extended.is_before(conflict.reader, writer))
 

@@ -9,7 +9,9 @@ pub proof fn conflicts_keep_the_rules(
   plan: Plan,
   report: Report,
 ) {
-  require pipeline.has_steps(steps), pipeline.has_traces(traces, sources)
+  require pipeline.has_steps(steps),
+    pipeline.has_traces(traces, sources),
+    pipeline.has_updates(steps)
   require plan.fits(pipeline), are_forced(pipeline, plan.unmet)
   require are_the_conflicts(pipeline, plan, report.conflicts)
   require every order: [Text] {
@@ -47,6 +49,8 @@ pub proof fn conflicts_keep_the_rules(
       pipeline.names[demand.reader],
       pipeline.resources[demand.resource].name,
     )
+  } by {
+    demands_match(steps, traces, sources, pipeline, demand)
   }
 
   prove every order: [Text] {
@@ -89,7 +93,7 @@ proof fn demands_match(
   pipeline: Pipeline,
   demand: Demand,
 ) {
-  require pipeline.has_traces(traces, sources)
+  require pipeline.has_traces(traces, sources), pipeline.has_updates(steps)
   require demand.reader < pipeline.names.size, demand.resource < pipeline.resources.size
 
   spec reader = pipeline.names[demand.reader]
@@ -100,9 +104,43 @@ proof fn demands_match(
   }
 
   naming.accesses_match(pipeline, traces, sources)
+  updates_match(steps, traces, sources, pipeline, demand.reader, demand.resource)
   if pipeline.resources[demand.resource].writers.first() is some(writer) {
     prove pipeline.writes(writer, demand.resource)
       and writes(traces, pipeline.names[writer], resource)
+  }
+}
+
+proof fn updates_match(
+  steps: [Step],
+  traces: [Trace],
+  sources: [Text],
+  pipeline: Pipeline,
+  step: Size,
+  number: Size,
+) {
+  require pipeline.has_traces(traces, sources), pipeline.has_updates(steps)
+  require step < pipeline.names.size, number < pipeline.resources.size
+
+  spec resource = pipeline.resources[number]
+  claim terms.updates(steps, traces, pipeline.names[step], resource.name)
+    == pipeline.updated[step].has(number)
+
+  naming.accesses_match(pipeline, traces, sources)
+  prove pipeline.updated[step].has(number)
+    == (terms.takes_in(steps, traces, pipeline.names[step], resource.name)
+      and pipeline.writes(step, number)
+      and any writer in resource.writers {
+        not terms.takes_in(steps, traces, pipeline.names[writer], resource.name)
+      })
+
+  prove every writer in resource.writers { writes(traces, pipeline.names[writer], resource.name) }
+  prove every maker: Text {
+    if writes(traces, maker, resource.name) {
+      pipeline.numbers.get(maker) is some(writer)
+        and resource.writers.has(writer)
+        and pipeline.names[writer] == maker
+    }
   }
 }
 
