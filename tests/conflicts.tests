@@ -26,3 +26,15 @@ test "there's no conflict if another writer can go first" {
   report = audit_rows(["use||x|", "clean|use||x", "make|||x"])
   expect report.conflicts.is_empty() and shown(report.additions) == ["use needs make"]
 }
+
+test "a shared log doesn't hide the dependency that causes a conflict" {
+  report = audit_rows(["a||x|y log", "b||y|", "c|b||x log"])
+  expect shown(report.conflicts) == ["a reads x, but can't wait for c: c needs b needs a"]
+  expect shown(report.additions) == ["b needs a"] and report.unneeded.is_empty()
+}
+
+test "nor do logs that another step shares with each end" {
+  report = audit_rows(["a||x|y out", "other|||out err", "b||y|", "c|b||x err"])
+  expect shown(report.conflicts) == ["a reads x, but can't wait for c: c needs b needs a"]
+  expect report.unneeded.is_empty()
+}
