@@ -199,15 +199,35 @@ fn check_additions(world: World, report: Report) {
   }
 }
 
+// The races in which a reader has to follow its producer, apart from those that the rest imply.
+// Any other race could be ended either way round, so it's no reason for a conflict.
+fn World.feeds(self, report: Report) -> List<Dependency> {
+  demands = @demands()
+  all = report.races
+    .filter(race => demands.any(((reader, resource)) => {
+      reader == race.second and race.hazards.has(:early_read(resource))
+    }))
+    .map(race => Dependency { step: race.second, needs: race.first })
+  chains = @chains(all)
+  all.filter(
+    feed => not all.any(it => it.step == feed.step and chains.is_before(feed.needs, it.needs))
+  )
+}
+
 fn check_conflicts(world: World, report: Report) {
-  dependencies = world.declared() + report.additions
-  extended = world.chains(dependencies)
+  feeds = world.feeds(report)
+  dependencies = world.declared() + feeds
+  extended = world.chains(world.declared() + report.additions)
+  causes = world.chains(world.declared().filter(it => not report.unneeded.has(it)) + feeds)
   expect Set.of(world.demands()).has_all(in_conflict(report))
   expect in_conflict(report).size == report.conflicts.size
   for conflict in report.conflicts {
     writers = world.writers(conflict.resource).filter(writer => writer != conflict.reader)
     expect writers.has(conflict.producer)
     expect writers.all(writer => extended.is_before(conflict.reader, writer))
+
+    // The advice doesn't take away a conflict's cause, and then keep it alive by an addition.
+    expect writers.all(writer => causes.is_before(conflict.reader, writer))
 
     cycle = conflict.cycle
     expect cycle.first() == conflict.producer and cycle.last() == conflict.reader
