@@ -22,5 +22,5 @@
 - Where several chains give the same needed order, one is kept, and the others are called unneeded.
 - A dependency is never called unneeded if one of its two steps writes what the other touches, even if a chain implies it.
 - The additions never rely on an unneeded dependency, so one may look redundant until those are removed.
-- A dependency is needed if it's a link in the only chain from a conflict's reader to one of the writers, even if that chain only exists once the additions are made. We keep it rather than tell a producer to wait for a reader that wants its output.
+- A dependency is needed if it's a link in the only chain of causes from a conflict's reader to one of the writers. A cause is a declared dependency, or a reader's wait for its producer. We keep it rather than hide it behind an addition that does the same harm.
 - A conflict's cycle may go through an unneeded dependency, but then another chain still joins its two steps.

@@ -43,8 +43,8 @@ demo/main.stet shows competing writers and a conflict too.
 | `mismatches` | A `step`, a `resource` and a `kind`: `:undeclared_read`, `:undeclared_write`, `:unread_input` or `:unwritten_output`. |
 | `races` | Two unordered steps, of which `first` is meant to run before `second`, and their `hazards`: `:early_read`, `:competing_writes` or `:early_overwrite`, each with its resource. `example_order()` runs `second` just before `first`. |
 | `additions` | Dependencies, each a `step` and what it `needs`, that together end every race. |
-| `conflicts` | A `reader` of a `resource` that can't wait for its `producer`, or any other writer, and the `cycle` that waiting would close. `example_order()` runs the reader before all the writers. |
-| `unneeded` | Declared dependencies that no access needed, directly or as a link in a chain. You can remove them all, before or after making the additions. So one isn't listed if it's what keeps a conflict's two steps in order once the additions are made. |
+| `conflicts` | A `reader` of a `resource` that can't wait for its `producer`, or any other writer, and the `cycle` that waiting would close, in which each step is declared to need the next or reads what it produces. `example_order()` runs the reader before all the writers. |
+| `unneeded` | Declared dependencies that no access needed, directly or as a link in a chain. You can remove them all, before or after making the additions. One isn't listed if it's what forces a conflict's reader to run before a writer. |
 
 `report.is_clean()` says that there's nothing in any of them. `audit` fails with an `InputError` if a step is declared twice or has no trace, a need or a trace names an unknown step, or the declared dependencies have a cycle.
 
@@ -73,7 +73,7 @@ The claims are at the top of `audit`, and src/rules.stet, src/terms.stet and src
 - Every call ends, and none panics.
 - A `:declared_cycle` names a real cycle, so a sound pipeline isn't refused. Each other refusal names the right fault.
 - No unneeded dependency is overlooked: each one that's left is needed. No addition is implied by the others and the dependencies that are left.
-- A conflict's `cycle` is real, and is the shortest.
+- A conflict's `cycle` is real, and removing the unneeded dependencies leaves such a chain to each writer.
 - No finding is listed twice.
 - If the traces are in the order of a run that worked, the advice keeps that order.
 - How a report prints, and `is_clean`.

@@ -4,6 +4,7 @@
 pub module
 
 import ./src/additions
+import ./src/causes { find_causes }
 import ./src/conflicts
 import ./src/declarations
 import ./src/pipeline { Pipeline }
@@ -98,13 +99,14 @@ pub fn audit(steps: [Step], traces: [Trace], sources: [Text] = []) -> Report fai
   intended = Plan(observed)
   found = races.find_races(observed, partners, intended)
   rivals = races.rivals(found, observed.names.size)
-  needs = unneeded.divide_needs(observed, partners, rivals, intended)
+  causes = find_causes(observed, rivals, intended)
+  needs = unneeded.divide_needs(observed, partners, rivals, causes, intended)
   added = additions.find_additions(observed.dag, needs.kept, rivals, intended)
   report = Report {
     mismatches: declarations.find_mismatches(observed, steps),
     races: found,
     additions: observed.dependencies(added),
-    conflicts: conflicts.find_conflicts(observed, intended, added),
+    conflicts: conflicts.find_conflicts(observed, intended, causes),
     unneeded: observed.dependencies(needs.unneeded),
   }
 

@@ -11,7 +11,8 @@ pub type Conflict {
   pub readonly reader: Text,
   pub readonly resource: Text,
   pub readonly producer: Text,
-  // The shortest such cycle. It goes from the producer to the reader, and each step needs the next.
+  // Why it can't wait. This goes from the producer to the reader, and each step is declared to need
+  // the next, or reads what the next produces.
   pub readonly cycle: List<Text>,
   pipeline: Frozen<Pipeline>,
   plan: Frozen<Plan>,
@@ -58,26 +59,23 @@ pub Conflict is Shown {
 pub fn find_conflicts(
   pipeline: Frozen<Pipeline>,
   plan: Plan,
-  added: [List<Size>],
+  causes: [List<Size>],
 ) -> List<Conflict> {
   proved require plan.fits(pipeline.value)
   claim are_the_conflicts(pipeline.value, plan, result)
 
-  var dependents = pipeline.dag.dependents()
-  for step, direct in added {
-    for need in direct { dependents[need].push(step) }
-  }
-
-  mended = Graph.of(dependents, (edges, steps) => {
-    for step in steps { edges.add(step) }
-  })
+  dependents = Graph
+    .of(causes, (edges, needs) => {
+      for need in needs { edges.add(need) }
+    })
+    .reversed()
 
   shared_plan = Frozen.of(plan)
   var found = List<Conflict>()
 
   // With `map` in place of this loop, a program that imports us can't prove Conflict's claims.
   for demand in plan.unmet {
-    path = mended.shortest_path(
+    path = dependents.shortest_path(
       demand.reader,
       step => step != demand.reader and pipeline.touched[step].writes.has(demand.resource),
     ) else panic("a demand is only unmet if its writers have to wait for its reader")

@@ -161,7 +161,7 @@ fn hazards_between(pipeline: Pipeline, plan: Plan, first: Size, second: Size) ->
 }
 
 // Looks through the smaller set, since one step may read the outputs of thousands of others.
-fn in_both(a: Set<Size>, b: Set<Size>) -> List<Size> {
+pub fn in_both(a: Set<Size>, b: Set<Size>) -> List<Size> {
   claim every number: Size { result.has(number) == (a.has(number) and b.has(number)) }
 
   if a.size <= b.size { a.keys().filter(it => b.has(it)) } else { b.keys().filter(it => a.has(it)) }

@@ -2,27 +2,28 @@
 part proofs/unneeded
 
 import bitset { BitSet }
-import ./additions
+import ./causes { are_the_causes }
 import ./dag { Dag }
 import ./orders
 import ./pipeline { Pipeline }
-import ./plan as planning { Demand, Plan }
+import ./plan { Demand, Plan, reader_is_first }
 import ./pruner { Pruner }
 import ./races
 
 // Each step's declared needs, divided in two.
 pub data Division { kept: List<List<Size>>, unneeded: List<List<Size>> }
 
-// A dependency is unneeded if the pipeline can do without it both as it was declared, and once its
-// races have been mended.
+// A dependency is unneeded if the pipeline can do without it as it was declared, and it isn't the
+// cause of a conflict. If a cause were removed, an addition would take its place and hide it.
 pub fn divide_needs(
   pipeline: Pipeline,
   partners: [BitSet],
   rivals: [BitSet],
+  causes: [List<Size>],
   plan: Plan,
 ) -> Division {
   proved require pipeline.has_partners(partners), races.are_the_rivals(pipeline, plan, rivals)
-  proved require plan.fits(pipeline), planning.are_forced(pipeline, plan.unmet)
+  proved require plan.fits(pipeline), are_the_causes(pipeline, rivals, plan, causes)
   claim divides(pipeline.dag.needs, result)
   claim keeps_partners_ordered(pipeline, result.kept)
   claim every started: [Bool] {
@@ -33,55 +34,49 @@ pub fn divide_needs(
 
   dag = pipeline.dag
   ordered = ordered_partners(dag, partners)
-  extended = mended_needs(dag, rivals, plan)
-  held = held_readers(dag, partners, rivals, plan)
-  prove every started: [Bool] {
-    if orders.respects(started, extended) { orders.respects_sets(started, held) }
-  } by {
-    mending_orders_all_partners(pipeline, plan, rivals, started)
-  }
-
-  var declared = Pruner(dag.needs, ordered, plan), mended = Pruner(extended, held, plan)
+  held = held_readers(pipeline, plan)
+  proof causes_hold_the_readers(pipeline, rivals, plan, causes, held)
+  var declared = Pruner(dag.needs, ordered, plan), causal = Pruner(causes, held, plan)
   spec first_declared = declared
-  spec first_mended = mended
+  spec first_causal = causal
   var kept = List.filled(dag.size(), List<Size>()), unneeded = List.filled(dag.size(), List<Size>())
   for position, step in plan.order {
-    invariant declared.has_same_task(first_declared) and mended.has_same_task(first_mended)
-    invariant are_in_step(declared, mended)
+    invariant declared.has_same_task(first_declared) and causal.has_same_task(first_causal)
+    invariant are_in_step(declared, causal)
       and declared.order == plan.order
       and declared.position == position
       and declared.at == 0
-    invariant kept == declared.kept and unneeded.size == kept.size and mended.kept.size == kept.size
+    invariant kept == declared.kept and unneeded.size == kept.size and causal.kept.size == kept.size
     invariant every done, direct in dag.needs {
       if plan.positions[done] < position {
         is_split(direct, kept[done], unneeded[done])
-          and mended.kept[done] == kept[done] + mended.needs[done][direct.size..]
+          and causal.kept[done] == kept[done] + causal.needs[done][direct.size..]
       } else {
-        kept[done].is_empty() and mended.kept[done].is_empty()
+        kept[done].is_empty() and causal.kept[done].is_empty()
       }
     }
 
-    prove kept[step] == [] and mended.kept[step] == []
+    prove kept[step] == [] and causal.kept[step] == []
     (kept[step], unneeded[step]) =
-      divide_step(dag.needs[step], partners[step], edit declared, edit mended)
+      divide_step(dag.needs[step], partners[step], edit declared, edit causal)
     declared.finish_step()
-    mended.finish_step()
+    causal.finish_step()
   }
 
   proof pruner.kept_needs_are_enough(declared)
-  proof pruner.kept_needs_are_enough(mended)
+  proof pruner.kept_needs_are_enough(causal)
   prove every started: [Bool] {
     if orders.respects(started, kept) and orders.respects_sets(started, rivals) {
-      orders.respects(started, mended.kept)
+      orders.respects(started, causal.kept)
     }
   }
 
-  prove every step in 0..dag.size() {
-    every other in 0..dag.size() {
-      if dag.is_before(other, step) { plan.positions[other] <= plan.positions[step] }
+  prove every started: [Bool] {
+    if orders.respects(started, kept) and orders.respects_sets(started, rivals) {
+      follows_plan(pipeline, plan, started)
     }
   } by {
-    orders.ancestors_rank_lower(dag, plan.positions, step)
+    all_partners_are_ordered(pipeline, plan, kept, rivals, causal.required, started)
   }
 
   Division { kept, unneeded }
@@ -92,31 +87,31 @@ fn divide_step(
   needs: [Size],
   partners: BitSet,
   edit declared: Pruner,
-  edit mended: Pruner,
+  edit causal: Pruner,
 ) -> (List<Size>, List<Size>) {
-  proved require are_in_step(declared, mended),
+  proved require are_in_step(declared, causal),
     declared.position < declared.order.size,
     declared.at == 0
   proved require needs == declared.needs[declared.order[declared.position]]
-  proved require needs.is_prefix_of(mended.needs[mended.order[mended.position]])
+  proved require needs.is_prefix_of(causal.needs[causal.order[causal.position]])
   claim is_split(needs, result.0, result.1)
   claim has_decided(old declared, declared, needs.size, result.0)
-  claim has_decided(old mended, mended, needs.size, result.0)
+  claim has_decided(old causal, causal, needs.size, result.0)
 
   var kept = List<Size>(), unneeded = List<Size>()
   for at, need in needs {
     invariant is_split(needs[..at], kept, unneeded)
     invariant has_decided(old declared, declared, at, kept)
-    invariant has_decided(old mended, mended, at, kept)
+    invariant has_decided(old causal, causal, at, kept)
 
-    if not partners.has(need) and declared.can_drop() and mended.can_drop() {
+    if not partners.has(need) and declared.can_drop() and causal.can_drop() {
       unneeded.push(need)
       declared.drop_need()
-      mended.drop_need()
+      causal.drop_need()
     } else {
       kept.push(need)
       declared.keep_need()
-      mended.keep_need()
+      causal.keep_need()
     }
   }
 
@@ -136,60 +131,51 @@ fn ordered_partners(dag: Dag, partners: [BitSet]) -> List<BitSet> {
   ordered
 }
 
-// For each step, its declared needs, and then others that would end the races by themselves.
-fn mended_needs(dag: Dag, rivals: [BitSet], plan: Plan) -> List<List<Size>> {
-  proved require orders.is_ranking(dag, plan.positions)
-  proved require additions.are_earlier(rivals, plan.positions)
-  claim result.size == dag.needs.size and every step, direct in dag.needs {
-    direct.is_prefix_of(result[step])
-      and every link in result[step][direct.size..] { rivals[step].has(link) }
-  }
+// For each step, the readers in conflict over what it writes, unless it's declared to wait for
+// them.
+fn held_readers(pipeline: Pipeline, plan: Plan) -> List<BitSet> {
+  claim are_held(pipeline, plan, result)
 
-  claim orders.points_back(result, plan.positions)
-  claim every started: [Bool] {
-    if orders.respects(started, result) {
-      orders.respects(started, dag.needs) and orders.respects_sets(started, rivals)
-    }
-  }
-
-  links = additions.find_additions(dag, List.filled(dag.size(), List<Size>()), rivals, plan)
-  joined = List.filled_by(dag.size(), step => dag.needs[step] + links[step])
-  prove every started: [Bool] {
-    if orders.respects(started, joined) { orders.respects(started, links) }
-  }
-
-  joined
-}
-
-// For each step, the partners that the plan puts before it, but that it neither waits for nor races
-// with. Those are readers in conflict over what it writes, which only come to be ordered as other
-// steps' races are mended. An addition would tell a producer to wait for a reader of its output.
-fn held_readers(dag: Dag, partners: [BitSet], rivals: [BitSet], plan: Plan) -> List<BitSet> {
-  proved require partners.size == plan.positions.size
-  claim result.size == partners.size
-    and every step, held in result { are_held(dag, partners, rivals, plan, step, held) }
-
-  var readers = copy partners, earlier = BitSet.new()
-  for position, step in plan.order {
-    invariant every other: Size {
-      earlier.has(other) == (other < partners.size and plan.positions[other] < position)
-    }
-
-    invariant every other, held in readers {
-      if earlier.has(other) {
-        are_held(dag, partners, rivals, plan, other, held)
-      } else {
-        identical(held, partners[other])
+  var held = List.filled(pipeline.names.size, BitSet.new())
+  unmet = plan.unmet.keys()
+  for at, demand in unmet {
+    invariant every writer, readers in held {
+      every reader: Size {
+        readers.has(reader) == is_held(pipeline, unmet[..at], reader, writer)
       }
     }
 
-    readers[step].retain_all(earlier)
-    readers[step].remove_all(dag.ancestors[step])
-    readers[step].remove_all(rivals[step])
-    earlier.add(step)
+    hold_reader(pipeline, demand, edit held)
   }
 
-  readers
+  held
+}
+
+fn hold_reader(pipeline: Pipeline, demand: Demand, edit held: [BitSet]) {
+  claim every writer, readers in held {
+    every reader: Size {
+      readers.has(reader)
+        == ((old held)[writer].has(reader)
+          or (reader == demand.reader and holds_up(pipeline, demand, writer)))
+    }
+  }
+
+  writers = pipeline.resources[demand.resource].writers
+  for at, writer in writers {
+    invariant every step, readers in held {
+      every reader: Size {
+        readers.has(reader)
+          == ((old held)[step].has(reader)
+            or (reader == demand.reader
+              and writers[..at].has(step)
+              and holds_up(pipeline, demand, step)))
+      }
+    }
+
+    if writer != demand.reader and not pipeline.dag.is_before(demand.reader, writer) {
+      held[writer].add(demand.reader)
+    }
+  }
 }
 
 // Partners that the declared needs put in order are still in that order with just these.

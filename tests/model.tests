@@ -281,10 +281,17 @@ fn check_unneeded(world: World, report: Report) {
   expect report.unneeded.all(it => not before.has((it.needs, it.step)))
   expect world.orders_all(kept, before)
   expect world.orders_all(kept + report.additions, after)
+  feeds = world.feeds(report)
+  held = report.conflicts.flat_map(it => {
+    world.writers(it.resource)
+      .filter(writer => writer != it.reader)
+      .map(writer => (it.reader, writer))
+  })
+
   for dependency in kept {
     if before.has((dependency.needs, dependency.step)) { continue }
     rest = kept.filter(it => it != dependency)
-    expect not (world.orders_all(rest, before) and world.orders_all(rest + report.additions, after))
+    expect not (world.orders_all(rest, before) and world.orders_all(rest + feeds, held))
   }
 }
 

@@ -38,7 +38,7 @@ test "a dependency stays if it and an addition keep a conflict's two steps from 
 test "each writer of a conflict's resource stays after its reader" {
   report = audit_rows(["a||x|y", "b||y|", "c|b||x", "d|b||x", "idle|b||"])
   expect shown(report.additions) == ["b needs a", "d needs c"]
-  expect shown(report.unneeded) == ["d needs b", "idle needs b"]
+  expect shown(report.unneeded) == ["idle needs b"]
 }
 
 test "of two chains between a conflict's steps, one stays" {

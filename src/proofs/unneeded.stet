@@ -1,22 +1,24 @@
 // Why mending the races orders every pair of partners, and how far the pruners have got.
 part of unneeded
 
-spec fn are_held(
-  dag: Dag,
-  partners: [BitSet],
-  rivals: [BitSet],
-  plan: Plan,
-  step: Size,
-  held: BitSet,
-) -> Bool {
-  step < min(min(dag.needs.size, partners.size), min(rivals.size, plan.positions.size))
-    and every other in 0..plan.positions.size {
-      held.has(other)
-        == (partners[step].has(other)
-          and plan.positions[other] < plan.positions[step]
-          and not dag.is_before(other, step)
-          and not rivals[step].has(other))
+spec fn are_held(pipeline: Pipeline, plan: Plan, held: [BitSet]) -> Bool {
+  held.size == pipeline.names.size and every writer, readers in held {
+    every reader: Size {
+      readers.has(reader) == is_held(pipeline, plan.unmet.keys(), reader, writer)
     }
+  }
+}
+
+spec fn is_held(pipeline: Pipeline, unmet: [Demand], reader: Size, writer: Size) -> Bool {
+  any demand in unmet {
+    demand.reader == reader and holds_up(pipeline, demand, writer)
+  }
+}
+
+spec fn holds_up(pipeline: Pipeline, demand: Demand, writer: Size) -> Bool {
+  pipeline.writes(writer, demand.resource)
+    and writer != demand.reader
+    and not pipeline.dag.is_before(demand.reader, writer)
 }
 
 spec fn is_split(all: [Size], kept: [Size], unneeded: [Size]) -> Bool {
@@ -38,34 +40,33 @@ spec fn has_decided(start: Pruner, now: Pruner, count: Size, kept: [Size]) -> Bo
     and now.kept == start.kept.with_item_at(step, start.kept[step] + kept)
 }
 
-// Once the races are mended, each demand that the plan meets is served, so the others can't be.
-proof fn mending_orders_all_partners(
+proof fn causes_hold_the_readers(
+  pipeline: Pipeline,
+  rivals: [BitSet],
+  plan: Plan,
+  causes: [List<Size>],
+  held: [BitSet],
+) {
+  require are_the_causes(pipeline, rivals, plan, causes), are_held(pipeline, plan, held)
+  claim orders.ensures(causes, held)
+}
+
+// Partners that neither wait for each other nor race are a conflict's reader and writer.
+proof fn all_partners_are_ordered(
   pipeline: Pipeline,
   plan: Plan,
+  kept: [List<Size>],
   rivals: [BitSet],
+  held: [BitSet],
   started: [Bool],
 ) {
-  require plan.fits(pipeline), planning.are_forced(pipeline, plan.unmet)
-  require races.are_the_rivals(pipeline, plan, rivals)
-  require orders.respects(started, pipeline.dag.needs), orders.respects_sets(started, rivals)
+  require plan.fits(pipeline), keeps_partners_ordered(pipeline, kept)
+  require races.are_the_rivals(pipeline, plan, rivals), are_held(pipeline, plan, held)
+  require orders.respects(started, kept),
+    orders.respects_sets(started, rivals),
+    orders.respects_sets(started, held)
   claim follows_plan(pipeline, plan, started)
 
-  prove orders.respects_sets(started, pipeline.dag.ancestors)
-  prove every demand: Demand {
-    every writer in 0..started.size {
-      if planning.is_demand(pipeline, demand)
-          and pipeline.writes(writer, demand.resource)
-          and plan.positions[writer] < plan.positions[demand.reader] {
-        pipeline.dag.is_before(writer, demand.reader)
-          or races.is_race(pipeline, plan, writer, demand.reader)
-      }
-    }
-  } by {
-    orders.ancestors_rank_lower(pipeline.dag, plan.positions, writer)
-  }
-
-  prove planning.serves(pipeline, plan.unmet, started, plan.positions)
-  prove every demand in plan.unmet { planning.reader_is_first(pipeline, started, demand) }
   prove every later in 0..started.size {
     every earlier in 0..started.size {
       if pipeline.are_partners(later, earlier)
@@ -78,5 +79,6 @@ proof fn mending_orders_all_partners(
     orders.ancestors_rank_lower(pipeline.dag, plan.positions, earlier)
     prove started[earlier] or not races.is_race(pipeline, plan, earlier, later)
     prove started[earlier] or not races.has_hazard(pipeline, plan, earlier, later)
+    prove started[earlier] or is_held(pipeline, plan.unmet.keys(), earlier, later)
   }
 }
