@@ -39,3 +39,13 @@ test "a producer isn't told to wait for a reader that only wants its output" {
   expect report.unneeded.is_empty()
   expect shown(report.additions) == ["make needs prepare"]
 }
+
+test "a writer that has to wait for a producer doesn't lose its turn to a later writer" {
+  report = audit_rows(["draft||x|page", "final|||page", "make|||x"])
+  expect shown(report.additions) == ["draft needs make", "final needs draft"]
+}
+
+test "nor does the reader of a source that a later step rewrites" {
+  report = audit_rows(["backup||key db|", "migrate|||db", "unlock|||key"], sources: ["db"])
+  expect shown(report.additions) == ["backup needs unlock", "migrate needs backup"]
+}
