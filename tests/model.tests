@@ -177,6 +177,25 @@ fn without_conflicts(
   hazards
 }
 
+// A race only goes against the traces' order if another step has to run between its two, or if its
+// reader would otherwise have no producer that was traced before it.
+fn check_directions(world: World, report: Report) {
+  run = world.traces.map(trace => trace.step)
+  advice = world.chains(world.declared() + report.additions)
+  demands = world.demands()
+  for race in report.races {
+    if precedes(run, race.first, race.second) { continue }
+    is_forced =
+      run.any(it => advice.is_before(race.first, it) and advice.is_before(it, race.second))
+    expect is_forced or demands.any(((reader, resource)) => {
+      reader == race.second
+        and race.hazards.has(:early_read(resource))
+        and not world.writers(resource)
+          .any(it => precedes(run, it, reader) and advice.is_before(it, reader))
+    })
+  }
+}
+
 fn check_additions(world: World, report: Report) {
   declared = world.chains(world.declared())
   extended = world.chains(world.declared() + report.additions)
@@ -317,6 +336,7 @@ fn checked_audit(world: World) -> Report {
 fn check_report(world: World, report: Report) {
   check_mismatches(world, report)
   check_races(world, report)
+  check_directions(world, report)
   check_additions(world, report)
   check_conflicts(world, report)
   check_unneeded(world, report)
