@@ -75,7 +75,7 @@ The claims are at the top of `audit`, and src/rules.stet, src/terms.stet and src
 - No unneeded dependency is overlooked: each one that's left is needed. No addition is implied by the others and the dependencies that are left.
 - A conflict's `cycle` is real, and removing the unneeded dependencies leaves such a chain to each writer.
 - No finding is listed twice.
-- If the traces are in the order of a run that worked, the advice keeps that order.
+- If the traces are in the order of a run that worked, the advice keeps that order. Otherwise a race only goes against it to give a reader a producer, or because the advice puts another step between the two.
 - How a report prints, and `is_clean`.
 
 ## Size

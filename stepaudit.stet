@@ -96,7 +96,7 @@ pub fn audit(steps: [Step], traces: [Trace], sources: [Text] = []) -> Report fai
 
   observed = Frozen.of(Pipeline(steps, traces, sources))
   partners = observed.partners()
-  intended = Plan(observed)
+  intended = Plan(observed, partners)
   found = races.find_races(observed, partners, intended)
   rivals = races.rivals(found, observed.names.size)
   causes = find_causes(observed, rivals, intended)

@@ -61,6 +61,8 @@ pub data Touched { reads: Set<Size> = Set(), writes: Set<Size> = Set() }
 pub type Pipeline {
   pub readonly names: List<Text>,
   pub readonly numbers: Map<Text, Size>,
+  // Where each step's first trace is among the traces.
+  pub readonly turns: List<Size>,
   pub readonly dag: Dag,
   pub readonly touched: List<Touched>,
   pub readonly resources: List<Resource>,
@@ -87,7 +89,8 @@ pub fn Pipeline.new(steps: [Step], traces: [Trace], sources: [Text]) -> Pipeline
   resources = index_resources(touched, resource_names, sources)
   updated = updates.find_updates(steps, names, touched, resources)
   needs = number_needs(steps, names, numbers)
-  Pipeline { dag: Dag(needs), names, numbers, touched, resources, updated }
+  turns = find_turns(traces, numbers)
+  Pipeline { dag: Dag(needs), names, numbers, turns, touched, resources, updated }
 }
 
 // It has exactly these steps, with exactly their needs.
@@ -295,6 +298,13 @@ fn number_needs(steps: [Step], names: [Text], numbers: Map<Text, Size>) -> List<
   }
 
   needs
+}
+
+fn find_turns(traces: [Trace], numbers: Map<Text, Size>) -> List<Size> {
+  var turns = List.filled(numbers.size, Size(0))
+  for at, trace in reverse traces { turns[numbers[trace.step]] = at }
+
+  turns
 }
 
 // Returns what each step touched, and the resources' names by number.

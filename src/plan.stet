@@ -6,6 +6,7 @@ import bitset { BitSet }
 import ./dag { Dag }
 import ./orders
 import ./pipeline { Pipeline }
+import ./preference
 import ./scheduler { Scheduler }
 
 // A read that only works if another step has written the resource first. Any writer will do.
@@ -20,13 +21,13 @@ pub type Plan {
 }
   claim orders.are_positions(@positions, @order)
 
-pub fn Plan.new(pipeline: Pipeline) -> Plan {
+pub fn Plan.new(pipeline: Pipeline, partners: [BitSet]) -> Plan {
   claim result.fits(pipeline)
   claim are_forced(pipeline, result.unmet)
 
   demands = all_demands(pipeline)
   strict = scheduler_for(pipeline, demands)
-  strict_order = strict.run(pipeline)
+  strict_order = strict.run(pipeline, pipeline.turns)
   unstuck = BitSet.of(strict_order)
   var relaxed = scheduler_for(pipeline, demands.filter(it => is_sure(pipeline, unstuck, it)))
   prove never_sticks(pipeline, relaxed.waiting_readers) by {
@@ -52,7 +53,10 @@ pub fn Plan.new(pipeline: Pipeline) -> Plan {
     settle(pipeline, reader, wanted, edit relaxed, edit unmet)
   }
 
-  order = relaxed.run(pipeline)
+  // The ranks only choose among steps that are ready, so the proofs don't depend on them.
+  draft = relaxed.run(pipeline, pipeline.turns)
+  ranks = preference.preferred_ranks(pipeline, partners, relaxed.waiting_readers, draft)
+  order = relaxed.run(pipeline, ranks)
   positions = orders.positions_in(pipeline.dag, order)
   spec waiting = relaxed.waiting_readers
   prove every demand in unmet { not is_fed(pipeline, positions, demand) } by {
@@ -141,7 +145,7 @@ fn settle(
     }
   }
 
-  without_reader = relaxed.run(pipeline, withheld: reader)
+  without_reader = relaxed.run(pipeline, pipeline.turns, withheld: reader)
   independent = BitSet.of(without_reader)
   for at, demand in wanted {
     // Only the reader gets new waits, so one run without it does for all its demands.

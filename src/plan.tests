@@ -8,7 +8,8 @@ fn plan_of(accesses: [(Str, Str)], sources: [Text] = []) -> Plan {
     traces.push(Trace { step: "{number}", reads: letters(reads), writes: letters(writes) })
   }
 
-  Plan(Pipeline(steps, traces, sources))
+  pipeline = Pipeline(steps, traces, sources)
+  Plan(pipeline, pipeline.partners())
 }
 
 fn letters(text: Str) -> List<Text> { text.char_list().map(letter => "{letter}") }

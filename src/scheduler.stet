@@ -47,8 +47,13 @@ pub fn Scheduler.wait_for(edit self, reader: Size, resource: Size) {
   @wait_counts[reader] += 1
 }
 
-// Returns the steps that get to run, always choosing the lowest number that's ready.
-pub fn Scheduler.run(self, pipeline: Pipeline, withheld: Size? = none) -> List<Size> {
+// Returns the steps that get to run, always choosing the one of lowest rank that's ready.
+pub fn Scheduler.run(
+  self,
+  pipeline: Pipeline,
+  ranks: [Size],
+  withheld: Size? = none,
+) -> List<Size> {
   proved require @is_for(pipeline)
   claim is_feasible(pipeline, @waiting_readers, result)
   claim is_finished(pipeline, @waiting_readers, result, withheld)
@@ -61,14 +66,14 @@ pub fn Scheduler.run(self, pipeline: Pipeline, withheld: Size? = none) -> List<S
       ready.items().count_of(other) == if other < step and wait_counts[other] == 0 { 1 } else { 0 }
     }
 
-    if count == 0 { ready.push(step, is_lower) }
+    if count == 0 { ready.push(step, (a, b) => ranks[a] < ranks[b]) }
   }
 
   // Who is still waiting for each step and resource, and which steps have left the heap.
   spec var for_step = @dependents
   spec var for_resource = @waiting_readers
   spec var is_taken = range_list(0, wait_counts.size).map(_ => false)
-  while ready.pop(is_lower) is some(step) {
+  while ready.pop((a, b) => ranks[a] < ranks[b]) is some(step) {
     invariant wait_counts.size == @dependents.size
       and is_taken.size == @dependents.size
       and for_step.size == @dependents.size
@@ -110,7 +115,7 @@ pub fn Scheduler.run(self, pipeline: Pipeline, withheld: Size? = none) -> List<S
     proof feasible_with_one_more(pipeline, @waiting_readers, order, step)
     order.push(step)
     proof emptying(for_step, step)
-    release(@dependents[step], edit wait_counts, edit ready)
+    release(@dependents[step], ranks, edit wait_counts, edit ready)
     spec for_step = for_step.with_item_at(step, [])
     writes = pipeline.touched[step].writes
     for resource in writes {
@@ -141,7 +146,7 @@ pub fn Scheduler.run(self, pipeline: Pipeline, withheld: Size? = none) -> List<S
       if is_written[resource] { continue }
       is_written[resource] = true
       proof emptying(for_resource, resource)
-      release(@waiting_readers[resource], edit wait_counts, edit ready)
+      release(@waiting_readers[resource], ranks, edit wait_counts, edit ready)
       spec for_resource = for_resource.with_item_at(resource, [])
     }
   }
@@ -149,16 +154,14 @@ pub fn Scheduler.run(self, pipeline: Pipeline, withheld: Size? = none) -> List<S
   order
 }
 
-fn release(steps: [Size], edit wait_counts: [Int], edit ready: Heap<Size>) {
+fn release(steps: [Size], ranks: [Size], edit wait_counts: [Int], edit ready: Heap<Size>) {
   claim is_released(steps, old wait_counts, wait_counts, (old ready).items(), ready.items())
 
   for step in steps {
     wait_counts[step] -= 1
-    if wait_counts[step] == 0 { ready.push(step, is_lower) }
+    if wait_counts[step] == 0 { ready.push(step, (a, b) => ranks[a] < ranks[b]) }
   }
 }
-
-fn is_lower(a: Size, b: Size) -> Bool { a < b }
 
 pub spec fn Scheduler.is_for(self, pipeline: Pipeline) -> Bool {
   pipeline.dag.has_dependents(@dependents)

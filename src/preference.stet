@@ -1,0 +1,120 @@
+// Of the orders that feed the readers, chooses one that keeps to the traces: two partners only swap
+// if one has to wait for the other, directly or by way of other steps.
+//
+// It isn't enough to run the first step that's ready, since a step that's waiting for a producer
+// would be overtaken by partners that could have waited too.
+import bitset { BitSet }
+import ./pipeline { Pipeline }
+
+// Returns where each step should be in the order. `waiting` has the readers that wait for each
+// resource, and `draft` is a legal order that feeds them all.
+pub fn preferred_ranks(
+  pipeline: Pipeline,
+  partners: [BitSet],
+  waiting: [List<Size>],
+  take draft: List<Size>,
+) -> List<Size> {
+  earlier = earlier_partners(pipeline, partners)
+  var order = draft, producers = List<Size?>()
+
+  // A new order may let an earlier writer be a producer. None ever gets later, so this ends.
+  loop {
+    ranks = ranks_in(order)
+    chosen = List.filled_by(waiting.size, resource => {
+      choose_producer(pipeline, resource, waiting[resource], ranks)
+    })
+
+    if chosen == producers { return ranks }
+    producers = chosen
+    order = arrange(firm_needs(pipeline, waiting, producers), earlier, order, pipeline.turns)
+  }
+}
+
+// For each step, its partners that were traced before it.
+fn earlier_partners(pipeline: Pipeline, partners: [BitSet]) -> List<BitSet> {
+  var earlier = copy partners, traced = BitSet.new()
+  for step in by_rank(pipeline.turns) {
+    earlier[step].retain_all(traced)
+    traced.add(step)
+  }
+
+  earlier
+}
+
+// Of the writers that come before all these readers, the one that was traced first.
+fn choose_producer(pipeline: Pipeline, resource: Size, readers: [Size], ranks: [Size]) -> Size? {
+  first_reader = try readers.min_by(reader => ranks[reader])
+  in_time = pipeline.resources[resource].writers.filter(it => ranks[it] < ranks[first_reader])
+  in_time.min_by(writer => pipeline.turns[writer]) else panic("the order feeds these readers")
+}
+
+// For each step, its declared needs and its producers.
+fn firm_needs(pipeline: Pipeline, waiting: [List<Size>], producers: [Size?]) -> List<List<Size>> {
+  var needs = copy pipeline.dag.needs
+  for resource, readers in waiting {
+    producer = producers[resource] else continue
+    for reader in readers { needs[reader].push(producer) }
+  }
+
+  needs
+}
+
+// A step that gets its place once those in `awaited` have theirs. Those in `blocked` can't go
+// before it, as they need it or a step that's waiting for it.
+data Visit { step: Size, awaited: BitSet, blocked: BitSet }
+
+// Puts each step after its needs, and after each earlier partner that wouldn't close a cycle.
+// `draft` is an order that obeys the needs.
+fn arrange(needs: [List<Size>], earlier: [BitSet], draft: [Size], turns: [Size]) -> List<Size> {
+  followers = find_followers(needs, draft)
+  var order = List<Size>(), placed = BitSet.new(), stack = List<Visit>()
+  for start in by_rank(turns) {
+    if placed.has(start) { continue }
+    stack.push(visit(start, needs[start], earlier[start], followers[start]))
+    while stack.pop() is some(top) {
+      var awaited = copy top.awaited
+      awaited.remove_all(placed)
+      if awaited.first_from(0) is some(next) {
+        var blocked = copy top.blocked
+        blocked.add_all(followers[next])
+        stack.push(top)
+        stack.push(visit(next, needs[next], earlier[next], blocked))
+      } else {
+        placed.add(top.step)
+        order.push(top.step)
+      }
+    }
+  }
+
+  order
+}
+
+fn visit(step: Size, needs: [Size], earlier: BitSet, take blocked: BitSet) -> Visit {
+  var awaited = BitSet.of(needs)
+  awaited.add_all(earlier)
+  awaited.remove_all(blocked)
+  Visit { step, awaited, blocked }
+}
+
+// For each step, itself and all that need it through any chain.
+fn find_followers(needs: [List<Size>], order: [Size]) -> List<BitSet> {
+  var followers = List.filled_by(needs.size, step => BitSet.of([step]))
+  for step in reverse order {
+    for need in needs[step] {
+      followers.edit_two(need, step, (to, from) => to.add_all(from))
+    }
+  }
+
+  followers
+}
+
+fn ranks_in(order: [Size]) -> List<Size> {
+  var ranks = List.filled(order.size, Size(0))
+  for rank, step in order { ranks[step] = rank }
+
+  ranks
+}
+
+fn by_rank(ranks: [Size]) -> List<Size> {
+  List.filled_by(ranks.size, step => Size(step)).sorted_by(step => ranks[step])
+}
