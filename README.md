@@ -63,15 +63,14 @@ These hold of every report that `audit` returns, in terms of the names, needs an
 - **Additions.** Each joins the two steps of a race, and together with the declared dependencies they have no cycle. Once they're made, each race's `first` runs before its `second`, no two steps that contend can run in either order, and every read that needs a producer follows one, unless it's a conflict. All that still holds if you remove the unneeded dependencies too.
 - **Unneeded dependencies.** Each is one that you declared. If you remove them all and add nothing, any two contending steps that a chain ordered stay in that order.
 - **Conflicts.** Each is a read that needs a producer, and no legal order gives it one without taking one from a read that isn't a conflict. That doesn't make them the fewest possible.
-- **Refusals.** A step that's declared twice or has no trace, or a name that isn't declared, is always refused. Any other refusal is a `:declared_cycle`.
+- **Refusals.** A step that's declared twice or has no trace, or a name that isn't declared, is always refused. Any other refusal is a `:declared_cycle`. Each refusal names a real fault, so a sound pipeline is never refused. That a declared cycle is real is checked on every call.
 
 The claims are at the top of `audit`, and src/rules.stet, src/terms.stet and src/declarations.stet spell them out.
 
-**Checked on every call.** The proofs cover calls that return, and rely on what Stet's own packages claim. Its graph package claims nothing of its sort or its search. So the audit checks that the sort gave each step once, after its needs, and that the search for a conflict's cycle ended at a writer, and would panic otherwise. Indexes and lookups are checked at run time too. The order that the audit plans is proved legal, and needs no check.
+**Checked on every call.** The proofs cover calls that return, and rely on what Stet's own packages claim. Its graph package claims nothing of its sort or its search. So the audit checks that the sort gave each step once, after its needs, or else a real cycle, and that the search for a conflict's cycle ended at a writer, and would panic otherwise. Indexes and lookups are checked at run time too. The order that the audit plans is proved legal, and needs no check.
 
 **Only tested,** by examples, and against a plain model on generated pipelines:
 - Every call ends, and none panics.
-- A `:declared_cycle` names a real cycle, so a sound pipeline isn't refused. Each other refusal names the right fault.
 - No unneeded dependency is overlooked: each one that's left is needed. No addition is implied by the others and the dependencies that are left.
 - A conflict's `cycle` is real, and removing the unneeded dependencies leaves such a chain to each writer.
 - No finding is listed twice.

@@ -44,6 +44,9 @@ pub fn audit(steps: [Step], traces: [Trace], sources: [Text] = []) -> Report fai
   // It refuses names that don't match. Otherwise it can only fail by reporting a cycle.
   claim terms.names_match(steps, traces) == (succeeds or fails :declared_cycle(_))
 
+  // Each refusal names a real fault, so a sound pipeline is never refused.
+  claim if fails InputError(error) { terms.has_fault(steps, traces, error) }
+
   // Exactly the real differences from the declarations are reported.
   claim if succeeds {
     declarations.are_the_mismatches(steps, traces, sources, result.mismatches)

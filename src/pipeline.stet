@@ -81,6 +81,7 @@ pub fn Pipeline.new(steps: [Step], traces: [Trace], sources: [Text]) -> Pipeline
   }
 
   claim if terms.names_match(steps, traces) { succeeds or fails :declared_cycle(_) }
+  claim if fails InputError(error) { terms.has_fault(steps, traces, error) }
 
   check_names(steps, traces)
   names = legal_order(steps, traces)
@@ -224,6 +225,7 @@ pub spec fn Pipeline.has_partners(self, partners: [BitSet]) -> Bool {
 
 fn check_names(steps: [Step], traces: [Trace]) fails InputError {
   claim succeeds == terms.names_match(steps, traces)
+  claim if fails InputError(error) { terms.has_fault(steps, traces, error) }
 
   var declared = Set<Text>(), traced = Set<Text>()
   for at, step in steps {
@@ -256,6 +258,7 @@ fn check_names(steps: [Step], traces: [Trace]) fails InputError {
 
 fn legal_order(steps: [Step], traces: [Trace]) -> List<Text> fails InputError {
   claim succeeds or fails :declared_cycle(_)
+  claim if fails InputError(error) { terms.has_fault(steps, traces, error) }
 
   var edges = List<(Text, Text)>()
   for step in steps {
@@ -264,7 +267,23 @@ fn legal_order(steps: [Step], traces: [Trace]) -> List<Text> fails InputError {
 
   match take graph.dependency_order(traces.map(trace => trace.step), edges) {
     :sorted(names) => names
-    :cycle(names) => fail :declared_cycle(names)
+    :cycle(names) => {
+      check_cycle(steps, names)
+      fail :declared_cycle(names)
+    }
+  }
+}
+
+// The graph package doesn't claim that its cycle is real.
+fn check_cycle(steps: [Step], names: [Text]) {
+  claim terms.is_cycle(steps, names)
+
+  if names.is_empty() { panic("a cycle has a step") }
+  for at, name in names {
+    next = names[if at + 1 < names.size { at + 1 } else { 0 }]
+    if not steps.any(step => step.name == name and step.needs.has(next)) {
+      panic("each step of a cycle needs the next")
+    }
   }
 }
 

@@ -1,6 +1,6 @@
 // The words that the audit's claims use. They only speak of what the caller gave, by name, and use
 // none of the package's code.
-import ./pipeline { Dependency, Step, Trace }
+import ./pipeline { Dependency, InputError, Step, Trace }
 
 pub spec fn is_declared(steps: [Step], name: Str) -> Bool {
   any step in steps { step.name == name }
@@ -32,6 +32,31 @@ pub spec fn names_match(steps: [Step], traces: [Trace]) -> Bool {
     and every step in steps {
       every need in step.needs { is_declared(steps, need) }
     }
+}
+
+// Each step is declared to need the next, and the last to need the first.
+pub spec fn is_cycle(steps: [Step], names: [Text]) -> Bool {
+  names.size > 0 and every at, name in names {
+    declares_need(steps, name, names[if at + 1 < names.size { at + 1 } else { 0 }])
+  }
+}
+
+// What the error says is true.
+pub spec fn has_fault(steps: [Step], traces: [Trace], error: InputError) -> Bool {
+  match error {
+    :duplicate_step(name) => any at, step in steps {
+      step.name == name and is_declared(steps[..at], name)
+    }
+    :unknown_need(it) =>
+      declares_need(steps, it.step, it.needs) and not is_declared(steps, it.needs)
+    :declared_cycle(names) => is_cycle(steps, names)
+    :undeclared_step(name) => is_traced(traces, name) and not is_declared(steps, name)
+    :untraced_step(name) => is_declared(steps, name) and not is_traced(traces, name)
+  }
+}
+
+spec fn is_traced(traces: [Trace], name: Str) -> Bool {
+  any trace in traces { trace.step == name }
 }
 
 // Where a step is in an order. One that isn't there counts as coming after the end.

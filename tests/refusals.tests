@@ -1,4 +1,4 @@
-// The proofs leave it to the graph package to say whether there's a cycle, so that's tested here.
+// The audit would panic if the graph package were wrong about a cycle, so that's tested here.
 import stepaudit { Step, Trace, audit }
 
 const names: List<Text> = ["a", "b", "c", "d"]
