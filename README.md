@@ -78,4 +78,9 @@ The claims are at the top of `audit`, and src/rules.stet, src/terms.stet and src
 - How a report prints, and `is_clean`.
 
 ## Size
-A chain of 10,000 steps with a million reads takes under half a second, and the most awkward shapes of that size in test/large.stet take about five. Memory grows with the square of the number of steps, and is about 250 MB in those runs. Each racing pair is listed, so 1,000 unordered writers of one file make 499,500 races, though only 999 additions.
+A chain of 10,000 steps with a million reads takes about half a second, and the other shapes in test/large.stet take up to eight. Memory grows with the square of the number of steps, and is about 250 MB in those runs. Each racing pair is listed, so 1,000 unordered writers of one file make 499,500 races, though only 999 additions.
+
+Some shapes of 10,000 steps cost much more:
+- With a million reads, traces in no useful order and a conflict near the start, an audit takes about 15 seconds.
+- With a million declared dependencies, as when each stage of 100 steps needs all of the last, it takes about 50.
+- Each conflict holds its whole cycle. If every step of one chain reads a file that the last step rewrites, that's 2 GB, and as much again for each such file. Listing the files in `sources` avoids it.

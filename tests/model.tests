@@ -314,7 +314,7 @@ fn check_unneeded(world: World, report: Report) {
   }
 }
 
-// A user who follows all the advice, and audits again, is only told of the same conflicts.
+// A user who follows all the advice, and audits again, finds no race, and the same conflicts.
 fn check_second_audit(world: World, report: Report) {
   dependencies = world.declared().filter(it => not report.unneeded.has(it)) + report.additions
   steps = world.steps.map(step => Step {

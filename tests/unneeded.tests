@@ -45,3 +45,9 @@ test "of two chains between a conflict's steps, one stays" {
   report = audit_rows(["a||x|y", "b||y|", "left|b||", "right|b||", "c|left right||x"])
   expect shown(report.unneeded) == ["left needs b", "c needs left"]
 }
+
+test "a chain that only an addition makes unneeded is left for the next audit" {
+  expect audit_rows(["a|||x", "gate|a||", "b|a|x|y", "c|gate|x y|"]).unneeded.is_empty()
+  expect shown(audit_rows(["a|||x", "gate|a||", "b|a|x|y", "c|gate b|x y|"]).unneeded)
+    == ["gate needs a", "c needs gate"]
+}
