@@ -159,6 +159,8 @@ fn required_at_or_after(needs: [List<Size>], required: [BitSet], plan: Plan) -> 
   var gathered = copy required
   for position, step in reverse plan.order {
     invariant every other, steps in required { is_subset(steps, gathered[other]) }
+
+    // Each step that's done has passed all that it gathered on to its needs.
     invariant every done, direct in needs {
       if plan.positions[done] >= position {
         every need in direct { is_subset(gathered[done], gathered[need]) }
