@@ -1,17 +1,26 @@
 // A short way to write a pipeline in a test.
 import stepaudit { Report, Step, Trace, audit }
 
-// Each row is "name | needs | reads | writes". The rows are in the order of the traces.
+// Each row is "name | needs | reads | writes". The rows are in the order of the traces. A step
+// declares what it touched, and a resource that ends in "?" is declared but wasn't touched.
 pub fn audit_rows(rows: [Str], sources: [Text] = []) -> Report {
   var steps = List<Step>(), traces = List<Trace>()
   for row in rows {
     cells = row.split('|').map(cell => cell.words().map(word => "{word}"))
-    [[name], needs, reads, writes] = cells else panic("a row has a name and three lists")
-    steps.push(Step { name, needs, inputs: reads, outputs: writes })
-    traces.push(Trace { step: name, reads, writes })
+    [[name], needs, inputs, outputs] = cells else panic("a row has a name and three lists")
+    steps.push(Step { name, needs, inputs: declared(inputs), outputs: declared(outputs) })
+    traces.push(Trace { step: name, reads: touched(inputs), writes: touched(outputs) })
   }
 
   audit(steps, traces, sources)
 }
 
+fn declared(words: [Text]) -> List<Text> { words.map(word => "{word.trim_suffix("?")}") }
+fn touched(words: [Text]) -> List<Text> { words.filter(word => not word.ends_with("?")) }
+
 pub fn shown<T: Shown>(findings: [T]) -> List<Text> { findings.map(finding => "{finding}") }
+
+// Every finding in the report, as it prints, without the headings.
+pub fn all_findings(report: Report) -> List<Text> {
+  "{report}".lines().filter_map(line => line.strip_prefix("  ").map(finding => "{finding}"))
+}
