@@ -12,7 +12,7 @@ import ./plan { Demand, Plan, are_forced, is_demand, is_fed, reader_is_first, se
 import ./races { Hazard, Race, are_the_races, are_the_rivals, is_hazard, is_race, is_real }
 import ./terms {
   contend, feeds, is_chained, is_legal, is_legal_without, may_precede, obeys, precedes, reads,
-  wants, writes,
+  share, wants, writes,
 }
 import ./unneeded { Division, divides, follows_plan, keeps_partners_ordered }
 
@@ -62,7 +62,7 @@ pub spec fn additions_are_for_races(races: [Race], additions: [Dependency]) -> B
   }
 }
 
-// They're declared, and without any of them, steps that contend stay in their declared order.
+// They're declared, and without any of them, steps that share something keep their declared order.
 pub spec fn unneeded_can_be_removed(
   steps: [Step],
   traces: [Trace],
@@ -75,7 +75,7 @@ pub spec fn unneeded_can_be_removed(
       every a: Text {
         every b: Text {
           if is_legal_without(steps, unneeded, order)
-              and contend(traces, a, b)
+              and share(steps, traces, a, b)
               and is_chained(steps, a, b) {
             precedes(order, a, b)
           }

@@ -14,6 +14,10 @@ pub spec fn declares_input(steps: [Step], name: Str, resource: Str) -> Bool {
   any step in steps { step.name == name and step.inputs.has(resource) }
 }
 
+pub spec fn declares_output(steps: [Step], name: Str, resource: Str) -> Bool {
+  any step in steps { step.name == name and step.outputs.has(resource) }
+}
+
 pub spec fn reads(traces: [Trace], name: Str, resource: Str) -> Bool {
   any trace in traces { trace.step == name and trace.reads.has(resource) }
 }
@@ -168,4 +172,16 @@ pub spec fn contend(traces: [Trace], a: Str, b: Str) -> Bool {
     (writes(traces, a, resource) and (reads(traces, b, resource) or writes(traces, b, resource)))
       or (reads(traces, a, resource) and writes(traces, b, resource))
   }
+}
+
+// These are two steps, and one writes, or declares as an output, what the other reads or writes.
+pub spec fn share(steps: [Step], traces: [Trace], a: Str, b: Str) -> Bool {
+  a != b and any resource: Text {
+    affects(steps, traces, a, b, resource) or affects(steps, traces, b, a, resource)
+  }
+}
+
+spec fn affects(steps: [Step], traces: [Trace], writer: Str, user: Str, resource: Str) -> Bool {
+  (writes(traces, writer, resource) or declares_output(steps, writer, resource))
+    and (reads(traces, user, resource) or writes(traces, user, resource))
 }

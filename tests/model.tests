@@ -272,15 +272,30 @@ fn shortest_chain(dependencies: [Dependency], reader: Str, writers: [Text]) -> I
   none
 }
 
+// What the step would have touched if it had written all its outputs.
+fn World.in_full(self, trace: Trace) -> Trace {
+  step = @steps.first_where(it => it.name == trace.step) else panic("each trace has a step")
+  Trace { ..trace, writes: trace.writes + step.outputs }
+}
+
+fn contend(a: Trace, b: Trace) -> Bool { not hazards_of(a, b).is_empty() }
+
+// Either step would contend with what the other really did, if it wrote all its outputs.
+fn World.share(self, a: Trace, b: Trace) -> Bool {
+  contend(@in_full(a), b) or contend(a, @in_full(b))
+}
+
 // The pairs that these dependencies put in order, and whose order matters.
-fn World.relied_on(self, dependencies: [Dependency]) -> List<(Text, Text)> {
+fn World.relied_on(
+  self,
+  dependencies: [Dependency],
+  matters: fn(Trace, Trace) -> Bool,
+) -> List<(Text, Text)> {
   chains = @chains(dependencies)
   var pairs = List<(Text, Text)>()
   for a in @traces {
     for b in @traces {
-      if chains.is_before(a.step, b.step) and not hazards_of(a, b).is_empty() {
-        pairs.push((a.step, b.step))
-      }
+      if chains.is_before(a.step, b.step) and matters(a, b) { pairs.push((a.step, b.step)) }
     }
   }
 
@@ -293,20 +308,25 @@ fn World.orders_all(self, dependencies: [Dependency], pairs: [(Text, Text)]) -> 
 }
 
 fn check_unneeded(world: World, report: Report) {
-  before = world.relied_on(world.declared())
-  after = world.relied_on(world.declared() + report.additions)
+  before = world.relied_on(world.declared(), (a, b) => world.share(a, b))
+  after = world.relied_on(world.declared() + report.additions, contend)
   kept = world.declared().filter(it => not report.unneeded.has(it))
   expect kept.size + report.unneeded.size == world.declared().size
   expect report.unneeded.all(it => not before.has((it.needs, it.step)))
   expect world.orders_all(kept, before)
   expect world.orders_all(kept + report.additions, after)
+
+  // Whatever the causes put after a conflict's reader, and would write its resource, stays there.
   feeds = world.feeds(report)
+  causes = world.chains(world.declared() + feeds)
+  full_traces = world.traces.map(trace => world.in_full(trace))
   held = report.conflicts.flat_map(it => {
-    world.writers(it.resource)
-      .filter(writer => writer != it.reader)
-      .map(writer => (it.reader, writer))
+    full_traces
+      .filter(trace => trace.writes.has(it.resource) and causes.is_before(it.reader, trace.step))
+      .map(trace => (it.reader, trace.step))
   })
 
+  expect world.orders_all(kept + feeds, held)
   for dependency in kept {
     if before.has((dependency.needs, dependency.step)) { continue }
     rest = kept.filter(it => it != dependency)
@@ -385,6 +405,21 @@ test "so do those whose steps often update their inputs" {
   set_time_limit(120s)
   for seed in 0..1000 {
     _ = checked_audit(random_world(u64(seed), 6, 3, Shape { needs: seed % 3, reads: 3, writes: 2 }))
+  }
+}
+
+// Random outputs make most steps share something, which would leave few dependencies in doubt.
+test "so do those whose steps declare just what they write, or skip writing it" {
+  set_time_limit(120s)
+  for seed in 0..2000 {
+    var world = random_world(u64(seed), 8, 4, Shape { needs: 1 + seed % 3, reads: 1, writes: 1 })
+    for at, edit trace in world.traces {
+      edit step = world.steps.first_where(it => it.name == trace.step) else panic("it's declared")
+      step.outputs = trace.writes
+      if at < seed % 4 { trace.writes.clear() }
+    }
+
+    _ = checked_audit(world)
   }
 }
 
