@@ -44,24 +44,24 @@ demo/main.stet shows competing writers and a conflict too.
 | `races` | Two unordered steps, of which `first` is meant to run before `second`, and their `hazards`: `:early_read`, `:competing_writes` or `:early_overwrite`, each with its resource. `example_order()` runs `second` just before `first`. |
 | `additions` | Dependencies, each a `step` and what it `needs`, that together end every race. |
 | `conflicts` | A `reader` of a `resource` that can't wait for its `producer`, or any other writer, and the `cycle` that waiting would close, in which each step is declared to need the next or reads what it produces. `example_order()` runs the reader before all the writers. |
-| `unneeded` | Declared dependencies that no access needed, directly or as a link in a chain. You can remove them all, before or after making the additions. One isn't listed if it's what forces a conflict's reader to run before a writer. |
+| `unneeded` | Declared dependencies that no access needed, directly or as a link in a chain. Here a step counts as writing its declared outputs too, wherever another step really read or wrote them. You can remove them all, before or after making the additions. One isn't listed if it's what forces a conflict's reader to run before a writer. |
 
 `report.is_clean()` says that there's nothing in any of them. `audit` fails with an `InputError` if a step is declared twice or has no trace, a need or a trace names an unknown step, or the declared dependencies have a cycle.
 
 ## What to give it
-- **Trace a full, clean run.** A step that a cache let off looks idle, so its dependencies look unneeded. Several traces of one step are merged.
+- **Trace a full, clean run.** A step that a cache let off keeps the dependencies that its declared outputs call for. But an output that wasn't written makes no race, conflict or addition, and an input that wasn't read counts for nothing. So a missing dependency can go unseen, and the step's own needs can look unneeded. Several traces of one step are merged.
 - **List the traces in the order that the steps ran,** if you know it. A reader is put after a producer in any case, but between two writers only that order says which should win.
 - **Spell each resource one way.** Names are compared exactly, so `./a` isn't `a`, and a folder doesn't stand for its files.
 - **Declare a file that a step edits in place as one of its inputs.** A trace can't tell that from reading back its own write.
 - **Name what exists before the run and is also rewritten,** as in `audit(steps, traces, sources: ["main.c"])`. Otherwise its readers are taken to need its writer.
 
 ## What's proved
-These hold of every report that `audit` returns, in terms of the names, needs and traces that you gave it. Two steps *contend* if one writes what the other reads or writes. A read *needs a producer* if another step writes the resource, and it isn't a source. If the reader writes it too, it also has to be one of the reader's inputs, and some writer has to make it without reading it as an input.
+These hold of every report that `audit` returns, in terms of the names, needs and traces that you gave it. Two steps *contend* if one writes what the other reads or writes. They *share* something if one writes, or declares as an output, what the other reads or writes. A read *needs a producer* if another step writes the resource, and it isn't a source. If the reader writes it too, it also has to be one of the reader's inputs, and some writer has to make it without reading it as an input.
 - **Mismatches.** Every difference between a step's declaration and its traces is reported, and nothing else. Reading back what only that step can have made isn't one.
 - **Races.** Two steps that a chain of dependencies orders, however long it is, are never reported as racing. Two that contend and may run in either order are always reported, as a race, or as a conflict over a resource that one reads and the other writes. A race lists exactly its hazards, and has at least one.
 - **Example orders.** Each runs every step once and obeys every declared dependency. A race's runs `second` just before `first`. A conflict's runs `reader` before `producer`, and before every other writer.
 - **Additions.** Each joins the two steps of a race, and together with the declared dependencies they have no cycle. Once they're made, each race's `first` runs before its `second`, no two steps that contend can run in either order, and every read that needs a producer follows one, unless it's a conflict. All that still holds if you remove the unneeded dependencies too.
-- **Unneeded dependencies.** Each is one that you declared. If you remove them all and add nothing, any two contending steps that a chain ordered stay in that order.
+- **Unneeded dependencies.** Each is one that you declared. If you remove them all and add nothing, any two steps that share something, and that a chain ordered, stay in that order.
 - **Conflicts.** Each is a read that needs a producer, and no legal order gives it one without taking one from a read that isn't a conflict. That doesn't make them the fewest possible.
 - **Refusals.** A step that's declared twice or has no trace, or a name that isn't declared, is always refused. Any other refusal is a `:declared_cycle`. Each refusal names a real fault, so a sound pipeline is never refused. That a declared cycle is real is checked on every call.
 
@@ -72,7 +72,7 @@ The claims are at the top of `audit`, and src/rules.stet, src/terms.stet and src
 **Only tested,** by examples, and against a plain model on generated pipelines:
 - Every call ends, and none panics.
 - No unneeded dependency is overlooked: each one that's left is needed. No addition is implied by the others and the dependencies that are left.
-- A conflict's `cycle` is real, and removing the unneeded dependencies leaves such a chain to each writer.
+- A conflict's `cycle` is real, and removing the unneeded dependencies leaves such a chain to each writer, and to each step that had one and declares the resource as an output.
 - No finding is listed twice.
 - If the traces are in the order of a run that worked, the advice keeps that order. Otherwise a race only goes against it to give a reader a producer, or because the advice puts another step between the two.
 - How a report prints, and `is_clean`.

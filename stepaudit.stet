@@ -66,7 +66,8 @@ pub fn audit(steps: [Step], traces: [Trace], sources: [Text] = []) -> Report fai
       and rules.advice_leaves_no_race(steps, traces, result)
   }
 
-  // The unneeded dependencies can also be removed before the additions are made.
+  // The unneeded dependencies can also be removed before the additions are made, and that's safe
+  // even for a step that didn't write its outputs this time.
   claim if succeeds {
     rules.unneeded_can_be_removed(steps, traces, result.unneeded)
   }
@@ -103,7 +104,8 @@ pub fn audit(steps: [Step], traces: [Trace], sources: [Text] = []) -> Report fai
   found = races.find_races(observed, partners, intended)
   rivals = races.rivals(found, observed.names.size)
   causes = find_causes(observed, rivals, intended)
-  needs = unneeded.divide_needs(observed, partners, rivals, causes, intended)
+  sharers = observed.sharers(partners)
+  needs = unneeded.divide_needs(observed, sharers, rivals, causes, intended)
   added = additions.find_additions(observed.dag, needs.kept, rivals, intended)
   report = Report {
     mismatches: declarations.find_mismatches(observed, steps),

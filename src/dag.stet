@@ -93,7 +93,7 @@ spec fn points_back(needs: [List<Size>]) -> Bool {
 }
 
 // Whatever a step in the set needs is in the set too.
-spec fn is_closed(needs: [List<Size>], steps: BitSet) -> Bool {
+pub spec fn is_closed(needs: [List<Size>], steps: BitSet) -> Bool {
   every step, direct in needs {
     if steps.has(step) {
       every need in direct { steps.has(need) }

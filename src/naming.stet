@@ -113,3 +113,23 @@ pub proof fn partners_match(
 
   accesses_match(pipeline, traces, sources)
 }
+
+pub proof fn sharers_match(
+  pipeline: Pipeline,
+  steps: [Step],
+  traces: [Trace],
+  sources: [Text],
+  a: Text,
+  b: Text,
+) {
+  require pipeline.has_steps(steps),
+    pipeline.has_traces(traces, sources),
+    pipeline.has_outputs(steps)
+  claim terms.share(steps, traces, a, b)
+    == (pipeline.numbers.get(a) is some(one)
+      and pipeline.numbers.get(b) is some(other)
+      and pipeline.share(one, other))
+
+  accesses_match(pipeline, traces, sources)
+  partners_match(pipeline, traces, sources, a, b)
+}

@@ -52,6 +52,8 @@ pub data Resource {
   is_source: Bool,
   readers: List<Size> = [],
   writers: List<Size> = [],
+  // The steps that declare it as an output, but didn't write it in this run.
+  skippers: List<Size> = [],
 }
 
 // The numbers of the resources that one step touched.
@@ -80,6 +82,8 @@ pub fn Pipeline.new(steps: [Step], traces: [Trace], sources: [Text]) -> Pipeline
     result.has_traces(traces, sources) and result.has_updates(steps)
   }
 
+  claim if succeeds { result.has_outputs(steps) }
+
   claim if terms.names_match(steps, traces) { succeeds or fails :declared_cycle(_) }
   claim if fails InputError(error) { terms.has_fault(steps, traces, error) }
 
@@ -87,7 +91,7 @@ pub fn Pipeline.new(steps: [Step], traces: [Trace], sources: [Text]) -> Pipeline
   names = legal_order(steps, traces)
   numbers = number_steps(steps, names)
   (touched, resource_names) = number_traces(traces, names, numbers)
-  resources = index_resources(touched, resource_names, sources)
+  resources = index_resources(touched, resource_names, sources, index_outputs(steps, numbers))
   updated = updates.find_updates(steps, names, touched, resources)
   needs = number_needs(steps, names, numbers)
   turns = find_turns(traces, numbers)
@@ -111,6 +115,18 @@ pub spec fn Pipeline.has_traces(self, traces: [Trace], sources: [Text]) -> Bool 
 
 pub spec fn Pipeline.has_updates(self, steps: [Step]) -> Bool {
   updates.are_the_updates(steps, @names, @touched, @resources, @updated)
+}
+
+// It has exactly the outputs that these steps skipped, of those that some step touched.
+pub spec fn Pipeline.has_outputs(self, steps: [Step]) -> Bool {
+  every number, resource in @resources {
+    every step: Size {
+      resource.skippers.has(step)
+        == (step < @names.size
+          and terms.declares_output(steps, @names[step], resource.name)
+          and not @writes(step, number))
+    }
+  }
 }
 
 // Whether a step that reads this resource needs another step to write it first.
@@ -189,6 +205,31 @@ pub fn Pipeline.partners(self) -> List<BitSet> {
   partners
 }
 
+// For each step, the others that it shares something with. Those are its partners, and the ones
+// that would be if either of the two had written all its outputs.
+pub fn Pipeline.sharers(self, partners: [BitSet]) -> List<BitSet> {
+  proved require @has_partners(partners)
+  claim @has_sharers(result)
+
+  var sharers = copy partners
+  for number, resource in @resources {
+    invariant sharers.size == @names.size
+    invariant every a, others in sharers {
+      every b: Size {
+        others.has(b)
+          == (partners[a].has(b) or any done in 0..number { @would_contend_for(done, a, b) })
+      }
+    }
+
+    if resource.skippers.is_empty() { continue }
+    users = resource.readers + resource.writers
+    add_to_each(edit sharers, users, BitSet.of(resource.skippers))
+    add_to_each(edit sharers, resource.skippers, BitSet.of(users))
+  }
+
+  sharers
+}
+
 fn add_to_each(edit sets: [BitSet], steps: [Size], others: BitSet) {
   claim every step, set in sets {
     every other: Int {
@@ -220,6 +261,26 @@ pub spec fn Pipeline.are_partners(self, a: Size, b: Size) -> Bool {
 pub spec fn Pipeline.has_partners(self, partners: [BitSet]) -> Bool {
   partners.size == @names.size and every a in 0..@names.size {
     every b: Size { partners[a].has(b) == @are_partners(a, b) }
+  }
+}
+
+// One of the steps skipped writing the resource, and the other touches it.
+pub spec fn Pipeline.would_contend_for(self, resource: Size, a: Size, b: Size) -> Bool {
+  resource < @resources.size
+    and ((@resources[resource].skippers.has(a) and (@reads(b, resource) or @writes(b, resource)))
+      or (@resources[resource].skippers.has(b) and (@reads(a, resource) or @writes(a, resource))))
+}
+
+pub spec fn Pipeline.share(self, a: Size, b: Size) -> Bool {
+  @are_partners(a, b)
+    or (a != b and any resource in 0..@resources.size { @would_contend_for(resource, a, b) })
+}
+
+pub spec fn Pipeline.has_sharers(self, sharers: [BitSet]) -> Bool {
+  sharers.size == @names.size and every a in 0..@names.size {
+    every b: Size {
+      if a != b { sharers[a].has(b) == @share(a, b) }
+    }
   }
 }
 
@@ -374,7 +435,49 @@ fn Numbering.add_numbers(edit self, names: [Text], edit numbers: Set<Size>) {
   for name in names { numbers.add(@number(name)) }
 }
 
-fn index_resources(touched: [Touched], names: [Text], sources: [Text]) -> List<Resource> {
+// For each output, the steps that declare it.
+fn index_outputs(steps: [Step], numbers: Map<Text, Size>) -> Map<Text, List<Size>> {
+  claim every output: Text {
+    every number: Size {
+      is_listed(result, output, number) == any step in steps {
+        numbers.get(step.name) == number and step.outputs.has(output)
+      }
+    }
+  }
+
+  var declarers = Map<Text, List<Size>>()
+  for at, step in steps {
+    invariant every output: Text {
+      every other: Size {
+        is_listed(declarers, output, other) == any done in steps[..at] {
+          numbers.get(done.name) == other and done.outputs.has(output)
+        }
+      }
+    }
+
+    add_declarer(edit declarers, step.outputs, numbers[step.name])
+  }
+
+  declarers
+}
+
+fn add_declarer(edit declarers: Map<Text, List<Size>>, outputs: [Text], step: Size) {
+  claim every output: Text {
+    every other: Size {
+      is_listed(declarers, output, other)
+        == (is_listed(old declarers, output, other) or (other == step and outputs.has(output)))
+    }
+  }
+
+  for output in outputs { declarers.get_or_insert(output, []).push(step) }
+}
+
+fn index_resources(
+  touched: [Touched],
+  names: [Text],
+  sources: [Text],
+  declarers: Map<Text, List<Size>>,
+) -> List<Resource> {
   claim result.size == names.size
   claim every number, resource in result {
     resource.name == names[number] and resource.is_source == sources.has(resource.name)
@@ -384,6 +487,13 @@ fn index_resources(touched: [Touched], names: [Text], sources: [Text]) -> List<R
     every step: Size {
       resource.readers.has(step) == (step < touched.size and touched[step].reads.has(number))
         and resource.writers.has(step) == (step < touched.size and touched[step].writes.has(number))
+    }
+  }
+
+  claim every resource in result {
+    every step: Size {
+      resource.skippers.has(step)
+        == (is_listed(declarers, resource.name, step) and not resource.writers.has(step))
     }
   }
 
@@ -412,6 +522,10 @@ fn index_resources(touched: [Touched], names: [Text], sources: [Text]) -> List<R
     is_source: known.has(names[number]),
     readers: readers[number],
     writers: writers[number],
+    skippers: match declarers.get(names[number]) {
+      some(steps) => steps.filter(step => not touched[step].writes.has(number))
+      none => []
+    },
   })
 }
 

@@ -14,7 +14,7 @@ import ./terms {
   contend, feeds, is_chained, is_legal, is_legal_without, may_precede, obeys, precedes, reads,
   share, wants, writes,
 }
-import ./unneeded { Division, divides, follows_plan, keeps_partners_ordered }
+import ./unneeded { Division, divides, follows_plan, keeps_sharers_ordered }
 
 pub spec fn ordered_steps_never_race(steps: [Step], races: [Race]) -> Bool {
   every race in races {

@@ -1,8 +1,9 @@
-// Finds the declared dependencies that no observed access needed.
+// Finds the declared dependencies that no observed access needed. A step that skipped one of its
+// outputs may write it next time, so here it counts as a writer.
 part proofs/unneeded
 
 import bitset { BitSet }
-import ./causes { are_the_causes }
+import ./causes { are_the_causes, awaited_through, has_all_causes, put_readers_first }
 import ./dag { Dag }
 import ./orders
 import ./pipeline { Pipeline }
@@ -17,15 +18,15 @@ pub data Division { kept: List<List<Size>>, unneeded: List<List<Size>> }
 // cause of a conflict. If a cause were removed, an addition would take its place and hide it.
 pub fn divide_needs(
   pipeline: Pipeline,
-  partners: [BitSet],
+  sharers: [BitSet],
   rivals: [BitSet],
   causes: [List<Size>],
   plan: Plan,
 ) -> Division {
-  proved require pipeline.has_partners(partners), races.are_the_rivals(pipeline, plan, rivals)
+  proved require pipeline.has_sharers(sharers), races.are_the_rivals(pipeline, plan, rivals)
   proved require plan.fits(pipeline), are_the_causes(pipeline, rivals, plan, causes)
   claim divides(pipeline.dag.needs, result)
-  claim keeps_partners_ordered(pipeline, result.kept)
+  claim keeps_sharers_ordered(pipeline, result.kept)
   claim every started: [Bool] {
     if orders.respects(started, result.kept) and orders.respects_sets(started, rivals) {
       follows_plan(pipeline, plan, started)
@@ -33,9 +34,8 @@ pub fn divide_needs(
   }
 
   dag = pipeline.dag
-  ordered = ordered_partners(dag, partners)
-  held = held_readers(pipeline, plan)
-  proof causes_hold_the_readers(pipeline, rivals, plan, causes, held)
+  ordered = ordered_sharers(dag, sharers)
+  held = held_readers(pipeline, plan, causes)
   var declared = Pruner(dag.needs, ordered, plan), causal = Pruner(causes, held, plan)
   spec first_declared = declared
   spec first_causal = causal
@@ -58,7 +58,7 @@ pub fn divide_needs(
 
     prove kept[step] == [] and causal.kept[step] == []
     (kept[step], unneeded[step]) =
-      divide_step(dag.needs[step], partners[step], edit declared, edit causal)
+      divide_step(dag.needs[step], sharers[step], edit declared, edit causal)
     declared.finish_step()
     causal.finish_step()
   }
@@ -85,7 +85,7 @@ pub fn divide_needs(
 // Returns the needs of the pruners' current step that are kept, and those that aren't.
 fn divide_step(
   needs: [Size],
-  partners: BitSet,
+  sharers: BitSet,
   edit declared: Pruner,
   edit causal: Pruner,
 ) -> (List<Size>, List<Size>) {
@@ -104,7 +104,7 @@ fn divide_step(
     invariant has_decided(old declared, declared, at, kept)
     invariant has_decided(old causal, causal, at, kept)
 
-    if not partners.has(need) and declared.can_drop() and causal.can_drop() {
+    if not sharers.has(need) and declared.can_drop() and causal.can_drop() {
       unneeded.push(need)
       declared.drop_need()
       causal.drop_need()
@@ -118,73 +118,78 @@ fn divide_step(
   (kept, unneeded)
 }
 
-// For each step, the partners that it's declared to wait for.
-fn ordered_partners(dag: Dag, partners: [BitSet]) -> List<BitSet> {
+// For each step, the sharers that it's declared to wait for.
+fn ordered_sharers(dag: Dag, sharers: [BitSet]) -> List<BitSet> {
   claim result.size == dag.needs.size and every later, steps in result {
     every earlier: Size {
-      steps.has(earlier) == (dag.is_before(earlier, later) and partners[later].has(earlier))
+      steps.has(earlier) == (dag.is_before(earlier, later) and sharers[later].has(earlier))
     }
   }
 
   var ordered = copy dag.ancestors
-  for step in 0..dag.size() { ordered[step].retain_all(partners[step]) }
+  for step in 0..dag.size() { ordered[step].retain_all(sharers[step]) }
   ordered
 }
 
-// For each step, the readers in conflict over what it writes, unless it's declared to wait for
-// them.
-fn held_readers(pipeline: Pipeline, plan: Plan) -> List<BitSet> {
-  claim are_held(pipeline, plan, result)
+// For each step, the readers in conflict over what it writes or declares as an output, if the
+// causes make it wait for them and the declared needs alone don't.
+fn held_readers(pipeline: Pipeline, plan: Plan, causes: [List<Size>]) -> List<BitSet> {
+  proved require plan.fits(pipeline), put_readers_first(pipeline, plan, causes)
+  claim orders.ensures(causes, result) and are_held(pipeline, plan, result)
 
   var held = List.filled(pipeline.names.size, BitSet.new())
-  unmet = plan.unmet.keys()
-  for at, demand in unmet {
-    invariant every writer, readers in held {
-      every reader: Size {
-        readers.has(reader) == is_held(pipeline, unmet[..at], reader, writer)
+  for demand in plan.unmet {
+    invariant held.size == pipeline.names.size
+    invariant every done in plan.unmet {
+      every writer in 0..held.size {
+        if not _rest.has(done) and pipeline.writes(writer, done.resource) {
+          held[writer].has(done.reader)
+        }
       }
     }
 
-    hold_reader(pipeline, demand, edit held)
+    resource = pipeline.resources[demand.resource]
+    hold_reader(demand.reader, resource.writers, edit held)
+    hold_reader(demand.reader, resource.skippers, edit held)
+  }
+
+  awaited = awaited_through(causes, plan)
+  prove are_held(pipeline, plan, awaited) by {
+    causes_hold_the_readers(pipeline, plan, causes, awaited)
+  }
+
+  for step in 0..held.size {
+    invariant are_held(pipeline, plan, held)
+    invariant every done in 0..step {
+      every reader: Size {
+        if held[done].has(reader) { awaited[done].has(reader) }
+      }
+    }
+
+    held[step].retain_all(awaited[step])
+    held[step].remove_all(pipeline.dag.ancestors[step])
   }
 
   held
 }
 
-fn hold_reader(pipeline: Pipeline, demand: Demand, edit held: [BitSet]) {
-  claim every writer, readers in held {
-    every reader: Size {
-      readers.has(reader)
-        == ((old held)[writer].has(reader)
-          or (reader == demand.reader and holds_up(pipeline, demand, writer)))
+fn hold_reader(reader: Size, steps: [Size], edit held: [BitSet]) {
+  claim every step, readers in held {
+    every other: Size {
+      readers.has(other) == ((old held)[step].has(other) or (other == reader and steps.has(step)))
     }
   }
 
-  writers = pipeline.resources[demand.resource].writers
-  for at, writer in writers {
-    invariant every step, readers in held {
-      every reader: Size {
-        readers.has(reader)
-          == ((old held)[step].has(reader)
-            or (reader == demand.reader
-              and writers[..at].has(step)
-              and holds_up(pipeline, demand, step)))
-      }
-    }
-
-    if writer != demand.reader and not pipeline.dag.is_before(demand.reader, writer) {
-      held[writer].add(demand.reader)
-    }
-  }
+  for next in steps { held[next].add(reader) }
 }
 
-// Partners that the declared needs put in order are still in that order with just these.
-pub spec fn keeps_partners_ordered(pipeline: Pipeline, kept: [List<Size>]) -> Bool {
+// Sharers that the declared needs put in order are still in that order with just these.
+pub spec fn keeps_sharers_ordered(pipeline: Pipeline, kept: [List<Size>]) -> Bool {
   kept.size == pipeline.names.size and every started: [Bool] {
     every later in 0..kept.size {
       every earlier in 0..kept.size {
         if orders.respects(started, kept)
-            and pipeline.are_partners(later, earlier)
+            and pipeline.share(later, earlier)
             and pipeline.dag.is_before(earlier, later)
             and started[later] {
           started[earlier]

@@ -41,6 +41,16 @@ fn long_chain() {
   case.check("a chain with a million reads", Counts {})
 }
 
+fn skipped_chain() {
+  var case = Case {}
+  for step in 0..size {
+    case.add(span(max(step - 1, 0), step), span(step - 100, step), [step])
+    case.traces[step].writes.clear()
+  }
+
+  case.check("the same, where no step wrote its output", Counts {})
+}
+
 fn idle_chain() {
   var case = Case {}
   case.add(writes: [0])
@@ -97,6 +107,7 @@ fn all_feed_all() {
 
 fn main() {
   long_chain()
+  skipped_chain()
   idle_chain()
   parallel_gates()
   hidden_ring()

@@ -34,8 +34,10 @@ pub proof fn unneeded_keep_the_rules(
   needs: Division,
   unneeded: [Dependency],
 ) {
-  require pipeline.has_steps(steps), pipeline.has_traces(traces, sources)
-  require divides(pipeline.dag.needs, needs), keeps_partners_ordered(pipeline, needs.kept)
+  require pipeline.has_steps(steps),
+    pipeline.has_traces(traces, sources),
+    pipeline.has_outputs(steps)
+  require divides(pipeline.dag.needs, needs), keeps_sharers_ordered(pipeline, needs.kept)
   require pipeline.has_dependencies(needs.unneeded, unneeded)
   claim unneeded_can_be_removed(steps, traces, unneeded)
 
@@ -43,14 +45,14 @@ pub proof fn unneeded_keep_the_rules(
     every a: Text {
       every b: Text {
         if is_legal_without(steps, unneeded, order)
-            and contend(traces, a, b)
+            and share(steps, traces, a, b)
             and is_chained(steps, a, b) {
           precedes(order, a, b)
         }
       }
     }
   } by {
-    naming.partners_match(pipeline, traces, sources, b, a)
+    naming.sharers_match(pipeline, steps, traces, sources, b, a)
     naming.chains_lead_to_ancestors(pipeline, steps, a, b)
     trimmed_orders_obey_kept_needs(steps, pipeline, needs, unneeded, order)
     started = naming.moment_of(pipeline, order, b)

@@ -80,3 +80,7 @@ spec fn has_only_needs(steps: [Step], names: [Text], needs: [List<Size>]) -> Boo
     }
   }
 }
+
+spec fn is_listed(declarers: Map<Text, List<Size>>, output: Str, step: Size) -> Bool {
+  declarers.get(output) is some(steps) and steps.has(step)
+}

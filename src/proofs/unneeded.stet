@@ -1,17 +1,12 @@
 // Why mending the races orders every pair of partners, and how far the pruners have got.
 part of unneeded
 
+// Each conflict's writers hold its reader, unless they're declared to wait for it.
 spec fn are_held(pipeline: Pipeline, plan: Plan, held: [BitSet]) -> Bool {
-  held.size == pipeline.names.size and every writer, readers in held {
-    every reader: Size {
-      readers.has(reader) == is_held(pipeline, plan.unmet.keys(), reader, writer)
+  held.size == pipeline.names.size and every demand in plan.unmet {
+    every writer in 0..held.size {
+      if holds_up(pipeline, demand, writer) { held[writer].has(demand.reader) }
     }
-  }
-}
-
-spec fn is_held(pipeline: Pipeline, unmet: [Demand], reader: Size, writer: Size) -> Bool {
-  any demand in unmet {
-    demand.reader == reader and holds_up(pipeline, demand, writer)
   }
 }
 
@@ -42,13 +37,25 @@ spec fn has_decided(start: Pruner, now: Pruner, count: Size, kept: [Size]) -> Bo
 
 proof fn causes_hold_the_readers(
   pipeline: Pipeline,
-  rivals: [BitSet],
   plan: Plan,
   causes: [List<Size>],
-  held: [BitSet],
+  awaited: [BitSet],
 ) {
-  require are_the_causes(pipeline, rivals, plan, causes), are_held(pipeline, plan, held)
-  claim orders.ensures(causes, held)
+  require plan.fits(pipeline),
+    put_readers_first(pipeline, plan, causes),
+    awaited.size == causes.size
+  require every step, steps in awaited { has_all_causes(causes, steps, step) }
+  claim are_held(pipeline, plan, awaited)
+
+  prove every demand in plan.unmet {
+    every writer in 0..awaited.size {
+      if holds_up(pipeline, demand, writer) { awaited[writer].has(demand.reader) }
+    }
+  } by {
+    started = range_list(0, causes.size).map(step => step == writer or awaited[writer].has(step))
+    prove orders.respects(started, causes)
+    prove reader_is_first(pipeline, started, demand)
+  }
 }
 
 // Partners that neither wait for each other nor race are a conflict's reader and writer.
@@ -60,7 +67,7 @@ proof fn all_partners_are_ordered(
   held: [BitSet],
   started: [Bool],
 ) {
-  require plan.fits(pipeline), keeps_partners_ordered(pipeline, kept)
+  require plan.fits(pipeline), keeps_sharers_ordered(pipeline, kept)
   require races.are_the_rivals(pipeline, plan, rivals), are_held(pipeline, plan, held)
   require orders.respects(started, kept),
     orders.respects_sets(started, rivals),
@@ -79,6 +86,6 @@ proof fn all_partners_are_ordered(
     orders.ancestors_rank_lower(pipeline.dag, plan.positions, earlier)
     prove started[earlier] or not races.is_race(pipeline, plan, earlier, later)
     prove started[earlier] or not races.has_hazard(pipeline, plan, earlier, later)
-    prove started[earlier] or is_held(pipeline, plan.unmet.keys(), earlier, later)
+    prove started[earlier] or held[later].has(earlier)
   }
 }
