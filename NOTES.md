@@ -2,13 +2,6 @@
 
 ## Open questions
 - **Should a dependency stay if it orders an unwritten output and its user only together with an addition?** Say that b needs a for no reason, c reads b's output without needing it, and c also reads what a declares but didn't write. We add "c needs b" and call "b needs a" unneeded, as we would if a had written. But an unwritten output gets no addition, so c and a are left unordered, as they were declared. Keeping the dependency would order them, by luck.
-- **Which of two racing steps is meant to go first?** The spec's record has no times. We put a reader after a writer of what it reads, however the record is ordered. Where that leaves a choice, as between two writers, the record's order decides.
-- **Is it a fault when a reader is declared to run before every writer of what it reads?** It may be a dependency that points the wrong way, or a file that's read and then rewritten on purpose. We report a conflict, unless the caller lists the resource as a source.
-- **What about a step that the record leaves out?** We refuse the record. Treating the step as idle would call its dependencies unneeded on no evidence.
-- **Which of several writers is a reader's producer?** We accept any of them. So with clean, use and make declared in that order, where clean and make both write what use reads, nothing is reported. And an unordered reader that's traced before both is put between them. The alternative is to wait for every writer, which would report conflicts wherever a scratch file is reused.
-- **Does a step that reads and writes an undeclared input need a producer?** We assume that it read back its own write, so the record's order decides its races. If another step writes the resource, the read is reported as undeclared, and declaring it gets it a producer. The alternative would report a conflict for each step that checks its own output before another overwrites it.
-- **Should a dependency that causes a conflict be called unneeded, if nothing flows along it?** We keep it, and show it in the conflict's cycle. Listing it would point at the cure, but removing it leaves a new race, against rule 6.
-- **May a conflict's `cycle` be built on request, and shortened in print?** Each is stored whole, which takes gigabytes for thousands of conflicts on a chain of thousands of steps. A method in place of the field would end that, but break the programs that use it.
 
 ## Rules that always hold
 1. Steps that I've already ordered, through any chain of dependencies, are never reported as racing.

@@ -48,9 +48,17 @@ demo/main.stet shows competing writers and a conflict too.
 
 `report.is_clean()` says that there's nothing in any of them. `audit` fails with an `InputError` if a step is declared twice or has no trace, a need or a trace names an unknown step, or the declared dependencies have a cycle.
 
+## How it decides
+- **A reader goes after a writer of what it reads,** however the traces are ordered. Where that leaves a choice, as between two writers, the traces' order decides. Traces have no times, so if their order is wrong, so is that choice.
+- **Any writer counts as a producer.** Beware that a trace can't tell a step that deletes or empties a file from one that makes it. So a reader that's traced too early may be put between `clean` and `make`, or between `link` and `strip`, and one that's declared there isn't reported. Tracing a run that worked avoids that advice.
+- **A reader that's declared before every writer is a conflict,** unless the resource is a source. The audit can't tell a dependency that points the wrong way from a file that's read and then rewritten on purpose, so list such a file in `sources`.
+- **A step that reads and writes an undeclared input is taken to read back its own write.** It gets no producer, and the traces' order decides its races, even if it really edits the file in place. If another step writes the file too, the read is reported as undeclared.
+- **A record that leaves out a step is refused,** so you can't audit part of a run. Treating the step as idle would call its dependencies unneeded on no evidence. Give an empty trace to a step that touched nothing.
+- **A conflict keeps its whole cycle, and prints it whole,** however long it is. See Size for what that can cost.
+
 ## What to give it
 - **Trace a full, clean run.** A step that a cache let off keeps the dependencies that its declared outputs call for. But an output that wasn't written makes no race, conflict or addition, and an input that wasn't read counts for nothing. So a missing dependency can go unseen, and the step's own needs can look unneeded. Several traces of one step are merged.
-- **List the traces in the order that the steps ran,** if you know it. A reader is put after a producer in any case, but between two writers only that order says which should win.
+- **List the traces in the order that the steps ran,** if you know it. Between two writers, only that order says which should win.
 - **Spell each resource one way.** Names are compared exactly, so `./a` isn't `a`, and a folder doesn't stand for its files.
 - **Declare a file that a step edits in place as one of its inputs.** A trace can't tell that from reading back its own write.
 - **Name what exists before the run and is also rewritten,** as in `audit(steps, traces, sources: ["main.c"])`. Otherwise its readers are taken to need its writer.

@@ -49,3 +49,13 @@ test "nor does the reader of a source that a later step rewrites" {
   report = audit_rows(["backup||key db|", "migrate|||db", "unlock|||key"], sources: ["db"])
   expect shown(report.additions) == ["backup needs unlock", "migrate needs backup"]
 }
+
+test "any writer counts as a producer, so only a run that worked says which one a reader wants" {
+  expect shown(audit_rows(["use||x|", "clean|||x", "make|clean||x"]).additions)
+    == ["use needs clean", "make needs use"]
+  expect shown(audit_rows(["use||app|", "link|||app", "strip|link|app|app"]).additions)
+    == ["use needs link", "strip needs use"]
+  expect shown(audit_rows(["clean|||x", "make|clean||x", "use||x|"]).additions)
+    == ["use needs make"]
+  expect audit_rows(["clean|||x", "use|clean|x|", "make|use||x"]).is_clean()
+}
