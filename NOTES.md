@@ -12,6 +12,7 @@
 6. Removing the dependencies that are called unneeded, even all at once, never gives me a new race, whether or not I've made the additions.
 7. Every read of something that a step didn't declare, and didn't make itself, is reported.
 8. If my dependencies order two steps, and one writes or declares as an output what the other really read or wrote, they stay in that order once I remove all the unneeded dependencies.
+9. A conflict points at exactly those links of its cycle that I declared and along which nothing passes.
 
 ## Other rules
 - A step with several traces takes its place in the record's order from the first of them.
@@ -24,3 +25,4 @@
 - The additions never rely on an unneeded dependency, so one may look redundant until those are removed.
 - A dependency is needed if it's a link in the only chain of causes from a conflict's reader to one of the writers, or to a step that declares the resource as an output. A cause is a declared dependency, or a reader's wait for its producer. We keep it rather than hide it behind an addition that does the same harm.
 - A conflict's cycle may go through an unneeded dependency, but then another chain still joins its two steps.
+- A conflict only points at the links of the one cycle that it shows, which is a shortest one.
