@@ -43,10 +43,17 @@ demo/main.stet shows competing writers and a conflict too.
 | `mismatches` | A `step`, a `resource` and a `kind`: `:undeclared_read`, `:undeclared_write`, `:unread_input` or `:unwritten_output`. |
 | `races` | Two unordered steps, of which `first` is meant to run before `second`, and their `hazards`: `:early_read`, `:competing_writes` or `:early_overwrite`, each with its resource. `example_order()` runs `second` just before `first`. |
 | `additions` | Dependencies, each a `step` and what it `needs`, that together end every race. |
-| `conflicts` | A `reader` of a `resource` that can't wait for its `producer`, or any other writer, and the `cycle` that waiting would close, in which each step is declared to need the next or reads what it produces. `example_order()` runs the reader before all the writers. |
+| `conflicts` | A `reader` of a `resource` that can't wait for its `producer`, or any other writer, and the `cycle` that waiting would close, in which each step is declared to need the next or reads what it produces. `example_order()` runs the reader before all the writers, and `idle_links()` shows where to look for a cut. |
 | `unneeded` | Declared dependencies that no access needed, directly or as a link in a chain. Here a step counts as writing its declared outputs too, wherever another step really read or wrote them. You can remove them all, before or after making the additions. One isn't listed if it's what forces a conflict's reader to run before a writer. |
 
 `report.is_clean()` says that there's nothing in any of them. `audit` fails with an `InputError` if a step is declared twice or has no trace, a need or a trace names an unknown step, or the declared dependencies have a cycle.
+
+## Where to cut a conflict
+A conflict's cycle often rests on a dependency that was declared for no reason. `conflict.idle_links()` gives the declared dependencies in its cycle along which nothing passes, in the cycle's order. Nothing passes if neither of the two steps writes, or declares as an output, what the other really read or wrote. If there are any, the conflict's line ends with them:
+
+    a reads x, but can't wait for c: c needs b needs a (nothing passes along: c needs b)
+
+This shows where to look. It doesn't promise that a cut is safe, since the link may be part of a chain that other steps rely on. Nor does it promise that a cut is enough, since another chain may close the cycle too. So audit again after you cut. The list doesn't change what's called unneeded.
 
 ## How it decides
 - **A reader goes after a writer of what it reads,** however the traces are ordered. Where that leaves a choice, as between two writers, the traces' order decides. Traces have no times, so if their order is wrong, so is that choice.
@@ -81,6 +88,7 @@ The claims are at the top of `audit`, and src/rules.stet, src/terms.stet and src
 - Every call ends, and none panics.
 - No unneeded dependency is overlooked: each one that's left is needed. No addition is implied by the others and the dependencies that are left.
 - A conflict's `cycle` is real, and removing the unneeded dependencies leaves such a chain to each writer, and to each step that had one and declares the resource as an output.
+- A conflict points at exactly the idle links of its cycle.
 - No finding is listed twice.
 - If the traces are in the order of a run that worked, the advice keeps that order. Otherwise a race only goes against it to give a reader a producer, or because the advice puts another step between the two.
 - How a report prints, and `is_clean`.

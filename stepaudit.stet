@@ -104,14 +104,14 @@ pub fn audit(steps: [Step], traces: [Trace], sources: [Text] = []) -> Report fai
   found = races.find_races(observed, partners, intended)
   rivals = races.rivals(found, observed.names.size)
   causes = find_causes(observed, rivals, intended)
-  sharers = observed.sharers(partners)
+  sharers = Frozen.of(observed.sharers(partners))
   needs = unneeded.divide_needs(observed, sharers, rivals, causes, intended)
   added = additions.find_additions(observed.dag, needs.kept, rivals, intended)
   report = Report {
     mismatches: declarations.find_mismatches(observed, steps),
     races: found,
     additions: observed.dependencies(added),
-    conflicts: conflicts.find_conflicts(observed, intended, causes),
+    conflicts: conflicts.find_conflicts(observed, sharers, intended, causes),
     unneeded: observed.dependencies(needs.unneeded),
   }
 

@@ -1,7 +1,8 @@
 // Explains the reads that no added dependency can mend.
+import bitset { BitSet }
 import graph { Graph }
 import ./naming
-import ./pipeline { Pipeline, Step, Trace }
+import ./pipeline { Dependency, Pipeline, Step, Trace }
 import ./plan { Demand, Plan }
 import ./terms
 
@@ -15,6 +16,7 @@ pub type Conflict {
   // the next, or reads what the next produces.
   pub readonly cycle: List<Text>,
   pipeline: Frozen<Pipeline>,
+  sharers: Frozen<List<BitSet>>,
   plan: Frozen<Plan>,
   demand: Demand,
 }
@@ -50,14 +52,33 @@ pub fn Conflict.example_order(self) -> List<Text> {
   named
 }
 
+// Returns the declared dependencies in `cycle` along which nothing passes, in the cycle's order:
+// neither step writes, or declares as an output, what the other touches. They show where to look,
+// but cutting one may not be safe, or enough. They're built on request, since a cycle can be long.
+pub fn Conflict.idle_links(self) -> List<Dependency> {
+  numbers = @cycle.map(name => @pipeline.numbers[name])
+  var links = List<Dependency>()
+  for at in 1..@cycle.size {
+    (step, need) = (numbers[at - 1], numbers[at])
+    if not @sharers[step].has(need) and @pipeline.dag.needs[step].has(need) {
+      links.push(Dependency { step: @cycle[at - 1], needs: @cycle[at] })
+    }
+  }
+
+  links
+}
+
 pub Conflict is Shown {
   fn text(self) -> Text {
-    "{@reader} reads {@resource}, but can't wait for {@producer}: {@cycle.join(" needs ")}"
+    line = "{@reader} reads {@resource}, but can't wait for {@producer}: {@cycle.join(" needs ")}"
+    links = @idle_links().map(link => "{link}")
+    if links.is_empty() { line } else { "{line} (nothing passes along: {links.join(", ")})" }
   }
 }
 
 pub fn find_conflicts(
   pipeline: Frozen<Pipeline>,
+  sharers: Frozen<List<BitSet>>,
   plan: Plan,
   causes: [List<Size>],
 ) -> List<Conflict> {
@@ -93,6 +114,7 @@ pub fn find_conflicts(
       producer: pipeline.names[producer],
       cycle,
       pipeline,
+      sharers,
       plan: shared_plan,
       demand,
     })

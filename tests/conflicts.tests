@@ -2,8 +2,10 @@ import ./sketch { audit_rows, shown }
 
 test "a reader that's declared before its producer is a conflict, and not a race" {
   report = audit_rows(["use||x|", "wait|use||", "make|wait||x"])
-  expect shown(report.conflicts)
-    == ["use reads x, but can't wait for make: make needs wait needs use"]
+  expect shown(report.conflicts) == [
+    "use reads x, but can't wait for make: make needs wait needs use"
+      + " (nothing passes along: make needs wait, wait needs use)",
+  ]
   expect report.races.is_empty() and report.additions.is_empty()
 }
 
@@ -29,12 +31,14 @@ test "there's no conflict if another writer can go first" {
 
 test "a shared log doesn't hide the dependency that causes a conflict" {
   report = audit_rows(["a||x|y log", "b||y|", "c|b||x log"])
-  expect shown(report.conflicts) == ["a reads x, but can't wait for c: c needs b needs a"]
+  expect shown(report.conflicts)
+    == ["a reads x, but can't wait for c: c needs b needs a (nothing passes along: c needs b)"]
   expect shown(report.additions) == ["b needs a"] and report.unneeded.is_empty()
 }
 
 test "nor do logs that another step shares with each end" {
   report = audit_rows(["a||x|y out", "other|||out err", "b||y|", "c|b||x err"])
-  expect shown(report.conflicts) == ["a reads x, but can't wait for c: c needs b needs a"]
+  expect shown(report.conflicts)
+    == ["a reads x, but can't wait for c: c needs b needs a (nothing passes along: c needs b)"]
   expect report.unneeded.is_empty()
 }

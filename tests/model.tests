@@ -254,11 +254,20 @@ fn check_conflicts(world: World, report: Report) {
       expect dependencies.has(Dependency { step: cycle[at - 1], needs: cycle[at] })
     }
 
+    expect conflict.idle_links() == world.idle_links(cycle)
     expect cycle.size == shortest_chain(dependencies, conflict.reader, writers)
 
     order = conflict.example_order()
     expect world.is_legal(order) and writers.all(it => precedes(order, conflict.reader, it))
   }
+}
+
+// The declared dependencies in this cycle whose steps share nothing.
+fn World.idle_links(self, cycle: [Text]) -> List<Dependency> {
+  traces = Map.of(@traces, trace => (trace.step, trace))
+  List
+    .filled_by(cycle.size - 1, at => Dependency { step: cycle[at], needs: cycle[at + 1] })
+    .filter(it => @declared().has(it) and not @share(traces[it.step], traces[it.needs]))
 }
 
 // Counts the steps in the shortest chain by which one of `writers` waits for `reader`.

@@ -31,7 +31,8 @@ test "a dependency that a read needs stays, even if a chain implies it" {
 test "a dependency stays if it and an addition keep a conflict's two steps from racing" {
   report = audit_rows(["a||x|y", "b||y|", "c|b||x"])
   expect shown(report.additions) == ["b needs a"]
-  expect shown(report.conflicts) == ["a reads x, but can't wait for c: c needs b needs a"]
+  expect shown(report.conflicts)
+    == ["a reads x, but can't wait for c: c needs b needs a (nothing passes along: c needs b)"]
   expect report.unneeded.is_empty()
 }
 
