@@ -77,7 +77,7 @@ These hold of every report that `audit` returns, in terms of the names, needs an
 - **Example orders.** Each runs every step once and obeys every declared dependency. A race's runs `second` just before `first`. A conflict's runs `reader` before `producer`, and before every other writer.
 - **Additions.** Each joins the two steps of a race, and together with the declared dependencies they have no cycle. Once they're made, each race's `first` runs before its `second`, no two steps that contend can run in either order, and every read that needs a producer follows one, unless it's a conflict. All that still holds if you remove the unneeded dependencies too.
 - **Unneeded dependencies.** Each is one that you declared. If you remove them all and add nothing, any two steps that share something, and that a chain ordered, stay in that order.
-- **Conflicts.** Each is a read that needs a producer, and no legal order gives it one without taking one from a read that isn't a conflict. That doesn't make them the fewest possible.
+- **Conflicts.** Each is a read that needs a producer, and no legal order gives it one without taking one from a read that isn't a conflict. That doesn't make them the fewest possible. `idle_links()` gives exactly the declared dependencies in `cycle` whose two steps share nothing, in the cycle's order.
 - **Refusals.** A step that's declared twice or has no trace, or a name that isn't declared, is always refused. Any other refusal is a `:declared_cycle`. Each refusal names a real fault, so a sound pipeline is never refused. That a declared cycle is real is checked on every call.
 
 The claims are at the top of `audit`, and src/rules.stet, src/terms.stet and src/declarations.stet spell them out.
@@ -88,10 +88,9 @@ The claims are at the top of `audit`, and src/rules.stet, src/terms.stet and src
 - Every call ends, and none panics.
 - No unneeded dependency is overlooked: each one that's left is needed. No addition is implied by the others and the dependencies that are left.
 - A conflict's `cycle` is real, and removing the unneeded dependencies leaves such a chain to each writer, and to each step that had one and declares the resource as an output.
-- A conflict points at exactly the idle links of its cycle.
 - No finding is listed twice.
 - If the traces are in the order of a run that worked, the advice keeps that order. Otherwise a race only goes against it to give a reader a producer, or because the advice puts another step between the two.
-- How a report prints, and `is_clean`.
+- How a report prints, including the links that a conflict's line ends with, and `is_clean`.
 
 ## Size
 A chain of 10,000 steps with a million reads takes about half a second, and the other shapes in test/large.stet take up to eight. Memory grows with the square of the number of steps, and is about 250 MB in those runs. Each racing pair is listed, so 1,000 unordered writers of one file make 499,500 races, though only 999 additions.

@@ -98,6 +98,15 @@ pub fn audit(steps: [Step], traces: [Trace], sources: [Text] = []) -> Report fai
     }
   }
 
+  // A conflict points at exactly the declared links of its cycle along which nothing passes.
+  claim if succeeds {
+    every conflict in result.conflicts {
+      if conflict.idle_links() returns links {
+        links == terms.idle_links(steps, traces, conflict.cycle)
+      }
+    }
+  }
+
   observed = Frozen.of(Pipeline(steps, traces, sources))
   partners = observed.partners()
   intended = Plan(observed, partners)

@@ -21,6 +21,7 @@ pub type Conflict {
   demand: Demand,
 }
   claim @plan.fits(@pipeline.value) and @plan.unmet.has(@demand)
+  claim @pipeline.has_sharers(@sharers.value)
   claim @pipeline.names.get(@demand.reader) == @reader
   claim @pipeline.resources.get(@demand.resource) is some(wanted) and wanted.name == @resource
   claim @pipeline.numbers.get(@producer) is some(writer)
@@ -56,10 +57,15 @@ pub fn Conflict.example_order(self) -> List<Text> {
 // neither step writes, or declares as an output, what the other touches. They show where to look,
 // but cutting one may not be safe, or enough. They're built on request, since a cycle can be long.
 pub fn Conflict.idle_links(self) -> List<Dependency> {
+  claim are_the_idle_links(@pipeline.value, @cycle, result)
+
   numbers = @cycle.map(name => @pipeline.numbers[name])
   var links = List<Dependency>()
   for at in 1..@cycle.size {
+    invariant are_the_idle_links(@pipeline.value, @cycle[..min(at, @cycle.size)], links)
+
     (step, need) = (numbers[at - 1], numbers[at])
+    proof idle_link_matches(@pipeline.value, step, need)
     if not @sharers[step].has(need) and @pipeline.dag.needs[step].has(need) {
       links.push(Dependency { step: @cycle[at - 1], needs: @cycle[at] })
     }
@@ -82,7 +88,7 @@ pub fn find_conflicts(
   plan: Plan,
   causes: [List<Size>],
 ) -> List<Conflict> {
-  proved require plan.fits(pipeline.value)
+  proved require plan.fits(pipeline.value), pipeline.has_sharers(sharers.value)
   claim are_the_conflicts(pipeline.value, plan, result)
 
   dependents = Graph
@@ -130,4 +136,40 @@ pub spec fn are_the_conflicts(pipeline: Pipeline, plan: Plan, conflicts: [Confli
     and every demand in plan.unmet {
       any conflict in conflicts { conflict.demand == demand }
     }
+}
+
+// These are the idle links of whichever steps and traces the pipeline was made from.
+spec fn are_the_idle_links(pipeline: Pipeline, cycle: [Text], links: [Dependency]) -> Bool {
+  every steps: [Step] {
+    every traces: [Trace] {
+      every sources: [Text] {
+        if pipeline.stands_for(steps, traces, sources) {
+          links == terms.idle_links(steps, traces, cycle)
+        }
+      }
+    }
+  }
+}
+
+proof fn idle_link_matches(pipeline: Pipeline, step: Size, need: Size) {
+  require step < pipeline.names.size, need < pipeline.names.size
+  claim every steps: [Step] {
+    every traces: [Trace] {
+      every sources: [Text] {
+        if pipeline.stands_for(steps, traces, sources) {
+          terms.is_idle(steps, traces, pipeline.names[step], pipeline.names[need])
+            == (pipeline.dag.needs[step].has(need) and not pipeline.share(step, need))
+        }
+      }
+    }
+  } by {
+    naming.sharers_match(
+      pipeline,
+      steps,
+      traces,
+      sources,
+      pipeline.names[step],
+      pipeline.names[need],
+    )
+  }
 }

@@ -98,6 +98,10 @@ pub fn Pipeline.new(steps: [Step], traces: [Trace], sources: [Text]) -> Pipeline
   Pipeline { dag: Dag(needs), names, numbers, turns, touched, resources, updated }
 }
 
+pub spec fn Pipeline.stands_for(self, steps: [Step], traces: [Trace], sources: [Text]) -> Bool {
+  @has_steps(steps) and @has_outputs(steps) and @has_traces(traces, sources)
+}
+
 // It has exactly these steps, with exactly their needs.
 pub spec fn Pipeline.has_steps(self, steps: [Step]) -> Bool {
   (every name in @names { terms.is_declared(steps, name) })

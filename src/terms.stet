@@ -185,3 +185,15 @@ spec fn affects(steps: [Step], traces: [Trace], writer: Str, user: Str, resource
   (writes(traces, writer, resource) or declares_output(steps, writer, resource))
     and (reads(traces, user, resource) or writes(traces, user, resource))
 }
+
+// The declared dependencies in this cycle whose two steps share nothing, in the cycle's order.
+pub spec fn idle_links(steps: [Step], traces: [Trace], cycle: [Text]) -> [Dependency] {
+  if cycle.size < 2 { return [] }
+  last = Dependency { step: cycle[cycle.size - 2], needs: cycle[cycle.size - 1] }
+  earlier = idle_links(steps, traces, cycle[..cycle.size - 1])
+  if is_idle(steps, traces, last.step, last.needs) { earlier + [last] } else { earlier }
+}
+
+pub spec fn is_idle(steps: [Step], traces: [Trace], name: Str, need: Str) -> Bool {
+  declares_need(steps, name, need) and not share(steps, traces, name, need)
+}

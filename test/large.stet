@@ -5,7 +5,15 @@ import stepaudit { Step, Trace }
 const size = 10_000
 
 data Case { steps: List<Step> = [], traces: List<Trace> = [] }
-data Counts { races: Int = 0, additions: Int = 0, conflicts: Int = 0, unneeded: Int = 0 }
+
+data Counts {
+  races: Int = 0,
+  additions: Int = 0,
+  conflicts: Int = 0,
+  unneeded: Int = 0,
+  idle_links: Int = 0,
+}
+
 data WrongCounts { expected: Counts, found: Counts }
 
 // Steps and resources are both named by number.
@@ -27,6 +35,7 @@ fn Case.check(self, title: Str, expected: Counts) {
     additions: report.additions.size,
     conflicts: report.conflicts.size,
     unneeded: report.unneeded.size,
+    idle_links: report.conflicts.sum(conflict => conflict.idle_links().size),
   }
 
   if found != expected { fail WrongCounts { expected, found } }
@@ -86,6 +95,7 @@ fn held_chain() {
     races: 100,
     additions: 100,
     conflicts: 100,
+    idle_links: 100 * (size - 101),
   })
 }
 
