@@ -48,11 +48,6 @@ pub fn awaited_through(causes: [List<Size>], plan: Plan) -> List<BitSet> {
     for at, cause in causes[step] {
       invariant every done in 0..at { found.has(causes[step][done]) }
       invariant is_closed(causes, found)
-      invariant every started: [Bool] {
-        if orders.respects(started, causes) and started[step] {
-          orders.have_started(started, found)
-        }
-      }
 
       found.add_all(awaited[cause])
       found.add(cause)

@@ -305,8 +305,6 @@ fn check_names(steps: [Step], traces: [Trace]) fails InputError {
       traced.has(name) == any done in traces[..at] { done.step == name }
     }
 
-    invariant every done in traces[..at] { terms.is_declared(steps, done.step) }
-
     if not declared.has(trace.step) { fail :undeclared_step(trace.step) }
     traced.add(trace.step)
   }
@@ -504,18 +502,6 @@ fn index_resources(
   var readers = List.filled(names.size, List<Size>())
   var writers = List.filled(names.size, List<Size>())
   for at, step in touched {
-    invariant every number in 0..names.size {
-      every done: Size {
-        readers[number].has(done) == (done < at and touched[done].reads.has(number))
-      }
-    }
-
-    invariant every number in 0..names.size {
-      every done: Size {
-        writers[number].has(done) == (done < at and touched[done].writes.has(number))
-      }
-    }
-
     add_user(edit readers, step.reads, at)
     add_user(edit writers, step.writes, at)
   }

@@ -57,7 +57,6 @@ pub proof fn unneeded_keep_the_rules(
     trimmed_orders_obey_kept_needs(steps, pipeline, needs, unneeded, order)
     started = naming.moment_of(pipeline, order, b)
     prove orders.respects(started, needs.kept)
-    prove started[pipeline.numbers[b]] and started[pipeline.numbers[a]]
   }
 }
 

@@ -53,7 +53,6 @@ proof fn causes_hold_the_readers(
     }
   } by {
     started = range_list(0, causes.size).map(step => step == writer or awaited[writer].has(step))
-    prove orders.respects(started, causes)
     prove reader_is_first(pipeline, started, demand)
   }
 }
