@@ -71,7 +71,7 @@ This shows where to look. It doesn't promise that a cut is safe, since the link 
 - **Name what exists before the run and is also rewritten,** as in `audit(steps, traces, sources: ["main.c"])`. Otherwise its readers are taken to need its writer.
 
 ## What's proved
-These hold of every report that `audit` returns, in terms of the names, needs and traces that you gave it. Two steps *contend* if one writes what the other reads or writes. They *share* something if one writes, or declares as an output, what the other reads or writes. A read *needs a producer* if another step writes the resource, and it isn't a source. If the reader writes it too, it also has to be one of the reader's inputs, and some writer has to make it without reading it as an input.
+These hold of every report that `audit` returns, in terms of the steps and traces that you gave it. Two steps *contend* if one writes what the other reads or writes. They *share* something if one writes, or declares as an output, what the other reads or writes. A read *needs a producer* if another step writes the resource, and it isn't a source. If the reader writes it too, it also has to be one of the reader's inputs, and some writer has to make it without reading it as an input.
 - **Mismatches.** Every difference between a step's declaration and its traces is reported, and nothing else. Reading back what only that step can have made isn't one.
 - **Races.** Two steps that a chain of dependencies orders, however long it is, are never reported as racing. Two that contend and may run in either order are always reported, as a race, or as a conflict over a resource that one reads and the other writes. A race lists exactly its hazards, and has at least one.
 - **Example orders.** Each runs every step once and obeys every declared dependency. A race's runs `second` just before `first`. A conflict's runs `reader` before `producer`, and before every other writer.

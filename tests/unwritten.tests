@@ -54,3 +54,8 @@ test "a step that declares a conflict's resource stays after its reader, as a wr
   expect shown(report.additions) == ["b needs a"]
   expect shown(report.unneeded) == ["e needs idle"]
 }
+
+test "an order that only an addition would give to an unwritten output isn't kept" {
+  report = audit_rows(["a|||x?", "b|a||y", "c||x y|"])
+  expect shown(report.additions) == ["c needs b"] and shown(report.unneeded) == ["b needs a"]
+}
