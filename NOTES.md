@@ -1,7 +1,7 @@
 # Notes
 
 ## Open questions
-- **Should a dependency stay if it orders an unwritten output and its user only together with an addition?** Say that b needs a for no reason, c reads b's output without needing it, and c also reads what a declares but didn't write. We add "c needs b" and call "b needs a" unneeded, as we would if a had written. But an unwritten output gets no addition, so c and a are left unordered, as they were declared. Keeping the dependency would order them, by luck.
+None.
 
 ## Rules that always hold
 1. Steps that I've already ordered, through any chain of dependencies, are never reported as racing.
@@ -13,6 +13,10 @@
 7. Every read of something that a step didn't declare, and didn't make itself, is reported.
 8. If my dependencies order two steps, and one writes or declares as an output what the other really read or wrote, they stay in that order once I remove all the unneeded dependencies.
 9. A conflict points at exactly those links of its cycle that I declared and along which nothing passes.
+10. In the rewired pipeline, one step waits for another exactly when it must, or a chain of must-waits joins them. So it has no cycle and no race, and is never slower than mine with just the additions. Step b must wait for step a in two cases:
+    - My dependencies and the audit's additions together put a before b, and one of the two writes, or declares as an output, what the other really read or wrote.
+    - b is a gate, and my dependencies alone put a before it.
+11. Once I remove the unneeded dependencies, or rewire, a gate still waits for everything that it did.
 
 ## Other rules
 - A step with several traces takes its place in the record's order from the first of them.
@@ -20,9 +24,13 @@
 - A read that's a conflict isn't also listed as a race's hazard.
 - Of steps that feed each other in a cycle, the conflict falls on a reader that comes before its producer in the traces, once those are put in a legal order.
 - Where several chains give the same needed order, one is kept, and the others are called unneeded.
-- A dependency is never called unneeded if one of its two steps writes or declares as an output what the other touches, even if a chain implies it.
+- A dependency is never called unneeded if one of its two steps writes or declares as an output what the other touches, or if its waiting step is a gate, even if a chain implies it.
 - A dependency that only the additions make unneeded isn't listed until the next audit.
 - The additions never rely on an unneeded dependency, so one may look redundant until those are removed.
 - A dependency is needed if it's a link in the only chain of causes from a conflict's reader to one of the writers, or to a step that declares the resource as an output. A cause is a declared dependency, or a reader's wait for its producer. We keep it rather than hide it behind an addition that does the same harm.
 - A conflict's cycle may go through an unneeded dependency, but then another chain still joins its two steps.
 - A conflict only points at the links of the one cycle that it shows, which is a shortest one.
+- A gate can spare an addition, since the additions may rely on the dependencies that it keeps.
+- A rewired step lists the needs that it keeps as I wrote them, repeats included, and then the added ones. A repeated need that's dropped is listed once.
+- A time of 0 counts as giving a time, so the run times are printed.
+- A run time is exact, even if it's too large for an Int.

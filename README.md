@@ -61,6 +61,7 @@ This shows where to look. It doesn't promise that a cut is safe, since the link 
 - **A reader that's declared before every writer is a conflict,** unless the resource is a source. The audit can't tell a dependency that points the wrong way from a file that's read and then rewritten on purpose, so list such a file in `sources`.
 - **A step that reads and writes an undeclared input is taken to read back its own write.** It gets no producer, and the traces' order decides its races, even if it really edits the file in place. If another step writes the file too, the read is reported as undeclared.
 - **A record that leaves out a step is refused,** so you can't audit part of a run. Treating the step as idle would call its dependencies unneeded on no evidence. Give an empty trace to a step that touched nothing.
+- **A dependency isn't kept for an order that it only gives an unwritten output together with an addition.** Say that b needs a for no reason, and c reads both b's output and what a declares but didn't write. The audit adds "c needs b" and calls "b needs a" unneeded, which leaves c and a unordered, as they were declared.
 - **A conflict keeps its whole cycle, and prints it whole,** however long it is. See Size for what that can cost.
 
 ## What to give it
