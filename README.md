@@ -44,9 +44,14 @@ demo/main.stet shows competing writers and a conflict too.
 | `races` | Two unordered steps, of which `first` is meant to run before `second`, and their `hazards`: `:early_read`, `:competing_writes` or `:early_overwrite`, each with its resource. `example_order()` runs `second` just before `first`. |
 | `additions` | Dependencies, each a `step` and what it `needs`, that together end every race. |
 | `conflicts` | A `reader` of a `resource` that can't wait for its `producer`, or any other writer, and the `cycle` that waiting would close, in which each step is declared to need the next or reads what it produces. `example_order()` runs the reader before all the writers, and `idle_links()` shows where to look for a cut. |
-| `unneeded` | Declared dependencies that no access needed, directly or as a link in a chain. Here a step counts as writing its declared outputs too, wherever another step really read or wrote them. You can remove them all, before or after making the additions. One isn't listed if it's what forces a conflict's reader to run before a writer. |
+| `unneeded` | Declared dependencies that no access or gate needed, directly or as a link in a chain. Here a step counts as writing its declared outputs too, wherever another step really read or wrote them. You can remove them all, before or after making the additions. One isn't listed if it's what forces a conflict's reader to run before a writer. |
 
 `report.is_clean()` says that there's nothing in any of them. `audit` fails with an `InputError` if a step is declared twice or has no trace, a need or a trace names an unknown step, or the declared dependencies have a cycle.
+
+## Gates
+Some dependencies are there on purpose, though nothing passes along them, such as one that holds back deploy until lint has passed. Mark the step that's held back as a gate, as in `Step { name: "deploy", needs: ["test"], is_gate: true }`. It then keeps waiting for every step that your dependencies put before it, through any chain. In deciding what's unneeded, it counts as sharing something with each of those.
+
+A gate doesn't hold back the steps that need it, unless they're gates too. Gates change no mismatch, race or conflict, nor the links that a conflict points at.
 
 ## Where to cut a conflict
 A conflict's cycle often rests on a dependency that was declared for no reason. `conflict.idle_links()` gives the declared dependencies in its cycle along which nothing passes, in the cycle's order. Nothing passes if neither of the two steps writes, or declares as an output, what the other really read or wrote. If there are any, the conflict's line ends with them:

@@ -33,7 +33,7 @@ pub data Report {
   additions: List<Dependency>,
   // Readers that could only wait for their producers by way of a cycle.
   conflicts: List<Conflict>,
-  // Declared dependencies that no observed access needed. They can all be removed together.
+  // Declared dependencies that no observed access or gate needed. They can all be removed together.
   unneeded: List<Dependency>,
 }
 

@@ -14,6 +14,8 @@ pub data Step {
   needs: List<Text> = [],
   inputs: List<Text> = [],
   outputs: List<Text> = [],
+  // A gate keeps waiting for every step that the dependencies put before it, through any chain.
+  is_gate: Bool = false,
 }
 
 // What a step really touched.
@@ -66,6 +68,7 @@ pub type Pipeline {
   // Where each step's first trace is among the traces.
   pub readonly turns: List<Size>,
   pub readonly dag: Dag,
+  pub readonly gates: BitSet,
   pub readonly touched: List<Touched>,
   pub readonly resources: List<Resource>,
   // For each step, the inputs that it reads and rewrites, and that another step makes.
@@ -95,7 +98,8 @@ pub fn Pipeline.new(steps: [Step], traces: [Trace], sources: [Text]) -> Pipeline
   updated = updates.find_updates(steps, names, touched, resources)
   needs = number_needs(steps, names, numbers)
   turns = find_turns(traces, numbers)
-  Pipeline { dag: Dag(needs), names, numbers, turns, touched, resources, updated }
+  gates = find_gates(steps, numbers)
+  Pipeline { dag: Dag(needs), gates, names, numbers, turns, touched, resources, updated }
 }
 
 pub spec fn Pipeline.stands_for(self, steps: [Step], traces: [Trace], sources: [Text]) -> Bool {
@@ -380,6 +384,15 @@ fn number_needs(steps: [Step], names: [Text], numbers: Map<Text, Size>) -> List<
   }
 
   needs
+}
+
+fn find_gates(steps: [Step], numbers: Map<Text, Size>) -> BitSet {
+  var gates = BitSet.new()
+  for step in steps {
+    if step.is_gate { gates.add(numbers[step.name]) }
+  }
+
+  gates
 }
 
 fn find_turns(traces: [Trace], numbers: Map<Text, Size>) -> List<Size> {

@@ -1,10 +1,10 @@
 // Finds the declared dependencies that no observed access needed. A step that skipped one of its
-// outputs may write it next time, so here it counts as a writer.
+// outputs may write it next time, so here it counts as a writer. A gate counts as sharing something
+// with every step that it's declared to wait for.
 part proofs/unneeded
 
 import bitset { BitSet }
 import ./causes { are_the_causes, awaited_through, has_all_causes, put_readers_first }
-import ./dag { Dag }
 import ./orders
 import ./pipeline { Pipeline }
 import ./plan { Demand, Plan, reader_is_first }
@@ -34,7 +34,7 @@ pub fn divide_needs(
   }
 
   dag = pipeline.dag
-  ordered = ordered_sharers(dag, sharers)
+  ordered = ordered_sharers(pipeline, sharers)
   held = held_readers(pipeline, plan, causes)
   var declared = Pruner(dag.needs, ordered, plan), causal = Pruner(causes, held, plan)
   spec first_declared = declared
@@ -58,7 +58,7 @@ pub fn divide_needs(
 
     prove kept[step] == [] and causal.kept[step] == []
     (kept[step], unneeded[step]) =
-      divide_step(dag.needs[step], sharers[step], edit declared, edit causal)
+      divide_step(dag.needs[step], ordered[step], edit declared, edit causal)
     declared.finish_step()
     causal.finish_step()
   }
@@ -118,16 +118,21 @@ fn divide_step(
   (kept, unneeded)
 }
 
-// For each step, the sharers that it's declared to wait for.
-fn ordered_sharers(dag: Dag, sharers: [BitSet]) -> List<BitSet> {
-  claim result.size == dag.needs.size and every later, steps in result {
+// For each step, the sharers that it's declared to wait for. For a gate, that's all its ancestors.
+fn ordered_sharers(pipeline: Pipeline, sharers: [BitSet]) -> List<BitSet> {
+  claim result.size == pipeline.names.size and every later, steps in result {
     every earlier: Size {
-      steps.has(earlier) == (dag.is_before(earlier, later) and sharers[later].has(earlier))
+      steps.has(earlier)
+        == (pipeline.dag.is_before(earlier, later)
+          and (pipeline.gates.has(later) or sharers[later].has(earlier)))
     }
   }
 
-  var ordered = copy dag.ancestors
-  for step in 0..dag.size() { ordered[step].retain_all(sharers[step]) }
+  var ordered = copy pipeline.dag.ancestors
+  for step in 0..ordered.size {
+    if not pipeline.gates.has(step) { ordered[step].retain_all(sharers[step]) }
+  }
+
   ordered
 }
 

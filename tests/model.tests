@@ -2,6 +2,7 @@
 // package's code.
 import random
 import stepaudit { Dependency, Hazard, Mismatch, MismatchKind, Report, Step, Trace, audit }
+import ./sketch { shown }
 
 // Each step has exactly one trace.
 data World { steps: List<Step>, traces: List<Trace>, sources: List<Text> }
@@ -294,6 +295,8 @@ fn World.share(self, a: Trace, b: Trace) -> Bool {
   contend(@in_full(a), b) or contend(a, @in_full(b))
 }
 
+fn World.is_gate(self, name: Str) -> Bool { @steps.any(step => step.name == name and step.is_gate) }
+
 // The pairs that these dependencies put in order, and whose order matters.
 fn World.relied_on(
   self,
@@ -317,7 +320,7 @@ fn World.orders_all(self, dependencies: [Dependency], pairs: [(Text, Text)]) -> 
 }
 
 fn check_unneeded(world: World, report: Report) {
-  before = world.relied_on(world.declared(), (a, b) => world.share(a, b))
+  before = world.relied_on(world.declared(), (a, b) => world.share(a, b) or world.is_gate(b.step))
   after = world.relied_on(world.declared() + report.additions, contend)
   kept = world.declared().filter(it => not report.unneeded.has(it))
   expect kept.size + report.unneeded.size == world.declared().size
@@ -429,6 +432,23 @@ test "so do those whose steps declare just what they write, or skip writing it" 
     }
 
     _ = checked_audit(world)
+  }
+}
+
+// Makes about a quarter of the steps gates.
+fn World.with_gates(self, seed: u64) -> World {
+  var rng = random.new(seed)
+  World { ..self, steps: @steps.map(step => Step { ..step, is_gate: rng.below(4) == 0 }) }
+}
+
+test "so do those with gates, which change no mismatch, race or conflict" {
+  set_time_limit(120s)
+  for seed in 0..1000 {
+    world = random_world(u64(seed), 9, 6, Shape { needs: 1 + seed % 3, reads: 1, writes: 1 })
+    plain = audit(world.steps, world.traces, world.sources)
+    gated = checked_audit(world.with_gates(u64(seed)))
+    expect gated.mismatches == plain.mismatches and shown(gated.races) == shown(plain.races)
+    expect shown(gated.conflicts) == shown(plain.conflicts)
   }
 }
 

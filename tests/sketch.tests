@@ -2,13 +2,16 @@
 import stepaudit { Report, Step, Trace, audit }
 
 // Each row is "name | needs | reads | writes". The rows are in the order of the traces. A step
-// declares what it touched, and a resource that ends in "?" is declared but wasn't touched.
+// declares what it touched, and a resource that ends in "?" is declared but wasn't touched. A
+// name that ends in "!" is a gate's.
 pub fn audit_rows(rows: [Str], sources: [Text] = []) -> Report {
   var steps = List<Step>(), traces = List<Trace>()
   for row in rows {
     cells = row.split('|').map(cell => cell.words().map(word => "{word}"))
-    [[name], needs, inputs, outputs] = cells else panic("a row has a name and three lists")
-    steps.push(Step { name, needs, inputs: declared(inputs), outputs: declared(outputs) })
+    [[title], needs, inputs, outputs] = cells else panic("a row has a name and three lists")
+    name = "{title.trim_suffix("!")}"
+    is_gate = title.ends_with("!")
+    steps.push(Step { name, needs, inputs: declared(inputs), outputs: declared(outputs), is_gate })
     traces.push(Trace { step: name, reads: touched(inputs), writes: touched(outputs) })
   }
 
