@@ -10,9 +10,11 @@ import ./src/declarations
 import ./src/pipeline { Pipeline }
 import ./src/plan { Plan }
 import ./src/races
+import ./src/rewiring
 import ./src/rules
 import ./src/terms
 import ./src/unneeded
+import ./src/waits { find_waits }
 
 pub type Step = pipeline.Step
 pub type Trace = pipeline.Trace
@@ -23,6 +25,7 @@ pub type MismatchKind = declarations.MismatchKind
 pub type Race = races.Race
 pub type Hazard = races.Hazard
 pub type Conflict = conflicts.Conflict
+pub type ConflictError = rewiring.ConflictError
 
 pub data Report {
   // Undeclared reads and writes, and declared ones that never happened.
@@ -154,6 +157,41 @@ pub Report is Shown {
       + section("Dependencies to add", @additions)
       + section("Conflicts that would need a cycle", @conflicts)
       + section("Dependencies that no access needed", @unneeded)
+    lines.join("\n")
+  }
+}
+
+// The changes go together, in place of the audit's advice. Each list of them follows the order in
+// which the steps were declared.
+pub data Rewiring {
+  dropped: List<Dependency>,
+  added: List<Dependency>,
+  // The same steps in the same order, with their new needs.
+  steps: List<Step>,
+}
+
+// Takes what `audit` does, and makes each step wait for just what it must. That's each step that it
+// shares something with, if the dependencies and the audit's additions put that one first. A gate
+// must also wait for all that it did.
+pub fn rewire(steps: [Step], traces: [Trace], sources: [Text] = []) -> Rewiring
+    fails InputError | ConflictError {
+  observed = Pipeline(steps, traces, sources)
+  partners = observed.partners()
+  intended = Plan(observed, partners)
+  rewiring.refuse_conflicts(observed, intended)
+  waits = find_waits(observed, partners, intended)
+  rewired = rewiring.rewired_steps(steps, observed, waits, intended)
+  Rewiring {
+    dropped: rewiring.difference(steps, rewired),
+    added: rewiring.difference(rewired, steps),
+    steps: rewired,
+  }
+}
+
+pub Rewiring is Shown {
+  fn text(self) -> Text {
+    var lines = section("Dependencies to drop", @dropped) + section("Dependencies to add", @added)
+    if lines.is_empty() { lines.push("Nothing to rewire.") }
     lines.join("\n")
   }
 }

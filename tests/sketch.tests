@@ -1,10 +1,10 @@
 // A short way to write a pipeline in a test.
-import stepaudit { Report, Step, Trace, audit }
+import stepaudit { Report, Rewiring, Step, Trace, audit, rewire }
 
 // Each row is "name | needs | reads | writes". The rows are in the order of the traces. A step
 // declares what it touched, and a resource that ends in "?" is declared but wasn't touched. A
 // name that ends in "!" is a gate's.
-pub fn audit_rows(rows: [Str], sources: [Text] = []) -> Report {
+pub fn parse_rows(rows: [Str]) -> (List<Step>, List<Trace>) {
   var steps = List<Step>(), traces = List<Trace>()
   for row in rows {
     cells = row.split('|').map(cell => cell.words().map(word => "{word}"))
@@ -15,7 +15,17 @@ pub fn audit_rows(rows: [Str], sources: [Text] = []) -> Report {
     traces.push(Trace { step: name, reads: touched(inputs), writes: touched(outputs) })
   }
 
+  (steps, traces)
+}
+
+pub fn audit_rows(rows: [Str], sources: [Text] = []) -> Report {
+  (steps, traces) = parse_rows(rows)
   audit(steps, traces, sources)
+}
+
+pub fn rewire_rows(rows: [Str], sources: [Text] = []) -> Rewiring {
+  (steps, traces) = parse_rows(rows)
+  rewire(steps, traces, sources)
 }
 
 fn declared(words: [Text]) -> List<Text> { words.map(word => "{word.trim_suffix("?")}") }
