@@ -1,7 +1,10 @@
-// Checks whole reports against the rules in NOTES.md, by plain searches that use none of the
-// package's code.
+// Checks whole reports and rewirings against the rules in NOTES.md, by plain searches that use none
+// of the package's code.
 import random
-import stepaudit { Dependency, Hazard, Mismatch, MismatchKind, Report, Step, Trace, audit }
+import stepaudit {
+  ConflictError, Dependency, Hazard, Mismatch, MismatchKind, Report, Rewiring, Step, Trace, audit,
+  rewire,
+}
 import ./sketch { shown }
 
 // Each step has exactly one trace.
@@ -359,9 +362,70 @@ fn check_second_audit(world: World, report: Report) {
   expect in_conflict(again) == in_conflict(report)
 }
 
+// Each must-wait, in the order of the steps: by the waiting one, and then by the one that it needs.
+fn World.must_waits(self, report: Report) -> List<Dependency> {
+  pairs = Set.of(
+    @relied_on(@declared() + report.additions, (a, b) => @share(a, b))
+      + @relied_on(@declared(), (_, b) => @is_gate(b.step))
+  )
+
+  @in_step_order(it => pairs.has((it.needs, it.step)))
+}
+
+fn World.in_step_order(self, is_wanted: fn(Dependency) -> Bool) -> List<Dependency> {
+  @steps
+    .flat_map(step => @steps.map(need => Dependency { step: step.name, needs: need.name }))
+    .filter(is_wanted)
+}
+
+fn check_changes(world: World, report: Report, rewiring: Rewiring) {
+  declared = world.declared()
+  waits = world.must_waits(report)
+  chains = world.chains(waits)
+  expect rewiring.dropped == world.in_step_order(it => declared.has(it) and not waits.has(it))
+  expect rewiring.added == waits.filter(wait => {
+    not declared.has(wait)
+      and not waits.any(it => it.step == wait.step and chains.is_before(wait.needs, it.needs))
+  })
+
+  expect rewiring.steps == world.steps.map(step => Step {
+    ..step,
+    needs: step.needs.filter(needs => waits.has(Dependency { step: step.name, needs }))
+      + rewiring.added.filter(it => it.step == step.name).map(it => it.needs),
+  })
+
+  expect world.chains(World { ..world, steps: rewiring.steps }.declared()) == chains
+}
+
+// A user who rewires has only the mismatches left, and each gate waits for all that it did.
+fn check_rewired(world: World, report: Report, rewiring: Rewiring) {
+  rewired = World { ..world, steps: rewiring.steps }
+  gated = world.relied_on(world.declared(), (_, b) => world.is_gate(b.step))
+  expect world.orders_all(rewired.declared(), gated)
+
+  again = audit(rewired.steps, world.traces, world.sources)
+  expect again.races.is_empty() and again.conflicts.is_empty() and again.unneeded.is_empty()
+  expect Set.of(again.mismatches) == Set.of(report.mismatches)
+  expect rewire(rewired.steps, world.traces, world.sources).steps == rewired.steps
+}
+
+// `traces` are the ones that were audited, which may be the world's in pieces.
+fn check_rewiring(world: World, traces: [Trace], report: Report) {
+  rewiring = rewire(world.steps, traces, world.sources) catch ConflictError(error) {
+    expect report.conflicts.first() is some(first)
+      and error == ConflictError { reader: first.reader, resource: first.resource }
+    return
+  }
+
+  expect report.conflicts.is_empty()
+  check_changes(world, report, rewiring)
+  check_rewired(world, report, rewiring)
+}
+
 fn checked_audit(world: World) -> Report {
   report = audit(world.steps, world.traces, world.sources)
   check_report(world, report)
+  check_rewiring(world, world.traces, report)
   report
 }
 
@@ -452,6 +516,34 @@ test "so do those with gates, which change no mismatch, race or conflict" {
   }
 }
 
+// Most random pipelines have a conflict, and so aren't rewired. A source never makes one.
+fn World.without_conflicts(self) -> World {
+  var world = copy self
+  while audit(world.steps, world.traces, world.sources).conflicts.first() is some(conflict) {
+    world.sources.push(conflict.resource)
+  }
+
+  world
+}
+
+test "so do those with gates and no conflict, which can all be rewired" {
+  set_time_limit(120s)
+  for seed in 0..1000 {
+    shape = Shape { needs: 1 + seed % 3, reads: 1 + seed % 2, writes: 1 }
+    _ = checked_audit(
+      random_world(u64(seed), 9, 6, shape).with_gates(u64(seed)).without_conflicts()
+    )
+  }
+}
+
+test "so do those that can be rewired, and have more steps than a word has bits" {
+  set_time_limit(120s)
+  for seed in 0..2 {
+    world = random_world(u64(seed), 80, 40, Shape { needs: 3, reads: 1, writes: 1 })
+    _ = checked_audit(world.with_gates(u64(seed)).without_conflicts())
+  }
+}
+
 test "so do those whose traces come in pieces" (seed: u64, steps: Few) {
   world = random_world(seed, steps, 6, Shape { needs: 2, reads: 3, writes: 2 })
   var rng = random.new(seed), pieces = List<Trace>()
@@ -462,7 +554,9 @@ test "so do those whose traces come in pieces" (seed: u64, steps: Few) {
 
   rng.shuffle(edit pieces)
   starts = world.traces.map(trace => Trace { step: trace.step })
-  check_report(world, audit(world.steps, starts + pieces, world.sources))
+  report = audit(world.steps, starts + pieces, world.sources)
+  check_report(world, report)
+  check_rewiring(world, starts + pieces, report)
 }
 
 // Reads `code` as digits, which say what each of three steps needs, and does with two resources.
