@@ -13,11 +13,13 @@ import ./src/races
 import ./src/rewiring
 import ./src/rules
 import ./src/terms
+import ./src/timing
 import ./src/unneeded
 import ./src/waits { find_waits }
 
 pub type Step = pipeline.Step
 pub type Trace = pipeline.Trace
+pub type Milliseconds = pipeline.Milliseconds
 pub type Dependency = pipeline.Dependency
 pub type InputError = pipeline.InputError
 pub type Mismatch = declarations.Mismatch
@@ -26,6 +28,7 @@ pub type Race = races.Race
 pub type Hazard = races.Hazard
 pub type Conflict = conflicts.Conflict
 pub type ConflictError = rewiring.ConflictError
+pub type RunTime = timing.RunTime
 
 pub data Report {
   // Undeclared reads and writes, and declared ones that never happened.
@@ -168,6 +171,10 @@ pub data Rewiring {
   added: List<Dependency>,
   // The same steps in the same order, with their new needs.
   steps: List<Step>,
+  as_declared: RunTime,
+  as_rewired: RunTime,
+  // Whether any trace gave a time. If none did, both runs take 0, and aren't printed.
+  has_times: Bool,
 }
 
 // Takes what `audit` does, and makes each step wait for just what it must. That's each step that it
@@ -181,9 +188,14 @@ pub fn rewire(steps: [Step], traces: [Trace], sources: [Text] = []) -> Rewiring
   rewiring.refuse_conflicts(observed, intended)
   waits = find_waits(observed, partners, intended)
   rewired = rewiring.rewired_steps(steps, observed, waits, intended)
+  times = timing.longest_times(traces)
+  order = observed.names_of(intended.order)
   Rewiring {
     dropped: rewiring.difference(steps, rewired),
     added: rewiring.difference(rewired, steps),
+    as_declared: timing.run_time(steps, times, order),
+    as_rewired: timing.run_time(rewired, times, order),
+    has_times: not times.is_empty(),
     steps: rewired,
   }
 }
@@ -192,6 +204,10 @@ pub Rewiring is Shown {
   fn text(self) -> Text {
     var lines = section("Dependencies to drop", @dropped) + section("Dependencies to add", @added)
     if lines.is_empty() { lines.push("Nothing to rewire.") }
+    if @has_times {
+      lines += ["As declared: {@as_declared}", "Rewired: {@as_rewired}"]
+    }
+
     lines.join("\n")
   }
 }

@@ -18,8 +18,16 @@ pub data Step {
   is_gate: Bool = false,
 }
 
+pub type Milliseconds = Int where it >= 0
+
 // What a step really touched.
-pub data Trace { step: Text, reads: List<Text> = [], writes: List<Text> = [] }
+pub data Trace {
+  step: Text,
+  reads: List<Text> = [],
+  writes: List<Text> = [],
+  // How long the step took. Only a rewiring uses it.
+  milliseconds: Milliseconds? = none,
+}
 
 // `step` has to wait for `needs`.
 pub data Dependency { step: Text, needs: Text }

@@ -2,8 +2,8 @@
 // of the package's code.
 import random
 import stepaudit {
-  ConflictError, Dependency, Hazard, Mismatch, MismatchKind, Report, Rewiring, Step, Trace, audit,
-  rewire,
+  ConflictError, Dependency, Hazard, Mismatch, MismatchKind, Report, Rewiring, RunTime, Step, Trace,
+  audit, rewire,
 }
 import ./sketch { shown }
 
@@ -409,6 +409,32 @@ fn check_rewired(world: World, report: Report, rewiring: Rewiring) {
   expect rewire(rewired.steps, world.traces, world.sources).steps == rewired.steps
 }
 
+fn World.time_of(self, name: Str) -> Int {
+  @traces.filter(trace => trace.step == name).sum(trace => trace.milliseconds else 0)
+}
+
+// Lets each step start as soon as all that it needs has finished, until nothing changes.
+fn World.run_time(self, dependencies: [Dependency]) -> Int {
+  var finishes = Map.of(@steps, step => (step.name, @time_of(step.name)))
+  while dependencies.first_where(it => finishes[it.step] < finishes[it.needs] + @time_of(it.step))
+      is some(early) {
+    finishes[early.step] = finishes[early.needs] + @time_of(early.step)
+  }
+
+  finishes.values().max() else 0
+}
+
+fn check_run_time(world: World, run: RunTime) {
+  declared = world.declared()
+  expect run.milliseconds == world.run_time(declared)
+  expect run.milliseconds == run.chain.sum(name => world.time_of(name))
+  expect run.chain.is_empty() == world.steps.is_empty()
+  expect not declared.any(it => it.step == run.chain.first() or it.needs == run.chain.last())
+  for at in 1..run.chain.size {
+    expect declared.has(Dependency { step: run.chain[at], needs: run.chain[at - 1] })
+  }
+}
+
 // `traces` are the ones that were audited, which may be the world's in pieces.
 fn check_rewiring(world: World, traces: [Trace], report: Report) {
   rewiring = rewire(world.steps, traces, world.sources) catch ConflictError(error) {
@@ -420,6 +446,10 @@ fn check_rewiring(world: World, traces: [Trace], report: Report) {
   expect report.conflicts.is_empty()
   check_changes(world, report, rewiring)
   check_rewired(world, report, rewiring)
+  check_run_time(world, rewiring.as_declared)
+  check_run_time(World { ..world, steps: rewiring.steps }, rewiring.as_rewired)
+  expect rewiring.as_rewired.milliseconds <= world.run_time(world.declared() + report.additions)
+  expect rewiring.has_times == traces.any(trace => trace.milliseconds is not none)
 }
 
 fn checked_audit(world: World) -> Report {
@@ -541,6 +571,21 @@ test "so do those that can be rewired, and have more steps than a word has bits"
   for seed in 0..2 {
     world = random_world(u64(seed), 80, 40, Shape { needs: 3, reads: 1, writes: 1 })
     _ = checked_audit(world.with_gates(u64(seed)).without_conflicts())
+  }
+}
+
+// The times are small, and some are missing, so that there are many ties.
+test "so do those with times, which change nothing in an audit" {
+  set_time_limit(120s)
+  for seed in 0..1000 {
+    shape = Shape { needs: 1 + seed % 3, reads: 1, writes: 1 }
+    untimed = random_world(u64(seed), 9, 6, shape).with_gates(u64(seed)).without_conflicts()
+    var timed = copy untimed, rng = random.new(u64(seed))
+    for edit trace in timed.traces {
+      if rng.below(4) > 0 { trace.milliseconds = rng.below(2 + seed % 9) }
+    }
+
+    expect "{checked_audit(timed)}" == "{audit(untimed.steps, untimed.traces, untimed.sources)}"
   }
 }
 

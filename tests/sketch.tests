@@ -1,18 +1,24 @@
 // A short way to write a pipeline in a test.
-import stepaudit { Report, Rewiring, Step, Trace, audit, rewire }
+import stepaudit { Milliseconds, Report, Rewiring, Step, Trace, audit, rewire }
 
-// Each row is "name | needs | reads | writes". The rows are in the order of the traces. A step
-// declares what it touched, and a resource that ends in "?" is declared but wasn't touched. A
-// name that ends in "!" is a gate's.
+// Each row is "name | needs | reads | writes", and may end with "| milliseconds". The rows are in
+// the order of the traces. A step declares what it touched, and a resource that ends in "?" is
+// declared but wasn't touched. A name that ends in "!" is a gate's.
 pub fn parse_rows(rows: [Str]) -> (List<Step>, List<Trace>) {
   var steps = List<Step>(), traces = List<Trace>()
   for row in rows {
     cells = row.split('|').map(cell => cell.words().map(word => "{word}"))
-    [[title], needs, inputs, outputs] = cells else panic("a row has a name and three lists")
+    [[title], needs, inputs, outputs, ..] = cells else panic("a row has a name and three lists")
     name = "{title.trim_suffix("!")}"
     is_gate = title.ends_with("!")
     steps.push(Step { name, needs, inputs: declared(inputs), outputs: declared(outputs), is_gate })
-    traces.push(Trace { step: name, reads: touched(inputs), writes: touched(outputs) })
+    milliseconds = cells.get(4).map(words => parse_time(words[0]))
+    traces.push(Trace {
+      step: name,
+      reads: touched(inputs),
+      writes: touched(outputs),
+      milliseconds,
+    })
   }
 
   (steps, traces)
@@ -28,6 +34,7 @@ pub fn rewire_rows(rows: [Str], sources: [Text] = []) -> Rewiring {
   rewire(steps, traces, sources)
 }
 
+fn parse_time(word: Str) -> Milliseconds { word.to_int() else panic("a time is a number") }
 fn declared(words: [Text]) -> List<Text> { words.map(word => "{word.trim_suffix("?")}") }
 fn touched(words: [Text]) -> List<Text> { words.filter(word => not word.ends_with("?")) }
 
