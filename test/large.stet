@@ -1,6 +1,7 @@
-// Audits large pipelines of awkward shapes, checks how much is found, and prints the times.
+// Audits and rewires large pipelines of awkward shapes, checks how much is found, and prints the
+// times.
 import random
-import stepaudit { Step, Trace }
+import stepaudit { ConflictError, Step, Trace }
 
 const size = 10_000
 
@@ -16,11 +17,16 @@ data Counts {
 
 data WrongCounts { expected: Counts, found: Counts }
 
+// Each step takes a millisecond, so `run_time` counts the steps in the longest rewired chain.
+type Outcome = rewired(Changes) | refused
+data Changes { dropped: Int = 0, added: Int = 0, run_time: i128 }
+data WrongOutcome { expected: Outcome, found: Outcome }
+
 // Steps and resources are both named by number.
 fn Case.add(edit self, needs: [Int] = [], reads: [Int] = [], writes: [Int] = []) {
   name = "{@steps.size}"
   @steps.push(Step { name, needs: names(needs), inputs: names(reads), outputs: names(writes) })
-  @traces.push(Trace { step: name, reads: names(reads), writes: names(writes) })
+  @traces.push(Trace { step: name, reads: names(reads), writes: names(writes), milliseconds: 1 })
 }
 
 fn names(numbers: [Int]) -> List<Text> { numbers.map(number => "{number}") }
@@ -41,6 +47,22 @@ fn Case.check(self, title: Str, expected: Counts) {
   if found != expected { fail WrongCounts { expected, found } }
 }
 
+fn Case.check_rewiring(self, expected: Outcome) {
+  start = Clock.monotonic()
+  found = @outcome()
+  Console.print("  its rewiring: {(Clock.monotonic() - start).ms()} ms")
+  if found != expected { fail WrongOutcome { expected, found } }
+}
+
+fn Case.outcome(self) -> Outcome {
+  rewiring = stepaudit.rewire(@steps, @traces) catch ConflictError(_) { return :refused }
+  :rewired(Changes {
+    dropped: rewiring.dropped.size,
+    added: rewiring.added.size,
+    run_time: rewiring.as_rewired.milliseconds,
+  })
+}
+
 fn long_chain() {
   var case = Case {}
   for step in 0..size {
@@ -48,6 +70,7 @@ fn long_chain() {
   }
 
   case.check("a chain with a million reads", Counts {})
+  case.check_rewiring(:rewired(Changes { run_time: size }))
 }
 
 fn skipped_chain() {
@@ -58,6 +81,7 @@ fn skipped_chain() {
   }
 
   case.check("the same, where no step wrote its output", Counts {})
+  case.check_rewiring(:rewired(Changes { run_time: size }))
 }
 
 fn idle_chain() {
@@ -66,16 +90,39 @@ fn idle_chain() {
   for step in 1..size - 1 { case.add([step - 1]) }
   case.add([size - 2], [0])
   case.check("a chain that only its ends rely on", Counts {})
+  case.check_rewiring(:rewired(Changes { dropped: size - 1, added: 1, run_time: 2 }))
 }
 
-fn parallel_gates() {
+fn parallel_links() {
   half = size / 2
   var case = Case {}
   for step in 0..half { case.add(writes: [step]) }
   case.add(span(0, half))
   for _ in half + 1..size - 1 { case.add([half]) }
   case.add(span(half + 1, size - 1), span(0, half))
-  case.check("thousands of gates where one would do", Counts { unneeded: 2 * (half - 3) })
+  case.check("thousands of links where one would do", Counts { unneeded: 2 * (half - 3) })
+  case.check_rewiring(:rewired(Changes {
+    dropped: half + 2 * (half - 2),
+    added: half,
+    run_time: 2,
+  }))
+}
+
+// Each step needs the one before, and every `spacing` steps there's a gate.
+fn gated_script(spacing: Int) {
+  var case = Case {}
+  for step in 0..size {
+    case.add(span(max(step - 1, 0), step), writes: [step])
+    case.steps[step].is_gate = (step + 1) % spacing == 0
+  }
+
+  gates = size / spacing
+  case.check("a script with a gate every {spacing} steps", Counts {})
+  case.check_rewiring(:rewired(Changes {
+    dropped: size - 1 - gates,
+    added: size - 1 - gates,
+    run_time: gates + 1,
+  }))
 }
 
 fn hidden_ring() {
@@ -83,6 +130,7 @@ fn hidden_ring() {
   for step in 0..size { case.add(reads: [(step + 1) % size], writes: [step]) }
   rng.shuffle(edit case.traces)
   case.check("an undeclared ring", Counts { races: size - 1, additions: size - 1, conflicts: 1 })
+  case.check_rewiring(:refused)
 }
 
 fn held_chain() {
@@ -97,12 +145,15 @@ fn held_chain() {
     conflicts: 100,
     idle_links: 100 * (size - 101),
   })
+
+  case.check_rewiring(:refused)
 }
 
 fn shared_log() {
   var case = Case {}
   for _ in 0..1000 { case.add(writes: [0]) }
   case.check("a thousand writers of one file", Counts { races: 499_500, additions: 999 })
+  case.check_rewiring(:rewired(Changes { added: 999, run_time: 1000 }))
 }
 
 fn all_feed_all() {
@@ -113,13 +164,17 @@ fn all_feed_all() {
     additions: 299,
     conflicts: 44_850,
   })
+
+  case.check_rewiring(:refused)
 }
 
 fn main() {
   long_chain()
   skipped_chain()
   idle_chain()
-  parallel_gates()
+  parallel_links()
+  gated_script(2)
+  gated_script(size)
   hidden_ring()
   held_chain()
   shared_log()
