@@ -82,7 +82,7 @@ These hold of every report that `audit` returns, in terms of the steps and trace
 - **Races.** Two steps that a chain of dependencies orders, however long it is, are never reported as racing. Two that contend and may run in either order are always reported, as a race, or as a conflict over a resource that one reads and the other writes. A race lists exactly its hazards, and has at least one.
 - **Example orders.** Each runs every step once and obeys every declared dependency. A race's runs `second` just before `first`. A conflict's runs `reader` before `producer`, and before every other writer.
 - **Additions.** Each joins the two steps of a race, and together with the declared dependencies they have no cycle. Once they're made, each race's `first` runs before its `second`, no two steps that contend can run in either order, and every read that needs a producer follows one, unless it's a conflict. All that still holds if you remove the unneeded dependencies too.
-- **Unneeded dependencies.** Each is one that you declared. If you remove them all and add nothing, any two steps that share something, and that a chain ordered, stay in that order.
+- **Unneeded dependencies.** Each is one that you declared. If you remove them all and add nothing, any two steps that share something, and that a chain ordered, stay in that order, and a gate still waits for everything that it did.
 - **Conflicts.** Each is a read that needs a producer, and no legal order gives it one without taking one from a read that isn't a conflict. That doesn't make them the fewest possible. `idle_links()` gives exactly the declared dependencies in `cycle` whose two steps share nothing, in the cycle's order.
 - **Refusals.** A step that's declared twice or has no trace, or a name that isn't declared, is always refused. Any other refusal is a `:declared_cycle`. Each refusal names a real fault, so a sound pipeline is never refused. That a declared cycle is real is checked on every call.
 

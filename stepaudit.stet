@@ -73,7 +73,7 @@ pub fn audit(steps: [Step], traces: [Trace], sources: [Text] = []) -> Report fai
   }
 
   // The unneeded dependencies can also be removed before the additions are made, and that's safe
-  // even for a step that didn't write its outputs this time.
+  // even for a step that didn't write its outputs this time. No gate stops waiting for anything.
   claim if succeeds {
     rules.unneeded_can_be_removed(steps, traces, result.unneeded)
   }

@@ -93,7 +93,7 @@ pub fn Pipeline.new(steps: [Step], traces: [Trace], sources: [Text]) -> Pipeline
     result.has_traces(traces, sources) and result.has_updates(steps)
   }
 
-  claim if succeeds { result.has_outputs(steps) }
+  claim if succeeds { result.has_outputs(steps) and result.has_gates(steps) }
 
   claim if terms.names_match(steps, traces) { succeeds or fails :declared_cycle(_) }
   claim if fails InputError(error) { terms.has_fault(steps, traces, error) }
@@ -119,6 +119,10 @@ pub spec fn Pipeline.has_steps(self, steps: [Step]) -> Bool {
   (every name in @names { terms.is_declared(steps, name) })
     and has_all_needs(steps, @numbers, @dag.needs)
     and has_only_needs(steps, @names, @dag.needs)
+}
+
+pub spec fn Pipeline.has_gates(self, steps: [Step]) -> Bool {
+  every number, name in @names { @gates.has(number) == terms.is_gate(steps, name) }
 }
 
 // It has exactly the reads and writes of these traces.
@@ -395,6 +399,10 @@ fn number_needs(steps: [Step], names: [Text], numbers: Map<Text, Size>) -> List<
 }
 
 fn find_gates(steps: [Step], numbers: Map<Text, Size>) -> BitSet {
+  claim every number: Size {
+    result.has(number) == any step in steps { step.is_gate and numbers.get(step.name) == number }
+  }
+
   var gates = BitSet.new()
   for step in steps {
     if step.is_gate { gates.add(numbers[step.name]) }

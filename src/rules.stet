@@ -62,7 +62,8 @@ pub spec fn additions_are_for_races(races: [Race], additions: [Dependency]) -> B
   }
 }
 
-// They're declared, and without any of them, steps that share something keep their declared order.
+// They're declared, and without any of them, steps that share something keep their declared order,
+// and a gate waits for all that it did.
 pub spec fn unneeded_can_be_removed(
   steps: [Step],
   traces: [Trace],
@@ -75,7 +76,7 @@ pub spec fn unneeded_can_be_removed(
       every a: Text {
         every b: Text {
           if is_legal_without(steps, unneeded, order)
-              and share(steps, traces, a, b)
+              and (share(steps, traces, a, b) or terms.is_gate(steps, b))
               and is_chained(steps, a, b) {
             precedes(order, a, b)
           }

@@ -18,6 +18,10 @@ pub spec fn declares_output(steps: [Step], name: Str, resource: Str) -> Bool {
   any step in steps { step.name == name and step.outputs.has(resource) }
 }
 
+pub spec fn is_gate(steps: [Step], name: Str) -> Bool {
+  any step in steps { step.name == name and step.is_gate }
+}
+
 pub spec fn reads(traces: [Trace], name: Str, resource: Str) -> Bool {
   any trace in traces { trace.step == name and trace.reads.has(resource) }
 }

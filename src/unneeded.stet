@@ -188,13 +188,14 @@ fn hold_reader(reader: Size, steps: [Size], edit held: [BitSet]) {
   for next in steps { held[next].add(reader) }
 }
 
-// Sharers that the declared needs put in order are still in that order with just these.
+// Sharers that the declared needs put in order are still in that order with just these, and each
+// gate still waits for all that it did.
 pub spec fn keeps_sharers_ordered(pipeline: Pipeline, kept: [List<Size>]) -> Bool {
   kept.size == pipeline.names.size and every started: [Bool] {
     every later in 0..kept.size {
       every earlier in 0..kept.size {
         if orders.respects(started, kept)
-            and pipeline.share(later, earlier)
+            and (pipeline.share(later, earlier) or pipeline.gates.has(later))
             and pipeline.dag.is_before(earlier, later)
             and started[later] {
           started[earlier]

@@ -36,7 +36,8 @@ pub proof fn unneeded_keep_the_rules(
 ) {
   require pipeline.has_steps(steps),
     pipeline.has_traces(traces, sources),
-    pipeline.has_outputs(steps)
+    pipeline.has_outputs(steps),
+    pipeline.has_gates(steps)
   require divides(pipeline.dag.needs, needs), keeps_sharers_ordered(pipeline, needs.kept)
   require pipeline.has_dependencies(needs.unneeded, unneeded)
   claim unneeded_can_be_removed(steps, traces, unneeded)
@@ -45,7 +46,7 @@ pub proof fn unneeded_keep_the_rules(
     every a: Text {
       every b: Text {
         if is_legal_without(steps, unneeded, order)
-            and share(steps, traces, a, b)
+            and (share(steps, traces, a, b) or terms.is_gate(steps, b))
             and is_chained(steps, a, b) {
           precedes(order, a, b)
         }
