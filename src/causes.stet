@@ -36,10 +36,12 @@ pub fn awaited_through(causes: [List<Size>], plan: Plan) -> List<BitSet> {
   proved require orders.points_back(causes, plan.positions)
   claim result.size == causes.size and orders.ensures(causes, result)
   claim every step, steps in result { has_all_causes(causes, steps, step) }
+  claim additions.are_earlier(result, plan.positions)
 
   var awaited = List.filled(causes.size, BitSet.new())
   for position, step in plan.order {
     invariant awaited.size == causes.size and orders.ensures(causes, awaited)
+    invariant additions.are_earlier(awaited, plan.positions)
     invariant every done, steps in awaited {
       if plan.positions[done] < position { has_all_causes(causes, steps, done) }
     }
@@ -48,6 +50,9 @@ pub fn awaited_through(causes: [List<Size>], plan: Plan) -> List<BitSet> {
     for at, cause in causes[step] {
       invariant every done in 0..at { found.has(causes[step][done]) }
       invariant is_closed(causes, found)
+      invariant every other: Size {
+        if found.has(other) { other < causes.size and plan.positions[other] < position }
+      }
 
       found.add_all(awaited[cause])
       found.add(cause)

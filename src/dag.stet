@@ -35,7 +35,9 @@ pub fn Dag.new(take needs: List<List<Size>>) -> Dag {
     for at, need in direct {
       invariant is_closed(needs, found)
       invariant every done in 0..at { found.has(direct[done]) }
-      invariant every later in step..needs.size { not found.has(later) }
+      invariant every other: Size {
+        if found.has(other) { other < step }
+      }
 
       found.add_all(ancestors[need])
       found.add(need)
@@ -105,7 +107,9 @@ spec fn has_ancestry(needs: [List<Size>], ancestors: BitSet, step: Int) -> Bool 
   0 <= step < needs.size
     and is_closed(needs, ancestors)
     and (every need in needs[step] { ancestors.has(need) })
-    and every later in step..needs.size { not ancestors.has(later) }
+    and every other: Size {
+      if ancestors.has(other) { other < step }
+    }
 }
 
 // Each step of the chain directly needs the next.

@@ -35,6 +35,16 @@ pub spec fn obeys(pipeline: Pipeline, order: [Text], needs: [List<Size>]) -> Boo
   }
 }
 
+// No step has started without all that `steps` say it needs, which may not be what the pipeline's
+// do.
+pub spec fn allows(pipeline: Pipeline, steps: [Step], started: [Bool]) -> Bool {
+  started.size == pipeline.names.size and every later, name in pipeline.names {
+    every earlier, need in pipeline.names {
+      if terms.declares_need(steps, name, need) and started[later] { started[earlier] }
+    }
+  }
+}
+
 pub proof fn legal_orders_keep_ancestors_first(
   pipeline: Pipeline,
   steps: [Step],

@@ -42,6 +42,12 @@ pub spec fn names_match(steps: [Step], traces: [Trace]) -> Bool {
     }
 }
 
+// These are the same steps in the same order, and only their needs may differ.
+pub spec fn differ_only_in_needs(steps: [Step], others: [Step]) -> Bool {
+  others.size == steps.size
+    and every at, step in steps { others[at] == Step { ..step, needs: others[at].needs } }
+}
+
 // Each step is declared to need the next, and the last to need the first.
 pub spec fn is_cycle(steps: [Step], names: [Text]) -> Bool {
   names.size > 0 and every at, name in names {
