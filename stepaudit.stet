@@ -113,6 +113,14 @@ pub fn audit(steps: [Step], traces: [Trace], sources: [Text] = []) -> Report fai
     }
   }
 
+  // This lets `rewire` speak of an audit's additions and conflicts without running one.
+  claim if succeeds
+      and Pipeline(steps, traces, sources) returns given
+      and given.partners() returns pairs
+      and Plan(given, pairs) returns planned {
+    rules.comes_from_plan(steps, given, planned, result)
+  }
+
   observed = Frozen.of(Pipeline(steps, traces, sources))
   partners = observed.partners()
   intended = Plan(observed, partners)
@@ -143,6 +151,7 @@ pub fn audit(steps: [Step], traces: [Trace], sources: [Text] = []) -> Report fai
     steps, traces, sources, numbered, intended, needs, added, report,
   )
   proof rules.conflicts_keep_the_rules(steps, traces, sources, numbered, intended, report)
+  proof rules.report_comes_from_plan(steps, numbered, intended, needs, rivals, added, report)
   report
 }
 
@@ -182,6 +191,24 @@ pub data Rewiring {
 // must also wait for all that it did.
 pub fn rewire(steps: [Step], traces: [Trace], sources: [Text] = []) -> Rewiring
     fails InputError | ConflictError {
+  // It refuses what an audit does, and otherwise just a pipeline with a conflict.
+  claim terms.names_match(steps, traces)
+    == (succeeds or fails ConflictError(_) or fails InputError(:declared_cycle(_)))
+  claim if fails InputError(error) { terms.has_fault(steps, traces, error) }
+  claim if audit(steps, traces, sources) returns report {
+    if report.conflicts.is_empty() { succeeds } else { fails ConflictError(_) }
+  }
+
+  // Only the needs change, and each step then waits for just what it must.
+  claim if succeeds { terms.differ_only_in_needs(steps, result.steps) }
+  claim if succeeds and audit(steps, traces, sources) returns report {
+    every mended: [Step] {
+      if terms.is_mended(steps, report.additions, mended) {
+        rules.waits_as_it_must(steps, mended, traces, result.steps)
+      }
+    }
+  }
+
   observed = Pipeline(steps, traces, sources)
   partners = observed.partners()
   intended = Plan(observed, partners)
@@ -190,6 +217,7 @@ pub fn rewire(steps: [Step], traces: [Trace], sources: [Text] = []) -> Rewiring
   rewired = rewiring.rewired_steps(steps, observed, waits, intended)
   times = timing.longest_times(traces)
   order = observed.names_of(intended.order)
+  proof rules.rewiring_keeps_the_waits(steps, traces, sources, observed, intended, waits, rewired)
   Rewiring {
     dropped: rewiring.difference(steps, rewired),
     added: rewiring.difference(rewired, steps),

@@ -1,7 +1,7 @@
 // Lemmas that carry orders, chains and accesses between numbers and names.
 import ./orders
 import ./pipeline { Pipeline, Step, Trace }
-import ./terms
+import ./terms { Chain }
 
 // A legal order of numbers is a legal order of names, with each step in the same place.
 pub proof fn naming_keeps_an_order(pipeline: Pipeline, order: [Size], named: [Text]) {
@@ -70,18 +70,100 @@ pub proof fn chains_lead_to_ancestors(pipeline: Pipeline, steps: [Step], earlier
   require pipeline.has_steps(steps)
   claim if terms.is_chained(steps, earlier, later) { is_ancestor(pipeline, earlier, later) }
 
-  prove every chain: [Text] {
-    if terms.is_chain(steps, chain) { is_ancestor(pipeline, chain[chain.size - 1], chain[0]) }
+  prove every chain: Chain {
+    if terms.leads(steps, chain.names, earlier, later) { is_ancestor(pipeline, earlier, later) }
   } by {
-    chain_leads_to_an_ancestor(pipeline, steps, chain, chain.size - 1)
+    chain_leads_to_an_ancestor(pipeline, steps, chain.names, chain.names.size - 1)
   }
 }
 
-proof fn chain_leads_to_an_ancestor(pipeline: Pipeline, steps: [Step], chain: [Text], at: Size) {
+proof fn chain_leads_to_an_ancestor(pipeline: Pipeline, steps: [Step], chain: [Text], at: Int) {
   require pipeline.has_steps(steps), terms.is_chain(steps, chain), 1 <= at < chain.size
   claim is_ancestor(pipeline, chain[at], chain[0])
 
   if at > 1 { chain_leads_to_an_ancestor(pipeline, steps, chain, at - 1) }
+}
+
+// These steps only have dependencies between the pipeline's.
+pub spec fn has_known_needs(pipeline: Pipeline, steps: [Step]) -> Bool {
+  every name: Text {
+    every need: Text {
+      if terms.declares_need(steps, name, need) {
+        pipeline.numbers.has(name) and pipeline.numbers.has(need)
+      }
+    }
+  }
+}
+
+// A chain of these steps' needs makes `later` wait for `earlier`, and they're the pipeline's steps.
+pub proof fn chained_steps_wait(pipeline: Pipeline, steps: [Step], earlier: Text, later: Text) {
+  require has_known_needs(pipeline, steps)
+  claim if terms.is_chained(steps, earlier, later) { always_waits(pipeline, steps, earlier, later) }
+
+  prove every chain: Chain {
+    if terms.leads(steps, chain.names, earlier, later) {
+      always_waits(pipeline, steps, earlier, later)
+    }
+  } by {
+    chain_waits(pipeline, steps, chain.names, chain.names.size - 1)
+  }
+}
+
+proof fn chain_waits(pipeline: Pipeline, steps: [Step], chain: [Text], at: Int) {
+  require has_known_needs(pipeline, steps), terms.is_chain(steps, chain), 1 <= at < chain.size
+  claim always_waits(pipeline, steps, chain[at], chain[0])
+
+  prove terms.declares_need(steps, chain[at - 1], chain[at])
+
+  if at > 1 { chain_waits(pipeline, steps, chain, at - 1) }
+}
+
+// Only a chain can make one step wait for another, since `later` may start as soon as all the steps
+// that it's chained to have.
+pub proof fn waiting_steps_are_chained(
+  pipeline: Pipeline,
+  steps: [Step],
+  earlier: Text,
+  later: Text,
+) {
+  claim if earlier != later and always_waits(pipeline, steps, earlier, later) {
+    terms.is_chained(steps, earlier, later)
+  }
+
+  started = pipeline.names.map(name => name == later or terms.is_chained(steps, name, later))
+  prove every step, name in pipeline.names {
+    every other, need in pipeline.names {
+      if terms.declares_need(steps, name, need) and started[step] { started[other] }
+    }
+  } by {
+    chain_grows(steps, later, name, need)
+  }
+
+  prove allows(pipeline, steps, started)
+}
+
+proof fn chain_grows(steps: [Step], later: Text, name: Text, need: Text) {
+  require terms.declares_need(steps, name, need)
+  claim if name == later or terms.is_chained(steps, name, later) {
+    terms.is_chained(steps, need, later)
+  }
+
+  link = Chain { names: [name, need] }
+  prove terms.leads(steps, link.names, need, name)
+  prove every chain: Chain {
+    if terms.leads(steps, chain.names, name, later) { terms.is_chained(steps, need, later) }
+  } by {
+    longer = Chain { names: chain.names + [need] }
+    prove terms.leads(steps, longer.names, need, later)
+  }
+}
+
+pub spec fn always_waits(pipeline: Pipeline, steps: [Step], earlier: Str, later: Str) -> Bool {
+  pipeline.numbers.get(earlier) is some(a)
+    and pipeline.numbers.get(later) is some(b)
+    and every started: [Bool] {
+      if allows(pipeline, steps, started) and started[b] { started[a] }
+    }
 }
 
 pub spec fn is_ancestor(pipeline: Pipeline, earlier: Str, later: Str) -> Bool {

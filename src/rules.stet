@@ -1,20 +1,22 @@
-// The rules in NOTES.md, as `audit` claims them of its arguments and its report.
-part proofs/race_rules, proofs/advice_rules, proofs/conflict_rules
+// The rules in NOTES.md, as `audit` and `rewire` claim them of their arguments and results.
+part proofs/race_rules, proofs/advice_rules, proofs/conflict_rules, proofs/rewiring_rules
 
 import bitset { BitSet }
 import ../stepaudit { Report }
-import ./additions { are_rivals }
+import ./additions { are_earlier, are_rivals }
 import ./conflicts { Conflict, are_the_conflicts }
 import ./naming
 import ./orders
 import ./pipeline { Dependency, Pipeline, Step, Trace }
 import ./plan { Demand, Plan, are_forced, is_demand, is_fed, reader_is_first, serves }
 import ./races { Hazard, Race, are_the_races, are_the_rivals, is_hazard, is_race, is_real }
+import ./rewiring { follow_the_waits, is_awaited }
 import ./terms {
   contend, feeds, is_chained, is_legal, is_legal_without, may_precede, obeys, precedes, reads,
   share, wants, writes,
 }
 import ./unneeded { Division, divides, follows_plan, keeps_sharers_ordered }
+import ./waits { are_the_waits, is_mended_moment, is_put_before }
 
 pub spec fn ordered_steps_never_race(steps: [Step], races: [Race]) -> Bool {
   every race in races {
@@ -123,6 +125,27 @@ pub spec fn conflicts_are_unavoidable(
     wants(steps, traces, sources, conflict.reader, conflict.resource) and every order: [Text] {
       if is_legal(steps, order) and feeds_all_but(steps, traces, sources, conflicts, order) {
         not feeds(order, traces, conflict.reader, conflict.resource)
+      }
+    }
+  }
+}
+
+// Each rewired dependency is a must-wait, and a chain of them makes each must-wait hold. So one
+// step waits for another exactly when a chain of must-waits joins them. No declared must-wait is
+// dropped.
+pub spec fn waits_as_it_must(
+  steps: [Step],
+  mended: [Step],
+  traces: [Trace],
+  rewired: [Step],
+) -> Bool {
+  every a: Text {
+    every b: Text {
+      if terms.must_wait(steps, mended, traces, b, a) {
+        is_chained(rewired, a, b)
+          and (terms.declares_need(rewired, b, a) or not terms.declares_need(steps, b, a))
+      } else {
+        not terms.declares_need(rewired, b, a)
       }
     }
   }

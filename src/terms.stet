@@ -165,11 +165,17 @@ pub spec fn is_chain(steps: [Step], chain: [Text]) -> Bool {
   chain.size >= 2 and every at in 1..chain.size { declares_need(steps, chain[at - 1], chain[at]) }
 }
 
+// A claim about any or every list only covers those that fit in memory. This has no such limit, so
+// a proof can always make a chain longer.
+pub spec data Chain { names: List<Text> }
+
 // Some chain of declared dependencies, of any length, makes `later` wait for `earlier`.
 pub spec fn is_chained(steps: [Step], earlier: Str, later: Str) -> Bool {
-  any chain: [Text] {
-    is_chain(steps, chain) and chain[0] == later and chain[chain.size - 1] == earlier
-  }
+  any chain: Chain { leads(steps, chain.names, earlier, later) }
+}
+
+pub spec fn leads(steps: [Step], chain: [Text], earlier: Str, later: Str) -> Bool {
+  is_chain(steps, chain) and chain[0] == later and chain[chain.size - 1] == earlier
 }
 
 pub spec fn may_precede(steps: [Step], a: Str, b: Str) -> Bool {
@@ -194,6 +200,27 @@ pub spec fn share(steps: [Step], traces: [Trace], a: Str, b: Str) -> Bool {
 spec fn affects(steps: [Step], traces: [Trace], writer: Str, user: Str, resource: Str) -> Bool {
   (writes(traces, writer, resource) or declares_output(steps, writer, resource))
     and (reads(traces, user, resource) or writes(traces, user, resource))
+}
+
+// `mended` are these steps with just the additions made.
+pub spec fn is_mended(steps: [Step], additions: [Dependency], mended: [Step]) -> Bool {
+  differ_only_in_needs(steps, mended) and every name: Text {
+    every need: Text {
+      declares_need(mended, name, need)
+        == (declares_need(steps, name, need) or lists(additions, name, need))
+    }
+  }
+}
+
+pub spec fn must_wait(
+  steps: [Step],
+  mended: [Step],
+  traces: [Trace],
+  later: Str,
+  earlier: Str,
+) -> Bool {
+  (is_chained(mended, earlier, later) and share(steps, traces, earlier, later))
+    or (is_gate(steps, later) and is_chained(steps, earlier, later))
 }
 
 // The declared dependencies in this cycle whose two steps share nothing, in the cycle's order.
