@@ -209,6 +209,19 @@ pub fn rewire(steps: [Step], traces: [Trace], sources: [Text] = []) -> Rewiring
     }
   }
 
+  // The rewired steps have no cycle and no race, and no gate stops waiting for anything.
+  claim if succeeds {
+    (any order: [Text] { terms.is_legal(result.steps, order) })
+      and rules.leaves_nothing_to_luck(steps, traces, sources, result.steps)
+      and rules.keeps_what_matters(steps, traces, result.steps)
+  }
+
+  // The two lists have exactly what changed.
+  claim if succeeds {
+    terms.is_difference(steps, result.steps, result.dropped)
+      and terms.is_difference(result.steps, steps, result.added)
+  }
+
   observed = Pipeline(steps, traces, sources)
   partners = observed.partners()
   intended = Plan(observed, partners)
@@ -218,6 +231,8 @@ pub fn rewire(steps: [Step], traces: [Trace], sources: [Text] = []) -> Rewiring
   times = timing.longest_times(traces)
   order = observed.names_of(intended.order)
   proof rules.rewiring_keeps_the_waits(steps, traces, sources, observed, intended, waits, rewired)
+  proof rules.rewiring_does_no_harm(steps, traces, sources, observed, intended, waits, rewired)
+  proof rules.plan_is_still_legal(steps, observed, intended, waits, rewired, order)
   Rewiring {
     dropped: rewiring.difference(steps, rewired),
     added: rewiring.difference(rewired, steps),

@@ -92,9 +92,14 @@ pub fn rewired_steps(steps: [Step], pipeline: Pipeline, waits: [BitSet], plan: P
 // The dependencies that `steps` have and `others`, the same steps with other needs, don't. They're
 // in the order of the steps, by the waiting one and then by the one that it needs.
 pub fn difference(steps: [Step], others: [Step]) -> List<Dependency> {
+  proved require terms.differ_only_in_needs(steps, others), terms.has_each_step_once(steps)
+  claim terms.is_difference(steps, others, result)
+
   places = places_in(steps)
   var found = List<Dependency>()
   for at, step in steps {
+    invariant terms.is_difference(steps[..at], others[..at], found)
+
     missing = Set.of(step.needs).difference(Set.of(others[at].needs)).keys()
     found.append(in_order(missing, places).map(needs => Dependency { step: step.name, needs }))
   }

@@ -151,6 +151,44 @@ pub spec fn waits_as_it_must(
   }
 }
 
+// No two steps that contend can run in either order, and every reader follows a producer.
+pub spec fn leaves_nothing_to_luck(
+  steps: [Step],
+  traces: [Trace],
+  sources: [Text],
+  rewired: [Step],
+) -> Bool {
+  (every a: Text {
+    every b: Text {
+      if contend(traces, a, b) { is_chained(rewired, a, b) or is_chained(rewired, b, a) }
+    }
+  })
+    and every reader: Text {
+      every resource: Text {
+        if wants(steps, traces, sources, reader, resource) {
+          follows_a_writer(rewired, traces, reader, resource)
+        }
+      }
+    }
+}
+
+// Each gate waits for all that it did, and steps that share something keep their declared order.
+pub spec fn keeps_what_matters(steps: [Step], traces: [Trace], rewired: [Step]) -> Bool {
+  every a: Text {
+    every b: Text {
+      if is_chained(steps, a, b) and (terms.is_gate(steps, b) or share(steps, traces, a, b)) {
+        is_chained(rewired, a, b)
+      }
+    }
+  }
+}
+
+spec fn follows_a_writer(steps: [Step], traces: [Trace], reader: Str, resource: Str) -> Bool {
+  any writer: Text {
+    writes(traces, writer, resource) and is_chained(steps, writer, reader)
+  }
+}
+
 spec fn feeds_all_but(
   steps: [Step],
   traces: [Trace],

@@ -30,9 +30,13 @@ pub spec fn writes(traces: [Trace], name: Str, resource: Str) -> Bool {
   any trace in traces { trace.step == name and trace.writes.has(resource) }
 }
 
+pub spec fn has_each_step_once(steps: [Step]) -> Bool {
+  every at, step in steps { not is_declared(steps[..at], step.name) }
+}
+
 // Each step is declared once and has a trace, and nothing names a step that isn't declared.
 pub spec fn names_match(steps: [Step], traces: [Trace]) -> Bool {
-  (every at, step in steps { not is_declared(steps[..at], step.name) })
+  has_each_step_once(steps)
     and (every trace in traces { is_declared(steps, trace.step) })
     and (every step in steps {
       any trace in traces { trace.step == step.name }
@@ -114,6 +118,16 @@ pub spec fn is_legal_without(steps: [Step], removed: [Dependency], order: [Text]
 
 pub spec fn lists(dependencies: [Dependency], step: Str, need: Str) -> Bool {
   any dependency in dependencies { dependency.step == step and dependency.needs == need }
+}
+
+// The list has exactly the dependencies that `steps` declare and `others` don't.
+pub spec fn is_difference(steps: [Step], others: [Step], dependencies: [Dependency]) -> Bool {
+  every name: Text {
+    every need: Text {
+      lists(dependencies, name, need)
+        == (declares_need(steps, name, need) and not declares_need(others, name, need))
+    }
+  }
 }
 
 pub spec fn obeys(order: [Text], dependencies: [Dependency]) -> Bool {

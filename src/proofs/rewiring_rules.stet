@@ -159,3 +159,142 @@ proof fn waits_are_chained(
     naming.waiting_steps_are_chained(pipeline, rewired, a, b)
   }
 }
+
+pub proof fn rewiring_does_no_harm(
+  steps: [Step],
+  traces: [Trace],
+  sources: [Text],
+  pipeline: Pipeline,
+  plan: Plan,
+  waits: [BitSet],
+  rewired: [Step],
+) {
+  require pipeline.stands_for(steps, traces, sources),
+    pipeline.has_gates(steps),
+    pipeline.has_updates(steps)
+  require plan.fits(pipeline), plan.unmet.is_empty()
+  require are_the_waits(pipeline, plan, waits),
+    are_earlier(waits, plan.positions),
+    follow_the_waits(steps, pipeline, waits, rewired)
+  claim leaves_nothing_to_luck(steps, traces, sources, rewired)
+  claim keeps_what_matters(steps, traces, rewired)
+
+  waits_are_chained(steps, pipeline, plan, waits, rewired)
+  partners_are_chained(pipeline, plan, waits, rewired)
+  prove every a: Text {
+    every b: Text {
+      if contend(traces, a, b) { is_chained(rewired, a, b) or is_chained(rewired, b, a) }
+    }
+  } by {
+    naming.partners_match(pipeline, traces, sources, a, b)
+    prove pipeline.are_partners(pipeline.numbers[b], pipeline.numbers[a])
+  }
+
+  prove every reader: Text {
+    every resource: Text {
+      if wants(steps, traces, sources, reader, resource) {
+        follows_a_writer(rewired, traces, reader, resource)
+      }
+    }
+  } by {
+    naming.accesses_match(pipeline, traces, sources)
+    if pipeline.resources.find_where(it => it.name == resource) is some(number) {
+      demand = Demand { reader: pipeline.numbers[reader], resource: number }
+      demands_match(steps, traces, sources, pipeline, demand)
+      fed_reader_follows_a_writer(traces, sources, pipeline, plan, rewired, demand)
+    }
+  }
+
+  prove every a: Text {
+    every b: Text {
+      if is_chained(steps, a, b) and (terms.is_gate(steps, b) or share(steps, traces, a, b)) {
+        is_awaited(pipeline, waits, b, a)
+      }
+    }
+  } by {
+    naming.chains_lead_to_ancestors(pipeline, steps, a, b)
+    naming.sharers_match(pipeline, steps, traces, sources, b, a)
+    prove is_put_before(pipeline, plan, pipeline.numbers[a], pipeline.numbers[b])
+  }
+}
+
+spec fn chains_partners(pipeline: Pipeline, plan: Plan, rewired: [Step]) -> Bool {
+  plan.positions.size == pipeline.names.size and every later, name in pipeline.names {
+    every earlier, need in pipeline.names {
+      if pipeline.are_partners(later, earlier) and plan.positions[earlier] < plan.positions[later] {
+        is_chained(rewired, need, name)
+      }
+    }
+  }
+}
+
+proof fn partners_are_chained(pipeline: Pipeline, plan: Plan, waits: [BitSet], rewired: [Step]) {
+  require plan.fits(pipeline), are_the_waits(pipeline, plan, waits)
+  require every a: Text {
+    every b: Text {
+      if is_awaited(pipeline, waits, b, a) { is_chained(rewired, a, b) }
+    }
+  }
+
+  claim chains_partners(pipeline, plan, rewired)
+
+  prove every later, name in pipeline.names {
+    every earlier, need in pipeline.names {
+      if pipeline.are_partners(later, earlier) and plan.positions[earlier] < plan.positions[later] {
+        is_chained(rewired, need, name)
+      }
+    }
+  } by {
+    prove is_put_before(pipeline, plan, earlier, later)
+    prove is_awaited(pipeline, waits, name, need)
+  }
+}
+
+proof fn fed_reader_follows_a_writer(
+  traces: [Trace],
+  sources: [Text],
+  pipeline: Pipeline,
+  plan: Plan,
+  rewired: [Step],
+  demand: Demand,
+) {
+  require pipeline.has_traces(traces, sources), chains_partners(pipeline, plan, rewired)
+  require is_demand(pipeline, demand), is_fed(pipeline, plan.positions, demand)
+
+  spec reader = pipeline.names[demand.reader]
+  spec resource = pipeline.resources[demand.resource]
+  claim follows_a_writer(rewired, traces, reader, resource.name)
+
+  prove every writer in resource.writers {
+    if plan.positions[writer] < plan.positions[demand.reader] {
+      follows_a_writer(rewired, traces, reader, resource.name)
+    }
+  } by {
+    prove pipeline.contend_for(demand.resource, demand.reader, writer)
+    prove is_chained(rewired, pipeline.names[writer], reader)
+    prove writes(traces, pipeline.names[writer], resource.name)
+  }
+}
+
+// Every must-wait points back in the planned order.
+pub proof fn plan_is_still_legal(
+  steps: [Step],
+  pipeline: Pipeline,
+  plan: Plan,
+  waits: [BitSet],
+  rewired: [Step],
+  order: [Text],
+) {
+  require pipeline.has_steps(steps), plan.fits(pipeline), are_earlier(waits, plan.positions)
+  require terms.differ_only_in_needs(steps, rewired),
+    follow_the_waits(steps, pipeline, waits, rewired)
+  require order.size == plan.order.size,
+    every at, step in plan.order { order[at] == pipeline.names[step] }
+  claim is_legal(steps, order) and is_legal(rewired, order)
+
+  naming.naming_keeps_an_order(pipeline, plan.order, order)
+  prove every step, name in pipeline.names { terms.place(order, name) == plan.positions[step] }
+  prove every name: Text {
+    terms.is_declared(rewired, name) == terms.is_declared(steps, name)
+  }
+}
