@@ -222,13 +222,18 @@ pub fn rewire(steps: [Step], traces: [Trace], sources: [Text] = []) -> Rewiring
       and terms.is_difference(result.steps, steps, result.added)
   }
 
+  // Each run time is that of a slowest chain.
+  claim if succeeds {
+    timing.is_run_time(steps, traces, result.as_declared)
+      and timing.is_run_time(result.steps, traces, result.as_rewired)
+  }
+
   observed = Pipeline(steps, traces, sources)
   partners = observed.partners()
   intended = Plan(observed, partners)
   rewiring.refuse_conflicts(observed, intended)
   waits = find_waits(observed, partners, intended)
   rewired = rewiring.rewired_steps(steps, observed, waits, intended)
-  times = timing.longest_times(traces)
   order = observed.names_of(intended.order)
   proof rules.rewiring_keeps_the_waits(steps, traces, sources, observed, intended, waits, rewired)
   proof rules.rewiring_does_no_harm(steps, traces, sources, observed, intended, waits, rewired)
@@ -236,9 +241,9 @@ pub fn rewire(steps: [Step], traces: [Trace], sources: [Text] = []) -> Rewiring
   Rewiring {
     dropped: rewiring.difference(steps, rewired),
     added: rewiring.difference(rewired, steps),
-    as_declared: timing.run_time(steps, times, order),
-    as_rewired: timing.run_time(rewired, times, order),
-    has_times: not times.is_empty(),
+    as_declared: timing.run_time(steps, traces, order),
+    as_rewired: timing.run_time(rewired, traces, order),
+    has_times: traces.any(trace => trace.milliseconds is not none),
     steps: rewired,
   }
 }

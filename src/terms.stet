@@ -248,3 +248,36 @@ pub spec fn idle_links(steps: [Step], traces: [Trace], cycle: [Text]) -> [Depend
 pub spec fn is_idle(steps: [Step], traces: [Trace], name: Str, need: Str) -> Bool {
   declares_need(steps, name, need) and not share(steps, traces, name, need)
 }
+
+// The longest time that the step's traces give, or else 0.
+pub spec fn time_of(traces: [Trace], name: Str) -> Int {
+  claim result >= 0
+
+  last = traces.last() else return 0
+  earlier = time_of(traces[..traces.size - 1], name)
+  if last.step == name and last.milliseconds is some(time) { max(time, earlier) } else { earlier }
+}
+
+pub spec fn time_along(traces: [Trace], path: [Text]) -> Int {
+  path.sum(name => time_of(traces, name))
+}
+
+// It's a chain, or a single step.
+pub spec fn is_path(steps: [Step], path: [Text]) -> Bool {
+  path.size > 0
+    and is_declared(steps, path[0])
+    and every at in 1..path.size { declares_need(steps, path[at - 1], path[at]) }
+}
+
+// Nothing needs its first step, and its last needs nothing.
+pub spec fn is_end_to_end(steps: [Step], path: [Text]) -> Bool {
+  path.size > 0 and every step in steps {
+    not step.needs.has(path[0]) and (step.name != path[path.size - 1] or step.needs.is_empty())
+  }
+}
+
+pub spec fn takes_at_most(steps: [Step], traces: [Trace], limit: Int) -> Bool {
+  limit >= 0 and every path: Chain {
+    if is_path(steps, path.names) { time_along(traces, path.names) <= limit }
+  }
+}
