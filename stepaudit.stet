@@ -199,12 +199,14 @@ pub fn rewire(steps: [Step], traces: [Trace], sources: [Text] = []) -> Rewiring
     if report.conflicts.is_empty() { succeeds } else { fails ConflictError(_) }
   }
 
-  // Only the needs change, and each step then waits for just what it must.
+  // Only the needs change. Each step then waits for just what it must, which is never slower than
+  // making just the audit's additions.
   claim if succeeds { terms.differ_only_in_needs(steps, result.steps) }
   claim if succeeds and audit(steps, traces, sources) returns report {
     every mended: [Step] {
       if terms.is_mended(steps, report.additions, mended) {
         rules.waits_as_it_must(steps, mended, traces, result.steps)
+          and rules.is_never_slower(mended, traces, result.steps)
       }
     }
   }
@@ -238,6 +240,7 @@ pub fn rewire(steps: [Step], traces: [Trace], sources: [Text] = []) -> Rewiring
   proof rules.rewiring_keeps_the_waits(steps, traces, sources, observed, intended, waits, rewired)
   proof rules.rewiring_does_no_harm(steps, traces, sources, observed, intended, waits, rewired)
   proof rules.plan_is_still_legal(steps, observed, intended, waits, rewired, order)
+  proof rules.rewiring_is_never_slower(steps, traces, rewired)
   Rewiring {
     dropped: rewiring.difference(steps, rewired),
     added: rewiring.difference(rewired, steps),

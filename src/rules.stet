@@ -1,5 +1,9 @@
 // The rules in NOTES.md, as `audit` and `rewire` claim them of their arguments and results.
-part proofs/race_rules, proofs/advice_rules, proofs/conflict_rules, proofs/rewiring_rules
+part proofs/race_rules
+part proofs/advice_rules
+part proofs/conflict_rules
+part proofs/rewiring_rules
+part proofs/time_rules
 
 import bitset { BitSet }
 import ../stepaudit { Report }
@@ -12,8 +16,8 @@ import ./plan { Demand, Plan, are_forced, is_demand, is_fed, reader_is_first, se
 import ./races { Hazard, Race, are_the_races, are_the_rivals, is_hazard, is_race, is_real }
 import ./rewiring { follow_the_waits, is_awaited }
 import ./terms {
-  contend, feeds, is_chained, is_legal, is_legal_without, may_precede, obeys, precedes, reads,
-  share, wants, writes,
+  Chain, contend, feeds, is_chained, is_legal, is_legal_without, may_precede, obeys, precedes,
+  reads, share, takes_at_most, time_along, wants, writes,
 }
 import ./unneeded { Division, divides, follows_plan, keeps_sharers_ordered }
 import ./waits { are_the_waits, is_mended_moment, is_put_before }
@@ -180,6 +184,13 @@ pub spec fn keeps_what_matters(steps: [Step], traces: [Trace], rewired: [Step]) 
         is_chained(rewired, a, b)
       }
     }
+  }
+}
+
+// If no chain of the mended steps takes longer than some limit, nor does one of the rewired steps.
+pub spec fn is_never_slower(mended: [Step], traces: [Trace], rewired: [Step]) -> Bool {
+  every limit: i128 {
+    if takes_at_most(mended, traces, limit) { takes_at_most(rewired, traces, limit) }
   }
 }
 
