@@ -108,7 +108,7 @@ pub fn audit(steps: [Step], traces: [Trace], sources: [Text] = []) -> Report fai
   claim if succeeds {
     every conflict in result.conflicts {
       if conflict.idle_links() returns links {
-        links == terms.idle_links(steps, traces, conflict.cycle)
+        terms.are_idle_links(steps, traces, conflict.cycle, links)
       }
     }
   }

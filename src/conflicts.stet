@@ -144,7 +144,7 @@ spec fn are_the_idle_links(pipeline: Pipeline, cycle: [Text], links: [Dependency
     every traces: [Trace] {
       every sources: [Text] {
         if pipeline.stands_for(steps, traces, sources) {
-          links == terms.idle_links(steps, traces, cycle)
+          terms.are_idle_links(steps, traces, cycle, links)
         }
       }
     }

@@ -237,12 +237,22 @@ pub spec fn must_wait(
     or (is_gate(steps, later) and is_chained(steps, earlier, later))
 }
 
-// The declared dependencies in this cycle whose two steps share nothing, in the cycle's order.
-pub spec fn idle_links(steps: [Step], traces: [Trace], cycle: [Text]) -> [Dependency] {
-  if cycle.size < 2 { return [] }
-  last = Dependency { step: cycle[cycle.size - 2], needs: cycle[cycle.size - 1] }
-  earlier = idle_links(steps, traces, cycle[..cycle.size - 1])
-  if is_idle(steps, traces, last.step, last.needs) { earlier + [last] } else { earlier }
+// `links` are the declared dependencies in this cycle whose two steps share nothing, in the cycle's
+// order. If this built the list, a program that calls `rewire` couldn't prove that the names fit.
+pub spec fn are_idle_links(
+  steps: [Step],
+  traces: [Trace],
+  cycle: [Text],
+  links: [Dependency],
+) -> Bool {
+  if cycle.size < 2 { return links.size == 0 }
+  (name, need) = (cycle[cycle.size - 2], cycle[cycle.size - 1])
+  rest = cycle[..cycle.size - 1]
+  if not is_idle(steps, traces, name, need) { return are_idle_links(steps, traces, rest, links) }
+  links.last() is some(last)
+    and last.step == name
+    and last.needs == need
+    and are_idle_links(steps, traces, rest, links[..links.size - 1])
 }
 
 pub spec fn is_idle(steps: [Step], traces: [Trace], name: Str, need: Str) -> Bool {
