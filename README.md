@@ -1,5 +1,5 @@
 # stepaudit
-A Stet package that compares what a pipeline's steps really read and wrote with what they declared. It finds missing dependencies that only work by luck, and declared ones that waste time. You supply the traces: it runs nothing and opens no files.
+A Stet package that compares what a pipeline's steps really read and wrote with what they declared. It finds missing dependencies that only work by luck, and declared ones that waste time. It can also rewire the pipeline, and tell you the time saved. You supply the traces: it runs nothing and opens no files.
 
 Add it with `stet add DIR local/stepaudit`, where DIR is this folder.
 
@@ -53,6 +53,61 @@ Some dependencies are there on purpose, though nothing passes along them, such a
 
 A gate doesn't hold back the steps that need it, unless they're gates too. Gates change no mismatch, race or conflict, nor the links that a conflict points at.
 
+## Rewiring
+An audit only asks whether a dependency can be removed. In a pipeline that began as a script, each may be a link in a chain that's needed, though most steps could run side by side. `rewire` takes the same steps, traces and sources as `audit`, and makes each step wait for just what it must.
+
+```stet
+import local/stepaudit { Step, Trace }
+
+fn main() {
+  steps = [
+    Step { name: "lint", inputs: ["src"] },
+    Step { name: "build", needs: ["lint"], inputs: ["src"], outputs: ["app"] },
+    Step { name: "test", needs: ["build"], inputs: ["app"] },
+    Step { name: "deploy", needs: ["test"], inputs: ["app"], is_gate: true },
+  ]
+
+  traces = [
+    Trace { step: "lint", reads: ["src"], milliseconds: 500 },
+    Trace { step: "build", reads: ["src"], writes: ["app"], milliseconds: 300 },
+    Trace { step: "test", reads: ["app"], milliseconds: 400 },
+    Trace { step: "deploy", reads: ["app"], milliseconds: 100 },
+  ]
+
+  rewiring = stepaudit.rewire(steps, traces)
+  Console.print("{rewiring}")
+  Console.print("{stepaudit.audit(rewiring.steps, traces)}")
+}
+```
+```text
+Dependencies to drop:
+  build needs lint
+Dependencies to add:
+  deploy needs lint
+As declared: 1300 ms (lint, build, test, deploy)
+Rewired: 800 ms (build, test, deploy)
+Nothing to report.
+```
+**The changes go together, in place of the audit's advice.** A drop may only be safe once the additions are made, so make them all, and don't mix them with the report's. **Ending a race can make a run longer,** since steps that ran side by side by luck now take turns.
+
+Step b *must wait* for step a in two cases:
+- Your dependencies and the audit's additions together put a before b, and one of the two writes, or declares as an output, what the other really read or wrote.
+- b is a gate, and your dependencies alone put a before it.
+
+So mark your gates first, or a dependency that passes nothing along is dropped, even if you made it on purpose.
+
+| Field | What's in it |
+|-|-|
+| `dropped` | The declared dependencies that aren't must-waits. One that is a must-wait stays, even if a chain implies it. |
+| `added` | The must-waits that you didn't declare, and that no chain of must-waits through other steps implies. Both lists follow the order of your steps, by the waiting step and then by the one that it needs. |
+| `steps` | Your steps, in your order, with their new needs and all else as it was. |
+| `as_declared`, `as_rewired` | The run time in `milliseconds`, which is the largest sum of times along a chain, as if workers never ran out. `chain` is such a chain, in running order, from a step that needs nothing to one that nothing needs. In a tie, the same input always gives the same one. |
+| `has_times` | Whether any trace gave a time. If none did, the run times aren't printed. |
+
+A trace's `milliseconds` is optional, and is a whole number from 0 up. `Milliseconds.of(n)` checks one that comes from outside. Of several for one step the longest counts, and a step with none counts as 0. Times change nothing in an audit.
+
+`rewire` fails with an `InputError` wherever `audit` does. It fails with a `ConflictError`, which has the first conflict's `reader` and `resource`, if the audit would find any, since rewiring would make a wrong order permanent.
+
 ## Where to cut a conflict
 A conflict's cycle often rests on a dependency that was declared for no reason. `conflict.idle_links()` gives the declared dependencies in its cycle along which nothing passes, in the cycle's order. Nothing passes if neither of the two steps writes, or declares as an output, what the other really read or wrote. If there are any, the conflict's line ends with them:
 
@@ -61,7 +116,7 @@ A conflict's cycle often rests on a dependency that was declared for no reason. 
 This shows where to look. It doesn't promise that a cut is safe, since the link may be part of a chain that other steps rely on. Nor does it promise that a cut is enough, since another chain may close the cycle too. So audit again after you cut. The list doesn't change what's called unneeded.
 
 ## How it decides
-- **A reader goes after a writer of what it reads,** however the traces are ordered. Where that leaves a choice, as between two writers, the traces' order decides. Traces have no times, so if their order is wrong, so is that choice.
+- **A reader goes after a writer of what it reads,** however the traces are ordered. Where that leaves a choice, as between two writers, the traces' order decides. A trace doesn't say when its step ran, so if their order is wrong, so is that choice.
 - **Any writer counts as a producer.** Beware that a trace can't tell a step that deletes or empties a file from one that makes it. So a reader that's traced too early may be put between `clean` and `make`, or between `link` and `strip`, and one that's declared there isn't reported. Tracing a run that worked avoids that advice.
 - **A reader that's declared before every writer is a conflict,** unless the resource is a source. The audit can't tell a dependency that points the wrong way from a file that's read and then rewritten on purpose, so list such a file in `sources`.
 - **A step that reads and writes an undeclared input is taken to read back its own write.** It gets no producer, and the traces' order decides its races, even if it really edits the file in place. If another step writes the file too, the read is reported as undeclared.
@@ -70,7 +125,7 @@ This shows where to look. It doesn't promise that a cut is safe, since the link 
 - **A conflict keeps its whole cycle, and prints it whole,** however long it is. See Size for what that can cost.
 
 ## What to give it
-- **Trace a full, clean run.** A step that a cache let off keeps the dependencies that its declared outputs call for. But an output that wasn't written makes no race, conflict or addition, and an input that wasn't read counts for nothing. So a missing dependency can go unseen, and the step's own needs can look unneeded. Several traces of one step are merged.
+- **Trace a full, clean run.** A step that a cache let off keeps the dependencies that its declared outputs call for. But an output that wasn't written makes no race, conflict or addition, and an input that wasn't read counts for nothing. So a missing dependency can go unseen, and the step's own needs can look unneeded, or be dropped by a rewiring. Several traces of one step are merged.
 - **List the traces in the order that the steps ran,** if you know it. Between two writers, only that order says which should win.
 - **Spell each resource one way.** Names are compared exactly, so `./a` isn't `a`, and a folder doesn't stand for its files.
 - **Declare a file that a step edits in place as one of its inputs.** A trace can't tell that from reading back its own write.
@@ -86,7 +141,14 @@ These hold of every report that `audit` returns, in terms of the steps and trace
 - **Conflicts.** Each is a read that needs a producer, and no legal order gives it one without taking one from a read that isn't a conflict. That doesn't make them the fewest possible. `idle_links()` gives exactly the declared dependencies in `cycle` whose two steps share nothing, in the cycle's order.
 - **Refusals.** A step that's declared twice or has no trace, or a name that isn't declared, is always refused. Any other refusal is a `:declared_cycle`. Each refusal names a real fault, so a sound pipeline is never refused. That a declared cycle is real is checked on every call.
 
-The claims are at the top of `audit`, and src/rules.stet, src/terms.stet and src/declarations.stet spell them out.
+These hold of `rewire`, where the additions are those that `audit` gives for the same input:
+- **Waits.** In the rewired steps, one waits for another exactly when it must, or a chain of must-waits joins them. Each of their dependencies is a must-wait, and no declared must-wait is dropped.
+- **No harm.** They have no cycle, no two steps that contend can run in either order, and every read that needs a producer follows one. A gate still waits for everything that it did, and steps that share something keep their declared order.
+- **Changes.** The steps keep their order, and only their needs change. `dropped` and `added` have exactly the dependencies that went and came.
+- **Run times.** Each is the time of its chain, which is real and goes from end to end, and no chain takes longer. The rewired steps are never slower than yours with just the additions.
+- **Refusals.** Names that don't match are always refused, and each `InputError` names a real fault. What `audit` accepts is refused exactly when it has a conflict.
+
+The claims are at the top of `audit` and `rewire`, and src/rules.stet, src/terms.stet, src/declarations.stet and src/timing.stet spell them out.
 
 **Checked on every call.** The proofs cover calls that return, and rely on what Stet's own packages claim. Its graph package claims nothing of its sort or its search. So the audit checks that the sort gave each step once, after its needs, or else a real cycle, and that the search for a conflict's cycle ended at a writer, and would panic otherwise. Indexes and lookups are checked at run time too. The order that the audit plans is proved legal, and needs no check.
 
@@ -97,11 +159,18 @@ The claims are at the top of `audit`, and src/rules.stet, src/terms.stet and src
 - No finding is listed twice.
 - If the traces are in the order of a run that worked, the advice keeps that order. Otherwise a race only goes against it to give a reader a producer, or because the advice puts another step between the two.
 - How a report prints, including the links that a conflict's line ends with, and `is_clean`.
+- Gates change no mismatch, race or conflict, and times change nothing in an audit.
+- A rewiring adds no dependency that a chain implies, lists its changes once each and in order, and leaves nothing more to rewire. A `ConflictError` names the audit's first conflict.
+- How a rewiring prints, and `has_times`.
 
 ## Size
 A chain of 10,000 steps with a million reads takes about half a second, and the other shapes in test/large.stet take up to eight. Memory grows with the square of the number of steps, and is about 250 MB in those runs. Each racing pair is listed, so 1,000 unordered writers of one file make 499,500 races, though only 999 additions.
 
+A rewiring of those shapes takes no longer than an audit, give or take a fraction of a second, and often far less. An audit does none of a rewiring's work.
+
 Some shapes of 10,000 steps cost much more:
 - With a million reads, traces in no useful order and a conflict near the start, an audit takes about 15 seconds.
 - With a million declared dependencies, as when each stage of 100 steps needs all of the last, it takes about 50.
+- A gate makes each link before it worth checking. With one at the end, an audit of 20,000 dependencies that pass nothing along takes about 12 seconds, and of a million about a minute. A rewiring of either takes under a second.
+- A rewiring can add a dependency for each pair of steps. If 5,000 gates wait for 5,000 steps through one that isn't a gate, it adds 25 million, in about 10 seconds and 4 GB. Making that one a gate avoids it.
 - Each conflict holds its whole cycle. If every step of one chain reads a file that the last step rewrites, that's 2 GB, and as much again for each such file. Listing the files in `sources` avoids it.
