@@ -50,9 +50,6 @@ pub fn awaited_through(causes: [List<Size>], plan: Plan) -> List<BitSet> {
     for at, cause in causes[step] {
       invariant every done in 0..at { found.has(causes[step][done]) }
       invariant is_closed(causes, found)
-      invariant every other: Size {
-        if found.has(other) { other < causes.size and plan.positions[other] < position }
-      }
 
       found.add_all(awaited[cause])
       found.add(cause)

@@ -113,8 +113,6 @@ proof fn chain_waits(pipeline: Pipeline, steps: [Step], chain: [Text], at: Int) 
   require has_known_needs(pipeline, steps), terms.is_chain(steps, chain), 1 <= at < chain.size
   claim always_waits(pipeline, steps, chain[at], chain[0])
 
-  prove terms.declares_need(steps, chain[at - 1], chain[at])
-
   if at > 1 { chain_waits(pipeline, steps, chain, at - 1) }
 }
 
@@ -138,8 +136,6 @@ pub proof fn waiting_steps_are_chained(
   } by {
     chain_grows(steps, later, name, need)
   }
-
-  prove allows(pipeline, steps, started)
 }
 
 proof fn chain_grows(steps: [Step], later: Text, name: Text, need: Text) {

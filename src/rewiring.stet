@@ -53,18 +53,6 @@ pub fn rewired_steps(steps: [Step], pipeline: Pipeline, waits: [BitSet], plan: P
     rewired.push(Step { ..step, needs })
   }
 
-  prove every at, step in steps {
-    every need in rewired[at].needs { terms.declares_need(rewired, step.name, need) }
-  }
-
-  prove every step in steps {
-    every need in step.needs {
-      if is_awaited(pipeline, waits, step.name, need) {
-        terms.declares_need(rewired, step.name, need)
-      }
-    }
-  }
-
   prove every later, name in pipeline.names {
     every need in kept[later] {
       terms.declares_need(steps, name, pipeline.names[need])

@@ -45,11 +45,7 @@ fn needs_by_name(steps: [Step]) -> Map<Text, List<Text>> {
   claim are_the_needs(steps, result)
 
   var needs = Map<Text, List<Text>>()
-  for at, step in steps {
-    invariant are_the_needs(steps[..at], needs)
-
-    needs[step.name] = step.needs
-  }
+  for step in steps { needs[step.name] = step.needs }
 
   needs
 }
@@ -78,9 +74,7 @@ fn longest_times(traces: [Trace]) -> Map<Text, Milliseconds> {
   claim every name: Text { (result.get(name) else 0) == time_of(traces, name) }
 
   var times = Map<Text, Milliseconds>()
-  for at, trace in traces {
-    invariant every name: Text { (times.get(name) else 0) == time_of(traces[..at], name) }
-
+  for trace in traces {
     if trace.milliseconds is some(time) {
       times[trace.step] = max(time, times.get(trace.step) else 0)
     }

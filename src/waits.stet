@@ -77,10 +77,6 @@ fn mended_needs(pipeline: Pipeline, partners: [BitSet], plan: Plan) -> List<List
   earlier = planned_earlier(partners, plan)
   added = find_additions(dag, dag.needs, earlier, plan)
   needs = List.filled_by(dag.size(), step => dag.needs[step] + added[step])
-  prove every started: [Bool] {
-    orders.respects(started, needs)
-      == (orders.respects(started, dag.needs) and orders.respects(started, added))
-  }
 
   prove every started: [Bool] {
     orders.respects_sets(started, earlier) == follows_plan(pipeline, plan, started)

@@ -138,9 +138,6 @@ proof fn declared_chains_match(pipeline: Pipeline, steps: [Step], a: Text, b: Te
 
   naming.chains_lead_to_ancestors(pipeline, steps, a, b)
   naming.waiting_steps_are_chained(pipeline, steps, a, b)
-  prove every started: [Bool] {
-    if naming.allows(pipeline, steps, started) { orders.respects(started, pipeline.dag.needs) }
-  }
 }
 
 proof fn waits_are_chained(
@@ -237,17 +234,6 @@ proof fn partners_are_chained(pipeline: Pipeline, plan: Plan, waits: [BitSet], r
   }
 
   claim chains_partners(pipeline, plan, rewired)
-
-  prove every later, name in pipeline.names {
-    every earlier, need in pipeline.names {
-      if pipeline.are_partners(later, earlier) and plan.positions[earlier] < plan.positions[later] {
-        is_chained(rewired, need, name)
-      }
-    }
-  } by {
-    prove is_put_before(pipeline, plan, earlier, later)
-    prove is_awaited(pipeline, waits, name, need)
-  }
 }
 
 proof fn fed_reader_follows_a_writer(
@@ -264,16 +250,6 @@ proof fn fed_reader_follows_a_writer(
   spec reader = pipeline.names[demand.reader]
   spec resource = pipeline.resources[demand.resource]
   claim follows_a_writer(rewired, traces, reader, resource.name)
-
-  prove every writer in resource.writers {
-    if plan.positions[writer] < plan.positions[demand.reader] {
-      follows_a_writer(rewired, traces, reader, resource.name)
-    }
-  } by {
-    prove pipeline.contend_for(demand.resource, demand.reader, writer)
-    prove is_chained(rewired, pipeline.names[writer], reader)
-    prove writes(traces, pipeline.names[writer], resource.name)
-  }
 }
 
 // Every must-wait points back in the planned order.

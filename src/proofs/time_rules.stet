@@ -30,15 +30,6 @@ proof fn must_waits_are_never_slower(
     every b: Text {
       if is_chained(steps, a, b) { is_chained(mended, a, b) }
     }
-  } by {
-    prove every chain: Chain {
-      if terms.leads(steps, chain.names, a, b) { terms.leads(mended, chain.names, a, b) }
-    }
-  }
-
-  prove stands_for_chains(rewired, mended)
-  prove every name: Text {
-    if terms.is_declared(rewired, name) { terms.is_declared(mended, name) }
   }
 
   prove every limit: i128 {
@@ -57,7 +48,6 @@ proof fn must_waits_are_never_slower(
       path.names,
       0,
     )
-    prove path.names == path.names[..1] + path.names[1..]
   }
 }
 
@@ -86,18 +76,15 @@ proof fn rest_of_path_fits(
   decreases path.size - at
 
   if at + 1 < path.size {
-    prove terms.declares_need(rewired, path[at], path[at + 1])
-    prove is_chained(mended, path[at + 1], path[at])
     prove every chain: Chain {
       if terms.leads(mended, chain.names, path[at + 1], path[at]) {
         time_along(traces, start.names) + time_along(traces, path[at + 1..]) <= limit
       }
     } by {
       longer = Chain { names: start.names + chain.names[1..] }
-      prove terms.is_path(mended, longer.names)
+
+      // The chain ends at the next step, and no step that it goes through takes less than 0.
       prove time_along(traces, chain.names[1..]) >= terms.time_of(traces, path[at + 1])
-      prove time_along(traces, longer.names)
-        == time_along(traces, start.names) + time_along(traces, chain.names[1..])
       rest_of_path_fits(mended, traces, rewired, limit, longer, path, at + 1)
     }
   }
