@@ -1,7 +1,7 @@
 # Notes
 
 ## Open questions
-None.
+**What should happen when a winner can't have its way?** The ticket doesn't say. Two steps may each win a file that both write, or link may win app though strip has to read it from link and then rewrites it. Obeying would break rule 4 or 5, so the winner gives way in just those races (rule 12). It isn't refused or called a conflict, and the report keeps its form, so only the race's direction shows it. Nothing at all shows that my own dependencies put another writer after the winner. Should either be a finding, or a refusal?
 
 ## Rules that always hold
 1. Steps that I've already ordered, through any chain of dependencies, are never reported as racing.
@@ -17,12 +17,14 @@ None.
     - My dependencies and the audit's additions together put a before b, and one of the two writes, or declares as an output, what the other really read or wrote.
     - b is a gate, and my dependencies alone put a before it.
 11. Once I remove the unneeded dependencies, or rewire, a gate still waits for everything that it did.
+12. Another writer that races with a resource's winner goes before it. A step that only reads the resource, and races with the winner, goes after it, unless the resource is a source. A race only goes against that if no legal order turns it round without a new conflict, or without turning another race against a winner.
+13. Winners change no mismatch.
 
 ## Other rules
 - A step with several traces takes its place in the record's order from the first of them.
 - A step's read of its own output isn't undeclared, unless the resource is a source or another step writes it too.
 - A read that's a conflict isn't also listed as a race's hazard.
-- Of steps that feed each other in a cycle, the conflict falls on a reader that comes before its producer in the traces, once those are put in a legal order.
+- Of steps that feed each other in a cycle, the conflict falls on a reader that comes before its producer in the traces, once those are put in a legal order. Winners only move it if more steps then go on the side of a winner that they're meant to.
 - Where several chains give the same needed order, one is kept, and the others are called unneeded.
 - A dependency is never called unneeded if one of its two steps writes or declares as an output what the other touches, or if its waiting step is a gate, even if a chain implies it.
 - A dependency that only the additions make unneeded isn't listed until the next audit.
@@ -34,3 +36,6 @@ None.
 - A rewired step lists the needs that it keeps as I wrote them, repeats included, and then the added ones. A repeated need that's dropped is listed once.
 - A time of 0 counts as giving a time, so the run times are printed.
 - A run time is exact, even if it's too large for an Int.
+- Where winners clash, what they'd have got with no winner named is kept first, so the traces' order decides.
+- Winners that would have had their way anyhow change nothing in either answer.
+- Of several bad winners, the refusal names the first that I gave. A rewiring refuses a bad winner before a conflict.
