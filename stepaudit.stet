@@ -21,6 +21,7 @@ pub type Step = pipeline.Step
 pub type Trace = pipeline.Trace
 pub type Milliseconds = pipeline.Milliseconds
 pub type Dependency = pipeline.Dependency
+pub type Winner = pipeline.Winner
 pub type InputError = pipeline.InputError
 pub type Mismatch = declarations.Mismatch
 pub type MismatchKind = declarations.MismatchKind
@@ -46,12 +47,24 @@ pub data Report {
 // Every step needs a trace, and several traces of one step are merged. List them in the order that
 // the steps ran, if you know it: where either of two steps could go first, that order is kept.
 // `sources` are resources that exist before the run. Only those that a step also writes matter.
-pub fn audit(steps: [Step], traces: [Trace], sources: [Text] = []) -> Report fails InputError {
-  // It refuses names that don't match. Otherwise it can only fail by reporting a cycle.
-  claim terms.names_match(steps, traces) == (succeeds or fails :declared_cycle(_))
+// `winners` maps a resource to the step whose version of it you want. The writers that race with
+// that step go before it and the readers after it, as far as any order that works allows.
+pub fn audit(
+  steps: [Step],
+  traces: [Trace],
+  sources: [Text] = [],
+  winners: Map<Text, Text> = Map(),
+) -> Report fails InputError {
+  // It refuses names that don't match. Otherwise it can only refuse a cycle or a bad winner.
+  claim terms.names_match(steps, traces)
+    == (succeeds
+      or fails :declared_cycle(_)
+      or fails :undeclared_winner(_)
+      or fails :winner_did_not_write(_))
+  claim if succeeds { terms.can_all_win(steps, traces, winners) }
 
   // Each refusal names a real fault, so a sound pipeline is never refused.
-  claim if fails InputError(error) { terms.has_fault(steps, traces, error) }
+  claim if fails InputError(error) { terms.is_right_refusal(steps, traces, winners, error) }
 
   // Exactly the real differences from the declarations are reported.
   claim if succeeds {
@@ -115,13 +128,13 @@ pub fn audit(steps: [Step], traces: [Trace], sources: [Text] = []) -> Report fai
 
   // This lets `rewire` speak of an audit's additions and conflicts without running one.
   claim if succeeds
-      and Pipeline(steps, traces, sources) returns given
+      and Pipeline(steps, traces, sources, winners) returns given
       and given.partners() returns pairs
       and Plan(given, pairs) returns planned {
     rules.comes_from_plan(steps, given, planned, result)
   }
 
-  observed = Frozen.of(Pipeline(steps, traces, sources))
+  observed = Frozen.of(Pipeline(steps, traces, sources, winners))
   partners = observed.partners()
   intended = Plan(observed, partners)
   found = races.find_races(observed, partners, intended)
@@ -189,20 +202,29 @@ pub data Rewiring {
 // Takes what `audit` does, and makes each step wait for just what it must. That's each step that it
 // shares something with, if the dependencies and the audit's additions put that one first. A gate
 // must also wait for all that it did.
-pub fn rewire(steps: [Step], traces: [Trace], sources: [Text] = []) -> Rewiring
-    fails InputError | ConflictError {
+pub fn rewire(
+  steps: [Step],
+  traces: [Trace],
+  sources: [Text] = [],
+  winners: Map<Text, Text> = Map(),
+) -> Rewiring fails InputError | ConflictError {
   // It refuses what an audit does, and otherwise just a pipeline with a conflict.
   claim terms.names_match(steps, traces)
-    == (succeeds or fails ConflictError(_) or fails InputError(:declared_cycle(_)))
-  claim if fails InputError(error) { terms.has_fault(steps, traces, error) }
-  claim if audit(steps, traces, sources) returns report {
+    == (succeeds
+      or fails ConflictError(_)
+      or fails InputError(:declared_cycle(_))
+      or fails InputError(:undeclared_winner(_))
+      or fails InputError(:winner_did_not_write(_)))
+  claim if succeeds or fails ConflictError(_) { terms.can_all_win(steps, traces, winners) }
+  claim if fails InputError(error) { terms.is_right_refusal(steps, traces, winners, error) }
+  claim if audit(steps, traces, sources, winners) returns report {
     if report.conflicts.is_empty() { succeeds } else { fails ConflictError(_) }
   }
 
   // Only the needs change. Each step then waits for just what it must, which is never slower than
   // making just the audit's additions.
   claim if succeeds { terms.differ_only_in_needs(steps, result.steps) }
-  claim if succeeds and audit(steps, traces, sources) returns report {
+  claim if succeeds and audit(steps, traces, sources, winners) returns report {
     every mended: [Step] {
       if terms.is_mended(steps, report.additions, mended) {
         rules.waits_as_it_must(steps, mended, traces, result.steps)
@@ -230,7 +252,7 @@ pub fn rewire(steps: [Step], traces: [Trace], sources: [Text] = []) -> Rewiring
       and timing.is_run_time(result.steps, traces, result.as_rewired)
   }
 
-  observed = Pipeline(steps, traces, sources)
+  observed = Pipeline(steps, traces, sources, winners)
   partners = observed.partners()
   intended = Plan(observed, partners)
   rewiring.refuse_conflicts(observed, intended)

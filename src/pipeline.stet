@@ -36,6 +36,9 @@ pub Dependency is Shown {
   fn text(self) -> Text { "{@step} needs {@needs}" }
 }
 
+// A step that was named as a resource's winner.
+pub data Winner { step: Text, resource: Text }
+
 pub type InputError =
   | duplicate_step(Text)
   | unknown_need(Dependency)
@@ -43,6 +46,8 @@ pub type InputError =
   | declared_cycle(List<Text>)
   | undeclared_step(Text)
   | untraced_step(Text)
+  | undeclared_winner(Winner)
+  | winner_did_not_write(Winner)
 
 pub InputError is Shown {
   fn text(self) -> Text {
@@ -52,6 +57,9 @@ pub InputError is Shown {
       :declared_cycle(names) => "these steps need each other in a cycle: {names.join(", ")}"
       :undeclared_step(name) => "{name} has a trace, but isn't declared"
       :untraced_step(name) => "{name} has no trace (give it an empty one if it touched nothing)"
+      :undeclared_winner(it) => "{it.step} can't win {it.resource}, as it isn't a declared step"
+      :winner_did_not_write(it) =>
+        "{it.step} can't win {it.resource}, as no trace shows it writing that"
     }
   }
 }
@@ -60,6 +68,8 @@ pub InputError is Shown {
 pub data Resource {
   name: Text,
   is_source: Bool,
+  // The writer whose version the caller wants.
+  winner: Size? = none,
   readers: List<Size> = [],
   writers: List<Size> = [],
   // The steps that declare it as an output, but didn't write it in this run.
@@ -87,22 +97,36 @@ pub type Pipeline {
   claim @touched.size == @names.size and is_index(@touched, @resources)
   claim @updated.size == @names.size
 
-pub fn Pipeline.new(steps: [Step], traces: [Trace], sources: [Text]) -> Pipeline fails InputError {
+pub fn Pipeline.new(
+  steps: [Step],
+  traces: [Trace],
+  sources: [Text],
+  winners: Map<Text, Text> = Map(),
+) -> Pipeline fails InputError {
   claim if succeeds { terms.names_match(steps, traces) and result.has_steps(steps) }
   claim if succeeds {
     result.has_traces(traces, sources) and result.has_updates(steps)
   }
 
   claim if succeeds { result.has_outputs(steps) and result.has_gates(steps) }
+  claim if succeeds {
+    terms.can_all_win(steps, traces, winners) and result.has_winners(winners)
+  }
 
-  claim if terms.names_match(steps, traces) { succeeds or fails :declared_cycle(_) }
-  claim if fails InputError(error) { terms.has_fault(steps, traces, error) }
+  claim if terms.names_match(steps, traces) and terms.can_all_win(steps, traces, winners) {
+    succeeds or fails :declared_cycle(_)
+  }
+
+  claim if fails InputError(error) { terms.is_right_refusal(steps, traces, winners, error) }
 
   check_names(steps, traces)
   names = legal_order(steps, traces)
+  check_winners(steps, traces, winners)
   numbers = number_steps(steps, names)
   (touched, resource_names) = number_traces(traces, names, numbers)
-  resources = index_resources(touched, resource_names, sources, index_outputs(steps, numbers))
+  declarers = index_outputs(steps, numbers)
+  chosen = resource_names.map(name => winners.get(name).map(step => numbers[step]))
+  resources = index_resources(touched, resource_names, sources, chosen, declarers)
   updated = updates.find_updates(steps, names, touched, resources)
   needs = number_needs(steps, names, numbers)
   turns = find_turns(traces, numbers)
@@ -123,6 +147,14 @@ pub spec fn Pipeline.has_steps(self, steps: [Step]) -> Bool {
 
 pub spec fn Pipeline.has_gates(self, steps: [Step]) -> Bool {
   every number, name in @names { @gates.has(number) == terms.is_gate(steps, name) }
+}
+
+pub spec fn Pipeline.has_winners(self, winners: Map<Text, Text>) -> Bool {
+  every resource in @resources {
+    every step, name in @names {
+      (resource.winner == step) == (winners.get(resource.name) == name)
+    }
+  }
 }
 
 // It has exactly the reads and writes of these traces.
@@ -335,6 +367,28 @@ fn check_names(steps: [Step], traces: [Trace]) fails InputError {
   }
 }
 
+fn check_winners(steps: [Step], traces: [Trace], winners: Map<Text, Text>) fails InputError {
+  proved require terms.names_match(steps, traces)
+  claim succeeds == terms.can_all_win(steps, traces, winners)
+  claim if fails InputError(error) { terms.is_right_refusal(steps, traces, winners, error) }
+
+  var written = Set<Text>()
+  for at, trace in traces {
+    invariant every resource, step in winners {
+      written.has(resource) == terms.writes(traces[..at], step, resource)
+    }
+
+    written.extend(trace.writes.filter(resource => winners.get(resource) == trace.step))
+  }
+
+  for resource, step in winners {
+    if written.has(resource) { continue }
+    winner = Winner { step, resource }
+    if steps.any(it => it.name == step) { fail :winner_did_not_write(winner) }
+    fail :undeclared_winner(winner)
+  }
+}
+
 fn legal_order(steps: [Step], traces: [Trace]) -> List<Text> fails InputError {
   claim succeeds or fails :declared_cycle(_)
   claim if fails InputError(error) { terms.has_fault(steps, traces, error) }
@@ -507,11 +561,14 @@ fn index_resources(
   touched: [Touched],
   names: [Text],
   sources: [Text],
+  winners: [Size?],
   declarers: Map<Text, List<Size>>,
 ) -> List<Resource> {
   claim result.size == names.size
   claim every number, resource in result {
-    resource.name == names[number] and resource.is_source == sources.has(resource.name)
+    resource.name == names[number]
+      and resource.is_source == sources.has(resource.name)
+      and resource.winner == winners[number]
   }
 
   claim every number, resource in result {
@@ -539,6 +596,7 @@ fn index_resources(
   List.filled_by(names.size, number => Resource {
     name: names[number],
     is_source: known.has(names[number]),
+    winner: winners[number],
     readers: readers[number],
     writers: writers[number],
     skippers: match declarers.get(names[number]) {

@@ -50,6 +50,8 @@ test "each refusal says what's wrong" {
     :declared_cycle(["a", "b"]),
     :undeclared_step("a"),
     :untraced_step("a"),
+    :undeclared_winner(Winner { step: "a", resource: "x" }),
+    :winner_did_not_write(Winner { step: "a", resource: "x" }),
   ]
 
   expect errors.map(error => "{error}") == [
@@ -58,5 +60,7 @@ test "each refusal says what's wrong" {
     "these steps need each other in a cycle: a, b",
     "a has a trace, but isn't declared",
     "a has no trace (give it an empty one if it touched nothing)",
+    "a can't win x, as it isn't a declared step",
+    "a can't win x, as no trace shows it writing that",
   ]
 }

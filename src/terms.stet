@@ -46,6 +46,11 @@ pub spec fn names_match(steps: [Step], traces: [Trace]) -> Bool {
     }
 }
 
+// Each winner is a declared step that wrote its resource.
+pub spec fn can_all_win(steps: [Step], traces: [Trace], winners: Map<Text, Text>) -> Bool {
+  every resource, name in winners { is_declared(steps, name) and writes(traces, name, resource) }
+}
+
 // These are the same steps in the same order, and only their needs may differ.
 pub spec fn differ_only_in_needs(steps: [Step], others: [Step]) -> Bool {
   others.size == steps.size
@@ -70,6 +75,23 @@ pub spec fn has_fault(steps: [Step], traces: [Trace], error: InputError) -> Bool
     :declared_cycle(names) => is_cycle(steps, names)
     :undeclared_step(name) => is_traced(traces, name) and not is_declared(steps, name)
     :untraced_step(name) => is_declared(steps, name) and not is_traced(traces, name)
+    :undeclared_winner(it) => not is_declared(steps, it.step)
+    :winner_did_not_write(it) =>
+      is_declared(steps, it.step) and not writes(traces, it.step, it.resource)
+  }
+}
+
+// The fault is real. A winner is only blamed if it was named, and the other names all match.
+pub spec fn is_right_refusal(
+  steps: [Step],
+  traces: [Trace],
+  winners: Map<Text, Text>,
+  error: InputError,
+) -> Bool {
+  has_fault(steps, traces, error) and match error {
+    :undeclared_winner(it) | :winner_did_not_write(it) =>
+      winners.get(it.resource) == it.step and names_match(steps, traces)
+    else => true
   }
 }
 

@@ -24,14 +24,22 @@ pub fn parse_rows(rows: [Str]) -> (List<Step>, List<Trace>) {
   (steps, traces)
 }
 
-pub fn audit_rows(rows: [Str], sources: [Text] = []) -> Report {
-  (steps, traces) = parse_rows(rows)
-  audit(steps, traces, sources)
+// Each is written as "site wins cfg".
+pub fn parse_winners(winners: [Str]) -> Map<Text, Text> {
+  Map.of(winners, winner => {
+    [step, "wins", resource] = winner.words().list() else panic("a winner has three words")
+    ("{resource}", "{step}")
+  })
 }
 
-pub fn rewire_rows(rows: [Str], sources: [Text] = []) -> Rewiring {
+pub fn audit_rows(rows: [Str], sources: [Text] = [], winners: [Str] = []) -> Report {
   (steps, traces) = parse_rows(rows)
-  rewire(steps, traces, sources)
+  audit(steps, traces, sources, parse_winners(winners))
+}
+
+pub fn rewire_rows(rows: [Str], sources: [Text] = [], winners: [Str] = []) -> Rewiring {
+  (steps, traces) = parse_rows(rows)
+  rewire(steps, traces, sources, parse_winners(winners))
 }
 
 fn parse_time(word: Str) -> Milliseconds { word.to_int() else panic("a time is a number") }
