@@ -25,34 +25,18 @@ pub fn Plan.new(pipeline: Pipeline, partners: [BitSet]) -> Plan {
   claim result.fits(pipeline)
   claim are_forced(pipeline, result.unmet)
 
-  demands = all_demands(pipeline)
-  strict = scheduler_for(pipeline, demands)
-  strict_order = strict.run(pipeline, pipeline.turns)
-  unstuck = BitSet.of(strict_order)
-  var relaxed = scheduler_for(pipeline, demands.filter(it => is_sure(pipeline, unstuck, it)))
-  prove never_sticks(pipeline, relaxed.waiting_readers) by {
-    sure_demands_never_stick(pipeline, relaxed.waiting_readers, strict_order)
-  }
+  var relaxed = Scheduler(pipeline)
+  by_number = List.filled_by(pipeline.names.size, step => Size(step))
+  unmet = add_waits(pipeline, all_demands(pipeline), by_number, edit relaxed)
+  arrange(pipeline, partners, relaxed, unmet)
+}
 
-  var unmet = Set<Demand>()
-  doubtful = demands.filter(it => not is_sure(pipeline, unstuck, it))
-  by_reader = doubtful.group_by(it => it.reader)
-  for reader, wanted in by_reader {
-    invariant relaxed.is_for(pipeline) and never_sticks(pipeline, relaxed.waiting_readers)
-    invariant is_sound(pipeline, relaxed.waiting_readers, unmet)
-    invariant every demand in demands {
-      is_awaited(relaxed.waiting_readers, demand)
-        or unmet.has(demand)
-        or (_rest.has(demand.reader) and doubtful.has(demand))
-    }
-
-    prove every demand in doubtful {
-      if demand.reader == reader { wanted.has(demand) }
-    }
-
-    settle(pipeline, reader, wanted, edit relaxed, edit unmet)
-  }
-
+fn arrange(
+  pipeline: Pipeline,
+  partners: [BitSet],
+  relaxed: Scheduler,
+  take unmet: Set<Demand>,
+) -> Plan {
   // The ranks only choose among steps that are ready, so the proofs don't depend on them.
   draft = relaxed.run(pipeline, pipeline.turns)
   ranks = preference.preferred_ranks(pipeline, partners, relaxed.waiting_readers, draft)
@@ -71,6 +55,43 @@ pub fn Plan.new(pipeline: Pipeline, partners: [BitSet]) -> Plan {
 
   proof stuck_demands_are_forced(pipeline, waiting, unmet)
   Plan { positions, order, unmet }
+}
+
+// Waits for each of these demands that it can without getting stuck, and returns the others. Those
+// that a run by `ranks` would meet anyway are never given up.
+fn add_waits(
+  pipeline: Pipeline,
+  demands: [Demand],
+  ranks: [Size],
+  edit relaxed: Scheduler,
+) -> Set<Demand> {
+  fallback = relaxed.run(pipeline, ranks)
+  positions = orders.positions_in(pipeline.dag, fallback)
+  firsts = pipeline.providers.map(steps => first_of(steps, positions))
+  strict_order = with_waits(relaxed, demands).run(pipeline, ranks)
+  unstuck = BitSet.of(strict_order)
+  relaxed = with_waits(relaxed, demands.filter(it => is_sure(unstuck, positions, firsts, it)))
+
+  var unmet = Set<Demand>()
+  doubtful = demands.filter(it => not is_sure(unstuck, positions, firsts, it))
+  by_reader = doubtful.group_by(it => it.reader)
+  for reader, wanted in by_reader {
+    invariant relaxed.is_for(pipeline) and never_sticks(pipeline, relaxed.waiting_readers)
+    invariant is_sound(pipeline, relaxed.waiting_readers, unmet)
+    invariant every demand in demands {
+      is_awaited(relaxed.waiting_readers, demand)
+        or unmet.has(demand)
+        or (_rest.has(demand.reader) and doubtful.has(demand))
+    }
+
+    prove every demand in doubtful {
+      if demand.reader == reader { wanted.has(demand) }
+    }
+
+    settle(pipeline, reader, wanted, edit relaxed, edit unmet)
+  }
+
+  unmet
 }
 
 fn all_demands(pipeline: Pipeline) -> List<Demand> {
@@ -95,33 +116,20 @@ fn all_demands(pipeline: Pipeline) -> List<Demand> {
   demands
 }
 
-fn scheduler_for(pipeline: Pipeline, demands: [Demand]) -> Scheduler {
-  claim result.is_for(pipeline)
-  claim every demand: Demand {
-    is_awaited(result.waiting_readers, demand) == demands.has(demand)
-  }
-
-  claim every resource, readers in result.waiting_readers {
-    every reader in readers { demands.has(Demand { reader, resource }) }
-  }
-
-  var made = Scheduler(pipeline)
-  for at, demand in demands {
-    invariant every done in demands[..at] { is_awaited(made.waiting_readers, done) }
-    invariant every resource, readers in made.waiting_readers {
-      every reader in readers { demands.has(Demand { reader, resource }) }
-    }
-
-    made.wait_for(demand.reader, demand.resource)
-  }
+fn with_waits(given: Scheduler, demands: [Demand]) -> Scheduler {
+  var made = copy given
+  for demand in demands { made.wait_for(demand.reader, demand.resource) }
 
   made
 }
 
+fn first_of(steps: [Size], positions: [Size]) -> Size? { steps.min_by(step => positions[step]) }
+
 // These demands can all be met together, by running the steps that don't get stuck, and then the
-// others by number. Usually that's all of them.
-fn is_sure(pipeline: Pipeline, unstuck: BitSet, demand: Demand) -> Bool {
-  unstuck.has(demand.reader) or pipeline.resources[demand.resource].writers[0] < demand.reader
+// others by position. Usually that's all of them. `firsts` has each resource's earliest writer.
+fn is_sure(unstuck: BitSet, positions: [Size], firsts: [Size?], demand: Demand) -> Bool {
+  unstuck.has(demand.reader)
+    or (firsts[demand.resource] is some(writer) and positions[writer] < positions[demand.reader])
 }
 
 // A reader can wait for exactly the writers that can run without it.
@@ -160,7 +168,7 @@ fn settle(
       }
     }
 
-    if pipeline.resources[demand.resource].writers.any(writer => independent.has(writer)) {
+    if pipeline.providers[demand.resource].any(writer => independent.has(writer)) {
       spec waiting = relaxed.waiting_readers
       relaxed.wait_for(reader, demand.resource)
       proof more_waits_free_nothing(pipeline, waiting, relaxed.waiting_readers)

@@ -31,9 +31,9 @@ proof fn sure_demands_never_stick(pipeline: Pipeline, waiting: [List<Size>], uns
 
 // A step that isn't in `done` only waits for what a lower number writes.
 spec fn waits_point_back(pipeline: Pipeline, waiting: [List<Size>], done: [Size]) -> Bool {
-  waiting.size == pipeline.resources.size and every resource, readers in waiting {
+  waiting.size == pipeline.providers.size and every resource, readers in waiting {
     every reader in readers {
-      done.has(reader) or any writer in pipeline.resources[resource].writers { writer < reader }
+      done.has(reader) or any writer in pipeline.providers[resource] { writer < reader }
     }
   }
 }
@@ -81,7 +81,7 @@ spec fn is_stuck(pipeline: Pipeline, waiting: [List<Size>], demand: Demand) -> B
 
 // Only demands are waited for, and only stuck ones are given up.
 spec fn is_sound(pipeline: Pipeline, waiting: [List<Size>], unmet: Set<Demand>) -> Bool {
-  waiting.size == pipeline.resources.size
+  waiting.size == pipeline.providers.size
     and (every resource, readers in waiting {
       every reader in readers { is_demand(pipeline, Demand { reader, resource }) }
     })
@@ -171,11 +171,11 @@ spec fn obeys_waits(
 ) -> Bool {
   orders.is_ranking(pipeline.dag, times)
     and orders.respects(started, pipeline.dag.needs)
-    and waiting.size == pipeline.resources.size
+    and waiting.size == pipeline.providers.size
     and every resource, readers in waiting {
       every reader in readers {
         if reader < started.size and started[reader] {
-          any writer in pipeline.resources[resource].writers {
+          any writer in pipeline.providers[resource] {
             started[writer] and times[writer] < times[reader]
           }
         }
