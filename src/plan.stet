@@ -1,5 +1,6 @@
 // Works out the order that the pipeline was meant to run in: a legal one in which readers follow
-// their producers. Every suggestion points forward in this one order, so they can't form a cycle.
+// their producers, and winners have their way as far as that allows. Every suggestion points
+// forward in this one order, so they can't form a cycle.
 part proofs/plan
 
 import bitset { BitSet }
@@ -8,8 +9,10 @@ import ./orders
 import ./pipeline { Pipeline }
 import ./preference
 import ./scheduler { Scheduler }
+import ./wishes as wishing
 
 // A read that only works if another step has written the resource first. Any writer will do.
+// A winner's wish is one too, whose resource is a step's stamp.
 pub data Demand { reader: Size, resource: Size }
 
 pub type Plan {
@@ -28,7 +31,16 @@ pub fn Plan.new(pipeline: Pipeline, partners: [BitSet]) -> Plan {
   var relaxed = Scheduler(pipeline)
   by_number = List.filled_by(pipeline.names.size, step => Size(step))
   unmet = add_waits(pipeline, all_demands(pipeline), by_number, edit relaxed)
+  plain = arrange(pipeline, partners, relaxed, unmet)
+  wishes = wishing.find_wishes(pipeline)
+  if wishes.all(wish => plain.grants(pipeline, wish)) { return plain }
+
+  _ = add_waits(pipeline, wishes, plain.positions, edit relaxed)
   arrange(pipeline, partners, relaxed, unmet)
+}
+
+fn Plan.grants(self, pipeline: Pipeline, wish: Demand) -> Bool {
+  pipeline.providers[wish.resource].any(step => @positions[step] < @positions[wish.reader])
 }
 
 fn arrange(

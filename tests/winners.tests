@@ -1,0 +1,104 @@
+// How naming a resource's winner turns its races.
+import stepaudit { audit, rewire }
+import ./sketch { audit_rows, parse_rows, parse_winners, rewire_rows, shown }
+
+// What the audit adds. In these pipelines a rewiring adds the same.
+fn additions(rows: [Str], winners: [Str], sources: [Text] = []) -> List<Text> {
+  added = shown(audit_rows(rows, sources, winners).additions).sorted()
+  expect shown(rewire_rows(rows, sources, winners).added).sorted() == added
+  added
+}
+
+test "the winner goes last, though it was traced first" {
+  (steps, traces) =
+    parse_rows(["site|||cfg|200", "defaults|||cfg|100", "pack|site defaults|cfg|app|50"])
+  winners = parse_winners(["site wins cfg"])
+  report = audit(steps, traces, winners: winners)
+  expect "{report}" == """
+    Races:
+      site may run before defaults, and lose its write to cfg
+    Dependencies to add:
+      site needs defaults
+    """
+  expect report.races[0].example_order() == ["site", "defaults", "pack"]
+
+  rewiring = rewire(steps, traces, winners: winners)
+  expect "{rewiring}" == """
+    Dependencies to add:
+      site needs defaults
+    As declared: 250 ms (site, pack)
+    Rewired: 350 ms (defaults, site, pack)
+    """
+  expect audit(rewiring.steps, traces, winners: winners).is_clean()
+}
+
+test "a winner that was traced last changes nothing" {
+  rows: [Str] = ["site|||cfg|200", "defaults|||cfg|100", "pack|site defaults|cfg|app|50"]
+  expect "{audit_rows(rows, winners: ["defaults wins cfg"])}" == "{audit_rows(rows)}"
+  expect rewire_rows(rows, winners: ["defaults wins cfg"]) == rewire_rows(rows)
+  expect additions(rows, ["defaults wins cfg"]) == ["defaults needs site"]
+}
+
+test "the other writers keep the traces' order" {
+  rows: [Str] = ["a|||x", "b|||x", "c|||x"]
+  expect audit_rows(rows, winners: ["a wins x"]).races.size == 3
+  expect additions(rows, ["a wins x"]) == ["a needs c", "c needs b"]
+}
+
+test "a reader goes after the winner" {
+  rows: [Str] = ["site|||cfg", "pack||cfg|app", "defaults|||cfg"]
+  expect additions(rows, ["site wins cfg"]) == ["pack needs site", "site needs defaults"]
+
+  races = audit_rows(rows, winners: ["site wins cfg"]).races.filter(race => race.second == "pack")
+  expect races.size == 2 and races.all(race => race.hazards == [:early_read("cfg")])
+}
+
+test "it does even if it was traced between another writer and the winner" {
+  expect additions(["defaults|||cfg", "pack||cfg|app", "site|||cfg"], ["site wins cfg"])
+    == ["pack needs site", "site needs defaults"]
+}
+
+test "a source's reader keeps its place in the traces" {
+  expect additions(["backup||db|copy", "migrate|||db", "seed|||db"], ["migrate wins db"], ["db"])
+    == ["migrate needs seed", "seed needs backup"]
+  expect additions(["migrate|||db", "seed|||db", "backup||db|copy"], ["migrate wins db"], ["db"])
+    == ["backup needs migrate", "migrate needs seed"]
+}
+
+test "each resource can have its own winner" {
+  expect additions(["a|||x", "b|||x y", "c|||y"], ["a wins x", "b wins y"])
+    == ["a needs b", "b needs c"]
+}
+
+test "a step that edits the resource is a writer, and gets it from another maker" {
+  expect additions(["site|||cfg", "patch||cfg|cfg", "defaults|||cfg"], ["site wins cfg"])
+    == ["patch needs defaults", "site needs patch"]
+}
+
+test "a loser takes another producer, if it can't have the winner" {
+  expect additions(["a|||x y", "b||y|x", "c|||y"], ["a wins x"]) == ["a needs b", "b needs c"]
+}
+
+test "steps that are already ordered against the winner stay so" {
+  expect additions(["a|||x", "b|a||x", "c|||x"], ["a wins x"]) == ["a needs c"]
+  expect additions(["use||x|", "a|use||x", "b|||x"], ["a wins x"]) == ["use needs b"]
+}
+
+test "a winner gives way to a writer that needs its output, and to no other" {
+  expect additions(["strip||app|app", "link|||app"], ["link wins app"]) == ["strip needs link"]
+  expect additions(["a|||x y", "b||y|x", "c|||x"], ["a wins x"]) == ["a needs c", "b needs a"]
+}
+
+test "it also gives way to a reader whose output it needs" {
+  expect additions(["a||y|x", "use||x|y", "b|||x"], ["a wins x"]) == ["a needs use", "use needs b"]
+}
+
+test "where winners clash, the traces' order decides" {
+  expect additions(["a|||x y", "b|||x y"], ["a wins x", "b wins y"]) == ["b needs a"]
+  expect additions(["b|||x y", "a|||x y"], ["a wins x", "b wins y"]) == ["a needs b"]
+}
+
+test "only one winner of a ring gives way" {
+  expect additions(["a|||x z", "b|||x y", "c|||y z"], ["a wins x", "b wins y", "c wins z"])
+    == ["a needs b", "c needs a"]
+}
