@@ -8,7 +8,12 @@ import stepaudit {
 import ./sketch { shown }
 
 // Each step has exactly one trace.
-data World { steps: List<Step>, traces: List<Trace>, sources: List<Text> }
+data World {
+  steps: List<Step>,
+  traces: List<Trace>,
+  sources: List<Text>,
+  winners: Map<Text, Text> = Map(),
+}
 
 // How many of each a step has at most.
 data Shape { needs: Int, reads: Int, writes: Int }
@@ -181,14 +186,33 @@ fn without_conflicts(
   hazards
 }
 
-// A race only goes against the traces' order if another step has to run between its two, or if its
-// reader would otherwise have no producer that was traced before it.
+// The pairs of steps that race, of which a winner means the first to go before the second.
+fn World.wishes(self) -> Set<(Text, Text)> {
+  declared = @chains(@declared())
+  var pairs = Set<(Text, Text)>()
+  for resource, winner in @winners {
+    for other in @traces {
+      if other.step == winner or declared.orders(other.step, winner) { continue }
+      if other.writes.has(resource) {
+        pairs.add((other.step, winner))
+      } else if other.reads.has(resource) and not @sources.has(resource) {
+        pairs.add((winner, other.step))
+      }
+    }
+  }
+
+  pairs
+}
+
+// A race only goes against the traces' order if a winner asks for that, if another step has to run
+// between its two, or if its reader would otherwise have no producer that was traced before it.
 fn check_directions(world: World, report: Report) {
   run = world.traces.map(trace => trace.step)
   advice = world.chains(world.declared() + report.additions)
   demands = world.demands()
+  wishes = world.wishes()
   for race in report.races {
-    if precedes(run, race.first, race.second) { continue }
+    if precedes(run, race.first, race.second) or wishes.has((race.first, race.second)) { continue }
     is_forced =
       run.any(it => advice.is_before(race.first, it) and advice.is_before(it, race.second))
     expect is_forced or demands.any(((reader, resource)) => {
@@ -357,7 +381,7 @@ fn check_second_audit(world: World, report: Report) {
     needs: dependencies.filter(it => it.step == step.name).map(it => it.needs),
   })
 
-  again = audit(steps, world.traces, world.sources)
+  again = audit(steps, world.traces, world.sources, world.winners)
   expect again.races.is_empty() and again.additions.is_empty()
   expect in_conflict(again) == in_conflict(report)
 }
@@ -403,10 +427,10 @@ fn check_rewired(world: World, report: Report, rewiring: Rewiring) {
   gated = world.relied_on(world.declared(), (_, b) => world.is_gate(b.step))
   expect world.orders_all(rewired.declared(), gated)
 
-  again = audit(rewired.steps, world.traces, world.sources)
+  again = audit(rewired.steps, world.traces, world.sources, world.winners)
   expect again.races.is_empty() and again.conflicts.is_empty() and again.unneeded.is_empty()
   expect Set.of(again.mismatches) == Set.of(report.mismatches)
-  expect rewire(rewired.steps, world.traces, world.sources).steps == rewired.steps
+  expect rewire(rewired.steps, world.traces, world.sources, world.winners).steps == rewired.steps
 }
 
 fn World.time_of(self, name: Str) -> Int {
@@ -437,7 +461,7 @@ fn check_run_time(world: World, run: RunTime) {
 
 // `traces` are the ones that were audited, which may be the world's in pieces.
 fn check_rewiring(world: World, traces: [Trace], report: Report) {
-  rewiring = rewire(world.steps, traces, world.sources) catch ConflictError(error) {
+  rewiring = rewire(world.steps, traces, world.sources, world.winners) catch ConflictError(error) {
     expect report.conflicts.first() is some(first)
       and error == ConflictError { reader: first.reader, resource: first.resource }
     return
@@ -453,7 +477,7 @@ fn check_rewiring(world: World, traces: [Trace], report: Report) {
 }
 
 fn checked_audit(world: World) -> Report {
-  report = audit(world.steps, world.traces, world.sources)
+  report = audit(world.steps, world.traces, world.sources, world.winners)
   check_report(world, report)
   check_rewiring(world, world.traces, report)
   report
@@ -470,7 +494,8 @@ fn check_report(world: World, report: Report) {
 
   // If the traces are in the order of a run that worked, the advice is to keep that order.
   run = world.traces.map(trace => trace.step)
-  if world.is_legal(run) and world.starved_by(run).is_empty() {
+  suits_winners = world.wishes().all(((a, b)) => precedes(run, a, b))
+  if world.is_legal(run) and world.starved_by(run).is_empty() and suits_winners {
     expect report.races.all(race => precedes(run, race.first, race.second))
   }
 }
@@ -644,6 +669,63 @@ test "no legal order can mend a conflict without starving another reader" {
     for order in world.legal_orders([]) {
       starved = world.starved_by(order)
       expect starved == reported or not reported.has_all(starved)
+    }
+  }
+}
+
+// Gives most of the resources that are written a winner.
+fn World.with_winners(self, seed: u64) -> World {
+  var rng = random.new(seed), world = copy self
+  for resource in Set.of(@traces.flat_map(trace => trace.writes)) {
+    writers = @writers(resource)
+    if rng.below(3) > 0 { world.winners[resource] = writers[rng.below(writers.size)] }
+  }
+
+  world
+}
+
+// The wishes that hold once the additions are made.
+fn World.granted(self, report: Report) -> Set<(Text, Text)> {
+  advice = @chains(@declared() + report.additions)
+  Set.of(@wishes().keys().filter(((a, b)) => advice.is_before(a, b)))
+}
+
+test "pipelines with winners follow the rules, and winners change no more than they have to" {
+  set_time_limit(120s)
+  for seed in 0..1000 {
+    shape = Shape { needs: seed % 3, reads: 1, writes: 1 + seed % 2 }
+    world = random_world(u64(seed), 8, 5, shape).with_gates(u64(seed)).with_winners(u64(seed))
+    plain = audit(world.steps, world.traces, world.sources)
+    report = checked_audit(world)
+    expect report.mismatches == plain.mismatches
+    expect world.granted(report).has_all(world.granted(plain))
+    if world.granted(plain) == world.wishes() { expect "{report}" == "{plain}" }
+
+    reordered = Map.of(world.winners.entry_list().reversed(), it => (it.key, it.value))
+    expect "{audit(world.steps, world.traces, world.sources, reordered)}" == "{report}"
+  }
+}
+
+test "so do those with winners, and more steps than a word has bits" {
+  set_time_limit(120s)
+  for seed in 0..2 {
+    world = random_world(u64(seed), 80, 20, Shape { needs: 2, reads: 1, writes: 1 })
+    _ = checked_audit(world.with_winners(u64(seed)).without_conflicts())
+  }
+}
+
+test "no legal order does more for the winners, without starving another reader" {
+  set_time_limit(120s)
+  for seed in 0..1000 {
+    shape = Shape { needs: seed % 2, reads: seed % 3, writes: 2 }
+    world = random_world(u64(seed), 5, 3, shape).with_winners(u64(seed))
+    report = checked_audit(world)
+    (wishes, granted) = (world.wishes(), world.granted(report))
+    for order in world.legal_orders([]) {
+      met = Set.of(wishes.keys().filter(((a, b)) => precedes(order, a, b)))
+      if met != granted and met.has_all(granted) {
+        expect not in_conflict(report).has_all(world.starved_by(order))
+      }
     }
   }
 }
