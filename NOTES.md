@@ -24,7 +24,7 @@
 - A step with several traces takes its place in the record's order from the first of them.
 - A step's read of its own output isn't undeclared, unless the resource is a source or another step writes it too.
 - A read that's a conflict isn't also listed as a race's hazard.
-- Of steps that feed each other in a cycle, the conflict falls on a reader that comes before its producer in the traces, once those are put in a legal order. Winners only move it if more steps then go on the side of a winner that they're meant to.
+- Of steps that feed each other in a cycle, the conflict falls on a reader that comes before its producer in the traces, once those are put in a legal order. It only moves to another reader if that suits the winners better, and the cycle may then have more conflicts or fewer.
 - Where several chains give the same needed order, one is kept, and the others are called unneeded.
 - A dependency is never called unneeded if one of its two steps writes or declares as an output what the other touches, or if its waiting step is a gate, even if a chain implies it.
 - A dependency that only the additions make unneeded isn't listed until the next audit.
@@ -36,6 +36,6 @@
 - A rewired step lists the needs that it keeps as I wrote them, repeats included, and then the added ones. A repeated need that's dropped is listed once.
 - A time of 0 counts as giving a time, so the run times are printed.
 - A run time is exact, even if it's too large for an Int.
-- Where winners clash, what they'd have got with no winner named is kept first, so the traces' order decides.
-- Winners that would have had their way anyhow change nothing in either answer.
+- Where winners clash, the traces' order decides: a race that goes a winner's way with no winner named stays so, unless a conflict moves.
+- If every winner would have had its way anyhow, both answers are as if I'd named none.
 - Of several bad winners, the refusal names the first that I gave. A rewiring refuses a bad winner before a conflict.

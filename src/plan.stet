@@ -28,15 +28,41 @@ pub fn Plan.new(pipeline: Pipeline, partners: [BitSet]) -> Plan {
   claim result.fits(pipeline)
   claim are_forced(pipeline, result.unmet)
 
+  demands = all_demands(pipeline)
   var relaxed = Scheduler(pipeline)
   by_number = List.filled_by(pipeline.names.size, step => Size(step))
-  unmet = add_waits(pipeline, all_demands(pipeline), by_number, edit relaxed)
+  unmet = add_waits(pipeline, demands, by_number, edit relaxed)
   plain = arrange(pipeline, partners, relaxed, unmet)
   wishes = wishing.find_wishes(pipeline)
   if wishes.all(wish => plain.grants(pipeline, wish)) { return plain }
 
-  _ = add_waits(pipeline, wishes, plain.positions, edit relaxed)
+  denied = add_waits(pipeline, wishes, plain.positions, edit relaxed)
+
+  // Any step of a cycle can take its conflict, and another choice may suit the winners better.
+  if denied.size > 0 and unmet.size > 0 {
+    ranks = wishful_ranks(pipeline, demands, wishes, plain.positions)
+    var moved = Scheduler(pipeline)
+    moved_unmet = add_waits(pipeline, demands, ranks, edit moved)
+    moved_denied = add_waits(pipeline, wishes, ranks, edit moved)
+    if moved_unmet != unmet and moved_denied.size < denied.size {
+      return arrange(pipeline, partners, moved, moved_unmet)
+    }
+  }
+
   arrange(pipeline, partners, relaxed, unmet)
+}
+
+// Where each step would run if the wishes mattered more than the demands.
+fn wishful_ranks(
+  pipeline: Pipeline,
+  demands: [Demand],
+  wishes: [Demand],
+  ranks: [Size],
+) -> List<Size> {
+  var wishful = Scheduler(pipeline)
+  _ = add_waits(pipeline, wishes, ranks, edit wishful)
+  _ = add_waits(pipeline, demands, ranks, edit wishful)
+  orders.positions_in(pipeline.dag, wishful.run(pipeline, ranks))
 }
 
 fn Plan.grants(self, pipeline: Pipeline, wish: Demand) -> Bool {

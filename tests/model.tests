@@ -698,7 +698,13 @@ test "pipelines with winners follow the rules, and winners change no more than t
     plain = audit(world.steps, world.traces, world.sources)
     report = checked_audit(world)
     expect report.mismatches == plain.mismatches
-    expect world.granted(report).has_all(world.granted(plain))
+    if in_conflict(report) == in_conflict(plain) {
+      expect world.granted(report).has_all(world.granted(plain))
+    } else {
+      expect world.granted(report).size > world.granted(plain).size
+      expect report.conflicts.size > 0 and plain.conflicts.size > 0
+    }
+
     if world.granted(plain) == world.wishes() { expect "{report}" == "{plain}" }
 
     reordered = Map.of(world.winners.entry_list().reversed(), it => (it.key, it.value))

@@ -102,3 +102,21 @@ test "only one winner of a ring gives way" {
   expect additions(["a|||x z", "b|||x y", "c|||y z"], ["a wins x", "b wins y", "c wins z"])
     == ["a needs b", "c needs a"]
 }
+
+test "of two steps that feed each other, the winner's reader isn't the one to go without" {
+  rows: List<Str> = each(["a||y|x", "b||x|y"], ["b||x|y", "a||y|x"])
+  report = audit_rows(rows, winners: ["b wins y"])
+  expect shown(report.additions) == ["a needs b"]
+  expect shown(report.conflicts) == ["b reads x, but can't wait for a: a needs b"]
+}
+
+test "a ring of feeds is cut where that lets the winner go last" {
+  report = audit_rows(["a||z|x log", "b||x|y", "c||y|z log"], winners: ["a wins log"])
+  expect report.races.any(race => race.first == "c" and race.second == "a")
+  expect report.conflicts.size == 1
+}
+
+test "a conflict stays where it is, if moving it wouldn't help" {
+  rows: [Str] = ["a||y|x", "b||x|y"]
+  expect "{audit_rows(rows, winners: ["a wins x", "b wins y"])}" == "{audit_rows(rows)}"
+}
