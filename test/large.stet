@@ -5,7 +5,7 @@ import stepaudit { ConflictError, Step, Trace }
 
 const size = 10_000
 
-data Case { steps: List<Step> = [], traces: List<Trace> = [] }
+data Case { steps: List<Step> = [], traces: List<Trace> = [], winners: Map<Text, Text> = Map() }
 
 data Counts {
   races: Int = 0,
@@ -13,6 +13,8 @@ data Counts {
   conflicts: Int = 0,
   unneeded: Int = 0,
   idle_links: Int = 0,
+  // The races in which a winner is meant to be overwritten.
+  defeats: Int = 0,
 }
 
 data WrongCounts { expected: Counts, found: Counts }
@@ -34,7 +36,7 @@ fn span(from: Int, to: Int) -> List<Int> { List.filled_by(to - from, at => from 
 
 fn Case.check(self, title: Str, expected: Counts) {
   start = Clock.monotonic()
-  report = stepaudit.audit(@steps, @traces)
+  report = stepaudit.audit(@steps, @traces, winners: @winners)
   Console.print("{title}: {(Clock.monotonic() - start).ms()} ms")
   found = Counts {
     races: report.races.size,
@@ -42,6 +44,9 @@ fn Case.check(self, title: Str, expected: Counts) {
     conflicts: report.conflicts.size,
     unneeded: report.unneeded.size,
     idle_links: report.conflicts.sum(conflict => conflict.idle_links().size),
+    defeats: report.races.count(race => race.hazards.any(hazard => {
+      hazard is :competing_writes(resource) and @winners.get(resource) == race.first
+    })),
   }
 
   if found != expected { fail WrongCounts { expected, found } }
@@ -55,7 +60,10 @@ fn Case.check_rewiring(self, expected: Outcome) {
 }
 
 fn Case.outcome(self) -> Outcome {
-  rewiring = stepaudit.rewire(@steps, @traces) catch ConflictError(_) { return :refused }
+  rewiring = stepaudit.rewire(@steps, @traces, winners: @winners) catch ConflictError(_) {
+    return :refused
+  }
+
   :rewired(Changes {
     dropped: rewiring.dropped.size,
     added: rewiring.added.size,
@@ -70,6 +78,10 @@ fn long_chain() {
   }
 
   case.check("a chain with a million reads", Counts {})
+  case.check_rewiring(:rewired(Changes { run_time: size }))
+
+  for step in 0..size { case.winners["{step}"] = "{step}" }
+  case.check("the same, with a winner for each file", Counts {})
   case.check_rewiring(:rewired(Changes { run_time: size }))
 }
 
@@ -154,6 +166,26 @@ fn shared_log() {
   for _ in 0..1000 { case.add(writes: [0]) }
   case.check("a thousand writers of one file", Counts { races: 499_500, additions: 999 })
   case.check_rewiring(:rewired(Changes { added: 999, run_time: 1000 }))
+
+  case.winners["0"] = "0"
+  case.check("the same, where the first wins", Counts { races: 499_500, additions: 999 })
+  case.check_rewiring(:rewired(Changes { added: 999, run_time: 1000 }))
+}
+
+// Each step wins a file that the next writes too, so they have to run backward.
+fn ring_of_winners() {
+  var case = Case {}
+  for step in 0..size {
+    case.add(writes: [step, (step + 1) % size])
+    case.winners["{(step + 1) % size}"] = "{step}"
+  }
+
+  case.check("a ring of winners", Counts { races: size, additions: size - 1, defeats: 1 })
+  case.check_rewiring(:rewired(Changes { added: size - 1, run_time: size }))
+
+  case.winners["0"] = "0"
+  case.check("the same, with no clash", Counts { races: size, additions: size - 1 })
+  case.check_rewiring(:rewired(Changes { added: size - 1, run_time: size }))
 }
 
 fn all_feed_all() {
@@ -178,5 +210,6 @@ fn main() {
   hidden_ring()
   held_chain()
   shared_log()
+  ring_of_winners()
   all_feed_all()
 }
