@@ -152,6 +152,7 @@ pub fn audit(
   }
 
   spec numbered = observed.value
+  prove numbered.stands_for(steps, traces, sources)
   proof declarations.mismatches_keep_the_rules(steps, traces, sources, numbered, report.mismatches)
   proof rules.races_keep_the_rules(
     steps, traces, sources, numbered, intended, report.races, report.conflicts,

@@ -31,7 +31,7 @@ pub fn Plan.new(pipeline: Pipeline, partners: [BitSet]) -> Plan {
   demands = all_demands(pipeline)
   var relaxed = Scheduler(pipeline)
   by_number = List.filled_by(pipeline.names.size, step => Size(step))
-  unmet = add_waits(pipeline, demands, by_number, edit relaxed)
+  unmet = feed_readers(pipeline, demands, by_number, edit relaxed)
   plain = arrange(pipeline, partners, relaxed, unmet)
   wishes = wishing.find_wishes(pipeline)
   if wishes.all(wish => plain.grants(pipeline, wish)) { return plain }
@@ -42,7 +42,7 @@ pub fn Plan.new(pipeline: Pipeline, partners: [BitSet]) -> Plan {
   if denied.size > 0 and unmet.size > 0 {
     ranks = wishful_ranks(pipeline, demands, wishes, plain.positions)
     var moved = Scheduler(pipeline)
-    moved_unmet = add_waits(pipeline, demands, ranks, edit moved)
+    moved_unmet = feed_readers(pipeline, demands, ranks, edit moved)
     moved_denied = add_waits(pipeline, wishes, ranks, edit moved)
     if moved_unmet != unmet and moved_denied.size < denied.size {
       return arrange(pipeline, partners, moved, moved_unmet)
@@ -60,6 +60,7 @@ fn wishful_ranks(
   ranks: [Size],
 ) -> List<Size> {
   var wishful = Scheduler(pipeline)
+  proof needs_alone_never_stick(pipeline, wishful.waiting_readers)
   _ = add_waits(pipeline, wishes, ranks, edit wishful)
   _ = add_waits(pipeline, demands, ranks, edit wishful)
   orders.positions_in(pipeline.dag, wishful.run(pipeline, ranks))
@@ -75,6 +76,10 @@ fn arrange(
   relaxed: Scheduler,
   take unmet: Set<Demand>,
 ) -> Plan {
+  proved require relaxed.is_for(pipeline) and never_sticks(pipeline, relaxed.waiting_readers)
+  proved require leaves_unmet(pipeline, relaxed.waiting_readers, unmet)
+  claim result.fits(pipeline) and identical(result.unmet, old unmet)
+
   // The ranks only choose among steps that are ready, so the proofs don't depend on them.
   draft = relaxed.run(pipeline, pipeline.turns)
   ranks = preference.preferred_ranks(pipeline, partners, relaxed.waiting_readers, draft)
@@ -86,13 +91,38 @@ fn arrange(
   }
 
   prove every demand: Demand {
-    if is_awaited(waiting, demand) { is_fed(pipeline, positions, demand) }
+    if is_awaited(waiting, demand) and demand.reader < positions.size {
+      is_fed(pipeline, positions, demand)
+    }
   } by {
     awaited_is_fed(pipeline, waiting, order, positions, demand)
   }
 
-  proof stuck_demands_are_forced(pipeline, waiting, unmet)
   Plan { positions, order, unmet }
+}
+
+// Gives a new scheduler the readers' waits, and returns the demands that are conflicts.
+fn feed_readers(
+  pipeline: Pipeline,
+  demands: [Demand],
+  ranks: [Size],
+  edit relaxed: Scheduler,
+) -> Set<Demand> {
+  proved require relaxed.is_for(pipeline),
+    every readers in relaxed.waiting_readers { readers.is_empty() }
+  proved require every demand: Demand { demands.has(demand) == is_demand(pipeline, demand) }
+  claim relaxed.is_for(pipeline) and never_sticks(pipeline, relaxed.waiting_readers)
+  claim has_only_demands(pipeline, relaxed.waiting_readers)
+  claim leaves_unmet(pipeline, relaxed.waiting_readers, result) and are_forced(pipeline, result)
+
+  proof needs_alone_never_stick(pipeline, relaxed.waiting_readers)
+  unmet = add_waits(pipeline, demands, ranks, edit relaxed)
+  prove every demand in unmet { not is_awaited(relaxed.waiting_readers, demand) } by {
+    stuck_is_not_awaited(pipeline, relaxed.waiting_readers, demand)
+  }
+
+  proof stuck_demands_are_forced(pipeline, relaxed.waiting_readers, unmet)
+  unmet
 }
 
 // Waits for each of these demands that it can without getting stuck, and returns the others. Those
@@ -103,19 +133,32 @@ fn add_waits(
   ranks: [Size],
   edit relaxed: Scheduler,
 ) -> Set<Demand> {
+  proved require relaxed.is_for(pipeline) and never_sticks(pipeline, relaxed.waiting_readers)
+  claim relaxed.is_for(pipeline) and never_sticks(pipeline, relaxed.waiting_readers)
+  claim settles(pipeline, old relaxed.waiting_readers, demands, relaxed.waiting_readers, result)
+  claim every demand: Demand {
+    if is_stuck(pipeline, old relaxed.waiting_readers, demand) {
+      is_stuck(pipeline, relaxed.waiting_readers, demand)
+    }
+  }
+
+  spec earlier = relaxed.waiting_readers
   fallback = relaxed.run(pipeline, ranks)
   positions = orders.positions_in(pipeline.dag, fallback)
   firsts = pipeline.providers.map(steps => first_of(steps, positions))
   strict_order = with_waits(relaxed, demands).run(pipeline, ranks)
   unstuck = BitSet.of(strict_order)
   relaxed = with_waits(relaxed, demands.filter(it => is_sure(unstuck, positions, firsts, it)))
+  proof sure_demands_never_stick(pipeline, relaxed.waiting_readers, strict_order, fallback)
 
   var unmet = Set<Demand>()
   doubtful = demands.filter(it => not is_sure(unstuck, positions, firsts, it))
   by_reader = doubtful.group_by(it => it.reader)
   for reader, wanted in by_reader {
     invariant relaxed.is_for(pipeline) and never_sticks(pipeline, relaxed.waiting_readers)
-    invariant is_sound(pipeline, relaxed.waiting_readers, unmet)
+    invariant adds_only(earlier, demands, relaxed.waiting_readers)
+    invariant are_stuck(pipeline, relaxed.waiting_readers, unmet)
+    invariant every demand in unmet { demands.has(demand) }
     invariant every demand in demands {
       is_awaited(relaxed.waiting_readers, demand)
         or unmet.has(demand)
@@ -155,8 +198,18 @@ fn all_demands(pipeline: Pipeline) -> List<Demand> {
 }
 
 fn with_waits(given: Scheduler, demands: [Demand]) -> Scheduler {
+  claim every pipeline: Pipeline { result.is_for(pipeline) == given.is_for(pipeline) }
+  claim adds_only(given.waiting_readers, demands, result.waiting_readers)
+  claim every demand in demands { is_awaited(result.waiting_readers, demand) }
+
   var made = copy given
-  for demand in demands { made.wait_for(demand.reader, demand.resource) }
+  for at, demand in demands {
+    invariant every pipeline: Pipeline { made.is_for(pipeline) == given.is_for(pipeline) }
+    invariant every done in demands[..at] { is_awaited(made.waiting_readers, done) }
+    invariant adds_only(given.waiting_readers, demands, made.waiting_readers)
+
+    made.wait_for(demand.reader, demand.resource)
+  }
 
   made
 }
@@ -179,10 +232,12 @@ fn settle(
   edit unmet: Set<Demand>,
 ) {
   proved require relaxed.is_for(pipeline) and never_sticks(pipeline, relaxed.waiting_readers)
-  proved require is_sound(pipeline, relaxed.waiting_readers, unmet)
-  proved require every demand in wanted { demand.reader == reader and is_demand(pipeline, demand) }
+  proved require are_stuck(pipeline, relaxed.waiting_readers, unmet)
+  proved require every demand in wanted { demand.reader == reader }
   claim relaxed.is_for(pipeline) and never_sticks(pipeline, relaxed.waiting_readers)
-  claim is_sound(pipeline, relaxed.waiting_readers, unmet)
+  claim are_stuck(pipeline, relaxed.waiting_readers, unmet)
+  claim adds_only(old relaxed.waiting_readers, wanted, relaxed.waiting_readers)
+  claim every demand in unmet { wanted.has(demand) or (old unmet).has(demand) }
   claim every demand: Demand {
     if wanted.has(demand)
         or (old unmet).has(demand)
@@ -197,7 +252,9 @@ fn settle(
     // Only the reader gets new waits, so one run without it does for all its demands.
     invariant scheduler.is_feasible(pipeline, relaxed.waiting_readers, without_reader)
     invariant scheduler.is_finished(pipeline, relaxed.waiting_readers, without_reader, reader)
-    invariant is_sound(pipeline, relaxed.waiting_readers, unmet)
+    invariant are_stuck(pipeline, relaxed.waiting_readers, unmet)
+    invariant adds_only(old relaxed.waiting_readers, wanted, relaxed.waiting_readers)
+    invariant every done in unmet { wanted.has(done) or (old unmet).has(done) }
     invariant every done: Demand {
       if wanted[..at].has(done)
           or (old unmet).has(done)
@@ -230,8 +287,8 @@ pub spec fn Plan.fits(self, pipeline: Pipeline) -> Bool {
 // Some writer of the resource comes before its reader.
 pub spec fn is_fed(pipeline: Pipeline, positions: [Size], demand: Demand) -> Bool {
   demand.reader < positions.size
-    and demand.resource < pipeline.resources.size
-    and any writer in pipeline.resources[demand.resource].writers {
+    and demand.resource < pipeline.providers.size
+    and any writer in pipeline.providers[demand.resource] {
       writer < positions.size and positions[writer] < positions[demand.reader]
     }
 }
@@ -249,8 +306,8 @@ pub spec fn are_forced(pipeline: Pipeline, unmet: Set<Demand>) -> Bool {
 
 pub spec fn reader_is_first(pipeline: Pipeline, started: [Bool], demand: Demand) -> Bool {
   demand.reader < started.size
-    and demand.resource < pipeline.resources.size
-    and every writer in pipeline.resources[demand.resource].writers {
+    and demand.resource < pipeline.providers.size
+    and every writer in pipeline.providers[demand.resource] {
       if writer < started.size and started[writer] { started[demand.reader] }
     }
 }
