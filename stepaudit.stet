@@ -97,6 +97,11 @@ pub fn audit(
       and rules.conflicts_are_unavoidable(steps, traces, sources, result.conflicts)
   }
 
+  // Each race goes a winner's way, unless that would cost a reader or another such race.
+  claim if succeeds {
+    rules.winners_have_their_way(steps, traces, sources, winners, result)
+  }
+
   // Each example order is legal, and reverses the two steps in question.
   claim if succeeds {
     every race in result.races {
@@ -165,6 +170,7 @@ pub fn audit(
     steps, traces, sources, numbered, intended, needs, added, report,
   )
   proof rules.conflicts_keep_the_rules(steps, traces, sources, numbered, intended, report)
+  proof rules.winners_keep_the_rules(steps, traces, sources, winners, numbered, intended, report)
   proof rules.report_comes_from_plan(steps, numbered, intended, needs, rivals, added, report)
   report
 }

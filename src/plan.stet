@@ -9,7 +9,7 @@ import ./orders
 import ./pipeline { Pipeline }
 import ./preference
 import ./scheduler { Scheduler }
-import ./wishes as wishing
+import ./wishes as wishing { is_wish }
 
 // A read that only works if another step has written the resource first. Any writer will do.
 // A winner's wish is one too, whose resource is a step's stamp.
@@ -27,6 +27,7 @@ pub type Plan {
 pub fn Plan.new(pipeline: Pipeline, partners: [BitSet]) -> Plan {
   claim result.fits(pipeline)
   claim are_forced(pipeline, result.unmet)
+  claim result.grants_what_it_can(pipeline)
 
   demands = all_demands(pipeline)
   var relaxed = Scheduler(pipeline)
@@ -34,8 +35,12 @@ pub fn Plan.new(pipeline: Pipeline, partners: [BitSet]) -> Plan {
   unmet = feed_readers(pipeline, demands, by_number, edit relaxed)
   plain = arrange(pipeline, partners, relaxed, unmet)
   wishes = wishing.find_wishes(pipeline)
-  if wishes.all(wish => plain.grants(pipeline, wish)) { return plain }
+  if wishes.all(wish => plain.grants(pipeline, wish)) {
+    proof all_wishes_are_granted(pipeline, plain, wishes)
+    return plain
+  }
 
+  spec fed = relaxed.waiting_readers
   denied = add_waits(pipeline, wishes, plain.positions, edit relaxed)
 
   // Any step of a cycle can take its conflict, and another choice may suit the winners better.
@@ -43,12 +48,17 @@ pub fn Plan.new(pipeline: Pipeline, partners: [BitSet]) -> Plan {
     ranks = wishful_ranks(pipeline, demands, wishes, plain.positions)
     var moved = Scheduler(pipeline)
     moved_unmet = feed_readers(pipeline, demands, ranks, edit moved)
+    spec moved_fed = moved.waiting_readers
     moved_denied = add_waits(pipeline, wishes, ranks, edit moved)
     if moved_unmet != unmet and moved_denied.size < denied.size {
+      proof stuck_wishes_are_forced(
+        pipeline, moved_fed, wishes, moved.waiting_readers, moved_denied,
+      )
       return arrange(pipeline, partners, moved, moved_unmet)
     }
   }
 
+  proof stuck_wishes_are_forced(pipeline, fed, wishes, relaxed.waiting_readers, denied)
   arrange(pipeline, partners, relaxed, unmet)
 }
 
@@ -67,6 +77,8 @@ fn wishful_ranks(
 }
 
 fn Plan.grants(self, pipeline: Pipeline, wish: Demand) -> Bool {
+  claim result == is_fed(pipeline, @positions, wish)
+
   pipeline.providers[wish.resource].any(step => @positions[step] < @positions[wish.reader])
 }
 
@@ -79,6 +91,7 @@ fn arrange(
   proved require relaxed.is_for(pipeline) and never_sticks(pipeline, relaxed.waiting_readers)
   proved require leaves_unmet(pipeline, relaxed.waiting_readers, unmet)
   claim result.fits(pipeline) and identical(result.unmet, old unmet)
+  claim meets_waits(pipeline, relaxed.waiting_readers, result.positions)
 
   // The ranks only choose among steps that are ready, so the proofs don't depend on them.
   draft = relaxed.run(pipeline, pipeline.turns)
@@ -282,6 +295,51 @@ pub spec fn Plan.fits(self, pipeline: Pipeline) -> Bool {
       @unmet.has(demand)
         == (is_demand(pipeline, demand) and not is_fed(pipeline, @positions, demand))
     }
+}
+
+// No run that does as much for the readers and the winners grants a wish that this doesn't.
+pub spec fn Plan.grants_what_it_can(self, pipeline: Pipeline) -> Bool {
+  every started: [Bool] {
+    every times: [Size] {
+      if serves(pipeline, @unmet, started, times)
+          and grants_as_much(pipeline, @positions, started, times) {
+        grants_no_more(pipeline, @positions, started)
+      }
+    }
+  }
+}
+
+// The steps that have started kept to each wish that these positions grant.
+pub spec fn grants_as_much(
+  pipeline: Pipeline,
+  positions: [Size],
+  started: [Bool],
+  times: [Size],
+) -> Bool {
+  started.size == positions.size
+    and times.size == positions.size
+    and every later in 0..started.size {
+      every earlier in 0..started.size {
+        if is_wish(pipeline, earlier, later)
+            and positions[earlier] < positions[later]
+            and started[later] {
+          started[earlier] and times[earlier] < times[later]
+        }
+      }
+    }
+}
+
+// They've kept to no wish that these positions deny.
+pub spec fn grants_no_more(pipeline: Pipeline, positions: [Size], started: [Bool]) -> Bool {
+  started.size == positions.size and every later in 0..started.size {
+    every earlier in 0..started.size {
+      if is_wish(pipeline, earlier, later)
+          and positions[later] < positions[earlier]
+          and started[earlier] {
+        started[later]
+      }
+    }
+  }
 }
 
 // Some writer of the resource comes before its reader.

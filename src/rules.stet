@@ -2,6 +2,7 @@
 part proofs/race_rules
 part proofs/advice_rules
 part proofs/conflict_rules
+part proofs/winner_rules
 part proofs/rewiring_rules
 part proofs/time_rules
 
@@ -12,7 +13,10 @@ import ./conflicts { Conflict, are_the_conflicts }
 import ./naming
 import ./orders
 import ./pipeline { Dependency, Pipeline, Step, Trace }
-import ./plan { Demand, Plan, are_forced, is_demand, is_fed, reader_is_first, serves }
+import ./plan {
+  Demand, Plan, are_forced, grants_as_much, grants_no_more, is_demand, is_fed, reader_is_first,
+  serves,
+}
 import ./races { Hazard, Race, are_the_races, are_the_rivals, is_hazard, is_race, is_real }
 import ./rewiring { follow_the_waits, is_awaited }
 import ./terms {
@@ -21,6 +25,7 @@ import ./terms {
 }
 import ./unneeded { Division, divides, follows_plan, keeps_sharers_ordered }
 import ./waits { are_the_waits, is_mended_moment, is_put_before }
+import ./wishes { is_wish }
 
 pub spec fn ordered_steps_never_race(steps: [Step], races: [Race]) -> Bool {
   every race in races {
@@ -134,6 +139,27 @@ pub spec fn conflicts_are_unavoidable(
   }
 }
 
+// A race only goes against a winner if no legal order turns it round, without starving a read that
+// isn't a conflict or turning a race that goes a winner's way.
+pub spec fn winners_have_their_way(
+  steps: [Step],
+  traces: [Trace],
+  sources: [Text],
+  winners: Map<Text, Text>,
+  report: Report,
+) -> Bool {
+  every race in report.races {
+    every order: [Text] {
+      if terms.is_meant_before(traces, sources, winners, race.second, race.first)
+          and is_legal(steps, order)
+          and feeds_all_but(steps, traces, sources, report.conflicts, order)
+          and keeps_won_races(traces, sources, winners, report.races, order) {
+        not precedes(order, race.second, race.first)
+      }
+    }
+  }
+}
+
 // Each rewired dependency is a must-wait, and a chain of them makes each must-wait hold. So one
 // step waits for another exactly when a chain of must-waits joins them. No declared must-wait is
 // dropped.
@@ -191,6 +217,20 @@ pub spec fn keeps_what_matters(steps: [Step], traces: [Trace], rewired: [Step]) 
 pub spec fn is_never_slower(mended: [Step], traces: [Trace], rewired: [Step]) -> Bool {
   every limit: i128 {
     if takes_at_most(mended, traces, limit) { takes_at_most(rewired, traces, limit) }
+  }
+}
+
+spec fn keeps_won_races(
+  traces: [Trace],
+  sources: [Text],
+  winners: Map<Text, Text>,
+  races: [Race],
+  order: [Text],
+) -> Bool {
+  every race in races {
+    if terms.is_meant_before(traces, sources, winners, race.first, race.second) {
+      precedes(order, race.first, race.second)
+    }
   }
 }
 

@@ -189,6 +189,24 @@ pub spec fn wants(
     and any trace in traces { trace.writes.has(resource) }
 }
 
+// If these two steps race, a winner means `a` to go first. Either `b` wins what `a` writes, or `a`
+// wins what `b` only reads, and that isn't a source.
+pub spec fn is_meant_before(
+  traces: [Trace],
+  sources: [Text],
+  winners: Map<Text, Text>,
+  a: Str,
+  b: Str,
+) -> Bool {
+  any resource: Text {
+    (winners.get(resource) == b and writes(traces, a, resource))
+      or (winners.get(resource) == a
+        and reads(traces, b, resource)
+        and not writes(traces, b, resource)
+        and not sources.has(resource))
+  }
+}
+
 // The order runs some writer of the resource before this reader.
 pub spec fn feeds(order: [Text], traces: [Trace], reader: Str, resource: Str) -> Bool {
   any writer in order {
