@@ -46,7 +46,7 @@ demo/main.stet shows competing writers and a conflict too.
 | `conflicts` | A `reader` of a `resource` that can't wait for its `producer`, or any other writer, and the `cycle` that waiting would close, in which each step is declared to need the next or reads what it produces. `example_order()` runs the reader before all the writers, and `idle_links()` shows where to look for a cut. |
 | `unneeded` | Declared dependencies that no access or gate needed, directly or as a link in a chain. Here a step counts as writing its declared outputs too, wherever another step really read or wrote them. You can remove them all, before or after making the additions. One isn't listed if it's what forces a conflict's reader to run before a writer. |
 
-`report.is_clean()` says that there's nothing in any of them. `audit` fails with an `InputError` if a step is declared twice or has no trace, a need or a trace names an unknown step, or the declared dependencies have a cycle.
+`report.is_clean()` says that there's nothing in any of them. `audit` fails with an `InputError` if a step is declared twice or has no trace, a need or a trace names an unknown step, or the declared dependencies have a cycle. After those, it refuses a bad winner (see Winners).
 
 ## Gates
 Some dependencies are there on purpose, though nothing passes along them, such as one that holds back deploy until lint has passed. Mark the step that's held back as a gate, as in `Step { name: "deploy", needs: ["test"], is_gate: true }`. It then keeps waiting for every step that your dependencies put before it, through any chain. In deciding what's unneeded, it counts as sharing something with each of those.
@@ -54,7 +54,7 @@ Some dependencies are there on purpose, though nothing passes along them, such a
 A gate doesn't hold back the steps that need it, unless they're gates too. Gates change no mismatch, race or conflict, nor the links that a conflict points at.
 
 ## Rewiring
-An audit only asks whether a dependency can be removed. In a pipeline that began as a script, each may be a link in a chain that's needed, though most steps could run side by side. `rewire` takes the same steps, traces and sources as `audit`, and makes each step wait for just what it must.
+An audit only asks whether a dependency can be removed. In a pipeline that began as a script, each may be a link in a chain that's needed, though most steps could run side by side. `rewire` takes the same steps, traces, sources and winners as `audit`, and makes each step wait for just what it must.
 
 ```stet
 import local/stepaudit { Step, Trace }
@@ -108,6 +108,49 @@ A trace's `milliseconds` is optional, and is a whole number from 0 up. `Millisec
 
 `rewire` fails with an `InputError` wherever `audit` does. It fails with a `ConflictError`, which has the first conflict's `reader` and `resource`, if the audit would find any, since rewiring would make a wrong order permanent.
 
+## Winners
+Of two writers that race, the one that was traced last is meant to go last. To choose for yourself, give `audit` or `rewire` a map of `winners`, from each resource to the step whose version you want.
+
+```stet
+import local/stepaudit { Step, Trace }
+
+fn main() {
+  steps = [
+    Step { name: "site", outputs: ["cfg"] },
+    Step { name: "defaults", outputs: ["cfg"] },
+  ]
+
+  traces = [
+    Trace { step: "site", writes: ["cfg"] },
+    Trace { step: "defaults", writes: ["cfg"] },
+  ]
+
+  var winners = Map<Text, Text>()
+  winners["cfg"] = "site"
+  Console.print("{stepaudit.audit(steps, traces, winners: winners)}")
+}
+```
+```text
+Races:
+  site may run before defaults, and lose its write to cfg
+Dependencies to add:
+  site needs defaults
+```
+Whatever the traces' order:
+- Another writer of the resource that races with the winner is meant to go before it.
+- A step that reads the resource without writing it, and races with the winner, is meant to go after it. That doesn't apply to a source, whose reader may want what was there before the run.
+
+Where that leaves a choice, the traces' order decides. The races, hazards, example orders, additions and rewiring all follow suit. Winners change no mismatch.
+
+**A winner can't always have its way, and no finding says so.** So check that it's the `second` step of each race with another writer.
+- Your dependencies come first. If they put another writer after the winner, the two don't race, and they stay in that order.
+- It gives way where obeying would need a cycle, or leave a reader without a producer, but only in those races. If link wins app, and strip reads app from link and rewrites it, strip still goes last.
+- Where winners clash, as when two steps each win a file that both write, the traces' order decides.
+
+Winners never give a conflict to a pipeline that has none. Among steps that feed each other in a cycle, they can change which reads are the conflicts.
+
+A winner is refused with the `InputError` `:undeclared_winner` if it isn't a declared step, or `:winner_did_not_write` if none of its traces writes the resource. Each has the `step` and the `resource`.
+
 ## Where to cut a conflict
 A conflict's cycle often rests on a dependency that was declared for no reason. `conflict.idle_links()` gives the declared dependencies in its cycle along which nothing passes, in the cycle's order. Nothing passes if neither of the two steps writes, or declares as an output, what the other really read or wrote. If there are any, the conflict's line ends with them:
 
@@ -116,8 +159,8 @@ A conflict's cycle often rests on a dependency that was declared for no reason. 
 This shows where to look. It doesn't promise that a cut is safe, since the link may be part of a chain that other steps rely on. Nor does it promise that a cut is enough, since another chain may close the cycle too. So audit again after you cut. The list doesn't change what's called unneeded.
 
 ## How it decides
-- **A reader goes after a writer of what it reads,** however the traces are ordered. Where that leaves a choice, as between two writers, the traces' order decides. A trace doesn't say when its step ran, so if their order is wrong, so is that choice.
-- **Any writer counts as a producer.** Beware that a trace can't tell a step that deletes or empties a file from one that makes it. So a reader that's traced too early may be put between `clean` and `make`, or between `link` and `strip`, and one that's declared there isn't reported. Tracing a run that worked avoids that advice.
+- **A reader goes after a writer of what it reads,** however the traces are ordered. Where that leaves a choice, as between two writers, your winners decide, and then the traces' order. A trace doesn't say when its step ran, so if their order is wrong, so is that choice.
+- **Any writer counts as a producer.** Beware that a trace can't tell a step that deletes or empties a file from one that makes it. So a reader that's traced too early may be put between `clean` and `make`, or between `link` and `strip`, and one that's declared there isn't reported. Tracing a run that worked avoids that advice, and so does naming a winner.
 - **A reader that's declared before every writer is a conflict,** unless the resource is a source. The audit can't tell a dependency that points the wrong way from a file that's read and then rewritten on purpose, so list such a file in `sources`.
 - **A step that reads and writes an undeclared input is taken to read back its own write.** It gets no producer, and the traces' order decides its races, even if it really edits the file in place. If another step writes the file too, the read is reported as undeclared.
 - **A record that leaves out a step is refused,** so you can't audit part of a run. Treating the step as idle would call its dependencies unneeded on no evidence. Give an empty trace to a step that touched nothing.
@@ -126,7 +169,7 @@ This shows where to look. It doesn't promise that a cut is safe, since the link 
 
 ## What to give it
 - **Trace a full, clean run.** A step that a cache let off keeps the dependencies that its declared outputs call for. But an output that wasn't written makes no race, conflict or addition, and an input that wasn't read counts for nothing. So a missing dependency can go unseen, and the step's own needs can look unneeded, or be dropped by a rewiring. Several traces of one step are merged.
-- **List the traces in the order that the steps ran,** if you know it. Between two writers, only that order says which should win.
+- **List the traces in the order that the steps ran,** if you know it. Between two writers, only that order says which should win, unless you name a winner.
 - **Spell each resource one way.** Names are compared exactly, so `./a` isn't `a`, and a folder doesn't stand for its files.
 - **Declare a file that a step edits in place as one of its inputs.** A trace can't tell that from reading back its own write.
 - **Name what exists before the run and is also rewritten,** as in `audit(steps, traces, sources: ["main.c"])`. Otherwise its readers are taken to need its writer.
@@ -139,14 +182,15 @@ These hold of every report that `audit` returns, in terms of the steps and trace
 - **Additions.** Each joins the two steps of a race, and together with the declared dependencies they have no cycle. Once they're made, each race's `first` runs before its `second`, no two steps that contend can run in either order, and every read that needs a producer follows one, unless it's a conflict. All that still holds if you remove the unneeded dependencies too.
 - **Unneeded dependencies.** Each is one that you declared. If you remove them all and add nothing, any two steps that share something, and that a chain ordered, stay in that order, and a gate still waits for everything that it did.
 - **Conflicts.** Each is a read that needs a producer, and no legal order gives it one without taking one from a read that isn't a conflict. That doesn't make them the fewest possible. `idle_links()` gives exactly the declared dependencies in `cycle` whose two steps share nothing, in the cycle's order.
-- **Refusals.** A step that's declared twice or has no trace, or a name that isn't declared, is always refused. Any other refusal is a `:declared_cycle`. Each refusal names a real fault, so a sound pipeline is never refused. That a declared cycle is real is checked on every call.
+- **Winners.** A race only goes against a winner if no legal order turns it round, without taking the producer from a read that isn't a conflict, or turning a race that goes a winner's way. So if some legal order feeds every reader and suits every winner, each race goes the winners' way.
+- **Refusals.** A step that's declared twice or has no trace, a name that isn't declared, or a winner that didn't write its resource, is always refused. A winner is only blamed if the steps' and traces' names all match. Any other refusal is a `:declared_cycle`. Each refusal names a real fault, so a sound pipeline is never refused. That a declared cycle is real is checked on every call.
 
 These hold of `rewire`, where the additions are those that `audit` gives for the same input:
 - **Waits.** In the rewired steps, one waits for another exactly when it must, or a chain of must-waits joins them. Each of their dependencies is a must-wait, and no declared must-wait is dropped.
 - **No harm.** They have no cycle, no two steps that contend can run in either order, and every read that needs a producer follows one. A gate still waits for everything that it did, and steps that share something keep their declared order.
 - **Changes.** The steps keep their order, and only their needs change. `dropped` and `added` have exactly the dependencies that went and came.
 - **Run times.** Each is the time of its chain, which is real and goes from end to end, and no chain takes longer. The rewired steps are never slower than yours with just the additions.
-- **Refusals.** Names that don't match are always refused, and each `InputError` names a real fault. What `audit` accepts is refused exactly when it has a conflict.
+- **Refusals.** Names that don't match and bad winners are always refused, and each `InputError` names a real fault. What `audit` accepts is refused exactly when it has a conflict.
 
 The claims are at the top of `audit` and `rewire`, and src/rules.stet, src/terms.stet, src/declarations.stet and src/timing.stet spell them out.
 
@@ -157,9 +201,11 @@ The claims are at the top of `audit` and `rewire`, and src/rules.stet, src/terms
 - No unneeded dependency is overlooked: each one that's left is needed. No addition is implied by the others and the dependencies that are left.
 - A conflict's `cycle` is real, and removing the unneeded dependencies leaves such a chain to each writer, and to each step that had one and declares the resource as an output.
 - No finding is listed twice.
-- If the traces are in the order of a run that worked, the advice keeps that order. Otherwise a race only goes against it to give a reader a producer, or because the advice puts another step between the two.
+- If the traces are in the order of a run that worked and suits the winners, the advice keeps that order. Otherwise a race only goes against it for a winner, to give a reader a producer, or because the advice puts another step between the two.
 - How a report prints, including the links that a conflict's line ends with, and `is_clean`.
 - Gates change no mismatch, race or conflict, and times change nothing in an audit.
+- Which of two clashing winners gives way, that winners who'd have had their way anyhow change nothing, and that a declared cycle is refused before a bad winner.
+- Winners only move a conflict if that suits them better. One other choice of conflicts is tried, so it may not be the best for them.
 - A rewiring adds no dependency that a chain implies, lists its changes once each and in order, and leaves nothing more to rewire. A `ConflictError` names the audit's first conflict.
 - How a rewiring prints, and `has_times`.
 
@@ -170,6 +216,7 @@ A rewiring of those shapes takes no longer than an audit, give or take a fractio
 
 Some shapes of 10,000 steps cost much more:
 - With a million reads, traces in no useful order and a conflict near the start, an audit takes about 15 seconds.
+- Winners cost little unless one has to give way. With a million reads, traces in no useful order and thousands of those, an audit takes about 12 seconds, or 50 if it has that conflict too.
 - With a million declared dependencies, as when each stage of 100 steps needs all of the last, it takes about 50.
 - A gate makes each link before it worth checking. With one at the end, an audit of 20,000 dependencies that pass nothing along takes about 12 seconds, and of a million about a minute. A rewiring of either takes under a second.
 - A rewiring can add a dependency for each pair of steps. If 5,000 gates wait for 5,000 steps through one that isn't a gate, it adds 25 million, in about 10 seconds and 4 GB. Making that one a gate avoids it.

@@ -19,7 +19,7 @@ stet new "$work/user" tool empty
 cd "$work/user"
 stet add "$package" local/stepaudit
 rm -f src/*.tests
-for example in 1 2; do
+for example in 1 2 3; do
   readme_block stet "$example" > src/main.stet
   stet prove
   stet run src/main.stet > "$work/printed"
