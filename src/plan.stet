@@ -216,13 +216,7 @@ fn with_waits(given: Scheduler, demands: [Demand]) -> Scheduler {
   claim every demand in demands { is_awaited(result.waiting_readers, demand) }
 
   var made = copy given
-  for at, demand in demands {
-    invariant every pipeline: Pipeline { made.is_for(pipeline) == given.is_for(pipeline) }
-    invariant every done in demands[..at] { is_awaited(made.waiting_readers, done) }
-    invariant adds_only(given.waiting_readers, demands, made.waiting_readers)
-
-    made.wait_for(demand.reader, demand.resource)
-  }
+  for demand in demands { made.wait_for(demand.reader, demand.resource) }
 
   made
 }
@@ -261,20 +255,11 @@ fn settle(
 
   without_reader = relaxed.run(pipeline, pipeline.turns, withheld: reader)
   independent = BitSet.of(without_reader)
-  for at, demand in wanted {
+  for demand in wanted {
     // Only the reader gets new waits, so one run without it does for all its demands.
     invariant scheduler.is_feasible(pipeline, relaxed.waiting_readers, without_reader)
     invariant scheduler.is_finished(pipeline, relaxed.waiting_readers, without_reader, reader)
-    invariant are_stuck(pipeline, relaxed.waiting_readers, unmet)
     invariant adds_only(old relaxed.waiting_readers, wanted, relaxed.waiting_readers)
-    invariant every done in unmet { wanted.has(done) or (old unmet).has(done) }
-    invariant every done: Demand {
-      if wanted[..at].has(done)
-          or (old unmet).has(done)
-          or is_awaited(old relaxed.waiting_readers, done) {
-        unmet.has(done) or is_awaited(relaxed.waiting_readers, done)
-      }
-    }
 
     if pipeline.providers[demand.resource].any(writer => independent.has(writer)) {
       spec waiting = relaxed.waiting_readers

@@ -17,23 +17,6 @@ spec fn never_sticks(pipeline: Pipeline, waiting: [List<Size>]) -> Bool {
 proof fn needs_alone_never_stick(pipeline: Pipeline, waiting: [List<Size>]) {
   require every readers in waiting { readers.is_empty() }
   claim never_sticks(pipeline, waiting)
-
-  prove every done: [Size] {
-    if scheduler.is_finished(pipeline, waiting, done, none) {
-      every step in 0..pipeline.dag.needs.size { done.has(step) }
-    }
-  } by {
-    steps_run_by_number(pipeline, waiting, done, pipeline.dag.needs.size)
-  }
-}
-
-proof fn steps_run_by_number(pipeline: Pipeline, waiting: [List<Size>], done: [Size], count: Size) {
-  require scheduler.is_finished(pipeline, waiting, done, none),
-    every readers in waiting { readers.is_empty() }
-  require count <= pipeline.dag.needs.size
-  claim every step in 0..count { done.has(step) }
-
-  if count > 0 { steps_run_by_number(pipeline, waiting, done, count - 1) }
 }
 
 // Each step has its turn in one of two runs.
@@ -166,13 +149,6 @@ proof fn stuck_is_not_awaited(pipeline: Pipeline, waiting: [List<Size>], demand:
 
   writer = pipeline.resources[demand.resource].writers[0]
   prove pipeline.providers[demand.resource].has(writer) and writer < pipeline.dag.needs.size
-  prove every done: [Size] {
-    if scheduler.is_finished(pipeline, waiting, done, demand.reader)
-        and not scheduler.has_writer(pipeline, done, demand.resource)
-        and is_awaited(waiting, demand) {
-      scheduler.is_finished(pipeline, waiting, done, none)
-    }
-  }
 }
 
 proof fn more_waits_free_nothing(pipeline: Pipeline, waiting: [List<Size>], more: [List<Size>]) {
@@ -287,7 +263,6 @@ proof fn stuck_wishes_are_forced(
     }
   }
 
-  prove has_only_demands_and_wishes(pipeline, waiting)
   prove every plan: Plan {
     every started: [Bool] {
       every times: [Size] {
@@ -312,9 +287,7 @@ proof fn stuck_wishes_are_forced(
     } by {
       wish = Demand { reader: later, resource: pipeline.resources.size + earlier }
       prove wishes.has(wish) and not is_fed(pipeline, plan.positions, wish)
-      prove denied.has(wish)
       stuck_reader_is_first(pipeline, waiting, started, times, wish)
-      prove pipeline.providers[wish.resource][0] == earlier
     }
   }
 }
