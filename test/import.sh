@@ -1,7 +1,6 @@
 #!/bin/sh
-# Adds the package to a new project, and proves and runs the README's examples there. A program
-# that imports the package proves some of its claims again, which can fail even if they pass
-# here.
+# Adds the package to a new project, and runs the README's examples there. With --prove, which
+# slow/import.sh gives, it proves them too.
 set -eu
 package=$PWD
 work=$(mktemp -d)
@@ -21,7 +20,7 @@ stet add "$package" local/stepaudit
 rm -f src/*.tests
 for example in 1 2 3; do
   readme_block stet "$example" > src/main.stet
-  stet prove
+  if [ "${1:-}" = --prove ]; then stet prove; fi
   stet run src/main.stet > "$work/printed"
   readme_block text "$example" | diff - "$work/printed"
 done
