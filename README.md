@@ -175,19 +175,27 @@ This shows where to look. It doesn't promise that a cut is safe, since the link 
 - **Name what exists before the run and is also rewritten,** as in `audit(steps, traces, sources: ["main.c"])`. Otherwise its readers are taken to need its writer.
 
 ## What's proved
-These hold of every report that `audit` returns, in terms of the steps and traces that you gave it. Two steps *contend* if one writes what the other reads or writes. They *share* something if one writes, or declares as an output, what the other reads or writes. A read *needs a producer* if another step writes the resource, and it isn't a source. If the reader writes it too, it also has to be one of the reader's inputs, and some writer has to make it without reading it as an input.
+The rules use these words:
+- A *legal order* runs every step once, and obeys every declared dependency.
+- Two steps *contend* if one writes what the other reads or writes.
+- They *share* something if one writes, or declares as an output, what the other reads or writes.
+- A read *needs a producer* if another step writes the resource, and it isn't a source. A step that also writes the resource only needs one if it declares it as an input, and some writer makes it without reading it as an input.
+
+**Any writer counts as a producer,** even one that deletes the file. So it isn't proved that a reader sees the version that it saw in the traced run, or that the same step writes last. The advice can change both.
+
+These hold of every report that `audit` returns, in terms of the steps and traces that you gave it:
 - **Mismatches.** Every difference between a step's declaration and its traces is reported, and nothing else. Reading back what only that step can have made isn't one.
 - **Races.** Two steps that a chain of dependencies orders, however long it is, are never reported as racing. Two that contend and may run in either order are always reported, as a race, or as a conflict over a resource that one reads and the other writes. A race lists exactly its hazards, and has at least one.
-- **Example orders.** Each runs every step once and obeys every declared dependency. A race's runs `second` just before `first`. A conflict's runs `reader` before `producer`, and before every other writer.
+- **Example orders.** Each is legal. For a race, it runs `second` just before `first`. For a conflict, it runs `reader` before `producer`, and before every other writer.
 - **Additions.** Each joins the two steps of a race, and together with the declared dependencies they have no cycle. Once they're made, each race's `first` runs before its `second`, no two steps that contend can run in either order, and every read that needs a producer follows one, unless it's a conflict. All that still holds if you remove the unneeded dependencies too.
 - **Unneeded dependencies.** Each is one that you declared. If you remove them all and add nothing, any two steps that share something, and that a chain ordered, stay in that order, and a gate still waits for everything that it did.
 - **Conflicts.** Each is a read that needs a producer, and no legal order gives it one without taking one from a read that isn't a conflict. That doesn't make them the fewest possible. `idle_links()` gives exactly the declared dependencies in `cycle` whose two steps share nothing, in the cycle's order.
-- **Winners.** A race only goes against a winner if no legal order turns it round, without taking the producer from a read that isn't a conflict, or turning a race that goes a winner's way. So if some legal order feeds every reader and suits every winner, each race goes the winners' way.
+- **Winners.** If some legal order suits every winner, and gives a producer to each read that needs one, every race goes the winners' way. Otherwise a winner only gives way in a race that can't be turned round for free. Turning it would take the producer from a read that isn't a conflict, or turn another race against a winner. This only covers steps that race, so it doesn't promise that a winner writes last.
 - **Refusals.** A step that's declared twice or has no trace, a name that isn't declared, or a winner that didn't write its resource, is always refused. A winner is only blamed if the steps' and traces' names all match. Any other refusal is a `:declared_cycle`. Each refusal names a real fault, so a sound pipeline is never refused. That a declared cycle is real is checked on every call.
 
 These hold of `rewire`, where the additions are those that `audit` gives for the same input:
 - **Waits.** In the rewired steps, one waits for another exactly when it must, or a chain of must-waits joins them. Each of their dependencies is a must-wait, and no declared must-wait is dropped.
-- **No harm.** They have no cycle, no two steps that contend can run in either order, and every read that needs a producer follows one. A gate still waits for everything that it did, and steps that share something keep their declared order.
+- **Order.** The rewired steps have no cycle, no two steps that contend can run in either order, and every read that needs a producer follows one. A gate still waits for everything that it did, and steps that share something keep their declared order.
 - **Changes.** The steps keep their order, and only their needs change. `dropped` and `added` have exactly the dependencies that went and came.
 - **Run times.** Each is the time of its chain, which is real and goes from end to end, and no chain takes longer. The rewired steps are never slower than yours with just the additions.
 - **Refusals.** Names that don't match and bad winners are always refused, and each `InputError` names a real fault. What `audit` accepts is refused exactly when it has a conflict.
@@ -204,7 +212,9 @@ The claims are at the top of `audit` and `rewire`, and src/rules.stet, src/terms
 - If the traces are in the order of a run that worked and suits the winners, the advice keeps that order. Otherwise a race only goes against it for a winner, to give a reader a producer, or because the advice puts another step between the two.
 - How a report prints, including the links that a conflict's line ends with, and `is_clean`.
 - Gates change no mismatch, race or conflict, and times change nothing in an audit.
-- Which of two clashing winners gives way, that winners who'd have had their way anyhow change nothing, and that a declared cycle is refused before a bad winner.
+- The traces' order decides which of two clashing winners gives way. Only simple clashes are tested, and REVIEWS.md has one where it doesn't.
+- Winners that would all have had their way anyhow change nothing.
+- A declared cycle is refused before a bad winner.
 - Winners only move a conflict if that suits them better. One other choice of conflicts is tried, so it may not be the best for them.
 - A rewiring adds no dependency that a chain implies, lists its changes once each and in order, and leaves nothing more to rewire. A `ConflictError` names the audit's first conflict.
 - How a rewiring prints, and `has_times`.
