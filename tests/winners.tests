@@ -70,9 +70,9 @@ test "each resource can have its own winner" {
     == ["a needs b", "b needs c"]
 }
 
-test "a step that edits the resource is a writer, and gets it from another maker" {
+test "a step that edited the winner's version still does, though another maker could feed it" {
   expect additions(["site|||cfg", "patch||cfg|cfg", "defaults|||cfg"], ["site wins cfg"])
-    == ["patch needs defaults", "site needs patch"]
+    == ["patch needs site", "site needs defaults"]
 }
 
 test "a loser takes another producer, if it can't have the winner" {
@@ -119,4 +119,36 @@ test "a ring of feeds is cut where that lets the winner go last" {
 test "a conflict stays where it is, if moving it wouldn't help" {
   rows: [Str] = ["a||y|x", "b||x|y"]
   expect "{audit_rows(rows, winners: ["a wins x", "b wins y"])}" == "{audit_rows(rows)}"
+}
+
+test "a step that edits the winner's file isn't put between clean and the winner" {
+  rest: [Str] = ["strip||app|app", "pack||app|tar"]
+  expect additions(["clean|||app", "link|clean||app"] + rest, ["link wins app"])
+    == ["pack needs strip", "strip needs link"]
+  expect additions(["clean|||app", "link|||app"] + rest, ["link wins app"])
+    == ["link needs clean", "pack needs strip", "strip needs link"]
+}
+
+test "nor is a reader put there for another file's winner" {
+  rows: [Str] = ["clean|||app", "build|clean||app cfg", "test||app|log", "defaults|||cfg log"]
+  expect additions(rows, ["build wins cfg"]) == ["build needs defaults", "test needs build"]
+}
+
+test "a source's reader stays after the writer that it followed" {
+  expect additions(["migrate|||db", "report||db|out", "seed|||db"], ["migrate wins db"], ["db"])
+    == ["migrate needs seed", "report needs migrate"]
+}
+
+test "so does a step that edits a file without declaring it" {
+  (steps, _) = parse_rows(["link|||app", "strip|||app"])
+  (_, traces) = parse_rows(["link|||app", "strip||app|app"])
+  report = audit(steps, traces, winners: parse_winners(["link wins app"]))
+  expect shown(report.additions) == ["strip needs link"]
+}
+
+test "a winner doesn't trade one conflict for two others" {
+  rows: [Str] = ["b||v|w", "a||u w|u v", "c||w|u"]
+  report = audit_rows(rows, winners: ["a wins v"])
+  expect report.conflicts.map(it => (it.reader, it.resource)) == [("b", "v")]
+  expect "{report}" == "{audit_rows(rows)}"
 }
