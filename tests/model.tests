@@ -204,6 +204,11 @@ fn World.wishes(self) -> Set<(Text, Text)> {
   pairs
 }
 
+// Each writer, with each step that reads what it writes and that the advice puts after it.
+fn World.writes_before_reads(self, report: Report) -> List<(Text, Text)> {
+  @relied_on(@declared() + report.additions, (a, b) => a.writes.any(it => b.reads.has(it)))
+}
+
 // A race only goes against the traces' order if a winner asks for that, if another step has to run
 // between its two, or if its reader would otherwise have no producer that was traced before it.
 fn check_directions(world: World, report: Report) {
@@ -732,6 +737,23 @@ test "no legal order does more for the winners, without starving another reader"
       if met != granted and met.has_all(granted) {
         expect not in_conflict(report).has_all(world.starved_by(order))
       }
+    }
+  }
+}
+
+test "no winner puts a step before a writer of what it reads, or changes a conflict" {
+  set_time_limit(120s)
+  for seed in 0..3000 {
+    shape = Shape { needs: seed % 2, reads: 1 + seed % 3, writes: 2 }
+    world = random_world(u64(seed), 3 + seed % 7, 4, shape).with_winners(u64(seed))
+    plain = audit(world.steps, world.traces, world.sources)
+    report = audit(world.steps, world.traces, world.sources, world.winners)
+    followed = world.writes_before_reads(plain)
+    expect world.orders_all(world.declared() + report.additions, followed)
+    expect in_conflict(report) == in_conflict(plain)
+    if report.conflicts.is_empty() {
+      steps = rewire(world.steps, world.traces, world.sources, world.winners).steps
+      expect world.orders_all(World { ..world, steps }.declared(), followed)
     }
   }
 }
