@@ -17,14 +17,15 @@
     - My dependencies and the audit's additions together put a before b, and one of the two writes, or declares as an output, what the other really read or wrote.
     - b is a gate, and my dependencies alone put a before it.
 11. Once I remove the unneeded dependencies, or rewire, a gate still waits for everything that it did.
-12. Another writer that races with a resource's winner goes before it. A step that only reads the resource, and races with the winner, goes after it, unless the resource is a source. A race only goes against that if no legal order turns it round without a new conflict, or without turning another race against a winner.
-13. Winners change no mismatch.
+12. Another writer that races with a resource's winner goes before it. A step that only reads the resource, and races with the winner, goes after it, unless the resource is a source. A race only goes against that if no legal order turns it round without breaking rule 14, or turning another race against a winner.
+13. Winners change no mismatch, nor which reads are conflicts.
+14. Naming winners never puts a step before a writer of something that it reads, if it would have followed that writer with none named. Every traced read counts, even an undeclared one, a read of a source, or an edit in place.
 
 ## Other rules
 - A step with several traces takes its place in the record's order from the first of them.
 - A step's read of its own output isn't undeclared, unless the resource is a source or another step writes it too.
 - A read that's a conflict isn't also listed as a race's hazard.
-- Of steps that feed each other in a cycle, the conflict falls on a reader that comes before its producer in the traces, once those are put in a legal order. It only moves to another reader if that suits the winners better, and the cycle may then have more conflicts or fewer.
+- Of steps that feed each other in a cycle, the conflict falls on a reader that comes before its producer in the traces, once those are put in a legal order.
 - Where several chains give the same needed order, one is kept, and the others are called unneeded.
 - A dependency is never called unneeded if one of its two steps writes or declares as an output what the other touches, or if its waiting step is a gate, even if a chain implies it.
 - A dependency that only the additions make unneeded isn't listed until the next audit.
@@ -36,6 +37,6 @@
 - A rewired step lists the needs that it keeps as I wrote them, repeats included, and then the added ones. A repeated need that's dropped is listed once.
 - A time of 0 counts as giving a time, so the run times are printed.
 - A run time is exact, even if it's too large for an Int.
-- Where winners clash, the traces' order decides: a race that goes a winner's way with no winner named stays so, unless a conflict moves.
+- Where winners clash, the traces' order decides: a race that goes a winner's way with no winner named stays so.
 - If every winner would have had its way anyhow, both answers are as if I'd named none.
 - Of several bad winners, the refusal names the first that I gave. A rewiring refuses a bad winner before a conflict.

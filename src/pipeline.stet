@@ -290,6 +290,17 @@ pub fn Pipeline.sharers(self, partners: [BitSet]) -> List<BitSet> {
   sharers
 }
 
+// For each step, the writers of all that it reads, which may include the step itself.
+pub fn Pipeline.writers_of_reads(self) -> List<BitSet> {
+  var writers = List.filled(@names.size, BitSet.new())
+  for resource in @resources {
+    if resource.readers.is_empty() { continue }
+    add_to_each(edit writers, resource.readers, BitSet.of(resource.writers))
+  }
+
+  writers
+}
+
 fn add_to_each(edit sets: [BitSet], steps: [Size], others: BitSet) {
   claim every step, set in sets {
     every other: Int {

@@ -41,39 +41,47 @@ pub fn Plan.new(pipeline: Pipeline, partners: [BitSet]) -> Plan {
   }
 
   spec fed = relaxed.waiting_readers
-  denied = add_waits(pipeline, wishes, plain.positions, edit relaxed)
 
-  // Any step of a cycle can take its conflict, and another choice may suit the winners better.
-  if denied.size > 0 and unmet.size > 0 {
-    ranks = wishful_ranks(pipeline, demands, wishes, plain.positions)
-    var moved = Scheduler(pipeline)
-    moved_unmet = feed_readers(pipeline, demands, ranks, edit moved)
-    spec moved_fed = moved.waiting_readers
-    moved_denied = add_waits(pipeline, wishes, ranks, edit moved)
-    if moved_unmet != unmet and moved_denied.size < denied.size {
-      proof stuck_wishes_are_forced(
-        pipeline, moved_fed, wishes, moved.waiting_readers, moved_denied,
-      )
-      return arrange(pipeline, partners, moved, moved_unmet)
-    }
+  // A trace can't show which writer deletes a file, so a reader stays after all that it followed.
+  for reader, writers in plain.earlier_among(pipeline.writers_of_reads()) {
+    for writer in writers.iter() { relaxed.wait_for(reader, pipeline.stamp(writer)) }
   }
 
+  denied = add_waits(pipeline, wishes, plain.positions, edit relaxed)
   proof stuck_wishes_are_forced(pipeline, fed, wishes, relaxed.waiting_readers, denied)
   arrange(pipeline, partners, relaxed, unmet)
 }
 
-// Where each step would run if the wishes mattered more than the demands.
-fn wishful_ranks(
-  pipeline: Pipeline,
-  demands: [Demand],
-  wishes: [Demand],
-  ranks: [Size],
-) -> List<Size> {
-  var wishful = Scheduler(pipeline)
-  proof needs_alone_never_stick(pipeline, wishful.waiting_readers)
-  _ = add_waits(pipeline, wishes, ranks, edit wishful)
-  _ = add_waits(pipeline, demands, ranks, edit wishful)
-  orders.positions_in(pipeline.dag, wishful.run(pipeline, ranks))
+// For each step, those in its set that the plan puts before it.
+pub fn Plan.earlier_among(self, sets: [BitSet]) -> List<BitSet> {
+  proved require sets.size == @positions.size
+  claim result.size == sets.size and every step, steps in result {
+    every other: Size {
+      steps.has(other)
+        == (sets[step].has(other) and other < sets.size and @positions[other] < @positions[step])
+    }
+  }
+
+  var earlier = copy sets, done = BitSet.new()
+  for position, step in @order {
+    invariant every other: Size {
+      done.has(other) == (other < sets.size and @positions[other] < position)
+    }
+
+    invariant earlier.size == sets.size and every later, steps in earlier {
+      every other: Size {
+        steps.has(other)
+          == (sets[later].has(other)
+            and (@positions[later] >= position
+              or (other < sets.size and @positions[other] < @positions[later])))
+      }
+    }
+
+    earlier[step].retain_all(done)
+    done.add(step)
+  }
+
+  earlier
 }
 
 fn Plan.grants(self, pipeline: Pipeline, wish: Demand) -> Bool {

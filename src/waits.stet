@@ -74,7 +74,7 @@ fn mended_needs(pipeline: Pipeline, partners: [BitSet], plan: Plan) -> List<List
   }
 
   dag = pipeline.dag
-  earlier = planned_earlier(partners, plan)
+  earlier = plan.earlier_among(partners)
   added = find_additions(dag, dag.needs, earlier, plan)
   needs = List.filled_by(dag.size(), step => dag.needs[step] + added[step])
 
@@ -83,40 +83,6 @@ fn mended_needs(pipeline: Pipeline, partners: [BitSet], plan: Plan) -> List<List
   }
 
   needs
-}
-
-// For each step, its partners that the plan puts before it.
-fn planned_earlier(partners: [BitSet], plan: Plan) -> List<BitSet> {
-  proved require partners.size == plan.positions.size
-  claim result.size == partners.size and every step, steps in result {
-    every other: Size {
-      steps.has(other)
-        == (partners[step].has(other)
-          and other < partners.size
-          and plan.positions[other] < plan.positions[step])
-    }
-  }
-
-  var earlier = copy partners, done = BitSet.new()
-  for position, step in plan.order {
-    invariant every other: Size {
-      done.has(other) == (other < partners.size and plan.positions[other] < position)
-    }
-
-    invariant earlier.size == partners.size and every later, steps in earlier {
-      every other: Size {
-        steps.has(other)
-          == (partners[later].has(other)
-            and (plan.positions[later] >= position
-              or (other < partners.size and plan.positions[other] < plan.positions[later])))
-      }
-    }
-
-    earlier[step].retain_all(done)
-    done.add(step)
-  }
-
-  earlier
 }
 
 pub spec fn are_the_waits(pipeline: Pipeline, plan: Plan, waits: [BitSet]) -> Bool {

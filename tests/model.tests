@@ -204,20 +204,23 @@ fn World.wishes(self) -> Set<(Text, Text)> {
   pairs
 }
 
-// Each writer, with each step that reads what it writes and that the advice puts after it.
-fn World.writes_before_reads(self, report: Report) -> List<(Text, Text)> {
-  @relied_on(@declared() + report.additions, (a, b) => a.writes.any(it => b.reads.has(it)))
+// Each writer, with each step that reads what it writes and goes after it if no winner is named.
+fn World.writes_before_reads(self) -> List<(Text, Text)> {
+  plain = audit(@steps, @traces, @sources)
+  @relied_on(@declared() + plain.additions, (a, b) => a.writes.any(it => b.reads.has(it)))
 }
 
 // A race only goes against the traces' order if a winner asks for that, if another step has to run
 // between its two, or if its reader would otherwise have no producer that was traced before it.
+// With winners, a reader also stays after a writer that it would follow without them.
 fn check_directions(world: World, report: Report) {
   run = world.traces.map(trace => trace.step)
   advice = world.chains(world.declared() + report.additions)
   demands = world.demands()
-  wishes = world.wishes()
+  var asked = world.wishes()
+  if not asked.is_empty() { asked.extend(world.writes_before_reads()) }
   for race in report.races {
-    if precedes(run, race.first, race.second) or wishes.has((race.first, race.second)) { continue }
+    if precedes(run, race.first, race.second) or asked.has((race.first, race.second)) { continue }
     is_forced =
       run.any(it => advice.is_before(race.first, it) and advice.is_before(it, race.second))
     expect is_forced or demands.any(((reader, resource)) => {
@@ -703,13 +706,8 @@ test "pipelines with winners follow the rules, and winners change no more than t
     plain = audit(world.steps, world.traces, world.sources)
     report = checked_audit(world)
     expect report.mismatches == plain.mismatches
-    if in_conflict(report) == in_conflict(plain) {
-      expect world.granted(report).has_all(world.granted(plain))
-    } else {
-      expect world.granted(report).size > world.granted(plain).size
-      expect report.conflicts.size > 0 and plain.conflicts.size > 0
-    }
-
+    expect in_conflict(report) == in_conflict(plain)
+    expect world.granted(report).has_all(world.granted(plain))
     if world.granted(plain) == world.wishes() { expect "{report}" == "{plain}" }
 
     reordered = Map.of(world.winners.entry_list().reversed(), it => (it.key, it.value))
@@ -725,17 +723,18 @@ test "so do those with winners, and more steps than a word has bits" {
   }
 }
 
-test "no legal order does more for the winners, without starving another reader" {
+test "no legal order does more for the winners, and keeps the readers after their writers" {
   set_time_limit(120s)
   for seed in 0..1000 {
     shape = Shape { needs: seed % 2, reads: seed % 3, writes: 2 }
     world = random_world(u64(seed), 5, 3, shape).with_winners(u64(seed))
     report = checked_audit(world)
     (wishes, granted) = (world.wishes(), world.granted(report))
+    followed = world.writes_before_reads()
     for order in world.legal_orders([]) {
       met = Set.of(wishes.keys().filter(((a, b)) => precedes(order, a, b)))
       if met != granted and met.has_all(granted) {
-        expect not in_conflict(report).has_all(world.starved_by(order))
+        expect followed.any(((writer, reader)) => precedes(order, reader, writer))
       }
     }
   }
@@ -748,7 +747,7 @@ test "no winner puts a step before a writer of what it reads, or changes a confl
     world = random_world(u64(seed), 3 + seed % 7, 4, shape).with_winners(u64(seed))
     plain = audit(world.steps, world.traces, world.sources)
     report = audit(world.steps, world.traces, world.sources, world.winners)
-    followed = world.writes_before_reads(plain)
+    followed = world.writes_before_reads()
     expect world.orders_all(world.declared() + report.additions, followed)
     expect in_conflict(report) == in_conflict(plain)
     if report.conflicts.is_empty() {

@@ -75,8 +75,8 @@ test "a step that edited the winner's version still does, though another maker c
     == ["patch needs site", "site needs defaults"]
 }
 
-test "a loser takes another producer, if it can't have the winner" {
-  expect additions(["a|||x y", "b||y|x", "c|||y"], ["a wins x"]) == ["a needs b", "b needs c"]
+test "a loser stays after the winner that fed it, though there's another producer" {
+  expect additions(["a|||x y", "b||y|x", "c|||y"], ["a wins x"]) == ["b needs a", "c needs b"]
 }
 
 test "steps that are already ordered against the winner stay so" {
@@ -103,20 +103,18 @@ test "only one winner of a ring gives way" {
     == ["a needs b", "c needs a"]
 }
 
-test "of two steps that feed each other, the winner's reader isn't the one to go without" {
+test "of two steps that feed each other, the first goes without, whoever wins" {
   rows: List<Str> = each(["a||y|x", "b||x|y"], ["b||x|y", "a||y|x"])
-  report = audit_rows(rows, winners: ["b wins y"])
-  expect shown(report.additions) == ["a needs b"]
-  expect shown(report.conflicts) == ["b reads x, but can't wait for a: a needs b"]
+  expect "{audit_rows(rows, winners: ["b wins y"])}" == "{audit_rows(rows)}"
 }
 
-test "a ring of feeds is cut where that lets the winner go last" {
+test "a ring of feeds is cut in the same place, though another would let the winner go last" {
   report = audit_rows(["a||z|x log", "b||x|y", "c||y|z log"], winners: ["a wins log"])
-  expect report.races.any(race => race.first == "c" and race.second == "a")
-  expect report.conflicts.size == 1
+  expect report.races.any(race => race.first == "a" and race.second == "c")
+  expect shown(report.conflicts) == ["a reads z, but can't wait for c: c needs b needs a"]
 }
 
-test "a conflict stays where it is, if moving it wouldn't help" {
+test "a conflict stays where it is, if each step of its cycle wins its own file" {
   rows: [Str] = ["a||y|x", "b||x|y"]
   expect "{audit_rows(rows, winners: ["a wins x", "b wins y"])}" == "{audit_rows(rows)}"
 }
