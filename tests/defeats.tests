@@ -1,0 +1,62 @@
+// The winners that don't win, which an audit and a rewiring both list.
+import ./sketch { audit_rows, rewire_rows }
+
+test "a winner that's declared before another writer doesn't win, and that isn't clean" {
+  rows: [Str] = ["site|||cfg|200", "defaults|site||cfg|100", "pack|defaults|cfg|app|50"]
+  report = audit_rows(rows, winners: ["site wins cfg"])
+  expect not report.is_clean()
+  expect "{report}" == """
+    Winners that don't win:
+      site should win cfg, but defaults writes it later
+    """
+  expect "{rewire_rows(rows, winners: ["site wins cfg"])}" == """
+    Nothing to rewire.
+    Winners that don't win:
+      site should win cfg, but defaults writes it later
+    As declared: 350 ms (site, defaults, pack)
+    Rewired: 350 ms (site, defaults, pack)
+    """
+}
+
+test "nor does the one that gives way in a clash" {
+  rows: [Str] = ["a|||x y", "b|||x y"]
+  winners: [Str] = ["a wins x", "b wins y"]
+  ending = """
+    Dependencies to add:
+      b needs a
+    Winners that don't win:
+      a should win x, but b writes it later
+    """
+  expect "{audit_rows(rows, winners: winners)}".ends_with(ending)
+  expect "{rewire_rows(rows, winners: winners)}" == ending
+}
+
+test "a winner can lose to an unneeded dependency, and wins once that's removed" {
+  rows: [Str] = ["site|||cfg", "keygen|site||key", "defaults||key|cfg"]
+  expect "{audit_rows(rows, winners: ["site wins cfg"])}" == """
+    Races:
+      defaults may run before site, and lose its write to cfg
+      defaults may run before keygen, and read key too early
+    Dependencies to add:
+      defaults needs keygen
+      defaults needs site
+    Dependencies that no access needed:
+      keygen needs site
+    Winners that don't win:
+      site should win cfg, but defaults writes it later
+    """
+  expect "{rewire_rows(rows, winners: ["site wins cfg"])}" == """
+    Dependencies to drop:
+      keygen needs site
+    Dependencies to add:
+      defaults needs site
+      defaults needs keygen
+    Winners that don't win:
+      site should win cfg, but defaults writes it later
+    """
+  expect "{rewire_rows([rows[0], "keygen|||key", rows[2]], winners: ["site wins cfg"])}" == """
+    Dependencies to add:
+      site needs defaults
+      defaults needs keygen
+    """
+}
