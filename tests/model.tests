@@ -232,6 +232,25 @@ fn check_directions(world: World, report: Report) {
   }
 }
 
+// The lines for the writers that the advice puts after a winner, and that don't just edit its file.
+fn World.defeats(self, report: Report) -> List<Text> {
+  advice = @chains(@declared() + report.additions)
+  var lines = List<Text>()
+  for resource, winner in @winners {
+    for step in @steps {
+      if @makers(resource).has(step.name) and advice.is_before(winner, step.name) {
+        lines.push("  {winner} should win {resource}, but {step.name} writes it later")
+      }
+    }
+  }
+
+  lines
+}
+
+fn check_defeats(world: World, report: Report, printed: Str) {
+  expect shown(printed.lines().filter(line => line.contains("should win"))) == world.defeats(report)
+}
+
 fn check_additions(world: World, report: Report) {
   declared = world.chains(world.declared())
   extended = world.chains(world.declared() + report.additions)
@@ -477,6 +496,7 @@ fn check_rewiring(world: World, traces: [Trace], report: Report) {
 
   expect report.conflicts.is_empty()
   check_changes(world, report, rewiring)
+  check_defeats(world, report, "{rewiring}")
   check_rewired(world, report, rewiring)
   check_run_time(world, rewiring.as_declared)
   check_run_time(World { ..world, steps: rewiring.steps }, rewiring.as_rewired)
@@ -496,6 +516,7 @@ fn check_report(world: World, report: Report) {
   check_races(world, report)
   check_directions(world, report)
   check_additions(world, report)
+  check_defeats(world, report, "{report}")
   check_conflicts(world, report)
   check_unneeded(world, report)
   check_second_audit(world, report)
