@@ -1,7 +1,7 @@
 # Notes
 
 ## Open questions
-**What should happen when a winner can't have its way?** The ticket doesn't say. Two steps may each win a file that both write, or link may win app though strip has to read it from link and then rewrites it. Obeying would break rule 4 or 5, so the winner gives way in just those races (rule 12). It isn't refused or called a conflict, and the report keeps its form, so only the race's direction shows it. Nothing at all shows that my own dependencies put another writer after the winner. Should either be a finding, or a refusal?
+None.
 
 ## Rules that always hold
 1. Steps that I've already ordered, through any chain of dependencies, are never reported as racing.
@@ -20,6 +20,7 @@
 12. Another writer that races with a resource's winner goes before it. A step that only reads the resource, and races with the winner, goes after it, unless the resource is a source. A race only goes against that if no legal order turns it round without breaking rule 14, or turning another race against a winner.
 13. Winners change no mismatch, nor which reads are conflicts.
 14. Naming winners never puts a step before a writer of something that it reads, if it would have followed that writer with none named. Every traced read counts, even an undeclared one, a read of a source, or an edit in place.
+15. If the advice leaves a step to overwrite my winner's version, other than by a declared edit, both answers tell me.
 
 ## Other rules
 - A step with several traces takes its place in the record's order from the first of them.
@@ -38,5 +39,6 @@
 - A time of 0 counts as giving a time, so the run times are printed.
 - A run time is exact, even if it's too large for an Int.
 - Where winners clash, the traces' order decides: a race that goes a winner's way with no winner named stays so.
-- If every winner would have had its way anyhow, both answers are as if I'd named none.
+- If every race would have gone the winners' way anyhow, the advice is as if I'd named none.
 - Of several bad winners, the refusal names the first that I gave. A rewiring refuses a bad winner before a conflict.
+- A step that declares a winner's resource as an output, but didn't write it, isn't listed as writing it later.

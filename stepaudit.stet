@@ -7,6 +7,7 @@ import ./src/additions
 import ./src/causes { find_causes }
 import ./src/conflicts
 import ./src/declarations
+import ./src/defeats
 import ./src/pipeline { Pipeline }
 import ./src/plan { Plan }
 import ./src/races
@@ -29,6 +30,7 @@ pub type Race = races.Race
 pub type Hazard = races.Hazard
 pub type Conflict = conflicts.Conflict
 pub type ConflictError = rewiring.ConflictError
+pub type Defeat = defeats.Defeat
 pub type RunTime = timing.RunTime
 
 pub data Report {
@@ -42,13 +44,16 @@ pub data Report {
   conflicts: List<Conflict>,
   // Declared dependencies that no observed access or gate needed. They can all be removed together.
   unneeded: List<Dependency>,
+  // Winners that another step still overwrites once the additions are made.
+  defeats: List<Defeat>,
 }
 
 // Every step needs a trace, and several traces of one step are merged. List them in the order that
 // the steps ran, if you know it: where either of two steps could go first, that order is kept.
 // `sources` are resources that exist before the run. Only those that a step also writes matter.
 // `winners` maps a resource to the step whose version of it you want. The writers that race with
-// that step go before it and the readers after it, as far as any order that works allows.
+// that step go before it and the readers after it. But no step goes before a writer of what it
+// reads, if it would follow that writer with no winner named.
 pub fn audit(
   steps: [Step],
   traces: [Trace],
@@ -154,6 +159,7 @@ pub fn audit(
     additions: observed.dependencies(added),
     conflicts: conflicts.find_conflicts(observed, sharers, intended, causes),
     unneeded: observed.dependencies(needs.unneeded),
+    defeats: defeats.find_defeats(steps, winners, observed, intended),
   }
 
   spec numbered = observed.value
@@ -177,7 +183,11 @@ pub fn audit(
 
 // Whether the audit found nothing at all.
 pub fn Report.is_clean(self) -> Bool {
-  @mismatches.is_empty() and @races.is_empty() and @conflicts.is_empty() and @unneeded.is_empty()
+  @mismatches.is_empty()
+    and @races.is_empty()
+    and @conflicts.is_empty()
+    and @unneeded.is_empty()
+    and @defeats.is_empty()
 }
 
 // A report prints a line for each finding, under headings. It leaves out the example orders.
@@ -189,6 +199,7 @@ pub Report is Shown {
       + section("Dependencies to add", @additions)
       + section("Conflicts that would need a cycle", @conflicts)
       + section("Dependencies that no access needed", @unneeded)
+      + section("Winners that don't win", @defeats)
     lines.join("\n")
   }
 }
@@ -198,6 +209,8 @@ pub Report is Shown {
 pub data Rewiring {
   dropped: List<Dependency>,
   added: List<Dependency>,
+  // The same as an audit's.
+  defeats: List<Defeat>,
   // The same steps in the same order, with their new needs.
   steps: List<Step>,
   as_declared: RunTime,
@@ -273,6 +286,7 @@ pub fn rewire(
   Rewiring {
     dropped: rewiring.difference(steps, rewired),
     added: rewiring.difference(rewired, steps),
+    defeats: defeats.find_defeats(steps, winners, observed, intended),
     as_declared: timing.run_time(steps, traces, order),
     as_rewired: timing.run_time(rewired, traces, order),
     has_times: traces.any(trace => trace.milliseconds is not none),
@@ -284,6 +298,7 @@ pub Rewiring is Shown {
   fn text(self) -> Text {
     var lines = section("Dependencies to drop", @dropped) + section("Dependencies to add", @added)
     if lines.is_empty() { lines.push("Nothing to rewire.") }
+    lines += section("Winners that don't win", @defeats)
     if @has_times {
       lines += ["As declared: {@as_declared}", "Rewired: {@as_rewired}"]
     }

@@ -55,7 +55,7 @@ fn only_marked(numbers: Set<Size>, marks: [Bool]) -> Set<Size> {
   marked
 }
 
-fn rewritten_inputs(inputs: [Text], touched: Touched, resources: [Resource]) -> Set<Size> {
+pub fn rewritten_inputs(inputs: [Text], touched: Touched, resources: [Resource]) -> Set<Size> {
   claim every number: Size {
     result.has(number)
       == (touched.reads.has(number)

@@ -1,5 +1,12 @@
 // The winners that don't win, which an audit and a rewiring both list.
-import ./sketch { audit_rows, rewire_rows }
+import stepaudit { Defeat, audit }
+import ./sketch { audit_rows, parse_rows, parse_winners, rewire_rows }
+
+fn defeats(rows: [Str], winners: [Str], sources: [Text] = []) -> List<Defeat> {
+  found = audit_rows(rows, sources, winners).defeats
+  expect rewire_rows(rows, sources, winners).defeats == found
+  found
+}
 
 test "a winner that's declared before another writer doesn't win, and that isn't clean" {
   rows: [Str] = ["site|||cfg|200", "defaults|site||cfg|100", "pack|defaults|cfg|app|50"]
@@ -59,4 +66,33 @@ test "a winner can lose to an unneeded dependency, and wins once that's removed"
       site needs defaults
       defaults needs keygen
     """
+}
+
+test "they follow the order of the winners, and then that in which the steps were declared" {
+  expect defeats(["a|||x y", "c|b||x y", "b|a||y"], ["a wins y", "a wins x"]) == [
+    Defeat { resource: "y", winner: "a", later_writer: "c" },
+    Defeat { resource: "y", winner: "a", later_writer: "b" },
+    Defeat { resource: "x", winner: "a", later_writer: "c" },
+  ]
+}
+
+test "a declared edit isn't listed, even of a source, or of a file that every writer edits" {
+  rows: [Str] = ["clean|||app", "link|clean||app", "strip||app|app", "pack||app|tar"]
+  expect defeats(rows, ["link wins app"]).is_empty()
+  expect defeats(["site|||cfg", "patch||cfg|cfg", "defaults|||cfg"], ["site wins cfg"]).is_empty()
+  expect defeats(["a|||x", "b|a|x|x"], ["a wins x"], ["x"]).is_empty()
+  expect defeats(["a||x|x", "b|a|x|x"], ["a wins x"]).is_empty()
+}
+
+test "it's only an edit if the input is both declared and read" {
+  lost = [Defeat { resource: "x", winner: "a", later_writer: "b" }]
+  expect defeats(["a|||x", "b|a|x?|x"], ["a wins x"]) == lost
+
+  (steps, _) = parse_rows(["a|||x", "b|a||x"])
+  (_, traces) = parse_rows(["a|||x", "b|a|x|x"])
+  expect audit(steps, traces, winners: parse_winners(["a wins x"])).defeats == lost
+}
+
+test "a step that didn't write its output isn't listed" {
+  expect defeats(["a|||x", "b|a||x?"], ["a wins x"]).is_empty()
 }

@@ -729,10 +729,14 @@ test "pipelines with winners follow the rules, and winners change no more than t
     expect report.mismatches == plain.mismatches
     expect in_conflict(report) == in_conflict(plain)
     expect world.granted(report).has_all(world.granted(plain))
-    if world.granted(plain) == world.wishes() { expect "{report}" == "{plain}" }
+    if world.granted(plain) == world.wishes() {
+      expect "{Report { ..report, defeats: [] }}" == "{plain}"
+    }
 
     reordered = Map.of(world.winners.entry_list().reversed(), it => (it.key, it.value))
-    expect "{audit(world.steps, world.traces, world.sources, reordered)}" == "{report}"
+    again = audit(world.steps, world.traces, world.sources, reordered)
+    expect "{Report { ..again, defeats: report.defeats }}" == "{report}"
+    check_defeats(World { ..world, winners: reordered }, again, "{again}")
   }
 }
 
