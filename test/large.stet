@@ -1,11 +1,19 @@
 // Audits and rewires large pipelines of awkward shapes, checks how much is found, and prints the
-// times.
+// times. Some shapes have a time limit.
 import random
 import stepaudit { ConflictError, Step, Trace }
 
 const size = 10_000
 
-data Case { steps: List<Step> = [], traces: List<Trace> = [], winners: Map<Text, Text> = Map() }
+data Case {
+  steps: List<Step> = [],
+  traces: List<Trace> = [],
+  winners: Map<Text, Text> = Map(),
+  // How long each call may take.
+  limit: Duration? = none,
+}
+
+data TooSlow { limit: Duration, taken: Duration }
 
 data Counts {
   races: Int = 0,
@@ -14,6 +22,7 @@ data Counts {
   unneeded: Int = 0,
   idle_links: Int = 0,
   // The races in which a winner is meant to be overwritten.
+  lost_races: Int = 0,
   defeats: Int = 0,
 }
 
@@ -34,19 +43,26 @@ fn Case.add(edit self, needs: [Int] = [], reads: [Int] = [], writes: [Int] = [])
 fn names(numbers: [Int]) -> List<Text> { numbers.map(number => "{number}") }
 fn span(from: Int, to: Int) -> List<Int> { List.filled_by(to - from, at => from + at) }
 
+fn Case.check_time(self, title: Str, start: MonotonicTime) {
+  taken = Clock.monotonic() - start
+  Console.print("{title}: {taken.ms()} ms")
+  if @limit is some(limit) and taken > limit { fail TooSlow { limit, taken } }
+}
+
 fn Case.check(self, title: Str, expected: Counts) {
   start = Clock.monotonic()
   report = stepaudit.audit(@steps, @traces, winners: @winners)
-  Console.print("{title}: {(Clock.monotonic() - start).ms()} ms")
+  @check_time(title, start)
   found = Counts {
     races: report.races.size,
     additions: report.additions.size,
     conflicts: report.conflicts.size,
     unneeded: report.unneeded.size,
     idle_links: report.conflicts.sum(conflict => conflict.idle_links().size),
-    defeats: report.races.count(race => race.hazards.any(hazard => {
+    lost_races: report.races.count(race => race.hazards.any(hazard => {
       hazard is :competing_writes(resource) and @winners.get(resource) == race.first
     })),
+    defeats: report.defeats.size,
   }
 
   if found != expected { fail WrongCounts { expected, found } }
@@ -55,7 +71,7 @@ fn Case.check(self, title: Str, expected: Counts) {
 fn Case.check_rewiring(self, expected: Outcome) {
   start = Clock.monotonic()
   found = @outcome()
-  Console.print("  its rewiring: {(Clock.monotonic() - start).ms()} ms")
+  @check_time("  its rewiring", start)
   if found != expected { fail WrongOutcome { expected, found } }
 }
 
@@ -180,12 +196,39 @@ fn ring_of_winners() {
     case.winners["{(step + 1) % size}"] = "{step}"
   }
 
-  case.check("a ring of winners", Counts { races: size, additions: size - 1, defeats: 1 })
+  case.check("a ring of winners", Counts {
+    races: size,
+    additions: size - 1,
+    lost_races: 1,
+    defeats: 1,
+  })
+
   case.check_rewiring(:rewired(Changes { added: size - 1, run_time: size }))
 
   case.winners["0"] = "0"
   case.check("the same, with no clash", Counts { races: size, additions: size - 1 })
   case.check_rewiring(:rewired(Changes { added: size - 1, run_time: size }))
+}
+
+fn patched_winner() {
+  (cfg, key) = (-1, -2)
+  var case = Case { limit: 10s }
+  case.add(writes: [cfg])
+  for step in 0..size {
+    case.add(reads: [cfg], writes: span(100 * step, 100 * step + 100))
+  }
+
+  case.winners["{cfg}"] = "{case.steps.size}"
+  case.add(writes: [cfg, key])
+  case.add(reads: [key], writes: [cfg])
+  case.check("a winner that gives way in one race", Counts {
+    races: 3 * size + 3,
+    additions: 2 * size + 1,
+    lost_races: 1,
+    defeats: 1,
+  })
+
+  case.check_rewiring(:rewired(Changes { added: 2 * size + 1, run_time: 4 }))
 }
 
 fn all_feed_all() {
@@ -211,5 +254,6 @@ fn main() {
   held_chain()
   shared_log()
   ring_of_winners()
+  patched_winner()
   all_feed_all()
 }
