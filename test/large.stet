@@ -43,6 +43,14 @@ fn Case.add(edit self, needs: [Int] = [], reads: [Int] = [], writes: [Int] = [])
 fn names(numbers: [Int]) -> List<Text> { numbers.map(number => "{number}") }
 fn span(from: Int, to: Int) -> List<Int> { List.filled_by(to - from, at => from + at) }
 
+// Up to `count` different numbers below `limit`.
+fn draw(edit rng: random.Rng, count: Int, limit: Int) -> List<Int> {
+  var drawn = Set<Int>()
+  while drawn.size < min(count, limit) { drawn.add(rng.below(limit)) }
+
+  drawn.keys()
+}
+
 fn Case.check_time(self, title: Str, start: MonotonicTime) {
   taken = Clock.monotonic() - start
   Console.print("{title}: {taken.ms()} ms")
@@ -85,6 +93,16 @@ fn Case.outcome(self) -> Outcome {
     added: rewiring.added.size,
     run_time: rewiring.as_rewired.milliseconds,
   })
+}
+
+// For a drawn pipeline, whose counts aren't known.
+fn Case.check_speed(self, title: Str) {
+  var start = Clock.monotonic()
+  _ = stepaudit.audit(@steps, @traces, winners: @winners)
+  @check_time(title, start)
+  start = Clock.monotonic()
+  _ = @outcome()
+  @check_time("  its rewiring", start)
 }
 
 fn long_chain() {
@@ -231,6 +249,23 @@ fn patched_winner() {
   case.check_rewiring(:rewired(Changes { added: 2 * size + 1, run_time: 4 }))
 }
 
+// Each step also writes one shared file and reads another, and each of those has a winner.
+// Thousands of races are turned, and thousands can't be.
+fn drawn_winners(seed: u64) {
+  var case = Case { limit: 10s }, rng = random.new(seed)
+  (needs, reads, shared) = (rng.below(3), 1 + rng.below(10), 500 + rng.below(2500))
+  for step in 0..size {
+    file = -1 - rng.below(shared)
+    inputs = draw(edit rng, reads, 100 * step)
+      + [-1 - rng.below(shared)].filter(it => case.winners.has("{it}"))
+    case.add(draw(edit rng, needs, step), inputs, span(100 * step, 100 * step + 100) + [file])
+    if not case.winners.has("{file}") or rng.below(4) == 0 { case.winners["{file}"] = "{step}" }
+  }
+
+  if seed % 2 == 1 { rng.shuffle(edit case.traces) }
+  case.check_speed("winners of {shared} files, with {needs} needs and {reads} reads a step")
+}
+
 fn all_feed_all() {
   var case = Case {}
   for step in 0..300 { case.add(reads: span(0, 300), writes: [step]) }
@@ -255,5 +290,6 @@ fn main() {
   shared_log()
   ring_of_winners()
   patched_winner()
+  for seed in 0..3 { drawn_winners(u64(seed)) }
   all_feed_all()
 }
