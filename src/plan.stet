@@ -7,6 +7,7 @@ import bitset { BitSet }
 import ./dag { Dag }
 import ./orders
 import ./pipeline { Pipeline }
+import ./precedence { Precedence }
 import ./preference
 import ./scheduler { Scheduler }
 import ./wishes as wishing { is_wish }
@@ -33,23 +34,29 @@ pub fn Plan.new(pipeline: Pipeline, partners: [BitSet]) -> Plan {
   var relaxed = Scheduler(pipeline)
   by_number = List.filled_by(pipeline.names.size, step => Size(step))
   unmet = feed_readers(pipeline, demands, by_number, edit relaxed)
-  plain = arrange(pipeline, partners, relaxed, unmet)
+  arrange(pipeline, partners, relaxed, unmet).with_winners(pipeline, partners)
+}
+
+// Turns the races that go against a winner, as far as it can. A trace can't show which writer
+// deletes a file, so each step stays after every writer of what it reads that it now follows.
+fn Plan.with_winners(take self, pipeline: Pipeline, partners: [BitSet]) -> Plan {
   wishes = wishing.find_wishes(pipeline)
-  if wishes.all(wish => plain.grants(pipeline, wish)) {
-    proof all_wishes_are_granted(pipeline, plain, wishes)
-    return plain
+  pending = wishes.filter(wish => @positions[wish.later] < @positions[wish.earlier])
+  if pending.is_empty() { return self }
+
+  var wanted = pipeline.writers_of_reads()
+  for step, needs in pipeline.dag.needs { wanted[step].add_all(BitSet.of(needs)) }
+  for wish in wishes { wanted[wish.later].add(wish.earlier) }
+
+  firm = @earlier_among(wanted)
+  var settled = Precedence(firm.size)
+  for step in @order { settled.put_after(step, firm[step].list()) }
+  for step, its_wishes in pending.group_by(wish => wish.later) {
+    settled.put_after(step, its_wishes.map(wish => wish.earlier))
   }
 
-  spec fed = relaxed.waiting_readers
-
-  // A trace can't show which writer deletes a file, so a reader stays after all that it followed.
-  for reader, writers in plain.earlier_among(pipeline.writers_of_reads()) {
-    for writer in writers.iter() { relaxed.wait_for(reader, pipeline.stamp(writer)) }
-  }
-
-  denied = add_waits(pipeline, wishes, plain.positions, edit relaxed)
-  proof stuck_wishes_are_forced(pipeline, fed, wishes, relaxed.waiting_readers, denied)
-  arrange(pipeline, partners, relaxed, unmet)
+  order = preference.preferred_order(pipeline, partners, settled)
+  Plan { positions: orders.positions_in(pipeline.dag, order), order, unmet: @unmet }
 }
 
 // For each step, those in its set that the plan puts before it.
@@ -82,12 +89,6 @@ pub fn Plan.earlier_among(self, sets: [BitSet]) -> List<BitSet> {
   }
 
   earlier
-}
-
-fn Plan.grants(self, pipeline: Pipeline, wish: Demand) -> Bool {
-  claim result == is_fed(pipeline, @positions, wish)
-
-  pipeline.providers[wish.resource].any(step => @positions[step] < @positions[wish.reader])
 }
 
 fn arrange(

@@ -5,6 +5,7 @@
 // would be overtaken by partners that could have waited too.
 import bitset { BitSet }
 import ./pipeline { Pipeline }
+import ./precedence { Precedence }
 
 // Returns where each step should be in the order. `waiting` has the readers that wait for each
 // resource or stamp, and `draft` is a legal order that feeds them all.
@@ -26,8 +27,15 @@ pub fn preferred_ranks(
 
     if chosen == producers { return ranks }
     producers = chosen
-    order = arrange(firm_needs(pipeline, waiting, producers), earlier, order, pipeline.turns)
+    needs = firm_needs(pipeline, waiting, producers)
+    followers = find_followers(needs, order)
+    order = arrange(needs.map(it => BitSet.of(it)), followers, earlier, pipeline.turns)
   }
+}
+
+// The same choice, where it's already settled which steps each one has to follow.
+pub fn preferred_order(pipeline: Pipeline, partners: [BitSet], settled: Precedence) -> List<Size> {
+  arrange(settled.needs, settled.followers(), earlier_partners(pipeline, partners), pipeline.turns)
 }
 
 // For each step, its partners that were traced before it.
@@ -64,9 +72,7 @@ fn firm_needs(pipeline: Pipeline, waiting: [List<Size>], producers: [Size?]) -> 
 data Visit { step: Size, awaited: BitSet, blocked: BitSet }
 
 // Puts each step after its needs, and after each earlier partner that wouldn't close a cycle.
-// `draft` is an order that obeys the needs.
-fn arrange(needs: [List<Size>], earlier: [BitSet], draft: [Size], turns: [Size]) -> List<Size> {
-  followers = find_followers(needs, draft)
+fn arrange(needs: [BitSet], followers: [BitSet], earlier: [BitSet], turns: [Size]) -> List<Size> {
   var order = List<Size>(), placed = BitSet.new(), stack = List<Visit>()
   for start in by_rank(turns) {
     if placed.has(start) { continue }
@@ -89,8 +95,8 @@ fn arrange(needs: [List<Size>], earlier: [BitSet], draft: [Size], turns: [Size])
   order
 }
 
-fn visit(step: Size, needs: [Size], earlier: BitSet, take blocked: BitSet) -> Visit {
-  var awaited = BitSet.of(needs)
+fn visit(step: Size, needs: BitSet, earlier: BitSet, take blocked: BitSet) -> Visit {
+  var awaited = copy needs
   awaited.add_all(earlier)
   awaited.remove_all(blocked)
   Visit { step, awaited, blocked }

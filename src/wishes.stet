@@ -1,17 +1,15 @@
 // Turns the winners into wishes, each of which is that one step should run before another.
 import ./pipeline { Pipeline }
-import ./plan { Demand }
 
-// Each wish is returned as the later step's demand for the earlier one's stamp. Some may repeat.
-pub fn find_wishes(pipeline: Pipeline) -> List<Demand> {
-  claim are_the_wishes(pipeline, result)
+pub data Wish { resource: Size, earlier: Size, later: Size }
 
-  var wishes = List<Demand>()
+pub fn find_wishes(pipeline: Pipeline) -> List<Wish> {
+  claim every wish: Wish { result.has(wish) == is_real(pipeline, wish) }
+
+  var wishes = List<Wish>()
   for number in 0..pipeline.resources.size {
-    invariant every wish: Demand {
-      wishes.has(wish) == any done in 0..number {
-        is_wish_over(pipeline, done, wish.resource - pipeline.resources.size, wish.reader)
-      }
+    invariant every wish: Wish {
+      wishes.has(wish) == (wish.resource < number and is_real(pipeline, wish))
     }
 
     wishes.append(wishes_over(pipeline, number))
@@ -20,69 +18,36 @@ pub fn find_wishes(pipeline: Pipeline) -> List<Demand> {
   wishes
 }
 
-fn wishes_over(pipeline: Pipeline, number: Size) -> List<Demand> {
-  claim every wish: Demand {
-    result.has(wish)
-      == is_wish_over(pipeline, number, wish.resource - pipeline.resources.size, wish.reader)
+fn wishes_over(pipeline: Pipeline, number: Size) -> List<Wish> {
+  claim every wish: Wish {
+    result.has(wish) == (wish.resource == number and is_real(pipeline, wish))
   }
 
   resource = pipeline.resources[number]
   winner = resource.winner else return []
-  var wishes = List<Demand>()
-  for at, writer in resource.writers {
-    invariant every wish: Demand {
-      wishes.has(wish) == any done in resource.writers[..at] { asks(pipeline, wish, done, winner) }
-    }
-
-    if pipeline.dag.are_unordered(writer, winner) {
-      wishes.push(Demand { reader: winner, resource: pipeline.stamp(writer) })
-    }
-  }
+  var wishes = resource.writers.map(it => Wish { resource: number, earlier: it, later: winner })
 
   // A source's reader may want what was there before the run.
-  if resource.is_source { return wishes }
-  spec for_writers = wishes
-  for at, reader in resource.readers {
-    invariant every wish: Demand {
-      wishes.has(wish)
-        == (for_writers.has(wish) or any done in resource.readers[..at] {
-          asks(pipeline, wish, winner, done) and not pipeline.writes(done, number)
-        })
-    }
-
-    if pipeline.dag.are_unordered(winner, reader)
-        and not pipeline.touched[reader].writes.has(number) {
-      wishes.push(Demand { reader, resource: pipeline.stamp(winner) })
-    }
+  if not resource.is_source {
+    readers = resource.readers.filter(it => not pipeline.touched[it].writes.has(number))
+    wishes.append(readers.map(it => Wish { resource: number, earlier: winner, later: it }))
   }
 
-  wishes
+  wishes.filter(wish => pipeline.dag.are_unordered(wish.earlier, wish.later))
 }
 
-pub spec fn are_the_wishes(pipeline: Pipeline, wishes: [Demand]) -> Bool {
-  every wish: Demand {
-    wishes.has(wish) == is_wish(pipeline, wish.resource - pipeline.resources.size, wish.reader)
+pub spec fn is_wish(pipeline: Pipeline, earlier: Size, later: Size) -> Bool {
+  any resource in 0..pipeline.resources.size {
+    is_real(pipeline, Wish { resource, earlier, later })
   }
 }
 
-pub spec fn is_wish(pipeline: Pipeline, earlier: Int, later: Int) -> Bool {
-  any number in 0..pipeline.resources.size { is_wish_over(pipeline, number, earlier, later) }
-}
-
-spec fn is_wish_over(pipeline: Pipeline, number: Int, earlier: Int, later: Int) -> Bool {
-  pipeline.resources.get(number) is some(resource)
-    and 0 <= earlier < pipeline.names.size
-    and 0 <= later < pipeline.names.size
-    and pipeline.dag.are_unordered(earlier, later)
-    and ((resource.winner == later and pipeline.writes(earlier, number))
-      or (resource.winner == earlier
-        and pipeline.reads(later, number)
-        and not pipeline.writes(later, number)
+pub spec fn is_real(pipeline: Pipeline, wish: Wish) -> Bool {
+  pipeline.resources.get(wish.resource) is some(resource)
+    and pipeline.dag.are_unordered(wish.earlier, wish.later)
+    and ((resource.winner == wish.later and pipeline.writes(wish.earlier, wish.resource))
+      or (resource.winner == wish.earlier
+        and pipeline.reads(wish.later, wish.resource)
+        and not pipeline.writes(wish.later, wish.resource)
         and not resource.is_source))
-}
-
-spec fn asks(pipeline: Pipeline, wish: Demand, earlier: Size, later: Size) -> Bool {
-  pipeline.dag.are_unordered(earlier, later)
-    and wish.reader == later
-    and wish.resource == pipeline.resources.size + earlier
 }

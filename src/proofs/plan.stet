@@ -232,110 +232,6 @@ spec fn meets_waits(pipeline: Pipeline, waiting: [List<Size>], positions: [Size]
   }
 }
 
-proof fn all_wishes_are_granted(pipeline: Pipeline, plan: Plan, wishes: [Demand]) {
-  require wishing.are_the_wishes(pipeline, wishes)
-  require every wish in wishes { is_fed(pipeline, plan.positions, wish) }
-  claim plan.grants_what_it_can(pipeline)
-
-  prove every later in 0..plan.positions.size {
-    every earlier in 0..plan.positions.size {
-      if is_wish(pipeline, earlier, later) { plan.positions[earlier] < plan.positions[later] }
-    }
-  } by {
-    wish = Demand { reader: later, resource: pipeline.resources.size + earlier }
-    prove wishes.has(wish) and is_fed(pipeline, plan.positions, wish)
-  }
-}
-
-// `fed` has just the readers' waits, and `waiting` has the granted wishes too.
-proof fn stuck_wishes_are_forced(
-  pipeline: Pipeline,
-  fed: [List<Size>],
-  wishes: [Demand],
-  waiting: [List<Size>],
-  denied: Set<Demand>,
-) {
-  require has_only_demands(pipeline, fed), wishing.are_the_wishes(pipeline, wishes)
-  require settles(pipeline, fed, wishes, waiting, denied)
-  claim every plan: Plan {
-    if plan.fits(pipeline) and meets_waits(pipeline, waiting, plan.positions) {
-      plan.grants_what_it_can(pipeline)
-    }
-  }
-
-  prove every plan: Plan {
-    every started: [Bool] {
-      every times: [Size] {
-        if plan.fits(pipeline)
-            and meets_waits(pipeline, waiting, plan.positions)
-            and serves(pipeline, plan.unmet, started, times)
-            and grants_as_much(pipeline, plan.positions, started, times) {
-          grants_no_more(pipeline, plan.positions, started)
-        }
-      }
-    }
-  } by {
-    rival_run_obeys_waits(pipeline, plan, waiting, started, times)
-    prove every later in 0..started.size {
-      every earlier in 0..started.size {
-        if is_wish(pipeline, earlier, later)
-            and plan.positions[later] < plan.positions[earlier]
-            and started[earlier] {
-          started[later]
-        }
-      }
-    } by {
-      wish = Demand { reader: later, resource: pipeline.resources.size + earlier }
-      prove wishes.has(wish) and not is_fed(pipeline, plan.positions, wish)
-      stuck_reader_is_first(pipeline, waiting, started, times, wish)
-    }
-  }
-}
-
-spec fn has_only_demands_and_wishes(pipeline: Pipeline, waiting: [List<Size>]) -> Bool {
-  waiting.size == pipeline.providers.size and every resource, readers in waiting {
-    every reader in readers {
-      is_demand(pipeline, Demand { reader, resource })
-        or is_wish(pipeline, resource - pipeline.resources.size, reader)
-    }
-  }
-}
-
-// The plan meets all these waits, and so does a run that does as much as the plan.
-proof fn rival_run_obeys_waits(
-  pipeline: Pipeline,
-  plan: Plan,
-  waiting: [List<Size>],
-  started: [Bool],
-  times: [Size],
-) {
-  require has_only_demands_and_wishes(pipeline, waiting)
-  require plan.fits(pipeline), meets_waits(pipeline, waiting, plan.positions)
-  require serves(pipeline, plan.unmet, started, times),
-    grants_as_much(pipeline, plan.positions, started, times)
-  claim obeys_waits(pipeline, waiting, started, times)
-
-  prove every resource, readers in waiting {
-    every reader in readers {
-      if reader < started.size and started[reader] {
-        any writer in pipeline.providers[resource] {
-          started[writer] and times[writer] < times[reader]
-        }
-      }
-    }
-  } by {
-    demand = Demand { reader, resource }
-    prove is_fed(pipeline, plan.positions, demand)
-    if resource < pipeline.resources.size {
-      prove is_demand(pipeline, demand) and not plan.unmet.has(demand)
-    } else {
-      earlier = resource - pipeline.resources.size
-      prove pipeline.providers[resource][0] == earlier and is_wish(pipeline, earlier, reader)
-      prove started[earlier] and times[earlier] < times[reader]
-    }
-  }
-}
-
 spec fn obeys_waits(
   pipeline: Pipeline,
   waiting: [List<Size>],
