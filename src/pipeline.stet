@@ -91,14 +91,11 @@ pub type Pipeline {
   pub readonly resources: List<Resource>,
   // For each step, the inputs that it reads and rewrites, and that another step makes.
   pub readonly updated: List<Set<Size>>,
-  // The writers of each resource, and then of each step's stamp.
-  pub readonly providers: List<List<Size>>,
 } where names.size == dag.needs.size
   claim is_numbering(@names, @numbers)
   claim has_each_need_once(@dag.needs)
   claim @touched.size == @names.size and is_index(@touched, @resources)
   claim @updated.size == @names.size
-  claim are_the_providers(@resources, @names.size, @providers)
 
 pub fn Pipeline.new(
   steps: [Step],
@@ -134,8 +131,7 @@ pub fn Pipeline.new(
   needs = number_needs(steps, names, numbers)
   turns = find_turns(traces, numbers)
   gates = find_gates(steps, numbers)
-  providers = list_providers(resources, names.size)
-  Pipeline { dag: Dag(needs), gates, names, numbers, turns, touched, resources, updated, providers }
+  Pipeline { dag: Dag(needs), gates, names, numbers, turns, touched, resources, updated }
 }
 
 pub spec fn Pipeline.stands_for(self, steps: [Step], traces: [Trace], sources: [Text]) -> Bool {
@@ -192,10 +188,6 @@ pub fn Pipeline.needs_producer(self, reader: Size, number: Size) -> Bool {
     and resource.writers.size > 0
     and (not @touched[reader].writes.has(number) or @updated[reader].has(number))
 }
-
-// A step's stamp is like a resource that it alone writes, so waiting for the stamp is waiting for
-// that step. Stamps are numbered after the real resources.
-pub fn Pipeline.stamp(self, step: Size) -> Size { @resources.size + step }
 
 pub fn Pipeline.names_of(self, steps: [Size]) -> List<Text> {
   claim result.size == steps.size and every at, step in steps { result[at] == @names[step] }
@@ -623,15 +615,6 @@ fn index_resources(
       none => []
     },
   })
-}
-
-fn list_providers(resources: [Resource], step_count: Size) -> List<List<Size>> {
-  claim are_the_providers(resources, step_count, result)
-
-  var providers = resources.map(resource => resource.writers)
-  for step in 0..step_count { providers.push([step]) }
-
-  providers
 }
 
 fn add_user(edit users: [List<Size>], resources: Set<Size>, step: Size) {

@@ -13,7 +13,6 @@ import ./scheduler { Scheduler }
 import ./wishes as wishing { is_wish }
 
 // A read that only works if another step has written the resource first. Any writer will do.
-// A winner's wish is one too, whose resource is a step's stamp.
 pub data Demand { reader: Size, resource: Size }
 
 pub type Plan {
@@ -31,10 +30,51 @@ pub fn Plan.new(pipeline: Pipeline, partners: [BitSet]) -> Plan {
   claim result.grants_what_it_can(pipeline)
 
   demands = all_demands(pipeline)
-  var relaxed = Scheduler(pipeline)
-  by_number = List.filled_by(pipeline.names.size, step => Size(step))
-  unmet = feed_readers(pipeline, demands, by_number, edit relaxed)
-  arrange(pipeline, partners, relaxed, unmet).with_winners(pipeline, partners)
+  strict = scheduler_for(pipeline, demands)
+  strict_order = strict.run(pipeline, pipeline.turns)
+  unstuck = BitSet.of(strict_order)
+  var relaxed = scheduler_for(pipeline, demands.filter(it => is_sure(pipeline, unstuck, it)))
+  prove never_sticks(pipeline, relaxed.waiting_readers) by {
+    sure_demands_never_stick(pipeline, relaxed.waiting_readers, strict_order)
+  }
+
+  var unmet = Set<Demand>()
+  doubtful = demands.filter(it => not is_sure(pipeline, unstuck, it))
+  by_reader = doubtful.group_by(it => it.reader)
+  for reader, wanted in by_reader {
+    invariant relaxed.is_for(pipeline) and never_sticks(pipeline, relaxed.waiting_readers)
+    invariant is_sound(pipeline, relaxed.waiting_readers, unmet)
+    invariant every demand in demands {
+      is_awaited(relaxed.waiting_readers, demand)
+        or unmet.has(demand)
+        or (_rest.has(demand.reader) and doubtful.has(demand))
+    }
+
+    prove every demand in doubtful {
+      if demand.reader == reader { wanted.has(demand) }
+    }
+
+    settle(pipeline, reader, wanted, edit relaxed, edit unmet)
+  }
+
+  // The ranks only choose among steps that are ready, so the proofs don't depend on them.
+  draft = relaxed.run(pipeline, pipeline.turns)
+  ranks = preference.preferred_ranks(pipeline, partners, relaxed.waiting_readers, draft)
+  order = relaxed.run(pipeline, ranks)
+  positions = orders.positions_in(pipeline.dag, order)
+  spec waiting = relaxed.waiting_readers
+  prove every demand in unmet { not is_fed(pipeline, positions, demand) } by {
+    stuck_is_never_fed(pipeline, waiting, order, positions, demand)
+  }
+
+  prove every demand: Demand {
+    if is_awaited(waiting, demand) { is_fed(pipeline, positions, demand) }
+  } by {
+    awaited_is_fed(pipeline, waiting, order, positions, demand)
+  }
+
+  proof stuck_demands_are_forced(pipeline, waiting, unmet)
+  Plan { positions, order, unmet }.with_winners(pipeline, partners)
 }
 
 // Turns the races that go against a winner, as far as it can. A trace can't show which writer
@@ -91,112 +131,6 @@ pub fn Plan.earlier_among(self, sets: [BitSet]) -> List<BitSet> {
   earlier
 }
 
-fn arrange(
-  pipeline: Pipeline,
-  partners: [BitSet],
-  relaxed: Scheduler,
-  take unmet: Set<Demand>,
-) -> Plan {
-  proved require relaxed.is_for(pipeline) and never_sticks(pipeline, relaxed.waiting_readers)
-  proved require leaves_unmet(pipeline, relaxed.waiting_readers, unmet)
-  claim result.fits(pipeline) and identical(result.unmet, old unmet)
-  claim meets_waits(pipeline, relaxed.waiting_readers, result.positions)
-
-  // The ranks only choose among steps that are ready, so the proofs don't depend on them.
-  draft = relaxed.run(pipeline, pipeline.turns)
-  ranks = preference.preferred_ranks(pipeline, partners, relaxed.waiting_readers, draft)
-  order = relaxed.run(pipeline, ranks)
-  positions = orders.positions_in(pipeline.dag, order)
-  spec waiting = relaxed.waiting_readers
-  prove every demand in unmet { not is_fed(pipeline, positions, demand) } by {
-    stuck_is_never_fed(pipeline, waiting, order, positions, demand)
-  }
-
-  prove every demand: Demand {
-    if is_awaited(waiting, demand) and demand.reader < positions.size {
-      is_fed(pipeline, positions, demand)
-    }
-  } by {
-    awaited_is_fed(pipeline, waiting, order, positions, demand)
-  }
-
-  Plan { positions, order, unmet }
-}
-
-// Gives a new scheduler the readers' waits, and returns the demands that are conflicts.
-fn feed_readers(
-  pipeline: Pipeline,
-  demands: [Demand],
-  ranks: [Size],
-  edit relaxed: Scheduler,
-) -> Set<Demand> {
-  proved require relaxed.is_for(pipeline),
-    every readers in relaxed.waiting_readers { readers.is_empty() }
-  proved require every demand: Demand { demands.has(demand) == is_demand(pipeline, demand) }
-  claim relaxed.is_for(pipeline) and never_sticks(pipeline, relaxed.waiting_readers)
-  claim has_only_demands(pipeline, relaxed.waiting_readers)
-  claim leaves_unmet(pipeline, relaxed.waiting_readers, result) and are_forced(pipeline, result)
-
-  proof needs_alone_never_stick(pipeline, relaxed.waiting_readers)
-  unmet = add_waits(pipeline, demands, ranks, edit relaxed)
-  prove every demand in unmet { not is_awaited(relaxed.waiting_readers, demand) } by {
-    stuck_is_not_awaited(pipeline, relaxed.waiting_readers, demand)
-  }
-
-  proof stuck_demands_are_forced(pipeline, relaxed.waiting_readers, unmet)
-  unmet
-}
-
-// Waits for each of these demands that it can without getting stuck, and returns the others. Those
-// that a run by `ranks` would meet anyway are never given up.
-fn add_waits(
-  pipeline: Pipeline,
-  demands: [Demand],
-  ranks: [Size],
-  edit relaxed: Scheduler,
-) -> Set<Demand> {
-  proved require relaxed.is_for(pipeline) and never_sticks(pipeline, relaxed.waiting_readers)
-  claim relaxed.is_for(pipeline) and never_sticks(pipeline, relaxed.waiting_readers)
-  claim settles(pipeline, old relaxed.waiting_readers, demands, relaxed.waiting_readers, result)
-  claim every demand: Demand {
-    if is_stuck(pipeline, old relaxed.waiting_readers, demand) {
-      is_stuck(pipeline, relaxed.waiting_readers, demand)
-    }
-  }
-
-  spec earlier = relaxed.waiting_readers
-  fallback = relaxed.run(pipeline, ranks)
-  positions = orders.positions_in(pipeline.dag, fallback)
-  firsts = pipeline.providers.map(steps => first_of(steps, positions))
-  strict_order = with_waits(relaxed, demands).run(pipeline, ranks)
-  unstuck = BitSet.of(strict_order)
-  relaxed = with_waits(relaxed, demands.filter(it => is_sure(unstuck, positions, firsts, it)))
-  proof sure_demands_never_stick(pipeline, relaxed.waiting_readers, strict_order, fallback)
-
-  var unmet = Set<Demand>()
-  doubtful = demands.filter(it => not is_sure(unstuck, positions, firsts, it))
-  by_reader = doubtful.group_by(it => it.reader)
-  for reader, wanted in by_reader {
-    invariant relaxed.is_for(pipeline) and never_sticks(pipeline, relaxed.waiting_readers)
-    invariant adds_only(earlier, demands, relaxed.waiting_readers)
-    invariant are_stuck(pipeline, relaxed.waiting_readers, unmet)
-    invariant every demand in unmet { demands.has(demand) }
-    invariant every demand in demands {
-      is_awaited(relaxed.waiting_readers, demand)
-        or unmet.has(demand)
-        or (_rest.has(demand.reader) and doubtful.has(demand))
-    }
-
-    prove every demand in doubtful {
-      if demand.reader == reader { wanted.has(demand) }
-    }
-
-    settle(pipeline, reader, wanted, edit relaxed, edit unmet)
-  }
-
-  unmet
-}
-
 fn all_demands(pipeline: Pipeline) -> List<Demand> {
   claim every demand: Demand { result.has(demand) == is_demand(pipeline, demand) }
 
@@ -219,24 +153,33 @@ fn all_demands(pipeline: Pipeline) -> List<Demand> {
   demands
 }
 
-fn with_waits(given: Scheduler, demands: [Demand]) -> Scheduler {
-  claim every pipeline: Pipeline { result.is_for(pipeline) == given.is_for(pipeline) }
-  claim adds_only(given.waiting_readers, demands, result.waiting_readers)
-  claim every demand in demands { is_awaited(result.waiting_readers, demand) }
+fn scheduler_for(pipeline: Pipeline, demands: [Demand]) -> Scheduler {
+  claim result.is_for(pipeline)
+  claim every demand: Demand {
+    is_awaited(result.waiting_readers, demand) == demands.has(demand)
+  }
 
-  var made = copy given
-  for demand in demands { made.wait_for(demand.reader, demand.resource) }
+  claim every resource, readers in result.waiting_readers {
+    every reader in readers { demands.has(Demand { reader, resource }) }
+  }
+
+  var made = Scheduler(pipeline)
+  for at, demand in demands {
+    invariant every done in demands[..at] { is_awaited(made.waiting_readers, done) }
+    invariant every resource, readers in made.waiting_readers {
+      every reader in readers { demands.has(Demand { reader, resource }) }
+    }
+
+    made.wait_for(demand.reader, demand.resource)
+  }
 
   made
 }
 
-fn first_of(steps: [Size], positions: [Size]) -> Size? { steps.min_by(step => positions[step]) }
-
 // These demands can all be met together, by running the steps that don't get stuck, and then the
-// others by position. Usually that's all of them. `firsts` has each resource's earliest writer.
-fn is_sure(unstuck: BitSet, positions: [Size], firsts: [Size?], demand: Demand) -> Bool {
-  unstuck.has(demand.reader)
-    or (firsts[demand.resource] is some(writer) and positions[writer] < positions[demand.reader])
+// others by number. Usually that's all of them.
+fn is_sure(pipeline: Pipeline, unstuck: BitSet, demand: Demand) -> Bool {
+  unstuck.has(demand.reader) or pipeline.resources[demand.resource].writers[0] < demand.reader
 }
 
 // A reader can wait for exactly the writers that can run without it.
@@ -248,12 +191,10 @@ fn settle(
   edit unmet: Set<Demand>,
 ) {
   proved require relaxed.is_for(pipeline) and never_sticks(pipeline, relaxed.waiting_readers)
-  proved require are_stuck(pipeline, relaxed.waiting_readers, unmet)
-  proved require every demand in wanted { demand.reader == reader }
+  proved require is_sound(pipeline, relaxed.waiting_readers, unmet)
+  proved require every demand in wanted { demand.reader == reader and is_demand(pipeline, demand) }
   claim relaxed.is_for(pipeline) and never_sticks(pipeline, relaxed.waiting_readers)
-  claim are_stuck(pipeline, relaxed.waiting_readers, unmet)
-  claim adds_only(old relaxed.waiting_readers, wanted, relaxed.waiting_readers)
-  claim every demand in unmet { wanted.has(demand) or (old unmet).has(demand) }
+  claim is_sound(pipeline, relaxed.waiting_readers, unmet)
   claim every demand: Demand {
     if wanted.has(demand)
         or (old unmet).has(demand)
@@ -264,13 +205,20 @@ fn settle(
 
   without_reader = relaxed.run(pipeline, pipeline.turns, withheld: reader)
   independent = BitSet.of(without_reader)
-  for demand in wanted {
+  for at, demand in wanted {
     // Only the reader gets new waits, so one run without it does for all its demands.
     invariant scheduler.is_feasible(pipeline, relaxed.waiting_readers, without_reader)
     invariant scheduler.is_finished(pipeline, relaxed.waiting_readers, without_reader, reader)
-    invariant adds_only(old relaxed.waiting_readers, wanted, relaxed.waiting_readers)
+    invariant is_sound(pipeline, relaxed.waiting_readers, unmet)
+    invariant every done: Demand {
+      if wanted[..at].has(done)
+          or (old unmet).has(done)
+          or is_awaited(old relaxed.waiting_readers, done) {
+        unmet.has(done) or is_awaited(relaxed.waiting_readers, done)
+      }
+    }
 
-    if pipeline.providers[demand.resource].any(writer => independent.has(writer)) {
+    if pipeline.resources[demand.resource].writers.any(writer => independent.has(writer)) {
       spec waiting = relaxed.waiting_readers
       relaxed.wait_for(reader, demand.resource)
       proof more_waits_free_nothing(pipeline, waiting, relaxed.waiting_readers)
@@ -339,8 +287,8 @@ pub spec fn grants_no_more(pipeline: Pipeline, positions: [Size], started: [Bool
 // Some writer of the resource comes before its reader.
 pub spec fn is_fed(pipeline: Pipeline, positions: [Size], demand: Demand) -> Bool {
   demand.reader < positions.size
-    and demand.resource < pipeline.providers.size
-    and any writer in pipeline.providers[demand.resource] {
+    and demand.resource < pipeline.resources.size
+    and any writer in pipeline.resources[demand.resource].writers {
       writer < positions.size and positions[writer] < positions[demand.reader]
     }
 }
@@ -358,8 +306,8 @@ pub spec fn are_forced(pipeline: Pipeline, unmet: Set<Demand>) -> Bool {
 
 pub spec fn reader_is_first(pipeline: Pipeline, started: [Bool], demand: Demand) -> Bool {
   demand.reader < started.size
-    and demand.resource < pipeline.providers.size
-    and every writer in pipeline.providers[demand.resource] {
+    and demand.resource < pipeline.resources.size
+    and every writer in pipeline.resources[demand.resource].writers {
       if writer < started.size and started[writer] { started[demand.reader] }
     }
 }

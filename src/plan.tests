@@ -1,18 +1,14 @@
 import ./pipeline { Step, Trace }
 
 // Each step is given as what it reads and writes, with a letter for each resource.
-fn pipeline_of(accesses: [(Str, Str)], sources: [Text] = []) -> Pipeline {
+fn plan_of(accesses: [(Str, Str)], sources: [Text] = []) -> Plan {
   var steps = List<Step>(), traces = List<Trace>()
   for number, (reads, writes) in accesses {
     steps.push(Step { name: "{number}" })
     traces.push(Trace { step: "{number}", reads: letters(reads), writes: letters(writes) })
   }
 
-  Pipeline(steps, traces, sources)
-}
-
-fn plan_of(accesses: [(Str, Str)], sources: [Text] = []) -> Plan {
-  pipeline = pipeline_of(accesses, sources)
+  pipeline = Pipeline(steps, traces, sources)
   Plan(pipeline, pipeline.partners())
 }
 
@@ -41,21 +37,4 @@ test "of two steps that feed each other, the one that ran first goes without" {
 test "steps that are only held up by a cycle aren't blamed for it" {
   plan = plan_of([("a", "q"), ("q", "a"), ("y", "x"), ("x", "yq")])
   expect plan.order == [2, 3, 1, 0] and plan.unmet.map(demand => demand.reader) == [2]
-}
-
-test "a step that waits for a stamp runs after that one step" {
-  pipeline = pipeline_of([("", "x"), ("", "x"), ("", "x")])
-  var relaxed = Scheduler(pipeline)
-  wait = Demand { reader: 0, resource: pipeline.stamp(2) }
-  expect add_waits(pipeline, [wait], [0, 1, 2], edit relaxed).is_empty()
-  expect relaxed.run(pipeline, [0, 1, 2]) == [1, 2, 0]
-}
-
-test "of two waits that clash, the ranks choose, unless one is there already" {
-  pipeline = pipeline_of([("", ""), ("", "")])
-  forward = Demand { reader: 1, resource: pipeline.stamp(0) }
-  back = Demand { reader: 0, resource: pipeline.stamp(1) }
-  var relaxed = Scheduler(pipeline)
-  expect add_waits(pipeline, [forward, back], [1, 0], edit relaxed).keys() == [forward]
-  expect add_waits(pipeline, [forward], [0, 1], edit relaxed).keys() == [forward]
 }

@@ -8,7 +8,7 @@ import ./pipeline { Pipeline }
 import ./precedence { Precedence }
 
 // Returns where each step should be in the order. `waiting` has the readers that wait for each
-// resource or stamp, and `draft` is a legal order that feeds them all.
+// resource, and `draft` is a legal order that feeds them all.
 pub fn preferred_ranks(
   pipeline: Pipeline,
   partners: [BitSet],
@@ -52,7 +52,7 @@ fn earlier_partners(pipeline: Pipeline, partners: [BitSet]) -> List<BitSet> {
 // Of the writers that come before all these readers, the one that was traced first.
 fn choose_producer(pipeline: Pipeline, resource: Size, readers: [Size], ranks: [Size]) -> Size? {
   first_reader = try readers.min_by(reader => ranks[reader])
-  in_time = pipeline.providers[resource].filter(it => ranks[it] < ranks[first_reader])
+  in_time = pipeline.resources[resource].writers.filter(it => ranks[it] < ranks[first_reader])
   in_time.min_by(writer => pipeline.turns[writer]) else panic("the order feeds these readers")
 }
 

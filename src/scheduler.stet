@@ -6,7 +6,7 @@ import ./pipeline { Pipeline }
 
 pub type Scheduler {
   dependents: List<List<Size>>,
-  // For each resource or stamp, the steps that wait for its first write.
+  // For each resource, the steps that wait for its first write.
   pub readonly waiting_readers: List<List<Size>>,
   // For each step, how many steps and resources it waits for.
   wait_counts: List<Int>,
@@ -33,7 +33,7 @@ pub fn Scheduler.new(pipeline: Pipeline) -> Scheduler {
 
   Scheduler {
     dependents,
-    waiting_readers: List.filled(pipeline.providers.size, List<Size>()),
+    waiting_readers: List.filled(pipeline.resources.size, List<Size>()),
     wait_counts,
   }
 }
@@ -111,17 +111,12 @@ pub fn Scheduler.run(
     prove is_ready(pipeline, @waiting_readers, order, step)
     spec is_taken = is_taken.with_item_at(step, true)
     if step == withheld { continue }
+    spec was_written = is_written
     proof feasible_with_one_more(pipeline, @waiting_readers, order, step)
     order.push(step)
     proof emptying(for_step, step)
     release(@dependents[step], ranks, edit wait_counts, edit ready)
     spec for_step = for_step.with_item_at(step, [])
-    stamp = pipeline.stamp(step)
-    is_written[stamp] = true
-    proof emptying(for_resource, stamp)
-    release(@waiting_readers[stamp], ranks, edit wait_counts, edit ready)
-    spec for_resource = for_resource.with_item_at(stamp, [])
-    spec was_written = is_written
     writes = pipeline.touched[step].writes
     for resource in writes {
       invariant wait_counts.size == @dependents.size
@@ -171,12 +166,12 @@ fn release(steps: [Size], ranks: [Size], edit wait_counts: [Int], edit ready: He
 pub spec fn Scheduler.is_for(self, pipeline: Pipeline) -> Bool {
   pipeline.dag.has_dependents(@dependents)
     and @wait_counts.size == @dependents.size
-    and @waiting_readers.size == pipeline.providers.size
+    and @waiting_readers.size == pipeline.resources.size
 }
 
 pub spec fn has_writer(pipeline: Pipeline, steps: [Size], resource: Int) -> Bool {
-  0 <= resource < pipeline.providers.size
-    and any writer in pipeline.providers[resource] { steps.has(writer) }
+  0 <= resource < pipeline.resources.size
+    and any writer in pipeline.resources[resource].writers { steps.has(writer) }
 }
 
 // The step has nothing left to wait for, once those in `done` have run.

@@ -55,16 +55,6 @@ spec fn is_index(touched: [Touched], resources: [Resource]) -> Bool {
     }
 }
 
-spec fn are_the_providers(resources: [Resource], step_count: Int, providers: [List<Size>]) -> Bool {
-  providers.size == resources.size + step_count and every number, steps in providers {
-    if number < resources.size {
-      steps == resources[number].writers
-    } else {
-      steps.size == 1 and steps[0] == number - resources.size
-    }
-  }
-}
-
 spec fn is_numbering(names: [Text], numbers: Map<Text, Size>) -> Bool {
   numbers.size == names.size
     and (every number, name in names { numbers.get(name) == number })

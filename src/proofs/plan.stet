@@ -14,20 +14,9 @@ spec fn never_sticks(pipeline: Pipeline, waiting: [List<Size>]) -> Bool {
   }
 }
 
-proof fn needs_alone_never_stick(pipeline: Pipeline, waiting: [List<Size>]) {
-  require every readers in waiting { readers.is_empty() }
-  claim never_sticks(pipeline, waiting)
-}
-
-// Each step has its turn in one of two runs.
-proof fn sure_demands_never_stick(
-  pipeline: Pipeline,
-  waiting: [List<Size>],
-  unstuck: [Size],
-  fallback: [Size],
-) {
-  require scheduler.is_feasible(pipeline, waiting, unstuck), orders.is_legal(pipeline.dag, fallback)
-  require runs_the_rest(pipeline, waiting, unstuck, fallback)
+proof fn sure_demands_never_stick(pipeline: Pipeline, waiting: [List<Size>], unstuck: [Size]) {
+  require scheduler.is_feasible(pipeline, waiting, unstuck),
+    waits_point_back(pipeline, waiting, unstuck)
   claim never_sticks(pipeline, waiting)
 
   prove every done: [Size] {
@@ -36,35 +25,26 @@ proof fn sure_demands_never_stick(
     }
   } by {
     scheduler.finished_has_all(pipeline, waiting, done, none, unstuck)
-    rest_run_in_order(pipeline, waiting, done, fallback, fallback.size)
+    rest_run_by_number(pipeline, waiting, done, pipeline.dag.needs.size)
   }
 }
 
-// A step that isn't in `done` is ready when its turn in the order comes.
-spec fn runs_the_rest(
-  pipeline: Pipeline,
-  waiting: [List<Size>],
-  done: [Size],
-  order: [Size],
-) -> Bool {
-  every at, step in order {
-    done.has(step) or scheduler.is_ready(pipeline, waiting, order[..at], step)
+// A step that isn't in `done` only waits for what a lower number writes.
+spec fn waits_point_back(pipeline: Pipeline, waiting: [List<Size>], done: [Size]) -> Bool {
+  waiting.size == pipeline.resources.size and every resource, readers in waiting {
+    every reader in readers {
+      done.has(reader) or any writer in pipeline.resources[resource].writers { writer < reader }
+    }
   }
 }
 
-proof fn rest_run_in_order(
-  pipeline: Pipeline,
-  waiting: [List<Size>],
-  done: [Size],
-  order: [Size],
-  count: Int,
-) {
+proof fn rest_run_by_number(pipeline: Pipeline, waiting: [List<Size>], done: [Size], count: Size) {
   require scheduler.is_finished(pipeline, waiting, done, none),
-    runs_the_rest(pipeline, waiting, done, order)
-  require 0 <= count <= order.size
-  claim every step in order[..count] { done.has(step) }
+    waits_point_back(pipeline, waiting, done)
+  require count <= pipeline.dag.needs.size
+  claim every step in 0..count { done.has(step) }
 
-  if count > 0 { rest_run_in_order(pipeline, waiting, done, order, count - 1) }
+  if count > 0 { rest_run_by_number(pipeline, waiting, done, count - 1) }
 }
 
 // A new wait does no harm if some writer of its resource can still run.
@@ -99,56 +79,15 @@ spec fn is_stuck(pipeline: Pipeline, waiting: [List<Size>], demand: Demand) -> B
   }
 }
 
-spec fn are_stuck(pipeline: Pipeline, waiting: [List<Size>], unmet: Set<Demand>) -> Bool {
-  every demand in unmet { is_stuck(pipeline, waiting, demand) }
-}
-
-// `more` has all these waits, and any others are among the demands.
-spec fn adds_only(waiting: [List<Size>], demands: [Demand], more: [List<Size>]) -> Bool {
-  more.size == waiting.size and every resource, readers in more {
-    (every reader in waiting[resource] { readers.has(reader) }) and every reader in readers {
-      waiting[resource].has(reader) or demands.has(Demand { reader, resource })
+// Only demands are waited for, and only stuck ones are given up.
+spec fn is_sound(pipeline: Pipeline, waiting: [List<Size>], unmet: Set<Demand>) -> Bool {
+  waiting.size == pipeline.resources.size
+    and (every resource, readers in waiting {
+      every reader in readers { is_demand(pipeline, Demand { reader, resource }) }
+    })
+    and every demand in unmet {
+      is_demand(pipeline, demand) and is_stuck(pipeline, waiting, demand)
     }
-  }
-}
-
-// Each of these demands is now waited for or given up, and only stuck ones are given up.
-spec fn settles(
-  pipeline: Pipeline,
-  waiting: [List<Size>],
-  demands: [Demand],
-  more: [List<Size>],
-  unmet: Set<Demand>,
-) -> Bool {
-  adds_only(waiting, demands, more)
-    and are_stuck(pipeline, more, unmet)
-    and (every demand in unmet { demands.has(demand) })
-    and every demand in demands { is_awaited(more, demand) or unmet.has(demand) }
-}
-
-spec fn has_only_demands(pipeline: Pipeline, waiting: [List<Size>]) -> Bool {
-  waiting.size == pipeline.providers.size and every resource, readers in waiting {
-    every reader in readers { is_demand(pipeline, Demand { reader, resource }) }
-  }
-}
-
-// Every reader waits for its producer, apart from those in `unmet`, which are stuck.
-spec fn leaves_unmet(pipeline: Pipeline, waiting: [List<Size>], unmet: Set<Demand>) -> Bool {
-  are_stuck(pipeline, waiting, unmet)
-    and (every demand in unmet { is_demand(pipeline, demand) })
-    and every demand: Demand {
-      if is_demand(pipeline, demand) { is_awaited(waiting, demand) or unmet.has(demand) }
-    }
-}
-
-proof fn stuck_is_not_awaited(pipeline: Pipeline, waiting: [List<Size>], demand: Demand) {
-  require never_sticks(pipeline, waiting),
-    is_stuck(pipeline, waiting, demand),
-    is_demand(pipeline, demand)
-  claim not is_awaited(waiting, demand)
-
-  writer = pipeline.resources[demand.resource].writers[0]
-  prove pipeline.providers[demand.resource].has(writer) and writer < pipeline.dag.needs.size
 }
 
 proof fn more_waits_free_nothing(pipeline: Pipeline, waiting: [List<Size>], more: [List<Size>]) {
@@ -206,8 +145,8 @@ proof fn awaited_is_fed(
 }
 
 proof fn stuck_demands_are_forced(pipeline: Pipeline, waiting: [List<Size>], unmet: Set<Demand>) {
-  require has_only_demands(pipeline, waiting), leaves_unmet(pipeline, waiting, unmet)
-  require every demand in unmet { not is_awaited(waiting, demand) }
+  require is_sound(pipeline, waiting, unmet),
+    every demand in unmet { not is_awaited(waiting, demand) }
   claim are_forced(pipeline, unmet)
 
   prove every started: [Bool] {
@@ -224,14 +163,6 @@ proof fn stuck_demands_are_forced(pipeline: Pipeline, waiting: [List<Size>], unm
   }
 }
 
-spec fn meets_waits(pipeline: Pipeline, waiting: [List<Size>], positions: [Size]) -> Bool {
-  every demand: Demand {
-    if is_awaited(waiting, demand) and demand.reader < positions.size {
-      is_fed(pipeline, positions, demand)
-    }
-  }
-}
-
 spec fn obeys_waits(
   pipeline: Pipeline,
   waiting: [List<Size>],
@@ -240,11 +171,11 @@ spec fn obeys_waits(
 ) -> Bool {
   orders.is_ranking(pipeline.dag, times)
     and orders.respects(started, pipeline.dag.needs)
-    and waiting.size == pipeline.providers.size
+    and waiting.size == pipeline.resources.size
     and every resource, readers in waiting {
       every reader in readers {
         if reader < started.size and started[reader] {
-          any writer in pipeline.providers[resource] {
+          any writer in pipeline.resources[resource].writers {
             started[writer] and times[writer] < times[reader]
           }
         }
@@ -260,9 +191,7 @@ proof fn stuck_reader_is_first(
   demand: Demand,
 ) {
   require obeys_waits(pipeline, waiting, started, times)
-  require demand.reader < started.size,
-    demand.resource < waiting.size,
-    is_stuck(pipeline, waiting, demand)
+  require is_demand(pipeline, demand), is_stuck(pipeline, waiting, demand)
   claim reader_is_first(pipeline, started, demand)
 
   prove every done: [Size] {
