@@ -150,3 +150,19 @@ test "a winner doesn't trade one conflict for two others" {
   expect report.conflicts.map(it => (it.reader, it.resource)) == [("b", "v")]
   expect "{report}" == "{audit_rows(rows)}"
 }
+
+test "the order of a step's files doesn't decide a clash" {
+  rows: [Str] = [each("a|||u v", "a|||v u"), "b||u|v", "c|||u", "d|||u"]
+  winners: [Str] = ["c wins u", "a wins v"]
+  expect additions(rows, winners) == ["b needs c", "c needs d", "d needs a"]
+
+  defeats = audit_rows(rows, winners: winners).defeats
+  expect shown(defeats) == ["a should win v, but b writes it later"]
+  expect rewire_rows(rows, winners: winners).defeats == defeats
+}
+
+test "nor does it where either winner could have its way" {
+  rows: [Str] = [each("a|||u v", "a|||v u"), "b|||u", "c|||v", "d|c||u", "e|b||v"]
+  expect shown(audit_rows(rows, winners: ["b wins u", "c wins v"]).defeats)
+    == ["c should win v, but e writes it later"]
+}
