@@ -781,3 +781,21 @@ test "no winner puts a step before a writer of what it reads, or changes a confl
     }
   }
 }
+
+test "the order in which traces list their files changes no advice, whoever wins" {
+  set_time_limit(120s)
+  for seed in 0..3000 {
+    shape = Shape { needs: seed % 3, reads: seed % 2, writes: 3 }
+    world = random_world(u64(seed), 12, 8, shape).with_winners(u64(seed))
+    traces = world.traces.map(it => Trace {
+      ..it,
+      reads: it.reads.reversed(),
+      writes: it.writes.reversed(),
+    })
+
+    report = audit(world.steps, world.traces, world.sources, world.winners)
+    again = audit(world.steps, traces, world.sources, world.winners)
+    expect again.additions == report.additions and again.unneeded == report.unneeded
+    expect again.defeats == report.defeats
+  }
+}
