@@ -91,7 +91,7 @@ fn Plan.with_winners(take self, pipeline: Pipeline, partners: [BitSet]) -> Plan 
   firm = @earlier_among(wanted)
   var settled = Precedence(firm.size)
   for step in @order { settled.put_after(step, firm[step].list()) }
-  for step, its_wishes in pending.group_by(wish => wish.later) {
+  for step, its_wishes in wishing.by_priority(pipeline, pending).group_by(wish => wish.later) {
     settled.put_after(step, its_wishes.map(wish => wish.earlier))
   }
 

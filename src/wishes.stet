@@ -36,6 +36,29 @@ fn wishes_over(pipeline: Pipeline, number: Size) -> List<Wish> {
   wishes.filter(wish => pipeline.dag.are_unordered(wish.earlier, wish.later))
 }
 
+// Where wishes clash, the resource that was touched first has its way, and then the winner that was
+// traced first. A winner follows the other writers before its readers follow it.
+pub fn by_priority(pipeline: Pipeline, take wishes: List<Wish>) -> List<Wish> {
+  claim every wish: Wish { result.has(wish) == (old wishes).has(wish) }
+
+  uses = Map.of(Set.of(wishes.map(it => it.resource)).keys(), it => (it, first_use(pipeline, it)))
+  wishes.sort_by(wish => {
+    winner = pipeline.resources[wish.resource].winner else panic("only a winner has wishes")
+    (uses[wish.resource], pipeline.turns[winner], wish.later != winner, wish.later)
+  })
+
+  wishes
+}
+
+// The turn of the first step to touch the resource, and whether that step only wrote it. The
+// resource's number won't do, as it depends on the order in which a trace lists its files.
+fn first_use(pipeline: Pipeline, number: Size) -> (Size, Bool) {
+  resource = pipeline.resources[number]
+  uses = resource.readers.map(it => (pipeline.turns[it], false))
+    + resource.writers.map(it => (pipeline.turns[it], true))
+  uses.min() else panic("some step touched each resource")
+}
+
 pub spec fn is_wish(pipeline: Pipeline, earlier: Size, later: Size) -> Bool {
   any resource in 0..pipeline.resources.size {
     is_real(pipeline, Wish { resource, earlier, later })
