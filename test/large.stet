@@ -154,6 +154,16 @@ fn parallel_links() {
   }))
 }
 
+fn stale_build() {
+  var case = Case { limit: 10s }, rng = random.new(1)
+  for step in 0..size {
+    needs = draw(edit rng, 20, step)
+    case.add(needs, needs.first_items(10), [step])
+  }
+
+  case.check("a build with stale dependencies", Counts { unneeded: 99_845 })
+}
+
 // Each step needs the one before, and every `spacing` steps there's a gate.
 fn gated_script(spacing: Int) {
   var case = Case {}
@@ -283,6 +293,7 @@ fn main() {
   skipped_chain()
   idle_chain()
   parallel_links()
+  stale_build()
   gated_script(2)
   gated_script(size)
   hidden_ring()
