@@ -164,6 +164,24 @@ fn stale_build() {
   case.check("a build with stale dependencies", Counts { unneeded: 99_845 })
 }
 
+// Steps also read files from further back, some are gates, and the last packs every file. So many
+// dependencies that pass nothing along are links in a chain that's needed.
+fn drawn_build(seed: u64) {
+  var case = Case { limit: 10s }, rng = random.new(seed), needs = List<List<Int>>()
+  (count, near, far) = (10 + rng.below(30), rng.below(10), rng.below(10))
+  for step in 0..size {
+    needs.push(draw(edit rng, count, step))
+    var reads = copy needs[step].first_items(near)
+    for need in needs[step].last_items(far) { reads.extend(needs[need].last_items(1)) }
+    case.add(needs[step], reads, [step])
+    case.steps[step].is_gate = rng.below(1000) == 0
+  }
+
+  case.add(Set.of(span(0, size)).difference(Set.of(needs.join([]))).keys(), span(0, size))
+  if seed % 2 == 1 { rng.shuffle(edit case.traces) }
+  case.check_speed("{count} needs a step, and {near} near and {far} far reads")
+}
+
 // Each step needs the one before, and every `spacing` steps there's a gate.
 fn gated_script(spacing: Int) {
   var case = Case {}
@@ -294,6 +312,7 @@ fn main() {
   idle_chain()
   parallel_links()
   stale_build()
+  for seed in 0..3 { drawn_build(u64(seed)) }
   gated_script(2)
   gated_script(size)
   hidden_ring()
