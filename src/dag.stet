@@ -59,16 +59,16 @@ pub fn Dag.are_unordered(self, a: Size, b: Size) -> Bool {
 }
 
 // For each step, the steps that directly need it.
-pub fn Dag.dependents(self) -> List<List<Size>> {
-  claim @has_dependents(result)
+pub fn dependents_of(needs: [List<Size>]) -> List<List<Size>> {
+  claim are_dependents(needs, result)
 
-  var dependents = List.filled(@size(), List<Size>())
-  for step, direct in @needs {
+  var dependents = List.filled(needs.size, List<Size>())
+  for step, direct in needs {
     for at, next in direct {
       invariant every need, steps in dependents {
         every other: Size {
           steps.has(other)
-            == ((other < step and @needs[other].has(need))
+            == ((other < step and needs[other].has(need))
               or (other == step and direct[..at].has(need)))
         }
       }
@@ -80,10 +80,10 @@ pub fn Dag.dependents(self) -> List<List<Size>> {
   dependents
 }
 
-pub spec fn Dag.has_dependents(self, dependents: [List<Size>]) -> Bool {
-  dependents.size == @needs.size and every need in 0..@needs.size {
+pub spec fn are_dependents(needs: [List<Size>], dependents: [List<Size>]) -> Bool {
+  dependents.size == needs.size and every need in 0..needs.size {
     every step: Size {
-      dependents[need].has(step) == (step < @needs.size and @needs[step].has(need))
+      dependents[need].has(step) == (step < needs.size and needs[step].has(need))
     }
   }
 }

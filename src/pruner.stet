@@ -6,6 +6,8 @@
 part proofs/pruner
 
 import bitset { BitSet }
+import ./dag { are_dependents, dependents_of }
+import ./detours { Detours }
 import ./orders
 import ./plan { Plan }
 
@@ -24,6 +26,11 @@ pub type Pruner {
   covered: List<BitSet>,
   // Item i is what the current step waits for by its needs from number i on.
   by_later_needs: List<BitSet> = [],
+  // For each step, those that directly need it.
+  dependents: List<List<Size>>,
+  detours: Detours,
+  // How many finished steps' entrances the detours have been given.
+  recorded: Size = 0,
   // For each step, the needs that were kept so far.
   pub readonly kept: ProofOnly<List<List<Size>>>,
 }
@@ -38,7 +45,7 @@ pub type Pruner {
   claim @kept.size == @needs.size and every step, direct in @kept {
     every need in direct { @needs[step].has(need) }
   }
-  claim is_gathered(@relied_on, @required, @needs)
+  claim is_gathered(@relied_on, @required, @needs) and are_dependents(@needs, @dependents)
   claim are_closed(@covered, @kept, @positions, @position)
   claim every started: [Bool] {
     if orders.respects(started, @kept) { orders.respects_sets(started, @covered) }
@@ -59,13 +66,15 @@ pub fn Pruner.new(take needs: List<List<Size>>, take required: List<BitSet>, pla
     positions: plan.positions,
     relied_on: required_at_or_after(needs, required, plan),
     covered: List.filled_by(needs.size, step => BitSet.of([step])),
+    dependents: dependents_of(needs),
+    detours: Detours(needs, required, plan),
     kept: proof_only(needs.map(_ => List<Size>())),
     needs,
     required,
   }
 }
 
-pub fn Pruner.can_drop(self) -> Bool {
+pub fn Pruner.can_drop(edit self) -> Bool {
   proved require @has_next()
   claim if result { @is_droppable() }
 
@@ -74,7 +83,7 @@ pub fn Pruner.can_drop(self) -> Bool {
   at_risk.retain_all(@covered[@needs[step][@at]])
   at_risk.remove_all(@covered[step])
   at_risk.remove_all(@by_later_needs[@at + 1])
-  if @breaks_an_order(at_risk) { return false }
+  if not at_risk.is_empty() and @breaks_an_order(at_risk) { return false }
 
   prove every started: [Bool] {
     every later in 0..started.size {
@@ -197,83 +206,28 @@ fn suffix_unions(steps: [Size], sets: [BitSet]) -> List<BitSet> {
 }
 
 // Says whether some step would stop waiting for one that it requires, if the current step stopped
-// waiting for those in `at_risk`. It follows 64 of them at a time.
-fn Pruner.breaks_an_order(self, at_risk: BitSet) -> Bool {
-  claim result or every later, steps in @required {
-    every other: Size {
-      if @positions[later] >= @position and steps.has(other) and at_risk.has(other) {
-        @would_wait(later, other)
-      }
-    }
-  }
-
+// waiting for those in `at_risk`.
+fn Pruner.breaks_an_order(edit self, at_risk: BitSet) -> Bool {
   if @required[@order[@position]].has_any(at_risk) { return true }
-  for index in 0..@needs.size.ceil_div(64) {
-    invariant every later, steps in @required {
-      every other in 0..64 * index {
-        if @positions[later] > @position and steps.has(other) and at_risk.has(other) {
-          @would_wait(later, other)
-        }
-      }
-    }
 
-    if @breaks_a_later_order(at_risk, index) { return true }
+  @record_entrances()
+  for target in reverse at_risk.list() {
+    if not @detours.get_round(@position, target) { return true }
   }
 
   false
 }
 
-// The same for the steps after the current one, and one word of `at_risk`.
-fn Pruner.breaks_a_later_order(self, at_risk: BitSet, index: Size) -> Bool {
-  claim result or every later, steps in @required {
-    every other in 64 * index..64 * index + 64 {
-      if @positions[later] > @position and steps.has(other) and at_risk.has(other) {
-        @would_wait(later, other)
-      }
+// This waits until it's needed, since many audits never look for a detour.
+fn Pruner.record_entrances(edit self) {
+  for position in @recorded..@position {
+    finished = @order[position]
+    for dependent in @dependents[finished] {
+      var targets = copy @covered[finished]
+      targets.retain_all(@relied_on[dependent])
+      @detours.add_entrance(@positions[dependent], targets)
     }
   }
 
-  mask = word(at_risk, index)
-  if mask == 0 { return false }
-
-  rest = @order[@position..]
-  var awaited = List.filled(rest.size, u64(0))
-  for offset in 1..rest.size {
-    invariant every at, bits in awaited { @would_wait_for_word(rest[at], index, bits) }
-    invariant every done, steps in @required {
-      every other in 64 * index..64 * index + 64 {
-        if @position < @positions[done] < @position + offset
-            and steps.has(other)
-            and at_risk.has(other) {
-          @would_wait(done, other)
-        }
-      }
-    }
-
-    later = rest[offset]
-    var bits: u64 = 0
-    for need in reverse @needs[later] {
-      invariant @would_wait_for_word(later, index, bits)
-
-      proof waits_through_a_need(self, later, need)
-      distance = @positions[need] - @position
-      bits |= if distance < 0 { word(@covered[need], index) } else { awaited[distance] }
-      if bits & mask == mask { break }
-    }
-
-    awaited[offset] = bits
-    missing = mask & ~bits
-    if missing != 0 and missing & word(@required[later], index) != 0 { return true }
-  }
-
-  false
-}
-
-// A set stores no words past its greatest member.
-fn word(steps: BitSet, index: Size) -> u64 {
-  claim every step in 64 * index..64 * index + 64 {
-    has_bit(result, step - 64 * index) == steps.has(step)
-  }
-
-  steps.key().get(index) else 0
+  @recorded = @position
 }

@@ -1,6 +1,7 @@
 // Runs a step once all that it needs has run, and each resource that it waits for has been written.
 part proofs/scheduler
 
+import ./dag { are_dependents, dependents_of }
 import ./orders
 import ./pipeline { Pipeline }
 
@@ -17,7 +18,7 @@ pub fn Scheduler.new(pipeline: Pipeline) -> Scheduler {
   claim result.is_for(pipeline)
   claim every readers in result.waiting_readers { readers.is_empty() }
 
-  dependents = pipeline.dag.dependents()
+  dependents = dependents_of(pipeline.dag.needs)
   var wait_counts = List.filled(dependents.size, 0)
   for need, steps in dependents {
     invariant every step, count in wait_counts { count == mentions(dependents[..need], step) }
@@ -164,7 +165,7 @@ fn release(steps: [Size], ranks: [Size], edit wait_counts: [Int], edit ready: He
 }
 
 pub spec fn Scheduler.is_for(self, pipeline: Pipeline) -> Bool {
-  pipeline.dag.has_dependents(@dependents)
+  are_dependents(pipeline.dag.needs, @dependents)
     and @wait_counts.size == @dependents.size
     and @waiting_readers.size == pipeline.resources.size
 }

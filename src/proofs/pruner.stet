@@ -100,34 +100,3 @@ proof fn only_steps_at_risk_are_lost(pruner: Pruner, started: [Bool], later: Siz
   prove restored[later] and restored[lost]
   prove orders.respects_sets(started, pruner.covered)
 }
-
-// If the next dependency were dropped, `later` would still wait for `earlier`.
-spec fn Pruner.would_wait(self, later: Size, earlier: Int) -> Bool {
-  every started: [Bool] {
-    if @would_allow(started)
-        and later < started.size
-        and 0 <= earlier < started.size
-        and started[later] {
-      started[earlier]
-    }
-  }
-}
-
-spec fn Pruner.would_wait_for_word(self, later: Size, index: Size, bits: u64) -> Bool {
-  every step in 64 * index..64 * index + 64 {
-    if has_bit(bits, step - 64 * index) { @would_wait(later, step) }
-  }
-}
-
-proof fn waits_through_a_need(pruner: Pruner, later: Size, need: Size) {
-  require later < pruner.needs.size,
-    pruner.positions[later] > pruner.position,
-    pruner.needs[later].has(need)
-  claim every earlier: Int {
-    if pruner.covered[need].has(earlier) or pruner.would_wait(need, earlier) {
-      pruner.would_wait(later, earlier)
-    }
-  }
-}
-
-spec fn has_bit(bits: u64, bit: Int) -> Bool { 0 <= bit < 64 and (bits >> bit) & 1 == 1 }
