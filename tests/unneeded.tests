@@ -52,3 +52,16 @@ test "a chain that only an addition makes unneeded is left for the next audit" {
   expect shown(audit_rows(["a|||x", "gate|a||", "b|a|x|y", "c|gate b|x y|"]).unneeded)
     == ["gate needs a", "c needs gate"]
 }
+
+test "a dependency stays if another producer could end a conflict without it" {
+  report = audit_rows(["a||x|", "b|a||y", "c|a||y", "d||y|x"])
+  expect report.unneeded.is_empty() and report.races.size == 3
+  expect shown(report.additions) == ["c needs b", "d needs c"]
+  expect shown(report.conflicts)
+    == ["a reads x, but can't wait for d: d needs b needs a (nothing passes along: b needs a)"]
+}
+
+test "it goes if another read still forces the conflict" {
+  report = audit_rows(["a||x|", "b|a||y", "c|a||y z", "d||y z|x"])
+  expect shown(report.unneeded) == ["b needs a"]
+}
