@@ -799,3 +799,24 @@ test "the order in which traces list their files changes no advice, whoever wins
     expect again.defeats == report.defeats
   }
 }
+
+// Few resources give each one several writers, so readers have a choice of producer.
+test "each conflict is still forced once the unneeded dependencies are removed" {
+  set_time_limit(120s)
+  for seed in 0..10_000 {
+    var world = random_world(u64(seed), 6, 3, Shape { needs: 3, reads: 1, writes: 1 })
+    for edit step in world.steps { step.outputs.clear() }
+    if audit(world.steps, world.traces, world.sources).conflicts.is_empty() { continue }
+
+    report = checked_audit(world)
+    for edit step in world.steps {
+      step.needs.retain(needs => not report.unneeded.has(Dependency { step: step.name, needs }))
+    }
+
+    reported = in_conflict(report)
+    for order in world.legal_orders([]) {
+      starved = world.starved_by(order)
+      expect starved == reported or not reported.has_all(starved)
+    }
+  }
+}
