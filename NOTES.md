@@ -21,6 +21,7 @@ None.
 13. Winners change no mismatch, nor which reads are conflicts.
 14. Naming winners never puts a step before a writer of something that it reads, if it would have followed that writer with none named. Every traced read counts, even an undeclared one, a read of a source, or an edit in place.
 15. If the advice leaves a step to overwrite my winner's version, other than by a declared edit, both answers tell me.
+16. Removing the unneeded dependencies leaves every conflict forced: no legal order gives its read a producer without taking one from a read that isn't a conflict.
 
 ## Other rules
 - A step with several traces takes its place in the record's order from the first of them.

@@ -5,6 +5,7 @@ part proofs/unneeded
 
 import bitset { BitSet }
 import ./causes { are_the_causes, awaited_through, has_all_causes, put_readers_first }
+import ./holds { Holds }
 import ./orders
 import ./pipeline { Pipeline }
 import ./plan { Demand, Plan, reader_is_first }
@@ -35,7 +36,10 @@ pub fn divide_needs(
 
   dag = pipeline.dag
   ordered = ordered_sharers(pipeline, sharers)
-  held = held_readers(pipeline, plan, causes)
+  awaited = awaited_through(causes, plan)
+  proof causes_hold_the_readers(pipeline, plan, causes, awaited)
+  held = held_readers(pipeline, plan, awaited)
+  var forcing = Holds(pipeline, sharers, awaited, plan)
   var declared = Pruner(dag.needs, ordered, plan), causal = Pruner(causes, held, plan)
   spec first_declared = declared
   spec first_causal = causal
@@ -58,7 +62,7 @@ pub fn divide_needs(
 
     prove kept[step] == [] and causal.kept[step] == []
     (kept[step], unneeded[step]) =
-      divide_step(dag.needs[step], ordered[step], edit declared, edit causal)
+      divide_step(pipeline, step, ordered[step], edit declared, edit causal, edit forcing)
     declared.finish_step()
     causal.finish_step()
   }
@@ -84,11 +88,15 @@ pub fn divide_needs(
 
 // Returns the needs of the pruners' current step that are kept, and those that aren't.
 fn divide_step(
-  needs: [Size],
+  pipeline: Pipeline,
+  step: Size,
   sharers: BitSet,
   edit declared: Pruner,
   edit causal: Pruner,
+  edit forcing: Holds,
 ) -> (List<Size>, List<Size>) {
+  proved require step < pipeline.names.size
+  spec needs = pipeline.dag.needs[step]
   proved require are_in_step(declared, causal),
     declared.position < declared.order.size,
     declared.at == 0
@@ -99,12 +107,15 @@ fn divide_step(
   claim has_decided(old causal, causal, needs.size, result.0)
 
   var kept = List<Size>(), unneeded = List<Size>()
-  for at, need in needs {
+  for at, need in pipeline.dag.needs[step] {
     invariant is_split(needs[..at], kept, unneeded)
     invariant has_decided(old declared, declared, at, kept)
     invariant has_decided(old causal, causal, at, kept)
 
-    if not sharers.has(need) and declared.can_drop() and causal.can_drop() {
+    if not sharers.has(need)
+        and declared.can_drop()
+        and causal.can_drop()
+        and forcing.try_drop(pipeline, step, need) {
       unneeded.push(need)
       declared.drop_need()
       causal.drop_need()
@@ -138,9 +149,13 @@ fn ordered_sharers(pipeline: Pipeline, sharers: [BitSet]) -> List<BitSet> {
 
 // For each step, the readers in conflict over what it writes or declares as an output, if the
 // causes make it wait for them and the declared needs alone don't.
-fn held_readers(pipeline: Pipeline, plan: Plan, causes: [List<Size>]) -> List<BitSet> {
-  proved require plan.fits(pipeline), put_readers_first(pipeline, plan, causes)
-  claim orders.ensures(causes, result) and are_held(pipeline, plan, result)
+fn held_readers(pipeline: Pipeline, plan: Plan, awaited: [BitSet]) -> List<BitSet> {
+  proved require plan.fits(pipeline), are_held(pipeline, plan, awaited)
+  claim are_held(pipeline, plan, result) and every step, readers in result {
+    every reader: Size {
+      if readers.has(reader) { awaited[step].has(reader) }
+    }
+  }
 
   var held = List.filled(pipeline.names.size, BitSet.new())
   for demand in plan.unmet {
@@ -156,11 +171,6 @@ fn held_readers(pipeline: Pipeline, plan: Plan, causes: [List<Size>]) -> List<Bi
     resource = pipeline.resources[demand.resource]
     hold_reader(demand.reader, resource.writers, edit held)
     hold_reader(demand.reader, resource.skippers, edit held)
-  }
-
-  awaited = awaited_through(causes, plan)
-  prove are_held(pipeline, plan, awaited) by {
-    causes_hold_the_readers(pipeline, plan, causes, awaited)
   }
 
   for step in 0..held.size {

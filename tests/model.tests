@@ -373,6 +373,30 @@ fn World.orders_all(self, dependencies: [Dependency], pairs: [(Text, Text)]) -> 
   pairs.all(((a, b)) => chains.is_before(a, b))
 }
 
+// Whether no conflict's writer can run before its reader, if all the other reads get a producer.
+fn World.forces_all(self, dependencies: [Dependency], report: Report) -> Bool {
+  starved = in_conflict(report)
+
+  // Each step waits for one step of each of its sets.
+  var waits = Map.of(@steps, step => (step.name, List<Set<Text>>()))
+  for dependency in dependencies { waits[dependency.step].push(Set.of([dependency.needs])) }
+  for (reader, resource) in @demands() {
+    if not starved.has((reader, resource)) { waits[reader].push(Set.of(@writers(resource))) }
+  }
+
+  report.conflicts.all(conflict => {
+    var done = Set<Text>(), count = -1
+    while done.size > count {
+      count = done.size
+      for name, choices in waits {
+        if name != conflict.reader and choices.all(it => done.has_any(it)) { done.add(name) }
+      }
+    }
+
+    not @writers(conflict.resource).any(writer => done.has(writer))
+  })
+}
+
 fn check_unneeded(world: World, report: Report) {
   before = world.relied_on(world.declared(), (a, b) => world.share(a, b) or world.is_gate(b.step))
   after = world.relied_on(world.declared() + report.additions, contend)
@@ -392,11 +416,13 @@ fn check_unneeded(world: World, report: Report) {
       .map(trace => (it.reader, trace.step))
   })
 
-  expect world.orders_all(kept + feeds, held)
+  expect world.orders_all(kept + feeds, held) and world.forces_all(kept, report)
   for dependency in kept {
     if before.has((dependency.needs, dependency.step)) { continue }
     rest = kept.filter(it => it != dependency)
-    expect not (world.orders_all(rest, before) and world.orders_all(rest + feeds, held))
+    expect not (world.orders_all(rest, before)
+      and world.orders_all(rest + feeds, held)
+      and world.forces_all(rest, report))
   }
 }
 
