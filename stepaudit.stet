@@ -102,11 +102,6 @@ pub fn audit(
       and rules.conflicts_are_unavoidable(steps, traces, sources, result.conflicts)
   }
 
-  // Each race goes a winner's way, unless that would cost a reader or another such race.
-  claim if succeeds {
-    rules.winners_have_their_way(steps, traces, sources, winners, result)
-  }
-
   // Each example order is legal, and reverses the two steps in question.
   claim if succeeds {
     every race in result.races {
@@ -136,17 +131,20 @@ pub fn audit(
     }
   }
 
-  // This lets `rewire` speak of an audit's additions and conflicts without running one.
+  // This lets other claims speak of an audit's findings without running one.
   claim if succeeds
-      and Pipeline(steps, traces, sources, winners) returns given
+      and Pipeline(steps, traces, sources) returns given
       and given.partners() returns pairs
-      and Plan(given, pairs) returns planned {
+      and Plan(given, pairs) returns plain
+      and plain.with_winners(given, pairs, winners) returns planned {
     rules.comes_from_plan(steps, given, planned, result)
+      and races.are_the_races(given, planned, result.races)
   }
 
-  observed = Frozen.of(Pipeline(steps, traces, sources, winners))
+  observed = Frozen.of(Pipeline(steps, traces, sources))
+  pipeline.check_winners(steps, traces, winners)
   partners = observed.partners()
-  intended = Plan(observed, partners)
+  intended = Plan(observed, partners).with_winners(observed, partners, winners)
   found = races.find_races(observed, partners, intended)
   rivals = races.rivals(found, observed.names.size)
   causes = find_causes(observed, rivals, intended)
@@ -176,9 +174,36 @@ pub fn audit(
     steps, traces, sources, numbered, intended, needs, added, report,
   )
   proof rules.conflicts_keep_the_rules(steps, traces, sources, numbered, intended, report)
-  proof rules.winners_keep_the_rules(steps, traces, sources, winners, numbered, intended, report)
   proof rules.report_comes_from_plan(steps, numbered, intended, needs, rivals, added, report)
   report
+}
+
+// How an audit with winners compares with one that names none.
+pub proof fn winners_only_turn_safe_races(
+  steps: [Step],
+  traces: [Trace],
+  sources: [Text],
+  winners: Map<Text, Text>,
+) {
+  // No step goes before a writer of what it reads that it would have followed. Each race goes a
+  // winner's way, unless that would break this rule or cost another such race.
+  claim if audit(steps, traces, sources) returns plain
+      and audit(steps, traces, sources, winners) returns report {
+    rules.readers_stay_after_writers(steps, traces, plain, report)
+      and rules.winners_have_their_way(steps, traces, sources, winners, plain.races, report.races)
+  }
+
+  if audit(steps, traces, sources) returns plain
+      and audit(steps, traces, sources, winners) returns report
+      and Pipeline(steps, traces, sources) returns given
+      and given.partners() returns pairs
+      and Plan(given, pairs) returns first
+      and first.with_winners(given, pairs, winners) returns planned {
+    rules.winners_spare_the_readers(steps, traces, sources, given, first, planned, plain, report)
+    rules.winners_keep_the_rules(
+      steps, traces, sources, winners, given, first, planned, plain.races, report.races,
+    )
+  }
 }
 
 // Whether the audit found nothing at all.
@@ -272,9 +297,10 @@ pub fn rewire(
       and timing.is_run_time(result.steps, traces, result.as_rewired)
   }
 
-  observed = Pipeline(steps, traces, sources, winners)
+  observed = Pipeline(steps, traces, sources)
+  pipeline.check_winners(steps, traces, winners)
   partners = observed.partners()
-  intended = Plan(observed, partners)
+  intended = Plan(observed, partners).with_winners(observed, partners, winners)
   rewiring.refuse_conflicts(observed, intended)
   waits = find_waits(observed, partners, intended)
   rewired = rewiring.rewired_steps(steps, observed, waits, intended)

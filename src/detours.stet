@@ -8,6 +8,7 @@
 // step here goes by its position in the plan.
 import bitset { BitSet }
 import ./plan { Plan }
+import ./sets
 
 pub type Detours {
   // For each position, itself and all that wait for it, and itself and all that it waits for.
@@ -28,7 +29,9 @@ data Search { doubtful: BitSet, expiry: Size }
 pub fn Detours.new(needs: [List<Size>], required: [BitSet], plan: Plan) -> Detours {
   empty = List.filled(needs.size, BitSet.new())
   var requirers = copy empty
-  for position, step in plan.order { add_to_each(edit requirers, required[step], position) }
+  for position, step in plan.order {
+    sets.add_member(edit requirers, required[step].list(), position)
+  }
 
   by_position = plan.order.map(step => needs[step].map(need => plan.positions[need]))
   Detours {
@@ -67,7 +70,7 @@ fn find_ancestors(needs: [List<Size>]) -> List<BitSet> {
 pub fn Detours.add_entrance(edit self, position: Size, take targets: BitSet) {
   targets.remove_all(@entered[position])
   @entered[position].add_all(targets)
-  add_to_each(edit @entrances, targets, position)
+  sets.add_member(edit @entrances, targets.list(), position)
 }
 
 // Whether each of the target's requirers that follows `position` has an entrance after it. The
@@ -111,8 +114,4 @@ fn last_shared(a: BitSet, b: BitSet, after: Size) -> Size? {
   }
 
   none
-}
-
-fn add_to_each(edit sets: [BitSet], places: BitSet, member: Size) {
-  for place in places.list() { sets[place].add(member) }
 }

@@ -68,8 +68,6 @@ pub InputError is Shown {
 pub data Resource {
   name: Text,
   is_source: Bool,
-  // The writer whose version the caller wants.
-  winner: Size? = none,
   readers: List<Size> = [],
   writers: List<Size> = [],
   // The steps that declare it as an output, but didn't write it in this run.
@@ -95,38 +93,24 @@ pub type Pipeline {
   claim is_numbering(@names, @numbers)
   claim has_each_need_once(@dag.needs)
   claim @touched.size == @names.size and is_index(@touched, @resources)
-  claim @updated.size == @names.size
+  claim @updated.size == @names.size and @turns.size == @names.size
 
-pub fn Pipeline.new(
-  steps: [Step],
-  traces: [Trace],
-  sources: [Text],
-  winners: Map<Text, Text> = Map(),
-) -> Pipeline fails InputError {
+pub fn Pipeline.new(steps: [Step], traces: [Trace], sources: [Text]) -> Pipeline fails InputError {
   claim if succeeds { terms.names_match(steps, traces) and result.has_steps(steps) }
   claim if succeeds {
     result.has_traces(traces, sources) and result.has_updates(steps)
   }
 
   claim if succeeds { result.has_outputs(steps) and result.has_gates(steps) }
-  claim if succeeds {
-    terms.can_all_win(steps, traces, winners) and result.has_winners(winners)
-  }
-
-  claim if terms.names_match(steps, traces) and terms.can_all_win(steps, traces, winners) {
-    succeeds or fails :declared_cycle(_)
-  }
-
-  claim if fails InputError(error) { terms.is_right_refusal(steps, traces, winners, error) }
+  claim if terms.names_match(steps, traces) { succeeds or fails :declared_cycle(_) }
+  claim if fails InputError(error) { terms.has_fault(steps, traces, error) }
 
   check_names(steps, traces)
   names = legal_order(steps, traces)
-  check_winners(steps, traces, winners)
   numbers = number_steps(steps, names)
   (touched, resource_names) = number_traces(traces, names, numbers)
   declarers = index_outputs(steps, numbers)
-  chosen = resource_names.map(name => winners.get(name).map(step => numbers[step]))
-  resources = index_resources(touched, resource_names, sources, chosen, declarers)
+  resources = index_resources(touched, resource_names, sources, declarers)
   updated = updates.find_updates(steps, names, touched, resources)
   needs = number_needs(steps, names, numbers)
   turns = find_turns(traces, numbers)
@@ -147,14 +131,6 @@ pub spec fn Pipeline.has_steps(self, steps: [Step]) -> Bool {
 
 pub spec fn Pipeline.has_gates(self, steps: [Step]) -> Bool {
   every number, name in @names { @gates.has(number) == terms.is_gate(steps, name) }
-}
-
-pub spec fn Pipeline.has_winners(self, winners: Map<Text, Text>) -> Bool {
-  every resource in @resources {
-    every step, name in @names {
-      (resource.winner == step) == (winners.get(resource.name) == name)
-    }
-  }
 }
 
 // It has exactly the reads and writes of these traces.
@@ -284,8 +260,19 @@ pub fn Pipeline.sharers(self, partners: [BitSet]) -> List<BitSet> {
 
 // For each step, the writers of all that it reads, which may include the step itself.
 pub fn Pipeline.writers_of_reads(self) -> List<BitSet> {
+  claim result.size == @names.size and every reader, steps in result {
+    every writer: Size { steps.has(writer) == @reads_from(reader, writer) }
+  }
+
   var writers = List.filled(@names.size, BitSet.new())
-  for resource in @resources {
+  for number, resource in @resources {
+    invariant writers.size == @names.size and every reader, steps in writers {
+      every writer: Size {
+        steps.has(writer)
+          == any done in 0..number { @reads(reader, done) and @writes(writer, done) }
+      }
+    }
+
     if resource.readers.is_empty() { continue }
     add_to_each(edit writers, resource.readers, BitSet.of(resource.writers))
   }
@@ -309,6 +296,10 @@ pub spec fn Pipeline.reads(self, step: Size, resource: Size) -> Bool {
 
 pub spec fn Pipeline.writes(self, step: Size, resource: Size) -> Bool {
   step < @touched.size and @touched[step].writes.has(resource)
+}
+
+pub spec fn Pipeline.reads_from(self, reader: Size, writer: Size) -> Bool {
+  any resource in 0..@resources.size { @reads(reader, resource) and @writes(writer, resource) }
 }
 
 // One of the steps writes the resource, and the other touches it.
@@ -378,7 +369,7 @@ fn check_names(steps: [Step], traces: [Trace]) fails InputError {
   }
 }
 
-fn check_winners(steps: [Step], traces: [Trace], winners: Map<Text, Text>) fails InputError {
+pub fn check_winners(steps: [Step], traces: [Trace], winners: Map<Text, Text>) fails InputError {
   proved require terms.names_match(steps, traces)
   claim succeeds == terms.can_all_win(steps, traces, winners)
   claim if fails InputError(error) { terms.is_right_refusal(steps, traces, winners, error) }
@@ -572,14 +563,11 @@ fn index_resources(
   touched: [Touched],
   names: [Text],
   sources: [Text],
-  winners: [Size?],
   declarers: Map<Text, List<Size>>,
 ) -> List<Resource> {
   claim result.size == names.size
   claim every number, resource in result {
-    resource.name == names[number]
-      and resource.is_source == sources.has(resource.name)
-      and resource.winner == winners[number]
+    resource.name == names[number] and resource.is_source == sources.has(resource.name)
   }
 
   claim every number, resource in result {
@@ -607,7 +595,6 @@ fn index_resources(
   List.filled_by(names.size, number => Resource {
     name: names[number],
     is_source: known.has(names[number]),
-    winner: winners[number],
     readers: readers[number],
     writers: writers[number],
     skippers: match declarers.get(names[number]) {

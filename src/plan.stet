@@ -4,13 +4,14 @@
 part proofs/plan
 
 import bitset { BitSet }
+import ./additions { are_earlier }
 import ./dag { Dag }
 import ./orders
 import ./pipeline { Pipeline }
 import ./precedence { Precedence }
 import ./preference
 import ./scheduler { Scheduler }
-import ./wishes as wishing { is_wish }
+import ./wishes as wishing { Wish, asks, is_wish }
 
 // A read that only works if another step has written the resource first. Any writer will do.
 pub data Demand { reader: Size, resource: Size }
@@ -24,10 +25,10 @@ pub type Plan {
 }
   claim orders.are_positions(@positions, @order)
 
+// The plan with no winners named.
 pub fn Plan.new(pipeline: Pipeline, partners: [BitSet]) -> Plan {
   claim result.fits(pipeline)
   claim are_forced(pipeline, result.unmet)
-  claim result.grants_what_it_can(pipeline)
 
   demands = all_demands(pipeline)
   strict = scheduler_for(pipeline, demands)
@@ -74,29 +75,74 @@ pub fn Plan.new(pipeline: Pipeline, partners: [BitSet]) -> Plan {
   }
 
   proof stuck_demands_are_forced(pipeline, waiting, unmet)
-  Plan { positions, order, unmet }.with_winners(pipeline, partners)
+  Plan { positions, order, unmet }
 }
 
 // Turns the races that go against a winner, as far as it can. A trace can't show which writer
 // deletes a file, so each step stays after every writer of what it reads that it now follows.
-fn Plan.with_winners(take self, pipeline: Pipeline, partners: [BitSet]) -> Plan {
-  wishes = wishing.find_wishes(pipeline)
-  pending = wishes.filter(wish => @positions[wish.later] < @positions[wish.earlier])
+pub fn Plan.with_winners(
+  self,
+  pipeline: Pipeline,
+  partners: [BitSet],
+  winners: Map<Text, Text>,
+) -> Plan {
+  proved require @fits(pipeline), are_forced(pipeline, @unmet)
+  claim result.fits(pipeline) and identical(result.unmet, @unmet)
+  claim keeps_reads(pipeline, @positions, result.positions)
+  claim grants_what_it_can(pipeline, winners, @positions, result.positions)
+  claim if winners.is_empty() { identical(result, self) }
+
+  wishes = wishing.find_wishes(pipeline, winners)
+  pending = wishing.by_priority(
+    pipeline,
+    wishes.filter(wish => @positions[wish.later] < @positions[wish.earlier]),
+  )
   if pending.is_empty() { return self }
 
-  var wanted = pipeline.writers_of_reads()
-  for step, needs in pipeline.dag.needs { wanted[step].add_all(BitSet.of(needs)) }
-  for wish in wishes { wanted[wish.later].add(wish.earlier) }
+  firm = @firm_needs(pipeline, wishes)
+  var settled = Precedence(firm, self)
+  settled.grant(pending)
+  order = preference.preferred_order(pipeline, partners, settled)
+  positions = orders.positions_in(pipeline.dag, order)
+  prove are_earlier(settled.needs, positions)
+  proof settled_order_suits_winners(
+    pipeline, winners, self, wishes, firm, pending, settled, positions,
+  )
+  proof same_reads_are_fed(pipeline, self, positions)
+  Plan { positions, order, unmet: @unmet }
+}
 
-  firm = @earlier_among(wanted)
-  var settled = Precedence(firm.size)
-  for step in @order { settled.put_after(step, firm[step].list()) }
-  for step, its_wishes in wishing.by_priority(pipeline, pending).group_by(wish => wish.later) {
-    settled.put_after(step, its_wishes.map(wish => wish.earlier))
+// For each step, those that it now follows and that no winner may put after it.
+fn Plan.firm_needs(self, pipeline: Pipeline, wishes: [Wish]) -> List<BitSet> {
+  proved require @fits(pipeline)
+  claim are_firm(pipeline, @positions, wishes, result)
+
+  var wanted = pipeline.writers_of_reads()
+  spec writers = wanted
+  for step, needs in pipeline.dag.needs {
+    invariant wanted.size == writers.size and every later, steps in wanted {
+      every earlier: Size {
+        steps.has(earlier)
+          == (writers[later].has(earlier)
+            or (later < step and pipeline.dag.needs[later].has(earlier)))
+      }
+    }
+
+    wanted[step].add_all(BitSet.of(needs))
   }
 
-  order = preference.preferred_order(pipeline, partners, settled)
-  Plan { positions: orders.positions_in(pipeline.dag, order), order, unmet: @unmet }
+  spec needed = wanted
+  for at, wish in wishes {
+    invariant wanted.size == needed.size and every later, steps in wanted {
+      every earlier: Size {
+        steps.has(earlier) == (needed[later].has(earlier) or asks(wishes[..at], earlier, later))
+      }
+    }
+
+    wanted[wish.later].add(wish.earlier)
+  }
+
+  @earlier_among(wanted)
 }
 
 // For each step, those in its set that the plan puts before it.
@@ -239,46 +285,44 @@ pub spec fn Plan.fits(self, pipeline: Pipeline) -> Bool {
     }
 }
 
-// No run that does as much for the readers and the winners grants a wish that this doesn't.
-pub spec fn Plan.grants_what_it_can(self, pipeline: Pipeline) -> Bool {
-  every started: [Bool] {
-    every times: [Size] {
-      if serves(pipeline, @unmet, started, times)
-          and grants_as_much(pipeline, @positions, started, times) {
-        grants_no_more(pipeline, @positions, started)
+// Each step still follows the writers of what it reads that it did in `plain`.
+pub spec fn keeps_reads(pipeline: Pipeline, plain: [Size], positions: [Size]) -> Bool {
+  positions.size == plain.size and every reader in 0..plain.size {
+    every writer in 0..plain.size {
+      if pipeline.reads_from(reader, writer) and plain[writer] < plain[reader] {
+        positions[writer] < positions[reader]
       }
     }
   }
 }
 
-// The steps that have started kept to each wish that these positions grant.
-pub spec fn grants_as_much(
+// No order that does as much for the readers and the winners grants a wish that this doesn't.
+pub spec fn grants_what_it_can(
   pipeline: Pipeline,
+  winners: Map<Text, Text>,
+  plain: [Size],
   positions: [Size],
-  started: [Bool],
-  times: [Size],
 ) -> Bool {
-  started.size == positions.size
-    and times.size == positions.size
-    and every later in 0..started.size {
-      every earlier in 0..started.size {
-        if is_wish(pipeline, earlier, later)
-            and positions[earlier] < positions[later]
-            and started[later] {
-          started[earlier] and times[earlier] < times[later]
-        }
-      }
+  every times: [Size] {
+    if orders.is_ranking(pipeline.dag, times)
+        and keeps_reads(pipeline, plain, times)
+        and grants_as_much(pipeline, winners, positions, times) {
+      grants_as_much(pipeline, winners, times, positions)
     }
+  }
 }
 
-// They've kept to no wish that these positions deny.
-pub spec fn grants_no_more(pipeline: Pipeline, positions: [Size], started: [Bool]) -> Bool {
-  started.size == positions.size and every later in 0..started.size {
-    every earlier in 0..started.size {
-      if is_wish(pipeline, earlier, later)
-          and positions[later] < positions[earlier]
-          and started[earlier] {
-        started[later]
+// `times` grant each wish that `positions` do.
+pub spec fn grants_as_much(
+  pipeline: Pipeline,
+  winners: Map<Text, Text>,
+  positions: [Size],
+  times: [Size],
+) -> Bool {
+  times.size == positions.size and every later in 0..times.size {
+    every earlier in 0..times.size {
+      if is_wish(pipeline, winners, earlier, later) and positions[earlier] < positions[later] {
+        times[earlier] < times[later]
       }
     }
   }

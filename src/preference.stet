@@ -3,9 +3,12 @@
 //
 // It isn't enough to run the first step that's ready, since a step that's waiting for a producer
 // would be overtaken by partners that could have waited too.
+part proofs/preference
+
 import bitset { BitSet }
+import ./orders
 import ./pipeline { Pipeline }
-import ./precedence { Precedence }
+import ./precedence { Precedence, are_followers }
 
 // Returns where each step should be in the order. `waiting` has the readers that wait for each
 // resource, and `draft` is a legal order that feeds them all.
@@ -35,6 +38,9 @@ pub fn preferred_ranks(
 
 // The same choice, where it's already settled which steps each one has to follow.
 pub fn preferred_order(pipeline: Pipeline, partners: [BitSet], settled: Precedence) -> List<Size> {
+  proved require settled.needs.size == pipeline.names.size
+  claim is_arranged(settled.needs, result)
+
   arrange(settled.needs, settled.followers(), earlier_partners(pipeline, partners), pipeline.turns)
 }
 
@@ -73,11 +79,28 @@ data Visit { step: Size, awaited: BitSet, blocked: BitSet }
 
 // Puts each step after its needs, and after each earlier partner that wouldn't close a cycle.
 fn arrange(needs: [BitSet], followers: [BitSet], earlier: [BitSet], turns: [Size]) -> List<Size> {
+  spec is_sound = are_followers(needs, followers) and turns.size == needs.size
+  claim if is_sound { is_arranged(needs, result) }
+
   var order = List<Size>(), placed = BitSet.new(), stack = List<Visit>()
-  for start in by_rank(turns) {
+  starts = by_rank(turns)
+  for at, start in starts {
+    invariant stack.is_empty()
+      and if is_sound {
+        has_placed(needs, order, placed) and every done in starts[..at] { placed.has(done) }
+      }
+
     if placed.has(start) { continue }
     stack.push(visit(start, needs[start], earlier[start], followers[start]))
     while stack.pop() is some(top) {
+      invariant if is_sound { has_placed(needs, order, placed) }
+      invariant if is_sound { are_open(needs, stack, placed) }
+      invariant if is_sound {
+        every done in starts[..at] { placed.has(done) }
+      }
+
+      invariant placed.has(start) or (stack.size > 0 and stack[0].step == start)
+
       var awaited = copy top.awaited
       awaited.remove_all(placed)
       if awaited.first_from(0) is some(next) {
@@ -122,5 +145,7 @@ fn ranks_in(order: [Size]) -> List<Size> {
 }
 
 fn by_rank(ranks: [Size]) -> List<Size> {
+  claim every step: Size { result.has(step) == (step < ranks.size) }
+
   List.filled_by(ranks.size, step => Size(step)).sorted_by(step => ranks[step])
 }

@@ -14,8 +14,8 @@ import ./naming
 import ./orders
 import ./pipeline { Dependency, Pipeline, Step, Trace }
 import ./plan {
-  Demand, Plan, are_forced, grants_as_much, grants_no_more, is_demand, is_fed, reader_is_first,
-  serves,
+  Demand, Plan, are_forced, grants_as_much, grants_what_it_can, is_demand, is_fed, keeps_reads,
+  reader_is_first, serves,
 }
 import ./races { Hazard, Race, are_the_races, are_the_rivals, is_hazard, is_race, is_real }
 import ./rewiring { follow_the_waits, is_awaited }
@@ -25,7 +25,7 @@ import ./terms {
 }
 import ./unneeded { Division, divides, follows_plan, keeps_sharers_ordered }
 import ./waits { are_the_waits, is_mended_moment, is_put_before }
-import ./wishes { is_wish }
+import ./wishes { Wish, is_wish }
 
 pub spec fn ordered_steps_never_race(steps: [Step], races: [Race]) -> Bool {
   every race in races {
@@ -139,21 +139,40 @@ pub spec fn conflicts_are_unavoidable(
   }
 }
 
-// A race only goes against a winner if no legal order turns it round, without starving a read that
-// isn't a conflict or turning a race that goes a winner's way.
+// If the `plain` advice puts a step after a writer of something that it reads, so does this
+// report's.
+pub spec fn readers_stay_after_writers(
+  steps: [Step],
+  traces: [Trace],
+  plain: Report,
+  report: Report,
+) -> Bool {
+  every before: [Step] {
+    every after: [Step] {
+      if terms.is_mended(steps, plain.additions, before)
+          and terms.is_mended(steps, report.additions, after) {
+        keeps_chains_to_readers(traces, before, after)
+      }
+    }
+  }
+}
+
+// A race only goes against a winner if no legal order turns it round, without turning a race that
+// goes a winner's way, or one of the `plain` races in which a reader follows a writer.
 pub spec fn winners_have_their_way(
   steps: [Step],
   traces: [Trace],
   sources: [Text],
   winners: Map<Text, Text>,
-  report: Report,
+  plain: [Race],
+  races: [Race],
 ) -> Bool {
-  every race in report.races {
+  every race in races {
     every order: [Text] {
       if terms.is_meant_before(traces, sources, winners, race.second, race.first)
           and is_legal(steps, order)
-          and feeds_all_but(steps, traces, sources, report.conflicts, order)
-          and keeps_won_races(traces, sources, winners, report.races, order) {
+          and keeps_read_races(traces, plain, order)
+          and keeps_won_races(traces, sources, winners, races, order) {
         not precedes(order, race.second, race.first)
       }
     }
@@ -217,6 +236,24 @@ pub spec fn keeps_what_matters(steps: [Step], traces: [Trace], rewired: [Step]) 
 pub spec fn is_never_slower(mended: [Step], traces: [Trace], rewired: [Step]) -> Bool {
   every limit: i128 {
     if takes_at_most(mended, traces, limit) { takes_at_most(rewired, traces, limit) }
+  }
+}
+
+spec fn keeps_chains_to_readers(traces: [Trace], before: [Step], after: [Step]) -> Bool {
+  every reader: Text {
+    every writer: Text {
+      if terms.reads_from(traces, reader, writer) and is_chained(before, writer, reader) {
+        is_chained(after, writer, reader)
+      }
+    }
+  }
+}
+
+spec fn keeps_read_races(traces: [Trace], races: [Race], order: [Text]) -> Bool {
+  every race in races {
+    if terms.reads_from(traces, race.second, race.first) {
+      precedes(order, race.first, race.second)
+    }
   }
 }
 

@@ -236,6 +236,13 @@ pub spec fn may_precede(steps: [Step], a: Str, b: Str) -> Bool {
   any order: [Text] { is_legal(steps, order) and precedes(order, a, b) }
 }
 
+// These are two steps, and the first reads something that the second writes.
+pub spec fn reads_from(traces: [Trace], reader: Str, writer: Str) -> Bool {
+  reader != writer and any resource: Text {
+    reads(traces, reader, resource) and writes(traces, writer, resource)
+  }
+}
+
 // These are two steps, and one writes something that the other reads or writes.
 pub spec fn contend(traces: [Trace], a: Str, b: Str) -> Bool {
   a != b and any resource: Text {

@@ -11,6 +11,7 @@ import ./pipeline { Pipeline }
 import ./plan { Demand, Plan, reader_is_first }
 import ./pruner { Pruner }
 import ./races
+import ./sets
 
 // Each step's declared needs, divided in two.
 pub data Division { kept: List<List<Size>>, unneeded: List<List<Size>> }
@@ -169,8 +170,8 @@ fn held_readers(pipeline: Pipeline, plan: Plan, awaited: [BitSet]) -> List<BitSe
     }
 
     resource = pipeline.resources[demand.resource]
-    hold_reader(demand.reader, resource.writers, edit held)
-    hold_reader(demand.reader, resource.skippers, edit held)
+    sets.add_member(edit held, resource.writers, demand.reader)
+    sets.add_member(edit held, resource.skippers, demand.reader)
   }
 
   for step in 0..held.size {
@@ -186,16 +187,6 @@ fn held_readers(pipeline: Pipeline, plan: Plan, awaited: [BitSet]) -> List<BitSe
   }
 
   held
-}
-
-fn hold_reader(reader: Size, steps: [Size], edit held: [BitSet]) {
-  claim every step, readers in held {
-    every other: Size {
-      readers.has(other) == ((old held)[step].has(other) or (other == reader and steps.has(step)))
-    }
-  }
-
-  for next in steps { held[next].add(reader) }
 }
 
 // Sharers that the declared needs put in order are still in that order with just these, and each

@@ -1,36 +1,45 @@
 // Turns the winners into wishes, each of which is that one step should run before another.
 import ./pipeline { Pipeline }
 
-pub data Wish { resource: Size, earlier: Size, later: Size }
+pub data Wish { resource: Size, winner: Size, earlier: Size, later: Size }
 
-pub fn find_wishes(pipeline: Pipeline) -> List<Wish> {
-  claim every wish: Wish { result.has(wish) == is_real(pipeline, wish) }
+pub fn find_wishes(pipeline: Pipeline, winners: Map<Text, Text>) -> List<Wish> {
+  claim every wish: Wish { result.has(wish) == is_real(pipeline, winners, wish) }
 
   var wishes = List<Wish>()
   for number in 0..pipeline.resources.size {
     invariant every wish: Wish {
-      wishes.has(wish) == (wish.resource < number and is_real(pipeline, wish))
+      wishes.has(wish) == (wish.resource < number and is_real(pipeline, winners, wish))
     }
 
-    wishes.append(wishes_over(pipeline, number))
+    wishes.append(wishes_over(pipeline, winners, number))
   }
 
   wishes
 }
 
-fn wishes_over(pipeline: Pipeline, number: Size) -> List<Wish> {
+fn wishes_over(pipeline: Pipeline, winners: Map<Text, Text>, number: Size) -> List<Wish> {
   claim every wish: Wish {
-    result.has(wish) == (wish.resource == number and is_real(pipeline, wish))
+    result.has(wish) == (wish.resource == number and is_real(pipeline, winners, wish))
   }
 
   resource = pipeline.resources[number]
-  winner = resource.winner else return []
-  var wishes = resource.writers.map(it => Wish { resource: number, earlier: it, later: winner })
+  name = winners.get(resource.name) else return []
+  winner = pipeline.numbers[name]
+  var wishes =
+    resource.writers.map(it => Wish { resource: number, winner, earlier: it, later: winner })
 
   // A source's reader may want what was there before the run.
   if not resource.is_source {
     readers = resource.readers.filter(it => not pipeline.touched[it].writes.has(number))
-    wishes.append(readers.map(it => Wish { resource: number, earlier: winner, later: it }))
+    wishes.append(readers.map(it => Wish { resource: number, winner, earlier: winner, later: it }))
+  }
+
+  prove every wish: Wish {
+    if wish.resource == number and is_real(pipeline, winners, wish) { wishes.has(wish) }
+  } by {
+    prove wish.winner == winner
+    cases wish.later == winner
   }
 
   wishes.filter(wish => pipeline.dag.are_unordered(wish.earlier, wish.later))
@@ -43,8 +52,7 @@ pub fn by_priority(pipeline: Pipeline, take wishes: List<Wish>) -> List<Wish> {
 
   uses = Map.of(Set.of(wishes.map(it => it.resource)).keys(), it => (it, first_use(pipeline, it)))
   wishes.sort_by(wish => {
-    winner = pipeline.resources[wish.resource].winner else panic("only a winner has wishes")
-    (uses[wish.resource], pipeline.turns[winner], wish.later != winner, wish.later)
+    (uses[wish.resource], pipeline.turns[wish.winner], wish.later != wish.winner, wish.later)
   })
 
   wishes
@@ -59,18 +67,28 @@ fn first_use(pipeline: Pipeline, number: Size) -> (Size, Bool) {
   uses.min() else panic("some step touched each resource")
 }
 
-pub spec fn is_wish(pipeline: Pipeline, earlier: Size, later: Size) -> Bool {
-  any resource in 0..pipeline.resources.size {
-    is_real(pipeline, Wish { resource, earlier, later })
+pub spec fn asks(wishes: [Wish], earlier: Size, later: Size) -> Bool {
+  any wish in wishes { wish.earlier == earlier and wish.later == later }
+}
+
+pub spec fn is_wish(
+  pipeline: Pipeline,
+  winners: Map<Text, Text>,
+  earlier: Size,
+  later: Size,
+) -> Bool {
+  any wish: Wish {
+    is_real(pipeline, winners, wish) and wish.earlier == earlier and wish.later == later
   }
 }
 
-pub spec fn is_real(pipeline: Pipeline, wish: Wish) -> Bool {
+pub spec fn is_real(pipeline: Pipeline, winners: Map<Text, Text>, wish: Wish) -> Bool {
   pipeline.resources.get(wish.resource) is some(resource)
     and pipeline.dag.are_unordered(wish.earlier, wish.later)
-    and ((resource.winner == wish.later and pipeline.writes(wish.earlier, wish.resource))
-      or (resource.winner == wish.earlier
+    and ((wish.winner == wish.later and pipeline.writes(wish.earlier, wish.resource))
+      or (wish.winner == wish.earlier
         and pipeline.reads(wish.later, wish.resource)
         and not pipeline.writes(wish.later, wish.resource)
         and not resource.is_source))
+    and winners.get(resource.name) == pipeline.names[wish.winner]
 }

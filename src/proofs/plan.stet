@@ -231,3 +231,96 @@ proof fn started_steps_are_done(
     if started[step] and times[step] <= time { scheduler.is_ready(pipeline, waiting, done, step) }
   }
 }
+
+spec fn are_firm(pipeline: Pipeline, plain: [Size], wishes: [Wish], firm: [BitSet]) -> Bool {
+  firm.size == plain.size and firm.size == pipeline.names.size and every later, steps in firm {
+    every earlier: Size {
+      steps.has(earlier)
+        == (earlier < plain.size
+          and plain[earlier] < plain[later]
+          and (pipeline.reads_from(later, earlier)
+            or pipeline.dag.needs[later].has(earlier)
+            or asks(wishes, earlier, later)))
+    }
+  }
+}
+
+// An order that does as much obeys all that was settled, so it can't grant what was refused.
+proof fn settled_order_suits_winners(
+  pipeline: Pipeline,
+  winners: Map<Text, Text>,
+  plain: Plan,
+  wishes: [Wish],
+  firm: [BitSet],
+  pending: [Wish],
+  settled: Precedence,
+  positions: [Size],
+) {
+  require every wish: Wish { wishes.has(wish) == wishing.is_real(pipeline, winners, wish) }
+  require plain.fits(pipeline), are_firm(pipeline, plain.positions, wishes, firm)
+  require every wish: Wish {
+    pending.has(wish)
+      == (wishes.has(wish) and plain.positions[wish.later] < plain.positions[wish.earlier])
+  }
+
+  require settled.settles(firm, pending), are_earlier(settled.needs, positions)
+  claim keeps_reads(pipeline, plain.positions, positions)
+  claim grants_what_it_can(pipeline, winners, plain.positions, positions)
+
+  prove every wish in wishes {
+    settled.needs[wish.later].has(wish.earlier) or settled.ancestors[wish.earlier].has(wish.later)
+  }
+
+  prove every times: [Size] {
+    if orders.is_ranking(pipeline.dag, times)
+        and keeps_reads(pipeline, plain.positions, times)
+        and grants_as_much(pipeline, winners, positions, times) {
+      grants_as_much(pipeline, winners, times, positions)
+    }
+  } by {
+    prove every wish in wishes {
+      if settled.needs[wish.later].has(wish.earlier) { times[wish.earlier] < times[wish.later] }
+    } by {
+      prove is_wish(pipeline, winners, wish.earlier, wish.later)
+    }
+
+    prove every later in 0..times.size {
+      every earlier in 0..times.size {
+        if settled.needs[later].has(earlier) { times[earlier] < times[later] }
+      }
+    } by {
+      if not asks(wishes, earlier, later) {
+        prove not asks(pending, earlier, later)
+        prove firm[later].has(earlier)
+        prove pipeline.reads_from(later, earlier) or pipeline.dag.needs[later].has(earlier)
+      }
+    }
+
+    prove are_earlier(settled.needs, times)
+    prove are_earlier(settled.ancestors, times)
+  }
+}
+
+// Each read keeps its producers, and the conflicts were forced.
+proof fn same_reads_are_fed(pipeline: Pipeline, plain: Plan, positions: [Size]) {
+  require plain.fits(pipeline), are_forced(pipeline, plain.unmet)
+  require orders.is_ranking(pipeline.dag, positions),
+    keeps_reads(pipeline, plain.positions, positions)
+  claim every demand: Demand {
+    if is_demand(pipeline, demand) {
+      is_fed(pipeline, positions, demand) != plain.unmet.has(demand)
+    }
+  }
+
+  prove every demand: Demand {
+    if is_demand(pipeline, demand) and not plain.unmet.has(demand) {
+      is_fed(pipeline, positions, demand)
+    }
+  }
+
+  prove every demand in plain.unmet { not is_fed(pipeline, positions, demand) } by {
+    started = positions.map(position => position < positions[demand.reader])
+    prove serves(pipeline, plain.unmet, started, positions)
+    prove reader_is_first(pipeline, started, demand)
+  }
+}

@@ -1,5 +1,69 @@
-// Why a race only goes against a winner when it has to.
+// Why winners leave the readers after their writers, and only give way when they have to.
 part of rules
+
+pub proof fn winners_spare_the_readers(
+  steps: [Step],
+  traces: [Trace],
+  sources: [Text],
+  pipeline: Pipeline,
+  first: Plan,
+  plan: Plan,
+  plain: Report,
+  report: Report,
+) {
+  require pipeline.has_traces(traces, sources), first.fits(pipeline), plan.fits(pipeline)
+  require keeps_reads(pipeline, first.positions, plan.positions)
+  require comes_from_plan(steps, pipeline, first, plain),
+    comes_from_plan(steps, pipeline, plan, report)
+  claim readers_stay_after_writers(steps, traces, plain, report)
+
+  prove every before: [Step] {
+    every after: [Step] {
+      every reader: Text {
+        every writer: Text {
+          if mends_as_planned(pipeline, first, before)
+              and mends_as_planned(pipeline, plan, after)
+              and terms.reads_from(traces, reader, writer)
+              and is_chained(before, writer, reader) {
+            is_chained(after, writer, reader)
+          }
+        }
+      }
+    }
+  } by {
+    reads_match(traces, sources, pipeline, reader, writer)
+    (a, b) = (pipeline.numbers[writer], pipeline.numbers[reader])
+    partners_go_as_planned(pipeline, first, before, a, b)
+    partners_go_as_planned(pipeline, plan, after, a, b)
+  }
+}
+
+proof fn reads_match(
+  traces: [Trace],
+  sources: [Text],
+  pipeline: Pipeline,
+  reader: Text,
+  writer: Text,
+) {
+  require pipeline.has_traces(traces, sources)
+  claim terms.reads_from(traces, reader, writer)
+    == (reader != writer
+      and pipeline.numbers.get(reader) is some(b)
+      and pipeline.numbers.get(writer) is some(a)
+      and pipeline.reads_from(b, a))
+
+  naming.accesses_match(pipeline, traces, sources)
+}
+
+proof fn partners_go_as_planned(pipeline: Pipeline, plan: Plan, mended: [Step], a: Size, b: Size) {
+  require plan.fits(pipeline), mends_as_planned(pipeline, plan, mended), pipeline.are_partners(b, a)
+  claim is_chained(mended, pipeline.names[a], pipeline.names[b])
+    == (plan.positions[a] < plan.positions[b])
+
+  mended_chains_match(pipeline, plan, mended, pipeline.names[a], pipeline.names[b])
+  started = plan.positions.map(position => position <= plan.positions[b])
+  prove is_mended_moment(pipeline, plan, started)
+}
 
 pub proof fn winners_keep_the_rules(
   steps: [Step],
@@ -7,41 +71,71 @@ pub proof fn winners_keep_the_rules(
   sources: [Text],
   winners: Map<Text, Text>,
   pipeline: Pipeline,
+  first: Plan,
   plan: Plan,
-  report: Report,
+  plain: [Race],
+  races: [Race],
 ) {
   require pipeline.has_steps(steps), pipeline.has_traces(traces, sources)
-  require pipeline.has_updates(steps), pipeline.has_winners(winners)
-  require terms.can_all_win(steps, traces, winners)
-  require plan.fits(pipeline), plan.grants_what_it_can(pipeline)
-  require are_the_races(pipeline, plan, report.races),
-    are_the_conflicts(pipeline, plan, report.conflicts)
-  claim winners_have_their_way(steps, traces, sources, winners, report)
+  require terms.can_all_win(steps, traces, winners), first.fits(pipeline), plan.fits(pipeline)
+  require grants_what_it_can(pipeline, winners, first.positions, plan.positions)
+  require are_the_races(pipeline, first, plain), are_the_races(pipeline, plan, races)
+  claim winners_have_their_way(steps, traces, sources, winners, plain, races)
 
-  prove every race in report.races {
+  prove every race in races {
     every order: [Text] {
       if terms.is_meant_before(traces, sources, winners, race.second, race.first)
           and is_legal(steps, order)
-          and feeds_all_but(steps, traces, sources, report.conflicts, order)
-          and keeps_won_races(traces, sources, winners, report.races, order) {
+          and keeps_read_races(traces, plain, order)
+          and keeps_won_races(traces, sources, winners, races, order) {
         not precedes(order, race.second, race.first)
       }
     }
   } by {
-    conflicts_match(pipeline, plan, report.conflicts)
-    prove every demand: Demand {
-      if is_demand(pipeline, demand) and not plan.unmet.has(demand) {
-        has_earlier_writer(pipeline, order, demand)
-      }
-    } by {
-      demands_match(steps, traces, sources, pipeline, demand)
-    }
+    prove naming.obeys(pipeline, order, pipeline.dag.needs)
+    times = pipeline.names.map(name => Size(terms.place(order, name)))
+    read_races_are_enough(traces, sources, pipeline, first, plain, order, times)
+    granted_wishes_are_won_races(traces, sources, winners, pipeline, plan, races, order)
+    prove grants_as_much(pipeline, winners, plan.positions, times)
+    prove grants_as_much(pipeline, winners, times, plan.positions)
+    (a, b) = (pipeline.numbers[race.first], pipeline.numbers[race.second])
+    prove is_race(pipeline, plan, a, b)
+    wishes_match(traces, sources, winners, pipeline, b, a)
+  }
+}
 
-    granted_wishes_are_won_races(traces, sources, winners, pipeline, plan, report.races, order)
-    (first, second) = (pipeline.numbers[race.first], pipeline.numbers[race.second])
-    prove is_race(pipeline, plan, first, second)
-    wishes_match(traces, sources, winners, pipeline, second, first)
-    denied_stays_denied(pipeline, plan, order, second, first)
+// A reader and a writer that don't race are in the same order in every legal one.
+proof fn read_races_are_enough(
+  traces: [Trace],
+  sources: [Text],
+  pipeline: Pipeline,
+  plan: Plan,
+  races: [Race],
+  order: [Text],
+  times: [Size],
+) {
+  require pipeline.has_traces(traces, sources), plan.fits(pipeline)
+  require are_the_races(pipeline, plan, races), keeps_read_races(traces, races, order)
+  require orders.is_ranking(pipeline.dag, times)
+  require every step, name in pipeline.names { times[step] == terms.place(order, name) }
+  claim keeps_reads(pipeline, plan.positions, times)
+
+  prove every reader in 0..times.size {
+    every writer in 0..times.size {
+      if pipeline.reads_from(reader, writer) and plan.positions[writer] < plan.positions[reader] {
+        times[writer] < times[reader]
+      }
+    }
+  } by {
+    if pipeline.dag.is_before(writer, reader) {
+      started = range_list(0, times.size).map(it => it == reader or times[it] < times[reader])
+      prove orders.respects(started, pipeline.dag.needs)
+      prove orders.respects_sets(started, pipeline.dag.ancestors)
+    } else {
+      orders.ancestors_rank_lower(pipeline.dag, plan.positions, writer)
+      reads_match(traces, sources, pipeline, pipeline.names[reader], pipeline.names[writer])
+      prove is_race(pipeline, plan, writer, reader)
+    }
   }
 }
 
@@ -53,9 +147,8 @@ proof fn wishes_match(
   earlier: Size,
   later: Size,
 ) {
-  require pipeline.has_traces(traces, sources), pipeline.has_winners(winners)
-  require pipeline.dag.are_unordered(earlier, later)
-  claim is_wish(pipeline, earlier, later) == terms.is_meant_before(
+  require pipeline.has_traces(traces, sources), pipeline.dag.are_unordered(earlier, later)
+  claim is_wish(pipeline, winners, earlier, later) == terms.is_meant_before(
     traces,
     sources,
     winners,
@@ -64,14 +157,10 @@ proof fn wishes_match(
   )
 
   naming.accesses_match(pipeline, traces, sources)
-}
-
-spec fn keeps_granted_wishes(pipeline: Pipeline, plan: Plan, order: [Text]) -> Bool {
-  plan.positions.size == pipeline.names.size and every later, b in pipeline.names {
-    every earlier, a in pipeline.names {
-      if is_wish(pipeline, earlier, later) and plan.positions[earlier] < plan.positions[later] {
-        precedes(order, a, b)
-      }
+  prove every resource, _ in pipeline.resources {
+    if wishes.is_real(pipeline, winners, Wish { resource, winner: earlier, earlier, later })
+        or wishes.is_real(pipeline, winners, Wish { resource, winner: later, earlier, later }) {
+      is_wish(pipeline, winners, earlier, later)
     }
   }
 }
@@ -85,15 +174,14 @@ proof fn granted_wishes_are_won_races(
   races: [Race],
   order: [Text],
 ) {
-  require pipeline.has_traces(traces, sources), pipeline.has_winners(winners)
+  require pipeline.has_traces(traces, sources)
   require plan.positions.size == pipeline.names.size, are_the_races(pipeline, plan, races)
   require every resource, name in winners { writes(traces, name, resource) }
   require keeps_won_races(traces, sources, winners, races, order)
-  claim keeps_granted_wishes(pipeline, plan, order)
-
-  prove every later, b in pipeline.names {
+  claim every later, b in pipeline.names {
     every earlier, a in pipeline.names {
-      if is_wish(pipeline, earlier, later) and plan.positions[earlier] < plan.positions[later] {
+      if is_wish(pipeline, winners, earlier, later)
+          and plan.positions[earlier] < plan.positions[later] {
         precedes(order, a, b)
       }
     }
@@ -102,29 +190,4 @@ proof fn granted_wishes_are_won_races(
     naming.accesses_match(pipeline, traces, sources)
     prove is_race(pipeline, plan, earlier, later)
   }
-}
-
-proof fn denied_stays_denied(
-  pipeline: Pipeline,
-  plan: Plan,
-  order: [Text],
-  earlier: Size,
-  later: Size,
-) {
-  require plan.grants_what_it_can(pipeline), keeps_granted_wishes(pipeline, plan, order)
-  require is_wish(pipeline, earlier, later), plan.positions[later] < plan.positions[earlier]
-  require naming.obeys(pipeline, order, pipeline.dag.needs), order.size <= 1 << 56
-  require every demand: Demand {
-    if is_demand(pipeline, demand) and not plan.unmet.has(demand) {
-      has_earlier_writer(pipeline, order, demand)
-    }
-  }
-
-  claim not precedes(order, pipeline.names[earlier], pipeline.names[later])
-
-  times = pipeline.names.map(name => Size(terms.place(order, name)))
-  started = times.map(time => time < times[later])
-  prove serves(pipeline, plan.unmet, started, times)
-  prove grants_as_much(pipeline, plan.positions, started, times)
-  prove grants_no_more(pipeline, plan.positions, started)
 }
