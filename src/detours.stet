@@ -6,7 +6,10 @@
 //
 // A *target* is a step that others have to go on waiting for, and goes by its number. Every other
 // step here goes by its position in the plan.
+part proofs/detours
+
 import bitset { BitSet }
+import ./orders
 import ./plan { Plan }
 import ./sets
 
@@ -21,22 +24,32 @@ pub type Detours {
   entered: List<BitSet>,
   searches: List<Search>,
 }
+  claim @requirers.size == @searches.size and @entrances.size == @searches.size
+  claim every target, search in @searches {
+    is_right(search, @requirers[target], @entrances[target], @followers)
+  }
 
 // What's known of a target's requirers. All but the `doubtful` are entrances themselves, or follow
 // one that's at `expiry` or later.
 data Search { doubtful: BitSet, expiry: Size }
 
 pub fn Detours.new(needs: [List<Size>], required: [BitSet], plan: Plan) -> Detours {
+  proved require orders.points_back(needs, plan.positions), required.size == needs.size
+  claim are_followers(needs, plan.positions, result.followers)
+  claim has_requirers(required, plan.positions, result.requirers, plan.order.size)
+  claim every positions in result.entrances { positions.is_empty() }
+
   empty = List.filled(needs.size, BitSet.new())
   var requirers = copy empty
   for position, step in plan.order {
+    invariant has_requirers(required, plan.positions, requirers, position)
+
     sets.add_member(edit requirers, required[step].list(), position)
   }
 
-  by_position = plan.order.map(step => needs[step].map(need => plan.positions[need]))
   Detours {
-    followers: find_followers(by_position),
-    ancestors: find_ancestors(by_position),
+    followers: find_followers(needs, plan),
+    ancestors: find_ancestors(needs, plan),
     searches: requirers.map(doubtful => Search { doubtful, expiry: 0 }),
     requirers,
     entrances: empty,
@@ -44,38 +57,45 @@ pub fn Detours.new(needs: [List<Size>], required: [BitSet], plan: Plan) -> Detou
   }
 }
 
-fn find_followers(needs: [List<Size>]) -> List<BitSet> {
-  var followers = List.filled_by(needs.size, position => BitSet.of([position]))
-  for position, direct in reverse needs {
-    for need in direct {
-      followers.edit_two(need, position, (to, from) => to.add_all(from))
+pub fn Detours.add_entrance(edit self, position: Size, targets: BitSet) {
+  claim @has_same_task(old self) and every target, positions in @entrances {
+    every other: Size {
+      if positions.has(other) {
+        (old @entrances)[target].has(other) or (other == position and targets.has(target))
+      }
     }
   }
 
-  followers
+  var fresh = copy targets
+  fresh.remove_all(@entered[position])
+  @entered[position].add_all(fresh)
+  sets.add_member(edit @entrances, fresh.list(), position)
 }
 
-fn find_ancestors(needs: [List<Size>]) -> List<BitSet> {
-  var ancestors = List<BitSet>()
-  for position, direct in needs {
-    var found = BitSet.of([position])
-    for need in direct { found.add_all(ancestors[need]) }
-
-    ancestors.push(found)
+// Whether each requirer of these targets that follows `position` has an entrance after it.
+pub fn Detours.get_round(edit self, position: Size, targets: [Size]) -> Bool {
+  claim @has_same_task(old self) and identical(@entrances, old @entrances)
+  claim if result {
+    every target in targets { @avoid(position, target) }
   }
 
-  ancestors
+  // The last target is the likeliest to have no other chain.
+  for at, next in reverse targets {
+    invariant @has_same_task(old self) and identical(@entrances, old @entrances)
+    invariant every target in targets[at..] { @avoid(position, target) }
+
+    if not @search(position, next) { return false }
+  }
+
+  true
 }
 
-pub fn Detours.add_entrance(edit self, position: Size, take targets: BitSet) {
-  targets.remove_all(@entered[position])
-  @entered[position].add_all(targets)
-  sets.add_member(edit @entrances, targets.list(), position)
-}
+// The latest entrance is taken, so that the answer can be used again for as long as possible.
+fn Detours.search(edit self, position: Size, target: Size) -> Bool {
+  require position < @followers.size
+  claim @has_same_task(old self) and identical(@entrances, old @entrances)
+  claim if result { @avoid(position, target) }
 
-// Whether each of the target's requirers that follows `position` has an entrance after it. The
-// latest entrance is taken, so that the answer can be used again for as long as possible.
-pub fn Detours.get_round(edit self, position: Size, target: Size) -> Bool {
   edit search = @searches[target]
   if search.expiry <= position {
     search = Search { doubtful: @requirers[target], expiry: @followers.size }
@@ -83,6 +103,9 @@ pub fn Detours.get_round(edit self, position: Size, target: Size) -> Bool {
   }
 
   while first_shared(search.doubtful, @followers[position], position) is some(requirer) {
+    invariant position < search.expiry
+    invariant is_right(search, @requirers[target], @entrances[target], @followers)
+
     entrance = last_shared(@entrances[target], @ancestors[requirer], position) else return false
     search.doubtful.remove_all(@followers[entrance])
     search.expiry = min(search.expiry, entrance)
@@ -91,10 +114,55 @@ pub fn Detours.get_round(edit self, position: Size, target: Size) -> Bool {
   true
 }
 
+fn find_followers(needs: [List<Size>], plan: Plan) -> List<BitSet> {
+  proved require orders.points_back(needs, plan.positions)
+  claim are_followers(needs, plan.positions, result)
+
+  var followers = List.filled_by(plan.order.size, position => BitSet.of([position]))
+  for position, step in reverse plan.order {
+    invariant only_follow(needs, plan.positions, followers)
+    invariant every done, direct in needs {
+      if plan.positions[done] >= position { has_passed_on(plan.positions, followers, done, direct) }
+    }
+
+    for at, need in needs[step] {
+      invariant only_follow(needs, plan.positions, followers)
+      invariant has_passed_on(plan.positions, followers, step, needs[step][..at])
+      invariant every done, direct in needs {
+        if plan.positions[done] > position {
+          has_passed_on(plan.positions, followers, done, direct)
+        }
+      }
+
+      followers.edit_two(plan.positions[need], position, (to, from) => to.add_all(from))
+    }
+  }
+
+  followers
+}
+
+fn find_ancestors(needs: [List<Size>], plan: Plan) -> List<BitSet> {
+  var ancestors = List<BitSet>()
+  for position, step in plan.order {
+    var found = BitSet.of([position])
+    for need in needs[step] { found.add_all(ancestors[plan.positions[need]]) }
+
+    ancestors.push(found)
+  }
+
+  ancestors
+}
+
 // The least member of both sets, given that none is below `from`.
 fn first_shared(a: BitSet, b: BitSet, from: Size) -> Size? {
+  claim every member: Size {
+    if member >= from and a.has(member) and b.has(member) { result is not none }
+  }
+
   (left, right) = (a.key(), b.key())
   for index in from / 64..min(left.size, right.size) {
+    invariant every member in from..64 * index { not (a.has(member) and b.has(member)) }
+
     both = left[index] & right[index]
     if both != 0 { return 64 * index + both.trailing_zeros() }
   }
@@ -104,14 +172,23 @@ fn first_shared(a: BitSet, b: BitSet, from: Size) -> Size? {
 
 // The greatest member of both sets, if it's above `after`.
 fn last_shared(a: BitSet, b: BitSet, after: Size) -> Size? {
+  claim if result is some(member) { member > after and a.has(member) }
+
   (left, right) = (a.key(), b.key())
   for index in reverse after / 64..min(left.size, right.size) {
     both = left[index] & right[index]
     if both != 0 {
-      last = 64 * index + 63 - both.leading_zeros()
+      last = 64 * index + top_bit(both)
       return if last > after { last } else { none }
     }
   }
 
   none
+}
+
+fn top_bit(word: u64) -> Int {
+  require word != 0
+  claim 0 <= result < 64 and (word >> result) & 1 == 1
+
+  63 - word.leading_zeros()
 }

@@ -7,7 +7,7 @@ part proofs/pruner
 
 import bitset { BitSet }
 import ./dag { are_dependents, dependents_of }
-import ./detours { Detours }
+import ./detours { Detours, are_followers, has_requirers, respects_after }
 import ./orders
 import ./plan { Plan }
 
@@ -46,6 +46,9 @@ pub type Pruner {
     every need in direct { @needs[step].has(need) }
   }
   claim is_gathered(@relied_on, @required, @needs) and are_dependents(@needs, @dependents)
+  claim are_followers(@needs, @positions, @detours.followers)
+  claim has_requirers(@required, @positions, @detours.requirers, @order.size)
+  claim are_entrances(@detours.entrances, @needs, @order, @covered)
   claim are_closed(@covered, @kept, @positions, @position)
   claim every started: [Bool] {
     if orders.respects(started, @kept) { orders.respects_sets(started, @covered) }
@@ -76,7 +79,7 @@ pub fn Pruner.new(take needs: List<List<Size>>, take required: List<BitSet>, pla
 
 pub fn Pruner.can_drop(edit self) -> Bool {
   proved require @has_next()
-  claim if result { @is_droppable() }
+  claim @has_only_searched(old self) and if result { @is_droppable() }
 
   step = @order[@position]
   var at_risk = copy @relied_on[step]
@@ -92,7 +95,10 @@ pub fn Pruner.can_drop(edit self) -> Bool {
       }
     }
   } by {
-    if not started[lost] { only_steps_at_risk_are_lost(self, started, later, lost) }
+    if not started[lost] {
+      only_steps_at_risk_are_lost(self, started, later, lost)
+      a_detour_is_enough(self, started, later, lost)
+    }
   }
 
   true
@@ -161,6 +167,16 @@ pub spec fn Pruner.has_same_task(self, other: Pruner) -> Bool {
   @needs == other.needs and identical(@required, other.required) and @order == other.order
 }
 
+// Nothing was decided in between.
+pub spec fn Pruner.has_only_searched(self, earlier: Pruner) -> Bool {
+  @has_same_task(earlier)
+    and (@position, @at) == (earlier.position, earlier.at)
+    and @kept == earlier.kept
+    and identical(@relied_on, earlier.relied_on)
+    and identical(@covered, earlier.covered)
+    and identical(@by_later_needs, earlier.by_later_needs)
+}
+
 fn required_at_or_after(needs: [List<Size>], required: [BitSet], plan: Plan) -> List<BitSet> {
   proved require orders.points_back(needs, plan.positions), required.size == needs.size
   claim is_gathered(result, required, needs)
@@ -208,21 +224,32 @@ fn suffix_unions(steps: [Size], sets: [BitSet]) -> List<BitSet> {
 // Says whether some step would stop waiting for one that it requires, if the current step stopped
 // waiting for those in `at_risk`.
 fn Pruner.breaks_an_order(edit self, at_risk: BitSet) -> Bool {
+  claim @has_only_searched(old self)
+  claim result or every target: Size {
+    if at_risk.has(target) {
+      not @required[@order[@position]].has(target) and @detours.avoid(@position, target)
+    }
+  }
+
   if @required[@order[@position]].has_any(at_risk) { return true }
 
   @record_entrances()
-  for target in reverse at_risk.list() {
-    if not @detours.get_round(@position, target) { return true }
-  }
-
-  false
+  not @detours.get_round(@position, at_risk.list())
 }
 
 // This waits until it's needed, since many audits never look for a detour.
 fn Pruner.record_entrances(edit self) {
+  claim @has_only_searched(old self)
+
   for position in @recorded..@position {
+    invariant @detours.has_same_task(old @detours)
+    invariant are_entrances(@detours.entrances, @needs, @order, @covered)
+
     finished = @order[position]
     for dependent in @dependents[finished] {
+      invariant @detours.has_same_task(old @detours)
+      invariant are_entrances(@detours.entrances, @needs, @order, @covered)
+
       var targets = copy @covered[finished]
       targets.retain_all(@relied_on[dependent])
       @detours.add_entrance(@positions[dependent], targets)

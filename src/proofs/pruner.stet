@@ -83,6 +83,7 @@ proof fn only_steps_at_risk_are_lost(pruner: Pruner, started: [Bool], later: Siz
   require later < started.size, lost < started.size
   require started[later], not started[lost], pruner.required[later].has(lost)
   claim pruner.is_at_risk(lost) and pruner.positions[later] >= pruner.position
+  claim pruner.detours.followers[pruner.position].has(pruner.positions[later])
 
   step = pruner.order[pruner.position]
   dropped = pruner.covered[pruner.needs[step][pruner.at]]
@@ -90,6 +91,7 @@ proof fn only_steps_at_risk_are_lost(pruner: Pruner, started: [Bool], later: Siz
     started[it]
       and pruner.relied_on[it].has(lost)
       and pruner.positions[it] <= pruner.positions[later]
+      and pruner.detours.followers[pruner.positions[it]].has(pruner.positions[later])
   })
 
   restored = range_list(0, started.size).map(it => fewer[it] or (fewer[step] and dropped.has(it)))
@@ -99,4 +101,36 @@ proof fn only_steps_at_risk_are_lost(pruner: Pruner, started: [Bool], later: Siz
   prove orders.respects_sets(restored, pruner.required)
   prove restored[later] and restored[lost]
   prove orders.respects_sets(started, pruner.covered)
+}
+
+// `later` still waits for an entrance, which still has the need that covers the target.
+proof fn a_detour_is_enough(pruner: Pruner, started: [Bool], later: Size, target: Size) {
+  require pruner.would_allow(started), pruner.detours.avoid(pruner.position, target)
+  require later < started.size, started[later], pruner.required[later].has(target)
+  require pruner.positions[later] > pruner.position
+  require pruner.detours.followers[pruner.position].has(pruner.positions[later])
+  claim started[target]
+
+  prove respects_after(started, pruner.needs, pruner.positions, pruner.position)
+  prove orders.respects_sets(started, pruner.covered)
+  prove any step, at in pruner.positions {
+    started[step] and at > pruner.position and pruner.detours.entrances[target].has(at)
+  }
+}
+
+spec fn are_entrances(
+  entrances: [BitSet],
+  needs: [List<Size>],
+  order: [Size],
+  covered: [BitSet],
+) -> Bool {
+  every target, positions in entrances {
+    every at: Size {
+      if positions.has(at) {
+        at < order.size
+          and order[at] < needs.size
+          and any need in needs[order[at]] { need < covered.size and covered[need].has(target) }
+      }
+    }
+  }
 }
