@@ -102,6 +102,11 @@ pub fn audit(
       and rules.conflicts_are_unavoidable(steps, traces, sources, result.conflicts)
   }
 
+  // Every winner that's left to be overwritten is listed, and no other.
+  claim if succeeds {
+    rules.defeats_are_exact(steps, traces, winners, result.additions, result.defeats)
+  }
+
   // Each example order is legal, and reverses the two steps in question.
   claim if succeeds {
     every race in result.races {
@@ -174,6 +179,9 @@ pub fn audit(
     steps, traces, sources, numbered, intended, needs, added, report,
   )
   proof rules.conflicts_keep_the_rules(steps, traces, sources, numbered, intended, report)
+  proof rules.defeats_keep_the_rules(
+    steps, traces, sources, winners, numbered, intended, report.defeats,
+  )
   proof rules.report_comes_from_plan(steps, numbered, intended, needs, rivals, added, report)
   report
 }
@@ -291,6 +299,11 @@ pub fn rewire(
       and terms.is_difference(result.steps, steps, result.added)
   }
 
+  // Every winner that the audit's additions leave to be overwritten is listed, and no other.
+  claim if succeeds and audit(steps, traces, sources, winners) returns report {
+    rules.defeats_are_exact(steps, traces, winners, report.additions, result.defeats)
+  }
+
   // Each run time is that of a slowest chain.
   claim if succeeds {
     timing.is_run_time(steps, traces, result.as_declared)
@@ -305,6 +318,8 @@ pub fn rewire(
   waits = find_waits(observed, partners, intended)
   rewired = rewiring.rewired_steps(steps, observed, waits, intended)
   order = observed.names_of(intended.order)
+  lost = defeats.find_defeats(steps, winners, observed, intended)
+  proof rules.defeats_keep_the_rules(steps, traces, sources, winners, observed, intended, lost)
   proof rules.rewiring_keeps_the_waits(steps, traces, sources, observed, intended, waits, rewired)
   proof rules.rewiring_does_no_harm(steps, traces, sources, observed, intended, waits, rewired)
   proof rules.plan_is_still_legal(steps, observed, intended, waits, rewired, order)
@@ -312,7 +327,7 @@ pub fn rewire(
   Rewiring {
     dropped: rewiring.difference(steps, rewired),
     added: rewiring.difference(rewired, steps),
-    defeats: defeats.find_defeats(steps, winners, observed, intended),
+    defeats: lost,
     as_declared: timing.run_time(steps, traces, order),
     as_rewired: timing.run_time(rewired, traces, order),
     has_times: traces.any(trace => trace.milliseconds is not none),

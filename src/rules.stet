@@ -10,6 +10,7 @@ import bitset { BitSet }
 import ../stepaudit { Report }
 import ./additions { are_earlier, are_rivals }
 import ./conflicts { Conflict, are_the_conflicts }
+import ./defeats { Defeat, are_the_defeats }
 import ./naming
 import ./orders
 import ./pipeline { Dependency, Pipeline, Step, Trace }
@@ -179,6 +180,21 @@ pub spec fn winners_have_their_way(
   }
 }
 
+// The defeats are exactly the steps that overwrite a winner's version, once the additions are made.
+pub spec fn defeats_are_exact(
+  steps: [Step],
+  traces: [Trace],
+  winners: Map<Text, Text>,
+  additions: [Dependency],
+  defeats: [Defeat],
+) -> Bool {
+  every mended: [Step] {
+    if terms.is_mended(steps, additions, mended) {
+      lists_the_defeats(steps, mended, traces, winners, defeats)
+    }
+  }
+}
+
 // Each rewired dependency is a must-wait, and a chain of them makes each must-wait hold. So one
 // step waits for another exactly when a chain of must-waits joins them. No declared must-wait is
 // dropped.
@@ -236,6 +252,20 @@ pub spec fn keeps_what_matters(steps: [Step], traces: [Trace], rewired: [Step]) 
 pub spec fn is_never_slower(mended: [Step], traces: [Trace], rewired: [Step]) -> Bool {
   every limit: i128 {
     if takes_at_most(mended, traces, limit) { takes_at_most(rewired, traces, limit) }
+  }
+}
+
+spec fn lists_the_defeats(
+  steps: [Step],
+  mended: [Step],
+  traces: [Trace],
+  winners: Map<Text, Text>,
+  defeats: [Defeat],
+) -> Bool {
+  every it: Defeat {
+    defeats.has(it)
+      == (winners.get(it.resource) == it.winner
+        and terms.overwrites(steps, mended, traces, it.later_writer, it.winner, it.resource))
   }
 }
 

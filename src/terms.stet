@@ -207,6 +207,21 @@ pub spec fn is_meant_before(
   }
 }
 
+// The `mended` dependencies put `writer` after the resource's winner, and it doesn't just edit it.
+pub spec fn overwrites(
+  steps: [Step],
+  mended: [Step],
+  traces: [Trace],
+  writer: Str,
+  winner: Str,
+  resource: Str,
+) -> Bool {
+  writer != winner
+    and writes(traces, writer, resource)
+    and not takes_in(steps, traces, writer, resource)
+    and is_chained(mended, winner, writer)
+}
+
 // The order runs some writer of the resource before this reader.
 pub spec fn feeds(order: [Text], traces: [Trace], reader: Str, resource: Str) -> Bool {
   any writer in order {

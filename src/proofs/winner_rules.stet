@@ -1,4 +1,5 @@
-// Why winners leave the readers after their writers, and only give way when they have to.
+// Why winners leave the readers after their writers, only give way when they have to, and are
+// listed when they lose.
 part of rules
 
 pub proof fn winners_spare_the_readers(
@@ -189,5 +190,47 @@ proof fn granted_wishes_are_won_races(
     wishes_match(traces, sources, winners, pipeline, earlier, later)
     naming.accesses_match(pipeline, traces, sources)
     prove is_race(pipeline, plan, earlier, later)
+  }
+}
+
+pub proof fn defeats_keep_the_rules(
+  steps: [Step],
+  traces: [Trace],
+  sources: [Text],
+  winners: Map<Text, Text>,
+  pipeline: Pipeline,
+  plan: Plan,
+  defeats: [Defeat],
+) {
+  require pipeline.has_steps(steps), pipeline.has_traces(traces, sources), plan.fits(pipeline)
+  require terms.has_each_step_once(steps), terms.can_all_win(steps, traces, winners)
+  require are_the_defeats(steps, winners, pipeline, plan, defeats)
+  claim every mended: [Step] {
+    if mends_as_planned(pipeline, plan, mended) {
+      lists_the_defeats(steps, mended, traces, winners, defeats)
+    }
+  }
+
+  naming.accesses_match(pipeline, traces, sources)
+  prove every step in steps {
+    every name: Text {
+      terms.declares_input(steps, step.name, name) == step.inputs.has(name)
+    }
+  }
+
+  prove every mended: [Step] {
+    every it: Defeat {
+      if mends_as_planned(pipeline, plan, mended)
+          and winners.get(it.resource) == it.winner
+          and it.later_writer != it.winner
+          and writes(traces, it.later_writer, it.resource) {
+        defeats.has(it)
+          == terms.overwrites(steps, mended, traces, it.later_writer, it.winner, it.resource)
+      }
+    }
+  } by {
+    prove writes(traces, it.winner, it.resource)
+    (a, b) = (pipeline.numbers[it.winner], pipeline.numbers[it.later_writer])
+    partners_go_as_planned(pipeline, plan, mended, a, b)
   }
 }
