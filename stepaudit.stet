@@ -96,10 +96,12 @@ pub fn audit(
     rules.unneeded_can_be_removed(steps, traces, result.unneeded)
   }
 
-  // The conflicts are the reads that are left without a producer, and none could be spared.
+  // The conflicts are the reads that are left without a producer, and none could be spared, even
+  // without the unneeded dependencies.
   claim if succeeds {
     rules.advice_feeds_every_reader(steps, traces, sources, result)
       and rules.conflicts_are_unavoidable(steps, traces, sources, result.conflicts)
+      and rules.removals_leave_conflicts_forced(steps, traces, sources, result)
   }
 
   // Every winner that's left to be overwritten is listed, and no other.
@@ -179,6 +181,7 @@ pub fn audit(
     steps, traces, sources, numbered, intended, needs, added, report,
   )
   proof rules.conflicts_keep_the_rules(steps, traces, sources, numbered, intended, report)
+  proof rules.removals_keep_the_conflicts(steps, traces, sources, numbered, intended, needs, report)
   proof rules.defeats_keep_the_rules(
     steps, traces, sources, winners, numbered, intended, report.defeats,
   )

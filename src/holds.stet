@@ -3,9 +3,13 @@
 // A chain from a conflict's reader to a writer isn't enough, since a step on it may have another
 // producer. A reader only *holds up* a step that needs one that it holds up, or that has to read
 // something whose writers it all holds up. A conflict is forced if it holds up each of the writers.
+part proofs/holds
+
 import bitset { BitSet }
+import ./orders
 import ./pipeline { Pipeline }
-import ./plan { Demand, Plan }
+import ./plan { Demand, Plan, is_demand, is_fed }
+import ./sets
 
 pub type Holds { waits: Waits, holds: List<Hold> }
 
@@ -23,12 +27,28 @@ data Hold { reader: Size, writers: BitSet, held: BitSet }
 
 // `awaited` has all that the causes make each step wait for, which is all that can hold it up.
 pub fn Holds.new(pipeline: Pipeline, sharers: [BitSet], awaited: [BitSet], plan: Plan) -> Holds {
+  proved require pipeline.has_sharers(sharers)
+  claim result.is_sound(pipeline) and result.is_for(pipeline, plan)
+
   waits = Waits(pipeline, sharers, plan)
+  unordered = unordered_writers(pipeline, plan)
   var holds = List<Hold>()
-  for reader, writers in unordered_writers(pipeline, plan) {
+  for reader, writers in unordered {
+    invariant every done in holds { waits.support(pipeline, done) }
+    invariant every done in 0..reader {
+      every writer: Size {
+        if unordered[done].has(writer) { has_hold(holds, done, writer) }
+      }
+    }
+
     if writers.is_empty() { continue }
-    var held = BitSet.of([reader])
+    var held = copy writers
+    held.add(reader)
     for step, steps in awaited {
+      invariant every writer: Size {
+        if writers.has(writer) { held.has(writer) }
+      }
+
       if steps.has(reader) { held.add(step) }
     }
 
@@ -41,19 +61,36 @@ pub fn Holds.new(pipeline: Pipeline, sharers: [BitSet], awaited: [BitSet], plan:
 
 // Drops the dependency and returns true, unless a conflict would no longer be forced.
 pub fn Holds.try_drop(edit self, pipeline: Pipeline, step: Size, need: Size) -> Bool {
-  @waits.needs[step].retain(it => it != need)
-  var changes = List<(Size, Hold)>()
-  for at, hold in @holds {
-    if not hold.held.has(need) or @waits.is_settled(pipeline, hold, step) { continue }
-    released = @waits.release(pipeline, hold, BitSet.of([step])) else {
-      @waits.needs[step].push(need)
-      return false
+  proved require step < pipeline.names.size, pipeline.dag.needs[step].has(need)
+  proved require @is_sound(pipeline)
+  claim @is_sound(pipeline) and @has_same_task(old self)
+  claim every later: Size {
+    every earlier: Size {
+      @has_need(later, earlier)
+        == if later == step and earlier == need {
+          not result
+        } else {
+          (old self).has_need(later, earlier)
+        }
     }
-
-    changes.push((at, released))
   }
 
-  for (at, hold) in take changes { @holds[at] = hold }
+  @waits.needs[step].retain(it => it != need)
+  changes = @waits.release_all(pipeline, @holds, step, need) else {
+    @waits.needs[step].push(need)
+    return false
+  }
+
+  for place, changed in changes {
+    invariant @holds.size == old @holds.size and every at, hold in @holds {
+      identical(
+        hold,
+        if changes.has(at) and not _rest.has(at) { changes[at] } else { (old @holds)[at] },
+      )
+    }
+
+    @holds[place] = changed
+  }
 
   true
 }
@@ -61,38 +98,96 @@ pub fn Holds.try_drop(edit self, pipeline: Pipeline, step: Size, need: Size) -> 
 // For each conflict's reader, the writers that aren't declared to wait for it. The others share
 // something with it, so they go on waiting anyway.
 fn unordered_writers(pipeline: Pipeline, plan: Plan) -> List<BitSet> {
+  claim every demand in plan.unmet { has_unordered_writers(pipeline, result, demand) }
+
   var found = List.filled(pipeline.names.size, BitSet.new())
-  for Demand { reader, resource } in plan.unmet {
-    writers = pipeline.resources[resource].writers
-    found[reader].add_all(BitSet.of(writers.filter(it => pipeline.dag.are_unordered(reader, it))))
+  for next in plan.unmet {
+    invariant every done in plan.unmet {
+      _rest.has(done) or has_unordered_writers(pipeline, found, done)
+    }
+
+    found[next.reader].add_all(writers_beside(pipeline, next))
   }
 
   found
 }
 
+fn writers_beside(pipeline: Pipeline, demand: Demand) -> BitSet {
+  claim every writer: Size {
+    result.has(writer) == is_unordered_writer(pipeline, demand, writer)
+  }
+
+  writers = pipeline.resources[demand.resource].writers
+  BitSet.of(writers.filter(writer => pipeline.dag.are_unordered(demand.reader, writer)))
+}
+
 fn Waits.new(pipeline: Pipeline, sharers: [BitSet], plan: Plan) -> Waits {
-  inputs = List.filled_by(pipeline.names.size, reader => {
-    pipeline.touched[reader].reads.keys().filter(resource => {
-      pipeline.needs_producer(reader, resource) and not plan.unmet.has(Demand { reader, resource })
-    })
-  })
+  proved require pipeline.has_sharers(sharers)
+  claim result.fit(pipeline) and are_met_demands(pipeline, plan, result.inputs)
 
   var neighbors = copy sharers
   for step, needs in pipeline.dag.needs {
-    for need in needs { neighbors[need].add(step) }
+    invariant sets.are_within(sharers, neighbors)
+    invariant every done in 0..step {
+      every need in pipeline.dag.needs[done] { neighbors[need].has(done) }
+    }
+
+    sets.add_member(edit neighbors, needs, step)
   }
 
+  inputs = List.filled_by(pipeline.names.size, reader => fed_inputs(pipeline, plan, reader))
   Waits { needs: pipeline.dag.needs, inputs, neighbors }
+}
+
+fn fed_inputs(pipeline: Pipeline, plan: Plan, reader: Size) -> List<Size> {
+  claim every resource in result { is_met(pipeline, plan, Demand { reader, resource }) }
+
+  pipeline.touched[reader].reads.keys().filter(resource => {
+    pipeline.needs_producer(reader, resource) and not plan.unmet.has(Demand { reader, resource })
+  })
+}
+
+// Returns the holds that change now that `step` has lost `need`, by their places, or none if that
+// frees a writer.
+fn Waits.release_all(
+  self,
+  pipeline: Pipeline,
+  holds: [Hold],
+  step: Size,
+  need: Size,
+) -> Map<Size, Hold>? {
+  proved require @fit(pipeline),
+    every hold in holds { @support_all_but(pipeline, hold, step, need) }
+  claim if result is some(changes) { @mend(pipeline, holds, changes) }
+
+  var changes = Map<Size, Hold>()
+  for at, hold in holds {
+    invariant @mend(pipeline, holds[..at], changes)
+
+    if not hold.held.has(need) or @is_settled(pipeline, hold, step) { continue }
+    changes[at] = try @release(pipeline, hold, BitSet.of([step]))
+  }
+
+  changes
 }
 
 // Lets go of the doubtful steps that nothing holds up, and of those that only they held up. Returns
 // none if that frees one of the writers.
 fn Waits.release(self, pipeline: Pipeline, take hold: Hold, take doubtful: BitSet) -> Hold? {
+  proved require @fit(pipeline), @support_the_rest(pipeline, hold, doubtful)
+  claim if result is some(released) {
+    @support(pipeline, released) and released.has_same_task(old hold)
+  }
+
   while doubtful.first_from(0) is some(step) {
+    invariant @support_the_rest(pipeline, hold, doubtful) and hold.has_same_task(old hold)
+
     doubtful.remove(step)
     if @is_settled(pipeline, hold, step) { continue }
     if hold.writers.has(step) { return none }
+    spec before = hold
     hold.held.remove(step)
+    proof only_neighbors_are_freed(pipeline, self, before, hold, step)
     doubtful.add_all(@neighbors[step])
     doubtful.retain_all(hold.held)
   }
@@ -102,6 +197,8 @@ fn Waits.release(self, pipeline: Pipeline, take hold: Hold, take doubtful: BitSe
 
 // Whether the step is free already, or has a reason to stay held.
 fn Waits.is_settled(self, pipeline: Pipeline, hold: Hold, step: Size) -> Bool {
+  claim if result { @explain(pipeline, hold, step) }
+
   not hold.held.has(step)
     or step == hold.reader
     or @needs[step].any(need => hold.held.has(need))

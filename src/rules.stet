@@ -11,6 +11,7 @@ import ../stepaudit { Report }
 import ./additions { are_earlier, are_rivals }
 import ./conflicts { Conflict, are_the_conflicts }
 import ./defeats { Defeat, are_the_defeats }
+import ./holds { feeds_as_planned }
 import ./naming
 import ./orders
 import ./pipeline { Dependency, Pipeline, Step, Trace }
@@ -24,7 +25,7 @@ import ./terms {
   Chain, contend, feeds, is_chained, is_legal, is_legal_without, may_precede, obeys, precedes,
   reads, share, takes_at_most, time_along, wants, writes,
 }
-import ./unneeded { Division, divides, follows_plan, keeps_sharers_ordered }
+import ./unneeded { Division, divides, follows_plan, keeps_conflicts_forced, keeps_sharers_ordered }
 import ./waits { are_the_waits, is_mended_moment, is_put_before }
 import ./wishes { Wish, is_wish }
 
@@ -134,6 +135,23 @@ pub spec fn conflicts_are_unavoidable(
   every conflict in conflicts {
     wants(steps, traces, sources, conflict.reader, conflict.resource) and every order: [Text] {
       if is_legal(steps, order) and feeds_all_but(steps, traces, sources, conflicts, order) {
+        not feeds(order, traces, conflict.reader, conflict.resource)
+      }
+    }
+  }
+}
+
+// That's still so without the unneeded dependencies.
+pub spec fn removals_leave_conflicts_forced(
+  steps: [Step],
+  traces: [Trace],
+  sources: [Text],
+  report: Report,
+) -> Bool {
+  every order: [Text] {
+    if is_legal_without(steps, report.unneeded, order)
+        and feeds_all_but(steps, traces, sources, report.conflicts, order) {
+      every conflict in report.conflicts {
         not feeds(order, traces, conflict.reader, conflict.resource)
       }
     }

@@ -5,10 +5,10 @@ part proofs/unneeded
 
 import bitset { BitSet }
 import ./causes { are_the_causes, awaited_through, has_all_causes, put_readers_first }
-import ./holds { Holds }
+import ./holds { Holds, feeds_as_planned }
 import ./orders
 import ./pipeline { Pipeline }
-import ./plan { Demand, Plan, reader_is_first }
+import ./plan { Demand, Plan, is_fed, reader_is_first }
 import ./pruner { Pruner }
 import ./races
 import ./sets
@@ -29,6 +29,7 @@ pub fn divide_needs(
   proved require plan.fits(pipeline), are_the_causes(pipeline, rivals, plan, causes)
   claim divides(pipeline.dag.needs, result)
   claim keeps_sharers_ordered(pipeline, result.kept)
+  claim keeps_conflicts_forced(pipeline, plan, result.kept)
   claim every started: [Bool] {
     if orders.respects(started, result.kept) and orders.respects_sets(started, rivals) {
       follows_plan(pipeline, plan, started)
@@ -44,9 +45,12 @@ pub fn divide_needs(
   var declared = Pruner(dag.needs, ordered, plan), causal = Pruner(causes, held, plan)
   spec first_declared = declared
   spec first_causal = causal
+  spec first_forcing = forcing
   var kept = List.filled(dag.size(), List<Size>()), unneeded = List.filled(dag.size(), List<Size>())
   for position, step in plan.order {
     invariant declared.has_same_task(first_declared) and causal.has_same_task(first_causal)
+    invariant forcing.is_sound(pipeline) and forcing.has_same_task(first_forcing)
+    invariant every done, dropped in unneeded { has_dropped(forcing, done, dropped) }
     invariant are_in_step(declared, causal)
       and declared.order == plan.order
       and declared.position == position
@@ -70,6 +74,7 @@ pub fn divide_needs(
 
   proof pruner.kept_needs_are_enough(declared)
   proof pruner.kept_needs_are_enough(causal)
+  proof conflicts_stay_forced(pipeline, plan, first_forcing, forcing, kept, unneeded)
   prove every started: [Bool] {
     if orders.respects(started, kept) and orders.respects_sets(started, rivals) {
       orders.respects(started, causal.kept)
@@ -103,7 +108,9 @@ fn divide_step(
     declared.at == 0
   proved require needs == declared.needs[declared.order[declared.position]]
   proved require needs.is_prefix_of(causal.needs[causal.order[causal.position]])
+  proved require forcing.is_sound(pipeline)
   claim is_split(needs, result.0, result.1)
+  claim forcing.is_sound(pipeline) and has_moved_on(old forcing, forcing, step, result.1)
   claim has_decided(old declared, declared, needs.size, result.0)
   claim has_decided(old causal, causal, needs.size, result.0)
 
@@ -112,7 +119,9 @@ fn divide_step(
     invariant is_split(needs[..at], kept, unneeded)
     invariant has_decided(old declared, declared, at, kept)
     invariant has_decided(old causal, causal, at, kept)
+    invariant forcing.is_sound(pipeline) and has_moved_on(old forcing, forcing, step, unneeded)
 
+    prove not needs[..at].has(need) and not unneeded.has(need)
     if not sharers.has(need)
         and declared.can_drop()
         and causal.can_drop()
@@ -202,6 +211,15 @@ pub spec fn keeps_sharers_ordered(pipeline: Pipeline, kept: [List<Size>]) -> Boo
           started[earlier]
         }
       }
+    }
+  }
+}
+
+// No order that obeys just these needs feeds a conflict's read, unless it starves another.
+pub spec fn keeps_conflicts_forced(pipeline: Pipeline, plan: Plan, kept: [List<Size>]) -> Bool {
+  every times: [Size] {
+    if orders.points_back(kept, times) and feeds_as_planned(pipeline, plan, times) {
+      every demand in plan.unmet { not is_fed(pipeline, times, demand) }
     }
   }
 }

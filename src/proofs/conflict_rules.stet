@@ -79,6 +79,49 @@ pub proof fn conflicts_keep_the_rules(
   }
 }
 
+pub proof fn removals_keep_the_conflicts(
+  steps: [Step],
+  traces: [Trace],
+  sources: [Text],
+  pipeline: Pipeline,
+  plan: Plan,
+  needs: Division,
+  report: Report,
+) {
+  require pipeline.has_steps(steps), pipeline.has_traces(traces, sources)
+  require pipeline.has_updates(steps), pipeline.has_dependencies(needs.unneeded, report.unneeded)
+  require plan.fits(pipeline), are_the_conflicts(pipeline, plan, report.conflicts)
+  require divides(pipeline.dag.needs, needs), keeps_conflicts_forced(pipeline, plan, needs.kept)
+  claim removals_leave_conflicts_forced(steps, traces, sources, report)
+
+  prove every order: [Text] {
+    every demand in plan.unmet {
+      if is_legal_without(steps, report.unneeded, order)
+          and feeds_all_but(steps, traces, sources, report.conflicts, order) {
+        not feeds(
+          order,
+          traces,
+          pipeline.names[demand.reader],
+          pipeline.resources[demand.resource].name,
+        )
+      }
+    }
+  } by {
+    conflicts_match(pipeline, plan, report.conflicts)
+    trimmed_orders_obey_kept_needs(steps, pipeline, needs, report.unneeded, order)
+    prove every other: Demand {
+      if is_demand(pipeline, other) and not plan.unmet.has(other) {
+        has_earlier_writer(pipeline, order, other)
+      }
+    } by {
+      demands_match(steps, traces, sources, pipeline, other)
+    }
+
+    kept_needs_leave_it_unmet(pipeline, plan, needs.kept, order, demand)
+    demands_match(steps, traces, sources, pipeline, demand)
+  }
+}
+
 spec fn has_earlier_writer(pipeline: Pipeline, order: [Text], demand: Demand) -> Bool {
   demand.reader < pipeline.names.size and any writer, name in pipeline.names {
     pipeline.writes(writer, demand.resource)
@@ -159,4 +202,26 @@ proof fn unmet_stays_unmet(pipeline: Pipeline, plan: Plan, order: [Text], demand
   started = times.map(time => time < times[demand.reader])
   prove serves(pipeline, plan.unmet, started, times)
   prove reader_is_first(pipeline, started, demand)
+}
+
+proof fn kept_needs_leave_it_unmet(
+  pipeline: Pipeline,
+  plan: Plan,
+  kept: [List<Size>],
+  order: [Text],
+  demand: Demand,
+) {
+  require plan.fits(pipeline), keeps_conflicts_forced(pipeline, plan, kept), plan.unmet.has(demand)
+  require naming.obeys(pipeline, order, kept), order.size <= 1 << 56
+  require every other: Demand {
+    if is_demand(pipeline, other) and not plan.unmet.has(other) {
+      has_earlier_writer(pipeline, order, other)
+    }
+  }
+
+  claim not has_earlier_writer(pipeline, order, demand)
+
+  times = pipeline.names.map(name => Size(terms.place(order, name)))
+  prove orders.points_back(kept, times) and feeds_as_planned(pipeline, plan, times)
+  prove not is_fed(pipeline, times, demand)
 }

@@ -88,3 +88,67 @@ proof fn all_partners_are_ordered(
     prove started[earlier] or held[later].has(earlier)
   }
 }
+
+spec fn has_dropped(forcing: Holds, step: Size, needs: [Size]) -> Bool {
+  every need in needs { not forcing.has_need(step, need) }
+}
+
+// It has dropped these needs of one step, and left the other steps alone.
+spec fn has_moved_on(start: Holds, now: Holds, step: Size, dropped: [Size]) -> Bool {
+  now.has_same_task(start) and has_dropped(now, step, dropped) and every other: Size {
+    every need: Size {
+      if other != step { now.has_need(other, need) == start.has_need(other, need) }
+    }
+  }
+}
+
+// A conflict's writer is either held, or declared after its reader, with which it shares something.
+proof fn conflicts_stay_forced(
+  pipeline: Pipeline,
+  plan: Plan,
+  first: Holds,
+  last: Holds,
+  kept: [List<Size>],
+  unneeded: [List<Size>],
+) {
+  require plan.fits(pipeline), keeps_sharers_ordered(pipeline, kept), unneeded.size == kept.size
+  require first.is_for(pipeline, plan), last.has_same_task(first), last.is_sound(pipeline)
+  require every step, direct in pipeline.dag.needs {
+    is_split(direct, kept[step], unneeded[step]) and has_dropped(last, step, unneeded[step])
+  }
+
+  claim keeps_conflicts_forced(pipeline, plan, kept)
+
+  prove last.is_for(pipeline, plan)
+  prove every step, needs in kept {
+    every need: Size {
+      if last.has_need(step, need) { needs.has(need) }
+    }
+  } by {
+    prove pipeline.dag.needs[step].has(need) and not unneeded[step].has(need)
+  }
+
+  prove every times: [Size] {
+    every demand in plan.unmet {
+      every writer in 0..kept.size {
+        if orders.points_back(kept, times)
+            and feeds_as_planned(pipeline, plan, times)
+            and pipeline.writes(writer, demand.resource) {
+          times[demand.reader] <= times[writer]
+        }
+      }
+    }
+  } by {
+    if pipeline.dag.is_before(demand.reader, writer) {
+      started = times.map(time => time <= times[writer])
+      prove orders.respects(started, kept) and pipeline.are_partners(writer, demand.reader)
+      prove started[writer] and started[demand.reader]
+    } else {
+      orders.ancestors_rank_lower(pipeline.dag, plan.positions, demand.reader)
+      prove not is_fed(pipeline, plan.positions, demand)
+      prove plan.positions[demand.reader] <= plan.positions[writer]
+      prove not pipeline.dag.is_before(writer, demand.reader)
+      holds.writers_stay_held(pipeline, plan, last, kept, times)
+    }
+  }
+}

@@ -1,0 +1,199 @@
+// Why a step that's held can't run before the conflict's reader.
+part of holds
+
+pub spec fn Holds.is_sound(self, pipeline: Pipeline) -> Bool {
+  @waits.fit(pipeline) and every hold in @holds { @waits.support(pipeline, hold) }
+}
+
+// It only relies on reads that the plan feeds, and covers all the plan's conflicts.
+pub spec fn Holds.is_for(self, pipeline: Pipeline, plan: Plan) -> Bool {
+  are_met_demands(pipeline, plan, @waits.inputs) and every demand in plan.unmet {
+    every writer: Size {
+      if is_unordered_writer(pipeline, demand, writer) { has_hold(@holds, demand.reader, writer) }
+    }
+  }
+}
+
+pub spec fn Holds.has_same_task(self, other: Holds) -> Bool {
+  @waits.inputs == other.waits.inputs
+    and @holds.size == other.holds.size
+    and every at, hold in @holds { hold.has_same_task(other.holds[at]) }
+}
+
+pub spec fn Holds.has_need(self, step: Size, need: Size) -> Bool {
+  step < @waits.needs.size and @waits.needs[step].has(need)
+}
+
+// At these times, each read that the plan feeds has a producer.
+pub spec fn feeds_as_planned(pipeline: Pipeline, plan: Plan, times: [Size]) -> Bool {
+  every demand: Demand {
+    if is_met(pipeline, plan, demand) { is_fed(pipeline, times, demand) }
+  }
+}
+
+pub spec fn is_unordered_writer(pipeline: Pipeline, demand: Demand, writer: Size) -> Bool {
+  pipeline.writes(writer, demand.resource) and pipeline.dag.are_unordered(demand.reader, writer)
+}
+
+pub proof fn writers_stay_held(
+  pipeline: Pipeline,
+  plan: Plan,
+  holds: Holds,
+  kept: [List<Size>],
+  times: [Size],
+) {
+  require holds.is_sound(pipeline), holds.is_for(pipeline, plan), kept.size == pipeline.names.size
+  require every step, needs in kept {
+    every need: Size {
+      if holds.has_need(step, need) { needs.has(need) }
+    }
+  }
+
+  require orders.points_back(kept, times), feeds_as_planned(pipeline, plan, times)
+  claim every demand in plan.unmet {
+    every writer in 0..times.size {
+      if is_unordered_writer(pipeline, demand, writer) { times[demand.reader] <= times[writer] }
+    }
+  }
+
+  prove every hold in holds.holds {
+    every step in 0..times.size {
+      if hold.held.has(step) and hold.reader < times.size { times[hold.reader] <= times[step] }
+    }
+  } by {
+    held_steps_come_later(pipeline, plan, holds.waits, hold, times, times[step])
+  }
+}
+
+proof fn held_steps_come_later(
+  pipeline: Pipeline,
+  plan: Plan,
+  waits: Waits,
+  hold: Hold,
+  times: [Size],
+  time: Size,
+) {
+  require waits.support(pipeline, hold), are_met_demands(pipeline, plan, waits.inputs)
+  require orders.points_back(waits.needs, times), feeds_as_planned(pipeline, plan, times)
+  require hold.reader < times.size
+  claim every step in 0..times.size {
+    if hold.held.has(step) and times[step] <= time { times[hold.reader] <= times[step] }
+  }
+
+  if time > 0 {
+    held_steps_come_later(pipeline, plan, waits, hold, times, time - 1)
+  }
+
+  prove every reader, inputs in waits.inputs {
+    every resource in inputs { is_fed(pipeline, times, Demand { reader, resource }) }
+  }
+}
+
+proof fn only_neighbors_are_freed(
+  pipeline: Pipeline,
+  waits: Waits,
+  before: Hold,
+  after: Hold,
+  freed: Size,
+) {
+  require waits.fit(pipeline), after.reader == before.reader
+  require every step: Size {
+    after.held.has(step) == (before.held.has(step) and step != freed)
+  }
+
+  claim every step: Size {
+    if waits.explain(pipeline, before, step) {
+      waits.explain(pipeline, after, step)
+        or (freed < waits.neighbors.size and waits.neighbors[freed].has(step))
+    }
+  }
+}
+
+// Its needs were declared, and each step is a neighbor of all that it may wait for.
+spec fn Waits.fit(self, pipeline: Pipeline) -> Bool {
+  @needs.size == pipeline.names.size
+    and @inputs.size == @needs.size
+    and @neighbors.size == @needs.size
+    and every step, declared in pipeline.dag.needs {
+      (every need in @needs[step] { declared.has(need) })
+        and (every need in declared { @neighbors[need].has(step) })
+        and every input in @inputs[step] {
+          every writer in 0..@needs.size {
+            if pipeline.writes(writer, input) and writer != step { @neighbors[writer].has(step) }
+          }
+        }
+    }
+}
+
+spec fn Waits.explain(self, pipeline: Pipeline, hold: Hold, step: Size) -> Bool {
+  not hold.held.has(step)
+    or step == hold.reader
+    or (step < @needs.size and any need in @needs[step] { hold.held.has(need) })
+    or (step < @inputs.size and any input in @inputs[step] {
+      every writer: Size {
+        if pipeline.writes(writer, input) { hold.held.has(writer) }
+      }
+    })
+}
+
+spec fn Waits.support(self, pipeline: Pipeline, hold: Hold) -> Bool {
+  hold.has_its_writers() and every step: Size { @explain(pipeline, hold, step) }
+}
+
+spec fn Waits.support_the_rest(self, pipeline: Pipeline, hold: Hold, doubtful: BitSet) -> Bool {
+  hold.has_its_writers()
+    and every step: Size { doubtful.has(step) or @explain(pipeline, hold, step) }
+}
+
+// Only `step` may have lost its reason, and only if `need` is held.
+spec fn Waits.support_all_but(
+  self,
+  pipeline: Pipeline,
+  hold: Hold,
+  step: Size,
+  need: Size,
+) -> Bool {
+  hold.has_its_writers() and every other: Size {
+    (other == step and hold.held.has(need)) or @explain(pipeline, hold, other)
+  }
+}
+
+spec fn Waits.mend(self, pipeline: Pipeline, holds: [Hold], changes: Map<Size, Hold>) -> Bool {
+  (every at, _ in changes { at < holds.size }) and every at, hold in holds {
+    if changes.get(at) is some(changed) {
+      @support(pipeline, changed) and changed.has_same_task(hold)
+    } else {
+      @support(pipeline, hold)
+    }
+  }
+}
+
+spec fn Hold.has_its_writers(self) -> Bool {
+  every step: Size {
+    if @writers.has(step) { @held.has(step) }
+  }
+}
+
+spec fn Hold.has_same_task(self, other: Hold) -> Bool {
+  @reader == other.reader and identical(@writers, other.writers)
+}
+
+spec fn has_hold(holds: [Hold], reader: Size, writer: Size) -> Bool {
+  any hold in holds { hold.reader == reader and hold.writers.has(writer) }
+}
+
+spec fn has_unordered_writers(pipeline: Pipeline, found: [BitSet], demand: Demand) -> Bool {
+  demand.reader < found.size and every writer: Size {
+    if is_unordered_writer(pipeline, demand, writer) { found[demand.reader].has(writer) }
+  }
+}
+
+spec fn is_met(pipeline: Pipeline, plan: Plan, demand: Demand) -> Bool {
+  is_demand(pipeline, demand) and not plan.unmet.has(demand)
+}
+
+spec fn are_met_demands(pipeline: Pipeline, plan: Plan, inputs: [List<Size>]) -> Bool {
+  every reader, resources in inputs {
+    every resource in resources { is_met(pipeline, plan, Demand { reader, resource }) }
+  }
+}
