@@ -102,7 +102,8 @@ pub fn Plan.with_winners(
   firm = @firm_needs(pipeline, wishes)
   var settled = Precedence(firm, self)
   settled.grant(pending)
-  order = preference.preferred_order(pipeline, partners, settled)
+  has_turned = pending.any(wish => settled.needs[wish.later].has(wish.earlier))
+  order = if has_turned { preference.preferred_order(pipeline, partners, settled) } else { @order }
   positions = orders.positions_in(pipeline.dag, order)
   prove are_earlier(settled.needs, positions)
   proof settled_order_suits_winners(

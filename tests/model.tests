@@ -755,7 +755,7 @@ test "pipelines with winners follow the rules, and winners change no more than t
     expect report.mismatches == plain.mismatches
     expect in_conflict(report) == in_conflict(plain)
     expect world.granted(report).has_all(world.granted(plain))
-    if world.granted(plain) == world.wishes() {
+    if world.granted(plain) == world.granted(report) {
       expect "{Report { ..report, defeats: [] }}" == "{plain}"
     }
 

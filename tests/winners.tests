@@ -166,3 +166,8 @@ test "nor does it where either winner could have its way" {
   expect shown(audit_rows(rows, winners: ["b wins u", "c wins v"]).defeats)
     == ["c should win v, but e writes it later"]
 }
+
+test "a winner that can't turn any race leaves the other writers as they were" {
+  rows: [Str] = ["a||y x|", "b||x|y", "c||y|y", "d||x|y", "e|||x y", "f|b||y x", "g|f|x|"]
+  expect shown(audit_rows(rows, ["y"], ["e wins x"]).races) == shown(audit_rows(rows, ["y"]).races)
+}
