@@ -223,6 +223,25 @@ fn held_chain() {
   case.check_rewiring(:refused)
 }
 
+// Either chain's last step could feed the conflict's writer, so every link of both has to stay.
+fn forking_chains() {
+  var case = Case {}
+  case.add(reads: [0])
+  for _ in 0..2 {
+    case.add([0])
+    for _ in 0..size / 2 - 3 { case.add([case.steps.size - 1]) }
+    case.add([case.steps.size - 1], writes: [1])
+  }
+
+  case.add(reads: [1], writes: [0])
+  case.check("two chains that force one conflict", Counts {
+    races: 3,
+    additions: 2,
+    conflicts: 1,
+    idle_links: size / 2 - 1,
+  })
+}
+
 fn shared_log() {
   var case = Case {}
   for _ in 0..1000 { case.add(writes: [0]) }
@@ -317,6 +336,7 @@ fn main() {
   gated_script(size)
   hidden_ring()
   held_chain()
+  forking_chains()
   shared_log()
   ring_of_winners()
   patched_winner()
