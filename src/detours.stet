@@ -42,8 +42,6 @@ pub fn Detours.new(needs: [List<Size>], required: [BitSet], plan: Plan) -> Detou
   empty = List.filled(needs.size, BitSet.new())
   var requirers = copy empty
   for position, step in plan.order {
-    invariant has_requirers(required, plan.positions, requirers, position)
-
     sets.add_member(edit requirers, required[step].list(), position)
   }
 
@@ -80,10 +78,7 @@ pub fn Detours.get_round(edit self, position: Size, targets: [Size]) -> Bool {
   }
 
   // The last target is the likeliest to have no other chain.
-  for at, next in reverse targets {
-    invariant @has_same_task(old self) and identical(@entrances, old @entrances)
-    invariant every target in targets[at..] { @avoid(position, target) }
-
+  for next in reverse targets {
     if not @search(position, next) { return false }
   }
 
@@ -104,7 +99,6 @@ fn Detours.search(edit self, position: Size, target: Size) -> Bool {
 
   while first_shared(search.doubtful, @followers[position], position) is some(requirer) {
     invariant position < search.expiry
-    invariant is_right(search, @requirers[target], @entrances[target], @followers)
 
     entrance = last_shared(@entrances[target], @ancestors[requirer], position) else return false
     search.doubtful.remove_all(@followers[entrance])
@@ -121,9 +115,6 @@ fn find_followers(needs: [List<Size>], plan: Plan) -> List<BitSet> {
   var followers = List.filled_by(plan.order.size, position => BitSet.of([position]))
   for position, step in reverse plan.order {
     invariant only_follow(needs, plan.positions, followers)
-    invariant every done, direct in needs {
-      if plan.positions[done] >= position { has_passed_on(plan.positions, followers, done, direct) }
-    }
 
     for at, need in needs[step] {
       invariant only_follow(needs, plan.positions, followers)

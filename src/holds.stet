@@ -34,7 +34,6 @@ pub fn Holds.new(pipeline: Pipeline, sharers: [BitSet], awaited: [BitSet], plan:
   unordered = unordered_writers(pipeline, plan)
   var holds = List<Hold>()
   for reader, writers in unordered {
-    invariant every done in holds { waits.support(pipeline, done) }
     invariant every done in 0..reader {
       every writer: Size {
         if unordered[done].has(writer) { has_hold(holds, done, writer) }
@@ -45,10 +44,6 @@ pub fn Holds.new(pipeline: Pipeline, sharers: [BitSet], awaited: [BitSet], plan:
     var held = copy writers
     held.add(reader)
     for step, steps in awaited {
-      invariant every writer: Size {
-        if writers.has(writer) { held.has(writer) }
-      }
-
       if steps.has(reader) { held.add(step) }
     }
 
@@ -101,13 +96,7 @@ fn unordered_writers(pipeline: Pipeline, plan: Plan) -> List<BitSet> {
   claim every demand in plan.unmet { has_unordered_writers(pipeline, result, demand) }
 
   var found = List.filled(pipeline.names.size, BitSet.new())
-  for next in plan.unmet {
-    invariant every done in plan.unmet {
-      _rest.has(done) or has_unordered_writers(pipeline, found, done)
-    }
-
-    found[next.reader].add_all(writers_beside(pipeline, next))
-  }
+  for next in plan.unmet { found[next.reader].add_all(writers_beside(pipeline, next)) }
 
   found
 }

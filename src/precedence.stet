@@ -44,7 +44,6 @@ pub fn Precedence.grant(edit self, wishes: [Wish]) {
 
   by_step = wishes.group_by(wish => wish.later)
   for step, wanted in by_step {
-    invariant @adds_only(old @needs, wishes)
     invariant every wish in wishes { _rest.has(wish.later) or @has_decided(wish) }
 
     prove every wish: Wish {
@@ -102,9 +101,7 @@ fn new_ancestors(ancestors: [BitSet], later: Size, steps: [Size]) -> BitSet {
 
   // The last comes first, since following it often covers the others.
   var gained = BitSet.new()
-  for at, step in reverse steps {
-    invariant is_gain(ancestors, later, steps[at..], gained)
-
+  for step in reverse steps {
     if not ancestors[later].has(step) and gained.add(step) { gained.add_all(ancestors[step]) }
   }
 
@@ -118,8 +115,6 @@ fn pass_on(gained: BitSet, start: Size, edit ancestors: [BitSet]) {
   listed = gained.list()
   if listed.is_empty() { return }
   for step in 0..ancestors.size {
-    invariant has_passed_on(gained, start, old ancestors, ancestors, step)
-
     if step == start or ancestors[step].has(start) {
       add_listed(edit ancestors[step], gained, listed)
     }

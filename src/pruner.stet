@@ -242,12 +242,8 @@ fn Pruner.record_entrances(edit self) {
   claim @has_only_searched(old self)
 
   for position in @recorded..@position {
-    invariant @detours.has_same_task(old @detours)
-    invariant are_entrances(@detours.entrances, @needs, @order, @covered)
-
     finished = @order[position]
     for dependent in @dependents[finished] {
-      invariant @detours.has_same_task(old @detours)
       invariant are_entrances(@detours.entrances, @needs, @order, @covered)
 
       var targets = copy @covered[finished]

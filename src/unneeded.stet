@@ -119,7 +119,6 @@ fn divide_step(
     invariant is_split(needs[..at], kept, unneeded)
     invariant has_decided(old declared, declared, at, kept)
     invariant has_decided(old causal, causal, at, kept)
-    invariant forcing.is_sound(pipeline) and has_moved_on(old forcing, forcing, step, unneeded)
 
     prove not needs[..at].has(need) and not unneeded.has(need)
     if not sharers.has(need)

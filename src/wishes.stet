@@ -39,7 +39,6 @@ fn wishes_over(pipeline: Pipeline, winners: Map<Text, Text>, number: Size) -> Li
     if wish.resource == number and is_real(pipeline, winners, wish) { wishes.has(wish) }
   } by {
     prove wish.winner == winner
-    cases wish.later == winner
   }
 
   wishes.filter(wish => pipeline.dag.are_unordered(wish.earlier, wish.later))

@@ -291,13 +291,12 @@ proof fn settled_order_suits_winners(
     } by {
       if not asks(wishes, earlier, later) {
         prove not asks(pending, earlier, later)
-        prove firm[later].has(earlier)
         prove pipeline.reads_from(later, earlier) or pipeline.dag.needs[later].has(earlier)
       }
     }
 
-    prove are_earlier(settled.needs, times)
-    prove are_earlier(settled.ancestors, times)
+    // A wish was only refused if one of these chains goes against it.
+    prove are_earlier(settled.needs, times) and are_earlier(settled.ancestors, times)
   }
 }
 
@@ -321,6 +320,5 @@ proof fn same_reads_are_fed(pipeline: Pipeline, plain: Plan, positions: [Size]) 
   prove every demand in plain.unmet { not is_fed(pipeline, positions, demand) } by {
     started = positions.map(position => position < positions[demand.reader])
     prove serves(pipeline, plain.unmet, started, positions)
-    prove reader_is_first(pipeline, started, demand)
   }
 }

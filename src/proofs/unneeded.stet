@@ -124,8 +124,6 @@ proof fn conflicts_stay_forced(
     every need: Size {
       if last.has_need(step, need) { needs.has(need) }
     }
-  } by {
-    prove pipeline.dag.needs[step].has(need) and not unneeded[step].has(need)
   }
 
   prove every times: [Size] {
@@ -141,13 +139,10 @@ proof fn conflicts_stay_forced(
   } by {
     if pipeline.dag.is_before(demand.reader, writer) {
       started = times.map(time => time <= times[writer])
-      prove orders.respects(started, kept) and pipeline.are_partners(writer, demand.reader)
       prove started[writer] and started[demand.reader]
     } else {
       orders.ancestors_rank_lower(pipeline.dag, plan.positions, demand.reader)
       prove not is_fed(pipeline, plan.positions, demand)
-      prove plan.positions[demand.reader] <= plan.positions[writer]
-      prove not pipeline.dag.is_before(writer, demand.reader)
       holds.writers_stay_held(pipeline, plan, last, kept, times)
     }
   }

@@ -35,6 +35,8 @@ pub proof fn winners_spare_the_readers(
     reads_match(traces, sources, pipeline, reader, writer)
     (a, b) = (pipeline.numbers[writer], pipeline.numbers[reader])
     partners_go_as_planned(pipeline, first, before, a, b)
+
+    // The winners kept them in that order, so the new advice does too.
     partners_go_as_planned(pipeline, plan, after, a, b)
   }
 }
