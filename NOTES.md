@@ -39,7 +39,7 @@ None.
 - A rewired step lists the needs that it keeps as I wrote them, repeats included, and then the added ones. A repeated need that's dropped is listed once.
 - A time of 0 counts as giving a time, so the run times are printed.
 - A run time is exact, even if it's too large for an Int.
-- Where winners clash, the traces' order decides: a race that goes a winner's way with no winner named stays so. The other races are turned a step at a time, beginning with the resource that was touched first, and then with the winner that was traced first. The order of the files within a trace counts for nothing.
+- Where winners clash, the traces' order decides: a race that goes a winner's way with no winner named stays so. The other races are turned a step at a time, beginning with the resource that was touched first, and then with the winner that was traced first. The order in which a trace lists its reads, or its writes, counts for nothing.
 - If the winners turn no race, because they needn't or can't, the advice is as if I'd named none.
 - Of several bad winners, the refusal names the first that I gave. A rewiring refuses a bad winner before a conflict.
 - A step that declares a winner's resource as an output, but didn't write it, isn't listed as writing it later.
