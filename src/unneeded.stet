@@ -17,8 +17,8 @@ import ./sets
 pub data Division { kept: List<List<Size>>, unneeded: List<List<Size>> }
 
 // A dependency is unneeded if the pipeline can do without it as it was declared, and it isn't the
-// cause of a conflict. If a cause were removed, an addition would take its place and hide it. Nor is
-// it unneeded if a conflict could be avoided without it.
+// cause of a conflict. If a cause were removed, an addition would take its place and hide it. Nor
+// is it unneeded if a conflict could be avoided without it.
 pub fn divide_needs(
   pipeline: Pipeline,
   sharers: [BitSet],
