@@ -36,3 +36,9 @@ test "steps that a chain orders don't race, in either direction" {
 test "readers don't race with each other, nor a step with itself" {
   expect audit_rows(["a||x tmp|tmp", "b||x|"]).races.is_empty()
 }
+
+test "a race with all three hazards prints them on one line" {
+  expect shown(audit_rows(["a||s|x y", "b||x|y s"], ["s"]).races) == [
+    "b may run before a, and read x too early, and lose its write to y, and overwrite s too early",
+  ]
+}

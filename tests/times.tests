@@ -110,3 +110,24 @@ test "a time can be anything from 0 up, and a sum doesn't overflow" {
   expect "{rewire_rows(["a|||x|{longest}", "b|a|x||{longest}"]).as_rewired}"
     == "18446744073709551614 ms (a, b)"
 }
+
+test "a rewiring with a winner and a gate prints its drops, its additions and both times" {
+  rows: [Str] = [
+    "site|||cfg|200",
+    "defaults|||cfg|100",
+    "lint|defaults|||400",
+    "pack|site lint|cfg|app|50",
+    "deploy!|pack|app||10",
+  ]
+
+  expect "{rewire_rows(rows, winners: ["site wins cfg"])}" == """
+    Dependencies to drop:
+      lint needs defaults
+      pack needs lint
+    Dependencies to add:
+      site needs defaults
+      deploy needs lint
+    As declared: 560 ms (defaults, lint, pack, deploy)
+    Rewired: 410 ms (lint, deploy)
+    """
+}
