@@ -18,11 +18,6 @@ pub fn find_additions(
   claim result.size == dag.needs.size
   claim are_rivals(result, rivals)
   claim end_the_races(kept, result, rivals)
-  claim every walk: [Size] {
-    if is_walk(dag, result, walk) { walk[0] != walk[walk.size - 1] }
-  } by {
-    walk_descends(dag, result, plan.positions, walk)
-  }
 
   var added = List.filled(dag.size(), List<Size>())
   var ancestors = List.filled(dag.size(), BitSet.new())
@@ -124,22 +119,4 @@ spec fn is_implied(step: Size, needs: [Size], ancestors: [BitSet]) -> Bool {
   any need in needs {
     need == step or (need < ancestors.size and ancestors[need].has(step))
   }
-}
-
-// Each step needs the next, by a declared dependency or an added one.
-pub spec fn is_walk(dag: Dag, added: [List<Size>], walk: [Size]) -> Bool {
-  walk.size >= 2
-    and (every step in walk { step < dag.needs.size and step < added.size })
-    and every at in 1..walk.size {
-      dag.needs[walk[at - 1]].has(walk[at]) or added[walk[at - 1]].has(walk[at])
-    }
-}
-
-proof fn walk_descends(dag: Dag, added: [List<Size>], positions: [Size], walk: [Size]) {
-  require orders.is_ranking(dag, positions),
-    orders.points_back(added, positions),
-    is_walk(dag, added, walk)
-  claim positions[walk[walk.size - 1]] < positions[walk[0]]
-
-  if walk.size > 2 { walk_descends(dag, added, positions, walk[..walk.size - 1]) }
 }

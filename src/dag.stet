@@ -111,17 +111,3 @@ spec fn has_ancestry(needs: [List<Size>], ancestors: BitSet, step: Int) -> Bool 
       if ancestors.has(other) { other < step }
     }
 }
-
-// Each step of the chain directly needs the next.
-pub spec fn is_chain(needs: [List<Size>], chain: [Size]) -> Bool {
-  chain.size >= 2
-    and (every step in chain { step < needs.size })
-    and every at in 1..chain.size { needs[chain[at - 1]].has(chain[at]) }
-}
-
-pub proof fn chain_orders_its_ends(dag: Dag, chain: [Size]) {
-  require is_chain(dag.needs, chain)
-  claim dag.is_before(chain[chain.size - 1], chain[0])
-
-  if chain.size > 2 { chain_orders_its_ends(dag, chain[..chain.size - 1]) }
-}

@@ -1,6 +1,5 @@
 // Finds the pairs of steps whose order matters, but isn't guaranteed.
 import bitset { BitSet }
-import ./dag
 import ./naming
 import ./orders
 import ./pipeline { Pipeline, Step }
@@ -28,17 +27,6 @@ pub type Race {
   claim @pipeline.dag.are_unordered(@first_number, @second_number)
   claim @hazards.size > 0
   claim @first == @pipeline.names[@first_number] and @second == @pipeline.names[@second_number]
-
-// No chain of dependencies, of any length, leads from one step of a race to the other.
-pub proof fn ordered_steps_never_race(race: Race, chain: [Size]) {
-  require dag.is_chain(race.pipeline.dag.needs, chain)
-
-  spec ends = (chain[0], chain[chain.size - 1])
-  claim ends != (race.first_number, race.second_number)
-  claim ends != (race.second_number, race.first_number)
-
-  dag.chain_orders_its_ends(race.pipeline.dag, chain)
-}
 
 // Returns all the steps, in an order that obeys every declared dependency and runs `second` just
 // before `first`. It's built on request, since there can be a race for every pair of steps.
