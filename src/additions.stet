@@ -14,7 +14,7 @@ pub fn find_additions(
   plan: Plan,
 ) -> List<List<Size>> {
   proved require orders.is_ranking(dag, plan.positions)
-  proved require are_earlier(rivals, plan.positions)
+  proved require orders.are_earlier(rivals, plan.positions)
   claim result.size == dag.needs.size
   claim are_rivals(result, rivals)
   claim end_the_races(kept, result, rivals)
@@ -104,14 +104,6 @@ pub spec fn end_the_races(kept: [List<Size>], added: [List<Size>], rivals: [BitS
 pub spec fn are_rivals(added: [List<Size>], rivals: [BitSet]) -> Bool {
   added.size == rivals.size and every step, direct in added {
     every need in direct { rivals[step].has(need) }
-  }
-}
-
-pub spec fn are_earlier(rivals: [BitSet], positions: [Size]) -> Bool {
-  rivals.size == positions.size and every step in 0..rivals.size {
-    every rival: Size {
-      if rivals[step].has(rival) { rival < rivals.size and positions[rival] < positions[step] }
-    }
   }
 }
 

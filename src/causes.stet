@@ -7,6 +7,7 @@ import ./orders
 import ./pipeline { Pipeline }
 import ./plan as planning { Demand, Plan }
 import ./races
+import ./sets
 
 // For each step, its declared needs, and then the producers that it races with, apart from those
 // that it follows by way of other such producers.
@@ -36,12 +37,12 @@ pub fn awaited_through(causes: [List<Size>], plan: Plan) -> List<BitSet> {
   proved require orders.points_back(causes, plan.positions)
   claim result.size == causes.size and orders.ensures(causes, result)
   claim every step, steps in result { has_all_causes(causes, steps, step) }
-  claim additions.are_earlier(result, plan.positions)
+  claim orders.are_earlier(result, plan.positions)
 
   var awaited = List.filled(causes.size, BitSet.new())
   for position, step in plan.order {
     invariant awaited.size == causes.size and orders.ensures(causes, awaited)
-    invariant additions.are_earlier(awaited, plan.positions)
+    invariant orders.are_earlier(awaited, plan.positions)
     invariant every done, steps in awaited {
       if plan.positions[done] < position { has_all_causes(causes, steps, done) }
     }
@@ -71,7 +72,7 @@ fn producers_among(pipeline: Pipeline, steps: BitSet, reader: Size) -> BitSet {
       producers.has(other) == (candidates[..at].has(other) and feeds(pipeline, other, reader))
     }
 
-    passed = races.in_both(pipeline.touched[step].writes, pipeline.touched[reader].reads)
+    passed = sets.in_both(pipeline.touched[step].writes, pipeline.touched[reader].reads)
     if passed.any(resource => pipeline.needs_producer(reader, resource)) { producers.add(step) }
   }
 

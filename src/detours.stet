@@ -11,7 +11,7 @@ part proofs/detours
 import bitset { BitSet }
 import ./orders
 import ./plan { Plan }
-import ./sets
+import ./sets { first_shared, last_shared }
 
 pub type Detours {
   // For each position, itself and all that wait for it, and itself and all that it waits for.
@@ -142,44 +142,4 @@ fn find_ancestors(needs: [List<Size>], plan: Plan) -> List<BitSet> {
   }
 
   ancestors
-}
-
-// The least member of both sets, given that none is below `from`.
-fn first_shared(a: BitSet, b: BitSet, from: Size) -> Size? {
-  claim every member: Size {
-    if member >= from and a.has(member) and b.has(member) { result is not none }
-  }
-
-  (left, right) = (a.key(), b.key())
-  for index in from / 64..min(left.size, right.size) {
-    invariant every member in from..64 * index { not (a.has(member) and b.has(member)) }
-
-    both = left[index] & right[index]
-    if both != 0 { return 64 * index + both.trailing_zeros() }
-  }
-
-  none
-}
-
-// The greatest member of both sets, if it's above `after`.
-fn last_shared(a: BitSet, b: BitSet, after: Size) -> Size? {
-  claim if result is some(member) { member > after and a.has(member) }
-
-  (left, right) = (a.key(), b.key())
-  for index in reverse after / 64..min(left.size, right.size) {
-    both = left[index] & right[index]
-    if both != 0 {
-      last = 64 * index + top_bit(both)
-      return if last > after { last } else { none }
-    }
-  }
-
-  none
-}
-
-fn top_bit(word: u64) -> Int {
-  require word != 0
-  claim 0 <= result < 64 and (word >> result) & 1 == 1
-
-  63 - word.leading_zeros()
 }

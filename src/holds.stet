@@ -8,7 +8,7 @@ part proofs/holds
 import bitset { BitSet }
 import ./orders
 import ./pipeline { Pipeline }
-import ./plan { Demand, Plan, is_demand, is_fed }
+import ./plan { Demand, Plan, feeds_as_planned, is_fed, is_met }
 import ./sets
 
 pub type Holds { waits: Waits, holds: List<Hold> }

@@ -75,6 +75,15 @@ pub spec fn points_back(needs: [List<Size>], positions: [Size]) -> Bool {
   }
 }
 
+// The same, where each step has a set of steps to follow.
+pub spec fn are_earlier(sets: [BitSet], positions: [Size]) -> Bool {
+  sets.size == positions.size and every step in 0..sets.size {
+    every other: Size {
+      if sets[step].has(other) { other < sets.size and positions[other] < positions[step] }
+    }
+  }
+}
+
 // `started` marks the steps that have started at some moment of a run. None of them has started
 // without all that it needs. One step waits for another if no such moment has it without the other.
 pub spec fn respects(started: [Bool], needs: [List<Size>]) -> Bool {

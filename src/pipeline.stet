@@ -5,6 +5,7 @@ import bitset { BitSet }
 import graph
 import ./dag { Dag }
 import ./orders
+import ./sets { add_to_each }
 import ./terms
 import ./updates
 
@@ -278,16 +279,6 @@ pub fn Pipeline.writers_of_reads(self) -> List<BitSet> {
   }
 
   writers
-}
-
-fn add_to_each(edit sets: [BitSet], steps: [Size], others: BitSet) {
-  claim every step, set in sets {
-    every other: Int {
-      set.has(other) == ((old sets)[step].has(other) or (steps.has(step) and others.has(other)))
-    }
-  }
-
-  for next in steps { sets[next].add_all(others) }
 }
 
 pub spec fn Pipeline.reads(self, step: Size, resource: Size) -> Bool {

@@ -4,9 +4,8 @@
 part proofs/plan
 
 import bitset { BitSet }
-import ./additions { are_earlier }
 import ./dag { Dag }
-import ./orders
+import ./orders { are_earlier }
 import ./pipeline { Pipeline }
 import ./precedence { Precedence }
 import ./preference
@@ -384,4 +383,28 @@ pub spec fn is_demand(pipeline: Pipeline, demand: Demand) -> Bool {
       or pipeline.updated[demand.reader].has(demand.resource))
     and not resource.is_source
     and resource.writers.size > 0
+}
+
+pub spec fn is_met(pipeline: Pipeline, plan: Plan, demand: Demand) -> Bool {
+  is_demand(pipeline, demand) and not plan.unmet.has(demand)
+}
+
+// At these times, each read that the plan feeds has a producer.
+pub spec fn feeds_as_planned(pipeline: Pipeline, plan: Plan, times: [Size]) -> Bool {
+  every demand: Demand {
+    if is_met(pipeline, plan, demand) { is_fed(pipeline, times, demand) }
+  }
+}
+
+// No step has started without a partner that the plan puts before it.
+pub spec fn follows_plan(pipeline: Pipeline, plan: Plan, started: [Bool]) -> Bool {
+  started.size == plan.positions.size and every later in 0..started.size {
+    every earlier in 0..started.size {
+      if pipeline.are_partners(later, earlier)
+          and plan.positions[earlier] < plan.positions[later]
+          and started[later] {
+        started[earlier]
+      }
+    }
+  }
 }

@@ -2,7 +2,7 @@
 part proofs/precedence
 
 import bitset { BitSet }
-import ./additions { are_earlier }
+import ./orders { are_earlier }
 import ./plan { Plan }
 import ./sets { are_within }
 import ./wishes { Wish, asks }

@@ -4,6 +4,7 @@ import ./naming
 import ./orders
 import ./pipeline { Pipeline, Step }
 import ./plan { Demand, Plan }
+import ./sets { in_both }
 import ./terms
 
 // What goes wrong with a resource if a race's second step runs before its first.
@@ -146,13 +147,6 @@ fn hazards_between(pipeline: Pipeline, plan: Plan, first: Size, second: Size) ->
   }
 
   reads + writes + overwrites
-}
-
-// Looks through the smaller set, since one step may read the outputs of thousands of others.
-pub fn in_both(a: Set<Size>, b: Set<Size>) -> List<Size> {
-  claim every number: Size { result.has(number) == (a.has(number) and b.has(number)) }
-
-  if a.size <= b.size { a.keys().filter(it => b.has(it)) } else { b.keys().filter(it => a.has(it)) }
 }
 
 pub spec fn are_the_races(pipeline: Pipeline, plan: Plan, races: [Race]) -> Bool {

@@ -1,8 +1,8 @@
 // Gives each step the needs that make it wait for just what it must.
 import bitset { BitSet }
-import ./additions { are_earlier, find_additions }
+import ./additions { find_additions }
 import ./naming
-import ./orders
+import ./orders { are_earlier }
 import ./pipeline { Dependency, Pipeline, Step }
 import ./plan { Plan }
 import ./terms

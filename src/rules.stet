@@ -8,16 +8,15 @@ part proofs/time_rules
 
 import bitset { BitSet }
 import ../stepaudit { Report }
-import ./additions { are_earlier, are_rivals }
+import ./additions { are_rivals }
 import ./conflicts { Conflict, are_the_conflicts }
 import ./defeats { Defeat, are_the_defeats }
-import ./holds { feeds_as_planned }
 import ./naming
-import ./orders
+import ./orders { are_earlier }
 import ./pipeline { Dependency, Pipeline, Step, Trace }
 import ./plan {
-  Demand, Plan, are_forced, grants_as_much, grants_what_it_can, is_demand, is_fed, keeps_reads,
-  reader_is_first, serves,
+  Demand, Plan, are_forced, feeds_as_planned, follows_plan, grants_as_much, grants_what_it_can,
+  is_demand, is_fed, keeps_reads, reader_is_first, serves,
 }
 import ./races { Hazard, Race, are_the_races, are_the_rivals, is_hazard, is_race, is_real }
 import ./rewiring { follow_the_waits, is_awaited }
@@ -25,7 +24,7 @@ import ./terms {
   Chain, contend, feeds, is_chained, is_legal, is_legal_without, may_precede, obeys, precedes,
   reads, share, takes_at_most, time_along, wants, writes,
 }
-import ./unneeded { Division, divides, follows_plan, keeps_conflicts_forced, keeps_sharers_ordered }
+import ./unneeded { Division, divides, keeps_conflicts_forced, keeps_sharers_ordered }
 import ./waits { are_the_waits, is_mended_moment, is_put_before }
 import ./wishes { Wish, is_wish }
 

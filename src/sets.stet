@@ -1,4 +1,4 @@
-// Lists that have a set of steps for each step.
+// Helpers for sets of numbers, and for lists that have a set for each step.
 import bitset { BitSet }
 
 // Adds one member to each of the sets at these places.
@@ -10,6 +10,64 @@ pub fn add_member(edit sets: [BitSet], places: [Size], member: Size) {
   }
 
   for next in places { sets[next].add(member) }
+}
+
+// Adds all of `others` to the set of each of these steps.
+pub fn add_to_each(edit sets: [BitSet], steps: [Size], others: BitSet) {
+  claim every step, set in sets {
+    every other: Int {
+      set.has(other) == ((old sets)[step].has(other) or (steps.has(step) and others.has(other)))
+    }
+  }
+
+  for next in steps { sets[next].add_all(others) }
+}
+
+// Looks through the smaller set, since one step may read the outputs of thousands of others.
+pub fn in_both(a: Set<Size>, b: Set<Size>) -> List<Size> {
+  claim every number: Size { result.has(number) == (a.has(number) and b.has(number)) }
+
+  if a.size <= b.size { a.keys().filter(it => b.has(it)) } else { b.keys().filter(it => a.has(it)) }
+}
+
+// The least member of both sets, given that none is below `from`.
+pub fn first_shared(a: BitSet, b: BitSet, from: Size) -> Size? {
+  claim every member: Size {
+    if member >= from and a.has(member) and b.has(member) { result is not none }
+  }
+
+  (left, right) = (a.key(), b.key())
+  for index in from / 64..min(left.size, right.size) {
+    invariant every member in from..64 * index { not (a.has(member) and b.has(member)) }
+
+    both = left[index] & right[index]
+    if both != 0 { return 64 * index + both.trailing_zeros() }
+  }
+
+  none
+}
+
+// The greatest member of both sets, if it's above `after`.
+pub fn last_shared(a: BitSet, b: BitSet, after: Size) -> Size? {
+  claim if result is some(member) { member > after and a.has(member) }
+
+  (left, right) = (a.key(), b.key())
+  for index in reverse after / 64..min(left.size, right.size) {
+    both = left[index] & right[index]
+    if both != 0 {
+      last = 64 * index + top_bit(both)
+      return if last > after { last } else { none }
+    }
+  }
+
+  none
+}
+
+fn top_bit(word: u64) -> Int {
+  require word != 0
+  claim 0 <= result < 64 and (word >> result) & 1 == 1
+
+  63 - word.leading_zeros()
 }
 
 pub spec fn are_within(parts: [BitSet], wholes: [BitSet]) -> Bool {

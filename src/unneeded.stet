@@ -5,10 +5,10 @@ part proofs/unneeded
 
 import bitset { BitSet }
 import ./causes { are_the_causes, awaited_through, has_all_causes, put_readers_first }
-import ./holds { Holds, feeds_as_planned }
+import ./holds { Holds }
 import ./orders
 import ./pipeline { Pipeline }
-import ./plan { Demand, Plan, is_fed, reader_is_first }
+import ./plan { Demand, Plan, feeds_as_planned, follows_plan, is_fed, reader_is_first }
 import ./pruner { Pruner }
 import ./races
 import ./sets
@@ -220,19 +220,6 @@ pub spec fn keeps_conflicts_forced(pipeline: Pipeline, plan: Plan, kept: [List<S
   every times: [Size] {
     if orders.points_back(kept, times) and feeds_as_planned(pipeline, plan, times) {
       every demand in plan.unmet { not is_fed(pipeline, times, demand) }
-    }
-  }
-}
-
-// No step has started without a partner that the plan puts before it.
-pub spec fn follows_plan(pipeline: Pipeline, plan: Plan, started: [Bool]) -> Bool {
-  started.size == plan.positions.size and every later in 0..started.size {
-    every earlier in 0..started.size {
-      if pipeline.are_partners(later, earlier)
-          and plan.positions[earlier] < plan.positions[later]
-          and started[later] {
-        started[earlier]
-      }
     }
   }
 }

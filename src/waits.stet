@@ -1,11 +1,10 @@
 // Works out which steps must wait for which, in a pipeline that has no conflict.
 import bitset { BitSet }
-import ./additions { are_earlier, find_additions }
+import ./additions { find_additions }
 import ./causes { awaited_through }
-import ./orders
+import ./orders { are_earlier }
 import ./pipeline { Pipeline }
-import ./plan { Plan }
-import ./unneeded { follows_plan }
+import ./plan { Plan, follows_plan }
 
 // For each step, those that it must wait for: the sharers that the declared needs and the audit's
 // additions put before it, and if it's a gate, all that the declared needs alone do.

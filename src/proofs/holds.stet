@@ -24,13 +24,6 @@ pub spec fn Holds.has_need(self, step: Size, need: Size) -> Bool {
   step < @waits.needs.size and @waits.needs[step].has(need)
 }
 
-// At these times, each read that the plan feeds has a producer.
-pub spec fn feeds_as_planned(pipeline: Pipeline, plan: Plan, times: [Size]) -> Bool {
-  every demand: Demand {
-    if is_met(pipeline, plan, demand) { is_fed(pipeline, times, demand) }
-  }
-}
-
 pub spec fn is_unordered_writer(pipeline: Pipeline, demand: Demand, writer: Size) -> Bool {
   pipeline.writes(writer, demand.resource) and pipeline.dag.are_unordered(demand.reader, writer)
 }
@@ -186,10 +179,6 @@ spec fn has_unordered_writers(pipeline: Pipeline, found: [BitSet], demand: Deman
   demand.reader < found.size and every writer: Size {
     if is_unordered_writer(pipeline, demand, writer) { found[demand.reader].has(writer) }
   }
-}
-
-spec fn is_met(pipeline: Pipeline, plan: Plan, demand: Demand) -> Bool {
-  is_demand(pipeline, demand) and not plan.unmet.has(demand)
 }
 
 spec fn are_met_demands(pipeline: Pipeline, plan: Plan, inputs: [List<Size>]) -> Bool {
