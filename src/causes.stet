@@ -2,7 +2,6 @@
 // producers. Any other race could be ended either way round, so it never forces one.
 import bitset { BitSet }
 import ./additions
-import ./dag { is_closed }
 import ./orders
 import ./pipeline { Pipeline }
 import ./plan as planning { Demand, Plan }
@@ -30,36 +29,6 @@ pub fn find_causes(pipeline: Pipeline, rivals: [BitSet], plan: Plan) -> List<Lis
   }
 
   causes
-}
-
-// For each step, all that its causes make it wait for, through any chain.
-pub fn awaited_through(causes: [List<Size>], plan: Plan) -> List<BitSet> {
-  proved require orders.points_back(causes, plan.positions)
-  claim result.size == causes.size and orders.ensures(causes, result)
-  claim every step, steps in result { has_all_causes(causes, steps, step) }
-  claim orders.are_earlier(result, plan.positions)
-
-  var awaited = List.filled(causes.size, BitSet.new())
-  for position, step in plan.order {
-    invariant awaited.size == causes.size and orders.ensures(causes, awaited)
-    invariant orders.are_earlier(awaited, plan.positions)
-    invariant every done, steps in awaited {
-      if plan.positions[done] < position { has_all_causes(causes, steps, done) }
-    }
-
-    var found = BitSet.new()
-    for at, cause in causes[step] {
-      invariant every done in 0..at { found.has(causes[step][done]) }
-      invariant is_closed(causes, found)
-
-      found.add_all(awaited[cause])
-      found.add(cause)
-    }
-
-    awaited[step] = found
-  }
-
-  awaited
 }
 
 fn producers_among(pipeline: Pipeline, steps: BitSet, reader: Size) -> BitSet {
@@ -101,13 +70,6 @@ pub spec fn put_readers_first(pipeline: Pipeline, plan: Plan, causes: [List<Size
       every demand in plan.unmet { planning.reader_is_first(pipeline, started, demand) }
     }
   }
-}
-
-// The set has the step's causes, and theirs, and so on.
-pub spec fn has_all_causes(causes: [List<Size>], steps: BitSet, step: Int) -> Bool {
-  0 <= step < causes.size
-    and is_closed(causes, steps)
-    and every cause in causes[step] { steps.has(cause) }
 }
 
 spec fn are_producers(pipeline: Pipeline, steps: BitSet, reader: Size, producers: BitSet) -> Bool {

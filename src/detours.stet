@@ -5,16 +5,16 @@
 // of those later steps is an *entrance* to all that its finished need covers.
 //
 // A *target* is a step that others have to go on waiting for, and goes by its number. Every other
-// step here goes by its position in the plan.
+// step here is renumbered by its position in the plan, so that a set's last member is its latest.
 part proofs/detours
 
 import bitset { BitSet }
+import ./ancestry { ancestors_of, are_followers, followers_of }
 import ./orders
 import ./plan { Plan }
 import ./sets { first_shared, last_shared }
 
 pub type Detours {
-  // For each position, itself and all that wait for it, and itself and all that it waits for.
   pub readonly followers: List<BitSet>,
   ancestors: List<BitSet>,
   // For each target, those that have to wait for it, and its entrances.
@@ -35,7 +35,7 @@ data Search { doubtful: BitSet, expiry: Size }
 
 pub fn Detours.new(needs: [List<Size>], required: [BitSet], plan: Plan) -> Detours {
   proved require orders.points_back(needs, plan.positions), required.size == needs.size
-  claim are_followers(needs, plan.positions, result.followers)
+  claim are_renumbered_followers(needs, plan.positions, result.followers)
   claim has_requirers(required, plan.positions, result.requirers, plan.order.size)
   claim every positions in result.entrances { positions.is_empty() }
 
@@ -45,14 +45,26 @@ pub fn Detours.new(needs: [List<Size>], required: [BitSet], plan: Plan) -> Detou
     sets.add_member(edit requirers, required[step].list(), position)
   }
 
+  renumbered = renumber(needs, plan)
+  order = orders.by_number(renumbered.size)
+  followers = followers_of(renumbered, order)
+  proof renumbering_keeps_followers(needs, plan, renumbered, followers)
   Detours {
-    followers: find_followers(needs, plan),
-    ancestors: find_ancestors(needs, plan),
+    followers,
+    ancestors: ancestors_of(renumbered, order),
     searches: requirers.map(doubtful => Search { doubtful, expiry: 0 }),
     requirers,
     entrances: empty,
     entered: empty,
   }
+}
+
+// The same needs, with each step's position for its number.
+fn renumber(needs: [List<Size>], plan: Plan) -> List<List<Size>> {
+  proved require orders.points_back(needs, plan.positions)
+  claim is_renumbered(needs, plan, result)
+
+  plan.order.map(step => needs[step].map(need => plan.positions[need]))
 }
 
 pub fn Detours.add_entrance(edit self, position: Size, targets: BitSet) {
@@ -100,7 +112,9 @@ fn Detours.search(edit self, position: Size, target: Size) -> Bool {
   while first_shared(search.doubtful, @followers[position], position) is some(requirer) {
     invariant position < search.expiry
 
-    entrance = last_shared(@entrances[target], @ancestors[requirer], position) else return false
+    entrance =
+      last_entrance(@entrances[target], requirer, @ancestors[requirer], position) else return false
+    search.doubtful.remove(entrance)
     search.doubtful.remove_all(@followers[entrance])
     search.expiry = min(search.expiry, entrance)
   }
@@ -108,38 +122,8 @@ fn Detours.search(edit self, position: Size, target: Size) -> Bool {
   true
 }
 
-fn find_followers(needs: [List<Size>], plan: Plan) -> List<BitSet> {
-  proved require orders.points_back(needs, plan.positions)
-  claim are_followers(needs, plan.positions, result)
-
-  var followers = List.filled_by(plan.order.size, position => BitSet.of([position]))
-  for position, step in reverse plan.order {
-    invariant only_follow(needs, plan.positions, followers)
-
-    for at, need in needs[step] {
-      invariant only_follow(needs, plan.positions, followers)
-      invariant has_passed_on(plan.positions, followers, step, needs[step][..at])
-      invariant every done, direct in needs {
-        if plan.positions[done] > position {
-          has_passed_on(plan.positions, followers, done, direct)
-        }
-      }
-
-      followers.edit_two(plan.positions[need], position, (to, from) => to.add_all(from))
-    }
-  }
-
-  followers
-}
-
-fn find_ancestors(needs: [List<Size>], plan: Plan) -> List<BitSet> {
-  var ancestors = List<BitSet>()
-  for position, step in plan.order {
-    var found = BitSet.of([position])
-    for need in needs[step] { found.add_all(ancestors[plan.positions[need]]) }
-
-    ancestors.push(found)
-  }
-
-  ancestors
+// The latest entrance after `position` that is the requirer, or one of its ancestors.
+fn last_entrance(entrances: BitSet, requirer: Size, ancestors: BitSet, position: Size) -> Size? {
+  if requirer > position and entrances.has(requirer) { return requirer }
+  last_shared(entrances, ancestors, position)
 }

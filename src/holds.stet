@@ -25,8 +25,8 @@ type Waits {
 // `held` has the reader and steps that it holds up, among which `writers` have to stay.
 data Hold { reader: Size, writers: BitSet, held: BitSet }
 
-// `awaited` has all that the causes make each step wait for, which is all that can hold it up.
-pub fn Holds.new(pipeline: Pipeline, sharers: [BitSet], awaited: [BitSet], plan: Plan) -> Holds {
+// `ancestors` are those that the causes give each step, which are all that can hold it up.
+pub fn Holds.new(pipeline: Pipeline, sharers: [BitSet], ancestors: [BitSet], plan: Plan) -> Holds {
   proved require pipeline.has_sharers(sharers)
   claim result.is_sound(pipeline) and result.is_for(pipeline, plan)
 
@@ -43,7 +43,7 @@ pub fn Holds.new(pipeline: Pipeline, sharers: [BitSet], awaited: [BitSet], plan:
     if writers.is_empty() { continue }
     var held = copy writers
     held.add(reader)
-    for step, steps in awaited {
+    for step, steps in ancestors {
       if steps.has(reader) { held.add(step) }
     }
 

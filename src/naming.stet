@@ -5,7 +5,7 @@ import ./terms { Chain }
 
 // A legal order of numbers is a legal order of names, with each step in the same place.
 pub proof fn naming_keeps_an_order(pipeline: Pipeline, order: [Size], named: [Text]) {
-  require orders.is_legal(pipeline.dag, order)
+  require orders.is_legal(pipeline.dag.needs, order)
   require named.size == order.size, every at, step in order { named[at] == pipeline.names[step] }
   claim every at, step in order { terms.place(named, pipeline.names[step]) == at }
   claim every steps: [Step] {

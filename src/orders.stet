@@ -3,15 +3,15 @@ import bitset { BitSet }
 import ./dag { Dag }
 
 // Every step runs exactly once, after all that it needs.
-pub spec fn is_legal(dag: Dag, order: [Size]) -> Bool {
-  is_legal_start(dag, order) and every step in 0..dag.needs.size { order.has(step) }
+pub spec fn is_legal(needs: [List<Size>], order: [Size]) -> Bool {
+  is_legal_start(needs, order) and every step in 0..needs.size { order.has(step) }
 }
 
-spec fn is_legal_start(dag: Dag, order: [Size]) -> Bool {
-  (every step in order { step < dag.needs.size })
+spec fn is_legal_start(needs: [List<Size>], order: [Size]) -> Bool {
+  (every step in order { step < needs.size })
     and has_no_repeats(order)
     and every at in 0..order.size {
-      every need in dag.needs[order[at]] { order[..at].has(need) }
+      every need in needs[order[at]] { order[..at].has(need) }
     }
 }
 
@@ -25,11 +25,19 @@ pub spec fn runs_just_before(order: [Size], a: Size, b: Size) -> Bool {
   any at in 1..order.size { order[at - 1] == a and order[at] == b }
 }
 
+// The order in which each step's position is its number.
+pub fn by_number(count: Size) -> List<Size> {
+  claim result.size == count and every at, step in result { step == at }
+  claim every step: Size { result.has(step) == (step < count) }
+
+  List.filled_by(count, step => Size(step))
+}
+
 // Returns a legal order in which `second` runs just before `first`. With nothing between the two,
 // no other writer can cover up the difference before the later one runs.
 pub fn reversing(dag: Dag, first: Size, second: Size) -> List<Size> {
   require dag.are_unordered(first, second)
-  claim is_legal(dag, result)
+  claim is_legal(dag.needs, result)
   claim runs_just_before(result, second, first)
 
   var early = copy dag.ancestors[first]
@@ -37,7 +45,7 @@ pub fn reversing(dag: Dag, first: Size, second: Size) -> List<Size> {
 
   var order = List<Size>()
   for step in 0..dag.size() {
-    invariant is_legal_start(dag, order)
+    invariant is_legal_start(dag.needs, order)
     invariant every done in order { done < step and early.has(done) }
     invariant every done in 0..step {
       if early.has(done) { order.has(done) }
@@ -50,7 +58,7 @@ pub fn reversing(dag: Dag, first: Size, second: Size) -> List<Size> {
   order.push(second)
   order.push(first)
   for step in 0..dag.size() {
-    invariant is_legal_start(dag, order)
+    invariant is_legal_start(dag.needs, order)
     invariant at + 1 < order.size and order[at] == second and order[at + 1] == first
     invariant every done in order {
       done < step or early.has(done) or done == first or done == second
@@ -132,7 +140,7 @@ pub spec fn are_positions(positions: [Size], order: [Size]) -> Bool {
 }
 
 pub fn positions_in(dag: Dag, order: [Size]) -> List<Size> {
-  proved require is_legal(dag, order)
+  proved require is_legal(dag.needs, order)
   claim are_positions(result, order)
   claim is_ranking(dag, result)
 

@@ -277,7 +277,7 @@ fn settle(
 
 // The order is legal, and `unmet` has exactly the demands that it doesn't feed.
 pub spec fn Plan.fits(self, pipeline: Pipeline) -> Bool {
-  orders.is_legal(pipeline.dag, @order)
+  orders.is_legal(pipeline.dag.needs, @order)
     and orders.is_ranking(pipeline.dag, @positions)
     and every demand: Demand {
       @unmet.has(demand)

@@ -56,24 +56,6 @@ pub fn Precedence.grant(edit self, wishes: [Wish]) {
   }
 }
 
-// For each step, itself and all that follow it through any chain.
-pub fn Precedence.followers(self) -> List<BitSet> {
-  claim are_followers(@needs, result)
-
-  var followers = List.filled_by(@ancestors.size, step => BitSet.of([step]))
-  for step, ancestors in @ancestors {
-    invariant followers.size == @ancestors.size and every earlier, steps in followers {
-      every later: Size {
-        steps.has(later) == (later == earlier or (later < step and @ancestors[later].has(earlier)))
-      }
-    }
-
-    sets.add_member(edit followers, ancestors.list(), step)
-  }
-
-  followers
-}
-
 // Puts `later` after each of these steps, apart from those that already follow it.
 fn Precedence.put_after(edit self, later: Size, steps: [Size]) {
   require later < @needs.size
@@ -138,22 +120,4 @@ fn add_listed(edit set: BitSet, members: BitSet, listed: [Size]) {
 // It has these needs and some of the wishes, and each other wish would close a cycle.
 pub spec fn Precedence.settles(self, needs: [BitSet], wishes: [Wish]) -> Bool {
   @adds_only(needs, wishes) and every wish in wishes { @has_decided(wish) }
-}
-
-// Each set has its own step and all that need that through any chain, but none of its needs.
-pub spec fn are_followers(needs: [BitSet], followers: [BitSet]) -> Bool {
-  followers.size == needs.size and every step, steps in followers {
-    steps.has(step) and has_dependents(needs, steps) and every need: Size {
-      if needs[step].has(need) { not steps.has(need) }
-    }
-  }
-}
-
-// Whatever needs a step in the set is in the set too.
-pub spec fn has_dependents(needs: [BitSet], steps: BitSet) -> Bool {
-  every later, direct in needs {
-    every need: Size {
-      if direct.has(need) and steps.has(need) { steps.has(later) }
-    }
-  }
 }

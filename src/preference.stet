@@ -6,9 +6,11 @@
 part proofs/preference
 
 import bitset { BitSet }
+import ./ancestry { followers_of }
 import ./orders
 import ./pipeline { Pipeline }
-import ./precedence { Precedence, are_followers }
+import ./precedence { Precedence }
+import ./sets
 
 // Returns where each step should be in the order. `waiting` has the readers that wait for each
 // resource, and `draft` is a legal order that feeds them all.
@@ -31,7 +33,7 @@ pub fn preferred_ranks(
     if chosen == producers { return ranks }
     producers = chosen
     needs = firm_needs(pipeline, waiting, producers)
-    followers = find_followers(needs, order)
+    followers = followers_of(needs, order)
     order = arrange(needs.map(it => BitSet.of(it)), followers, earlier, pipeline.turns)
   }
 }
@@ -41,7 +43,9 @@ pub fn preferred_order(pipeline: Pipeline, partners: [BitSet], settled: Preceden
   proved require settled.needs.size == pipeline.names.size
   claim is_arranged(settled.needs, result)
 
-  arrange(settled.needs, settled.followers(), earlier_partners(pipeline, partners), pipeline.turns)
+  // There may be a need for each pair of steps, so this is faster than going through them all.
+  followers = sets.inverse(settled.ancestors)
+  arrange(settled.needs, followers, earlier_partners(pipeline, partners), pipeline.turns)
 }
 
 // For each step, its partners that were traced before it.
@@ -79,7 +83,7 @@ data Visit { step: Size, awaited: BitSet, blocked: BitSet }
 
 // Puts each step after its needs, and after each earlier partner that wouldn't close a cycle.
 fn arrange(needs: [BitSet], followers: [BitSet], earlier: [BitSet], turns: [Size]) -> List<Size> {
-  spec is_sound = are_followers(needs, followers) and turns.size == needs.size
+  spec is_sound = can_block(needs, followers) and turns.size == needs.size
   claim if is_sound { is_arranged(needs, result) }
 
   var order = List<Size>(), placed = BitSet.new(), stack = List<Visit>()
@@ -119,22 +123,11 @@ fn arrange(needs: [BitSet], followers: [BitSet], earlier: [BitSet], turns: [Size
 }
 
 fn visit(step: Size, needs: BitSet, earlier: BitSet, take blocked: BitSet) -> Visit {
+  blocked.add(step)
   var awaited = copy needs
   awaited.add_all(earlier)
   awaited.remove_all(blocked)
   Visit { step, awaited, blocked }
-}
-
-// For each step, itself and all that need it through any chain.
-fn find_followers(needs: [List<Size>], order: [Size]) -> List<BitSet> {
-  var followers = List.filled_by(needs.size, step => BitSet.of([step]))
-  for step in reverse order {
-    for need in needs[step] {
-      followers.edit_two(need, step, (to, from) => to.add_all(from))
-    }
-  }
-
-  followers
 }
 
 fn ranks_in(order: [Size]) -> List<Size> {
@@ -147,5 +140,5 @@ fn ranks_in(order: [Size]) -> List<Size> {
 fn by_rank(ranks: [Size]) -> List<Size> {
   claim every step: Size { result.has(step) == (step < ranks.size) }
 
-  List.filled_by(ranks.size, step => Size(step)).sorted_by(step => ranks[step])
+  orders.by_number(ranks.size).sorted_by(step => ranks[step])
 }

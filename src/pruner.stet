@@ -6,8 +6,8 @@
 part proofs/pruner
 
 import bitset { BitSet }
-import ./dag { are_dependents, dependents_of }
-import ./detours { Detours, are_followers, has_requirers, respects_after }
+import ./ancestry { are_dependents, dependents_of }
+import ./detours { Detours, are_renumbered_followers, has_requirers, respects_after }
 import ./orders
 import ./plan { Plan }
 
@@ -46,7 +46,7 @@ pub type Pruner {
     every need in direct { @needs[step].has(need) }
   }
   claim is_gathered(@relied_on, @required, @needs) and are_dependents(@needs, @dependents)
-  claim are_followers(@needs, @positions, @detours.followers)
+  claim are_renumbered_followers(@needs, @positions, @detours.followers)
   claim has_requirers(@required, @positions, @detours.requirers, @order.size)
   claim are_entrances(@detours.entrances, @needs, @order, @covered)
   claim are_closed(@covered, @kept, @positions, @position)

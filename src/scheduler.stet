@@ -1,7 +1,7 @@
 // Runs a step once all that it needs has run, and each resource that it waits for has been written.
 part proofs/scheduler
 
-import ./dag { are_dependents, dependents_of }
+import ./ancestry { are_dependents, dependents_of }
 import ./orders
 import ./pipeline { Pipeline }
 

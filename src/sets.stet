@@ -23,6 +23,20 @@ pub fn add_to_each(edit sets: [BitSet], steps: [Size], others: BitSet) {
   for next in steps { sets[next].add_all(others) }
 }
 
+// For each step, the steps whose sets have it. The inverse of the ancestors is the followers.
+pub fn inverse(sets: [BitSet]) -> List<BitSet> {
+  claim is_inverse(sets, result, sets.size)
+
+  var owners = List.filled(sets.size, BitSet.new())
+  for step, members in sets {
+    invariant is_inverse(sets, owners, step)
+
+    add_member(edit owners, members.list(), step)
+  }
+
+  owners
+}
+
 // Looks through the smaller set, since one step may read the outputs of thousands of others.
 pub fn in_both(a: Set<Size>, b: Set<Size>) -> List<Size> {
   claim every number: Size { result.has(number) == (a.has(number) and b.has(number)) }
@@ -75,5 +89,12 @@ pub spec fn are_within(parts: [BitSet], wholes: [BitSet]) -> Bool {
     every member: Size {
       if part.has(member) { wholes[place].has(member) }
     }
+  }
+}
+
+// Only the first `count` sets are counted.
+spec fn is_inverse(sets: [BitSet], owners: [BitSet], count: Int) -> Bool {
+  owners.size == sets.size and count <= sets.size and every member, steps in owners {
+    every step: Size { steps.has(step) == (step < count and sets[step].has(member)) }
   }
 }

@@ -4,7 +4,8 @@
 part proofs/unneeded
 
 import bitset { BitSet }
-import ./causes { are_the_causes, awaited_through, has_all_causes, put_readers_first }
+import ./ancestry { ancestors_of, are_ancestors }
+import ./causes { are_the_causes, put_readers_first }
 import ./holds { Holds }
 import ./orders
 import ./pipeline { Pipeline }
@@ -39,10 +40,10 @@ pub fn divide_needs(
 
   dag = pipeline.dag
   ordered = ordered_sharers(pipeline, sharers)
-  awaited = awaited_through(causes, plan)
-  proof causes_hold_the_readers(pipeline, plan, causes, awaited)
-  held = held_readers(pipeline, plan, awaited)
-  var forcing = Holds(pipeline, sharers, awaited, plan)
+  ancestors = ancestors_of(causes, plan.order)
+  proof causes_hold_the_readers(pipeline, plan, causes, ancestors)
+  held = held_readers(pipeline, plan, ancestors)
+  var forcing = Holds(pipeline, sharers, ancestors, plan)
   var declared = Pruner(dag.needs, ordered, plan), causal = Pruner(causes, held, plan)
   spec first_declared = declared
   spec first_causal = causal
@@ -159,11 +160,11 @@ fn ordered_sharers(pipeline: Pipeline, sharers: [BitSet]) -> List<BitSet> {
 
 // For each step, the readers in conflict over what it writes or declares as an output, if the
 // causes make it wait for them and the declared needs alone don't.
-fn held_readers(pipeline: Pipeline, plan: Plan, awaited: [BitSet]) -> List<BitSet> {
-  proved require plan.fits(pipeline), are_held(pipeline, plan, awaited)
+fn held_readers(pipeline: Pipeline, plan: Plan, ancestors: [BitSet]) -> List<BitSet> {
+  proved require plan.fits(pipeline), are_held(pipeline, plan, ancestors)
   claim are_held(pipeline, plan, result) and every step, readers in result {
     every reader: Size {
-      if readers.has(reader) { awaited[step].has(reader) }
+      if readers.has(reader) { ancestors[step].has(reader) }
     }
   }
 
@@ -187,11 +188,11 @@ fn held_readers(pipeline: Pipeline, plan: Plan, awaited: [BitSet]) -> List<BitSe
     invariant are_held(pipeline, plan, held)
     invariant every done in 0..step {
       every reader: Size {
-        if held[done].has(reader) { awaited[done].has(reader) }
+        if held[done].has(reader) { ancestors[done].has(reader) }
       }
     }
 
-    held[step].retain_all(awaited[step])
+    held[step].retain_all(ancestors[step])
     held[step].remove_all(pipeline.dag.ancestors[step])
   }
 

@@ -1,7 +1,7 @@
 // Works out which steps must wait for which, in a pipeline that has no conflict.
 import bitset { BitSet }
 import ./additions { find_additions }
-import ./causes { awaited_through }
+import ./ancestry { ancestors_of }
 import ./orders { are_earlier }
 import ./pipeline { Pipeline }
 import ./plan { Plan, follows_plan }
@@ -48,7 +48,7 @@ fn mended_ancestors(pipeline: Pipeline, partners: [BitSet], plan: Plan) -> List<
   }
 
   needs = mended_needs(pipeline, partners, plan)
-  ancestors = awaited_through(needs, plan)
+  ancestors = ancestors_of(needs, plan.order)
   prove every later, steps in ancestors {
     every earlier: Size {
       if is_put_before(pipeline, plan, earlier, later) { steps.has(earlier) }

@@ -16,8 +16,12 @@ pub spec fn Detours.avoid(self, position: Size, target: Size) -> Bool {
   }
 }
 
-// Each position has itself, and exactly the others that wait for it.
-pub spec fn are_followers(needs: [List<Size>], positions: [Size], followers: [BitSet]) -> Bool {
+// Each position has exactly the positions of the steps that wait for it.
+pub spec fn are_renumbered_followers(
+  needs: [List<Size>],
+  positions: [Size],
+  followers: [BitSet],
+) -> Bool {
   only_follow(needs, positions, followers)
     and every step, direct in needs { has_passed_on(positions, followers, step, direct) }
 }
@@ -52,9 +56,44 @@ pub spec fn respects_after(
   }
 }
 
+spec fn is_renumbered(needs: [List<Size>], plan: Plan, renumbered: [List<Size>]) -> Bool {
+  orders.points_back(needs, plan.positions)
+    and renumbered.size == plan.order.size
+    and every position, step in plan.order {
+      renumbered[position].size == needs[step].size
+        and every at, need in needs[step] { renumbered[position][at] == plan.positions[need] }
+    }
+}
+
+proof fn renumbering_keeps_followers(
+  needs: [List<Size>],
+  plan: Plan,
+  renumbered: [List<Size>],
+  followers: [BitSet],
+) {
+  require is_renumbered(needs, plan, renumbered), are_followers(renumbered, followers)
+  claim are_renumbered_followers(needs, plan.positions, followers)
+
+  prove every started: [Bool] {
+    every step, at in plan.positions {
+      every later, place in plan.positions {
+        if respects_after(started, needs, plan.positions, at)
+            and followers[at].has(place)
+            and started[later] {
+          started[step]
+        }
+      }
+    }
+  } by {
+    moment = plan.order.map(it => started[it] or plan.positions[it] < at)
+    prove orders.respects(moment, renumbered)
+    prove moment[place] and moment[at]
+  }
+}
+
 spec fn only_follow(needs: [List<Size>], positions: [Size], followers: [BitSet]) -> Bool {
   every step, at in positions {
-    at < followers.size and followers[at].has(at) and every later, place in positions {
+    at < followers.size and every later, place in positions {
       if followers[at].has(place) { waits_for(needs, positions, later, step) }
     }
   }
@@ -76,9 +115,12 @@ spec fn waits_for(needs: [List<Size>], positions: [Size], later: Int, earlier: I
 // Whatever follows the step follows these needs too.
 spec fn has_passed_on(positions: [Size], followers: [BitSet], step: Int, needs: [Size]) -> Bool {
   0 <= step < positions.size and positions[step] < followers.size and every need in needs {
-    need < positions.size and positions[need] < followers.size and every place: Size {
-      if followers[positions[step]].has(place) { followers[positions[need]].has(place) }
-    }
+    need < positions.size
+      and positions[need] < followers.size
+      and followers[positions[need]].has(positions[step])
+      and every place: Size {
+        if followers[positions[step]].has(place) { followers[positions[need]].has(place) }
+      }
   }
 }
 

@@ -29,9 +29,29 @@ spec fn are_open(needs: [BitSet], stack: [Visit], placed: BitSet) -> Bool {
 spec fn is_sound_visit(needs: [BitSet], open: Visit) -> Bool {
   open.step < needs.size
     and open.blocked.has(open.step)
-    and precedence.has_dependents(needs, open.blocked)
+    and has_dependents(needs, open.blocked)
     and every other: Size {
       (if needs[open.step].has(other) { open.awaited.has(other) })
         and not (open.awaited.has(other) and open.blocked.has(other))
     }
+}
+
+// A step's followers have all that need it through any chain, and none of its own needs.
+spec fn can_block(needs: [BitSet], followers: [BitSet]) -> Bool {
+  followers.size == needs.size and every step, steps in followers {
+    has_dependents(needs, steps) and every need: Size {
+      if needs[step].has(need) {
+        need < needs.size and followers[need].has(step) and not steps.has(need)
+      }
+    }
+  }
+}
+
+// Whatever needs a step in the set is in the set too.
+spec fn has_dependents(needs: [BitSet], steps: BitSet) -> Bool {
+  every later, direct in needs {
+    every need: Size {
+      if direct.has(need) and steps.has(need) { steps.has(later) }
+    }
+  }
 }

@@ -83,7 +83,8 @@ proof fn only_steps_at_risk_are_lost(pruner: Pruner, started: [Bool], later: Siz
   require later < started.size, lost < started.size
   require started[later], not started[lost], pruner.required[later].has(lost)
   claim pruner.is_at_risk(lost) and pruner.positions[later] >= pruner.position
-  claim pruner.detours.followers[pruner.position].has(pruner.positions[later])
+  claim pruner.positions[later] == pruner.position
+    or pruner.detours.followers[pruner.position].has(pruner.positions[later])
 
   step = pruner.order[pruner.position]
   dropped = pruner.covered[pruner.needs[step][pruner.at]]
@@ -91,7 +92,8 @@ proof fn only_steps_at_risk_are_lost(pruner: Pruner, started: [Bool], later: Siz
     started[it]
       and pruner.relied_on[it].has(lost)
       and pruner.positions[it] <= pruner.positions[later]
-      and pruner.detours.followers[pruner.positions[it]].has(pruner.positions[later])
+      and (it == later
+        or pruner.detours.followers[pruner.positions[it]].has(pruner.positions[later]))
   })
 
   restored = range_list(0, started.size).map(it => fewer[it] or (fewer[step] and dropped.has(it)))

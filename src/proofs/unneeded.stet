@@ -39,20 +39,19 @@ proof fn causes_hold_the_readers(
   pipeline: Pipeline,
   plan: Plan,
   causes: [List<Size>],
-  awaited: [BitSet],
+  ancestors: [BitSet],
 ) {
   require plan.fits(pipeline),
     put_readers_first(pipeline, plan, causes),
-    awaited.size == causes.size
-  require every step, steps in awaited { has_all_causes(causes, steps, step) }
-  claim are_held(pipeline, plan, awaited)
+    are_ancestors(causes, ancestors)
+  claim are_held(pipeline, plan, ancestors)
 
   prove every demand in plan.unmet {
-    every writer in 0..awaited.size {
-      if holds_up(pipeline, demand, writer) { awaited[writer].has(demand.reader) }
+    every writer in 0..ancestors.size {
+      if holds_up(pipeline, demand, writer) { ancestors[writer].has(demand.reader) }
     }
   } by {
-    started = range_list(0, causes.size).map(step => step == writer or awaited[writer].has(step))
+    started = range_list(0, causes.size).map(step => step == writer or ancestors[writer].has(step))
     prove reader_is_first(pipeline, started, demand)
   }
 }
