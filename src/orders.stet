@@ -140,9 +140,7 @@ pub spec fn are_positions(positions: [Size], order: [Size]) -> Bool {
 }
 
 pub fn positions_in(dag: Dag, order: [Size]) -> List<Size> {
-  proved require is_legal(dag.needs, order)
-  claim are_positions(result, order)
-  claim is_ranking(dag, result)
+  claim if is_legal(dag.needs, order) { are_positions(result, order) and is_ranking(dag, result) }
 
   var positions = List.filled(dag.size(), Size(0))
   for at, step in order { positions[step] = at }

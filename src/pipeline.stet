@@ -19,6 +19,16 @@ pub data Step {
   is_gate: Bool = false,
 }
 
+// Where each step was declared.
+pub fn places_in(steps: [Step]) -> Map<Text, Size> {
+  claim every name, place in result { place < steps.size and steps[place].name == name }
+
+  var places = Map<Text, Size>()
+  for at, step in steps { places[step.name] = at }
+
+  places
+}
+
 pub type Milliseconds = Int where it >= 0
 
 // What a step really touched.

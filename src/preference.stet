@@ -25,7 +25,7 @@ pub fn preferred_ranks(
 
   // A new order may let an earlier writer be a producer. None ever gets later, so this ends.
   loop {
-    ranks = ranks_in(order)
+    ranks = orders.positions_in(pipeline.dag, order)
     chosen = List.filled_by(waiting.size, resource => {
       choose_producer(pipeline, resource, waiting[resource], ranks)
     })
@@ -128,13 +128,6 @@ fn visit(step: Size, needs: BitSet, earlier: BitSet, take blocked: BitSet) -> Vi
   awaited.add_all(earlier)
   awaited.remove_all(blocked)
   Visit { step, awaited, blocked }
-}
-
-fn ranks_in(order: [Size]) -> List<Size> {
-  var ranks = List.filled(order.size, Size(0))
-  for rank, step in order { ranks[step] = rank }
-
-  ranks
 }
 
 fn by_rank(ranks: [Size]) -> List<Size> {

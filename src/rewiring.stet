@@ -3,7 +3,7 @@ import bitset { BitSet }
 import ./additions { find_additions }
 import ./naming
 import ./orders { are_earlier }
-import ./pipeline { Dependency, Pipeline, Step }
+import ./pipeline { Dependency, Pipeline, Step, places_in }
 import ./plan { Plan }
 import ./terms
 
@@ -93,14 +93,6 @@ pub fn difference(steps: [Step], others: [Step]) -> List<Dependency> {
   }
 
   found
-}
-
-// Where each step was declared.
-fn places_in(steps: [Step]) -> Map<Text, Size> {
-  var places = Map<Text, Size>()
-  for at, step in steps { places[step.name] = at }
-
-  places
 }
 
 fn in_order(take names: List<Text>, places: Map<Text, Size>) -> List<Text> {

@@ -2,7 +2,7 @@
 //
 // A trace doesn't say whether a step read a resource before it wrote it, or read back its own
 // write. So the declaration decides: a step that lists the resource as an input read it first.
-import ./pipeline { Resource, Step, Touched }
+import ./pipeline { Resource, Step, Touched, places_in }
 import ./terms
 
 // For each step, the inputs that it reads and rewrites, and that another step makes from scratch.
@@ -15,13 +15,7 @@ pub fn find_updates(
   proved require every at, step in steps { not terms.is_declared(steps[..at], step.name) }
   claim are_the_updates(steps, names, touched, resources, result)
 
-  var places = Map<Text, Size>()
-  for at, step in steps {
-    invariant every name, place in places { place < steps.size and steps[place].name == name }
-
-    places[step.name] = at
-  }
-
+  places = places_in(steps)
   rewritten = List.filled_by(names.size, step => {
     rewritten_inputs(steps[places[names[step]]].inputs, touched[step], resources)
   })
