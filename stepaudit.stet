@@ -8,9 +8,11 @@ import ./src/causes { find_causes }
 import ./src/conflicts
 import ./src/declarations
 import ./src/defeats
+import ./src/input
 import ./src/pipeline { Pipeline }
 import ./src/plan { Plan }
 import ./src/races
+import ./src/refusals
 import ./src/rewiring
 import ./src/rules
 import ./src/terms
@@ -18,12 +20,12 @@ import ./src/timing
 import ./src/unneeded
 import ./src/waits { find_waits }
 
-pub type Step = pipeline.Step
-pub type Trace = pipeline.Trace
-pub type Milliseconds = pipeline.Milliseconds
-pub type Dependency = pipeline.Dependency
-pub type Winner = pipeline.Winner
-pub type InputError = pipeline.InputError
+pub type Step = input.Step
+pub type Trace = input.Trace
+pub type Milliseconds = input.Milliseconds
+pub type Dependency = input.Dependency
+pub type Winner = refusals.Winner
+pub type InputError = refusals.InputError
 pub type Mismatch = declarations.Mismatch
 pub type MismatchKind = declarations.MismatchKind
 pub type Race = races.Race
@@ -149,7 +151,7 @@ pub fn audit(
   }
 
   observed = Frozen.of(Pipeline(steps, traces, sources))
-  pipeline.check_winners(steps, traces, winners)
+  refusals.check_winners(steps, traces, winners)
   partners = observed.partners()
   intended = Plan(observed, partners).with_winners(observed, partners, winners)
   found = races.find_races(observed, partners, intended)
@@ -314,7 +316,7 @@ pub fn rewire(
   }
 
   observed = Pipeline(steps, traces, sources)
-  pipeline.check_winners(steps, traces, winners)
+  refusals.check_winners(steps, traces, winners)
   partners = observed.partners()
   intended = Plan(observed, partners).with_winners(observed, partners, winners)
   rewiring.refuse_conflicts(observed, intended)

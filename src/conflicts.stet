@@ -1,8 +1,9 @@
 // Explains the reads that no added dependency can mend.
 import bitset { BitSet }
 import graph { Graph }
+import ./input { Dependency, Step, Trace }
 import ./naming
-import ./pipeline { Dependency, Pipeline, Step, Trace }
+import ./pipeline { Pipeline }
 import ./plan { Demand, Plan }
 import ./terms
 

@@ -1,8 +1,9 @@
 // Compares each step's declared inputs and outputs with what it touched.
 part proofs/declarations
 
+import ./input { Step, Trace }
 import ./naming
-import ./pipeline { Pipeline, Resource, Step, Trace }
+import ./pipeline { Pipeline, Resource }
 import ./terms
 
 pub data Mismatch { step: Text, resource: Text, kind: MismatchKind }

@@ -1,5 +1,6 @@
 // Finds the winners whose version is overwritten, even once the advice is taken.
-import ./pipeline { Pipeline, Step }
+import ./input { Step }
+import ./pipeline { Pipeline }
 import ./plan { Plan }
 import ./updates { rewritten_inputs }
 

@@ -1,6 +1,7 @@
 // Lemmas that carry orders, chains and accesses between numbers and names.
+import ./input { Step, Trace }
 import ./orders
-import ./pipeline { Pipeline, Step, Trace }
+import ./pipeline { Pipeline }
 import ./terms { Chain }
 
 // A legal order of numbers is a legal order of names, with each step in the same place.

@@ -1,4 +1,4 @@
-import ./pipeline { Step, Trace }
+import ./input { Step, Trace }
 
 // Each step is given as what it reads and writes, with a letter for each resource.
 fn plan_of(accesses: [(Str, Str)], sources: [Text] = []) -> Plan {

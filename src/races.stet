@@ -1,8 +1,9 @@
 // Finds the pairs of steps whose order matters, but isn't guaranteed.
 import bitset { BitSet }
+import ./input { Step }
 import ./naming
 import ./orders
-import ./pipeline { Pipeline, Step }
+import ./pipeline { Pipeline }
 import ./plan { Demand, Plan }
 import ./sets { in_both }
 import ./terms

@@ -1,9 +1,10 @@
 // Gives each step the needs that make it wait for just what it must.
 import bitset { BitSet }
 import ./additions { find_additions }
+import ./input { Dependency, Step, places_in }
 import ./naming
 import ./orders { are_earlier }
-import ./pipeline { Dependency, Pipeline, Step, places_in }
+import ./pipeline { Pipeline }
 import ./plan { Plan }
 import ./terms
 

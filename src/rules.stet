@@ -11,9 +11,10 @@ import ../stepaudit { Report }
 import ./additions { are_rivals }
 import ./conflicts { Conflict, are_the_conflicts }
 import ./defeats { Defeat, are_the_defeats }
+import ./input { Dependency, Step, Trace }
 import ./naming
 import ./orders { are_earlier }
-import ./pipeline { Dependency, Pipeline, Step, Trace }
+import ./pipeline { Pipeline }
 import ./plan {
   Demand, Plan, are_forced, feeds_as_planned, follows_plan, grants_as_much, grants_what_it_can,
   is_demand, is_fed, keeps_reads, reader_is_first, serves,

@@ -1,6 +1,7 @@
 // The words that the audit's claims use. They only speak of what the caller gave, by name, and use
 // none of the package's code.
-import ./pipeline { Dependency, InputError, Step, Trace }
+import ./input { Dependency, Step, Trace }
+import ./refusals { InputError }
 
 pub spec fn is_declared(steps: [Step], name: Str) -> Bool {
   any step in steps { step.name == name }

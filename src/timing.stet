@@ -1,7 +1,7 @@
 // Works out how long a pipeline takes, if it never runs out of workers.
 part proofs/timing
 
-import ./pipeline { Milliseconds, Step, Trace }
+import ./input { Milliseconds, Step, Trace }
 import ./terms { Chain, is_path, time_along, time_of }
 
 pub data RunTime {
