@@ -1,9 +1,10 @@
 // Compares each step's declared inputs and outputs with what it touched.
 part proofs/declarations
 
+import ./accesses { Resource }
 import ./input { Step, Trace }
 import ./naming
-import ./pipeline { Pipeline, Resource }
+import ./pipeline { Pipeline }
 import ./terms
 
 pub data Mismatch { step: Text, resource: Text, kind: MismatchKind }

@@ -1,27 +1,13 @@
-// Checks what the caller gave, and numbers its steps and resources.
-part proofs/pipeline
-
+// What the caller gave, once it's been checked, with a number for each step and resource.
 import bitset { BitSet }
+import ./accesses { Resource, Touched, has_all_accesses, has_only_accesses, is_index }
 import ./dag { Dag }
 import ./input { Dependency, Step, Trace }
-import ./orders
+import ./numbering { has_all_needs, has_each_need_once, has_only_needs, is_numbering }
 import ./refusals { InputError, check_names, legal_order }
 import ./sets { add_to_each }
 import ./terms
 import ./updates
-
-// A resource that some step touched. A source is one that exists before the pipeline starts.
-pub data Resource {
-  name: Text,
-  is_source: Bool,
-  readers: List<Size> = [],
-  writers: List<Size> = [],
-  // The steps that declare it as an output, but didn't write it in this run.
-  skippers: List<Size> = [],
-}
-
-// The numbers of the resources that one step touched.
-pub data Touched { reads: Set<Size> = Set(), writes: Set<Size> = Set() }
 
 // Steps are numbered in the order of their traces, as far as the dependencies allow.
 pub type Pipeline {
@@ -53,14 +39,14 @@ pub fn Pipeline.new(steps: [Step], traces: [Trace], sources: [Text]) -> Pipeline
 
   check_names(steps, traces)
   names = legal_order(steps, traces)
-  numbers = number_steps(steps, names)
-  (touched, resource_names) = number_traces(traces, names, numbers)
-  declarers = index_outputs(steps, numbers)
-  resources = index_resources(touched, resource_names, sources, declarers)
+  numbers = numbering.number_steps(steps, names)
+  (touched, resource_names) = accesses.number_traces(traces, names, numbers)
+  declarers = accesses.index_outputs(steps, numbers)
+  resources = accesses.index_resources(touched, resource_names, sources, declarers)
   updated = updates.find_updates(steps, names, touched, resources)
-  needs = number_needs(steps, names, numbers)
-  turns = find_turns(traces, numbers)
-  gates = find_gates(steps, numbers)
+  needs = numbering.number_needs(steps, names, numbers)
+  turns = numbering.find_turns(traces, numbers)
+  gates = numbering.find_gates(steps, numbers)
   Pipeline { dag: Dag(needs), gates, names, numbers, turns, touched, resources, updated }
 }
 
@@ -271,208 +257,5 @@ pub spec fn Pipeline.has_sharers(self, sharers: [BitSet]) -> Bool {
     every b: Size {
       if a != b { sharers[a].has(b) == @share(a, b) }
     }
-  }
-}
-
-// The graph package claims nothing of its sort, so this and `Dag.new` check what it returned.
-fn number_steps(steps: [Step], names: [Text]) -> Map<Text, Size> {
-  claim is_numbering(names, result)
-  claim every name in names { terms.is_declared(steps, name) }
-
-  declared = Set.of(steps.map(step => step.name))
-  var numbers = Map<Text, Size>()
-  for number, name in names {
-    if numbers.has(name) or not declared.has(name) { panic("a sort only reorders the steps") }
-    numbers[name] = number
-  }
-
-  numbers
-}
-
-fn number_needs(steps: [Step], names: [Text], numbers: Map<Text, Size>) -> List<List<Size>> {
-  proved require is_numbering(names, numbers)
-  proved require every at, step in steps { not terms.is_declared(steps[..at], step.name) }
-  claim has_all_needs(steps, numbers, result)
-  claim has_only_needs(steps, names, result) and has_each_need_once(result)
-
-  var needs = List.filled(names.size, List<Size>())
-  for at, step in steps {
-    invariant has_all_needs(steps[..at], numbers, needs)
-    invariant has_only_needs(steps, names, needs) and has_each_need_once(needs)
-
-    needs[numbers[step.name]] = Set.of(step.needs).map(name => numbers[name])
-  }
-
-  needs
-}
-
-fn find_gates(steps: [Step], numbers: Map<Text, Size>) -> BitSet {
-  claim every number: Size {
-    result.has(number) == any step in steps { step.is_gate and numbers.get(step.name) == number }
-  }
-
-  var gates = BitSet.new()
-  for step in steps {
-    if step.is_gate { gates.add(numbers[step.name]) }
-  }
-
-  gates
-}
-
-fn find_turns(traces: [Trace], numbers: Map<Text, Size>) -> List<Size> {
-  var turns = List.filled(numbers.size, Size(0))
-  for at, trace in reverse traces { turns[numbers[trace.step]] = at }
-
-  turns
-}
-
-// Returns what each step touched, and the resources' names by number.
-fn number_traces(
-  traces: [Trace],
-  names: [Text],
-  steps: Map<Text, Size>,
-) -> (List<Touched>, List<Text>) {
-  proved require is_numbering(names, steps)
-  claim has_all_accesses(traces, steps, result.0, result.1)
-  claim has_only_accesses(traces, names, result.0, result.1)
-  claim every number, name in result.1 {
-    every other in 0..number { result.1[other] != name }
-  }
-
-  var touched = List.filled(names.size, Touched {}), resources = Numbering {}
-  for at, trace in traces {
-    invariant has_all_accesses(traces[..at], steps, touched, resources.names)
-    invariant has_only_accesses(traces, names, touched, resources.names)
-
-    edit step = touched[steps[trace.step]]
-    resources.add_numbers(trace.reads, edit step.reads)
-    resources.add_numbers(trace.writes, edit step.writes)
-  }
-
-  (touched, resources.names)
-}
-
-// Numbers names in the order that they're first seen.
-type Numbering { names: List<Text> = [], numbers: Map<Text, Size> = Map() }
-  claim is_numbering(@names, @numbers)
-
-fn Numbering.number(edit self, name: Str) -> Size {
-  claim (old @names).is_prefix_of(@names) and @names.get(result) == name
-
-  number = @numbers.get_or_insert(name, @names.size)
-  if number == @names.size { @names.push(name) }
-  number
-}
-
-fn Numbering.add_numbers(edit self, names: [Text], edit numbers: Set<Size>) {
-  claim (old @names).is_prefix_of(@names)
-  claim has_named(numbers, @names, names) and every number in old numbers { numbers.has(number) }
-  claim every number in numbers {
-    (old numbers).has(number) or (number < @names.size and names.has(@names[number]))
-  }
-
-  for name in names { numbers.add(@number(name)) }
-}
-
-// For each output, the steps that declare it.
-fn index_outputs(steps: [Step], numbers: Map<Text, Size>) -> Map<Text, List<Size>> {
-  claim every output: Text {
-    every number: Size {
-      is_listed(result, output, number) == any step in steps {
-        numbers.get(step.name) == number and step.outputs.has(output)
-      }
-    }
-  }
-
-  var declarers = Map<Text, List<Size>>()
-  for at, step in steps {
-    invariant every output: Text {
-      every other: Size {
-        is_listed(declarers, output, other) == any done in steps[..at] {
-          numbers.get(done.name) == other and done.outputs.has(output)
-        }
-      }
-    }
-
-    add_declarer(edit declarers, step.outputs, numbers[step.name])
-  }
-
-  declarers
-}
-
-fn add_declarer(edit declarers: Map<Text, List<Size>>, outputs: [Text], step: Size) {
-  claim every output: Text {
-    every other: Size {
-      is_listed(declarers, output, other)
-        == (is_listed(old declarers, output, other) or (other == step and outputs.has(output)))
-    }
-  }
-
-  for output in outputs { declarers.get_or_insert(output, []).push(step) }
-}
-
-fn index_resources(
-  touched: [Touched],
-  names: [Text],
-  sources: [Text],
-  declarers: Map<Text, List<Size>>,
-) -> List<Resource> {
-  claim result.size == names.size
-  claim every number, resource in result {
-    resource.name == names[number] and resource.is_source == sources.has(resource.name)
-  }
-
-  claim every number, resource in result {
-    every step: Size {
-      resource.readers.has(step) == (step < touched.size and touched[step].reads.has(number))
-        and resource.writers.has(step) == (step < touched.size and touched[step].writes.has(number))
-    }
-  }
-
-  claim every resource in result {
-    every step: Size {
-      resource.skippers.has(step)
-        == (is_listed(declarers, resource.name, step) and not resource.writers.has(step))
-    }
-  }
-
-  var readers = List.filled(names.size, List<Size>())
-  var writers = List.filled(names.size, List<Size>())
-  for at, step in touched {
-    add_user(edit readers, step.reads, at)
-    add_user(edit writers, step.writes, at)
-  }
-
-  known = Set.of(sources)
-  List.filled_by(names.size, number => Resource {
-    name: names[number],
-    is_source: known.has(names[number]),
-    readers: readers[number],
-    writers: writers[number],
-    skippers: match declarers.get(names[number]) {
-      some(steps) => steps.filter(step => not touched[step].writes.has(number))
-      none => []
-    },
-  })
-}
-
-fn add_user(edit users: [List<Size>], resources: Set<Size>, step: Size) {
-  claim every resource, steps in users {
-    every user: Size {
-      steps.has(user)
-        == ((old users)[resource].has(user) or (user == step and resources.has(resource)))
-    }
-  }
-
-  for resource in resources {
-    invariant every number, steps in users {
-      every user: Size {
-        steps.has(user)
-          == ((old users)[number].has(user)
-            or (user == step and resources.has(number) and not _rest.has(number)))
-      }
-    }
-
-    users[resource].push(step)
   }
 }

@@ -2,8 +2,8 @@
 //
 // A trace doesn't say whether a step read a resource before it wrote it, or read back its own
 // write. So the declaration decides: a step that lists the resource as an input read it first.
+import ./accesses { Resource, Touched }
 import ./input { Step, places_in }
-import ./pipeline { Resource, Touched }
 import ./terms
 
 // For each step, the inputs that it reads and rewrites, and that another step makes from scratch.
