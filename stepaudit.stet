@@ -15,6 +15,7 @@ import ./src/races
 import ./src/refusals
 import ./src/rewiring
 import ./src/rules
+import ./src/sharing { find_partners, find_sharers }
 import ./src/terms
 import ./src/timing
 import ./src/unneeded
@@ -143,7 +144,7 @@ pub fn audit(
   // This lets other claims speak of an audit's findings without running one.
   claim if succeeds
       and Pipeline(steps, traces, sources) returns given
-      and given.partners() returns pairs
+      and find_partners(given) returns pairs
       and Plan(given, pairs) returns plain
       and plain.with_winners(given, pairs, winners) returns planned {
     rules.comes_from_plan(steps, given, planned, result)
@@ -152,12 +153,12 @@ pub fn audit(
 
   observed = Frozen.of(Pipeline(steps, traces, sources))
   refusals.check_winners(steps, traces, winners)
-  partners = observed.partners()
+  partners = find_partners(observed)
   intended = Plan(observed, partners).with_winners(observed, partners, winners)
   found = races.find_races(observed, partners, intended)
   rivals = races.rivals(found, observed.names.size)
   causes = find_causes(observed, rivals, intended)
-  sharers = Frozen.of(observed.sharers(partners))
+  sharers = Frozen.of(find_sharers(observed, partners))
   needs = unneeded.divide_needs(observed, sharers, rivals, causes, intended)
   added = additions.find_additions(observed.dag, needs.kept, rivals, intended)
   report = Report {
@@ -209,7 +210,7 @@ pub proof fn winners_only_turn_safe_races(
   if audit(steps, traces, sources) returns plain
       and audit(steps, traces, sources, winners) returns report
       and Pipeline(steps, traces, sources) returns given
-      and given.partners() returns pairs
+      and find_partners(given) returns pairs
       and Plan(given, pairs) returns first
       and first.with_winners(given, pairs, winners) returns planned {
     rules.winners_spare_the_readers(steps, traces, sources, given, first, planned, plain, report)
@@ -317,7 +318,7 @@ pub fn rewire(
 
   observed = Pipeline(steps, traces, sources)
   refusals.check_winners(steps, traces, winners)
-  partners = observed.partners()
+  partners = find_partners(observed)
   intended = Plan(observed, partners).with_winners(observed, partners, winners)
   rewiring.refuse_conflicts(observed, intended)
   waits = find_waits(observed, partners, intended)

@@ -5,6 +5,7 @@ import ./input { Dependency, Step, Trace }
 import ./naming
 import ./pipeline { Pipeline }
 import ./plan { Demand, Plan }
+import ./sharing { are_sharers, are_the_sharers }
 import ./terms
 
 // `reader` reads `resource`, but making it wait for `producer`, or for any other writer, would
@@ -22,7 +23,7 @@ pub type Conflict {
   demand: Demand,
 }
   claim @plan.fits(@pipeline.value) and @plan.unmet.has(@demand)
-  claim @pipeline.has_sharers(@sharers.value)
+  claim are_the_sharers(@pipeline.value, @sharers.value)
   claim @pipeline.names.get(@demand.reader) == @reader
   claim @pipeline.resources.get(@demand.resource) is some(wanted) and wanted.name == @resource
   claim @pipeline.numbers.get(@producer) is some(writer)
@@ -89,7 +90,7 @@ pub fn find_conflicts(
   plan: Plan,
   causes: [List<Size>],
 ) -> List<Conflict> {
-  proved require plan.fits(pipeline.value), pipeline.has_sharers(sharers.value)
+  proved require plan.fits(pipeline.value), are_the_sharers(pipeline.value, sharers.value)
   claim are_the_conflicts(pipeline.value, plan, result)
 
   dependents = Graph
@@ -159,7 +160,7 @@ proof fn idle_link_matches(pipeline: Pipeline, step: Size, need: Size) {
       every sources: [Text] {
         if pipeline.stands_for(steps, traces, sources) {
           terms.is_idle(steps, traces, pipeline.names[step], pipeline.names[need])
-            == (pipeline.dag.needs[step].has(need) and not pipeline.share(step, need))
+            == (pipeline.dag.needs[step].has(need) and not are_sharers(pipeline, step, need))
         }
       }
     }

@@ -10,6 +10,7 @@ import ./orders
 import ./pipeline { Pipeline }
 import ./plan { Demand, Plan, feeds_as_planned, is_fed, is_met }
 import ./sets
+import ./sharing { are_the_sharers }
 
 pub type Holds { waits: Waits, holds: List<Hold> }
 
@@ -27,7 +28,7 @@ data Hold { reader: Size, writers: BitSet, held: BitSet }
 
 // `ancestors` are those that the causes give each step, which are all that can hold it up.
 pub fn Holds.new(pipeline: Pipeline, sharers: [BitSet], ancestors: [BitSet], plan: Plan) -> Holds {
-  proved require pipeline.has_sharers(sharers)
+  proved require are_the_sharers(pipeline, sharers)
   claim result.is_sound(pipeline) and result.is_for(pipeline, plan)
 
   waits = Waits(pipeline, sharers, plan)
@@ -111,7 +112,7 @@ fn writers_beside(pipeline: Pipeline, demand: Demand) -> BitSet {
 }
 
 fn Waits.new(pipeline: Pipeline, sharers: [BitSet], plan: Plan) -> Waits {
-  proved require pipeline.has_sharers(sharers)
+  proved require are_the_sharers(pipeline, sharers)
   claim result.fit(pipeline) and are_met_demands(pipeline, plan, result.inputs)
 
   var neighbors = copy sharers

@@ -2,6 +2,7 @@
 import ./input { Step, Trace }
 import ./orders
 import ./pipeline { Pipeline }
+import ./sharing { are_partners, are_sharers }
 import ./terms { Chain }
 
 // A legal order of numbers is a legal order of names, with each step in the same place.
@@ -198,7 +199,7 @@ pub proof fn partners_match(
   claim terms.contend(traces, a, b)
     == (pipeline.numbers.get(a) is some(one)
       and pipeline.numbers.get(b) is some(other)
-      and pipeline.are_partners(one, other))
+      and are_partners(pipeline, one, other))
 
   accesses_match(pipeline, traces, sources)
 }
@@ -217,7 +218,7 @@ pub proof fn sharers_match(
   claim terms.share(steps, traces, a, b)
     == (pipeline.numbers.get(a) is some(one)
       and pipeline.numbers.get(b) is some(other)
-      and pipeline.share(one, other))
+      and are_sharers(pipeline, one, other))
 
   accesses_match(pipeline, traces, sources)
   partners_match(pipeline, traces, sources, a, b)

@@ -5,7 +5,6 @@ import ./dag { Dag }
 import ./input { Dependency, Step, Trace }
 import ./numbering { has_all_needs, has_each_need_once, has_only_needs, is_numbering }
 import ./refusals { InputError, check_names, legal_order }
-import ./sets { add_to_each }
 import ./terms
 import ./updates
 
@@ -132,130 +131,10 @@ pub spec fn Pipeline.has_dependencies(self, needs: [List<Size>], named: [Depende
     }
 }
 
-// For each step, the others whose order against it matters, as one writes what the other touches.
-pub fn Pipeline.partners(self) -> List<BitSet> {
-  claim @has_partners(result)
-
-  var partners = List.filled(@names.size, BitSet.new())
-  for number, resource in @resources {
-    invariant partners.size == @names.size
-    invariant every a, others in partners {
-      every b: Size {
-        others.has(b) == any done in 0..number { @contend_for(done, a, b) }
-      }
-    }
-
-    if resource.writers.is_empty() { continue }
-    add_to_each(edit partners, resource.readers, BitSet.of(resource.writers))
-    add_to_each(edit partners, resource.writers, BitSet.of(resource.readers + resource.writers))
-  }
-
-  for step in 0..partners.size {
-    invariant every a, others in partners {
-      every b: Size {
-        others.has(b)
-          == ((a >= step or a != b)
-            and any resource in 0..@resources.size { @contend_for(resource, a, b) })
-      }
-    }
-
-    partners[step].remove(step)
-  }
-
-  partners
-}
-
-// For each step, the others that it shares something with. Those are its partners, and the ones
-// that would be if either of the two had written all its outputs.
-pub fn Pipeline.sharers(self, partners: [BitSet]) -> List<BitSet> {
-  proved require @has_partners(partners)
-  claim @has_sharers(result)
-
-  var sharers = copy partners
-  for number, resource in @resources {
-    invariant sharers.size == @names.size
-    invariant every a, others in sharers {
-      every b: Size {
-        others.has(b)
-          == (partners[a].has(b) or any done in 0..number { @would_contend_for(done, a, b) })
-      }
-    }
-
-    if resource.skippers.is_empty() { continue }
-    users = resource.readers + resource.writers
-    add_to_each(edit sharers, users, BitSet.of(resource.skippers))
-    add_to_each(edit sharers, resource.skippers, BitSet.of(users))
-  }
-
-  sharers
-}
-
-// For each step, the writers of all that it reads, which may include the step itself.
-pub fn Pipeline.writers_of_reads(self) -> List<BitSet> {
-  claim result.size == @names.size and every reader, steps in result {
-    every writer: Size { steps.has(writer) == @reads_from(reader, writer) }
-  }
-
-  var writers = List.filled(@names.size, BitSet.new())
-  for number, resource in @resources {
-    invariant writers.size == @names.size and every reader, steps in writers {
-      every writer: Size {
-        steps.has(writer)
-          == any done in 0..number { @reads(reader, done) and @writes(writer, done) }
-      }
-    }
-
-    if resource.readers.is_empty() { continue }
-    add_to_each(edit writers, resource.readers, BitSet.of(resource.writers))
-  }
-
-  writers
-}
-
 pub spec fn Pipeline.reads(self, step: Size, resource: Size) -> Bool {
   step < @touched.size and @touched[step].reads.has(resource)
 }
 
 pub spec fn Pipeline.writes(self, step: Size, resource: Size) -> Bool {
   step < @touched.size and @touched[step].writes.has(resource)
-}
-
-pub spec fn Pipeline.reads_from(self, reader: Size, writer: Size) -> Bool {
-  any resource in 0..@resources.size { @reads(reader, resource) and @writes(writer, resource) }
-}
-
-// One of the steps writes the resource, and the other touches it.
-pub spec fn Pipeline.contend_for(self, resource: Size, a: Size, b: Size) -> Bool {
-  (@writes(a, resource) and (@reads(b, resource) or @writes(b, resource)))
-    or (@reads(a, resource) and @writes(b, resource))
-}
-
-pub spec fn Pipeline.are_partners(self, a: Size, b: Size) -> Bool {
-  a != b and any resource in 0..@resources.size { @contend_for(resource, a, b) }
-}
-
-pub spec fn Pipeline.has_partners(self, partners: [BitSet]) -> Bool {
-  partners.size == @names.size and every a in 0..@names.size {
-    every b: Size { partners[a].has(b) == @are_partners(a, b) }
-  }
-}
-
-// One of the steps skipped writing the resource, and the other touches it.
-pub spec fn Pipeline.would_contend_for(self, resource: Size, a: Size, b: Size) -> Bool {
-  resource < @resources.size
-    and ((@resources[resource].skippers.has(a) and (@reads(b, resource) or @writes(b, resource)))
-      or (@resources[resource].skippers.has(b) and (@reads(a, resource) or @writes(a, resource))))
-}
-
-pub spec fn Pipeline.share(self, a: Size, b: Size) -> Bool {
-  @are_partners(a, b)
-    or (a != b and any resource in 0..@resources.size { @would_contend_for(resource, a, b) })
-}
-
-pub spec fn Pipeline.has_sharers(self, sharers: [BitSet]) -> Bool {
-  sharers.size == @names.size and every a in 0..@names.size {
-    every b: Size {
-      if a != b { sharers[a].has(b) == @share(a, b) }
-    }
-  }
 }

@@ -10,6 +10,7 @@ import ./pipeline { Pipeline }
 import ./precedence { Precedence }
 import ./preference
 import ./scheduler { Scheduler }
+import ./sharing { are_partners, reads_from, writers_of_reads }
 import ./wishes as wishing { Wish, asks, is_wish }
 
 // A read that only works if another step has written the resource first. Any writer will do.
@@ -117,7 +118,7 @@ fn Plan.firm_needs(self, pipeline: Pipeline, wishes: [Wish]) -> List<BitSet> {
   proved require @fits(pipeline)
   claim are_firm(pipeline, @positions, wishes, result)
 
-  var wanted = pipeline.writers_of_reads()
+  var wanted = writers_of_reads(pipeline)
   spec writers = wanted
   for step, needs in pipeline.dag.needs {
     invariant wanted.size == writers.size and every later, steps in wanted {
@@ -289,7 +290,7 @@ pub spec fn Plan.fits(self, pipeline: Pipeline) -> Bool {
 pub spec fn keeps_reads(pipeline: Pipeline, plain: [Size], positions: [Size]) -> Bool {
   positions.size == plain.size and every reader in 0..plain.size {
     every writer in 0..plain.size {
-      if pipeline.reads_from(reader, writer) and plain[writer] < plain[reader] {
+      if reads_from(pipeline, reader, writer) and plain[writer] < plain[reader] {
         positions[writer] < positions[reader]
       }
     }
@@ -400,7 +401,7 @@ pub spec fn feeds_as_planned(pipeline: Pipeline, plan: Plan, times: [Size]) -> B
 pub spec fn follows_plan(pipeline: Pipeline, plan: Plan, started: [Bool]) -> Bool {
   started.size == plan.positions.size and every later in 0..started.size {
     every earlier in 0..started.size {
-      if pipeline.are_partners(later, earlier)
+      if are_partners(pipeline, later, earlier)
           and plan.positions[earlier] < plan.positions[later]
           and started[later] {
         started[earlier]

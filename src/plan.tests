@@ -1,4 +1,5 @@
 import ./input { Step, Trace }
+import ./sharing { find_partners }
 
 // Each step is given as what it reads and writes, with a letter for each resource.
 fn plan_of(accesses: [(Str, Str)], sources: [Text] = []) -> Plan {
@@ -9,7 +10,7 @@ fn plan_of(accesses: [(Str, Str)], sources: [Text] = []) -> Plan {
   }
 
   pipeline = Pipeline(steps, traces, sources)
-  Plan(pipeline, pipeline.partners())
+  Plan(pipeline, find_partners(pipeline))
 }
 
 fn letters(text: Str) -> List<Text> { text.char_list().map(letter => "{letter}") }

@@ -6,6 +6,7 @@ import ./orders
 import ./pipeline { Pipeline }
 import ./plan { Demand, Plan }
 import ./sets { in_both }
+import ./sharing { are_the_partners, contend_for }
 import ./terms
 
 // What goes wrong with a resource if a race's second step runs before its first.
@@ -58,7 +59,8 @@ pub Race is Shown {
 }
 
 pub fn find_races(pipeline: Frozen<Pipeline>, partners: [BitSet], plan: Plan) -> List<Race> {
-  proved require pipeline.has_partners(partners), plan.positions.size == pipeline.names.size
+  proved require are_the_partners(pipeline.value, partners),
+    plan.positions.size == pipeline.names.size
   claim are_the_races(pipeline.value, plan, result)
 
   var races = List<Race>()
@@ -185,7 +187,7 @@ pub spec fn is_race(pipeline: Pipeline, plan: Plan, first: Size, second: Size) -
 
 pub spec fn has_hazard(pipeline: Pipeline, plan: Plan, first: Size, second: Size) -> Bool {
   any resource in 0..pipeline.resources.size {
-    pipeline.contend_for(resource, first, second)
+    contend_for(pipeline, resource, first, second)
       and (pipeline.writes(first, resource)
         or not plan.unmet.has(Demand { reader: first, resource }))
   }

@@ -21,6 +21,7 @@ import ./plan {
 }
 import ./races { Hazard, Race, are_the_races, are_the_rivals, is_hazard, is_race, is_real }
 import ./rewiring { follow_the_waits, is_awaited }
+import ./sharing { are_partners, reads_from }
 import ./terms {
   Chain, contend, feeds, is_chained, is_legal, is_legal_without, may_precede, obeys, precedes,
   reads, share, takes_at_most, time_along, wants, writes,

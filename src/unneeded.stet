@@ -13,6 +13,7 @@ import ./plan { Demand, Plan, feeds_as_planned, follows_plan, is_fed, reader_is_
 import ./pruner { Pruner }
 import ./races
 import ./sets
+import ./sharing { are_partners, are_sharers, are_the_sharers }
 
 // Each step's declared needs, divided in two.
 pub data Division { kept: List<List<Size>>, unneeded: List<List<Size>> }
@@ -27,7 +28,7 @@ pub fn divide_needs(
   causes: [List<Size>],
   plan: Plan,
 ) -> Division {
-  proved require pipeline.has_sharers(sharers), races.are_the_rivals(pipeline, plan, rivals)
+  proved require are_the_sharers(pipeline, sharers), races.are_the_rivals(pipeline, plan, rivals)
   proved require plan.fits(pipeline), are_the_causes(pipeline, rivals, plan, causes)
   claim divides(pipeline.dag.needs, result)
   claim keeps_sharers_ordered(pipeline, result.kept)
@@ -206,7 +207,7 @@ pub spec fn keeps_sharers_ordered(pipeline: Pipeline, kept: [List<Size>]) -> Boo
     every later in 0..kept.size {
       every earlier in 0..kept.size {
         if orders.respects(started, kept)
-            and (pipeline.share(later, earlier) or pipeline.gates.has(later))
+            and (are_sharers(pipeline, later, earlier) or pipeline.gates.has(later))
             and pipeline.dag.is_before(earlier, later)
             and started[later] {
           started[earlier]

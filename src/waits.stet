@@ -5,14 +5,15 @@ import ./ancestry { ancestors_of }
 import ./orders { are_earlier }
 import ./pipeline { Pipeline }
 import ./plan { Plan, follows_plan }
+import ./sharing { are_sharers, are_the_partners, find_sharers }
 
 // For each step, those that it must wait for: the sharers that the declared needs and the audit's
 // additions put before it, and if it's a gate, all that the declared needs alone do.
 pub fn find_waits(pipeline: Pipeline, partners: [BitSet], plan: Plan) -> List<BitSet> {
-  proved require pipeline.has_partners(partners), plan.fits(pipeline)
+  proved require are_the_partners(pipeline, partners), plan.fits(pipeline)
   claim are_the_waits(pipeline, plan, result) and are_earlier(result, plan.positions)
 
-  sharers = pipeline.sharers(partners)
+  sharers = find_sharers(pipeline, partners)
   var waits = mended_ancestors(pipeline, partners, plan)
   spec ancestors = waits
   for step in 0..waits.size {
@@ -39,7 +40,7 @@ pub fn find_waits(pipeline: Pipeline, partners: [BitSet], plan: Plan) -> List<Bi
 
 // For each step, all that it waits for once the audit's additions are made.
 fn mended_ancestors(pipeline: Pipeline, partners: [BitSet], plan: Plan) -> List<BitSet> {
-  proved require pipeline.has_partners(partners), plan.fits(pipeline)
+  proved require are_the_partners(pipeline, partners), plan.fits(pipeline)
   claim are_earlier(result, plan.positions)
   claim every later, steps in result {
     every earlier: Size {
@@ -66,7 +67,7 @@ fn mended_ancestors(pipeline: Pipeline, partners: [BitSet], plan: Plan) -> List<
 // additions order the very same steps, but finding those means listing every race and every
 // unneeded dependency, which is most of what an audit costs.
 fn mended_needs(pipeline: Pipeline, partners: [BitSet], plan: Plan) -> List<List<Size>> {
-  proved require pipeline.has_partners(partners), plan.fits(pipeline)
+  proved require are_the_partners(pipeline, partners), plan.fits(pipeline)
   claim orders.points_back(result, plan.positions)
   claim every started: [Bool] {
     orders.respects(started, result) == is_mended_moment(pipeline, plan, started)
@@ -94,7 +95,7 @@ pub spec fn are_the_waits(pipeline: Pipeline, plan: Plan, waits: [BitSet]) -> Bo
 
 pub spec fn must_wait(pipeline: Pipeline, plan: Plan, later: Size, earlier: Size) -> Bool {
   later < pipeline.names.size
-    and ((is_put_before(pipeline, plan, earlier, later) and pipeline.share(later, earlier))
+    and ((is_put_before(pipeline, plan, earlier, later) and are_sharers(pipeline, later, earlier))
       or (pipeline.gates.has(later) and pipeline.dag.is_before(earlier, later)))
 }
 

@@ -115,7 +115,7 @@ pub proof fn advice_keeps_the_rules(
     prove naming.obeys(pipeline, order, added)
     prove every later in 0..pipeline.names.size {
       every earlier in 0..pipeline.names.size {
-        if pipeline.are_partners(later, earlier)
+        if are_partners(pipeline, later, earlier)
             and plan.positions[earlier] < plan.positions[later] {
           precedes(order, pipeline.names[earlier], pipeline.names[later])
         }
@@ -135,18 +135,19 @@ pub proof fn advice_keeps_the_rules(
     }
   } by {
     naming.partners_match(pipeline, traces, sources, a, b)
-    prove pipeline.are_partners(pipeline.numbers[b], pipeline.numbers[a])
+    prove are_partners(pipeline, pipeline.numbers[b], pipeline.numbers[a])
   }
 
   prove every race in report.races {
-    pipeline.are_partners(pipeline.numbers[race.second], pipeline.numbers[race.first])
+    are_partners(pipeline, pipeline.numbers[race.second], pipeline.numbers[race.first])
   }
 }
 
 spec fn agrees_with_plan(pipeline: Pipeline, plan: Plan, order: [Text]) -> Bool {
   plan.positions.size == pipeline.names.size and every later in 0..pipeline.names.size {
     every earlier in 0..pipeline.names.size {
-      if pipeline.are_partners(later, earlier) and plan.positions[earlier] < plan.positions[later] {
+      if are_partners(pipeline, later, earlier)
+          and plan.positions[earlier] < plan.positions[later] {
         precedes(order, pipeline.names[earlier], pipeline.names[later])
       }
     }

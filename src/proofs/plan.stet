@@ -238,7 +238,7 @@ spec fn are_firm(pipeline: Pipeline, plain: [Size], wishes: [Wish], firm: [BitSe
       steps.has(earlier)
         == (earlier < plain.size
           and plain[earlier] < plain[later]
-          and (pipeline.reads_from(later, earlier)
+          and (reads_from(pipeline, later, earlier)
             or pipeline.dag.needs[later].has(earlier)
             or asks(wishes, earlier, later)))
     }
@@ -291,7 +291,7 @@ proof fn settled_order_suits_winners(
     } by {
       if not asks(wishes, earlier, later) {
         prove not asks(pending, earlier, later)
-        prove pipeline.reads_from(later, earlier) or pipeline.dag.needs[later].has(earlier)
+        prove reads_from(pipeline, later, earlier) or pipeline.dag.needs[later].has(earlier)
       }
     }
 

@@ -66,7 +66,7 @@ proof fn unordered_partners_are_told(
 ) {
   require pipeline.has_traces(traces, sources), plan.positions.size == pipeline.names.size
   require are_the_races(pipeline, plan, races), are_the_conflicts(pipeline, plan, conflicts)
-  require pipeline.dag.are_unordered(first, second), pipeline.are_partners(first, second)
+  require pipeline.dag.are_unordered(first, second), are_partners(pipeline, first, second)
   require plan.positions[first] < plan.positions[second]
   claim is_told(traces, races, conflicts, pipeline.names[first], pipeline.names[second])
 

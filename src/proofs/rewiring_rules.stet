@@ -43,7 +43,7 @@ pub proof fn report_comes_from_plan(
 
   prove every step, direct in added {
     every need in direct {
-      pipeline.are_partners(step, need) and plan.positions[need] < plan.positions[step]
+      are_partners(pipeline, step, need) and plan.positions[need] < plan.positions[step]
     }
   }
 
@@ -184,7 +184,7 @@ pub proof fn rewiring_does_no_harm(
     }
   } by {
     naming.partners_match(pipeline, traces, sources, a, b)
-    prove pipeline.are_partners(pipeline.numbers[b], pipeline.numbers[a])
+    prove are_partners(pipeline, pipeline.numbers[b], pipeline.numbers[a])
   }
 
   prove every reader: Text {
@@ -218,7 +218,8 @@ pub proof fn rewiring_does_no_harm(
 spec fn chains_partners(pipeline: Pipeline, plan: Plan, rewired: [Step]) -> Bool {
   plan.positions.size == pipeline.names.size and every later, name in pipeline.names {
     every earlier, need in pipeline.names {
-      if pipeline.are_partners(later, earlier) and plan.positions[earlier] < plan.positions[later] {
+      if are_partners(pipeline, later, earlier)
+          and plan.positions[earlier] < plan.positions[later] {
         is_chained(rewired, need, name)
       }
     }

@@ -74,7 +74,7 @@ proof fn all_partners_are_ordered(
 
   prove every later in 0..started.size {
     every earlier in 0..started.size {
-      if pipeline.are_partners(later, earlier)
+      if are_partners(pipeline, later, earlier)
           and plan.positions[earlier] < plan.positions[later]
           and started[later] {
         started[earlier]

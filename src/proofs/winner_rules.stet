@@ -53,13 +53,15 @@ proof fn reads_match(
     == (reader != writer
       and pipeline.numbers.get(reader) is some(b)
       and pipeline.numbers.get(writer) is some(a)
-      and pipeline.reads_from(b, a))
+      and reads_from(pipeline, b, a))
 
   naming.accesses_match(pipeline, traces, sources)
 }
 
 proof fn partners_go_as_planned(pipeline: Pipeline, plan: Plan, mended: [Step], a: Size, b: Size) {
-  require plan.fits(pipeline), mends_as_planned(pipeline, plan, mended), pipeline.are_partners(b, a)
+  require plan.fits(pipeline),
+    mends_as_planned(pipeline, plan, mended),
+    are_partners(pipeline, b, a)
   claim is_chained(mended, pipeline.names[a], pipeline.names[b])
     == (plan.positions[a] < plan.positions[b])
 
@@ -125,7 +127,7 @@ proof fn read_races_are_enough(
 
   prove every reader in 0..times.size {
     every writer in 0..times.size {
-      if pipeline.reads_from(reader, writer) and plan.positions[writer] < plan.positions[reader] {
+      if reads_from(pipeline, reader, writer) and plan.positions[writer] < plan.positions[reader] {
         times[writer] < times[reader]
       }
     }
