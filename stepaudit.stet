@@ -3,12 +3,12 @@
 
 pub module
 
-import ./src/additions
 import ./src/causes { find_causes }
 import ./src/conflicts
 import ./src/declarations
 import ./src/defeats
 import ./src/input
+import ./src/links { missing_links }
 import ./src/pipeline { Pipeline }
 import ./src/plan { Plan }
 import ./src/races
@@ -160,7 +160,9 @@ pub fn audit(
   causes = find_causes(observed, rivals, intended)
   sharers = Frozen.of(find_sharers(observed, partners))
   needs = unneeded.divide_needs(observed, sharers, rivals, causes, intended)
-  added = additions.find_additions(observed.dag, needs.kept, rivals, intended)
+
+  // The additions only rely on the needs that are kept, so no race comes back when the others go.
+  added = missing_links(needs.kept, rivals, intended)
   report = Report {
     mismatches: declarations.find_mismatches(observed, steps),
     races: found,

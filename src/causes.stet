@@ -1,7 +1,7 @@
 // Finds what forces the conflicts: the declared dependencies, and readers that have to follow their
 // producers. Any other race could be ended either way round, so it never forces one.
 import bitset { BitSet }
-import ./additions
+import ./links { missing_links }
 import ./orders
 import ./pipeline { Pipeline }
 import ./plan as planning { Demand, Plan }
@@ -17,7 +17,7 @@ pub fn find_causes(pipeline: Pipeline, rivals: [BitSet], plan: Plan) -> List<Lis
 
   dag = pipeline.dag
   producers = List.filled_by(dag.size(), step => producers_among(pipeline, rivals[step], step))
-  links = additions.find_additions(dag, List.filled(dag.size(), List<Size>()), producers, plan)
+  links = missing_links(List.filled(dag.size(), List<Size>()), producers, plan)
   causes = List.filled_by(dag.size(), step => dag.needs[step] + links[step])
   prove every started: [Bool] {
     if orders.respects(started, causes) {

@@ -1,7 +1,7 @@
 // Gives each step the needs that make it wait for just what it must.
 import bitset { BitSet }
-import ./additions { find_additions }
 import ./input { Dependency, Step, places_in }
+import ./links { missing_links }
 import ./naming
 import ./orders { are_earlier }
 import ./pipeline { Pipeline }
@@ -38,7 +38,7 @@ pub fn rewired_steps(steps: [Step], pipeline: Pipeline, waits: [BitSet], plan: P
 
   dag = pipeline.dag
   kept = List.filled_by(dag.size(), step => dag.needs[step].filter(need => waits[step].has(need)))
-  added = find_additions(dag, kept, waits, plan)
+  added = missing_links(kept, waits, plan)
   places = places_in(steps)
   var rewired = List<Step>()
   for at, step in steps {

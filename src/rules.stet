@@ -8,10 +8,10 @@ part proofs/time_rules
 
 import bitset { BitSet }
 import ../stepaudit { Report }
-import ./additions { are_rivals }
 import ./conflicts { Conflict, are_the_conflicts }
 import ./defeats { Defeat, are_the_defeats }
 import ./input { Dependency, Step, Trace }
+import ./links { are_required }
 import ./naming
 import ./orders { are_earlier }
 import ./pipeline { Pipeline }

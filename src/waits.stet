@@ -1,7 +1,7 @@
 // Works out which steps must wait for which, in a pipeline that has no conflict.
 import bitset { BitSet }
-import ./additions { find_additions }
 import ./ancestry { ancestors_of }
+import ./links { missing_links }
 import ./orders { are_earlier }
 import ./pipeline { Pipeline }
 import ./plan { Plan, follows_plan }
@@ -75,7 +75,7 @@ fn mended_needs(pipeline: Pipeline, partners: [BitSet], plan: Plan) -> List<List
 
   dag = pipeline.dag
   earlier = plan.earlier_among(partners)
-  added = find_additions(dag, dag.needs, earlier, plan)
+  added = missing_links(dag.needs, earlier, plan)
   needs = List.filled_by(dag.size(), step => dag.needs[step] + added[step])
 
   prove every started: [Bool] {

@@ -16,7 +16,7 @@ pub proof fn additions_keep_the_rules(
     pipeline.has_dependencies(added, additions)
   require are_the_races(pipeline, plan, races),
     are_the_rivals(pipeline, plan, rivals),
-    are_rivals(added, rivals)
+    are_required(added, rivals)
   claim additions_make_no_cycle(steps, additions)
   claim additions_are_for_races(races, additions)
 

@@ -28,7 +28,7 @@ pub proof fn report_comes_from_plan(
     are_the_conflicts(pipeline, plan, report.conflicts),
     plan.fits(pipeline)
   require divides(pipeline.dag.needs, needs), pipeline.has_dependencies(added, report.additions)
-  require are_the_rivals(pipeline, plan, rivals), are_rivals(added, rivals)
+  require are_the_rivals(pipeline, plan, rivals), are_required(added, rivals)
   require every started: [Bool] {
     if orders.respects(started, needs.kept) and orders.respects(started, added) {
       follows_plan(pipeline, plan, started)
