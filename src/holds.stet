@@ -12,9 +12,10 @@ import ./plan { Demand, Plan, feeds_as_planned, is_fed, is_met }
 import ./sets
 import ./sharing { are_the_sharers }
 
-pub type Holds { waits: Waits, holds: List<Hold> }
+pub type Holds { reasons: Reasons, holds: List<Hold> }
 
-type Waits {
+// What can hold each step up.
+type Reasons {
   // For each step, the needs that haven't been dropped.
   needs: List<List<Size>>,
   // For each step, the resources that it needs a producer for, apart from its conflicts.
@@ -31,7 +32,7 @@ pub fn Holds.new(pipeline: Pipeline, sharers: [BitSet], ancestors: [BitSet], pla
   proved require are_the_sharers(pipeline, sharers)
   claim result.is_sound(pipeline) and result.is_for(pipeline, plan)
 
-  waits = Waits(pipeline, sharers, plan)
+  reasons = Reasons(pipeline, sharers, plan)
   unordered = unordered_writers(pipeline, plan)
   var holds = List<Hold>()
   for reader, writers in unordered {
@@ -48,11 +49,11 @@ pub fn Holds.new(pipeline: Pipeline, sharers: [BitSet], ancestors: [BitSet], pla
       if steps.has(reader) { held.add(step) }
     }
 
-    hold = waits.release(pipeline, Hold { reader, writers, held }, held)
+    hold = reasons.release(pipeline, Hold { reader, writers, held }, held)
     holds.push(hold else panic("the declared dependencies force each conflict"))
   }
 
-  Holds { waits, holds }
+  Holds { reasons, holds }
 }
 
 // Drops the dependency and returns true, unless a conflict would no longer be forced.
@@ -71,9 +72,9 @@ pub fn Holds.try_drop(edit self, pipeline: Pipeline, step: Size, need: Size) -> 
     }
   }
 
-  @waits.needs[step].retain(it => it != need)
-  changes = @waits.release_all(pipeline, @holds, step, need) else {
-    @waits.needs[step].push(need)
+  @reasons.needs[step].retain(it => it != need)
+  changes = @reasons.release_all(pipeline, @holds, step, need) else {
+    @reasons.needs[step].push(need)
     return false
   }
 
@@ -111,7 +112,7 @@ fn writers_beside(pipeline: Pipeline, demand: Demand) -> BitSet {
   BitSet.of(writers.filter(writer => pipeline.dag.are_unordered(demand.reader, writer)))
 }
 
-fn Waits.new(pipeline: Pipeline, sharers: [BitSet], plan: Plan) -> Waits {
+fn Reasons.new(pipeline: Pipeline, sharers: [BitSet], plan: Plan) -> Reasons {
   proved require are_the_sharers(pipeline, sharers)
   claim result.fit(pipeline) and are_met_demands(pipeline, plan, result.inputs)
 
@@ -126,7 +127,7 @@ fn Waits.new(pipeline: Pipeline, sharers: [BitSet], plan: Plan) -> Waits {
   }
 
   inputs = List.filled_by(pipeline.names.size, reader => fed_inputs(pipeline, plan, reader))
-  Waits { needs: pipeline.dag.needs, inputs, neighbors }
+  Reasons { needs: pipeline.dag.needs, inputs, neighbors }
 }
 
 fn fed_inputs(pipeline: Pipeline, plan: Plan, reader: Size) -> List<Size> {
@@ -139,7 +140,7 @@ fn fed_inputs(pipeline: Pipeline, plan: Plan, reader: Size) -> List<Size> {
 
 // Returns the holds that change now that `step` has lost `need`, by their places, or none if that
 // frees a writer.
-fn Waits.release_all(
+fn Reasons.release_all(
   self,
   pipeline: Pipeline,
   holds: [Hold],
@@ -163,7 +164,7 @@ fn Waits.release_all(
 
 // Lets go of the doubtful steps that nothing holds up, and of those that only they held up. Returns
 // none if that frees one of the writers.
-fn Waits.release(self, pipeline: Pipeline, take hold: Hold, take doubtful: BitSet) -> Hold? {
+fn Reasons.release(self, pipeline: Pipeline, take hold: Hold, take doubtful: BitSet) -> Hold? {
   proved require @fit(pipeline), @support_the_rest(pipeline, hold, doubtful)
   claim if result is some(released) {
     @support(pipeline, released) and released.has_same_task(old hold)
@@ -186,7 +187,7 @@ fn Waits.release(self, pipeline: Pipeline, take hold: Hold, take doubtful: BitSe
 }
 
 // Whether the step is free already, or has a reason to stay held.
-fn Waits.is_settled(self, pipeline: Pipeline, hold: Hold, step: Size) -> Bool {
+fn Reasons.is_settled(self, pipeline: Pipeline, hold: Hold, step: Size) -> Bool {
   claim if result { @explain(pipeline, hold, step) }
 
   not hold.held.has(step)

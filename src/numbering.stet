@@ -49,11 +49,11 @@ pub fn find_gates(steps: [Step], numbers: Map<Text, Size>) -> BitSet {
   gates
 }
 
-pub fn find_turns(traces: [Trace], numbers: Map<Text, Size>) -> List<Size> {
-  var turns = List.filled(numbers.size, Size(0))
-  for at, trace in reverse traces { turns[numbers[trace.step]] = at }
+pub fn find_first_traces(traces: [Trace], numbers: Map<Text, Size>) -> List<Size> {
+  var first_traces = List.filled(numbers.size, Size(0))
+  for at, trace in reverse traces { first_traces[numbers[trace.step]] = at }
 
-  turns
+  first_traces
 }
 
 pub spec fn is_numbering(names: [Text], numbers: Map<Text, Size>) -> Bool {

@@ -13,7 +13,7 @@ pub type Pipeline {
   pub readonly names: List<Text>,
   pub readonly numbers: Map<Text, Size>,
   // Where each step's first trace is among the traces.
-  pub readonly turns: List<Size>,
+  pub readonly first_traces: List<Size>,
   pub readonly dag: Dag,
   pub readonly gates: BitSet,
   pub readonly touched: List<Touched>,
@@ -24,7 +24,7 @@ pub type Pipeline {
   claim is_numbering(@names, @numbers)
   claim has_each_need_once(@dag.needs)
   claim @touched.size == @names.size and is_index(@touched, @resources)
-  claim @updated.size == @names.size and @turns.size == @names.size
+  claim @updated.size == @names.size and @first_traces.size == @names.size
 
 pub fn Pipeline.new(steps: [Step], traces: [Trace], sources: [Text]) -> Pipeline fails InputError {
   claim if succeeds { terms.names_match(steps, traces) and result.has_steps(steps) }
@@ -44,9 +44,9 @@ pub fn Pipeline.new(steps: [Step], traces: [Trace], sources: [Text]) -> Pipeline
   resources = accesses.index_resources(touched, resource_names, sources, declarers)
   updated = updates.find_updates(steps, names, touched, resources)
   needs = numbering.number_needs(steps, names, numbers)
-  turns = numbering.find_turns(traces, numbers)
+  first_traces = numbering.find_first_traces(traces, numbers)
   gates = numbering.find_gates(steps, numbers)
-  Pipeline { dag: Dag(needs), gates, names, numbers, turns, touched, resources, updated }
+  Pipeline { dag: Dag(needs), gates, names, numbers, first_traces, touched, resources, updated }
 }
 
 pub spec fn Pipeline.stands_for(self, steps: [Step], traces: [Trace], sources: [Text]) -> Bool {

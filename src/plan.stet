@@ -32,7 +32,7 @@ pub fn Plan.new(pipeline: Pipeline, partners: [BitSet]) -> Plan {
 
   demands = all_demands(pipeline)
   strict = scheduler_for(pipeline, demands)
-  strict_order = strict.run(pipeline, pipeline.turns)
+  strict_order = strict.run(pipeline, pipeline.first_traces)
   unstuck = BitSet.of(strict_order)
   var relaxed = scheduler_for(pipeline, demands.filter(it => is_sure(pipeline, unstuck, it)))
   prove never_sticks(pipeline, relaxed.waiting_readers) by {
@@ -59,7 +59,7 @@ pub fn Plan.new(pipeline: Pipeline, partners: [BitSet]) -> Plan {
   }
 
   // The ranks only choose among steps that are ready, so the proofs don't depend on them.
-  draft = relaxed.run(pipeline, pipeline.turns)
+  draft = relaxed.run(pipeline, pipeline.first_traces)
   ranks = preference.preferred_ranks(pipeline, partners, relaxed.waiting_readers, draft)
   order = relaxed.run(pipeline, ranks)
   positions = orders.positions_in(pipeline.dag, order)
@@ -250,7 +250,7 @@ fn settle(
     }
   }
 
-  without_reader = relaxed.run(pipeline, pipeline.turns, withheld: reader)
+  without_reader = relaxed.run(pipeline, pipeline.first_traces, withheld: reader)
   independent = BitSet.of(without_reader)
   for at, demand in wanted {
     // Only the reader gets new waits, so one run without it does for all its demands.

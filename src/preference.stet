@@ -32,9 +32,9 @@ pub fn preferred_ranks(
 
     if chosen == producers { return ranks }
     producers = chosen
-    needs = firm_needs(pipeline, waiting, producers)
+    needs = needs_with_producers(pipeline, waiting, producers)
     followers = followers_of(needs, order)
-    order = arrange(needs.map(it => BitSet.of(it)), followers, earlier, pipeline.turns)
+    order = arrange(needs.map(it => BitSet.of(it)), followers, earlier, pipeline.first_traces)
   }
 }
 
@@ -45,13 +45,13 @@ pub fn preferred_order(pipeline: Pipeline, partners: [BitSet], settled: Preceden
 
   // There may be a need for each pair of steps, so this is faster than going through them all.
   followers = sets.inverse(settled.ancestors)
-  arrange(settled.needs, followers, earlier_partners(pipeline, partners), pipeline.turns)
+  arrange(settled.needs, followers, earlier_partners(pipeline, partners), pipeline.first_traces)
 }
 
 // For each step, its partners that were traced before it.
 fn earlier_partners(pipeline: Pipeline, partners: [BitSet]) -> List<BitSet> {
   var earlier = copy partners, traced = BitSet.new()
-  for step in by_rank(pipeline.turns) {
+  for step in by_rank(pipeline.first_traces) {
     earlier[step].retain_all(traced)
     traced.add(step)
   }
@@ -63,11 +63,16 @@ fn earlier_partners(pipeline: Pipeline, partners: [BitSet]) -> List<BitSet> {
 fn choose_producer(pipeline: Pipeline, resource: Size, readers: [Size], ranks: [Size]) -> Size? {
   first_reader = try readers.min_by(reader => ranks[reader])
   in_time = pipeline.resources[resource].writers.filter(it => ranks[it] < ranks[first_reader])
-  in_time.min_by(writer => pipeline.turns[writer]) else panic("the order feeds these readers")
+  in_time.min_by(writer => pipeline.first_traces[writer])
+    else panic("the order feeds these readers")
 }
 
 // For each step, its declared needs and its producers.
-fn firm_needs(pipeline: Pipeline, waiting: [List<Size>], producers: [Size?]) -> List<List<Size>> {
+fn needs_with_producers(
+  pipeline: Pipeline,
+  waiting: [List<Size>],
+  producers: [Size?],
+) -> List<List<Size>> {
   var needs = copy pipeline.dag.needs
   for resource, readers in waiting {
     producer = producers[resource] else continue
@@ -82,12 +87,17 @@ fn firm_needs(pipeline: Pipeline, waiting: [List<Size>], producers: [Size?]) -> 
 data Visit { step: Size, awaited: BitSet, blocked: BitSet }
 
 // Puts each step after its needs, and after each earlier partner that wouldn't close a cycle.
-fn arrange(needs: [BitSet], followers: [BitSet], earlier: [BitSet], turns: [Size]) -> List<Size> {
-  spec is_sound = can_block(needs, followers) and turns.size == needs.size
+fn arrange(
+  needs: [BitSet],
+  followers: [BitSet],
+  earlier: [BitSet],
+  first_traces: [Size],
+) -> List<Size> {
+  spec is_sound = can_block(needs, followers) and first_traces.size == needs.size
   claim if is_sound { is_arranged(needs, result) }
 
   var order = List<Size>(), placed = BitSet.new(), stack = List<Visit>()
-  starts = by_rank(turns)
+  starts = by_rank(first_traces)
   for at, start in starts {
     invariant stack.is_empty()
       and if is_sound {

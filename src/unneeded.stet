@@ -6,7 +6,7 @@ part proofs/unneeded
 import bitset { BitSet }
 import ./ancestry { ancestors_of, are_ancestors }
 import ./causes { are_the_causes, put_readers_first }
-import ./holds { Holds }
+import ./holds { Holds, writers_stay_held }
 import ./orders
 import ./pipeline { Pipeline }
 import ./plan { Demand, Plan, feeds_as_planned, follows_plan, is_fed, reader_is_first }
@@ -42,18 +42,18 @@ pub fn divide_needs(
   dag = pipeline.dag
   ordered = ordered_sharers(pipeline, sharers)
   ancestors = ancestors_of(causes, plan.order)
-  proof causes_hold_the_readers(pipeline, plan, causes, ancestors)
-  held = held_readers(pipeline, plan, ancestors)
-  var forcing = Holds(pipeline, sharers, ancestors, plan)
-  var declared = Pruner(dag.needs, ordered, plan), causal = Pruner(causes, held, plan)
+  proof causes_make_writers_wait(pipeline, plan, causes, ancestors)
+  awaited = awaited_readers(pipeline, plan, ancestors)
+  var holds = Holds(pipeline, sharers, ancestors, plan)
+  var declared = Pruner(dag.needs, ordered, plan), causal = Pruner(causes, awaited, plan)
   spec first_declared = declared
   spec first_causal = causal
-  spec first_forcing = forcing
+  spec first_holds = holds
   var kept = List.filled(dag.size(), List<Size>()), unneeded = List.filled(dag.size(), List<Size>())
   for position, step in plan.order {
     invariant declared.has_same_task(first_declared) and causal.has_same_task(first_causal)
-    invariant forcing.is_sound(pipeline) and forcing.has_same_task(first_forcing)
-    invariant every done, dropped in unneeded { has_dropped(forcing, done, dropped) }
+    invariant holds.is_sound(pipeline) and holds.has_same_task(first_holds)
+    invariant every done, dropped in unneeded { has_dropped(holds, done, dropped) }
     invariant are_in_step(declared, causal)
       and declared.order == plan.order
       and declared.position == position
@@ -70,14 +70,14 @@ pub fn divide_needs(
 
     prove kept[step] == [] and causal.kept[step] == []
     (kept[step], unneeded[step]) =
-      divide_step(pipeline, step, ordered[step], edit declared, edit causal, edit forcing)
+      divide_step(pipeline, step, ordered[step], edit declared, edit causal, edit holds)
     declared.finish_step()
     causal.finish_step()
   }
 
   proof pruner.kept_needs_are_enough(declared)
   proof pruner.kept_needs_are_enough(causal)
-  proof conflicts_stay_forced(pipeline, plan, first_forcing, forcing, kept, unneeded)
+  proof conflicts_stay_forced(pipeline, plan, first_holds, holds, kept, unneeded)
   prove every started: [Bool] {
     if orders.respects(started, kept) and orders.respects_sets(started, rivals) {
       orders.respects(started, causal.kept)
@@ -102,7 +102,7 @@ fn divide_step(
   sharers: BitSet,
   edit declared: Pruner,
   edit causal: Pruner,
-  edit forcing: Holds,
+  edit holds: Holds,
 ) -> (List<Size>, List<Size>) {
   proved require step < pipeline.names.size
   spec needs = pipeline.dag.needs[step]
@@ -111,9 +111,9 @@ fn divide_step(
     declared.at == 0
   proved require needs == declared.needs[declared.order[declared.position]]
   proved require needs.is_prefix_of(causal.needs[causal.order[causal.position]])
-  proved require forcing.is_sound(pipeline)
+  proved require holds.is_sound(pipeline)
   claim is_split(needs, result.0, result.1)
-  claim forcing.is_sound(pipeline) and has_moved_on(old forcing, forcing, step, result.1)
+  claim holds.is_sound(pipeline) and has_moved_on(old holds, holds, step, result.1)
   claim has_decided(old declared, declared, needs.size, result.0)
   claim has_decided(old causal, causal, needs.size, result.0)
 
@@ -127,7 +127,7 @@ fn divide_step(
     if not sharers.has(need)
         and declared.can_drop()
         and causal.can_drop()
-        and forcing.try_drop(pipeline, step, need) {
+        and holds.try_drop(pipeline, step, need) {
       unneeded.push(need)
       declared.drop_need()
       causal.drop_need()
@@ -161,43 +161,43 @@ fn ordered_sharers(pipeline: Pipeline, sharers: [BitSet]) -> List<BitSet> {
 
 // For each step, the readers in conflict over what it writes or declares as an output, if the
 // causes make it wait for them and the declared needs alone don't.
-fn held_readers(pipeline: Pipeline, plan: Plan, ancestors: [BitSet]) -> List<BitSet> {
-  proved require plan.fits(pipeline), are_held(pipeline, plan, ancestors)
-  claim are_held(pipeline, plan, result) and every step, readers in result {
+fn awaited_readers(pipeline: Pipeline, plan: Plan, ancestors: [BitSet]) -> List<BitSet> {
+  proved require plan.fits(pipeline), writers_await_readers(pipeline, plan, ancestors)
+  claim writers_await_readers(pipeline, plan, result) and every step, readers in result {
     every reader: Size {
       if readers.has(reader) { ancestors[step].has(reader) }
     }
   }
 
-  var held = List.filled(pipeline.names.size, BitSet.new())
+  var awaited = List.filled(pipeline.names.size, BitSet.new())
   for demand in plan.unmet {
-    invariant held.size == pipeline.names.size
+    invariant awaited.size == pipeline.names.size
     invariant every done in plan.unmet {
-      every writer in 0..held.size {
+      every writer in 0..awaited.size {
         if not _rest.has(done) and pipeline.writes(writer, done.resource) {
-          held[writer].has(done.reader)
+          awaited[writer].has(done.reader)
         }
       }
     }
 
     resource = pipeline.resources[demand.resource]
-    sets.add_member(edit held, resource.writers, demand.reader)
-    sets.add_member(edit held, resource.skippers, demand.reader)
+    sets.add_member(edit awaited, resource.writers, demand.reader)
+    sets.add_member(edit awaited, resource.skippers, demand.reader)
   }
 
-  for step in 0..held.size {
-    invariant are_held(pipeline, plan, held)
+  for step in 0..awaited.size {
+    invariant writers_await_readers(pipeline, plan, awaited)
     invariant every done in 0..step {
       every reader: Size {
-        if held[done].has(reader) { ancestors[done].has(reader) }
+        if awaited[done].has(reader) { ancestors[done].has(reader) }
       }
     }
 
-    held[step].retain_all(ancestors[step])
-    held[step].remove_all(pipeline.dag.ancestors[step])
+    awaited[step].retain_all(ancestors[step])
+    awaited[step].remove_all(pipeline.dag.ancestors[step])
   }
 
-  held
+  awaited
 }
 
 // Sharers that the declared needs put in order are still in that order with just these, and each

@@ -51,18 +51,18 @@ pub fn by_priority(pipeline: Pipeline, take wishes: List<Wish>) -> List<Wish> {
 
   uses = Map.of(Set.of(wishes.map(it => it.resource)).keys(), it => (it, first_use(pipeline, it)))
   wishes.sort_by(wish => {
-    (uses[wish.resource], pipeline.turns[wish.winner], wish.later != wish.winner, wish.later)
+    (uses[wish.resource], pipeline.first_traces[wish.winner], wish.later != wish.winner, wish.later)
   })
 
   wishes
 }
 
-// The turn of the first step to touch the resource, and whether that step only wrote it. The
+// Where the first step to touch the resource was traced, and whether it only wrote it. The
 // resource's number won't do, as it depends on the order in which a trace lists its files.
 fn first_use(pipeline: Pipeline, number: Size) -> (Size, Bool) {
   resource = pipeline.resources[number]
-  uses = resource.readers.map(it => (pipeline.turns[it], false))
-    + resource.writers.map(it => (pipeline.turns[it], true))
+  uses = resource.readers.map(it => (pipeline.first_traces[it], false))
+    + resource.writers.map(it => (pipeline.first_traces[it], true))
   uses.min() else panic("some step touched each resource")
 }
 

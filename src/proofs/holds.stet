@@ -2,12 +2,12 @@
 part of holds
 
 pub spec fn Holds.is_sound(self, pipeline: Pipeline) -> Bool {
-  @waits.fit(pipeline) and every hold in @holds { @waits.support(pipeline, hold) }
+  @reasons.fit(pipeline) and every hold in @holds { @reasons.support(pipeline, hold) }
 }
 
 // It only relies on reads that the plan feeds, and covers all the plan's conflicts.
 pub spec fn Holds.is_for(self, pipeline: Pipeline, plan: Plan) -> Bool {
-  are_met_demands(pipeline, plan, @waits.inputs) and every demand in plan.unmet {
+  are_met_demands(pipeline, plan, @reasons.inputs) and every demand in plan.unmet {
     every writer: Size {
       if is_unordered_writer(pipeline, demand, writer) { has_hold(@holds, demand.reader, writer) }
     }
@@ -15,13 +15,13 @@ pub spec fn Holds.is_for(self, pipeline: Pipeline, plan: Plan) -> Bool {
 }
 
 pub spec fn Holds.has_same_task(self, other: Holds) -> Bool {
-  @waits.inputs == other.waits.inputs
+  @reasons.inputs == other.reasons.inputs
     and @holds.size == other.holds.size
     and every at, hold in @holds { hold.has_same_task(other.holds[at]) }
 }
 
 pub spec fn Holds.has_need(self, step: Size, need: Size) -> Bool {
-  step < @waits.needs.size and @waits.needs[step].has(need)
+  step < @reasons.needs.size and @reasons.needs[step].has(need)
 }
 
 pub spec fn is_unordered_writer(pipeline: Pipeline, demand: Demand, writer: Size) -> Bool {
@@ -54,56 +54,56 @@ pub proof fn writers_stay_held(
       if hold.held.has(step) and hold.reader < times.size { times[hold.reader] <= times[step] }
     }
   } by {
-    held_steps_come_later(pipeline, plan, holds.waits, hold, times, times[step])
+    held_steps_come_later(pipeline, plan, holds.reasons, hold, times, times[step])
   }
 }
 
 proof fn held_steps_come_later(
   pipeline: Pipeline,
   plan: Plan,
-  waits: Waits,
+  reasons: Reasons,
   hold: Hold,
   times: [Size],
   time: Size,
 ) {
-  require waits.support(pipeline, hold), are_met_demands(pipeline, plan, waits.inputs)
-  require orders.points_back(waits.needs, times), feeds_as_planned(pipeline, plan, times)
+  require reasons.support(pipeline, hold), are_met_demands(pipeline, plan, reasons.inputs)
+  require orders.points_back(reasons.needs, times), feeds_as_planned(pipeline, plan, times)
   require hold.reader < times.size
   claim every step in 0..times.size {
     if hold.held.has(step) and times[step] <= time { times[hold.reader] <= times[step] }
   }
 
   if time > 0 {
-    held_steps_come_later(pipeline, plan, waits, hold, times, time - 1)
+    held_steps_come_later(pipeline, plan, reasons, hold, times, time - 1)
   }
 
-  prove every reader, inputs in waits.inputs {
+  prove every reader, inputs in reasons.inputs {
     every resource in inputs { is_fed(pipeline, times, Demand { reader, resource }) }
   }
 }
 
 proof fn only_neighbors_are_freed(
   pipeline: Pipeline,
-  waits: Waits,
+  reasons: Reasons,
   before: Hold,
   after: Hold,
   freed: Size,
 ) {
-  require waits.fit(pipeline), after.reader == before.reader
+  require reasons.fit(pipeline), after.reader == before.reader
   require every step: Size {
     after.held.has(step) == (before.held.has(step) and step != freed)
   }
 
   claim every step: Size {
-    if waits.explain(pipeline, before, step) {
-      waits.explain(pipeline, after, step)
-        or (freed < waits.neighbors.size and waits.neighbors[freed].has(step))
+    if reasons.explain(pipeline, before, step) {
+      reasons.explain(pipeline, after, step)
+        or (freed < reasons.neighbors.size and reasons.neighbors[freed].has(step))
     }
   }
 }
 
 // Its needs were declared, and each step is a neighbor of all that it may wait for.
-spec fn Waits.fit(self, pipeline: Pipeline) -> Bool {
+spec fn Reasons.fit(self, pipeline: Pipeline) -> Bool {
   @needs.size == pipeline.names.size
     and @inputs.size == @needs.size
     and @neighbors.size == @needs.size
@@ -118,7 +118,7 @@ spec fn Waits.fit(self, pipeline: Pipeline) -> Bool {
     }
 }
 
-spec fn Waits.explain(self, pipeline: Pipeline, hold: Hold, step: Size) -> Bool {
+spec fn Reasons.explain(self, pipeline: Pipeline, hold: Hold, step: Size) -> Bool {
   not hold.held.has(step)
     or step == hold.reader
     or (step < @needs.size and any need in @needs[step] { hold.held.has(need) })
@@ -129,17 +129,17 @@ spec fn Waits.explain(self, pipeline: Pipeline, hold: Hold, step: Size) -> Bool 
     })
 }
 
-spec fn Waits.support(self, pipeline: Pipeline, hold: Hold) -> Bool {
+spec fn Reasons.support(self, pipeline: Pipeline, hold: Hold) -> Bool {
   hold.has_its_writers() and every step: Size { @explain(pipeline, hold, step) }
 }
 
-spec fn Waits.support_the_rest(self, pipeline: Pipeline, hold: Hold, doubtful: BitSet) -> Bool {
+spec fn Reasons.support_the_rest(self, pipeline: Pipeline, hold: Hold, doubtful: BitSet) -> Bool {
   hold.has_its_writers()
     and every step: Size { doubtful.has(step) or @explain(pipeline, hold, step) }
 }
 
 // Only `step` may have lost its reason, and only if `need` is held.
-spec fn Waits.support_all_but(
+spec fn Reasons.support_all_but(
   self,
   pipeline: Pipeline,
   hold: Hold,
@@ -151,7 +151,7 @@ spec fn Waits.support_all_but(
   }
 }
 
-spec fn Waits.mend(self, pipeline: Pipeline, holds: [Hold], changes: Map<Size, Hold>) -> Bool {
+spec fn Reasons.mend(self, pipeline: Pipeline, holds: [Hold], changes: Map<Size, Hold>) -> Bool {
   (every at, _ in changes { at < holds.size }) and every at, hold in holds {
     if changes.get(at) is some(changed) {
       @support(pipeline, changed) and changed.has_same_task(hold)

@@ -1,16 +1,16 @@
 // Why mending the races orders every pair of partners, and how far the pruners have got.
 part of unneeded
 
-// Each conflict's writers hold its reader, unless they're declared to wait for it.
-spec fn are_held(pipeline: Pipeline, plan: Plan, held: [BitSet]) -> Bool {
-  held.size == pipeline.names.size and every demand in plan.unmet {
-    every writer in 0..held.size {
-      if holds_up(pipeline, demand, writer) { held[writer].has(demand.reader) }
+// Each of a conflict's writers has its reader in its set, unless it's declared to wait for it.
+spec fn writers_await_readers(pipeline: Pipeline, plan: Plan, awaited: [BitSet]) -> Bool {
+  awaited.size == pipeline.names.size and every demand in plan.unmet {
+    every writer in 0..awaited.size {
+      if must_await_reader(pipeline, demand, writer) { awaited[writer].has(demand.reader) }
     }
   }
 }
 
-spec fn holds_up(pipeline: Pipeline, demand: Demand, writer: Size) -> Bool {
+spec fn must_await_reader(pipeline: Pipeline, demand: Demand, writer: Size) -> Bool {
   pipeline.writes(writer, demand.resource)
     and writer != demand.reader
     and not pipeline.dag.is_before(demand.reader, writer)
@@ -35,7 +35,7 @@ spec fn has_decided(start: Pruner, now: Pruner, count: Size, kept: [Size]) -> Bo
     and now.kept == start.kept.with_item_at(step, start.kept[step] + kept)
 }
 
-proof fn causes_hold_the_readers(
+proof fn causes_make_writers_wait(
   pipeline: Pipeline,
   plan: Plan,
   causes: [List<Size>],
@@ -44,11 +44,11 @@ proof fn causes_hold_the_readers(
   require plan.fits(pipeline),
     put_readers_first(pipeline, plan, causes),
     are_ancestors(causes, ancestors)
-  claim are_held(pipeline, plan, ancestors)
+  claim writers_await_readers(pipeline, plan, ancestors)
 
   prove every demand in plan.unmet {
     every writer in 0..ancestors.size {
-      if holds_up(pipeline, demand, writer) { ancestors[writer].has(demand.reader) }
+      if must_await_reader(pipeline, demand, writer) { ancestors[writer].has(demand.reader) }
     }
   } by {
     started = range_list(0, causes.size).map(step => step == writer or ancestors[writer].has(step))
@@ -62,14 +62,15 @@ proof fn all_partners_are_ordered(
   plan: Plan,
   kept: [List<Size>],
   rivals: [BitSet],
-  held: [BitSet],
+  awaited: [BitSet],
   started: [Bool],
 ) {
   require plan.fits(pipeline), keeps_sharers_ordered(pipeline, kept)
-  require races.are_the_rivals(pipeline, plan, rivals), are_held(pipeline, plan, held)
+  require races.are_the_rivals(pipeline, plan, rivals),
+    writers_await_readers(pipeline, plan, awaited)
   require orders.respects(started, kept),
     orders.respects_sets(started, rivals),
-    orders.respects_sets(started, held)
+    orders.respects_sets(started, awaited)
   claim follows_plan(pipeline, plan, started)
 
   prove every later in 0..started.size {
@@ -84,12 +85,12 @@ proof fn all_partners_are_ordered(
     orders.ancestors_rank_lower(pipeline.dag, plan.positions, earlier)
     prove started[earlier] or not races.is_race(pipeline, plan, earlier, later)
     prove started[earlier] or not races.has_hazard(pipeline, plan, earlier, later)
-    prove started[earlier] or held[later].has(earlier)
+    prove started[earlier] or awaited[later].has(earlier)
   }
 }
 
-spec fn has_dropped(forcing: Holds, step: Size, needs: [Size]) -> Bool {
-  every need in needs { not forcing.has_need(step, need) }
+spec fn has_dropped(holds: Holds, step: Size, needs: [Size]) -> Bool {
+  every need in needs { not holds.has_need(step, need) }
 }
 
 // It has dropped these needs of one step, and left the other steps alone.
@@ -142,7 +143,7 @@ proof fn conflicts_stay_forced(
     } else {
       orders.ancestors_rank_lower(pipeline.dag, plan.positions, demand.reader)
       prove not is_fed(pipeline, plan.positions, demand)
-      holds.writers_stay_held(pipeline, plan, last, kept, times)
+      writers_stay_held(pipeline, plan, last, kept, times)
     }
   }
 }
