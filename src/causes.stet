@@ -110,7 +110,7 @@ proof fn producers_serve_the_plan(
       }
     }
   } by {
-    orders.ancestors_rank_lower(pipeline.dag, plan.positions, writer)
+    orders.ancestors_come_first(pipeline.dag, plan.positions, writer)
     prove feeds(pipeline, writer, demand.reader)
     prove pipeline.dag.is_before(writer, demand.reader)
       or races.is_race(pipeline, plan, writer, demand.reader)

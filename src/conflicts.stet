@@ -51,7 +51,7 @@ pub fn Conflict.example_order(self) -> List<Text> {
 
   named = @pipeline.names_of(@plan.order)
   proof naming.naming_keeps_an_order(@pipeline.value, @plan.order, named)
-  prove every step, name in @pipeline.names { terms.place(named, name) == @plan.positions[step] }
+  prove every step, name in @pipeline.names { terms.position(named, name) == @plan.positions[step] }
   named
 }
 

@@ -9,13 +9,13 @@ import ./terms { Chain }
 pub proof fn naming_keeps_an_order(pipeline: Pipeline, order: [Size], named: [Text]) {
   require orders.is_legal(pipeline.dag.needs, order)
   require named.size == order.size, every at, step in order { named[at] == pipeline.names[step] }
-  claim every at, step in order { terms.place(named, pipeline.names[step]) == at }
+  claim every at, step in order { terms.position(named, pipeline.names[step]) == at }
   claim every steps: [Step] {
     if pipeline.has_steps(steps) { terms.is_legal(steps, named) }
   }
 
-  prove every at, step in order { terms.place(named, pipeline.names[step]) == at }
-  prove every name in pipeline.names { terms.place(named, name) < named.size }
+  prove every at, step in order { terms.position(named, pipeline.names[step]) == at }
+  prove every name in pipeline.names { terms.position(named, name) < named.size }
   prove every step, direct in pipeline.dag.needs {
     every need in direct {
       terms.precedes(named, pipeline.names[need], pipeline.names[step])
@@ -25,7 +25,7 @@ pub proof fn naming_keeps_an_order(pipeline: Pipeline, order: [Size], named: [Te
 
 // The steps that have started once `step` has, if they run in this order.
 pub spec fn moment_of(pipeline: Pipeline, order: [Text], step: Str) -> [Bool] {
-  pipeline.names.map(name => terms.place(order, name) <= terms.place(order, step))
+  pipeline.names.map(name => terms.position(order, name) <= terms.position(order, step))
 }
 
 // This order of names obeys these numbered needs.

@@ -1,4 +1,5 @@
-// Orders in which the steps may run.
+// Orders in which the steps may run. An `order` lists the steps, and `positions` says where each
+// step is in one.
 import bitset { BitSet }
 import ./dag { Dag }
 
@@ -75,7 +76,9 @@ pub fn reversing(dag: Dag, first: Size, second: Size) -> List<Size> {
 }
 
 // Each step has a higher position than all that it needs.
-pub spec fn is_ranking(dag: Dag, positions: [Size]) -> Bool { points_back(dag.needs, positions) }
+pub spec fn are_legal_positions(dag: Dag, positions: [Size]) -> Bool {
+  points_back(dag.needs, positions)
+}
 
 pub spec fn points_back(needs: [List<Size>], positions: [Size]) -> Bool {
   needs.size == positions.size and every step, direct in needs {
@@ -122,8 +125,8 @@ pub spec fn ensures(needs: [List<Size>], awaited: [BitSet]) -> Bool {
   }
 }
 
-pub proof fn ancestors_rank_lower(dag: Dag, positions: [Size], step: Size) {
-  require is_ranking(dag, positions), step < positions.size
+pub proof fn ancestors_come_first(dag: Dag, positions: [Size], step: Size) {
+  require are_legal_positions(dag, positions), step < positions.size
   claim every other in 0..positions.size {
     if dag.is_before(other, step) { positions[other] <= positions[step] }
   }
@@ -140,7 +143,9 @@ pub spec fn are_positions(positions: [Size], order: [Size]) -> Bool {
 }
 
 pub fn positions_in(dag: Dag, order: [Size]) -> List<Size> {
-  claim if is_legal(dag.needs, order) { are_positions(result, order) and is_ranking(dag, result) }
+  claim if is_legal(dag.needs, order) {
+    are_positions(result, order) and are_legal_positions(dag, result)
+  }
 
   var positions = List.filled(dag.size(), Size(0))
   for at, step in order { positions[step] = at }

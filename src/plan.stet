@@ -58,10 +58,10 @@ pub fn Plan.new(pipeline: Pipeline, partners: [BitSet]) -> Plan {
     settle(pipeline, reader, wanted, edit relaxed, edit unmet)
   }
 
-  // The ranks only choose among steps that are ready, so the proofs don't depend on them.
+  // A preference only chooses among steps that are ready, so the proofs don't depend on them.
   draft = relaxed.run(pipeline, pipeline.first_traces)
-  ranks = preference.preferred_ranks(pipeline, partners, relaxed.waiting_readers, draft)
-  order = relaxed.run(pipeline, ranks)
+  preferred = preference.preferred_positions(pipeline, partners, relaxed.waiting_readers, draft)
+  order = relaxed.run(pipeline, preferred)
   positions = orders.positions_in(pipeline.dag, order)
   spec waiting = relaxed.waiting_readers
   prove every demand in unmet { not is_fed(pipeline, positions, demand) } by {
@@ -279,7 +279,7 @@ fn settle(
 // The order is legal, and `unmet` has exactly the demands that it doesn't feed.
 pub spec fn Plan.fits(self, pipeline: Pipeline) -> Bool {
   orders.is_legal(pipeline.dag.needs, @order)
-    and orders.is_ranking(pipeline.dag, @positions)
+    and orders.are_legal_positions(pipeline.dag, @positions)
     and every demand: Demand {
       @unmet.has(demand)
         == (is_demand(pipeline, demand) and not is_fed(pipeline, @positions, demand))
@@ -304,26 +304,26 @@ pub spec fn grants_what_it_can(
   plain: [Size],
   positions: [Size],
 ) -> Bool {
-  every times: [Size] {
-    if orders.is_ranking(pipeline.dag, times)
-        and keeps_reads(pipeline, plain, times)
-        and grants_as_much(pipeline, winners, positions, times) {
-      grants_as_much(pipeline, winners, times, positions)
+  every alternative: [Size] {
+    if orders.are_legal_positions(pipeline.dag, alternative)
+        and keeps_reads(pipeline, plain, alternative)
+        and grants_as_much(pipeline, winners, positions, alternative) {
+      grants_as_much(pipeline, winners, alternative, positions)
     }
   }
 }
 
-// `times` grant each wish that `positions` do.
+// The `alternative` positions grant each wish that `positions` do.
 pub spec fn grants_as_much(
   pipeline: Pipeline,
   winners: Map<Text, Text>,
   positions: [Size],
-  times: [Size],
+  alternative: [Size],
 ) -> Bool {
-  times.size == positions.size and every later in 0..times.size {
-    every earlier in 0..times.size {
+  alternative.size == positions.size and every later in 0..alternative.size {
+    every earlier in 0..alternative.size {
       if is_wish(pipeline, winners, earlier, later) and positions[earlier] < positions[later] {
-        times[earlier] < times[later]
+        alternative[earlier] < alternative[later]
       }
     }
   }
@@ -341,8 +341,8 @@ pub spec fn is_fed(pipeline: Pipeline, positions: [Size], demand: Demand) -> Boo
 // No run that serves all the other demands gets to one of these writers before its reader.
 pub spec fn are_forced(pipeline: Pipeline, unmet: Set<Demand>) -> Bool {
   every started: [Bool] {
-    every times: [Size] {
-      if serves(pipeline, unmet, started, times) {
+    every positions: [Size] {
+      if serves(pipeline, unmet, started, positions) {
         every demand in unmet { reader_is_first(pipeline, started, demand) }
       }
     }
@@ -363,14 +363,14 @@ pub spec fn serves(
   pipeline: Pipeline,
   excused: Set<Demand>,
   started: [Bool],
-  times: [Size],
+  positions: [Size],
 ) -> Bool {
-  orders.is_ranking(pipeline.dag, times)
+  orders.are_legal_positions(pipeline.dag, positions)
     and orders.respects(started, pipeline.dag.needs)
     and every demand: Demand {
       if is_demand(pipeline, demand) and started[demand.reader] and not excused.has(demand) {
         any writer in pipeline.resources[demand.resource].writers {
-          started[writer] and times[writer] < times[demand.reader]
+          started[writer] and positions[writer] < positions[demand.reader]
         }
       }
     }
@@ -390,10 +390,10 @@ pub spec fn is_met(pipeline: Pipeline, plan: Plan, demand: Demand) -> Bool {
   is_demand(pipeline, demand) and not plan.unmet.has(demand)
 }
 
-// At these times, each read that the plan feeds has a producer.
-pub spec fn feeds_as_planned(pipeline: Pipeline, plan: Plan, times: [Size]) -> Bool {
+// With these positions, each read that the plan feeds has a producer.
+pub spec fn feeds_as_planned(pipeline: Pipeline, plan: Plan, positions: [Size]) -> Bool {
   every demand: Demand {
-    if is_met(pipeline, plan, demand) { is_fed(pipeline, times, demand) }
+    if is_met(pipeline, plan, demand) { is_fed(pipeline, positions, demand) }
   }
 }
 

@@ -14,8 +14,8 @@ pub type Precedence {
   pub readonly ancestors: List<BitSet>,
 }
   claim are_within(@needs, @ancestors) and is_strict_order(@ancestors)
-  claim every times: [Size] {
-    if are_earlier(@needs, times) { are_earlier(@ancestors, times) }
+  claim every positions: [Size] {
+    if are_earlier(@needs, positions) { are_earlier(@ancestors, positions) }
   }
 
 pub fn Precedence.new(needs: [BitSet], plan: Plan) -> Precedence {

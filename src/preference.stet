@@ -14,7 +14,7 @@ import ./sets
 
 // Returns where each step should be in the order. `waiting` has the readers that wait for each
 // resource, and `draft` is a legal order that feeds them all.
-pub fn preferred_ranks(
+pub fn preferred_positions(
   pipeline: Pipeline,
   partners: [BitSet],
   waiting: [List<Size>],
@@ -25,12 +25,12 @@ pub fn preferred_ranks(
 
   // A new order may let an earlier writer be a producer. None ever gets later, so this ends.
   loop {
-    ranks = orders.positions_in(pipeline.dag, order)
+    positions = orders.positions_in(pipeline.dag, order)
     chosen = List.filled_by(waiting.size, resource => {
-      choose_producer(pipeline, resource, waiting[resource], ranks)
+      choose_producer(pipeline, resource, waiting[resource], positions)
     })
 
-    if chosen == producers { return ranks }
+    if chosen == producers { return positions }
     producers = chosen
     needs = needs_with_producers(pipeline, waiting, producers)
     followers = followers_of(needs, order)
@@ -51,7 +51,7 @@ pub fn preferred_order(pipeline: Pipeline, partners: [BitSet], settled: Preceden
 // For each step, its partners that were traced before it.
 fn earlier_partners(pipeline: Pipeline, partners: [BitSet]) -> List<BitSet> {
   var earlier = copy partners, traced = BitSet.new()
-  for step in by_rank(pipeline.first_traces) {
+  for step in by_position(pipeline.first_traces) {
     earlier[step].retain_all(traced)
     traced.add(step)
   }
@@ -60,9 +60,15 @@ fn earlier_partners(pipeline: Pipeline, partners: [BitSet]) -> List<BitSet> {
 }
 
 // Of the writers that come before all these readers, the one that was traced first.
-fn choose_producer(pipeline: Pipeline, resource: Size, readers: [Size], ranks: [Size]) -> Size? {
-  first_reader = try readers.min_by(reader => ranks[reader])
-  in_time = pipeline.resources[resource].writers.filter(it => ranks[it] < ranks[first_reader])
+fn choose_producer(
+  pipeline: Pipeline,
+  resource: Size,
+  readers: [Size],
+  positions: [Size],
+) -> Size? {
+  first_reader = try readers.min_by(reader => positions[reader])
+  in_time =
+    pipeline.resources[resource].writers.filter(it => positions[it] < positions[first_reader])
   in_time.min_by(writer => pipeline.first_traces[writer])
     else panic("the order feeds these readers")
 }
@@ -97,7 +103,7 @@ fn arrange(
   claim if is_sound { is_arranged(needs, result) }
 
   var order = List<Size>(), placed = BitSet.new(), stack = List<Visit>()
-  starts = by_rank(first_traces)
+  starts = by_position(first_traces)
   for at, start in starts {
     invariant stack.is_empty()
       and if is_sound {
@@ -140,8 +146,8 @@ fn visit(step: Size, needs: BitSet, earlier: BitSet, take blocked: BitSet) -> Vi
   Visit { step, awaited, blocked }
 }
 
-fn by_rank(ranks: [Size]) -> List<Size> {
-  claim every step: Size { result.has(step) == (step < ranks.size) }
+fn by_position(positions: [Size]) -> List<Size> {
+  claim every step: Size { result.has(step) == (step < positions.size) }
 
-  orders.by_number(ranks.size).sorted_by(step => ranks[step])
+  orders.by_number(positions.size).sorted_by(step => positions[step])
 }

@@ -48,11 +48,12 @@ pub fn Scheduler.wait_for(edit self, reader: Size, resource: Size) {
   @wait_counts[reader] += 1
 }
 
-// Returns the steps that get to run, always choosing the one of lowest rank that's ready.
+// Returns the steps that get to run, in order. `preferred` gives each step a position, and of those
+// that are ready, the lowest runs next.
 pub fn Scheduler.run(
   self,
   pipeline: Pipeline,
-  ranks: [Size],
+  preferred: [Size],
   withheld: Size? = none,
 ) -> List<Size> {
   proved require @is_for(pipeline)
@@ -67,14 +68,14 @@ pub fn Scheduler.run(
       ready.items().count_of(other) == if other < step and wait_counts[other] == 0 { 1 } else { 0 }
     }
 
-    if count == 0 { ready.push(step, (a, b) => ranks[a] < ranks[b]) }
+    if count == 0 { ready.push(step, (a, b) => preferred[a] < preferred[b]) }
   }
 
   // Who is still waiting for each step and resource, and which steps have left the heap.
   spec var for_step = @dependents
   spec var for_resource = @waiting_readers
   spec var is_taken = range_list(0, wait_counts.size).map(_ => false)
-  while ready.pop((a, b) => ranks[a] < ranks[b]) is some(step) {
+  while ready.pop((a, b) => preferred[a] < preferred[b]) is some(step) {
     invariant wait_counts.size == @dependents.size
       and is_taken.size == @dependents.size
       and for_step.size == @dependents.size
@@ -116,7 +117,7 @@ pub fn Scheduler.run(
     proof feasible_with_one_more(pipeline, @waiting_readers, order, step)
     order.push(step)
     proof emptying(for_step, step)
-    release(@dependents[step], ranks, edit wait_counts, edit ready)
+    release(@dependents[step], preferred, edit wait_counts, edit ready)
     spec for_step = for_step.with_item_at(step, [])
     writes = pipeline.touched[step].writes
     for resource in writes {
@@ -147,7 +148,7 @@ pub fn Scheduler.run(
       if is_written[resource] { continue }
       is_written[resource] = true
       proof emptying(for_resource, resource)
-      release(@waiting_readers[resource], ranks, edit wait_counts, edit ready)
+      release(@waiting_readers[resource], preferred, edit wait_counts, edit ready)
       spec for_resource = for_resource.with_item_at(resource, [])
     }
   }
@@ -155,12 +156,12 @@ pub fn Scheduler.run(
   order
 }
 
-fn release(steps: [Size], ranks: [Size], edit wait_counts: [Int], edit ready: Heap<Size>) {
+fn release(steps: [Size], preferred: [Size], edit wait_counts: [Int], edit ready: Heap<Size>) {
   claim is_released(steps, old wait_counts, wait_counts, (old ready).items(), ready.items())
 
   for step in steps {
     wait_counts[step] -= 1
-    if wait_counts[step] == 0 { ready.push(step, (a, b) => ranks[a] < ranks[b]) }
+    if wait_counts[step] == 0 { ready.push(step, (a, b) => preferred[a] < preferred[b]) }
   }
 }
 

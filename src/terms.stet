@@ -101,7 +101,7 @@ spec fn is_traced(traces: [Trace], name: Str) -> Bool {
 }
 
 // Where a step is in an order. One that isn't there counts as coming after the end.
-pub spec fn place(order: [Text], name: Str) -> Int {
+pub spec fn position(order: [Text], name: Str) -> Int {
   claim 0 <= result <= order.size
   claim result == order.size or order[result] == name
   claim every at in 0..result { order[at] != name }
@@ -110,17 +110,17 @@ pub spec fn place(order: [Text], name: Str) -> Int {
 }
 
 pub spec fn precedes(order: [Text], a: Str, b: Str) -> Bool {
-  place(order, a) < place(order, b) < order.size
+  position(order, a) < position(order, b) < order.size
 }
 
 pub spec fn just_precedes(order: [Text], a: Str, b: Str) -> Bool {
-  precedes(order, a, b) and place(order, b) == place(order, a) + 1
+  precedes(order, a, b) and position(order, b) == position(order, a) + 1
 }
 
 // The order has each step once, and nothing else.
 pub spec fn is_order_of(steps: [Step], order: [Text]) -> Bool {
-  (every at, name in order { is_declared(steps, name) and place(order, name) == at })
-    and every step in steps { place(order, step.name) < order.size }
+  (every at, name in order { is_declared(steps, name) and position(order, name) == at })
+    and every step in steps { position(order, step.name) < order.size }
 }
 
 // The order obeys every declared dependency.

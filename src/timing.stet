@@ -52,7 +52,7 @@ fn needs_by_name(steps: [Step]) -> Map<Text, List<Text>> {
 
 // When each step finishes, if it starts as soon as all that it needs have.
 fn finish_times(needs: Map<Text, List<Text>>, traces: [Trace], order: [Text]) -> Map<Text, i128> {
-  proved require every at, name in order { terms.place(order, name) == at }
+  proved require every at, name in order { terms.position(order, name) == at }
   claim is_schedule(needs, traces, result)
   claim every name: Text { result.has(name) == order.has(name) }
 

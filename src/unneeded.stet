@@ -219,9 +219,9 @@ pub spec fn keeps_sharers_ordered(pipeline: Pipeline, kept: [List<Size>]) -> Boo
 
 // No order that obeys just these needs feeds a conflict's read, unless it starves another.
 pub spec fn keeps_conflicts_forced(pipeline: Pipeline, plan: Plan, kept: [List<Size>]) -> Bool {
-  every times: [Size] {
-    if orders.points_back(kept, times) and feeds_as_planned(pipeline, plan, times) {
-      every demand in plan.unmet { not is_fed(pipeline, times, demand) }
+  every positions: [Size] {
+    if orders.points_back(kept, positions) and feeds_as_planned(pipeline, plan, positions) {
+      every demand in plan.unmet { not is_fed(pipeline, positions, demand) }
     }
   }
 }

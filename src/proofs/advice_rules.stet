@@ -22,7 +22,7 @@ pub proof fn additions_keep_the_rules(
 
   order = plan.order.map(step => pipeline.names[step])
   naming.naming_keeps_an_order(pipeline, plan.order, order)
-  prove every step, name in pipeline.names { terms.place(order, name) == plan.positions[step] }
+  prove every step, name in pipeline.names { terms.position(order, name) == plan.positions[step] }
   prove is_legal(steps, order) and obeys(order, additions)
 }
 
@@ -72,7 +72,7 @@ proof fn trimmed_orders_obey_kept_needs(
   require pipeline.has_dependencies(needs.unneeded, unneeded),
     is_legal_without(steps, unneeded, order)
   claim naming.obeys(pipeline, order, needs.kept)
-  claim every name in pipeline.names { terms.place(order, name) < order.size }
+  claim every name in pipeline.names { terms.position(order, name) < order.size }
 
   prove every step, direct in needs.kept {
     every need in direct {

@@ -198,9 +198,9 @@ proof fn unmet_stays_unmet(pipeline: Pipeline, plan: Plan, order: [Text], demand
 
   claim not has_earlier_writer(pipeline, order, demand)
 
-  times = pipeline.names.map(name => Size(terms.place(order, name)))
-  started = times.map(time => time < times[demand.reader])
-  prove serves(pipeline, plan.unmet, started, times)
+  positions = pipeline.names.map(name => Size(terms.position(order, name)))
+  started = positions.map(position => position < positions[demand.reader])
+  prove serves(pipeline, plan.unmet, started, positions)
   prove reader_is_first(pipeline, started, demand)
 }
 
@@ -221,7 +221,7 @@ proof fn kept_needs_leave_it_unmet(
 
   claim not has_earlier_writer(pipeline, order, demand)
 
-  times = pipeline.names.map(name => Size(terms.place(order, name)))
-  prove orders.points_back(kept, times) and feeds_as_planned(pipeline, plan, times)
-  prove not is_fed(pipeline, times, demand)
+  positions = pipeline.names.map(name => Size(terms.position(order, name)))
+  prove orders.points_back(kept, positions) and feeds_as_planned(pipeline, plan, positions)
+  prove not is_fed(pipeline, positions, demand)
 }

@@ -76,9 +76,9 @@ proof fn renumbering_keeps_followers(
 
   prove every started: [Bool] {
     every step, at in plan.positions {
-      every later, place in plan.positions {
+      every later, later_at in plan.positions {
         if respects_after(started, needs, plan.positions, at)
-            and followers[at].has(place)
+            and followers[at].has(later_at)
             and started[later] {
           started[step]
         }
@@ -87,14 +87,14 @@ proof fn renumbering_keeps_followers(
   } by {
     moment = plan.order.map(it => started[it] or plan.positions[it] < at)
     prove orders.respects(moment, renumbered)
-    prove moment[place] and moment[at]
+    prove moment[later_at] and moment[at]
   }
 }
 
 spec fn only_follow(needs: [List<Size>], positions: [Size], followers: [BitSet]) -> Bool {
   every step, at in positions {
-    at < followers.size and every later, place in positions {
-      if followers[at].has(place) { waits_for(needs, positions, later, step) }
+    at < followers.size and every later, later_at in positions {
+      if followers[at].has(later_at) { waits_for(needs, positions, later, step) }
     }
   }
 }
@@ -118,8 +118,8 @@ spec fn has_passed_on(positions: [Size], followers: [BitSet], step: Int, needs: 
     need < positions.size
       and positions[need] < followers.size
       and followers[positions[need]].has(positions[step])
-      and every place: Size {
-        if followers[positions[step]].has(place) { followers[positions[need]].has(place) }
+      and every later_at: Size {
+        if followers[positions[step]].has(later_at) { followers[positions[need]].has(later_at) }
       }
   }
 }

@@ -33,7 +33,7 @@ pub proof fn writers_stay_held(
   plan: Plan,
   holds: Holds,
   kept: [List<Size>],
-  times: [Size],
+  positions: [Size],
 ) {
   require holds.is_sound(pipeline), holds.is_for(pipeline, plan), kept.size == pipeline.names.size
   require every step, needs in kept {
@@ -42,19 +42,23 @@ pub proof fn writers_stay_held(
     }
   }
 
-  require orders.points_back(kept, times), feeds_as_planned(pipeline, plan, times)
+  require orders.points_back(kept, positions), feeds_as_planned(pipeline, plan, positions)
   claim every demand in plan.unmet {
-    every writer in 0..times.size {
-      if is_unordered_writer(pipeline, demand, writer) { times[demand.reader] <= times[writer] }
+    every writer in 0..positions.size {
+      if is_unordered_writer(pipeline, demand, writer) {
+        positions[demand.reader] <= positions[writer]
+      }
     }
   }
 
   prove every hold in holds.holds {
-    every step in 0..times.size {
-      if hold.held.has(step) and hold.reader < times.size { times[hold.reader] <= times[step] }
+    every step in 0..positions.size {
+      if hold.held.has(step) and hold.reader < positions.size {
+        positions[hold.reader] <= positions[step]
+      }
     }
   } by {
-    held_steps_come_later(pipeline, plan, holds.reasons, hold, times, times[step])
+    held_steps_come_later(pipeline, plan, holds.reasons, hold, positions, positions[step])
   }
 }
 
@@ -63,22 +67,24 @@ proof fn held_steps_come_later(
   plan: Plan,
   reasons: Reasons,
   hold: Hold,
-  times: [Size],
-  time: Size,
+  positions: [Size],
+  position: Size,
 ) {
   require reasons.support(pipeline, hold), are_met_demands(pipeline, plan, reasons.inputs)
-  require orders.points_back(reasons.needs, times), feeds_as_planned(pipeline, plan, times)
-  require hold.reader < times.size
-  claim every step in 0..times.size {
-    if hold.held.has(step) and times[step] <= time { times[hold.reader] <= times[step] }
+  require orders.points_back(reasons.needs, positions), feeds_as_planned(pipeline, plan, positions)
+  require hold.reader < positions.size
+  claim every step in 0..positions.size {
+    if hold.held.has(step) and positions[step] <= position {
+      positions[hold.reader] <= positions[step]
+    }
   }
 
-  if time > 0 {
-    held_steps_come_later(pipeline, plan, reasons, hold, times, time - 1)
+  if position > 0 {
+    held_steps_come_later(pipeline, plan, reasons, hold, positions, position - 1)
   }
 
   prove every reader, inputs in reasons.inputs {
-    every resource in inputs { is_fed(pipeline, times, Demand { reader, resource }) }
+    every resource in inputs { is_fed(pipeline, positions, Demand { reader, resource }) }
   }
 }
 

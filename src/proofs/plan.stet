@@ -150,15 +150,15 @@ proof fn stuck_demands_are_forced(pipeline: Pipeline, waiting: [List<Size>], unm
   claim are_forced(pipeline, unmet)
 
   prove every started: [Bool] {
-    every times: [Size] {
-      if serves(pipeline, unmet, started, times) {
+    every positions: [Size] {
+      if serves(pipeline, unmet, started, positions) {
         every demand in unmet { reader_is_first(pipeline, started, demand) }
       }
     }
   } by {
-    prove obeys_waits(pipeline, waiting, started, times)
+    prove obeys_waits(pipeline, waiting, started, positions)
     prove every demand in unmet { reader_is_first(pipeline, started, demand) } by {
-      stuck_reader_is_first(pipeline, waiting, started, times, demand)
+      stuck_reader_is_first(pipeline, waiting, started, positions, demand)
     }
   }
 }
@@ -167,16 +167,16 @@ spec fn obeys_waits(
   pipeline: Pipeline,
   waiting: [List<Size>],
   started: [Bool],
-  times: [Size],
+  positions: [Size],
 ) -> Bool {
-  orders.is_ranking(pipeline.dag, times)
+  orders.are_legal_positions(pipeline.dag, positions)
     and orders.respects(started, pipeline.dag.needs)
     and waiting.size == pipeline.resources.size
     and every resource, readers in waiting {
       every reader in readers {
         if reader < started.size and started[reader] {
           any writer in pipeline.resources[resource].writers {
-            started[writer] and times[writer] < times[reader]
+            started[writer] and positions[writer] < positions[reader]
           }
         }
       }
@@ -187,10 +187,10 @@ proof fn stuck_reader_is_first(
   pipeline: Pipeline,
   waiting: [List<Size>],
   started: [Bool],
-  times: [Size],
+  positions: [Size],
   demand: Demand,
 ) {
-  require obeys_waits(pipeline, waiting, started, times)
+  require obeys_waits(pipeline, waiting, started, positions)
   require is_demand(pipeline, demand), is_stuck(pipeline, waiting, demand)
   claim reader_is_first(pipeline, started, demand)
 
@@ -203,7 +203,15 @@ proof fn stuck_reader_is_first(
       }
     }
   } by {
-    started_steps_are_done(pipeline, waiting, started, times, done, demand.reader, times[step])
+    started_steps_are_done(
+      pipeline,
+      waiting,
+      started,
+      positions,
+      done,
+      demand.reader,
+      positions[step],
+    )
   }
 }
 
@@ -211,24 +219,26 @@ proof fn started_steps_are_done(
   pipeline: Pipeline,
   waiting: [List<Size>],
   started: [Bool],
-  times: [Size],
+  positions: [Size],
   done: [Size],
   withheld: Size,
-  time: Size,
+  position: Size,
 ) {
-  require obeys_waits(pipeline, waiting, started, times)
+  require obeys_waits(pipeline, waiting, started, positions)
   require scheduler.is_finished(pipeline, waiting, done, withheld)
   require withheld < started.size, not started[withheld]
   claim every step in 0..started.size {
-    if started[step] and times[step] <= time { done.has(step) }
+    if started[step] and positions[step] <= position { done.has(step) }
   }
 
-  if time > 0 {
-    started_steps_are_done(pipeline, waiting, started, times, done, withheld, time - 1)
+  if position > 0 {
+    started_steps_are_done(pipeline, waiting, started, positions, done, withheld, position - 1)
   }
 
   prove every step in 0..started.size {
-    if started[step] and times[step] <= time { scheduler.is_ready(pipeline, waiting, done, step) }
+    if started[step] and positions[step] <= position {
+      scheduler.is_ready(pipeline, waiting, done, step)
+    }
   }
 }
 
@@ -271,22 +281,24 @@ proof fn settled_order_suits_winners(
     settled.needs[wish.later].has(wish.earlier) or settled.ancestors[wish.earlier].has(wish.later)
   }
 
-  prove every times: [Size] {
-    if orders.is_ranking(pipeline.dag, times)
-        and keeps_reads(pipeline, plain.positions, times)
-        and grants_as_much(pipeline, winners, positions, times) {
-      grants_as_much(pipeline, winners, times, positions)
+  prove every alternative: [Size] {
+    if orders.are_legal_positions(pipeline.dag, alternative)
+        and keeps_reads(pipeline, plain.positions, alternative)
+        and grants_as_much(pipeline, winners, positions, alternative) {
+      grants_as_much(pipeline, winners, alternative, positions)
     }
   } by {
     prove every wish in wishes {
-      if settled.needs[wish.later].has(wish.earlier) { times[wish.earlier] < times[wish.later] }
+      if settled.needs[wish.later].has(wish.earlier) {
+        alternative[wish.earlier] < alternative[wish.later]
+      }
     } by {
       prove is_wish(pipeline, winners, wish.earlier, wish.later)
     }
 
-    prove every later in 0..times.size {
-      every earlier in 0..times.size {
-        if settled.needs[later].has(earlier) { times[earlier] < times[later] }
+    prove every later in 0..alternative.size {
+      every earlier in 0..alternative.size {
+        if settled.needs[later].has(earlier) { alternative[earlier] < alternative[later] }
       }
     } by {
       if not asks(wishes, earlier, later) {
@@ -296,14 +308,14 @@ proof fn settled_order_suits_winners(
     }
 
     // A wish was only refused if one of these chains goes against it.
-    prove are_earlier(settled.needs, times) and are_earlier(settled.ancestors, times)
+    prove are_earlier(settled.needs, alternative) and are_earlier(settled.ancestors, alternative)
   }
 }
 
 // Each read keeps its producers, and the conflicts were forced.
 proof fn same_reads_are_fed(pipeline: Pipeline, plain: Plan, positions: [Size]) {
   require plain.fits(pipeline), are_forced(pipeline, plain.unmet)
-  require orders.is_ranking(pipeline.dag, positions),
+  require orders.are_legal_positions(pipeline.dag, positions),
     keeps_reads(pipeline, plain.positions, positions)
   claim every demand: Demand {
     if is_demand(pipeline, demand) {

@@ -60,9 +60,10 @@ proof fn order_stays_strict(before: [BitSet], later: Size, allowed: [Size], afte
   }
 
   claim is_strict_order(after)
-  claim every times: [Size] {
-    if are_earlier(before, times) and (every step in allowed { times[step] < times[later] }) {
-      are_earlier(after, times)
+  claim every positions: [Size] {
+    if are_earlier(before, positions)
+        and (every step in allowed { positions[step] < positions[later] }) {
+      are_earlier(after, positions)
     }
   }
 }

@@ -270,7 +270,7 @@ pub proof fn plan_is_still_legal(
   claim is_legal(steps, order) and is_legal(rewired, order)
 
   naming.naming_keeps_an_order(pipeline, plan.order, order)
-  prove every step, name in pipeline.names { terms.place(order, name) == plan.positions[step] }
+  prove every step, name in pipeline.names { terms.position(order, name) == plan.positions[step] }
   prove every name: Text {
     terms.is_declared(rewired, name) == terms.is_declared(steps, name)
   }

@@ -82,7 +82,7 @@ proof fn all_partners_are_ordered(
       }
     }
   } by {
-    orders.ancestors_rank_lower(pipeline.dag, plan.positions, earlier)
+    orders.ancestors_come_first(pipeline.dag, plan.positions, earlier)
     prove started[earlier] or not races.is_race(pipeline, plan, earlier, later)
     prove started[earlier] or not races.has_hazard(pipeline, plan, earlier, later)
     prove started[earlier] or awaited[later].has(earlier)
@@ -126,24 +126,24 @@ proof fn conflicts_stay_forced(
     }
   }
 
-  prove every times: [Size] {
+  prove every positions: [Size] {
     every demand in plan.unmet {
       every writer in 0..kept.size {
-        if orders.points_back(kept, times)
-            and feeds_as_planned(pipeline, plan, times)
+        if orders.points_back(kept, positions)
+            and feeds_as_planned(pipeline, plan, positions)
             and pipeline.writes(writer, demand.resource) {
-          times[demand.reader] <= times[writer]
+          positions[demand.reader] <= positions[writer]
         }
       }
     }
   } by {
     if pipeline.dag.is_before(demand.reader, writer) {
-      started = times.map(time => time <= times[writer])
+      started = positions.map(position => position <= positions[writer])
       prove started[writer] and started[demand.reader]
     } else {
-      orders.ancestors_rank_lower(pipeline.dag, plan.positions, demand.reader)
+      orders.ancestors_come_first(pipeline.dag, plan.positions, demand.reader)
       prove not is_fed(pipeline, plan.positions, demand)
-      writers_stay_held(pipeline, plan, last, kept, times)
+      writers_stay_held(pipeline, plan, last, kept, positions)
     }
   }
 }

@@ -98,11 +98,11 @@ pub proof fn winners_keep_the_rules(
     }
   } by {
     prove naming.obeys(pipeline, order, pipeline.dag.needs)
-    times = pipeline.names.map(name => Size(terms.place(order, name)))
-    read_races_are_enough(traces, sources, pipeline, first, plain, order, times)
+    positions = pipeline.names.map(name => Size(terms.position(order, name)))
+    read_races_are_enough(traces, sources, pipeline, first, plain, order, positions)
     granted_wishes_are_won_races(traces, sources, winners, pipeline, plan, races, order)
-    prove grants_as_much(pipeline, winners, plan.positions, times)
-    prove grants_as_much(pipeline, winners, times, plan.positions)
+    prove grants_as_much(pipeline, winners, plan.positions, positions)
+    prove grants_as_much(pipeline, winners, positions, plan.positions)
     (a, b) = (pipeline.numbers[race.first], pipeline.numbers[race.second])
     prove is_race(pipeline, plan, a, b)
     wishes_match(traces, sources, winners, pipeline, b, a)
@@ -117,27 +117,28 @@ proof fn read_races_are_enough(
   plan: Plan,
   races: [Race],
   order: [Text],
-  times: [Size],
+  positions: [Size],
 ) {
   require pipeline.has_traces(traces, sources), plan.fits(pipeline)
   require are_the_races(pipeline, plan, races), keeps_read_races(traces, races, order)
-  require orders.is_ranking(pipeline.dag, times)
-  require every step, name in pipeline.names { times[step] == terms.place(order, name) }
-  claim keeps_reads(pipeline, plan.positions, times)
+  require orders.are_legal_positions(pipeline.dag, positions)
+  require every step, name in pipeline.names { positions[step] == terms.position(order, name) }
+  claim keeps_reads(pipeline, plan.positions, positions)
 
-  prove every reader in 0..times.size {
-    every writer in 0..times.size {
+  prove every reader in 0..positions.size {
+    every writer in 0..positions.size {
       if reads_from(pipeline, reader, writer) and plan.positions[writer] < plan.positions[reader] {
-        times[writer] < times[reader]
+        positions[writer] < positions[reader]
       }
     }
   } by {
     if pipeline.dag.is_before(writer, reader) {
-      started = range_list(0, times.size).map(it => it == reader or times[it] < times[reader])
+      started =
+        range_list(0, positions.size).map(it => it == reader or positions[it] < positions[reader])
       prove orders.respects(started, pipeline.dag.needs)
       prove orders.respects_sets(started, pipeline.dag.ancestors)
     } else {
-      orders.ancestors_rank_lower(pipeline.dag, plan.positions, writer)
+      orders.ancestors_come_first(pipeline.dag, plan.positions, writer)
       reads_match(traces, sources, pipeline, pipeline.names[reader], pipeline.names[writer])
       prove is_race(pipeline, plan, writer, reader)
     }
