@@ -7,6 +7,7 @@ import ./terms
 pub data Resource {
   name: Text,
   is_source: Bool,
+  // These two are in order of number.
   readers: List<Size> = [],
   writers: List<Size> = [],
   // The steps that declare it as an output, but didn't write it in this run.
@@ -126,9 +127,15 @@ pub fn index_resources(
     }
   }
 
+  claim every resource in result { starts_with_lowest(resource.writers) }
+
   var readers = List.filled(names.size, List<Size>())
   var writers = List.filled(names.size, List<Size>())
   for at, step in touched {
+    invariant every steps in writers {
+      starts_with_lowest(steps) and every writer in steps { writer < at }
+    }
+
     add_user(edit readers, step.reads, at)
     add_user(edit writers, step.writes, at)
   }
@@ -148,7 +155,7 @@ pub fn index_resources(
 
 fn add_user(edit users: [List<Size>], resources: Set<Size>, step: Size) {
   claim every resource, steps in users {
-    every user: Size {
+    (old users)[resource].is_prefix_of(steps) and every user: Size {
       steps.has(user)
         == ((old users)[resource].has(user) or (user == step and resources.has(resource)))
     }
@@ -156,7 +163,7 @@ fn add_user(edit users: [List<Size>], resources: Set<Size>, step: Size) {
 
   for resource in resources {
     invariant every number, steps in users {
-      every user: Size {
+      (old users)[number].is_prefix_of(steps) and every user: Size {
         steps.has(user)
           == ((old users)[number].has(user)
             or (user == step and resources.has(number) and not _rest.has(number)))
@@ -213,6 +220,10 @@ pub spec fn is_index(touched: [Touched], resources: [Resource]) -> Bool {
             == (step < touched.size and touched[step].writes.has(number))
       }
     }
+}
+
+pub spec fn starts_with_lowest(steps: [Size]) -> Bool {
+  every step in steps { steps[0] <= step }
 }
 
 spec fn has_named(numbers: Set<Size>, names: [Text], wanted: [Text]) -> Bool {

@@ -1,6 +1,8 @@
 // What the caller gave, once it's been checked, with a number for each step and resource.
 import bitset { BitSet }
-import ./accesses { Resource, Touched, has_all_accesses, has_only_accesses, is_index }
+import ./accesses {
+  Resource, Touched, has_all_accesses, has_only_accesses, is_index, starts_with_lowest,
+}
 import ./dag { Dag }
 import ./input { Dependency, Step, Trace }
 import ./numbering { has_all_needs, has_each_need_once, has_only_needs, is_numbering }
@@ -24,6 +26,7 @@ pub type Pipeline {
   claim is_numbering(@names, @numbers)
   claim has_each_need_once(@dag.needs)
   claim @touched.size == @names.size and is_index(@touched, @resources)
+  claim every resource in @resources { starts_with_lowest(resource.writers) }
   claim @updated.size == @names.size and @first_traces.size == @names.size
 
 pub fn Pipeline.new(steps: [Step], traces: [Trace], sources: [Text]) -> Pipeline fails InputError {
@@ -94,6 +97,14 @@ pub fn Pipeline.needs_producer(self, reader: Size, number: Size) -> Bool {
   not resource.is_source
     and resource.writers.size > 0
     and (not @touched[reader].writes.has(number) or @updated[reader].has(number))
+}
+
+// The writer with the lowest number, of a resource that has one.
+pub fn Pipeline.lowest_writer(self, number: Size) -> Size {
+  claim @resources[number].writers.has(result)
+  claim every writer in @resources[number].writers { result <= writer }
+
+  @resources[number].writers[0]
 }
 
 pub fn Pipeline.names_of(self, steps: [Size]) -> List<Text> {

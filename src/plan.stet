@@ -30,15 +30,20 @@ pub fn Plan.new(pipeline: Pipeline, partners: [BitSet]) -> Plan {
   claim result.fits(pipeline)
   claim are_forced(pipeline, result.unmet)
 
+  // First, a strict run makes every reader wait for a producer. Usually all the steps get to run.
+  // Those that don't are stuck in a cycle of waits, or behind one.
   demands = all_demands(pipeline)
   strict = scheduler_for(pipeline, demands)
   strict_order = strict.run(pipeline, pipeline.first_traces)
   unstuck = BitSet.of(strict_order)
+
+  // Then a relaxed scheduler starts with just the waits that can't get any step stuck.
   var relaxed = scheduler_for(pipeline, demands.filter(it => is_sure(pipeline, unstuck, it)))
   prove never_sticks(pipeline, relaxed.waiting_readers) by {
     sure_demands_never_stick(pipeline, relaxed.waiting_readers, strict_order)
   }
 
+  // It takes on the other waits a reader at a time. One that would close a cycle is a conflict.
   var unmet = Set<Demand>()
   doubtful = demands.filter(it => not is_sure(pipeline, unstuck, it))
   by_reader = doubtful.group_by(it => it.reader)
@@ -58,7 +63,8 @@ pub fn Plan.new(pipeline: Pipeline, partners: [BitSet]) -> Plan {
     settle(pipeline, reader, wanted, edit relaxed, edit unmet)
   }
 
-  // A preference only chooses among steps that are ready, so the proofs don't depend on them.
+  // Last, of the orders that obey all those waits, one is chosen that keeps to the traces. That
+  // only chooses among steps that are ready, so the proofs don't depend on it.
   draft = relaxed.run(pipeline, pipeline.first_traces)
   preferred = preference.preferred_positions(pipeline, partners, relaxed.waiting_readers, draft)
   order = relaxed.run(pipeline, preferred)
@@ -102,8 +108,23 @@ pub fn Plan.with_winners(
   firm = @firm_needs(pipeline, wishes)
   var settled = Precedence(firm, self)
   settled.grant(pending)
-  has_turned = pending.any(wish => settled.needs[wish.later].has(wish.earlier))
-  order = if has_turned { preference.preferred_order(pipeline, partners, settled) } else { @order }
+
+  // Arranging the steps again could swap two writers that no winner asked about. So if no race was
+  // turned, the advice stays as if no winner had been named.
+  if not settled.has_granted_any(pending) {
+    proof settled_order_suits_winners(
+      pipeline, winners, self, wishes, firm, pending, settled, @positions,
+    )
+    return self
+  }
+
+  order = preference.preferred_order(pipeline, partners, settled)
+  prove orders.is_legal(pipeline.dag.needs, order) by {
+    prove every step, direct in pipeline.dag.needs {
+      every need in direct { firm[step].has(need) and settled.needs[step].has(need) }
+    }
+  }
+
   positions = orders.positions_in(pipeline.dag, order)
   prove are_earlier(settled.needs, positions)
   proof settled_order_suits_winners(
@@ -224,9 +245,9 @@ fn scheduler_for(pipeline: Pipeline, demands: [Demand]) -> Scheduler {
 }
 
 // These demands can all be met together, by running the steps that don't get stuck, and then the
-// others by number. Usually that's all of them.
+// others by number. That feeds a stuck reader if any writer has a lower number than it does.
 fn is_sure(pipeline: Pipeline, unstuck: BitSet, demand: Demand) -> Bool {
-  unstuck.has(demand.reader) or pipeline.resources[demand.resource].writers[0] < demand.reader
+  unstuck.has(demand.reader) or pipeline.lowest_writer(demand.resource) < demand.reader
 }
 
 // A reader can wait for exactly the writers that can run without it.

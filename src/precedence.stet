@@ -56,6 +56,10 @@ pub fn Precedence.grant(edit self, wishes: [Wish]) {
   }
 }
 
+pub fn Precedence.has_granted_any(self, wishes: [Wish]) -> Bool {
+  wishes.any(wish => @needs[wish.later].has(wish.earlier))
+}
+
 // Puts `later` after each of these steps, apart from those that already follow it.
 fn Precedence.put_after(edit self, later: Size, steps: [Size]) {
   require later < @needs.size
