@@ -27,6 +27,11 @@ type Reasons {
 // `held` has the reader and steps that it holds up, among which `writers` have to stay.
 data Hold { reader: Size, writers: BitSet, held: BitSet }
 
+data Link { step: Size, need: Size }
+
+// A dependency that can go, and the holds that change if it does, by their places.
+pub type Cut { link: Link, changes: Map<Size, Hold> }
+
 // `ancestors` are those that the causes give each step, which are all that can hold it up.
 pub fn Holds.new(pipeline: Pipeline, sharers: [BitSet], ancestors: [BitSet], plan: Plan) -> Holds {
   proved require are_the_sharers(pipeline, sharers)
@@ -49,35 +54,34 @@ pub fn Holds.new(pipeline: Pipeline, sharers: [BitSet], ancestors: [BitSet], pla
       if steps.has(reader) { held.add(step) }
     }
 
-    hold = reasons.release(pipeline, Hold { reader, writers, held }, held)
+    hold = reasons.release(pipeline, Hold { reader, writers, held }, held, none)
     holds.push(hold else panic("the declared dependencies force each conflict"))
   }
 
   Holds { reasons, holds }
 }
 
-// Drops the dependency and returns true, unless a conflict would no longer be forced.
-pub fn Holds.try_drop(edit self, pipeline: Pipeline, step: Size, need: Size) -> Bool {
-  proved require step < pipeline.names.size, pipeline.dag.needs[step].has(need)
+// Works out what dropping the dependency would change, or returns none if a conflict would no
+// longer be forced.
+pub fn Holds.find_cut(self, pipeline: Pipeline, step: Size, need: Size) -> Cut? {
   proved require @is_sound(pipeline)
+  claim if result is some(cut) { cut.drops(step, need) and @allows(pipeline, cut) }
+
+  link = Link { step, need }
+  Cut { link, changes: try @reasons.release_all(pipeline, @holds, link) }
+}
+
+pub fn Holds.drop_need(edit self, pipeline: ProofOnly<Pipeline>, cut: Cut) {
+  proved require @is_sound(pipeline), @allows(pipeline, cut)
   claim @is_sound(pipeline) and @has_same_task(old self)
-  claim every later: Size {
-    every earlier: Size {
-      @has_need(later, earlier)
-        == if later == step and earlier == need {
-          not result
-        } else {
-          (old self).has_need(later, earlier)
-        }
+  claim every step: Size {
+    every need: Size {
+      @has_need(step, need) == ((old self).has_need(step, need) and not cut.drops(step, need))
     }
   }
 
-  @reasons.needs[step].retain(it => it != need)
-  changes = @reasons.release_all(pipeline, @holds, step, need) else {
-    @reasons.needs[step].push(need)
-    return false
-  }
-
+  @reasons.needs[cut.link.step].retain(it => it != cut.link.need)
+  changes = cut.changes
   for place, changed in changes {
     invariant @holds.size == old @holds.size and every at, hold in @holds {
       identical(
@@ -88,8 +92,6 @@ pub fn Holds.try_drop(edit self, pipeline: Pipeline, step: Size, need: Size) -> 
 
     @holds[place] = changed
   }
-
-  true
 }
 
 // For each conflict's reader, the writers that aren't declared to wait for it. The others share
@@ -138,47 +140,45 @@ fn fed_inputs(pipeline: Pipeline, plan: Plan, reader: Size) -> List<Size> {
   })
 }
 
-// Returns the holds that change now that `step` has lost `need`, by their places, or none if that
-// frees a writer.
-fn Reasons.release_all(
-  self,
-  pipeline: Pipeline,
-  holds: [Hold],
-  step: Size,
-  need: Size,
-) -> Map<Size, Hold>? {
-  proved require @fit(pipeline),
-    every hold in holds { @support_all_but(pipeline, hold, step, need) }
-  claim if result is some(changes) { @mend(pipeline, holds, changes) }
+// Returns the holds that change without this link, by their places, or none if that frees a writer.
+fn Reasons.release_all(self, pipeline: Pipeline, holds: [Hold], link: Link) -> Map<Size, Hold>? {
+  proved require @fit(pipeline), every hold in holds { @support_all_but(pipeline, hold, link) }
+  claim if result is some(changes) { @mend(pipeline, holds, changes, link) }
 
   var changes = Map<Size, Hold>()
   for at, hold in holds {
-    invariant @mend(pipeline, holds[..at], changes)
+    invariant @mend(pipeline, holds[..at], changes, link)
 
-    if not hold.held.has(need) or @is_settled(pipeline, hold, step) { continue }
-    changes[at] = try @release(pipeline, hold, BitSet.of([step]))
+    if not hold.held.has(link.need) or @is_settled(pipeline, hold, link.step, link) { continue }
+    changes[at] = try @release(pipeline, hold, BitSet.of([link.step]), link)
   }
 
   changes
 }
 
-// Lets go of the doubtful steps that nothing holds up, and of those that only they held up. Returns
-// none if that frees one of the writers.
-fn Reasons.release(self, pipeline: Pipeline, take hold: Hold, take doubtful: BitSet) -> Hold? {
-  proved require @fit(pipeline), @support_the_rest(pipeline, hold, doubtful)
+// Lets go of the doubtful steps that nothing but the `ignored` link holds up, and of those that
+// only they held up. Returns none if that frees one of the writers.
+fn Reasons.release(
+  self,
+  pipeline: Pipeline,
+  take hold: Hold,
+  take doubtful: BitSet,
+  ignored: Link?,
+) -> Hold? {
+  proved require @fit(pipeline), @support_the_rest(pipeline, hold, doubtful, ignored)
   claim if result is some(released) {
-    @support(pipeline, released) and released.has_same_task(old hold)
+    @support(pipeline, released, ignored) and released.has_same_task(old hold)
   }
 
   while doubtful.first_from(0) is some(step) {
-    invariant @support_the_rest(pipeline, hold, doubtful) and hold.has_same_task(old hold)
+    invariant @support_the_rest(pipeline, hold, doubtful, ignored) and hold.has_same_task(old hold)
 
     doubtful.remove(step)
-    if @is_settled(pipeline, hold, step) { continue }
+    if @is_settled(pipeline, hold, step, ignored) { continue }
     if hold.writers.has(step) { return none }
     spec before = hold
     hold.held.remove(step)
-    proof only_neighbors_are_freed(pipeline, self, before, hold, step)
+    proof only_neighbors_are_freed(pipeline, self, before, hold, step, ignored)
     doubtful.add_all(@neighbors[step])
     doubtful.retain_all(hold.held)
   }
@@ -186,12 +186,12 @@ fn Reasons.release(self, pipeline: Pipeline, take hold: Hold, take doubtful: Bit
   hold
 }
 
-// Whether the step is free already, or has a reason to stay held.
-fn Reasons.is_settled(self, pipeline: Pipeline, hold: Hold, step: Size) -> Bool {
-  claim if result { @explain(pipeline, hold, step) }
+// Whether the step is free already, or has a reason to stay held other than the `ignored` link.
+fn Reasons.is_settled(self, pipeline: Pipeline, hold: Hold, step: Size, ignored: Link?) -> Bool {
+  claim if result { @explain(pipeline, hold, step, ignored) }
 
   not hold.held.has(step)
     or step == hold.reader
-    or @needs[step].any(need => hold.held.has(need))
+    or @needs[step].any(need => hold.held.has(need) and ignored != Link { step, need })
     or @inputs[step].any(input => pipeline.resources[input].writers.all(it => hold.held.has(it)))
 }

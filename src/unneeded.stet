@@ -124,13 +124,16 @@ fn divide_step(
     invariant has_decided(old causal, causal, at, kept)
 
     prove not needs[..at].has(need) and not unneeded.has(need)
+
+    // All three are asked before any is told, since a dependency only goes if they all agree.
     if not sharers.has(need)
         and declared.can_drop()
         and causal.can_drop()
-        and holds.try_drop(pipeline, step, need) {
+        and holds.find_cut(pipeline, step, need) is some(cut) {
       unneeded.push(need)
       declared.drop_need()
       causal.drop_need()
+      holds.drop_need(proof_only(pipeline), cut)
     } else {
       kept.push(need)
       declared.keep_need()

@@ -2,7 +2,7 @@
 part of holds
 
 pub spec fn Holds.is_sound(self, pipeline: Pipeline) -> Bool {
-  @reasons.fit(pipeline) and every hold in @holds { @reasons.support(pipeline, hold) }
+  @reasons.fit(pipeline) and every hold in @holds { @reasons.support(pipeline, hold, none) }
 }
 
 // It only relies on reads that the plan feeds, and covers all the plan's conflicts.
@@ -19,6 +19,12 @@ pub spec fn Holds.has_same_task(self, other: Holds) -> Bool {
     and @holds.size == other.holds.size
     and every at, hold in @holds { hold.has_same_task(other.holds[at]) }
 }
+
+pub spec fn Holds.allows(self, pipeline: Pipeline, cut: Cut) -> Bool {
+  @reasons.mend(pipeline, @holds, cut.changes, cut.link)
+}
+
+pub spec fn Cut.drops(self, step: Size, need: Size) -> Bool { @link == Link { step, need } }
 
 pub spec fn Holds.has_need(self, step: Size, need: Size) -> Bool {
   step < @reasons.needs.size and @reasons.needs[step].has(need)
@@ -70,7 +76,7 @@ proof fn held_steps_come_later(
   positions: [Size],
   position: Size,
 ) {
-  require reasons.support(pipeline, hold), are_met_demands(pipeline, plan, reasons.inputs)
+  require reasons.support(pipeline, hold, none), are_met_demands(pipeline, plan, reasons.inputs)
   require orders.points_back(reasons.needs, positions), feeds_as_planned(pipeline, plan, positions)
   require hold.reader < positions.size
   claim every step in 0..positions.size {
@@ -94,6 +100,7 @@ proof fn only_neighbors_are_freed(
   before: Hold,
   after: Hold,
   freed: Size,
+  ignored: Link?,
 ) {
   require reasons.fit(pipeline), after.reader == before.reader
   require every step: Size {
@@ -101,8 +108,8 @@ proof fn only_neighbors_are_freed(
   }
 
   claim every step: Size {
-    if reasons.explain(pipeline, before, step) {
-      reasons.explain(pipeline, after, step)
+    if reasons.explain(pipeline, before, step, ignored) {
+      reasons.explain(pipeline, after, step, ignored)
         or (freed < reasons.neighbors.size and reasons.neighbors[freed].has(step))
     }
   }
@@ -124,10 +131,11 @@ spec fn Reasons.fit(self, pipeline: Pipeline) -> Bool {
     }
 }
 
-spec fn Reasons.explain(self, pipeline: Pipeline, hold: Hold, step: Size) -> Bool {
+spec fn Reasons.explain(self, pipeline: Pipeline, hold: Hold, step: Size, ignored: Link?) -> Bool {
   not hold.held.has(step)
     or step == hold.reader
-    or (step < @needs.size and any need in @needs[step] { hold.held.has(need) })
+    or (step < @needs.size
+      and any need in @needs[step] { hold.held.has(need) and ignored != Link { step, need } })
     or (step < @inputs.size and any input in @inputs[step] {
       every writer: Size {
         if pipeline.writes(writer, input) { hold.held.has(writer) }
@@ -135,34 +143,41 @@ spec fn Reasons.explain(self, pipeline: Pipeline, hold: Hold, step: Size) -> Boo
     })
 }
 
-spec fn Reasons.support(self, pipeline: Pipeline, hold: Hold) -> Bool {
-  hold.has_its_writers() and every step: Size { @explain(pipeline, hold, step) }
+spec fn Reasons.support(self, pipeline: Pipeline, hold: Hold, ignored: Link?) -> Bool {
+  hold.has_its_writers() and every step: Size { @explain(pipeline, hold, step, ignored) }
 }
 
-spec fn Reasons.support_the_rest(self, pipeline: Pipeline, hold: Hold, doubtful: BitSet) -> Bool {
-  hold.has_its_writers()
-    and every step: Size { doubtful.has(step) or @explain(pipeline, hold, step) }
-}
-
-// Only `step` may have lost its reason, and only if `need` is held.
-spec fn Reasons.support_all_but(
+spec fn Reasons.support_the_rest(
   self,
   pipeline: Pipeline,
   hold: Hold,
-  step: Size,
-  need: Size,
+  doubtful: BitSet,
+  ignored: Link?,
 ) -> Bool {
-  hold.has_its_writers() and every other: Size {
-    (other == step and hold.held.has(need)) or @explain(pipeline, hold, other)
+  hold.has_its_writers() and every step: Size {
+    doubtful.has(step) or @explain(pipeline, hold, step, ignored)
   }
 }
 
-spec fn Reasons.mend(self, pipeline: Pipeline, holds: [Hold], changes: Map<Size, Hold>) -> Bool {
+// Without the link, only its step may have lost its reason, and only if its need is held.
+spec fn Reasons.support_all_but(self, pipeline: Pipeline, hold: Hold, link: Link) -> Bool {
+  hold.has_its_writers() and every step: Size {
+    (step == link.step and hold.held.has(link.need)) or @explain(pipeline, hold, step, link)
+  }
+}
+
+spec fn Reasons.mend(
+  self,
+  pipeline: Pipeline,
+  holds: [Hold],
+  changes: Map<Size, Hold>,
+  link: Link,
+) -> Bool {
   (every at, _ in changes { at < holds.size }) and every at, hold in holds {
     if changes.get(at) is some(changed) {
-      @support(pipeline, changed) and changed.has_same_task(hold)
+      @support(pipeline, changed, link) and changed.has_same_task(hold)
     } else {
-      @support(pipeline, hold)
+      @support(pipeline, hold, link)
     }
   }
 }
