@@ -2,133 +2,16 @@
 // of the package's code.
 import random
 import stepaudit {
-  ConflictError, Dependency, Hazard, Mismatch, MismatchKind, Report, Rewiring, RunTime, Step, Trace,
-  audit, rewire,
+  ConflictError, Dependency, Mismatch, MismatchKind, Report, Rewiring, RunTime, Step, Trace, audit,
+  rewire,
+}
+import ./model/generators {
+  Shape, random_world, tiny_world, with_gates, with_winners, without_conflicts,
+}
+import ./model/world {
+  World, contend, hazards_of, in_conflict, precedes, reported_hazards, shortest_chain,
 }
 import ./sketch { shown }
-
-// Each step has exactly one trace.
-data World {
-  steps: List<Step>,
-  traces: List<Trace>,
-  sources: List<Text>,
-  winners: Map<Text, Text> = Map(),
-}
-
-// How many of each a step has at most.
-data Shape { needs: Int, reads: Int, writes: Int }
-
-fn random_world(seed: u64, step_count: Size, resource_count: Size, shape: Shape) -> World {
-  var rng = random.new(seed), steps = List<Step>(), traces = List<Trace>()
-  for number in 0..step_count {
-    name = "s{number}"
-    needs = pick(edit rng, "s", number, shape.needs)
-    inputs = pick(edit rng, "r", resource_count, shape.reads)
-    outputs = pick(edit rng, "r", resource_count, shape.writes)
-    reads = pick(edit rng, "r", resource_count, shape.reads)
-    writes = pick(edit rng, "r", resource_count, shape.writes)
-    steps.push(Step { name, needs, inputs, outputs })
-    traces.push(Trace { step: name, reads, writes })
-  }
-
-  rng.shuffle(edit steps)
-  if rng.below(2) == 0 { rng.shuffle(edit traces) }
-  World { steps, traces, sources: pick(edit rng, "r", resource_count, 1) }
-}
-
-fn pick(edit rng: random.Rng, prefix: Str, choices: Size, most: Int) -> List<Text> {
-  if choices == 0 { return [] }
-  count = rng.below(most + 1)
-  List.filled_by(count, _ => "{prefix}{rng.below(choices)}")
-}
-
-fn World.declared(self) -> List<Dependency> {
-  @steps.flat_map(step => Set.of(step.needs).map(needs => Dependency { step: step.name, needs }))
-}
-
-fn World.writers(self, resource: Str) -> List<Text> {
-  @traces.filter(trace => trace.writes.has(resource)).map(trace => trace.step)
-}
-
-// The writers that don't also read it as one of their declared inputs.
-fn World.makers(self, resource: Str) -> List<Text> {
-  @writers(resource).filter(name => {
-    not @steps.any(step => step.name == name and step.inputs.has(resource))
-      or not @traces.any(trace => trace.step == name and trace.reads.has(resource))
-  })
-}
-
-// The (reader, resource) pairs that need some other step to write first.
-fn World.demands(self) -> List<(Text, Text)> {
-  var demands = List<(Text, Text)>()
-  for trace in @traces {
-    for resource in trace.reads {
-      producers = if trace.writes.has(resource) { @makers(resource) } else { @writers(resource) }
-      if @sources.has(resource) or producers.is_empty() or producers.has(trace.step) { continue }
-      demands.push_unique((trace.step, resource))
-    }
-  }
-
-  demands
-}
-
-fn hazards_of(first: Trace, second: Trace) -> Set<Hazard> {
-  var hazards = Set<Hazard>()
-  if first.step == second.step { return hazards }
-  for resource in first.writes {
-    if second.reads.has(resource) { hazards.add(:early_read(resource)) }
-    if second.writes.has(resource) { hazards.add(:competing_writes(resource)) }
-  }
-
-  for resource in first.reads {
-    if second.writes.has(resource) { hazards.add(:early_overwrite(resource)) }
-  }
-
-  hazards
-}
-
-// For each step, all that it waits for through any chain.
-data Chains { awaited: Map<Text, Set<Text>> }
-
-fn World.chains(self, dependencies: [Dependency]) -> Chains {
-  direct = dependencies.group_by(dependency => dependency.step)
-  var awaited = Map<Text, Set<Text>>()
-  for step in @steps {
-    var seen = Set<Text>(), todo: List<Text> = [step.name]
-    while todo.pop() is some(name) {
-      next = direct.get(name) else continue
-      for dependency in next {
-        if seen.add(dependency.needs) { todo.push(dependency.needs) }
-      }
-    }
-
-    awaited[step.name] = seen
-  }
-
-  Chains { awaited }
-}
-
-fn Chains.is_before(self, a: Str, b: Str) -> Bool { @awaited[b].has(a) }
-fn Chains.orders(self, a: Str, b: Str) -> Bool { @is_before(a, b) or @is_before(b, a) }
-
-fn precedes(order: [Text], a: Str, b: Str) -> Bool {
-  order.find(a) is some(i) and order.find(b) is some(j) and i < j
-}
-
-fn World.is_legal(self, order: [Text]) -> Bool {
-  order.sorted() == @steps.map(step => step.name).sorted()
-    and @steps.all(step => step.needs.all(need => precedes(order, need, step.name)))
-}
-
-fn World.starved_by(self, order: [Text]) -> Set<(Text, Text)> {
-  Set.of(@demands().filter(((reader, resource)) => {
-    not @writers(resource).any(writer => precedes(order, writer, reader))
-  }))
-}
-
-fn in_conflict(report: Report) -> Set<(Text, Text)> {
-  Set.of(report.conflicts.map(conflict => (conflict.reader, conflict.resource)))
-}
 
 fn check_mismatches(world: World, report: Report) {
   var expected = Set<Mismatch>()
@@ -159,13 +42,13 @@ fn check_races(world: World, report: Report) {
   expect races.size == report.races.size
   for a in world.traces {
     for b in world.traces {
-      forward = without_conflicts(hazards_of(a, b), a.step, starved)
+      forward = reported_hazards(hazards_of(a, b), a.step, starved)
       if races.get((a.step, b.step)) is some(hazards) {
         expect not declared.orders(a.step, b.step) and not races.has((b.step, a.step))
         expect hazards == forward and not hazards.is_empty()
       } else if not forward.is_empty() and not declared.orders(a.step, b.step) {
         expect races.has((b.step, a.step))
-          or without_conflicts(hazards_of(b, a), b.step, starved).is_empty()
+          or reported_hazards(hazards_of(b, a), b.step, starved).is_empty()
       }
     }
   }
@@ -175,39 +58,6 @@ fn check_races(world: World, report: Report) {
     order = race.example_order()
     expect world.is_legal(order) and precedes(order, race.second, race.first)
   }
-}
-
-fn without_conflicts(
-  take hazards: Set<Hazard>,
-  first: Text,
-  starved: Set<(Text, Text)>,
-) -> Set<Hazard> {
-  hazards.retain(hazard => not (hazard is :early_overwrite(name) and starved.has((first, name))))
-  hazards
-}
-
-// The pairs of steps that race, of which a winner means the first to go before the second.
-fn World.wishes(self) -> Set<(Text, Text)> {
-  declared = @chains(@declared())
-  var pairs = Set<(Text, Text)>()
-  for resource, winner in @winners {
-    for other in @traces {
-      if other.step == winner or declared.orders(other.step, winner) { continue }
-      if other.writes.has(resource) {
-        pairs.add((other.step, winner))
-      } else if other.reads.has(resource) and not @sources.has(resource) {
-        pairs.add((winner, other.step))
-      }
-    }
-  }
-
-  pairs
-}
-
-// Each writer, with each step that reads what it writes and goes after it if no winner is named.
-fn World.writes_before_reads(self) -> List<(Text, Text)> {
-  plain = audit(@steps, @traces, @sources)
-  @relied_on(@declared() + plain.additions, (a, b) => a.writes.any(it => b.reads.has(it)))
 }
 
 // A race only goes against the traces' order if a winner asks for that, if another step has to run
@@ -230,21 +80,6 @@ fn check_directions(world: World, report: Report) {
           .any(it => precedes(run, it, reader) and advice.is_before(it, reader))
     })
   }
-}
-
-// The lines for the writers that the advice puts after a winner, and that don't just edit its file.
-fn World.defeats(self, report: Report) -> List<Text> {
-  advice = @chains(@declared() + report.additions)
-  var lines = List<Text>()
-  for resource, winner in @winners {
-    for step in @steps {
-      if @makers(resource).has(step.name) and advice.is_before(winner, step.name) {
-        lines.push("  {winner} should win {resource}, but {step.name} writes it later")
-      }
-    }
-  }
-
-  lines
 }
 
 fn check_defeats(world: World, report: Report, printed: Str) {
@@ -271,21 +106,6 @@ fn check_additions(world: World, report: Report) {
     others = kept + report.additions[..at] + report.additions[at + 1..]
     expect not world.chains(others).is_before(addition.needs, addition.step)
   }
-}
-
-// The races in which a reader has to follow its producer, apart from those that the rest imply.
-// Any other race could be ended either way round, so it's no reason for a conflict.
-fn World.feeds(self, report: Report) -> List<Dependency> {
-  demands = @demands()
-  all = report.races
-    .filter(race => demands.any(((reader, resource)) => {
-      reader == race.second and race.hazards.has(:early_read(resource))
-    }))
-    .map(race => Dependency { step: race.second, needs: race.first })
-  chains = @chains(all)
-  all.filter(
-    feed => not all.any(it => it.step == feed.step and chains.is_before(feed.needs, it.needs))
-  )
 }
 
 fn check_conflicts(world: World, report: Report) {
@@ -315,86 +135,6 @@ fn check_conflicts(world: World, report: Report) {
     order = conflict.example_order()
     expect world.is_legal(order) and writers.all(it => precedes(order, conflict.reader, it))
   }
-}
-
-// The declared dependencies in this cycle whose steps share nothing.
-fn World.idle_links(self, cycle: [Text]) -> List<Dependency> {
-  traces = Map.of(@traces, trace => (trace.step, trace))
-  List
-    .filled_by(cycle.size - 1, at => Dependency { step: cycle[at], needs: cycle[at + 1] })
-    .filter(it => @declared().has(it) and not @share(traces[it.step], traces[it.needs]))
-}
-
-// Counts the steps in the shortest chain by which one of `writers` waits for `reader`.
-fn shortest_chain(dependencies: [Dependency], reader: Str, writers: [Text]) -> Int? {
-  var reached = Set.of(writers)
-  for size in 1..=dependencies.size + 1 {
-    if reached.has(reader) { return size }
-    reached = Set.of(dependencies.filter(it => reached.has(it.step)).map(it => it.needs))
-  }
-
-  none
-}
-
-// What the step would have touched if it had written all its outputs.
-fn World.in_full(self, trace: Trace) -> Trace {
-  step = @steps.first_where(it => it.name == trace.step) else panic("each trace has a step")
-  Trace { ..trace, writes: trace.writes + step.outputs }
-}
-
-fn contend(a: Trace, b: Trace) -> Bool { not hazards_of(a, b).is_empty() }
-
-// Either step would contend with what the other really did, if it wrote all its outputs.
-fn World.share(self, a: Trace, b: Trace) -> Bool {
-  contend(@in_full(a), b) or contend(a, @in_full(b))
-}
-
-fn World.is_gate(self, name: Str) -> Bool { @steps.any(step => step.name == name and step.is_gate) }
-
-// The pairs that these dependencies put in order, and whose order matters.
-fn World.relied_on(
-  self,
-  dependencies: [Dependency],
-  matters: fn(Trace, Trace) -> Bool,
-) -> List<(Text, Text)> {
-  chains = @chains(dependencies)
-  var pairs = List<(Text, Text)>()
-  for a in @traces {
-    for b in @traces {
-      if chains.is_before(a.step, b.step) and matters(a, b) { pairs.push((a.step, b.step)) }
-    }
-  }
-
-  pairs
-}
-
-fn World.orders_all(self, dependencies: [Dependency], pairs: [(Text, Text)]) -> Bool {
-  chains = @chains(dependencies)
-  pairs.all(((a, b)) => chains.is_before(a, b))
-}
-
-// Whether no conflict's writer can run before its reader, if all the other reads get a producer.
-fn World.forces_all(self, dependencies: [Dependency], report: Report) -> Bool {
-  starved = in_conflict(report)
-
-  // Each step waits for one step of each of its sets.
-  var waits = Map.of(@steps, step => (step.name, List<Set<Text>>()))
-  for dependency in dependencies { waits[dependency.step].push(Set.of([dependency.needs])) }
-  for (reader, resource) in @demands() {
-    if not starved.has((reader, resource)) { waits[reader].push(Set.of(@writers(resource))) }
-  }
-
-  report.conflicts.all(conflict => {
-    var done = Set<Text>(), count = -1
-    while done.size > count {
-      count = done.size
-      for name, choices in waits {
-        if name != conflict.reader and choices.all(it => done.has_any(it)) { done.add(name) }
-      }
-    }
-
-    not @writers(conflict.resource).any(writer => done.has(writer))
-  })
 }
 
 fn check_unneeded(world: World, report: Report) {
@@ -439,22 +179,6 @@ fn check_second_audit(world: World, report: Report) {
   expect in_conflict(again) == in_conflict(report)
 }
 
-// Each must-wait, in the order of the steps: by the waiting one, and then by the one that it needs.
-fn World.must_waits(self, report: Report) -> List<Dependency> {
-  pairs = Set.of(
-    @relied_on(@declared() + report.additions, (a, b) => @share(a, b))
-      + @relied_on(@declared(), (_, b) => @is_gate(b.step))
-  )
-
-  @in_step_order(it => pairs.has((it.needs, it.step)))
-}
-
-fn World.in_step_order(self, is_wanted: fn(Dependency) -> Bool) -> List<Dependency> {
-  @steps
-    .flat_map(step => @steps.map(need => Dependency { step: step.name, needs: need.name }))
-    .filter(is_wanted)
-}
-
 fn check_changes(world: World, report: Report, rewiring: Rewiring) {
   declared = world.declared()
   waits = world.must_waits(report)
@@ -484,21 +208,6 @@ fn check_rewired(world: World, report: Report, rewiring: Rewiring) {
   expect again.races.is_empty() and again.conflicts.is_empty() and again.unneeded.is_empty()
   expect Set.of(again.mismatches) == Set.of(report.mismatches)
   expect rewire(rewired.steps, world.traces, world.sources, world.winners).steps == rewired.steps
-}
-
-fn World.time_of(self, name: Str) -> Int {
-  @traces.filter(trace => trace.step == name).sum(trace => trace.milliseconds else 0)
-}
-
-// Lets each step start as soon as all that it needs has finished, until nothing changes.
-fn World.run_time(self, dependencies: [Dependency]) -> Int {
-  var finishes = Map.of(@steps, step => (step.name, @time_of(step.name)))
-  while dependencies.first_where(it => finishes[it.step] < finishes[it.needs] + @time_of(it.step))
-      is some(early) {
-    finishes[early.step] = finishes[early.needs] + @time_of(early.step)
-  }
-
-  finishes.values().max() else 0
 }
 
 fn check_run_time(world: World, run: RunTime) {
@@ -555,13 +264,6 @@ fn check_report(world: World, report: Report) {
   }
 }
 
-fn World.legal_orders(self, start: [Text]) -> List<List<Text>> {
-  if start.size == @steps.size { return [copy start] }
-  @steps
-    .filter(step => not start.has(step.name) and step.needs.all(need => start.has(need)))
-    .flat_map(step => @legal_orders(start + [step.name]))
-}
-
 type Few = Int where 0 <= it <= 12
 
 test "any small pipeline's report follows the rules" (
@@ -609,31 +311,15 @@ test "so do those whose steps declare just what they write, or skip writing it" 
   }
 }
 
-// Makes about a quarter of the steps gates.
-fn World.with_gates(self, seed: u64) -> World {
-  var rng = random.new(seed)
-  World { ..self, steps: @steps.map(step => Step { ..step, is_gate: rng.below(4) == 0 }) }
-}
-
 test "so do those with gates, which change no mismatch, race or conflict" {
   set_time_limit(120s)
   for seed in 0..1000 {
     world = random_world(u64(seed), 9, 6, Shape { needs: 1 + seed % 3, reads: 1, writes: 1 })
     plain = audit(world.steps, world.traces, world.sources)
-    gated = checked_audit(world.with_gates(u64(seed)))
+    gated = checked_audit(with_gates(world, u64(seed)))
     expect gated.mismatches == plain.mismatches and shown(gated.races) == shown(plain.races)
     expect shown(gated.conflicts) == shown(plain.conflicts)
   }
-}
-
-// Most random pipelines have a conflict, and so aren't rewired. A source never makes one.
-fn World.without_conflicts(self) -> World {
-  var world = copy self
-  while audit(world.steps, world.traces, world.sources).conflicts.first() is some(conflict) {
-    world.sources.push(conflict.resource)
-  }
-
-  world
 }
 
 test "so do those with gates and no conflict, which can all be rewired" {
@@ -641,7 +327,7 @@ test "so do those with gates and no conflict, which can all be rewired" {
   for seed in 0..1000 {
     shape = Shape { needs: 1 + seed % 3, reads: 1 + seed % 2, writes: 1 }
     _ = checked_audit(
-      random_world(u64(seed), 9, 6, shape).with_gates(u64(seed)).without_conflicts()
+      without_conflicts(with_gates(random_world(u64(seed), 9, 6, shape), u64(seed)))
     )
   }
 }
@@ -650,7 +336,7 @@ test "so do those that can be rewired, and have more steps than a word has bits"
   set_time_limit(120s)
   for seed in 0..2 {
     world = random_world(u64(seed), 80, 40, Shape { needs: 3, reads: 1, writes: 1 })
-    _ = checked_audit(world.with_gates(u64(seed)).without_conflicts())
+    _ = checked_audit(without_conflicts(with_gates(world, u64(seed))))
   }
 }
 
@@ -659,7 +345,7 @@ test "so do those with times, which change nothing in an audit" {
   set_time_limit(120s)
   for seed in 0..1000 {
     shape = Shape { needs: 1 + seed % 3, reads: 1, writes: 1 }
-    untimed = random_world(u64(seed), 9, 6, shape).with_gates(u64(seed)).without_conflicts()
+    untimed = without_conflicts(with_gates(random_world(u64(seed), 9, 6, shape), u64(seed)))
     var timed = copy untimed, rng = random.new(u64(seed))
     for edit trace in timed.traces {
       if rng.below(4) > 0 { trace.milliseconds = rng.below(2 + seed % 9) }
@@ -684,29 +370,6 @@ test "so do those whose traces come in pieces" (seed: u64, steps: Few) {
   check_rewiring(world, starts + pieces, report)
 }
 
-// Reads `code` as digits, which say what each of three steps needs, and does with two resources.
-fn tiny_world(code: Int) -> World {
-  var digits = code, world = World { steps: [], traces: [], sources: [] }
-  for name in ["a", "b", "c"] {
-    var step = Step { name }, trace = Trace { step: name }
-    for earlier in world.steps {
-      if digits % 2 == 1 { step.needs.push(earlier.name) }
-      digits /= 2
-    }
-
-    for resource in ["x", "y"] {
-      if digits % 3 == 1 { trace.reads.push(resource) }
-      if digits % 3 == 2 { trace.writes.push(resource) }
-      digits /= 3
-    }
-
-    world.steps.push(step)
-    world.traces.push(trace)
-  }
-
-  world
-}
-
 test "so does every pipeline of three steps that each read, write or ignore two resources" {
   set_time_limit(120s)
   for code in 0..8 * 729 {
@@ -728,28 +391,11 @@ test "no legal order can mend a conflict without starving another reader" {
   }
 }
 
-// Gives most of the resources that are written a winner.
-fn World.with_winners(self, seed: u64) -> World {
-  var rng = random.new(seed), world = copy self
-  for resource in Set.of(@traces.flat_map(trace => trace.writes)) {
-    writers = @writers(resource)
-    if rng.below(3) > 0 { world.winners[resource] = writers[rng.below(writers.size)] }
-  }
-
-  world
-}
-
-// The wishes that hold once the additions are made.
-fn World.granted(self, report: Report) -> Set<(Text, Text)> {
-  advice = @chains(@declared() + report.additions)
-  Set.of(@wishes().keys().filter(((a, b)) => advice.is_before(a, b)))
-}
-
 test "pipelines with winners follow the rules, and winners change no more than they have to" {
   set_time_limit(120s)
   for seed in 0..1000 {
     shape = Shape { needs: seed % 3, reads: 1, writes: 1 + seed % 2 }
-    world = random_world(u64(seed), 8, 5, shape).with_gates(u64(seed)).with_winners(u64(seed))
+    world = with_winners(with_gates(random_world(u64(seed), 8, 5, shape), u64(seed)), u64(seed))
     plain = audit(world.steps, world.traces, world.sources)
     report = checked_audit(world)
     expect report.mismatches == plain.mismatches
@@ -770,7 +416,7 @@ test "so do those with winners, and more steps than a word has bits" {
   set_time_limit(120s)
   for seed in 0..2 {
     world = random_world(u64(seed), 80, 20, Shape { needs: 2, reads: 1, writes: 1 })
-    _ = checked_audit(world.with_winners(u64(seed)).without_conflicts())
+    _ = checked_audit(without_conflicts(with_winners(world, u64(seed))))
   }
 }
 
@@ -778,7 +424,7 @@ test "no legal order does more for the winners, and keeps the readers after thei
   set_time_limit(120s)
   for seed in 0..1000 {
     shape = Shape { needs: seed % 2, reads: seed % 3, writes: 2 }
-    world = random_world(u64(seed), 5, 3, shape).with_winners(u64(seed))
+    world = with_winners(random_world(u64(seed), 5, 3, shape), u64(seed))
     report = checked_audit(world)
     (wishes, granted) = (world.wishes(), world.granted(report))
     followed = world.writes_before_reads()
@@ -795,7 +441,7 @@ test "no winner puts a step before a writer of what it reads, or changes a confl
   set_time_limit(120s)
   for seed in 0..3000 {
     shape = Shape { needs: seed % 2, reads: 1 + seed % 3, writes: 2 }
-    world = random_world(u64(seed), 3 + seed % 7, 4, shape).with_winners(u64(seed))
+    world = with_winners(random_world(u64(seed), 3 + seed % 7, 4, shape), u64(seed))
     plain = audit(world.steps, world.traces, world.sources)
     report = audit(world.steps, world.traces, world.sources, world.winners)
     followed = world.writes_before_reads()
@@ -812,7 +458,7 @@ test "the order in which traces list their files changes no advice, whoever wins
   set_time_limit(120s)
   for seed in 0..3000 {
     shape = Shape { needs: seed % 3, reads: seed % 2, writes: 3 }
-    world = random_world(u64(seed), 12, 8, shape).with_winners(u64(seed))
+    world = with_winners(random_world(u64(seed), 12, 8, shape), u64(seed))
     traces = world.traces.map(it => Trace {
       ..it,
       reads: it.reads.reversed(),
