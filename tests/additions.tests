@@ -45,7 +45,7 @@ test "a writer that has to wait for a producer doesn't lose its turn to a later 
   expect shown(report.additions) == ["draft needs make", "final needs draft"]
 }
 
-test "nor does the reader of a source that a later step rewrites" {
+test "a source's reader that has to wait for a producer doesn't lose its turn to a later writer" {
   report = audit_rows(["backup||key db|", "migrate|||db", "unlock|||key"], sources: ["db"])
   expect shown(report.additions) == ["backup needs unlock", "migrate needs backup"]
 }

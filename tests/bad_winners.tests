@@ -14,7 +14,7 @@ test "a winner has to be a declared step" {
   check_refusal(["a|||x", "b|||x?", "c|a|x|"], ["d wins x"], :undeclared_winner(winner))
 }
 
-test "it has to write the resource, and not just declare it or read it" {
+test "a winner has to write the resource, and not just declare it or read it" {
   (step, resource) = each(("b", "x"), ("c", "x"), ("a", "z"))
   error = InputError.winner_did_not_write(Winner { step, resource })
   check_refusal(["a|||x", "b|||x?", "c|a|x|"], ["{step} wins {resource}"], error)
@@ -41,7 +41,7 @@ test "other bad input is refused first" {
   expect audit([Step { name: "a" }], [], winners: winners) fails :untraced_step("a")
 }
 
-test "but a bad winner is refused before a conflict" {
+test "a bad winner is refused before a conflict" {
   error = InputError.winner_did_not_write(Winner { step: "a", resource: "x" })
   check_refusal(["a||x|", "b|a||x"], ["a wins x"], error)
 }

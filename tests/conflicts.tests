@@ -36,7 +36,7 @@ test "a shared log doesn't hide the dependency that causes a conflict" {
   expect shown(report.additions) == ["b needs a"] and report.unneeded.is_empty()
 }
 
-test "nor do logs that another step shares with each end" {
+test "logs that another step shares with each end of a conflict don't hide its cause" {
   report = audit_rows(["a||x|y out", "other|||out err", "b||y|", "c|b||x err"])
   expect shown(report.conflicts)
     == ["a reads x, but can't wait for c: c needs b needs a (nothing passes along: c needs b)"]

@@ -25,7 +25,7 @@ test "a winner that's declared before another writer doesn't win, and that isn't
     """
 }
 
-test "nor does the one that gives way in a clash" {
+test "a winner that gives way in a clash doesn't win" {
   rows: [Str] = ["a|||x y", "b|||x y"]
   winners: [Str] = ["a wins x", "b wins y"]
   ending = """
@@ -84,7 +84,7 @@ test "a declared edit isn't listed, even of a source, or of a file that every wr
   expect defeats(["a||x|x", "b|a|x|x"], ["a wins x"]).is_empty()
 }
 
-test "it's only an edit if the input is both declared and read" {
+test "a write is only an edit if the input is both declared and read" {
   lost = [Defeat { resource: "x", winner: "a", later_writer: "b" }]
   expect defeats(["a|||x", "b|a|x?|x"], ["a wins x"]) == lost
 

@@ -22,21 +22,21 @@ test "any small pipeline's report follows the rules" (
   _ = checked_audit(random_world(seed, steps, resources, Shape { needs, reads: 3, writes: 2 }))
 }
 
-test "so do those of sparse pipelines, where chains carry the order" {
+test "sparse pipelines, where chains carry the order, follow the rules" {
   set_time_limit(120s)
   for seed in 0..1000 {
     _ = checked_audit(random_world(u64(seed), 10, 6, Shape { needs: 3, reads: 1, writes: 1 }))
   }
 }
 
-test "so do those with more steps than a word has bits" {
+test "pipelines with more steps than a word has bits follow the rules" {
   set_time_limit(120s)
   for seed in 0..4 {
     _ = checked_audit(random_world(u64(seed), 140, 60, Shape { needs: 6, reads: 1, writes: 1 }))
   }
 }
 
-test "so do those whose steps often update their inputs" {
+test "pipelines whose steps often update their inputs follow the rules" {
   set_time_limit(120s)
   for seed in 0..1000 {
     _ = checked_audit(random_world(u64(seed), 6, 3, Shape { needs: seed % 3, reads: 3, writes: 2 }))
@@ -44,7 +44,7 @@ test "so do those whose steps often update their inputs" {
 }
 
 // Random outputs make most steps share something, which would leave few dependencies in doubt.
-test "so do those whose steps declare just what they write, or skip writing it" {
+test "pipelines whose steps declare just what they write, or skip writing it, follow the rules" {
   set_time_limit(120s)
   for seed in 0..2000 {
     var world = random_world(u64(seed), 8, 4, Shape { needs: 1 + seed % 3, reads: 1, writes: 1 })
@@ -58,7 +58,7 @@ test "so do those whose steps declare just what they write, or skip writing it" 
   }
 }
 
-test "so do those with gates, which change no mismatch, race or conflict" {
+test "pipelines with gates follow the rules, and gates change no mismatch, race or conflict" {
   set_time_limit(120s)
   for seed in 0..1000 {
     world = random_world(u64(seed), 9, 6, Shape { needs: 1 + seed % 3, reads: 1, writes: 1 })
@@ -69,7 +69,7 @@ test "so do those with gates, which change no mismatch, race or conflict" {
   }
 }
 
-test "so do those with gates and no conflict, which can all be rewired" {
+test "pipelines with gates and no conflict follow the rules, and can all be rewired" {
   set_time_limit(120s)
   for seed in 0..1000 {
     shape = Shape { needs: 1 + seed % 3, reads: 1 + seed % 2, writes: 1 }
@@ -79,7 +79,7 @@ test "so do those with gates and no conflict, which can all be rewired" {
   }
 }
 
-test "so do those that can be rewired, and have more steps than a word has bits" {
+test "rewirings of more steps than a word has bits follow the rules" {
   set_time_limit(120s)
   for seed in 0..2 {
     world = random_world(u64(seed), 80, 40, Shape { needs: 3, reads: 1, writes: 1 })
@@ -88,7 +88,7 @@ test "so do those that can be rewired, and have more steps than a word has bits"
 }
 
 // The times are small, and some are missing, so that there are many ties.
-test "so do those with times, which change nothing in an audit" {
+test "pipelines with times follow the rules, and times change nothing in an audit" {
   set_time_limit(120s)
   for seed in 0..1000 {
     shape = Shape { needs: 1 + seed % 3, reads: 1, writes: 1 }
@@ -102,7 +102,7 @@ test "so do those with times, which change nothing in an audit" {
   }
 }
 
-test "so do those whose traces come in pieces" (seed: u64, steps: Few) {
+test "pipelines whose traces come in pieces follow the rules" (seed: u64, steps: Few) {
   world = random_world(seed, steps, 6, Shape { needs: 2, reads: 3, writes: 2 })
   var rng = random.new(seed), pieces = List<Trace>()
   for trace in world.traces {
@@ -117,7 +117,7 @@ test "so do those whose traces come in pieces" (seed: u64, steps: Few) {
   check_rewiring(world, starts + pieces, report)
 }
 
-test "so does every pipeline of three steps that each read, write or ignore two resources" {
+test "the rules hold of any three steps that each read, write or ignore two resources" {
   set_time_limit(120s)
   for code in 0..8 * 729 {
     world = tiny_world(code)
@@ -155,7 +155,7 @@ test "pipelines with winners follow the rules, and winners change no more than t
   }
 }
 
-test "so do those with winners, and more steps than a word has bits" {
+test "pipelines with winners, and more steps than a word has bits, follow the rules" {
   set_time_limit(120s)
   for seed in 0..2 {
     world = random_world(u64(seed), 80, 20, Shape { needs: 2, reads: 1, writes: 1 })

@@ -25,7 +25,7 @@ test "a step keeps a need that it must wait for, even if a chain implies it" {
   expect "{rewire([], [])}" == "Nothing to rewire."
 }
 
-test "but it isn't given one that a chain of must-waits implies" {
+test "a step isn't given a need that a chain of must-waits implies" {
   expect "{rewire_rows(["a|||x", "b|a|x|y", "c|b|x y|"])}" == "Nothing to rewire."
 }
 
@@ -35,7 +35,7 @@ test "a step must wait for an unwritten output that an addition puts before it" 
   expect shown(rewiring.added) == ["c needs a", "c needs b"]
 }
 
-test "but not for one that nothing puts before it" {
+test "a step needn't wait for an unwritten output that nothing puts before it" {
   expect "{rewire_rows(["a|||x?", "c||x|"])}" == "Nothing to rewire."
 }
 

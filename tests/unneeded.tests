@@ -61,7 +61,7 @@ test "a dependency stays if another producer could end a conflict without it" {
     == ["a reads x, but can't wait for d: d needs b needs a (nothing passes along: b needs a)"]
 }
 
-test "it goes if another read still forces the conflict" {
+test "a dependency goes if another read still forces the conflict" {
   report = audit_rows(["a||x|", "b|a||y", "c|a||y z", "d||y z|x"])
   expect shown(report.unneeded) == ["b needs a"]
 }

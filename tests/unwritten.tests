@@ -6,7 +6,7 @@ test "a reader still needs the step that declares what it read" {
   expect all_findings(report) == ["generate never wrote its output api.h"]
 }
 
-test "it still needs the chain that leads there, but a step that didn't read it doesn't" {
+test "a reader needs the chain from an unwritten output, but a step that didn't read it doesn't" {
   report = audit_rows([
     "generate||api.def|api.h?",
     "headers|generate||",

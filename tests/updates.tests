@@ -6,7 +6,7 @@ test "a step that updates a file waits for the one that makes it" {
   expect shown(audit_rows(["strip||app|app", "link|||app"]).additions) == ["strip needs link"]
 }
 
-test "it's a conflict if it's declared to run first" {
+test "an update is a conflict if it's declared to run first" {
   expect shown(audit_rows(["strip||app|app", "link|strip||app"]).conflicts)
     == ["strip reads app, but can't wait for link: link needs strip"]
 }
@@ -15,7 +15,7 @@ test "steps that all update a file have no maker to wait for" {
   expect audit_rows(["a||count|count", "b|a|count|count"]).is_clean()
 }
 
-test "nor does a step that updates a source" {
+test "a step that updates a source has no maker to wait for" {
   expect audit_rows(["bump||version|version", "reset|bump||version"], ["version"]).is_clean()
 }
 

@@ -53,7 +53,7 @@ test "a reader goes after the winner" {
   expect races.size == 2 and races.all(race => race.hazards == [:early_read("cfg")])
 }
 
-test "it does even if it was traced between another writer and the winner" {
+test "a reader goes after the winner, even if it was traced between another writer and that one" {
   expect additions(["defaults|||cfg", "pack||cfg|app", "site|||cfg"], ["site wins cfg"])
     == ["pack needs site", "site needs defaults"]
 }
@@ -89,7 +89,7 @@ test "a winner gives way to a writer that needs its output, and to no other" {
   expect additions(["a|||x y", "b||y|x", "c|||x"], ["a wins x"]) == ["a needs c", "b needs a"]
 }
 
-test "it also gives way to a reader whose output it needs" {
+test "a winner gives way to a reader whose output it needs" {
   expect additions(["a||y|x", "use||x|y", "b|||x"], ["a wins x"]) == ["a needs use", "use needs b"]
 }
 
@@ -127,7 +127,7 @@ test "a step that edits the winner's file isn't put between clean and the winner
     == ["link needs clean", "pack needs strip", "strip needs link"]
 }
 
-test "nor is a reader put there for another file's winner" {
+test "a reader isn't put between clean and build for another file's winner" {
   rows: [Str] = ["clean|||app", "build|clean||app cfg", "test||app|log", "defaults|||cfg log"]
   expect additions(rows, ["build wins cfg"]) == ["build needs defaults", "test needs build"]
 }
@@ -137,7 +137,7 @@ test "a source's reader stays after the writer that it followed" {
     == ["migrate needs seed", "report needs migrate"]
 }
 
-test "so does a step that edits a file without declaring it" {
+test "a step that edits a file without declaring it stays after the writer that it followed" {
   (steps, _) = parse_rows(["link|||app", "strip|||app"])
   (_, traces) = parse_rows(["link|||app", "strip||app|app"])
   report = audit(steps, traces, winners: parse_winners(["link wins app"]))
@@ -161,7 +161,7 @@ test "the order of a step's files doesn't decide a clash" {
   expect rewire_rows(rows, winners: winners).defeats == defeats
 }
 
-test "nor does it where either winner could have its way" {
+test "the order of a step's files doesn't decide a clash that either winner could win" {
   rows: [Str] = [each("a|||u v", "a|||v u"), "b|||u", "c|||v", "d|c||u", "e|b||v"]
   expect shown(audit_rows(rows, winners: ["b wins u", "c wins v"]).defeats)
     == ["c should win v, but e writes it later"]
