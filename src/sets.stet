@@ -25,10 +25,12 @@ pub fn add_to_each(edit sets: [BitSet], steps: [Size], others: BitSet) {
 
 // For each step, the steps whose sets have it. The inverse of the ancestors is the followers.
 pub fn inverse(sets: [BitSet]) -> List<BitSet> {
-  claim is_inverse(sets, result, sets.size)
+  claim is_inverse(sets, result, 0)
 
   var owners = List.filled(sets.size, BitSet.new())
-  for step, members in sets {
+
+  // The highest step comes first, so that no set has to grow twice.
+  for step, members in reverse sets {
     invariant is_inverse(sets, owners, step)
 
     add_member(edit owners, members.list(), step)
@@ -92,9 +94,11 @@ pub spec fn are_within(parts: [BitSet], wholes: [BitSet]) -> Bool {
   }
 }
 
-// Only the first `count` sets are counted.
-spec fn is_inverse(sets: [BitSet], owners: [BitSet], count: Int) -> Bool {
-  owners.size == sets.size and count <= sets.size and every member, steps in owners {
-    every step: Size { steps.has(step) == (step < count and sets[step].has(member)) }
+// Only the sets from number `first` on are counted.
+spec fn is_inverse(sets: [BitSet], owners: [BitSet], first: Int) -> Bool {
+  owners.size == sets.size and every member, steps in owners {
+    every step: Size {
+      steps.has(step) == (first <= step < sets.size and sets[step].has(member))
+    }
   }
 }
