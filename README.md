@@ -52,7 +52,7 @@ Here compile and generate *race*: no chain of dependencies orders them, and one 
 - **Name your sources.** A *source* is a resource that exists before the run. If a step also rewrites it, list it, as in `audit(steps, traces, sources: ["main.c"])`. Otherwise its readers are taken to need its writer.
 
 ## Read the report
-A read needs a *producer*, which is a step that writes the resource first, if another step writes it and it isn't a source. The advice puts a reader after a producer, however the traces are ordered. A *conflict* is a read that can't have one, because waiting for any of the writers would close a cycle.
+A *producer* is a step that writes a resource before it's read. A read needs one if another step writes the resource and it isn't a source, though Limits has an exception for a step that writes it too. The advice puts a reader after a producer, however the traces are ordered. A *conflict* is a read that can't have one, because waiting for any of the writers would close a cycle.
 
 Two steps *share* something if one writes, or declares as an output, what the other really read or wrote.
 
