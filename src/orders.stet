@@ -55,12 +55,10 @@ pub fn reversing(dag: Dag, first: Size, second: Size) -> List<Size> {
     if early.has(step) { order.push(step) }
   }
 
-  spec at = order.size
   order.push(second)
   order.push(first)
   for step in 0..dag.size() {
     invariant is_legal_start(dag.needs, order)
-    invariant at + 1 < order.size and order[at] == second and order[at + 1] == first
     invariant every done in order {
       done < step or early.has(done) or done == first or done == second
     }

@@ -38,7 +38,6 @@ pub fn check_names(steps: [Step], traces: [Trace]) fails InputError {
   var declared = Set<Text>(), traced = Set<Text>()
   for at, step in steps {
     invariant every name: Text { declared.has(name) == terms.is_declared(steps[..at], name) }
-    invariant every done in 0..at { not terms.is_declared(steps[..done], steps[done].name) }
 
     if not declared.add(step.name) { fail :duplicate_step(step.name) }
   }

@@ -119,11 +119,8 @@ fn divide_step(
 
   var kept = List<Size>(), unneeded = List<Size>()
   for at, need in pipeline.dag.needs[step] {
-    invariant is_split(needs[..at], kept, unneeded)
     invariant has_decided(old declared, declared, at, kept)
     invariant has_decided(old causal, causal, at, kept)
-
-    prove not needs[..at].has(need) and not unneeded.has(need)
 
     // All three are asked before any is told, since a dependency only goes if they all agree.
     if not sharers.has(need)

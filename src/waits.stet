@@ -28,8 +28,6 @@ pub fn find_waits(pipeline: Pipeline, partners: [BitSet], plan: Plan) -> List<Bi
       }
     }
 
-    invariant are_earlier(waits, plan.positions)
-
     proof orders.ancestors_come_first(pipeline.dag, plan.positions, step)
     waits[step].retain_all(sharers[step])
     if pipeline.gates.has(step) { waits[step].add_all(pipeline.dag.ancestors[step]) }

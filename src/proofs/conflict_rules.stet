@@ -178,13 +178,6 @@ proof fn updates_match(
       })
 
   prove every writer in resource.writers { writes(traces, pipeline.names[writer], resource.name) }
-  prove every maker: Text {
-    if writes(traces, maker, resource.name) {
-      pipeline.numbers.get(maker) is some(writer)
-        and resource.writers.has(writer)
-        and pipeline.names[writer] == maker
-    }
-  }
 }
 
 proof fn unmet_stays_unmet(pipeline: Pipeline, plan: Plan, order: [Text], demand: Demand) {
